@@ -1,0 +1,37 @@
+# Notes
+
+## Open questions about the spec
+- **Must the table have the fewest rows possible?** The brief says "a few". We search for a short table, and don't promise the shortest.
+- **Must buyers sign in to read it?** The brief calls the rows public, so we let anyone read the table and check a combination. An account is only needed to save zippers.
+- **When is a choice no longer "still being drafted"?** We say it's when staff mark it ready. Otherwise a manager who published one change would also publish every half-entered choice.
+
+## Rules that must always hold
+A combination is one choice each of teeth, tape, slider and finish. It's *approved* if all four are marked ready and no two of them clash.
+
+1. The published rows offer every combination that was approved when they were published, each in exactly one row.
+2. The published rows offer no other combination.
+3. Buyers' checks and alternatives come only from the latest published table. A buyer never learns of a choice that's still being drafted, of an unpublished change, or of why two choices clash.
+4. Every suggested alternative can be ordered, and nothing that can be ordered is closer.
+5. The preview shows exactly the combinations that would be gained and lost.
+6. A manager publishes only what they previewed. If the table or the latest edition has changed since, nothing is published.
+7. A published edition never changes.
+8. Each person may do what's in their line here, and in the lines above it, and nothing else.
+
+| Who | May |
+|-|-|
+| A visitor | Read and print any published edition, and check a combination |
+| A buyer | Keep a list of saved zippers, which nobody else can read or change |
+| Product staff | Read and change the draft, preview it, see how many buyers have saved a zipper, and invite or disable buyers |
+| A manager | Publish the draft, and disable product staff |
+| An admin | Give out roles |
+
+## Other rules that a user would notice
+- Anyone who creates an account is a buyer.
+- A part has at most 12 choices, counting those that are still being drafted.
+- A choice's code is 1 to 6 capital letters or digits. No two choices share one, even in different parts, and it can't be edited, since buyers order by it.
+- Two choices of one part can't have the same name.
+- A new choice starts as "drafting". Putting a published choice back to drafting leaves it out of the next edition, and keeps its clashes.
+- Deleting a choice deletes its clashes.
+- A ready choice that's in no approved combination is left out of the edition.
+- "Closest" means that the fewest parts change.
+- A table that offers nothing, or that's the same as the latest edition, can't be published.

@@ -1,0 +1,63 @@
+// Combinations, and the rows of a table that offer them.
+import ./choices { Code, Part }
+
+pub data Combination { teeth: Code, tape: Code, slider: Code, finish: Code }
+
+pub fn Combination.code(self, part: Part) -> Code {
+  match part {
+    :teeth => @teeth
+    :tape => @tape
+    :slider => @slider
+    :finish => @finish
+  }
+}
+
+pub fn Combination.order_code(self) -> Text { "{@teeth}-{@tape}-{@slider}-{@finish}" }
+
+// A row offers every way of taking one choice from each of its four cells.
+pub data Row { teeth: List<Code>, tape: List<Code>, slider: List<Code>, finish: List<Code> }
+
+pub fn Row.offers(self, combination: Combination) -> Bool {
+  @teeth.has(combination.teeth)
+    and @tape.has(combination.tape)
+    and @slider.has(combination.slider)
+    and @finish.has(combination.finish)
+}
+
+pub fn Row.cell(self, part: Part) -> [Code] {
+  match part {
+    :teeth => @teeth
+    :tape => @tape
+    :slider => @slider
+    :finish => @finish
+  }
+}
+
+pub fn Row.with_cell(self, part: Part, take codes: List<Code>) -> Row {
+  match part {
+    :teeth => Row { ..self, teeth: codes }
+    :tape => Row { ..self, tape: codes }
+    :slider => Row { ..self, slider: codes }
+    :finish => Row { ..self, finish: codes }
+  }
+}
+
+pub fn Row.is_empty(self) -> Bool {
+  @teeth.is_empty() or @tape.is_empty() or @slider.is_empty() or @finish.is_empty()
+}
+
+pub fn Row.combination_count(self) -> Int { @teeth.size * @tape.size * @slider.size * @finish.size }
+
+pub fn Row.combinations(self) -> List<Combination> {
+  claim every combination: Combination { result.has(combination) == @offers(combination) }
+
+  @teeth.flat_map(teeth => @tape.flat_map(tape => {
+    @slider.flat_map(slider => @finish.map(finish => Combination { teeth, tape, slider, finish }))
+  }))
+}
+
+pub fn times_offered(rows: [Row], combination: Combination) -> Int {
+  rows.count(row => row.offers(combination))
+}
+
+pub spec fn once_if(condition: Bool) -> Int { if condition { 1 } else { 0 } }

@@ -1,0 +1,55 @@
+// Shortens a table by joining rows that differ in just one cell.
+import ../share/choices { Part }
+import ../share/rows { Combination, once_if, Row, times_offered }
+
+pub fn merged(rows: [Row]) -> List<Row> {
+  claim every c: Combination { times_offered(result, c) == times_offered(rows, c) }
+
+  var kept = List<Row>()
+  for done, row in rows {
+    invariant every c: Combination { times_offered(kept, c) == times_offered(rows[..done], c) }
+
+    add(edit kept, row)
+  }
+
+  kept
+}
+
+// A row that has grown may fit with another, so this goes on until none does.
+fn add(edit rows: List<Row>, take row: Row) {
+  claim every c: Combination {
+    times_offered(rows, c) == times_offered(old rows, c) + once_if(row.offers(c))
+  }
+
+  for at in 0..rows.size {
+    if joined(rows[at], row) is some(larger) {
+      _ = rows.remove(at)
+      return add(edit rows, larger)
+    }
+  }
+
+  rows.push(row)
+}
+
+// Returns one row that can stand for both, if there is one.
+fn joined(a: Row, b: Row) -> Row? {
+  claim if result is some(both) {
+    every c: Combination { once_if(both.offers(c)) == once_if(a.offers(c)) + once_if(b.offers(c)) }
+  }
+
+  part = try only_difference(a, b)
+  if a.cell(part).any(code => b.cell(part).has(code)) { return none }
+
+  // Sorted cells are equal whenever they have the same choices.
+  a.with_cell(part, (a.cell(part) + b.cell(part)).sorted())
+}
+
+fn only_difference(a: Row, b: Row) -> Part? {
+  match (a.teeth == b.teeth, a.tape == b.tape, a.slider == b.slider, a.finish == b.finish) {
+    (false, true, true, true) => :teeth
+    (true, false, true, true) => :tape
+    (true, true, false, true) => :slider
+    (true, true, true, false) => :finish
+    else => none
+  }
+}

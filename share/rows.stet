@@ -60,4 +60,6 @@ pub fn times_offered(rows: [Row], combination: Combination) -> Int {
   rows.count(row => row.offers(combination))
 }
 
-pub spec fn once_if(condition: Bool) -> Int { if condition { 1 } else { 0 } }
+pub spec fn once_if(condition: Bool) -> Int {
+  if condition { 1 } else { 0 }
+}

@@ -2,7 +2,7 @@
 // user themselves.
 import calls
 import server/backend { User }
-import server/private_rows
+import server/private_rows { Private }
 import ./roles { Role }
 import ./rulebook { Rulebook }
 import ./state { plant, State }
@@ -18,4 +18,15 @@ pub fn rulebook(db: State, user: User) -> Rulebook {
 
   stored = db.rulebook.get(plant) else return Rulebook {}
   copy stored.read(private_rows.read_as(stored.owner)) else never
+}
+
+pub fn edit_rulebook<T>(
+  edit db: State,
+  user: User,
+  change: fn(edit Rulebook) -> T fails calls.CallError,
+) -> T {
+  var book = rulebook(db, user)
+  outcome = change(edit book)
+  db.rulebook.put(plant, Private(plant, book))
+  outcome
 }

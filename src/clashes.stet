@@ -11,6 +11,8 @@ pub fn Pair.new(a: Code, b: Code) -> Pair {
   if a <= b { Pair { first: a, second: b } } else { Pair { first: b, second: a } }
 }
 
+pub fn Pair.has(self, code: Code) -> Bool { @first == code or @second == code }
+
 pub type Reason = Text where it.char_count() <= 200, "Keep the reason to 200 characters."
 pub type Clashes = Map<Pair, Reason>
 

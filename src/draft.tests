@@ -1,15 +1,128 @@
-import server/scenarios { anonymous }
+import tasks
+import server/scenarios { TestClient, anonymous }
 import ./account { joined }
 import ./main { play }
 import ./people { invited }
 
 with scenarios
 
-test "the draft starts empty, and only staff can read it" {
+pub fn staff_member(name: Str = "sam") -> TestClient { invited(name, :staff).0 }
+
+pub fn add_ready(staff: TestClient, code: Code, name: ChoiceName, look: Look) {
+  staff.send(Server.draft.add_choice(look.part, code, name, "", look))
+  staff.send(Server.draft.set_ready(code, true))
+}
+
+pub fn add_clash(staff: TestClient, a: Code, b: Code, reason: Reason = "") {
+  staff.send(Server.draft.set_clash(Pair(a, b), true, ""))
+  _ = staff.send(Server.draft.explain_clash(Pair(a, b), Edit.of("", reason)))
+}
+
+// Eight ready choices, of which only metal teeth and waterproof tape clash. That approves 12.
+pub fn enter_small_range(staff: TestClient) {
+  add_ready(staff, "C", "Coil", :coil)
+  add_ready(staff, "M", "Metal", :metal)
+  add_ready(staff, "P", "Polyester", :black)
+  add_ready(staff, "W", "Waterproof", :teal)
+  add_ready(staff, "A", "Auto-lock", :bar_pull)
+  add_ready(staff, "R", "Ring pull", :ring_pull)
+  add_ready(staff, "N", "Nickel", :silver)
+  add_ready(staff, "B", "Brass", :gold)
+  add_clash(staff, "M", "W", "The teeth pierce the film.")
+}
+
+pub fn codes_in_draft(staff: TestClient) -> Text {
+  staff.send(Server.draft.overview()).choices.map(it => it.entry.choice.code).join(" ")
+}
+
+pub fn listed_choice(staff: TestClient, code: Code) -> ListedChoice {
+  listed_choices = staff.send(Server.draft.overview()).choices
+  copy listed_choices.first_where(it => it.entry.choice.code == code) else never
+}
+
+test "the draft starts empty, and only staff can read or change it" {
   play(() => {
-    expect invited("sam", :staff).0.send(Server.draft.entries()).is_empty()
-    expect joined("bo").send(Server.draft.entries()) fails e
+    (sam, bo) = (staff_member(), joined("bo"))
+    expect codes_in_draft(sam) == ""
+    expect bo.send(Server.draft.overview()) fails e
       and e.message == "Only the plant's staff can work on the draft."
-    expect anonymous().send(Server.draft.entries()) fails e and e.kind is :signed_out
+    expect bo.send(Server.draft.add_choice(:tape, "P", "Plain", "", :red)) fails e
+      and e.kind is :forbidden
+    expect anonymous().send(Server.draft.overview()) fails e and e.kind is :signed_out
+  })
+}
+
+test "a choice starts as drafting, and needs its own code and name" {
+  play(() => {
+    sam = staff_member()
+    sam.send(Server.draft.add_choice(:tape, "BK", "Black", "", :black))
+    expect not listed_choice(sam, "BK").entry.is_ready
+    expect sam.send(Server.draft.add_choice(:finish, "BK", "Jet", "", :jet)) fails e
+      and e.message == "BK is already the code for Black."
+    expect sam.send(Server.draft.add_choice(:tape, "B2", " BLACK ", "", :black)) fails e
+      and e.message == "BK already has that name."
+    expect sam.send(Server.draft.add_choice(:tape, "B2", "Jet", "", :jet)) fails e
+      and e.message == "That picture is for another part."
+    sam.send(Server.draft.add_choice(:finish, "B2", "Black", "", :jet))
+  })
+}
+
+test "of fifteen choices that are added to one part at once, twelve get in" {
+  play(() => {
+    simulate(only: [], () => {
+      sam = staff_member()
+      replies = tasks.map_index(15, i => {
+        code = Code.of("T{i}") else never
+        sam.post_call(Server.draft.add_choice(:tape, code, code, "", :red))
+      })
+
+      expect replies.count(reply => reply.status() == 200) == 12
+      expect replies.count(reply => reply.contains("up to 12 choices")) == 3
+    })
+  })
+}
+
+test "a choice moves before another, or to the end" {
+  play(() => {
+    sam = staff_member()
+    codes: List<Code> = ["A", "B", "C"]
+    for code in codes { add_ready(sam, code, code, :red) }
+    sam.send(Server.draft.move_choice("C", "A"))
+    expect codes_in_draft(sam) == "C A B"
+    sam.send(Server.draft.move_choice("A", none))
+    expect codes_in_draft(sam) == "C B A"
+  })
+}
+
+test "deleting a choice deletes its clashes, but not one that the person hasn't seen" {
+  play(() => {
+    sam = staff_member()
+    enter_small_range(sam)
+    seen = listed_choice(sam, "M")
+    add_clash(sam, "M", "R")
+    add_clash(sam, "C", "B")
+    expect sam.send(Server.draft.delete_choice(Seen.of(seen))) fails e
+      and e.code == "changed_elsewhere"
+    sam.send(Server.draft.delete_choice(Seen.of(listed_choice(sam, "M"))))
+    expect sam.send(Server.draft.overview()).clashes.map(it => it.pair) == [Pair("B", "C")]
+    expect sam.send(Server.draft.set_clash(Pair("M", "W"), true, "")) fails e
+      and e.message == "Someone has deleted the choice M."
+  })
+}
+
+test "a clash is between two parts, and its reason isn't lost to a screen that's behind" {
+  play(() => {
+    sam = staff_member()
+    enter_small_range(sam)
+    expect sam.send(Server.draft.set_clash(Pair(each("C", "M"), "M"), true, "")) fails e
+      and e.message.contains("never meet")
+
+    pair = Pair("W", "M")
+    sam.send(Server.draft.set_clash(pair, true, ""))
+    expect sam.send(Server.draft.set_clash(pair, false, "")) fails e
+      and e.message.contains("Read that first")
+    sam.send(Server.draft.set_clash(pair, false, "The teeth pierce the film."))
+    expect sam.send(Server.draft.explain_clash(pair, Edit.of("", "Late"))) fails e
+      and e.message == "Those two no longer clash."
   })
 }

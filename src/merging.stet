@@ -34,7 +34,9 @@ fn add(edit rows: List<Row>, take row: Row) {
 // Returns one row that can stand for both, if there is one.
 fn joined(a: Row, b: Row) -> Row? {
   claim if result is some(both) {
-    every c: Combination { once_if(both.offers(c)) == once_if(a.offers(c)) + once_if(b.offers(c)) }
+    every c: Combination {
+      once_if(both.offers(c)) == once_if(a.offers(c)) + once_if(b.offers(c))
+    }
   }
 
   part = try only_difference(a, b)

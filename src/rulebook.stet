@@ -1,8 +1,107 @@
 // The plant's private draft, from which each edition is made.
-import ../share/choices { Choice }
+import calls
+import unicode
+import ../share/choices { Choice, Code, Details, max_choices_per_part, Part }
+import ./clashes { Clashes, Pair, Reason }
 
 // A choice stays out of every edition until it's marked ready.
 pub data Entry { choice: Choice, is_ready: Bool = false }
 
 // The entries are in the order that they're shown in.
-pub data Rulebook { entries: List<Entry> = [] }
+pub data Rulebook { entries: List<Entry> = [], clashes: Clashes = Map() }
+  where has_sound_entries(entries)
+
+fn has_sound_entries(entries: [Entry]) -> Bool {
+  entries.all(entry => {
+    entries.count(other => other.choice.code == entry.choice.code) == 1
+      and entries.count(other => other.choice.part == entry.choice.part) <= max_choices_per_part
+  })
+}
+
+pub fn Rulebook.find(self, code: Code) -> Int? {
+  @entries.find_where(entry => entry.choice.code == code)
+}
+
+fn Rulebook.position(self, code: Code) -> Int {
+  @find(code) else fail calls.not_found("Someone has deleted the choice {code}.")
+}
+
+pub fn Rulebook.entry(self, code: Code) -> Entry { @entries[@position(code)] }
+
+// ## Choices
+
+pub fn Rulebook.add(edit self, take choice: Choice) {
+  if @entries.count(entry => entry.choice.part == choice.part) >= max_choices_per_part {
+    fail calls.invalid("A part can have up to {max_choices_per_part} choices. Delete one first.")
+  }
+
+  if @find(choice.code) is some(at) {
+    holder = @entries[at].choice.details.name
+    fail calls.invalid("{choice.code} is already the code for {holder}.", field: "code")
+  }
+
+  @check_name_is_free(choice)
+  @entries.push(Entry { choice })
+}
+
+pub fn Rulebook.describe(edit self, code: Code, take details: Details) {
+  at = @position(code)
+  choice = new_choice(code, @entries[at].choice.part, details)
+  @check_name_is_free(choice)
+  @entries[at].choice = choice
+}
+
+pub fn new_choice(code: Code, part: Part, take details: Details) -> Choice {
+  if details.look.part != part { fail calls.invalid("That picture is for another part.") }
+  Choice { code, part, details }
+}
+
+fn Rulebook.check_name_is_free(self, choice: Choice) {
+  name = unicode.name_key(choice.details.name)
+  for Entry { choice: other, .. } in @entries {
+    is_rival = other.part == choice.part and other.code != choice.code
+    if is_rival and unicode.name_key(other.details.name) == name {
+      fail calls.invalid("{other.code} already has that name.", field: "name")
+    }
+  }
+}
+
+pub fn Rulebook.set_ready(edit self, code: Code, is_ready: Bool) {
+  at = @position(code)
+  @entries[at].is_ready = is_ready
+}
+
+// Puts the choice just before another, or else last.
+pub fn Rulebook.move(edit self, code: Code, before: Code?) {
+  moved = @entries.remove(@position(code))
+  place = if before is some(next) { @find(next) } else { none }
+  @entries.insert(place else @entries.size, moved)
+}
+
+// Its clashes go too, or they would come back with the next choice to be given its code.
+pub fn Rulebook.delete(edit self, code: Code) {
+  _ = @entries.remove(@position(code))
+  @clashes.retain((pair, _) => not pair.has(code))
+}
+
+// ## Clashes
+
+// A pair that already clashes keeps its reason.
+pub fn Rulebook.forbid(edit self, pair: Pair) {
+  if @entry(pair.first).choice.part == @entry(pair.second).choice.part {
+    fail calls.invalid("A zipper has one choice for each part, so those two never meet.")
+  }
+
+  if not @clashes.has(pair) { @clashes[pair] = "" }
+}
+
+pub fn Rulebook.allow(edit self, pair: Pair) { @clashes.retain((other, _) => other != pair) }
+
+pub fn Rulebook.reason(self, pair: Pair) -> Reason {
+  @clashes.get(pair) else fail calls.not_found("Those two no longer clash.")
+}
+
+pub fn Rulebook.explain(edit self, pair: Pair, take reason: Reason) {
+  _ = @reason(pair)
+  @clashes[pair] = reason
+}

@@ -4,7 +4,8 @@ import ../../src/draft
 import ./layout { Shell }
 
 view ChoicesScreen() at "/draft" in Shell {
-  live entries = await Server.draft.entries()
+  live overview = await Server.draft.overview()
+  live entries = @overview.choices.map(listed => listed.entry)
 
   <title>"Choices"</title>
   for part in Part.all {

@@ -19,3 +19,15 @@
 .sign-in-again > .row { order: -1 }
 .sign-in-again::backdrop { background: var(--background) }
 fieldset[name=code] { display: contents }
+
+/* The draft's screens. */
+.private { display: flex; align-items: center; gap: 0.4rem }
+.steps { display: flex; gap: 1.5rem; border-bottom: 1px solid var(--border) }
+.steps a { display: flex; align-items: center; gap: 0.4rem; margin-bottom: -1px; padding: 0.6rem 0; border-bottom: 2px solid transparent; color: var(--muted-foreground); font-weight: 500; text-decoration: none }
+.steps a:hover, .steps a[aria-current] { color: var(--foreground) }
+.steps a[aria-current] { border-color: var(--primary) }
+
+/* One of several things to pick from. */
+button.option { border: 1px solid var(--border); background: var(--card); color: var(--foreground) }
+button.option:hover { border-color: var(--muted-foreground) }
+button.option[aria-pressed=true] { border-color: var(--primary); box-shadow: inset 0 0 0 1px var(--primary); background: color-mix(in srgb, var(--primary) 9%, var(--card)) }

@@ -30,10 +30,10 @@ export mutation add_choice(
   user: User,
   edit db: State,
   part: Part,
+  look: Look,
   code: Code,
   name: ChoiceName,
   description: Description,
-  look: Look,
 ) {
   access.edit_rulebook(edit db, user, book => {
     book.add(new_choice(code, part, Details { name, description, look }))

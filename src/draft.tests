@@ -9,7 +9,7 @@ with scenarios
 pub fn staff_member(name: Str = "sam") -> TestClient { invited(name, :staff).0 }
 
 pub fn add_ready(staff: TestClient, code: Code, name: ChoiceName, look: Look) {
-  staff.send(Server.draft.add_choice(look.part, code, name, "", look))
+  staff.send(Server.draft.add_choice(look.part, look, code, name, ""))
   staff.send(Server.draft.set_ready(code, true))
 }
 
@@ -46,7 +46,7 @@ test "the draft starts empty, and only staff can read or change it" {
     expect codes_in_draft(sam) == ""
     expect bo.send(Server.draft.overview()) fails e
       and e.message == "Only the plant's staff can work on the draft."
-    expect bo.send(Server.draft.add_choice(:tape, "P", "Plain", "", :red)) fails e
+    expect bo.send(Server.draft.add_choice(:tape, :red, "P", "Plain", "")) fails e
       and e.kind is :forbidden
     expect anonymous().send(Server.draft.overview()) fails e and e.kind is :signed_out
   })
@@ -55,15 +55,15 @@ test "the draft starts empty, and only staff can read or change it" {
 test "a choice starts as drafting, and needs its own code and name" {
   play(() => {
     sam = staff_member()
-    sam.send(Server.draft.add_choice(:tape, "BK", "Black", "", :black))
+    sam.send(Server.draft.add_choice(:tape, :black, "BK", "Black", ""))
     expect not listed_choice(sam, "BK").entry.is_ready
-    expect sam.send(Server.draft.add_choice(:finish, "BK", "Jet", "", :jet)) fails e
+    expect sam.send(Server.draft.add_choice(:finish, :jet, "BK", "Jet", "")) fails e
       and e.message == "BK is already the code for Black."
-    expect sam.send(Server.draft.add_choice(:tape, "B2", " BLACK ", "", :black)) fails e
+    expect sam.send(Server.draft.add_choice(:tape, :black, "B2", " BLACK ", "")) fails e
       and e.message == "BK already has that name."
-    expect sam.send(Server.draft.add_choice(:tape, "B2", "Jet", "", :jet)) fails e
+    expect sam.send(Server.draft.add_choice(:tape, :jet, "B2", "Jet", "")) fails e
       and e.message == "That picture is for another part."
-    sam.send(Server.draft.add_choice(:finish, "B2", "Black", "", :jet))
+    sam.send(Server.draft.add_choice(:finish, :jet, "B2", "Black", ""))
   })
 }
 
@@ -73,7 +73,7 @@ test "of fifteen choices that are added to one part at once, twelve get in" {
       sam = staff_member()
       replies = tasks.map_index(15, i => {
         code = Code.of("T{i}") else never
-        sam.post_call(Server.draft.add_choice(:tape, code, code, "", :red))
+        sam.post_call(Server.draft.add_choice(:tape, :red, code, code, ""))
       })
 
       expect replies.count(reply => reply.status() == 200) == 12

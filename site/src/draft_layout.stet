@@ -1,0 +1,26 @@
+// What goes around the screens that work on the draft.
+import icons { Icon }
+import router
+import ./layout { Shell }
+import ../../src/draft
+
+pub view DraftLayout(children: view()) in Shell {
+  // Anyone but staff is refused here, before any of this is drawn.
+  live overview = await Server.draft.overview()
+  live step = router.segments().get(1) else ""
+
+  <header>
+    <hgroup>
+      <h1>"The next edition"</h1>
+      <p class="private">
+        <Icon name={icons.lock}/>"Buyers see none of this until a manager publishes it."
+      </p>
+    </hgroup>
+  </header>
+  <nav class="steps" aria-label="Draft">
+    <a href="/draft" aria-current={if @step == "" { "page" }}>
+      "Choices" <span class="badge">"{@overview.choices.size}"</span>
+    </a>
+  </nav>
+  children()
+}

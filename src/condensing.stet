@@ -5,7 +5,7 @@
 // needs. Which part is best to split by varies from piece to piece, so each of them is tried.
 import ../share/choices { Code, Part }
 import ../share/rows { Combination, once_if, Row, times_offered }
-import ./clashes { all_fit, Clashes, fit }
+import ../share/clashes { all_fit, Clashes, fit }
 import ./merging { merged }
 
 pub fn condense(row: Row, clashes: Clashes) -> List<Row> {

@@ -1,5 +1,5 @@
 import random
-import ./clashes { Pair }
+import ../share/clashes { Pair }
 
 // Builds a row from four cells such as "A B".
 pub fn row_of(teeth: Str, tape: Str, slider: Str, finish: Str) -> Row {

@@ -3,8 +3,9 @@ import calls { Edit, Seen }
 import server/backend { User }
 import ../share/choices { ChoiceName, Code, Description, Details, Look, Part }
 import ./access
-import ./clashes { Pair, Reason }
+import ../share/clashes { Pair, Reason }
 import ./rulebook { Entry, new_choice, Rulebook }
+import ./sample
 import ./state { State }
 
 // Deleting a choice deletes its clashes, so their number is part of that decision.
@@ -98,5 +99,15 @@ export mutation explain_clash(
     reason = change.over(book.reason(pair))
     book.explain(pair, reason)
     reason
+  })
+}
+
+export mutation load_sample(user: User, edit db: State) {
+  access.edit_rulebook(edit db, user, book => {
+    if not book.entries.is_empty() {
+      fail calls.invalid("The draft already has choices, so the sample wasn't loaded.")
+    }
+
+    book = sample.rulebook()
   })
 }

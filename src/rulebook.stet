@@ -2,7 +2,7 @@
 import calls
 import unicode
 import ../share/choices { Choice, Code, Details, max_choices_per_part, Part }
-import ./clashes { Clashes, Pair, Reason }
+import ../share/clashes { Clashes, Pair, Reason }
 
 // A choice stays out of every edition until it's marked ready.
 pub data Entry { choice: Choice, is_ready: Bool = false }

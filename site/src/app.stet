@@ -7,6 +7,7 @@ import ../../src/account
 import ./layout { Plain }
 import ./account_screen
 import ./choices_screen
+import ./clashes_screen
 import ./people_screen
 import ./reset_screens
 import ./sign_in { SignInForm }

@@ -17,6 +17,12 @@ view ChoicesScreen() at "/draft" in DraftLayout {
   <p class="muted">
     "A new choice stays out of the table until you switch it to Ready, so enter its clashes first."
   </p>
+  if @overview.choices.is_empty() {
+    <div class="card row">
+      <p>"Just looking around? Start from a made-up range, and change it as you like."</p>
+      <button class="end" on.click={await Server.draft.load_sample()}>"Load a sample range"</button>
+    </div>
+  }
   <div class="parts">
     for part in Part.all {
       <PartCard part={part} saved={@overview.choices.filter(it => it.entry.choice.part == part)}/>

@@ -21,6 +21,9 @@ pub view DraftLayout(children: view()) in Shell {
     <a href="/draft" aria-current={if @step == "" { "page" }}>
       "Choices" <span class="badge">"{@overview.choices.size}"</span>
     </a>
+    <a href="/draft/clashes" aria-current={if @step == "clashes" { "page" }}>
+      "Clashes" <span class="badge">"{@overview.clashes.size}"</span>
+    </a>
   </nav>
   children()
 }

@@ -73,3 +73,15 @@ test "deleting a choice says what goes with it, and shows on a colleague's scree
     expect becomes_true(15s, () => other.texts(css("[aria-label=Teeth] strong")) == ["Coil"])
   })
 }
+
+test "the sample fills an empty draft, and never replaces a colleague's work" {
+  play(() => {
+    sam = staff_member()
+    tab = sam.open_tab("/draft")
+    tab.click("Load a sample range")
+    expect tab.texts(css("[aria-label=Slider] code")) == ["AL", "RG", "TD", "TW"]
+    expect not tab.is_visible("Load a sample range")
+    expect sam.send(Server.draft.load_sample()) fails e
+      and e.message.contains("already has choices")
+  })
+}

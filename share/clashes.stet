@@ -1,6 +1,6 @@
 // The pairs of choices that don't work together.
-import ../share/choices { Code }
-import ../share/rows { Combination }
+import ./choices { Code }
+import ./rows { Combination }
 
 // The lesser code comes first, so that a pair can only be written in one way.
 pub data Pair { first: Code, second: Code } where first <= second

@@ -1,5 +1,5 @@
 // The pairs of choices that don't work together.
-import ./choices { Code }
+import ./choices { Code, Part }
 import ./rows { Combination }
 
 // The lesser code comes first, so that a pair can only be written in one way.
@@ -18,7 +18,18 @@ pub type Clashes = Map<Pair, Reason>
 
 pub fn fit(clashes: Clashes, a: Code, b: Code) -> Bool { not clashes.has(Pair(a, b)) }
 
+// No clashing pair is made of two of the combination's parts.
+pub spec fn is_clash_free(clashes: Clashes, c: Combination) -> Bool {
+  every pair, _ in clashes {
+    every a: Part {
+      every b: Part { a == b or c.code(a) != pair.first or c.code(b) != pair.second }
+    }
+  }
+}
+
 pub fn all_fit(clashes: Clashes, c: Combination) -> Bool {
+  claim result == is_clash_free(clashes, c)
+
   fit(clashes, c.teeth, c.tape)
     and fit(clashes, c.teeth, c.slider)
     and fit(clashes, c.teeth, c.finish)

@@ -42,6 +42,12 @@ pub fn Row.with_cell(self, part: Part, take codes: List<Code>) -> Row {
   }
 }
 
+pub spec fn Row.is_within(self, whole: Row) -> Bool {
+  every part: Part {
+    every code in @cell(part) { whole.cell(part).has(code) }
+  }
+}
+
 pub fn Row.is_empty(self) -> Bool {
   @teeth.is_empty() or @tape.is_empty() or @slider.is_empty() or @finish.is_empty()
 }
@@ -62,4 +68,8 @@ pub fn times_offered(rows: [Row], combination: Combination) -> Int {
 
 pub spec fn once_if(condition: Bool) -> Int {
   if condition { 1 } else { 0 }
+}
+
+pub spec fn all_within(rows: [Row], whole: Row) -> Bool {
+  every row in rows { row.is_within(whole) }
 }

@@ -4,12 +4,12 @@
 // fits its choice. That part is then free of clashes, so three splits are the most that any piece
 // needs. Which part is best to split by varies from piece to piece, so each of them is tried.
 import ../share/choices { Code, Part }
-import ../share/rows { Combination, once_if, Row, times_offered }
+import ../share/rows { all_within, Combination, once_if, Row, times_offered }
 import ../share/clashes { all_fit, Clashes, fit }
 import ./merging { merged }
 
 pub fn condense(row: Row, clashes: Clashes) -> List<Row> {
-  claim is_exact(result, row, clashes)
+  claim is_exact(result, row, clashes) and all_within(result, row)
 
   if row.is_empty() { return [] }
   tables = Part.all
@@ -26,7 +26,7 @@ spec fn is_exact(rows: [Row], whole: Row, clashes: Clashes) -> Bool {
 }
 
 fn condense_by(row: Row, part: Part, clashes: Clashes) -> List<Row> {
-  claim is_exact(result, row, clashes)
+  claim is_exact(result, row, clashes) and all_within(result, row)
 
   pieces = merged(split(row, part, clashes))
   var rows = List<Row>()
@@ -59,6 +59,7 @@ fn has_clash(row: Row, part: Part, clashes: Clashes) -> Bool {
 
 // Gives each choice of this part a row of its own.
 fn split(row: Row, part: Part, clashes: Clashes) -> List<Row> {
+  claim all_within(result, row)
   claim every c: Combination {
     if all_fit(clashes, c) { times_offered(result, c) == once_if(row.offers(c)) }
   }

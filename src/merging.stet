@@ -1,13 +1,15 @@
 // Shortens a table by joining rows that differ in just one cell.
 import ../share/choices { Part }
-import ../share/rows { Combination, once_if, Row, times_offered }
+import ../share/rows { all_within, Combination, once_if, Row, times_offered }
 
 pub fn merged(rows: [Row]) -> List<Row> {
   claim every c: Combination { times_offered(result, c) == times_offered(rows, c) }
+  claim every whole: Row { if all_within(rows, whole) { all_within(result, whole) } }
 
   var kept = List<Row>()
   for done, row in rows {
     invariant every c: Combination { times_offered(kept, c) == times_offered(rows[..done], c) }
+    invariant every whole: Row { if all_within(rows, whole) { all_within(kept, whole) } }
 
     add(edit kept, row)
   }
@@ -19,6 +21,9 @@ pub fn merged(rows: [Row]) -> List<Row> {
 fn add(edit rows: List<Row>, take row: Row) {
   claim every c: Combination {
     times_offered(rows, c) == times_offered(old rows, c) + once_if(row.offers(c))
+  }
+  claim every whole: Row {
+    if all_within(old rows, whole) and row.is_within(whole) { all_within(rows, whole) }
   }
 
   for at in 0..rows.size {

@@ -33,7 +33,7 @@ pub fn Row.cell(self, part: Part) -> [Code] {
   }
 }
 
-pub fn Row.with_cell(self, part: Part, take codes: List<Code>) -> Row {
+pub fn Row.with_cell(take self, part: Part, take codes: List<Code>) -> Row {
   match part {
     :teeth => Row { ..self, teeth: codes }
     :tape => Row { ..self, tape: codes }

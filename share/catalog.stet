@@ -10,4 +10,6 @@ pub fn Catalog.offers(self, combination: Combination) -> Bool {
 }
 
 // No combination is in two rows, so none is counted twice.
-pub fn combination_count(table_rows: [Row]) -> Int { table_rows.sum(row => row.combination_count()) }
+pub fn combination_count(table_rows: [Row]) -> Int {
+  table_rows.sum(row => row.combination_count())
+}

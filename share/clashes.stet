@@ -22,7 +22,9 @@ pub fn fit(clashes: Clashes, a: Code, b: Code) -> Bool { not clashes.has(Pair(a,
 pub spec fn is_clash_free(clashes: Clashes, c: Combination) -> Bool {
   every pair, _ in clashes {
     every a: Part {
-      every b: Part { a == b or c.code(a) != pair.first or c.code(b) != pair.second }
+      every b: Part {
+        a == b or c.code(a) != pair.first or c.code(b) != pair.second
+      }
     }
   }
 }

@@ -8,6 +8,7 @@ import ./rulebook { Rulebook }
 import ./state { plant, State }
 
 pub fn may_draft(user: User) -> Bool { user.role >= Role.staff.rank() }
+pub fn may_publish(user: User) -> Bool { user.role >= Role.manager.rank() }
 
 pub fn rulebook(db: State, user: User) -> Rulebook {
   claim succeeds == (user.role >= Role.staff.rank())
@@ -16,8 +17,14 @@ pub fn rulebook(db: State, user: User) -> Rulebook {
     fail calls.forbidden("Only the plant's staff can work on the draft.")
   }
 
-  stored = db.rulebook.get(plant) else return Rulebook {}
-  copy stored.read(private_rows.read_as(stored.owner)) else never
+  db.unguarded_draft()
+}
+
+pub fn rulebook_to_publish(db: State, user: User) -> Rulebook {
+  claim succeeds == (user.role >= Role.manager.rank())
+
+  if not may_publish(user) { fail calls.forbidden("Only a manager can publish.") }
+  rulebook(db, user)
 }
 
 pub fn edit_rulebook<T>(

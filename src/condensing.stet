@@ -12,6 +12,8 @@ pub fn condense(row: Row, clashes: Clashes) -> List<Row> {
   claim is_exact(result, row, clashes) and all_within(result, row)
 
   if row.is_empty() { return [] }
+
+  // allow(may-not-terminate): Each split frees one more of the four parts from clashes.
   tables = Part.all
     .filter(part => has_clash(row, part, clashes))
     .map(part => condense_by(row, part, clashes))

@@ -17,8 +17,9 @@ import ./people
 import ./routes
 import ./state { database }
 
-// Only these can look inside a private row.
-claim never uses private_rows.read_as except [access.rulebook]
+// The draft can only be read by staff, and by the rule that compares a new edition with it.
+claim never uses private_rows.read_as except [state.State.unguarded_draft]
+claim never uses state.State.unguarded_draft except [access.rulebook, state.State.rules]
 
 fn main() {
   system.private_file_modes()  // so that this machine's other users can't read what it saves

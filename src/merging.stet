@@ -4,12 +4,16 @@ import ../share/rows { all_within, Combination, once_if, Row, times_offered }
 
 pub fn merged(rows: [Row]) -> List<Row> {
   claim every c: Combination { times_offered(result, c) == times_offered(rows, c) }
-  claim every whole: Row { if all_within(rows, whole) { all_within(result, whole) } }
+  claim every whole: Row {
+    if all_within(rows, whole) { all_within(result, whole) }
+  }
 
   var kept = List<Row>()
   for done, row in rows {
     invariant every c: Combination { times_offered(kept, c) == times_offered(rows[..done], c) }
-    invariant every whole: Row { if all_within(rows, whole) { all_within(kept, whole) } }
+    invariant every whole: Row {
+      if all_within(rows, whole) { all_within(kept, whole) }
+    }
 
     add(edit kept, row)
   }
@@ -19,9 +23,11 @@ pub fn merged(rows: [Row]) -> List<Row> {
 
 // A row that has grown may fit with another, so this goes on until none does.
 fn add(edit rows: List<Row>, take row: Row) {
+  claim terminates
   claim every c: Combination {
     times_offered(rows, c) == times_offered(old rows, c) + once_if(row.offers(c))
   }
+
   claim every whole: Row {
     if all_within(old rows, whole) and row.is_within(whole) { all_within(rows, whole) }
   }

@@ -4,7 +4,9 @@ import server/http
 import ./account
 import ./account_mail
 import ./draft
+import ./editions
 import ./people
+import ./publishing
 import ./reset
 import ./state { database }
 
@@ -15,7 +17,9 @@ pub fn config() -> http.Config { http.Config {} }
 pub fn add(edit router: backend.Router) {
   account.add_routes(edit router)
   draft.add_routes(edit router)
+  editions.add_routes(edit router)
   people.add_routes(edit router)
+  publishing.add_routes(edit router)
   reset.add_routes(edit router)
   backend.add_sign_out(edit router, database)
   router.background(() => account_mail.send_codes(database))

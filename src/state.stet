@@ -4,12 +4,18 @@ import server/members
 import server/private_rows { Private }
 import server/saved_state
 import server/store
+import ../share/catalog { Catalog }
 import ./roles { Role }
 import ./rulebook { Rulebook }
+import ./typesetting { catalog_of }
 
 // A form shows the message that follows each `where`.
 pub type UserName = Text
   where not it.is_blank() and it.char_count() <= 100, "Enter a name of up to 100 characters."
+
+pub type EditionNote = Text where it.char_count() <= 500, "Keep the note to 500 characters."
+
+pub data Edition { catalog: Catalog, note: EditionNote, published_at: Moment, publisher_id: Text }
 
 // The key and the owner of the one rulebook.
 pub const plant = "plant"
@@ -20,9 +26,21 @@ pub type State {
 
   // The whole draft is one row, since a table's keys aren't private and would give its codes away.
   pub rulebook: store.Table<Text, Private<Rulebook>> = store.Table(),
+
+  // By number, from 1, so the latest one's number is the table's size.
+  pub editions: store.Table<Int, Edition> = store.Table(),
 }
 
 pub State is store.Tables
+
+// The latest edition's table, which is empty until there is one.
+pub fn State.published(self) -> Catalog { @editions.get(@editions.size())?.catalog else Catalog {} }
+
+// This asks nobody's permission. main.stet lists the functions that may call it.
+pub fn State.unguarded_draft(self) -> Rulebook {
+  stored = @rulebook.get(plant) else return Rulebook {}
+  copy stored.read(private_rows.read_as(stored.owner)) else never
+}
 
 pub const database = saved_state.Database<State>.new()
 
@@ -46,7 +64,7 @@ pub State is saved_state.Stored {
   // nothing is saved. state.tests breaks each of them on purpose.
   fn rules(before: State, after: State, edit tx: saved_state.Tx) {
     // A new table won't compile until it's listed here. Give it a rule, or write `name: _`.
-    State { names, rulebook } = after
+    State { names, rulebook, editions } = after
 
     only_own_name = names.all_changes(before.names, (member_id, _, _) => member_id == tx.user_id)
     tx.guard_rule(
@@ -59,5 +77,26 @@ pub State is saved_state.Stored {
       "only staff can change the draft",
       draft_is_untouched or tx.role >= Role.staff.rank(),
     )
+
+    nothing_is_published = editions.all_changes(before.editions, (_, _, _) => false)
+    tx.guard_rule(
+      "only a manager can publish",
+      nothing_is_published or tx.role >= Role.manager.rank(),
+    )
+
+    only_adds_next = editions.all_changes(before.editions, (number, earlier, _) => {
+      earlier is none and number == before.editions.size() + 1
+    })
+
+    kept_history = tx.keeps_rule("an edition follows the last, and never changes", only_adds_next)
+    proved require kept_history
+
+    // catalog_of is proved to offer each approved combination once, and nothing else.
+    is_from_draft = editions.all_changes(before.editions, (_, _, edition) => {
+      edition?.catalog == catalog_of(before.unguarded_draft())
+    })
+
+    kept_exact = tx.keeps_rule("a new edition has just what the draft approves", is_from_draft)
+    proved require kept_exact
   }
 }

@@ -1,9 +1,13 @@
+import ./sample
+
 // These tests break each rule in `State.rules` on purpose. The mutations never do, so nothing else
 // would notice if a rule were weakened or removed.
 
-// Returns whether the rules let `user_id` make this edit.
+// Returns whether the rules let `user_id` make this edit, once the sample has been published.
 fn is_allowed(user_id: Str, role: Role = :buyer, make_edit: fn(edit State)) -> Bool {
-  before = State {}
+  var before = State {}
+  before.rulebook.put(plant, Private(plant, sample.rulebook()))
+  before.editions.put(1, sample_edition())
   var after = copy before, tx = saved_state.fake_tx(user_id, Moment.epoch(), role.rank())
   make_edit(edit after)
   saved_state.run_rules(before, after, edit tx)
@@ -20,4 +24,35 @@ test "only staff can change the draft" {
   blank = Private(plant, Rulebook {})
   expect is_allowed("sam", :staff, current => current.rulebook.put(plant, blank))
   expect not is_allowed("bo", current => current.rulebook.put(plant, blank))
+}
+
+fn sample_edition() -> Edition {
+  Edition {
+    catalog: catalog_of(sample.rulebook()),
+    note: "",
+    published_at: Moment.epoch(),
+    publisher_id: "mia",
+  }
+}
+
+test "only a manager can publish" {
+  expect is_allowed("mia", :manager, current => current.editions.put(2, sample_edition()))
+  expect not is_allowed("sam", :staff, current => current.editions.put(2, sample_edition()))
+}
+
+test "an edition follows the last, and never changes" {
+  reworded = Edition { ..sample_edition(), note: "Second thoughts" }
+  expect not is_allowed("mia", :admin, current => current.editions.put(each(0, 1, 3), reworded))
+  expect not is_allowed("mia", :admin, current => current.editions.remove(1))
+}
+
+test "a new edition has just what the draft approves" {
+  var edition = sample_edition()
+  match each("missing", "repeated", "drafted") {
+    "missing" => _ = edition.catalog.rows.pop()
+    "repeated" => edition.catalog.rows.push(copy edition.catalog.rows[0])
+    else => edition.catalog.rows[0].tape.push("HV")
+  }
+
+  expect not is_allowed("mia", :manager, current => current.editions.put(2, edition))
 }

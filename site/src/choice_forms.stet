@@ -11,6 +11,7 @@ pub view NewChoiceForm(part: Part, on.close) {
 
   <dialog.Dialog aria-label="New choice of {part.name}" on.close={on.close()}>
     <h2>"New choice of {part.name}"</h2>
+    // allow(unchecked-edit): This adds a choice, and shows nothing that it replaces.
     <form
       on.submit={
         await Server.draft.add_choice(part, @look, form)

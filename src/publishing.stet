@@ -1,0 +1,76 @@
+// Previewing the draft's table, and publishing it.
+import calls { Seen }
+import server/backend { Tx, User }
+import ../share/catalog { Catalog }
+import ../share/choices { Choice }
+import ./access
+import ./changes { Changes }
+import ./state { Edition, State }
+import ./typesetting { catalog_of }
+
+pub type EditionNote = state.EditionNote
+
+// All that a manager's decision rests on. The number stands for the edition that it would replace.
+pub data Proposal { number: Int, catalog: Catalog }
+
+pub data Preview {
+  proposal: Proposal,
+  changes: Changes,
+  drafting: List<Choice>,
+  // These are ready, but no approved combination has them.
+  stranded: List<Choice>,
+  // Why this table can't be published, whoever asks.
+  obstacle: Text?,
+  may_publish: Bool,
+}
+
+fn obstacle_to(proposed: Catalog, published: Catalog) -> Text? {
+  if proposed.rows.is_empty() {
+    "The draft approves no combinations, so there's nothing to publish."
+  } else if proposed == published {
+    "The published table is up to date with the draft."
+  } else {
+    none
+  }
+}
+
+export query preview(user: User, db: State) -> Preview {
+  book = access.rulebook(db, user)
+  (published, proposed) = (db.published(), catalog_of(book))
+  left_out = book.entries.filter(entry => not proposed.choices.has(entry.choice))
+  Preview {
+    changes: changes.between(published, proposed),
+    drafting: left_out.filter(entry => not entry.is_ready).map(entry => entry.choice),
+    stranded: left_out.filter(entry => entry.is_ready).map(entry => entry.choice),
+    obstacle: obstacle_to(proposed, published),
+    may_publish: access.may_publish(user),
+    proposal: Proposal { number: db.editions.size() + 1, catalog: proposed },
+  }
+}
+
+// `seen` comes from the browser, so it's only compared. What's saved is made from the draft.
+export mutation publish(
+  user: User,
+  edit db: State,
+  edit tx: Tx,
+  seen: Seen<Proposal>,
+  note: EditionNote,
+) -> Int {
+  proposed = catalog_of(access.rulebook_to_publish(db, user))
+  number = db.editions.size() + 1
+  if seen.value.number != number {
+    fail calls.invalid(
+      "Someone has published since you previewed this. Look over the preview again."
+    )
+  }
+
+  seen.check_unchanged(
+    Proposal { number, catalog: proposed },
+    message: "The draft has changed since you previewed it. Look over the preview again.",
+  )
+  if obstacle_to(proposed, db.published()) is some(why) { fail calls.invalid(why) }
+
+  edition = Edition { catalog: proposed, note, published_at: tx.now, publisher_id: user.id }
+  db.editions.insert(number, edition)
+  number
+}

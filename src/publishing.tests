@@ -1,0 +1,119 @@
+import tasks
+import server/scenarios { TestClient, anonymous, kill, start }
+import ../share/catalog { combination_count }
+import ./account { joined }
+import ./condensing { row_of }
+import ./draft { add_clash, enter_small_range, staff_member }
+import ./editions { PublicEdition }
+import ./main { play }
+import ./people { invited }
+
+with scenarios
+
+pub fn manager(name: Str = "mia") -> TestClient { invited(name, :manager).0 }
+
+pub fn previewed(staff: TestClient) -> Seen<Proposal> {
+  Seen.of(staff.send(Server.publishing.preview()).proposal)
+}
+
+pub fn publish_draft(publisher: TestClient, note: EditionNote = "") {
+  _ = publisher.send(Server.publishing.publish(previewed(publisher), note))
+}
+
+// Returns a manager who has published the small range as edition 1.
+pub fn with_small_edition() -> TestClient {
+  mia = manager()
+  enter_small_range(mia)
+  publish_draft(mia)
+  mia
+}
+
+pub fn in_print() -> PublicEdition {
+  anonymous().send(Server.editions.latest()) else panic("nothing is published")
+}
+
+test "a visitor gets the published rows, through later drafting and a restart" {
+  play(() => {
+    expect anonymous().send(Server.editions.latest()) is none
+    mia = with_small_edition()
+    add_clash(mia, "C", "B")
+    kill()
+    start([])
+    expect in_print().number == 1
+    expect in_print().catalog.rows
+      == [row_of("C", "P W", "A R", "B N"), row_of("M", "P", "A R", "B N")]
+    expect combination_count(mia.send(Server.publishing.preview()).changes.lost.rows) == 4
+  })
+}
+
+test "staff can preview but not publish, and a buyer can do neither" {
+  play(() => {
+    (sam, bo) = (staff_member(), joined("bo"))
+    enter_small_range(sam)
+    expect not sam.send(Server.publishing.preview()).may_publish
+    expect bo.send(Server.publishing.preview()) fails e and e.kind is :forbidden
+    for caller in [copy sam, bo] {
+      expect caller.send(Server.publishing.publish(previewed(sam), "")) fails e
+        and e.message == "Only a manager can publish."
+    }
+  })
+}
+
+test "a manager can't publish a table that has changed since they previewed it" {
+  play(() => {
+    mia = manager()
+    enter_small_range(mia)
+    seen = previewed(mia)
+    add_clash(staff_member(), "C", "B")
+    expect mia.send(Server.publishing.publish(seen, "")) fails e
+      and e.message.starts_with("The draft has changed")
+    expect anonymous().send(Server.editions.latest()) is none
+  })
+}
+
+test "work on a choice that's still being drafted doesn't hold up publishing, or get published" {
+  play(() => {
+    mia = manager()
+    enter_small_range(mia)
+    seen = previewed(mia)
+    mia.send(Server.draft.add_choice(:tape, :red, "X", "Secret", ""))
+    add_clash(mia, "X", "M")
+    _ = mia.send(Server.publishing.publish(seen, ""))
+    expect in_print().catalog.choices.map(choice => choice.code).join("") == "CMPWARNB"
+  })
+}
+
+test "an empty table, or the same one again, isn't published" {
+  play(() => {
+    mia = manager()
+    expect publish_draft(mia) fails e and e.message.contains("nothing to publish")
+    enter_small_range(mia)
+    publish_draft(mia)
+    expect publish_draft(mia) fails e and e.message.contains("up to date")
+  })
+}
+
+test "of three managers who publish at once, one does, and the others are told" {
+  play(() => {
+    simulate(only: [], () => {
+      managers = ["mia", "max", "meg"].map(name => manager(name))
+      enter_small_range(managers[0])
+      call = Server.publishing.publish(previewed(managers[0]), "")
+      replies = tasks.map_index(3, i => managers[i].post_call(call))
+      expect replies.count(reply => reply.contains("Someone has published")) == 2
+      expect in_print().number == 1
+    })
+  })
+}
+
+test "an edition is published once, even if the server crashes or its disk fails" {
+  play(() => {
+    mia = manager()
+    enter_small_range(mia)
+    call = Server.publishing.publish(previewed(mia), "")
+    same_call = mia.with_header("idempotency-key", "first-edition")
+    _ = simulate(() => same_call.post_call(call))
+    expect same_call.send(call) == 1
+    expect in_print().number == 1 and combination_count(in_print().catalog.rows) == 12
+  })
+}

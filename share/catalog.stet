@@ -1,5 +1,5 @@
 // An ordering table, which is all that buyers are ever sent about the range.
-import ./choices { Choice, Code }
+import ./choices { Choice, Part }
 import ./rows { Combination, Row }
 
 // `choices` describes each code that's in the rows, in the order that they're shown in.
@@ -7,6 +7,10 @@ pub data Catalog { choices: List<Choice> = [], rows: List<Row> = [] }
 
 pub fn Catalog.offers(self, combination: Combination) -> Bool {
   @rows.any(row => row.offers(combination))
+}
+
+pub fn Catalog.choices_in(self, row: Row, part: Part) -> List<Choice> {
+  @choices.filter(choice => row.cell(part).has(choice.code))
 }
 
 // No combination is in two rows, so none is counted twice.

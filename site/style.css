@@ -31,3 +31,18 @@ fieldset[name=code] { display: contents }
 button.option { border: 1px solid var(--border); background: var(--card); color: var(--foreground) }
 button.option:hover { border-color: var(--muted-foreground) }
 button.option[aria-pressed=true] { border-color: var(--primary); box-shadow: inset 0 0 0 1px var(--primary); background: color-mix(in srgb, var(--primary) 9%, var(--card)) }
+
+/* Choices, and the tables that list them. */
+.named { display: inline-flex; align-items: start; gap: 0.45rem; overflow-wrap: anywhere; text-align: start }
+.named code { padding: 0; background: none; color: var(--muted-foreground); font-size: 0.85em; white-space: nowrap }
+.rows-table td { vertical-align: top }
+.rows-table .cell { display: grid; gap: 0.2rem; margin: 0; padding: 0; list-style: none }
+.rows-table .cell li { display: flex; margin: 0 }
+.rows-table .row-number { font-family: var(--font-heading); font-size: 1.15em; font-weight: 700; text-align: start }
+
+@media screen { .rows-table.long { max-height: 75vh } }
+@media print {
+  .screen-only, .shell > header { display: none }
+  .rows-table tr { break-inside: avoid }
+  .swatch { print-color-adjust: exact }
+}

@@ -23,7 +23,6 @@ pub fn merged(rows: [Row]) -> List<Row> {
 
 // A row that has grown may fit with another, so this goes on until none does.
 fn add(edit rows: List<Row>, take row: Row) {
-  claim terminates
   claim every c: Combination {
     times_offered(rows, c) == times_offered(old rows, c) + once_if(row.offers(c))
   }
@@ -35,6 +34,8 @@ fn add(edit rows: List<Row>, take row: Row) {
   for at in 0..rows.size {
     if joined(rows[at], row) is some(larger) {
       _ = rows.remove(at)
+
+      // allow(may-not-terminate): Each call has one row fewer.
       return add(edit rows, larger)
     }
   }

@@ -46,3 +46,14 @@ button.option[aria-pressed=true] { border-color: var(--primary); box-shadow: ins
   .rows-table tr { break-inside: avoid }
   .swatch { print-color-adjust: exact }
 }
+
+/* What changes from one edition to the next. */
+main > section.change { border-top-color: var(--tone) }
+.change > h2 { color: var(--tone) }
+.change.lost { --tone: var(--destructive) }
+.change.gained { --tone: var(--success) }
+.choice-lists { display: grid; grid-template-columns: auto 1fr; gap: 0.6rem 1.5rem }
+.choice-lists dt { color: var(--muted-foreground) }
+.choice-lists dd { display: flex; flex-wrap: wrap; gap: 0.4rem 1.25rem; margin: 0 }
+.publisher { display: flex; flex-flow: row wrap; align-items: end; gap: 1rem }
+.publisher > div { flex: 1 1 20rem }

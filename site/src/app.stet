@@ -10,6 +10,7 @@ import ./choices_screen
 import ./clashes_screen
 import ./people_screen
 import ./reset_screens
+import ./review_screen
 import ./sign_in { SignInForm }
 import ./table_screen
 

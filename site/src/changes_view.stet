@@ -1,0 +1,58 @@
+// What's gained and lost from one edition to the next.
+import ../../share/catalog { Catalog, combination_count }
+import ../../share/choices { Choice }
+import ../../src/changes { Changes, Rewording }
+import ./rows_table { Named, RowsTable }
+
+pub fn zippers_in(listing: Catalog) -> Text { combination_count(listing.rows).with_noun("zipper", "zippers") }
+
+pub view ChangesView(difference: Changes) {
+  if not difference.lost.rows.is_empty() {
+    <section class="change lost">
+      <h2>"{zippers_in(difference.lost)} lost"</h2>
+      <RowsTable listing={difference.lost} label="Lost"/>
+    </section>
+  }
+  if not difference.gained.rows.is_empty() {
+    <section class="change gained">
+      <h2>"{zippers_in(difference.gained)} gained"</h2>
+      <RowsTable listing={difference.gained} label="Gained"/>
+    </section>
+  }
+  if difference.added.size + difference.dropped.size + difference.reworded.size > 0 {
+    <section>
+      <h2>"Changes to the choices"</h2>
+      <dl class="choice-lists">
+        <ChoiceList label="New" listed={difference.added}/>
+        <ChoiceList label="Dropped" listed={difference.dropped}/>
+        for change in difference.reworded key change.after.code { <Reworded change={change}/> }
+      </dl>
+    </section>
+  }
+}
+
+// One line of a `choice-lists`, which is left out if it has no choices.
+pub view ChoiceList(label: Str, listed: List<Choice>) {
+  if not listed.is_empty() {
+    <dt>{label}</dt>
+    <dd aria-label={label}>
+      for choice in listed { <Named choice={choice}/> }
+    </dd>
+  }
+}
+
+view Reworded(change: Rewording) {
+  <dt>"Edited"</dt>
+  <dd aria-label="Edited">
+    <Described choice={change.before}/>
+    <span class="muted">" becomes "</span>
+    <Described choice={change.after}/>
+  </dd>
+}
+
+view Described(choice: Choice) {
+  <span class="row">
+    <Named choice={choice}/>
+    if not choice.details.description.is_blank() { <small>" “{choice.details.description}”"</small> }
+  </span>
+}

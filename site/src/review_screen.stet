@@ -1,0 +1,77 @@
+// Where staff preview the next edition, and a manager publishes it.
+import calls
+import router
+import widgets/dialog
+import widgets/toasts
+import ../../share/catalog { combination_count }
+import ../../src/publishing { EditionNote, Preview }
+import ./changes_view { ChangesView, ChoiceList, zippers_in }
+import ./draft_layout { DraftLayout }
+import ./rows_table { RowsTable }
+
+view ReviewScreen() at "/draft/review" in DraftLayout {
+  live preview = await Server.publishing.preview()
+  live proposed = @preview.proposal.catalog
+  live gained = combination_count(@preview.changes.gained.rows)
+  live lost = combination_count(@preview.changes.lost.rows)
+
+  <title>"Review"</title>
+  <dl class="stats">
+    <div><dt>"Zippers"</dt><dd>{combination_count(@proposed.rows).with_commas()}</dd></div>
+    <div><dt>"Rows"</dt><dd>{@proposed.rows.size.with_commas()}</dd></div>
+    <div><dt>"Gained"</dt><dd class.success={@gained > 0}>{@gained.with_commas()}</dd></div>
+    <div><dt>"Lost"</dt><dd class.danger={@lost > 0}>{@lost.with_commas()}</dd></div>
+  </dl>
+  <Publisher preview={@preview}/>
+
+  // Everything in a first edition is gained, so that would only repeat the table.
+  if @preview.proposal.number > 1 { <ChangesView difference={@preview.changes}/> }
+  if @preview.drafting.size + @preview.stranded.size > 0 {
+    <section>
+      <h2>"Left out"</h2>
+      <dl class="choice-lists">
+        <ChoiceList label="Still being drafted" listed={@preview.drafting}/>
+        <ChoiceList label="Ready, but in no zipper" listed={@preview.stranded}/>
+      </dl>
+    </section>
+  }
+  if not @proposed.rows.is_empty() {
+    <section>
+      <h2>"The table as buyers would see it"</h2>
+      <RowsTable listing={@proposed} label="Proposed table" is_edition/>
+    </section>
+  }
+}
+
+view Publisher(preview: Preview) {
+  live decision = calls.deciding_on(preview.proposal)
+
+  action publish(note: EditionNote) {
+    skip if running
+
+    question = "Publish edition {preview.proposal.number}?"
+    (gained, lost) = (zippers_in(preview.changes.gained), zippers_in(preview.changes.lost))
+    detail = "Buyers will gain {gained} and lose {lost}. An edition can't be changed once it's published."
+    if not await dialog.confirm(question, detail: detail, accept: "Publish") { return }
+    number = await Server.publishing.publish(@decision.seen, note)
+    toasts.show("Edition {number} is published.", kind: :success)
+    router.push("/table")
+  }
+
+  if preview.obstacle is some(why) {
+    <p class="alert">{why}</p>
+  } else if preview.may_publish {
+    // allow(unchecked-edit): The note is new, and the proposal is checked as a Seen.
+    <form class="card publisher" on.submit={publish(form)}>
+      <div>
+        <label>
+          "Note for buyers"
+          <textarea name="note" rows="1" placeholder="What's new in this edition (optional)"></textarea>
+        </label>
+      </div>
+      <button class="primary">"Publish edition {preview.proposal.number}"</button>
+    </form>
+  } else {
+    <p class="alert">"When this looks right, ask a manager to publish it."</p>
+  }
+}

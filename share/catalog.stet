@@ -1,12 +1,27 @@
 // An ordering table, which is all that buyers are ever sent about the range.
 import ./choices { Choice, Part }
-import ./rows { Combination, Row }
+import ./rows { Combination, Row, times_offered }
 
 // `choices` describes each code that's in the rows, in the order that they're shown in.
 pub data Catalog { choices: List<Choice> = [], rows: List<Row> = [] }
 
 pub fn Catalog.offers(self, combination: Combination) -> Bool {
+  claim result == (times_offered(@rows, combination) > 0)
+
   @rows.any(row => row.offers(combination))
+}
+
+pub fn Catalog.combinations(self) -> List<Combination> {
+  claim every c: Combination { result.has(c) == (times_offered(@rows, c) > 0) }
+
+  var listed = List<Combination>()
+  for done, row in @rows {
+    invariant every c: Combination { listed.has(c) == (times_offered(@rows[..done], c) > 0) }
+
+    listed.append(row.combinations())
+  }
+
+  listed
 }
 
 pub fn Catalog.choices_in(self, row: Row, part: Part) -> List<Choice> {

@@ -14,6 +14,13 @@ pub fn Combination.code(self, part: Part) -> Code {
 
 pub fn Combination.order_code(self) -> Text { "{@teeth}-{@tape}-{@slider}-{@finish}" }
 
+// Reads an order code as a person might type it.
+pub fn Combination.parse(order_code: Str) -> Combination? {
+  [teeth, tape, slider, finish] =
+    order_code.split('-').list().map(word => Code.of(word.trim().upper_ascii())) else return none
+  Combination { teeth: try teeth, tape: try tape, slider: try slider, finish: try finish }
+}
+
 // A row offers every way of taking one choice from each of its four cells.
 pub data Row { teeth: List<Code>, tape: List<Code>, slider: List<Code>, finish: List<Code> }
 

@@ -34,7 +34,7 @@ fn random_catalog(seed: u64) -> Catalog {
 }
 
 fn order_codes(listing: Catalog) -> List<Text> {
-  listing.rows.flat_map(row => row.combinations()).map(c => c.order_code()).sorted()
+  listing.combinations().map(c => c.order_code()).sorted()
 }
 
 test "the gains and losses are what comparing two full lists finds" (first: u64, second: u64) {

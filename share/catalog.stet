@@ -1,5 +1,5 @@
 // An ordering table, which is all that buyers are ever sent about the range.
-import ./choices { Choice, Part }
+import ./choices { Choice, Code, Part }
 import ./rows { Combination, Row, times_offered }
 
 // `choices` describes each code that's in the rows, in the order that they're shown in.
@@ -22,6 +22,10 @@ pub fn Catalog.combinations(self) -> List<Combination> {
   }
 
   listed
+}
+
+pub fn Catalog.choice(self, part: Part, code: Code) -> Choice? {
+  @choices.first_where(choice => choice.part == part and choice.code == code)
 }
 
 pub fn Catalog.choices_in(self, row: Row, part: Part) -> List<Choice> {

@@ -24,10 +24,10 @@ pub fn between(before: Catalog, after: Catalog) -> Changes {
   Changes {
     gained: only_in(after, before),
     lost: only_in(before, after),
-    added: after.choices.filter(choice => counterpart(choice, before) is none),
-    dropped: before.choices.filter(choice => counterpart(choice, after) is none),
+    added: after.choices.filter(choice => before.choice(choice.part, choice.code) is none),
+    dropped: before.choices.filter(choice => after.choice(choice.part, choice.code) is none),
     reworded: after.choices.filter_map(choice => {
-      earlier = try counterpart(choice, before)
+      earlier = try before.choice(choice.part, choice.code)
       if earlier == choice { none } else { Rewording { before: earlier, after: choice } }
     }),
   }
@@ -39,12 +39,6 @@ spec fn is_difference(rest: [Row], whole: [Row], removed: [Row]) -> Bool {
     times_offered(rest, c)
       == if times_offered(removed, c) > 0 { 0 } else { times_offered(whole, c) }
   }
-}
-
-fn counterpart(choice: Choice, other: Catalog) -> read Choice? {
-  from other
-
-  other.choices.first_where(it => it.code == choice.code and it.part == choice.part)
 }
 
 fn only_in(whole: Catalog, other: Catalog) -> Catalog {

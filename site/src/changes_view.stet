@@ -4,7 +4,9 @@ import ../../share/choices { Choice }
 import ../../src/changes { Changes, Rewording }
 import ./rows_table { Named, RowsTable }
 
-pub fn zippers_in(listing: Catalog) -> Text { combination_count(listing.rows).with_noun("zipper", "zippers") }
+pub fn zippers_in(listing: Catalog) -> Text {
+  combination_count(listing.rows).with_noun("zipper", "zippers")
+}
 
 pub view ChangesView(difference: Changes) {
   if not difference.lost.rows.is_empty() {
@@ -53,6 +55,8 @@ view Reworded(change: Rewording) {
 view Described(choice: Choice) {
   <span class="row">
     <Named choice={choice}/>
-    if not choice.details.description.is_blank() { <small>" “{choice.details.description}”"</small> }
+    if not choice.details.description.is_blank() {
+      <small>" “{choice.details.description}”"</small>
+    }
   </span>
 }

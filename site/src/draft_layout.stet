@@ -24,7 +24,9 @@ pub view DraftLayout(children: view()) in Shell {
     <a href="/draft/clashes" aria-current={if @step == "clashes" { "page" }}>
       "Clashes" <span class="badge">"{@overview.clashes.size}"</span>
     </a>
-    <a href="/draft/review" aria-current={if @step == "review" { "page" }}>"Review and publish"</a>
+    <a href="/draft/review" aria-current={if @step == "review" { "page" }}>
+      "Review and publish"
+    </a>
   </nav>
   children()
 }

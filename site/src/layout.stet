@@ -41,6 +41,7 @@ pub view Shell(children: view()) in Layout {
     <header>
       <Brand/>
       <nav aria-label="Main">
+        <a href="/" aria-current={current_if("")}><Icon name={icons.search}/>"Find"</a>
         <a href="/table" aria-current={current_if("table")}><Icon name={icons.table_2}/>"Table"</a>
         if @viewer?.may_draft == true {
           <a href="/draft" aria-current={current_if("draft")}>

@@ -51,7 +51,8 @@ view Publisher(preview: Preview) {
 
     question = "Publish edition {preview.proposal.number}?"
     (gained, lost) = (zippers_in(preview.changes.gained), zippers_in(preview.changes.lost))
-    detail = "Buyers will gain {gained} and lose {lost}. An edition can't be changed once it's published."
+    detail =
+      "Buyers will gain {gained} and lose {lost}. An edition can't be changed once it's published."
     if not await dialog.confirm(question, detail: detail, accept: "Publish") { return }
     number = await Server.publishing.publish(@decision.seen, note)
     toasts.show("Edition {number} is published.", kind: :success)
@@ -66,7 +67,11 @@ view Publisher(preview: Preview) {
       <div>
         <label>
           "Note for buyers"
-          <textarea name="note" rows="1" placeholder="What's new in this edition (optional)"></textarea>
+          <textarea
+            name="note"
+            rows="1"
+            placeholder="What's new in this edition (optional)"
+          ></textarea>
         </label>
       </div>
       <button class="primary">"Publish edition {preview.proposal.number}"</button>

@@ -39,9 +39,18 @@ pub view RowsTable(listing: Catalog, label: Str, is_edition: Bool = false) {
   live lines = lines_of(listing)
   live is_long = @lines.size > one_page
   live columns = [
-    data_table.column("number", "Row", sortable: false, hidden: not is_edition, cell_class: "row-number", searchable: false),
+    data_table.column(
+      "number",
+      "Row",
+      sortable: false,
+      hidden: not is_edition,
+      cell_class: "row-number",
+      searchable: false,
+    ),
   ]
-    + Part.all.map(part => data_table.column(part.name, part.label, sortable: false, cell_class: "wrap"))
+    + Part.all.map(
+      part => data_table.column(part.name, part.label, sortable: false, cell_class: "wrap")
+    )
     + [data_table.column("count", "Zippers", sortable: false, searchable: false)]
   live table = data_table.table(@lines, line => "{line.number}", @columns, is_paged: not @is_long)
 

@@ -34,7 +34,9 @@ pub view Sheet(edition: PublicEdition) {
         "{@zippers} in {@listing.rows.size.with_noun("row", "rows")}"
       </p>
     </hgroup>
-    <button class="screen-only" on.click={Window.print()}><Icon name={icons.printer}/>"Print"</button>
+    <button class="screen-only" on.click={Window.print()}>
+      <Icon name={icons.printer}/>"Print"
+    </button>
   </header>
   <p class="how-to">
     <strong>"Stay within one row, and take one choice from each column. "</strong>

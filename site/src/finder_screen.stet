@@ -1,0 +1,113 @@
+// The front page, where a buyer picks four choices and learns whether they can be ordered.
+import calls
+import ../../share/catalog { Catalog }
+import ../../share/choices { Code, Part }
+import ../../share/rows { Combination }
+import ../../src/editions
+import ./layout { Shell }
+import ./picks { Picks }
+import ./pictures { Swatch }
+import ./table_screen { NothingPublished }
+import ./verdict { Verdict }
+
+// The picks are in the address, so that a buyer can send a colleague the link.
+view FinderScreen(
+  edit teeth: Text = "",
+  edit tape: Text = "",
+  edit slider: Text = "",
+  edit finish: Text = "",
+) at "/" in Shell {
+  live latest = await Server.editions.latest()
+  live picked = Picks {
+    teeth: Code.of(@teeth),
+    tape: Code.of(@tape),
+    slider: Code.of(@slider),
+    finish: Code.of(@finish),
+  }
+
+  fn show(next: Picks) {
+    @teeth = next.teeth else ""
+    @tape = next.tape else ""
+    @slider = next.slider else ""
+    @finish = next.finish else ""
+  }
+
+  <title>"Find a zipper"</title>
+  if @latest is some(edition) {
+    <header>
+      <hgroup>
+        <h1>"Find your zipper"</h1>
+        <p>"Pick one of each, and we'll tell you whether we can make it."</p>
+      </hgroup>
+      <CodeLookup on.find={show(Picks.of(value))}/>
+    </header>
+    <div class="finder">
+      <div class="pickers">
+        for part in Part.all {
+          <Picker part={part} listing={edition.catalog} picked={@picked} on.pick={show(value)}/>
+        }
+      </div>
+      <aside class="card stack" aria-label="Your zipper">
+        <Verdict edition={edition} picked={@picked} on.pick={show(value)}/>
+        if @picked != Picks {} {
+          <button class="link" on.click={show(Picks {})}>"Start over"</button>
+        }
+      </aside>
+    </div>
+  } else {
+    <NothingPublished/>
+  }
+}
+
+view CodeLookup(on.find: Combination) {
+  fn look_up(order_code: Text) {
+    found = Combination.parse(order_code) else fail calls.invalid(
+      "An order code is four codes with dashes between them.",
+      field: "order_code",
+    )
+    on.find(found)
+  }
+
+  <form class="row lookup" on.submit={look_up(form)}>
+    <div>
+      <input
+        name="order_code"
+        aria-label="Order code"
+        placeholder="Have an order code?"
+        autocomplete="off"
+      />
+    </div>
+    <button>"Check"</button>
+  </form>
+}
+
+// A choice that doesn't go with the other picks can still be picked, to ask what's closest.
+view Picker(part: Part, listing: Catalog, picked: Picks, on.pick: Picks) {
+  <fieldset aria-label={part.label}>
+    <legend>{part.label}</legend>
+    <div class="options">
+      for choice in listing.choices if choice.part == part {
+        is_picked = picked.code(part) == choice.code
+        with_it = picked.with_code(part, choice.code)
+        is_unavailable = with_it.matches_in(listing) == 0
+        <button
+          class="option"
+          class.unavailable={is_unavailable}
+          aria-label={choice.details.name}
+          aria-description={
+            if is_unavailable { "Not with your other picks" } else { choice.details.description }
+          }
+          aria-pressed={is_picked}
+          on.click={on.pick(if is_picked { picked.with_code(part, none) } else { with_it })}
+        >
+          <Swatch look={choice.details.look}/>
+          <span>
+            <strong>{choice.details.name}</strong>
+            <small>{choice.details.description}</small>
+            <small class="hint">"Not with your other picks"</small>
+          </span>
+        </button>
+      }
+    </div>
+  </fieldset>
+}

@@ -1,0 +1,136 @@
+// Tells a buyer whether their picks can be ordered, and if not, what's closest.
+import icons { Icon }
+import widgets/toasts
+import ../../share/alternatives { changed_parts, closest }
+import ../../share/catalog { Catalog }
+import ../../share/choices { Part }
+import ../../share/rows { Combination }
+import ../../src/editions { PublicEdition }
+import ./picks { Picks }
+import ./rows_table { Named }
+
+// Gives "the teeth", or "the teeth, tape and slider".
+fn the_parts(parts: [Part]) -> Text {
+  names = parts.map(part => part.name)
+  if names.size < 2 { return "the {names.join("")}" }
+  "the {names[..names.size - 1].join(", ")} and {names[names.size - 1]}"
+}
+
+pub view Verdict(edition: PublicEdition, picked: Picks, on.pick: Picks) {
+  live listing = edition.catalog
+
+  <div class="verdict" role="status">
+    if picked.combination() is some(wanted) {
+      if @listing.rows.find_where(row => row.offers(wanted)) is some(at) {
+        <h2 class="success"><Icon name={icons.circle_check}/>"We can make this"</h2>
+        <p>"It's in "<a href="/table">"row {at + 1} of edition {edition.number}"</a>"."</p>
+      } else {
+        <h2 class="warning"><Icon name={icons.circle_slash}/>"We don't offer this one"</h2>
+        <p>"It's in no row of edition {edition.number}."</p>
+      }
+    } else {
+      count = picked.matches_in(@listing)
+      <h2>"Pick {the_parts(Part.all.filter(part => picked.code(part) is none))}"</h2>
+      if count == 0 {
+        <p>"No zipper has these picks together. Pick the rest, and we'll show you the closest."</p>
+      } else {
+        <p>"You have {count.with_noun("zipper", "zippers")} to choose from."</p>
+      }
+    }
+    for part in Part.all {
+      if picked.code(part) is some(code) and @listing.choice(part, code) is none {
+        <p>"This edition has no {part.name} with the code {code}."</p>
+      }
+    }
+  </div>
+  if picked.combination() is some(wanted) {
+    if @listing.offers(wanted) {
+      <OrderCode code={wanted.order_code()}/>
+    } else {
+      <Suggestions listing={@listing} wanted={wanted} on.pick={on.pick(Picks.of(value))}/>
+    }
+  }
+}
+
+view OrderCode(code: Str) {
+  <div class="order-code">
+    <div><small>"Order code"</small><output>{code}</output></div>
+    <button
+      on.click={
+        if await Clipboard.write(code) {
+          toasts.show("Copied {code}")
+        } else {
+          toasts.show("Your browser wouldn't copy it.", kind: :error)
+        }
+      }
+    >
+      <Icon name={icons.clipboard}/>"Copy"
+    </button>
+  </div>
+}
+
+view Suggestions(listing: Catalog, wanted: Combination, on.pick: Combination) {
+  var kept = List<Part>()
+  live found = closest(listing, wanted, @kept)
+
+  <fieldset class="kept">
+    <legend>"Must keep"</legend>
+    for part in Part.all {
+      <label>
+        <input
+          type="checkbox"
+          aria-label="Keep the {part.name}"
+          checked={@kept.has(part)}
+          on.change={if checked { @kept.push(part) } else { @kept.retain(it => it != part) }}
+        />
+        {part.label}
+      </label>
+    }
+  </fieldset>
+  if @found.is_empty() {
+    <p class="empty">"Nothing that we offer keeps {the_parts(@kept)} that you picked."</p>
+  }
+  for parts in ways_to_change(wanted, @found) key parts {
+    <Way
+      parts={parts}
+      listing={listing}
+      found={@found.filter(it => changed_parts(wanted, it) == parts)}
+      on.pick={on.pick(value)}
+    />
+  }
+}
+
+// A new finish matters less to a design than new teeth do, so the later parts' changes come first.
+fn ways_to_change(wanted: Combination, found: [Combination]) -> List<List<Part>> {
+  var ways = List<List<Part>>()
+  for other in found {
+    parts = changed_parts(wanted, other)
+    if not ways.has(parts) { ways.push(parts) }
+  }
+
+  ways.sorted_by(parts => Part.all.map(part => parts.has(part)))
+}
+
+const first_few = 6
+
+// The suggestions that change the same parts.
+view Way(parts: List<Part>, listing: Catalog, found: List<Combination>, on.pick: Combination) {
+  var shows_all = false
+  live shown = if @shows_all { found } else { found[..min(found.size, first_few)] }
+
+  <div class="way">
+    <h3>"Change {the_parts(parts)}"</h3>
+    <div class="row">
+      for other in @shown key other.order_code() {
+        <button class="option" data-tip={other.order_code()} on.click={on.pick(other)}>
+          for choice in parts.filter_map(part => listing.choice(part, other.code(part))) {
+            <Named choice={choice}/>
+          }
+        </button>
+      }
+      if @shown.size < found.size {
+        <button class="link" on.click={@shows_all = true}>"{found.size - @shown.size} more"</button>
+      }
+    </div>
+  </div>
+}

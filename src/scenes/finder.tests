@@ -1,0 +1,85 @@
+import test_tabs { BrowserTab, css }
+import server/scenarios { anonymous, becomes_true, wait }
+import ../draft { add_clash, add_ready }
+import ../main { play }
+import ../publishing { publish_draft, with_small_edition }
+
+with scenarios, test_tabs
+
+pub fn pick(tab: BrowserTab, names: [Str]) {
+  for name in names { tab.click(name) }
+}
+
+fn verdict(tab: BrowserTab) -> Text { tab.texts(css(".verdict > *")).join(" | ") }
+fn suggestions(tab: BrowserTab) -> Text { tab.texts(css(".way h3, .way .named")).join(" | ") }
+
+test "each pick narrows the count and marks what won't go, and four give an order code" {
+  play(() => {
+    _ = with_small_edition()
+    tab = anonymous().open_tab("/")
+    expect verdict(tab)
+      == "Pick the teeth, tape, slider and finish | You have 12 zippers to choose from."
+    pick(tab, ["Metal"])
+    expect verdict(tab) == "Pick the tape, slider and finish | You have 4 zippers to choose from."
+    expect tab.texts(css(".unavailable strong")) == ["Waterproof"]
+
+    pick(tab, ["Polyester", "Ring pull", "Brass"])
+    tab.reload()
+    expect verdict(tab) == "We can make this | It's in row 2 of edition 1."
+    expect tab.texts(css("output")) == ["M-P-R-B"]
+    pick(tab, ["Brass"])
+    expect verdict(tab) == "Pick the finish | You have 2 zippers to choose from."
+  })
+}
+
+test "an unavailable combination gets the closest ones, which keep what the buyer must" {
+  play(() => {
+    mia = with_small_edition()
+    add_clash(mia, "P", "B")
+    publish_draft(mia)
+    tab = anonymous().open_tab("/")
+    pick(tab, ["Metal", "Waterproof", "Auto-lock", "Nickel"])
+    expect verdict(tab) == "We don't offer this one | It's in no row of edition 2."
+    expect suggestions(tab) == "Change the tape | Polyester P | Change the teeth | Coil C"
+
+    pick(tab, ["Brass"])
+    expect suggestions(tab) == "Change the teeth | Coil C"
+    tab.click("Keep the teeth")
+    expect suggestions(tab) == "Change the tape and finish | Polyester P | Nickel N"
+    tab.click("Keep the tape")
+    expect tab.is_visible("Nothing that we offer keeps the teeth and tape that you picked.")
+
+    tab.click("Keep the tape")
+    tab.click(css(".way button"))
+    expect tab.texts(css("output")) == ["M-P-A-N"]
+  })
+}
+
+test "a typed order code is checked, and a mistake in it is explained" {
+  play(() => {
+    _ = with_small_edition()
+    tab = anonymous().open_tab("/")
+    tab.type("Order code", "c-w")
+    tab.click("Check")
+    expect tab.is_visible("An order code is four codes with dashes between them.")
+    tab.type("Order code", "c-w-r-n")
+    tab.click("Check")
+    expect verdict(tab) == "We can make this | It's in row 1 of edition 1."
+  })
+}
+
+test "a check goes by the published table, and not by the draft, until that's published" {
+  play(() => {
+    mia = with_small_edition()
+    add_ready(mia, "X", "Reflective", :orange)
+    add_clash(mia, "C", "P")
+    tab = anonymous().open_tab("/?teeth=C&tape=X&slider=A&finish=N")
+    wait(15s)
+    expect verdict(tab).ends_with("This edition has no tape with the code X.")
+    expect suggestions(tab) == "Change the tape | Polyester P | Waterproof W"
+    expect not tab.screen().contains("Reflective")
+
+    publish_draft(mia)
+    expect becomes_true(15s, () => verdict(tab).starts_with("We can make this"))
+  })
+}

@@ -1,12 +1,12 @@
 // The front page, where a buyer picks four choices and learns whether they can be ordered.
 import calls
 import ../../share/catalog { Catalog }
-import ../../share/choices { Code, Part }
+import ../../share/choices { Choice, Code, Look, Part }
 import ../../share/rows { Combination }
 import ../../src/editions
 import ./layout { Shell }
 import ./picks { Picks }
-import ./pictures { Swatch }
+import ./pictures { Swatch, Zipper }
 import ./table_screen { NothingPublished }
 import ./verdict { Verdict }
 
@@ -48,6 +48,7 @@ view FinderScreen(
         }
       </div>
       <aside class="card stack" aria-label="Your zipper">
+        <Likeness listing={edition.catalog} picked={@picked}/>
         <Verdict edition={edition} picked={@picked} on.pick={show(value)}/>
         if @picked != Picks {} {
           <button class="link" on.click={show(Picks {})}>"Start over"</button>
@@ -57,6 +58,24 @@ view FinderScreen(
   } else {
     <NothingPublished/>
   }
+}
+
+// A part that hasn't been picked is drawn plain.
+view Likeness(listing: Catalog, picked: Picks) {
+  live chosen = listing.choices.filter(choice => picked.code(choice.part) == choice.code)
+  live names = @chosen.map(choice => choice.details.name).join(", ")
+
+  <Zipper
+    teeth={look_of(@chosen, :teeth) else :metal}
+    tape={look_of(@chosen, :tape) else :gray}
+    slider={look_of(@chosen, :slider) else :bar_pull}
+    finish={look_of(@chosen, :finish) else :silver}
+    label={if @chosen.is_empty() { "A plain zipper" } else { "A zipper with {@names}" }}
+  />
+}
+
+fn look_of(chosen: [Choice], part: Part) -> Look? {
+  chosen.first_where(choice => choice.part == part)?.details.look
 }
 
 view CodeLookup(on.find: Combination) {

@@ -17,3 +17,11 @@
 .coil .teeth.lower { stroke-dashoffset: 2.5 }
 .concealed .teeth { stroke: none }
 .concealed .seam { stroke: #0009 }
+
+.zipper { display: block; width: 100%; border-radius: var(--radius); background: #e9e5dc; --teeth: color-mix(in srgb, var(--tape) 72%, #c8c8c8) }
+.zipper.metal { --teeth: var(--metal) }
+.zipper .tape { fill: none; stroke: var(--tape); stroke-width: 42; transition: stroke 0.2s }
+.zipper .stitches { stroke-width: 1.2 }
+.zipper .teeth { filter: drop-shadow(0 0 0.7px #000c) }
+.zipper .slider { filter: drop-shadow(1px 2px 2px #0007) }
+.zipper .hardware { transition: fill 0.2s }

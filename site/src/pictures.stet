@@ -1,4 +1,4 @@
-// Drawings of a choice. pictures.css gives each kind of teeth its shape, as a dashed line.
+// Drawings of a choice, and of a whole zipper. pictures.css gives each kind of teeth its shape, as a dashed line.
 import ../../share/choices { Look }
 
 // A small picture that goes beside a choice's name.
@@ -25,6 +25,44 @@ pub view Swatch(look: Look) {
       }
     }
   </svg>
+}
+
+// A zipper that's open at its left end. Only metal teeth take the finish, and the others are the
+// color of the tape.
+pub view Zipper(teeth: Look, tape: Look, slider: Look, finish: Look, label: Str) {
+  live metal = if finish is :matching { tape.color } else { finish.color }
+
+  <svg
+    class="zipper {teeth.name}"
+    viewBox="0 0 440 190"
+    role="img"
+    aria-label={label}
+    style.--tape={tape.color}
+    style.--metal={@metal}
+  >
+    <Side is_lower={false}/>
+    <g transform="matrix(1 0 0 -1 0 190)"><Side is_lower/></g>
+    <path class="seam" d="M170 95H440"/>
+    <g transform="translate(170 95)"><Slider look={slider}/></g>
+    if slider is :two_way {
+      <g transform="translate(400 95) scale(-1 1)"><Slider look={slider}/></g>
+    }
+  </svg>
+}
+
+// One tape and its teeth.
+view Side(is_lower: Bool) {
+  <path class="tape" d="M-20 22Q70 74 170 74H440"/>
+  <path class="stitches" d="M-20 11Q72 64 170 64H440"/>
+  <path class="teeth" class.lower={is_lower} d="M-20 48Q66 91 170 91H440"/>
+}
+
+view Slider(look: Look) {
+  <g class="slider">
+    <path class="hardware" d="M-28 -19Q-26 -28 -12 -26L26 -17V17L-12 26Q-26 28 -28 19Q-35 0 -28 -19Z"/>
+    <g transform="rotate(14) scale(1.2)"><Pull look={if look is :two_way { :bar_pull } else { look }}/></g>
+    <rect class="hardware" x="-18" y="-5" width="30" height="10" rx="5"/>
+  </g>
 }
 
 // The tab that's pulled. It hangs to the right from the origin.

@@ -83,3 +83,15 @@ test "a check goes by the published table, and not by the draft, until that's pu
     expect becomes_true(15s, () => verdict(tab).starts_with("We can make this"))
   })
 }
+
+test "the drawing has the teeth, the tape's color and the finish that were picked" {
+  play(() => {
+    _ = with_small_edition()
+    (tab, drawing) = (anonymous().open_tab("/?teeth=C&tape=W&slider=R&finish=B"), css(".zipper"))
+    expect tab.attribute(drawing, "aria-label")
+      == "A zipper with Coil, Waterproof, Ring pull, Brass"
+    expect tab.count(css(".zipper.coil")) == 1
+    style = tab.attribute(drawing, "style") else ""
+    expect style.contains("--tape: #1f6f78") and style.contains("--metal: #dcb04a")
+  })
+}

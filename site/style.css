@@ -35,14 +35,17 @@ button.option[aria-pressed=true] { border-color: var(--primary); box-shadow: ins
 /* Choices, and the tables that list them. */
 .named { display: inline-flex; align-items: start; gap: 0.45rem; overflow-wrap: anywhere; text-align: start }
 .named code { padding: 0; background: none; color: var(--muted-foreground); font-size: 0.85em; white-space: nowrap }
-.rows-table td { vertical-align: top }
+.rows-table td { padding-block: 0.7rem; vertical-align: top }
 .rows-table .cell { display: grid; gap: 0.2rem; margin: 0; padding: 0; list-style: none }
 .rows-table .cell li { display: flex; margin: 0 }
-.rows-table .row-number { font-family: var(--font-heading); font-size: 1.15em; font-weight: 700; text-align: start }
+.rows-table .row-number { font-family: var(--font-heading); font-size: 1.15em; font-weight: 700; line-height: 1.2 }
 
 @media screen { .rows-table.long { max-height: 75vh } }
 @media print {
   .screen-only, .shell > header { display: none }
+
+  /* A search that hides rows is printed, so that nobody takes the page for the whole table. */
+  .row-search:has(:placeholder-shown) { display: none }
   .rows-table tr { break-inside: avoid }
   .swatch { print-color-adjust: exact }
 }
@@ -55,5 +58,3 @@ main > section.change { border-top-color: var(--tone) }
 .choice-lists { display: grid; grid-template-columns: auto 1fr; gap: 0.6rem 1.5rem }
 .choice-lists dt { color: var(--muted-foreground) }
 .choice-lists dd { display: flex; flex-wrap: wrap; gap: 0.4rem 1.25rem; margin: 0 }
-.publisher { display: flex; flex-flow: row wrap; align-items: end; gap: 1rem }
-.publisher > div { flex: 1 1 20rem }

@@ -5,8 +5,9 @@ import ../../share/choices { Choice, Code, Look, Part }
 import ../../share/rows { Combination }
 import ../../src/editions
 import ./layout { Shell }
+import ./picker { Picker }
 import ./picks { Picks }
-import ./pictures { Swatch, Zipper }
+import ./pictures { Zipper }
 import ./table_screen { NothingPublished }
 import ./verdict { Verdict }
 
@@ -100,33 +101,3 @@ view CodeLookup(on.find: Combination) {
   </form>
 }
 
-// A choice that doesn't go with the other picks can still be picked, to ask what's closest.
-view Picker(part: Part, listing: Catalog, picked: Picks, on.pick: Picks) {
-  <fieldset aria-label={part.label}>
-    <legend>{part.label}</legend>
-    <div class="options">
-      for choice in listing.choices if choice.part == part {
-        is_picked = picked.code(part) == choice.code
-        with_it = picked.with_code(part, choice.code)
-        is_unavailable = with_it.matches_in(listing) == 0
-        <button
-          class="option"
-          class.unavailable={is_unavailable}
-          aria-label={choice.details.name}
-          aria-description={
-            if is_unavailable { "Not with your other picks" } else { choice.details.description }
-          }
-          aria-pressed={is_picked}
-          on.click={on.pick(if is_picked { picked.with_code(part, none) } else { with_it })}
-        >
-          <Swatch look={choice.details.look}/>
-          <span>
-            <strong>{choice.details.name}</strong>
-            <small>{choice.details.description}</small>
-            <small class="hint">"Not with your other picks"</small>
-          </span>
-        </button>
-      }
-    </div>
-  </fieldset>
-}

@@ -44,6 +44,7 @@ pub view RowsTable(listing: Catalog, label: Str, is_edition: Bool = false) {
       "Row",
       sortable: false,
       hidden: not is_edition,
+      width: 56,
       cell_class: "row-number",
       searchable: false,
     ),
@@ -55,7 +56,7 @@ pub view RowsTable(listing: Catalog, label: Str, is_edition: Bool = false) {
   live table = data_table.table(@lines, line => "{line.number}", @columns, is_paged: not @is_long)
 
   if is_edition {
-    <div class="screen-only"><data_table.Search table={@table} label="Find a choice"/></div>
+    <div class="row-search"><data_table.Search table={@table} label="Find a choice"/></div>
   }
   <data_table.Table table={@table} label={label} class="rows-table" class.long={@is_long}>
     view cell(line, field) {

@@ -1,7 +1,7 @@
 .how-to { max-width: 46rem }
 .key { break-inside: avoid }
 .key .columns { --column-width: 9rem }
-h3 { margin-bottom: 0.5rem; color: var(--muted-foreground); font-size: 0.8rem; letter-spacing: 0.06em; text-transform: uppercase }
+h3 { margin-block: 0.5rem; color: var(--muted-foreground); font-size: 0.8rem; letter-spacing: 0.06em; text-transform: uppercase }
 dl { display: block }
-dt { color: var(--foreground) }
-dd { margin: 0 0 0.6rem 1.7rem; color: var(--muted-foreground); font-size: 0.9em; overflow-wrap: anywhere }
+dt { display: flex; color: var(--foreground) }
+dd { margin: 0 0 0.7rem 1.7rem; padding: 0; color: var(--muted-foreground); font-size: 0.9em; overflow-wrap: anywhere }

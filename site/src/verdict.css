@@ -5,5 +5,6 @@
 output { font-family: ui-monospace, monospace; font-size: 1.3rem; font-weight: 600; overflow-wrap: anywhere }
 .kept { display: flex; flex-flow: row wrap; gap: 0.25rem 1rem }
 .kept label { display: flex; align-items: center; gap: 0.35rem }
-h3, legend { margin-bottom: 0.4rem; font-size: 0.9rem; font-weight: 600 }
+.kept legend { margin-bottom: 0; padding-bottom: 0.3rem; color: var(--muted-foreground); font-size: 0.9rem; font-weight: 400 }
+h3 { margin-bottom: 0.4rem; font-size: 0.9rem; font-weight: 600 }
 .way .option { flex-wrap: wrap; justify-content: start; height: auto; padding-block: 0.35rem; font-weight: 400; white-space: normal }

@@ -26,7 +26,7 @@ pub view Verdict(edition: PublicEdition, picked: Picks, on.pick: Picks) {
         <p>"It's in "<a href="/table">"row {at + 1} of edition {edition.number}"</a>"."</p>
       } else {
         <h2 class="warning"><Icon name={icons.circle_slash}/>"We don't offer this one"</h2>
-        <p>"It's in no row of edition {edition.number}."</p>
+        <p>"It isn't in edition {edition.number}. Here's what comes closest."</p>
       }
     } else {
       count = picked.matches_in(@listing)
@@ -71,10 +71,23 @@ view OrderCode(code: Str) {
 
 view Suggestions(listing: Catalog, wanted: Combination, on.pick: Combination) {
   var kept = List<Part>()
-  live found = closest(listing, wanted, @kept)
+  live found = closest(listing, wanted, @kept).sorted_by(it => {
+    Part.all.map(part => listing.choices.find_where(choice => choice.code == it.code(part)) else 0)
+  })
 
+  if @found.is_empty() {
+    <p class="empty">"Nothing that we offer keeps {the_parts(@kept)} that you picked."</p>
+  }
+  for parts in ways_to_change(wanted, @found) key parts {
+    <Way
+      parts={parts}
+      listing={listing}
+      found={@found.filter(it => changed_parts(wanted, it) == parts)}
+      on.pick={on.pick(value)}
+    />
+  }
   <fieldset class="kept">
-    <legend>"Must keep"</legend>
+    <legend>"Is there a part that you must keep?"</legend>
     for part in Part.all {
       <label>
         <input
@@ -87,17 +100,6 @@ view Suggestions(listing: Catalog, wanted: Combination, on.pick: Combination) {
       </label>
     }
   </fieldset>
-  if @found.is_empty() {
-    <p class="empty">"Nothing that we offer keeps {the_parts(@kept)} that you picked."</p>
-  }
-  for parts in ways_to_change(wanted, @found) key parts {
-    <Way
-      parts={parts}
-      listing={listing}
-      found={@found.filter(it => changed_parts(wanted, it) == parts)}
-      on.pick={on.pick(value)}
-    />
-  }
 }
 
 // A new finish matters less to a design than new teeth do, so the later parts' changes come first.

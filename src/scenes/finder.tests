@@ -22,6 +22,7 @@ test "each pick narrows the count and marks what won't go, and four give an orde
     pick(tab, ["Metal"])
     expect verdict(tab) == "Pick the tape, slider and finish | You have 4 zippers to choose from."
     expect tab.texts(css(".unavailable strong")) == ["Waterproof"]
+    expect tab.texts(css(".hint")) == ["Not with Metal"]
 
     pick(tab, ["Polyester", "Ring pull", "Brass"])
     tab.reload()
@@ -39,7 +40,8 @@ test "an unavailable combination gets the closest ones, which keep what the buye
     publish_draft(mia)
     tab = anonymous().open_tab("/")
     pick(tab, ["Metal", "Waterproof", "Auto-lock", "Nickel"])
-    expect verdict(tab) == "We don't offer this one | It's in no row of edition 2."
+    expect verdict(tab)
+      == "We don't offer this one | It isn't in edition 2. Here's what comes closest."
     expect suggestions(tab) == "Change the tape | Polyester P | Change the teeth | Coil C"
 
     pick(tab, ["Brass"])
@@ -93,5 +95,22 @@ test "the drawing has the teeth, the tape's color and the finish that were picke
     expect tab.count(css(".zipper.coil")) == 1
     style = tab.attribute(drawing, "style") else ""
     expect style.contains("--tape: #1f6f78") and style.contains("--metal: #dcb04a")
+  })
+}
+
+test "a choice is only marked for a problem that it has a share in" {
+  play(() => {
+    mia = with_small_edition()
+    add_ready(mia, "G", "Gunmetal", :gunmetal)
+    add_clash(mia, "C", "N")
+    add_clash(mia, "P", "B")
+    add_clash(mia, "R", "G")
+    publish_draft(mia)
+
+    // Any two of coil, polyester and a ring pull go together, but all three leave no finish.
+    tab = anonymous().open_tab("/?teeth=C&tape=P")
+    expect tab.texts(css("[aria-label=Slider] .hint")) == ["Not with your other picks"]
+    tab.visit("/?teeth=M&tape=W")
+    expect tab.texts(css("[aria-label=Slider] .hint")).is_empty()
   })
 }

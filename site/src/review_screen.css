@@ -1,0 +1,5 @@
+.stats > div { border-top: 0 }
+form.publisher { display: grid; grid-template-columns: minmax(0, 1fr) auto; gap: 1rem; align-items: end; max-width: none }
+textarea { min-height: 0 }
+
+@media (max-width: 40rem) { form.publisher { grid-template-columns: minmax(0, 1fr) } }

@@ -5,7 +5,7 @@ import server/backend { User }
 import server/private_rows { Private }
 import ./roles { Role }
 import ./rulebook { Rulebook }
-import ./state { plant, State }
+import ./state { Edition, plant, State }
 
 pub fn may_draft(user: User) -> Bool { user.role >= Role.staff.rank() }
 pub fn may_publish(user: User) -> Bool { user.role >= Role.manager.rank() }
@@ -36,4 +36,9 @@ pub fn edit_rulebook<T>(
   outcome = change(edit book)
   db.rulebook.put(plant, Private(plant, book))
   outcome
+}
+
+// Buyers don't need the names of the plant's staff.
+pub fn publisher_name(db: State, user: User?, edition: Edition) -> Text? {
+  if user is some(known) and may_draft(known) { db.names.get(edition.publisher_id) } else { none }
 }

@@ -1,20 +1,55 @@
 // What has been published, which anyone may read.
+import calls
 import server/backend { User }
-import ../share/catalog { Catalog }
+import ../share/catalog { Catalog, combination_count }
+import ./access
+import ./changes { Changes }
 import ./state { Edition, State }
 
-pub data PublicEdition { number: Int, published_at: Moment, note: Text, catalog: Catalog }
+pub data PublicEdition { number: Int, published_at: Moment, catalog: Catalog }
 
-fn shown(number: Int, take saved: Edition) -> PublicEdition {
-  PublicEdition {
-    number,
-    published_at: saved.published_at,
-    note: saved.note,
-    catalog: saved.catalog,
-  }
+pub data Summary {
+  key number: Int,
+  published_at: Moment,
+  publisher: Text?,
+  note: Text,
+  zipper_count: Int,
+  gained: Int,
+  lost: Int,
+}
+
+pub data Record { edition: PublicEdition, note: Text, changes: Changes, latest_number: Int }
+
+fn shown(number: Int, saved: Edition) -> PublicEdition {
+  PublicEdition { number, published_at: saved.published_at, catalog: saved.catalog }
 }
 
 export query latest(_user: User?, db: State) -> PublicEdition? by anyone {
   number = db.editions.size()
   shown(number, try db.editions.get(number))
+}
+
+export query history(user: User?, db: State) -> List<Summary> by anyone {
+  db.editions.all().reversed().map(row => {
+    saved = row.value()
+    Summary {
+      number: row.key(),
+      published_at: saved.published_at,
+      publisher: access.publisher_name(db, user, saved),
+      note: saved.note,
+      zipper_count: combination_count(saved.catalog.rows),
+      gained: combination_count(saved.changes.gained.rows),
+      lost: combination_count(saved.changes.lost.rows),
+    }
+  })
+}
+
+export query numbered(_user: User?, db: State, number: Int) -> Record by anyone {
+  saved = db.editions.get(number) else fail calls.not_found("There's no edition {number}.")
+  Record {
+    edition: shown(number, saved),
+    note: saved.note,
+    changes: saved.changes,
+    latest_number: db.editions.size(),
+  }
 }

@@ -21,6 +21,7 @@ pub data Preview {
   stranded: List<Choice>,
   // Why this table can't be published, whoever asks.
   obstacle: Text?,
+  is_up_to_date: Bool,
   may_publish: Bool,
 }
 
@@ -43,6 +44,7 @@ export query preview(user: User, db: State) -> Preview {
     drafting: left_out.filter(entry => not entry.is_ready).map(entry => entry.choice),
     stranded: left_out.filter(entry => entry.is_ready).map(entry => entry.choice),
     obstacle: obstacle_to(proposed, published),
+    is_up_to_date: proposed == published,
     may_publish: access.may_publish(user),
     proposal: Proposal { number: db.editions.size() + 1, catalog: proposed },
   }
@@ -56,7 +58,7 @@ export mutation publish(
   seen: Seen<Proposal>,
   note: EditionNote,
 ) -> Int {
-  proposed = catalog_of(access.rulebook_to_publish(db, user))
+  (published, proposed) = (db.published(), catalog_of(access.rulebook_to_publish(db, user)))
   number = db.editions.size() + 1
   if seen.value.number != number {
     fail calls.invalid(
@@ -68,9 +70,16 @@ export mutation publish(
     Proposal { number, catalog: proposed },
     message: "The draft has changed since you previewed it. Look over the preview again.",
   )
-  if obstacle_to(proposed, db.published()) is some(why) { fail calls.invalid(why) }
+  if obstacle_to(proposed, published) is some(why) { fail calls.invalid(why) }
 
-  edition = Edition { catalog: proposed, note, published_at: tx.now, publisher_id: user.id }
+  edition = Edition {
+    changes: changes.between(published, proposed),
+    catalog: proposed,
+    note,
+    published_at: tx.now,
+    publisher_id: user.id,
+  }
+
   db.editions.insert(number, edition)
   number
 }

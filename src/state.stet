@@ -5,6 +5,7 @@ import server/private_rows { Private }
 import server/saved_state
 import server/store
 import ../share/catalog { Catalog }
+import ./changes { Changes }
 import ./roles { Role }
 import ./rulebook { Rulebook }
 import ./typesetting { catalog_of }
@@ -15,7 +16,14 @@ pub type UserName = Text
 
 pub type EditionNote = Text where it.char_count() <= 500, "Keep the note to 500 characters."
 
-pub data Edition { catalog: Catalog, note: EditionNote, published_at: Moment, publisher_id: Text }
+// `changes` is saved so that no visitor's request has to work it out.
+pub data Edition {
+  catalog: Catalog,
+  changes: Changes,
+  note: EditionNote,
+  published_at: Moment,
+  publisher_id: Text,
+}
 
 // The key and the owner of the one rulebook.
 pub const plant = "plant"

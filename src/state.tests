@@ -29,6 +29,7 @@ test "only staff can change the draft" {
 fn sample_edition() -> Edition {
   Edition {
     catalog: catalog_of(sample.rulebook()),
+    changes: changes.between(Catalog {}, Catalog {}),
     note: "",
     published_at: Moment.epoch(),
     publisher_id: "mia",

@@ -9,6 +9,13 @@ pub fn zippers_in(listing: Catalog) -> Text {
 }
 
 pub view ChangesView(difference: Changes) {
+  live choice_changes = difference.added.size + difference.dropped.size + difference.reworded.size
+
+  if @choice_changes + difference.lost.rows.size + difference.gained.rows.size == 0 {
+    <p class="muted">
+      "The same zippers are on offer. Only the order of the choices is different."
+    </p>
+  }
   if not difference.lost.rows.is_empty() {
     <section class="change lost">
       <h2>"{zippers_in(difference.lost)} lost"</h2>
@@ -21,7 +28,7 @@ pub view ChangesView(difference: Changes) {
       <RowsTable listing={difference.gained} label="Gained"/>
     </section>
   }
-  if difference.added.size + difference.dropped.size + difference.reworded.size > 0 {
+  if @choice_changes > 0 {
     <section>
       <h2>"Changes to the choices"</h2>
       <dl class="choice-lists">

@@ -100,4 +100,3 @@ view CodeLookup(on.find: Combination) {
     <button>"Check"</button>
   </form>
 }
-

@@ -43,6 +43,9 @@ pub view Shell(children: view()) in Layout {
       <nav aria-label="Main">
         <a href="/" aria-current={current_if("")}><Icon name={icons.search}/>"Find"</a>
         <a href="/table" aria-current={current_if("table")}><Icon name={icons.table_2}/>"Table"</a>
+        <a href="/editions" aria-current={current_if("editions")}>
+          <Icon name={icons.library}/>"Editions"
+        </a>
         if @viewer?.may_draft == true {
           <a href="/draft" aria-current={current_if("draft")}>
             <Icon name={icons.pencil_ruler}/>"Draft"

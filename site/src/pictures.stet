@@ -1,4 +1,5 @@
-// Drawings of a choice, and of a whole zipper. pictures.css gives each kind of teeth its shape, as a dashed line.
+// Drawings of a choice, and of a whole zipper. pictures.css gives each kind of teeth its shape, as
+// a dashed line.
 import ../../share/choices { Look }
 
 // A small picture that goes beside a choice's name.
@@ -59,8 +60,13 @@ view Side(is_lower: Bool) {
 
 view Slider(look: Look) {
   <g class="slider">
-    <path class="hardware" d="M-28 -19Q-26 -28 -12 -26L26 -17V17L-12 26Q-26 28 -28 19Q-35 0 -28 -19Z"/>
-    <g transform="rotate(14) scale(1.2)"><Pull look={if look is :two_way { :bar_pull } else { look }}/></g>
+    <path
+      class="hardware"
+      d="M-28 -19Q-26 -28 -12 -26L26 -17V17L-12 26Q-26 28 -28 19Q-35 0 -28 -19Z"
+    />
+    <g transform="rotate(14) scale(1.2)">
+      <Pull look={if look is :two_way { :bar_pull } else { look }}/>
+    </g>
     <rect class="hardware" x="-18" y="-5" width="30" height="10" rx="5"/>
   </g>
 }

@@ -25,7 +25,9 @@ view ReviewScreen() at "/draft/review" in DraftLayout {
   <Publisher preview={@preview}/>
 
   // Everything in a first edition is gained, so that would only repeat the table.
-  if @preview.proposal.number > 1 { <ChangesView difference={@preview.changes}/> }
+  if @preview.proposal.number > 1 and not @preview.is_up_to_date {
+    <ChangesView difference={@preview.changes}/>
+  }
   if @preview.drafting.size + @preview.stranded.size > 0 {
     <section>
       <h2>"Left out"</h2>

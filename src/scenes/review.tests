@@ -4,6 +4,7 @@ import server/scenarios { wait }
 import ../../share/choices { Details }
 import ../../share/clashes { Pair }
 import ../draft { add_clash, add_ready, enter_small_range, staff_member }
+import ../editions
 import ../main { play }
 import ../publishing { in_print, manager, with_small_edition }
 import ./table { rows_shown }
@@ -20,7 +21,8 @@ test "a manager previews the first edition and publishes it" {
     tab.type("Note for buyers", "Our first table.")
     tab.click("Publish edition 1")
     tab.click("Publish")
-    expect tab.address() == "/table" and in_print().note == "Our first table."
+    expect tab.address() == "/table"
+      and mia.send(Server.editions.numbered(1)).note == "Our first table."
     tab.visit("/draft/review")
     expect tab.is_visible("The published table is up to date with the draft.")
   })

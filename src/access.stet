@@ -5,7 +5,7 @@ import server/backend { User }
 import server/private_rows { Private }
 import ./roles { Role }
 import ./rulebook { Rulebook }
-import ./state { Edition, plant, State }
+import ./state { Edition, plant, Shortlist, State }
 
 pub fn may_draft(user: User) -> Bool { user.role >= Role.staff.rank() }
 pub fn may_publish(user: User) -> Bool { user.role >= Role.manager.rank() }
@@ -41,4 +41,14 @@ pub fn edit_rulebook<T>(
 // Buyers don't need the names of the plant's staff.
 pub fn publisher_name(db: State, user: User?, edition: Edition) -> Text? {
   if user is some(known) and may_draft(known) { db.names.get(edition.publisher_id) } else { none }
+}
+
+// A list can only be opened as its owner.
+pub fn shortlist(db: State, user: User) -> Shortlist {
+  stored = db.shortlists.get(user.id) else return Shortlist {}
+  copy stored.read(private_rows.read_as(user.id)) else panic("a list is saved under its owner's id")
+}
+
+pub fn put_shortlist(edit db: State, user: User, take list: Shortlist) {
+  db.shortlists.put(user.id, Private(user.id, list))
 }

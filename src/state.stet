@@ -5,6 +5,8 @@ import server/private_rows { Private }
 import server/saved_state
 import server/store
 import ../share/catalog { Catalog }
+import ../share/choices { Choice }
+import ../share/rows { Combination }
 import ./changes { Changes }
 import ./roles { Role }
 import ./rulebook { Rulebook }
@@ -25,6 +27,20 @@ pub data Edition {
   publisher_id: Text,
 }
 
+pub type Label = Text where it.char_count() <= 60, "Keep the label to 60 characters."
+
+// The choices are kept as they were, so that one still has a name after it has been dropped.
+pub data SavedZipper {
+  combination: Combination,
+  choices: List<Choice>,
+  was_offered: Bool,
+  label: Label = "",
+}
+
+pub const max_saved = 100
+
+pub data Shortlist { zippers: List<SavedZipper> = [] } where zippers.size <= max_saved
+
 // The key and the owner of the one rulebook.
 pub const plant = "plant"
 
@@ -37,6 +53,7 @@ pub type State {
 
   // By number, from 1, so the latest one's number is the table's size.
   pub editions: store.Table<Int, Edition> = store.Table(),
+  pub shortlists: store.Table<Text, Private<Shortlist>> = store.Table(),  // by user id
 }
 
 pub State is store.Tables
@@ -72,13 +89,19 @@ pub State is saved_state.Stored {
   // nothing is saved. state.tests breaks each of them on purpose.
   fn rules(before: State, after: State, edit tx: saved_state.Tx) {
     // A new table won't compile until it's listed here. Give it a rule, or write `name: _`.
-    State { names, rulebook, editions } = after
+    State { names, rulebook, editions, shortlists } = after
 
     only_own_name = names.all_changes(before.names, (member_id, _, _) => member_id == tx.user_id)
     tx.guard_rule(
       "only staff can set someone else's name",
       only_own_name or tx.role >= Role.staff.rank(),
     )
+
+    only_own_list = shortlists.all_changes(before.shortlists, (user_id, _, list) => {
+      user_id == tx.user_id and (list?.owner else user_id) == user_id
+    })
+
+    tx.guard_rule("only its owner can change a list of saved zippers", only_own_list)
 
     draft_is_untouched = rulebook.all_changes(before.rulebook, (_, _, _) => false)
     tx.guard_rule(

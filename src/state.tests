@@ -57,3 +57,13 @@ test "a new edition has just what the draft approves" {
 
   expect not is_allowed("mia", :manager, current => current.editions.put(2, edition))
 }
+
+test "only its owner can change a list of saved zippers" {
+  expect is_allowed("bo", current => current.shortlists.put("bo", Private("bo", Shortlist {})))
+  expect not is_allowed("bo", current => current.shortlists.put("bo", Private("cy", Shortlist {})))
+  expect not is_allowed(
+    "cy",
+    :admin,
+    current => current.shortlists.put("bo", Private("bo", Shortlist {})),
+  )
+}

@@ -13,6 +13,7 @@
 .who small { color: var(--muted-foreground); font-weight: 400 }
 
 .sign-in { width: 100%; max-width: 24rem; margin-inline: auto }
+dialog.sign-in-dialog { width: 24rem; padding: 0; border: 0; background: none }
 .signed-out { visibility: hidden }
 .sign-in-again { width: 26rem; border: 0; background: none; box-shadow: none }
 .sign-in-again[open] { display: grid; gap: 1rem }

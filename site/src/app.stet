@@ -13,6 +13,7 @@ import ./finder_screen
 import ./people_screen
 import ./reset_screens
 import ./review_screen
+import ./saved_screen
 import ./sign_in { SignInForm }
 import ./table_screen
 

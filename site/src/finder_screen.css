@@ -1,6 +1,5 @@
 .finder { display: grid; grid-template-columns: minmax(0, 1fr) 24rem; gap: 1.75rem; align-items: start }
 .finder > aside { position: sticky; top: 4.5rem; max-height: calc(100dvh - 5.5rem); overflow-y: auto }
-aside > .link { align-self: start; justify-self: start }
 .lookup { flex-wrap: nowrap; align-items: start }
 .pickers { display: grid; grid-template-columns: repeat(4, minmax(0, 1fr)); gap: 1.25rem 0.75rem }
 

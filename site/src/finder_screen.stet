@@ -1,13 +1,14 @@
 // The front page, where a buyer picks four choices and learns whether they can be ordered.
 import calls
-import ../../share/catalog { Catalog }
-import ../../share/choices { Choice, Code, Look, Part }
+import ../../share/choices { Code, Part }
 import ../../share/rows { Combination }
+import ../../src/account
 import ../../src/editions
 import ./layout { Shell }
 import ./picker { Picker }
 import ./picks { Picks }
 import ./pictures { Zipper }
+import ./save_button { SaveButton, SignInToSave }
 import ./table_screen { NothingPublished }
 import ./verdict { Verdict }
 
@@ -19,6 +20,7 @@ view FinderScreen(
   edit finish: Text = "",
 ) at "/" in Shell {
   live latest = await Server.editions.latest()
+  live viewer = await Server.account.viewer()
   live picked = Picks {
     teeth: Code.of(@teeth),
     tape: Code.of(@tape),
@@ -35,6 +37,7 @@ view FinderScreen(
 
   <title>"Find a zipper"</title>
   if @latest is some(edition) {
+    chosen = edition.catalog.choices.filter(choice => @picked.code(choice.part) == choice.code)
     <header>
       <hgroup>
         <h1>"Find your zipper"</h1>
@@ -49,34 +52,25 @@ view FinderScreen(
         }
       </div>
       <aside class="card stack" aria-label="Your zipper">
-        <Likeness listing={edition.catalog} picked={@picked}/>
+        <Zipper chosen={chosen}/>
         <Verdict edition={edition} picked={@picked} on.pick={show(value)}/>
         if @picked != Picks {} {
-          <button class="link" on.click={show(Picks {})}>"Start over"</button>
+          <div class="row">
+            if @picked.combination() is some(wanted) and chosen.size == Part.all.size {
+              if @viewer is none {
+                <SignInToSave/>
+              } else {
+                <SaveButton wanted={wanted} is_offered={edition.catalog.offers(wanted)}/>
+              }
+            }
+            <button class="ghost end" on.click={show(Picks {})}>"Start over"</button>
+          </div>
         }
       </aside>
     </div>
   } else {
     <NothingPublished/>
   }
-}
-
-// A part that hasn't been picked is drawn plain.
-view Likeness(listing: Catalog, picked: Picks) {
-  live chosen = listing.choices.filter(choice => picked.code(choice.part) == choice.code)
-  live names = @chosen.map(choice => choice.details.name).join(", ")
-
-  <Zipper
-    teeth={look_of(@chosen, :teeth) else :metal}
-    tape={look_of(@chosen, :tape) else :gray}
-    slider={look_of(@chosen, :slider) else :bar_pull}
-    finish={look_of(@chosen, :finish) else :silver}
-    label={if @chosen.is_empty() { "A plain zipper" } else { "A zipper with {@names}" }}
-  />
-}
-
-fn look_of(chosen: [Choice], part: Part) -> Look? {
-  chosen.first_where(choice => choice.part == part)?.details.look
 }
 
 view CodeLookup(on.find: Combination) {

@@ -7,6 +7,7 @@ import widgets/menus
 import widgets/toasts
 import widgets/tooltips
 import ../../src/account { Viewer }
+import ../../src/shortlist
 import ./sign_in { SignInAgain }
 
 // Goes around every screen.
@@ -46,6 +47,7 @@ pub view Shell(children: view()) in Layout {
         <a href="/editions" aria-current={current_if("editions")}>
           <Icon name={icons.library}/>"Editions"
         </a>
+        if @viewer is not none { <SavedLink/> }
         if @viewer?.may_draft == true {
           <a href="/draft" aria-current={current_if("draft")}>
             <Icon name={icons.pencil_ruler}/>"Draft"
@@ -71,6 +73,18 @@ fn current_if(section: Str) -> Literal? {
 
 view Brand() {
   <a class="brand" href="/"><Icon name={icons.combine}/>"Zipper Combinations"</a>
+}
+
+view SavedLink() {
+  live saved = Server.shortlist.mine()
+  live withdrawn = @saved?.count(it => it.standing is :withdrawn) else 0
+
+  <a href="/saved" aria-current={current_if("saved")}>
+    <Icon name={icons.bookmark}/>"Saved"
+    if @withdrawn > 0 {
+      <span class="badge danger">"{@withdrawn}"<span class="sr-only">" withdrawn"</span></span>
+    }
+  </a>
 }
 
 view AccountMenu(viewer: Viewer) {

@@ -1,6 +1,6 @@
 // Drawings of a choice, and of a whole zipper. pictures.css gives each kind of teeth its shape, as
 // a dashed line.
-import ../../share/choices { Look }
+import ../../share/choices { Choice, Look, Part }
 
 // A small picture that goes beside a choice's name.
 pub view Swatch(look: Look) {
@@ -28,25 +28,33 @@ pub view Swatch(look: Look) {
   </svg>
 }
 
-// A zipper that's open at its left end. Only metal teeth take the finish, and the others are the
-// color of the tape.
-pub view Zipper(teeth: Look, tape: Look, slider: Look, finish: Look, label: Str) {
-  live metal = if finish is :matching { tape.color } else { finish.color }
+fn look_of(chosen: [Choice], part: Part) -> Look? {
+  chosen.first_where(choice => choice.part == part)?.details.look
+}
+
+// A zipper that's open at its left end. A part that hasn't been chosen is drawn plain. Only metal
+// teeth take the finish, and the others are the color of the tape.
+pub view Zipper(chosen: List<Choice>) {
+  live teeth = look_of(chosen, :teeth) else Look.metal
+  live tape = look_of(chosen, :tape) else Look.gray
+  live slider = look_of(chosen, :slider) else Look.bar_pull
+  live finish = look_of(chosen, :finish) else Look.silver
+  live names = chosen.map(choice => choice.details.name).join(", ")
 
   <svg
-    class="zipper {teeth.name}"
+    class="zipper {@teeth.name}"
     viewBox="0 0 440 190"
     role="img"
-    aria-label={label}
-    style.--tape={tape.color}
-    style.--metal={@metal}
+    aria-label={if chosen.is_empty() { "A plain zipper" } else { "A zipper with {@names}" }}
+    style.--tape={@tape.color}
+    style.--metal={if @finish is :matching { @tape.color } else { @finish.color }}
   >
     <Side is_lower={false}/>
     <g transform="matrix(1 0 0 -1 0 190)"><Side is_lower/></g>
     <path class="seam" d="M170 95H440"/>
-    <g transform="translate(170 95)"><Slider look={slider}/></g>
-    if slider is :two_way {
-      <g transform="translate(400 95) scale(-1 1)"><Slider look={slider}/></g>
+    <g transform="translate(170 95)"><Slider look={@slider}/></g>
+    if @slider is :two_way {
+      <g transform="translate(400 95) scale(-1 1)"><Slider look={@slider}/></g>
     }
   </svg>
 }

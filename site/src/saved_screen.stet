@@ -1,0 +1,121 @@
+// A buyer's saved zippers, and how each stands in the latest edition.
+import editing { Draft }
+import icons { Icon }
+import widgets/dialog
+import ../../src/shortlist { Listed, Standing }
+import ./layout { Field, Shell }
+import ./picks { address_of }
+import ./pictures { Zipper }
+import ./rows_table { Named }
+
+view SavedScreen() at "/saved" in Shell {
+  live saved = await Server.shortlist.mine()
+  live withdrawn = @saved.count(it => it.standing is :withdrawn)
+
+  <title>"Saved zippers"</title>
+  <header>
+    <hgroup>
+      <h1>"Saved zippers"</h1>
+      <p>
+        "We check these against each new edition. Our staff see how many people have saved a zipper, but not who."
+      </p>
+    </hgroup>
+  </header>
+  if @withdrawn > 0 {
+    <p class="alert warning">
+      "{@withdrawn.with_noun("zipper that you saved has", "zippers that you saved have")} been withdrawn."
+    </p>
+  }
+  if @saved.is_empty() {
+    <div class="empty">
+      <Icon name={icons.bookmark}/>
+      <p>"Save the zippers that you order, or wish that you could, and they'll be listed here."</p>
+      <a class="button primary" href="/">"Find a zipper"</a>
+    </div>
+  }
+  <div class="saved">
+    // What has been withdrawn needs attention, so it comes first.
+    for listed in @saved.sorted_by(it => it.standing is not :withdrawn)
+        key listed.combination.order_code() {
+      <SavedCard listed={listed}/>
+    }
+  </div>
+}
+
+table words_for(standing: Standing) -> Str {
+  :available       => "Available"
+  :newly_available => "Now available"
+  :withdrawn       => "Withdrawn"
+  :not_offered     => "Not offered"
+}
+
+view SavedCard(listed: Listed) {
+  live code = listed.combination.order_code()
+  live is_offered = listed.standing is :available | :newly_available
+  var is_labeling = false
+
+  <article class="card stack" aria-label={@code}>
+    <Zipper chosen={listed.choices}/>
+    <div>
+      <div class="row">
+        <h2>{@code}</h2>
+        <span
+          class="badge end"
+          class.success={@is_offered}
+          class.danger={listed.standing is :withdrawn}
+        >
+          {words_for(listed.standing)}
+        </span>
+      </div>
+      if not listed.label.is_blank() { <p class="label">{listed.label}</p> }
+    </div>
+    <div class="choices">
+      for choice in listed.choices { <Named choice={choice}/> }
+    </div>
+    <div class="row">
+      <a class="button small" href={address_of(listed.combination)}>
+        if @is_offered { "Open" } else { "See the closest" }
+      </a>
+      <button class="ghost small end" aria-label="Label {@code}" on.click={@is_labeling = true}>
+        "Label"
+      </button>
+      <button
+        class="ghost small"
+        aria-label="Remove {@code}"
+        on.click={await Server.shortlist.remove(listed.combination)}
+      >
+        "Remove"
+      </button>
+    </div>
+    if @is_labeling {
+      <LabelEditor listed={listed} on.close={@is_labeling = false}/>
+    }
+  </article>
+}
+
+view LabelEditor(listed: Listed, on.close) {
+  var draft = Draft.of(listed.label)
+
+  <dialog.Dialog aria-label="Label this zipper" on.close={on.close()}>
+    <h2>"Label this zipper"</h2>
+    <form
+      edits={edit @draft}
+      key={listed.combination.order_code()}
+      on.submit={
+        await Server.shortlist.relabel(listed.combination, form)
+        on.close()
+      }
+    >
+      <Field
+        label="What's it for?"
+        placeholder="Parka, main opening"
+        value={edit @draft}
+        autofocus
+      />
+      <footer>
+        <button type="button" on.click={on.close()}>"Cancel"</button>
+        <button class="primary">"Save"</button>
+      </footer>
+    </form>
+  </dialog.Dialog>
+}

@@ -3,6 +3,7 @@
 import calls
 import server/backend { User }
 import server/private_rows { Private }
+import ../share/rows { Combination }
 import ./roles { Role }
 import ./rulebook { Rulebook }
 import ./state { Edition, plant, Shortlist, State }
@@ -51,4 +52,19 @@ pub fn shortlist(db: State, user: User) -> Shortlist {
 
 pub fn put_shortlist(edit db: State, user: User, take list: Shortlist) {
   db.shortlists.put(user.id, Private(user.id, list))
+}
+
+// This is all that staff learn of other people's lists. It has no names or labels, and its order
+// doesn't show which zippers were saved together.
+pub fn saver_counts(db: State, user: User) -> List<(Combination, Int)> {
+  claim succeeds == (user.role >= Role.staff.rank())
+
+  if not may_draft(user) { fail calls.forbidden("Only the plant's staff can see that.") }
+  var counts = Map<Combination, Int>()
+  for stored in db.shortlists.all().values() {
+    list = stored.read(private_rows.read_as(stored.owner)) else never
+    for saved in list.zippers { counts.get_or_insert(saved.combination, 0) += 1 }
+  }
+
+  counts.map((combination, count) => (combination, count)).sorted_by(it => it.0.order_code())
 }

@@ -18,7 +18,11 @@ import ./routes
 import ./state { database }
 
 // Only these can look inside a private row.
-claim never uses private_rows.read_as except [state.State.unguarded_draft, access.shortlist]
+claim never uses private_rows.read_as except [
+  state.State.unguarded_draft,
+  access.shortlist,
+  access.saver_counts,
+]
 
 // The draft can only be read by staff, and by the rule that compares a new edition with it.
 claim never uses state.State.unguarded_draft except [access.rulebook, state.State.rules]

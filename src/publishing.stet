@@ -1,9 +1,10 @@
 // Previewing the draft's table, and publishing it.
 import calls { Seen }
 import server/backend { Tx, User }
-import ../share/catalog { Catalog }
+import ../share/catalog { Catalog, combination_count }
 import ../share/choices { Choice }
 import ./access
+import ./causes { Tally }
 import ./changes { Changes }
 import ./state { Edition, State }
 import ./typesetting { catalog_of }
@@ -16,6 +17,9 @@ pub data Proposal { number: Int, catalog: Catalog }
 pub data Preview {
   proposal: Proposal,
   changes: Changes,
+  loss_causes: List<Tally>,
+  // How many of the lost zippers are on someone's list.
+  saved_losses: Int,
   drafting: List<Choice>,
   // These are ready, but no approved combination has them.
   stranded: List<Choice>,
@@ -39,14 +43,31 @@ export query preview(user: User, db: State) -> Preview {
   book = access.rulebook(db, user)
   (published, proposed) = (db.published(), catalog_of(book))
   left_out = book.entries.filter(entry => not proposed.choices.has(entry.choice))
+  difference = changes.between(published, proposed)
   Preview {
-    changes: changes.between(published, proposed),
+    loss_causes: causes.tally(book, difference.lost.combinations()),
+    saved_losses: access.saver_counts(db, user).count(it => difference.lost.offers(it.0)),
+    changes: difference,
     drafting: left_out.filter(entry => not entry.is_ready).map(entry => entry.choice),
     stranded: left_out.filter(entry => entry.is_ready).map(entry => entry.choice),
     obstacle: obstacle_to(proposed, published),
     is_up_to_date: proposed == published,
     may_publish: access.may_publish(user),
     proposal: Proposal { number: db.editions.size() + 1, catalog: proposed },
+  }
+}
+
+pub data Totals { zippers: Int, rows: Int, gained: Int, lost: Int }
+
+// The preview's main figures, which staff can watch as they work.
+export query totals(user: User, db: State) -> Totals {
+  proposed = catalog_of(access.rulebook(db, user))
+  difference = changes.between(db.published(), proposed)
+  Totals {
+    zippers: combination_count(proposed.rows),
+    rows: proposed.rows.size,
+    gained: combination_count(difference.gained.rows),
+    lost: combination_count(difference.lost.rows),
   }
 }
 

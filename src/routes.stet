@@ -3,6 +3,7 @@ import server/backend
 import server/http
 import ./account
 import ./account_mail
+import ./demand
 import ./draft
 import ./editions
 import ./people
@@ -17,6 +18,7 @@ pub fn config() -> http.Config { http.Config {} }
 // A file's add_routes serves its queries and mutations.
 pub fn add(edit router: backend.Router) {
   account.add_routes(edit router)
+  demand.add_routes(edit router)
   draft.add_routes(edit router)
   editions.add_routes(edit router)
   people.add_routes(edit router)

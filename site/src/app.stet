@@ -8,6 +8,7 @@ import ./layout { Plain }
 import ./account_screen
 import ./choices_screen
 import ./clashes_screen
+import ./demand_screen
 import ./editions_screens
 import ./finder_screen
 import ./people_screen

@@ -4,6 +4,7 @@ import router
 import widgets/dialog
 import widgets/toasts
 import ../../share/catalog { combination_count }
+import ../../src/causes { Tally }
 import ../../src/publishing { EditionNote, Preview }
 import ./changes_view { ChangesView, ChoiceList, zippers_in }
 import ./draft_layout { DraftLayout }
@@ -22,7 +23,18 @@ view ReviewScreen() at "/draft/review" in DraftLayout {
     <div><dt>"Gained"</dt><dd class.success={@gained > 0}>{@gained.with_commas()}</dd></div>
     <div><dt>"Lost"</dt><dd class.danger={@lost > 0}>{@lost.with_commas()}</dd></div>
   </dl>
+  if @preview.saved_losses > 0 {
+    <p class="alert warning">
+      <span>
+        "This would withdraw "
+        <a href="/draft/demand">
+          "{@preview.saved_losses.with_noun("zipper", "zippers")} that buyers have saved"
+        </a>"."
+      </span>
+    </p>
+  }
   <Publisher preview={@preview}/>
+  if not @preview.loss_causes.is_empty() { <LossCauses tallies={@preview.loss_causes}/> }
 
   // Everything in a first edition is gained, so that would only repeat the table.
   if @preview.proposal.number > 1 and not @preview.is_up_to_date {
@@ -43,6 +55,26 @@ view ReviewScreen() at "/draft/review" in DraftLayout {
       <RowsTable listing={@proposed} label="Proposed table" is_edition/>
     </section>
   }
+}
+
+view LossCauses(tallies: List<Tally>) {
+  <section>
+    <h2>"What causes the losses"</h2>
+    <ul class="list causes">
+      for Tally { cause, count } in tallies key cause.what {
+        <li>
+          <div>
+            <strong>{cause.what}</strong>
+            if not cause.reason.is_blank() { <small>{cause.reason}</small> }
+          </div>
+          <span class="number">{count.with_noun("zipper", "zippers")}</span>
+        </li>
+      }
+    </ul>
+    if tallies.size > 1 {
+      <p class="muted">"A zipper that's lost for two reasons is counted under both."</p>
+    }
+  </section>
 }
 
 view Publisher(preview: Preview) {

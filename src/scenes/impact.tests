@@ -1,0 +1,59 @@
+import test_tabs { css }
+import server/scenarios { becomes_true }
+import ../../share/clashes { Pair }
+import ../account { joined }
+import ../demand
+import ../draft { add_clash }
+import ../main { play }
+import ../publishing { with_small_edition }
+import ../shortlist { save_zippers }
+
+with scenarios, test_tabs
+
+test "the preview says what causes each loss" {
+  play(() => {
+    mia = with_small_edition()
+    add_clash(mia, "M", "R", "It snags.")
+    mia.send(Server.draft.set_ready("B", false))
+    tab = mia.open_tab("/draft/review")
+
+    // One of the seven is lost for both reasons.
+    expect tab.texts(css(".change h2")) == ["7 zippers lost"]
+    expect tab.texts(css(".causes strong"))
+      == ["Brass is set to Drafting", "Metal and Ring pull clash"]
+    expect tab.texts(css(".causes small")) == ["It snags."]
+    expect tab.texts(css(".causes .number")) == ["6 zippers", "2 zippers"]
+  })
+}
+
+test "staff see how many have saved each zipper, and what publishing would do to it" {
+  play(() => {
+    (mia, bo, cy) = (with_small_edition(), joined("bo"), joined("cy"))
+    save_zippers(bo, ["C-P-A-N", "C-P-A-B", "M-W-A-N", "M-W-A-B", "C-W-R-B"])
+    save_zippers(cy, ["C-W-R-B"])
+    mia.send(Server.draft.set_clash(Pair("M", "W"), false, "The teeth pierce the film."))
+    mia.send(Server.draft.set_ready("B", false))
+
+    tab = mia.open_tab("/draft/review")
+    tab.click("2 zippers that buyers have saved")
+    expect tab.texts(css("tbody strong")) == ["C-W-R-B", "C-P-A-B", "M-W-A-N", "M-W-A-B", "C-P-A-N"]
+    expect tab.texts(css("tbody td:nth-child(2)")) == ["2", "1", "1", "1", "1"]
+    expect tab.texts(css("tbody .badge"))
+      == ["Would be lost", "Would be lost", "Would be gained", "Still unavailable", "Still offered"]
+    expect tab.texts(css("tbody td:last-child"))[0] == "Brass is set to Drafting."
+    expect bo.send(Server.demand.wanted()) fails e and e.kind is :forbidden
+  })
+}
+
+test "the totals above the draft follow each cross" {
+  play(() => {
+    tab = with_small_edition().open_tab("/draft/clashes")
+    expect tab.texts(css(".totals > *")) == ["12 zippers in 2 rows"]
+    tab.click("Metal and Brass clash")
+    tab.click("Metal and Waterproof clash")
+    tab.click("Allow")
+    expect becomes_true(5s, () => {
+      tab.texts(css(".totals > *")) == ["12 zippers in 2 rows", "2 gained", "2 lost"]
+    })
+  })
+}

@@ -1,27 +1,109 @@
+import calls { Edit }
 import server/access_test { Customer }
-import server/scenarios { anonymous }
+import server/scenarios { TestClient, anonymous }
 import server/two_worlds
+import ../share/choices { Details }
+import ../share/clashes { Pair }
 import ./account { joined, signed_in }
+import ./draft { add_clash, add_ready }
 import ./main { play }
 import ./people { invited }
+import ./publishing { previewed, publish_draft, with_small_edition }
+import ./shortlist { save_zippers, zipper }
 
 // This fails if a user can see or change what's another's, or use what's only for staff. It finds
-// each export by itself, so keep it when you replace the example. If the app is meant to share
-// something, list that here.
+// each export by itself.
 test "each route keeps users apart" with scenarios {
-  set_time_limit(5m)
-  access_test.run(play, set_up_users, [
+  set_time_limit(10m)
+  access_test.run(play_with_an_edition, set_up_users, [
     :shared("/_calls/account/join"),
     :shared("/_calls/reset/*"),
     :shared("/_calls/editions/*"),
   ])
 }
 
-// The test above lets a `:shared` route send anything. This one plays a scene twice, changing only
-// a secret, and fails if any route then sends an outsider something different. Copy it for each
-// thing that your app hides, such as a private title or a bid.
+fn play_with_an_edition(scene: fn()) {
+  play(() => {
+    _ = with_small_edition()
+    scene()
+  })
+}
+
+// The tests below each play a scene twice, changing only a secret, and fail if any route then sends
+// an outsider something different.
+test "nothing that a buyer or a visitor asks for depends on the draft" with scenarios {
+  set_time_limit(10m)
+  two_worlds.run(play, worlds => {
+    (mia, bo) = (with_small_edition(), joined("bo"))
+    save_zippers(bo, ["C-P-A-B"])
+    guess = previewed(mia)
+    _ = worlds.secretly(owner: mia, outsiders: [bo, anonymous()], () => {
+      add_ready(mia, "X", "Reflective", :orange)
+      add_clash(mia, "C", "B", "It tarnishes.")
+      mia.send(Server.draft.set_ready("R", false))
+      mia.post_call(Server.draft.add_choice(:finish, :copper, "Y", "Rose gold", ""))
+    })
+
+    for outsider in [copy bo, anonymous()] {
+      probe(outsider)
+      _ = outsider.post_call(Server.publishing.publish(guess, ""))
+    }
+  })
+}
+
+test "an edition has no trace of a choice that's being drafted, or of a clash's reason"
+    with scenarios {
+  set_time_limit(10m)
+  two_worlds.run(play, worlds => {
+    (mia, bo) = (with_small_edition(), joined("bo"))
+    add_clash(mia, "C", "B")
+    _ = worlds.secretly(owner: mia, outsiders: [bo, anonymous()], () => {
+      mia.send(Server.draft.add_choice(:tape, :orange, "X", "Reflective", ""))
+      add_clash(mia, "X", "M")
+      mia.post_call(Server.draft.explain_clash(Pair("C", "B"), Edit.of("", "It tarnishes.")))
+    })
+
+    guess = previewed(mia)
+    publish_draft(mia)
+    for outsider in [copy bo, anonymous()] {
+      probe(outsider)
+      _ = outsider.post_call(Server.publishing.publish(guess, ""))
+    }
+  })
+}
+
+// Makes the calls that need a good guess at what's in the draft.
+fn probe(outsider: TestClient) {
+  details = Details { name: "Reflective", look: :orange }
+  _ = outsider.post_call(Server.draft.edit_choice("X", Edit.of(details, details)))
+  _ = outsider.post_call(Server.draft.load_sample())
+  for order_code in ["C-X-A-N", "C-P-A-Y", "C-W-R-B"] {
+    _ = outsider.post_call(Server.shortlist.save(zipper(order_code)))
+  }
+}
+
+test "not even an admin can tell who saved a zipper, or how they labeled it" with scenarios {
+  set_time_limit(10m)
+  two_worlds.run(play, worlds => {
+    (mia, bo, cy) = (with_small_edition(), joined("bo"), joined("cy"))
+    wanted = zipper("C-P-A-B")
+    _ = worlds.secretly_either(
+      owner: bo,
+      outsiders: [signed_in("admin"), mia],
+      () => {
+        bo.send(Server.shortlist.save(wanted))
+        bo.post_call(Server.shortlist.relabel(wanted, Edit.of("", "Parka")))
+      },
+      () => {
+        cy.send(Server.shortlist.save(wanted))
+        cy.post_call(Server.shortlist.relabel(wanted, Edit.of("", "Tent")))
+      },
+    )
+  })
+}
+
 test "only staff can tell what a member's email address is" with scenarios {
-  set_time_limit(5m)
+  set_time_limit(10m)
   two_worlds.run(play, worlds => {
     (admin, (bo, _)) = (signed_in("admin"), invited("bo"))
     _ = worlds.secretly_either(
@@ -46,11 +128,18 @@ fn set_up_users(name: Str) -> Customer {
   expect signed_out.post("/_calls/sign_out", "").status() == 204
   ((clerk, _), (leaver, leaver_id)) =
     (invited("clerk-{name}", :staff), invited("left-{name}", :staff))
+  admin.send(Server.draft.move_choice("M", "C"))
+  save_zippers(user, ["C-P-A-N"])
+  _ = user.send(Server.shortlist.relabel(zipper("C-P-A-N"), Edit.of("", "{name}'s parka")))
   Customer {
     people: [user],
     staff: [copy admin, copy clerk],  // They may see every user's data.
     staff_only: ["/_calls/people/*", "/_calls/demand/*", "/_calls/draft/*", "/_calls/publishing/*"],
-    refused: [(signed_out, "/_calls/account/my_name"), (clerk, only_for_admins)],
+    refused: [
+      (signed_out, "/_calls/account/my_name"),
+      (copy clerk, only_for_admins),
+      (clerk, "/_calls/publishing/publish"),
+    ],
     leavers: [(leaver, admin.new_call(Server.people.set_disabled(leaver_id, true)))],
   }
 }

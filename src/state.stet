@@ -75,7 +75,7 @@ pub const store_options: saved_state.Options = saved_state.Options {
     token_transport: :cookie,
     names: :confirmed_emails,
     // So that an admin who leaves can be removed by another. Any admin can then demote or disable
-    // the rest, so say that in your README.
+    // the rest.
     top_role: Role.admin.rank(),
   },
 }
@@ -101,19 +101,23 @@ pub State is saved_state.Stored {
       user_id == tx.user_id and (list?.owner else user_id) == user_id
     })
 
-    tx.guard_rule("only its owner can change a list of saved zippers", only_own_list)
+    kept_only_own_list =
+      tx.keeps_rule("only its owner can change a list of saved zippers", only_own_list)
+    proved require kept_only_own_list
 
     draft_is_untouched = rulebook.all_changes(before.rulebook, (_, _, _) => false)
-    tx.guard_rule(
+    kept_draft = tx.keeps_rule(
       "only staff can change the draft",
       draft_is_untouched or tx.role >= Role.staff.rank(),
     )
+    proved require kept_draft
 
     nothing_is_published = editions.all_changes(before.editions, (_, _, _) => false)
-    tx.guard_rule(
+    kept_publisher = tx.keeps_rule(
       "only a manager can publish",
       nothing_is_published or tx.role >= Role.manager.rank(),
     )
+    proved require kept_publisher
 
     only_adds_next = editions.all_changes(before.editions, (number, earlier, _) => {
       earlier is none and number == before.editions.size() + 1

@@ -34,6 +34,15 @@ pub fn catalog_of(book: Rulebook) -> Catalog {
     }
   }
 
+  // The page only draws the codes that are described, so none may be missing.
+  claim every row in result.rows {
+    every part: Part {
+      every code in row.cell(part) {
+        any choice in result.choices { choice.part == part and choice.code == code }
+      }
+    }
+  }
+
   condensed = approved_rows(book)
   used = book.entries
     .filter(entry => entry.is_ready and is_in_rows(entry.choice, condensed))

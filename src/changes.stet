@@ -2,7 +2,7 @@
 import ../share/catalog { Catalog }
 import ../share/choices { Choice, Code, Part }
 import ../share/rows { Combination, once_if, Row, times_offered }
-import ./merging { merged }
+import ./merging { add_all, merged }
 import ./typesetting { in_reading_order }
 
 pub data Rewording { before: Choice, after: Choice }
@@ -65,7 +65,7 @@ fn without_all(row: Row, others: [Row]) -> List<Row> {
       times_offered(pieces, c) == once_if(row.offers(c) and times_offered(others[..done], c) == 0)
     }
 
-    if overlap(row, other) { pieces = merged(each_without(pieces, other)) }
+    if overlap(row, other) { pieces = each_without(pieces, other) }
   }
 
   pieces
@@ -76,15 +76,17 @@ fn each_without(pieces: [Row], other: Row) -> List<Row> {
     times_offered(result, c) == if other.offers(c) { 0 } else { times_offered(pieces, c) }
   }
 
-  var rest = List<Row>()
+  var rest = List<Row>(), offcuts = List<Row>()
   for done, piece in pieces {
     invariant every c: Combination {
-      times_offered(rest, c) == if other.offers(c) { 0 } else { times_offered(pieces[..done], c) }
+      times_offered(rest, c) + times_offered(offcuts, c)
+        == if other.offers(c) { 0 } else { times_offered(pieces[..done], c) }
     }
 
-    rest.append(if overlap(piece, other) { without(piece, other) } else { [piece] })
+    if overlap(piece, other) { offcuts.append(without(piece, other)) } else { rest.push(piece) }
   }
 
+  add_all(edit rest, offcuts)
   rest
 }
 

@@ -9,16 +9,31 @@ pub fn merged(rows: [Row]) -> List<Row> {
   }
 
   var kept = List<Row>()
-  for done, row in rows {
-    invariant every c: Combination { times_offered(kept, c) == times_offered(rows[..done], c) }
-    invariant every whole: Row {
-      if all_within(rows, whole) { all_within(kept, whole) }
-    }
+  add_all(edit kept, rows)
+  kept
+}
 
-    add(edit kept, row)
+// Joins each of `more` to the rows that are there, which aren't compared with each other again.
+pub fn add_all(edit rows: List<Row>, more: [Row]) {
+  claim every c: Combination {
+    times_offered(rows, c) == times_offered(old rows, c) + times_offered(more, c)
   }
 
-  kept
+  claim every whole: Row {
+    if all_within(old rows, whole) and all_within(more, whole) { all_within(rows, whole) }
+  }
+
+  for done, row in more {
+    invariant every c: Combination {
+      times_offered(rows, c) == times_offered(old rows, c) + times_offered(more[..done], c)
+    }
+
+    invariant every whole: Row {
+      if all_within(old rows, whole) and all_within(more, whole) { all_within(rows, whole) }
+    }
+
+    add(edit rows, row)
+  }
 }
 
 // A row that has grown may fit with another, so this goes on until none does.

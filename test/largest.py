@@ -1,0 +1,110 @@
+#!/usr/bin/env python3
+"""Runs the largest range that the app allows through the built server.
+
+Each part has twelve choices with the longest codes, and many pairs clash at random, which is what
+makes a table long. The published rows and the preview are compared with trying every combination.
+"""
+import itertools
+import json
+import os
+import random
+import subprocess
+import tempfile
+import time
+import urllib.request
+import uuid
+
+URL = os.environ["URL"]
+LOOKS = {"teeth": "metal", "tape": "navy", "slider": "bar_pull", "finish": "gold"}
+CODES = {part: [f"{part[:4].upper()}{n:02}" for n in range(12)] for part in LOOKS}
+PAIRS = [
+    tuple(sorted(pair))
+    for first, second in itertools.combinations(CODES.values(), 2)
+    for pair in itertools.product(first, second)
+]
+ADMIN = {"email": "admin@example.com", "password": "a-long-password"}
+
+cookie = ""
+
+
+def call(export, **arguments):
+    global cookie
+    headers = {
+        "content-type": "application/json",
+        "cookie": cookie,
+        "idempotency-key": str(uuid.uuid4()),
+        "origin": URL,
+    }
+    request = urllib.request.Request(f"{URL}/_calls/{export}", json.dumps(arguments).encode(), headers)
+    began = time.monotonic()
+    with urllib.request.urlopen(request, timeout=60) as reply:
+        cookie = reply.headers.get("set-cookie", cookie).split(";")[0]
+        body = reply.read()
+    if export.startswith("publishing"):
+        print(f"{export}: {time.monotonic() - began:.2f} s, {len(body):,} bytes")
+    return json.loads(body or "null")
+
+
+def set_clashes(pairs, is_clash):
+    for first, second in pairs:
+        call("draft/set_clash", pair={"first": first, "second": second}, is_clash=is_clash, seen_reason="")
+
+
+def approved(clashes):
+    return {
+        combination
+        for combination in itertools.product(*CODES.values())
+        if clashes.isdisjoint(itertools.combinations(sorted(combination), 2))
+    }
+
+
+def offered(catalog):
+    """Lists each combination as often as the rows offer it."""
+    return sorted(c for row in catalog["rows"] for c in itertools.product(*(row[part] for part in LOOKS)))
+
+
+def publish_and_compare(before, after):
+    preview = call("publishing/preview")
+    assert offered(preview["changes"]["gained"]) == sorted(after - before)
+    assert offered(preview["changes"]["lost"]) == sorted(before - after)
+    call("publishing/publish", seen=preview["proposal"], note="")
+    catalog = call("editions/latest")["catalog"]
+    assert offered(catalog) == sorted(after)
+    print(f"{len(after):,} zippers in {len(catalog['rows']):,} rows")
+
+
+def check():
+    call("account/sign_in", **ADMIN)
+    for part, look in LOOKS.items():
+        for code in CODES[part]:
+            name = code.ljust(40, "n")
+            call("draft/add_choice", part=part, look=look, code=code, name=name, description="d" * 120)
+            call("draft/set_ready", code=code, is_ready=True)
+
+    clashes, published, rng = set(), set(), random.Random(1)
+    for count in [0, 130, 170]:
+        chosen = set(rng.sample(PAIRS, count))
+        set_clashes(clashes - chosen, False)
+        set_clashes(chosen - clashes, True)
+        publish_and_compare(published, approved(chosen))
+        clashes, published = chosen, approved(chosen)
+
+
+def wait_for_server():
+    for _ in range(300):
+        try:
+            return urllib.request.urlopen(f"{URL}/healthz", timeout=5).close()
+        except OSError:
+            time.sleep(0.1)
+    raise SystemExit("the server didn't start")
+
+
+with tempfile.TemporaryDirectory() as folder:
+    settings = {"DATA": f"{folder}/data", "ADMIN_EMAIL": ADMIN["email"], "ADMIN_PASSWORD": ADMIN["password"]}
+    server = subprocess.Popen([os.environ["PROGRAM"]], env={**os.environ, **settings}, cwd=folder)
+    try:
+        wait_for_server()
+        check()
+    finally:
+        server.terminate()
+        server.wait()

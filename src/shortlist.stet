@@ -9,7 +9,7 @@ import ./state { max_saved, SavedZipper, State }
 
 pub type Label = state.Label
 
-// How a zipper stands in the latest edition, compared with when it was saved.
+// How a zipper stands in the latest edition, compared with the others since it was saved.
 pub type Standing = available | newly_available | withdrawn | not_offered
 
 pub data Listed {
@@ -19,26 +19,36 @@ pub data Listed {
   standing: Standing,
 }
 
-table standing(was_offered: Bool, is_offered: Bool) -> Standing {
-  true  | true  => :available
-  false | true  => :newly_available
-  true  | false => :withdrawn
-  false | false => :not_offered
+fn standing(combination: Combination, since: [Catalog]) -> Standing {
+  offered = since.map(edition => edition.offers(combination))
+  if offered.last() == true {
+    if offered.first() == true { :available } else { :newly_available }
+  } else {
+    if offered.has(true) { :withdrawn } else { :not_offered }
+  }
 }
 
-fn listed(saved: SavedZipper, published: Catalog) -> Listed {
-  Listed {
-    combination: saved.combination,
-    choices: saved.choices.map(choice => published.choice(choice.part, choice.code) else choice),
-    label: saved.label,
-    standing: standing(saved.was_offered, published.offers(saved.combination)),
-  }
+// A choice that has been dropped is described as it was in the last edition that had it.
+fn choices_of(combination: Combination, since: [Catalog]) -> List<Choice> {
+  Part.all.filter_map(
+    part => since.filter_map(it => it.choice(part, combination.code(part))).last()
+  )
 }
 
 // Gives the newest first.
 export query mine(user: User, db: State) -> List<Listed> {
-  published = db.published()
-  access.shortlist(db, user).zippers.reversed().map(saved => listed(saved, published))
+  zippers = access.shortlist(db, user).zippers
+  oldest = zippers.map(saved => saved.edition).min() else return []
+  catalogs = db.editions.all().from(oldest).map(row => row.value().catalog)
+  zippers.reversed().map(saved => {
+    since = catalogs[saved.edition - oldest..]
+    Listed {
+      combination: saved.combination,
+      choices: choices_of(saved.combination, since),
+      label: saved.label,
+      standing: standing(saved.combination, since),
+    }
+  })
 }
 
 // A zipper that isn't offered can be saved too, which tells the plant that someone wants it.
@@ -50,17 +60,11 @@ export mutation save(user: User, edit db: State, combination: Combination) {
   }
 
   published = db.published()
-  chosen = Part.all.filter_map(part => published.choice(part, combination.code(part)))
-  if chosen.size < Part.all.size {
+  if Part.all.any(part => published.choice(part, combination.code(part)) is none) {
     fail calls.invalid("One of those choices isn't in the latest edition.")
   }
 
-  list.zippers.push(SavedZipper {
-    combination,
-    choices: chosen,
-    was_offered: published.offers(combination),
-  })
-
+  list.zippers.push(SavedZipper { combination, edition: db.editions.size() })
   access.put_shortlist(edit db, user, list)
 }
 

@@ -30,6 +30,19 @@ test "a saved zipper's standing follows the published table, and not the draft" 
   })
 }
 
+test "a wish that's granted and then dropped is withdrawn, but only for those who had saved it" {
+  play(() => {
+    (mia, bo) = (with_small_edition(), joined("bo"))
+    save_zippers(bo, ["M-W-A-N"])
+    mia.send(Server.draft.set_clash(Pair("M", "W"), false, "The teeth pierce the film."))
+    publish_draft(mia)
+    mia.send(Server.draft.set_clash(Pair("M", "W"), true, ""))
+    publish_draft(mia)
+    save_zippers(bo, ["M-W-R-N"])
+    expect standings(bo) == [:withdrawn, :not_offered]
+  })
+}
+
 test "an unpublished choice is refused just as one that doesn't exist is" {
   play(() => {
     (mia, bo) = (with_small_edition(), joined("bo"))

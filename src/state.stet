@@ -5,7 +5,6 @@ import server/private_rows { Private }
 import server/saved_state
 import server/store
 import ../share/catalog { Catalog }
-import ../share/choices { Choice }
 import ../share/rows { Combination }
 import ./changes { Changes }
 import ./roles { Role }
@@ -29,13 +28,8 @@ pub data Edition {
 
 pub type Label = Text where it.char_count() <= 60, "Keep the label to 60 characters."
 
-// The choices are kept as they were, so that one still has a name after it has been dropped.
-pub data SavedZipper {
-  combination: Combination,
-  choices: List<Choice>,
-  was_offered: Bool,
-  label: Label = "",
-}
+// `edition` is the one that was the latest when this was saved.
+pub data SavedZipper { combination: Combination, edition: Int, label: Label = "" }
 
 pub const max_saved = 100
 

@@ -8,6 +8,8 @@
   --font-heading: "Iowan Old Style", Charter, "Palatino Linotype", Georgia, serif;
 }
 
+main > .alert { max-width: none }
+.shell nav .badge.danger { background: var(--destructive); color: var(--background) }
 .compact { max-width: 28rem }
 .who { display: grid; text-align: start; line-height: 1.15 }
 .who small { color: var(--muted-foreground); font-weight: 400 }
@@ -23,8 +25,8 @@ fieldset[name=code] { display: contents }
 
 /* The draft's screens. */
 .private { display: flex; align-items: center; gap: 0.4rem }
-.steps { display: flex; gap: 1.5rem; border-bottom: 1px solid var(--border) }
-.steps a { display: flex; align-items: center; gap: 0.4rem; margin-bottom: -1px; padding: 0.6rem 0; border-bottom: 2px solid transparent; color: var(--muted-foreground); font-weight: 500; text-decoration: none }
+.steps { display: flex; gap: 1.5rem; overflow-x: auto; box-shadow: inset 0 -1px var(--border); white-space: nowrap }
+.steps a { display: flex; align-items: center; gap: 0.4rem; padding: 0.6rem 0; border-bottom: 2px solid transparent; color: var(--muted-foreground); font-weight: 500; text-decoration: none }
 .steps a:hover, .steps a[aria-current] { color: var(--foreground) }
 .steps a[aria-current] { border-color: var(--primary) }
 
@@ -41,8 +43,16 @@ button.option[aria-pressed=true] { border-color: var(--primary); box-shadow: ins
 .rows-table .cell li { display: flex; margin: 0 }
 .rows-table .row-number { font-family: var(--font-heading); font-size: 1.15em; font-weight: 700; line-height: 1.2 }
 
+@media screen and (max-width: 40rem) {
+  .who { display: none }
+  .steps { justify-content: space-between; gap: 0.75rem }
+  .rows-table td { padding-block: 0.3rem }
+}
+
 @media screen { .rows-table.long { max-height: 75vh } }
 @media print {
+  :root { --font-size: 11.5px; --swatch-size: 1rem }
+  .rows-table td { padding-block: 0.45rem }
   .screen-only, .shell > header { display: none }
 
   /* A search that hides rows is printed, so that nobody takes the page for the whole table. */

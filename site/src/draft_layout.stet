@@ -43,7 +43,7 @@ pub view DraftLayout(children: view()) in Shell {
       "Buyers' lists"
     </a>
     <a href="/draft/review" aria-current={if @step == "review" { "page" }}>
-      "Review and publish"
+      <span>"Review"<span class="wide-only">" and publish"</span></span>
     </a>
   </nav>
   children()

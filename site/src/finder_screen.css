@@ -2,9 +2,11 @@
 .finder > aside { position: sticky; top: 4.5rem; max-height: calc(100dvh - 5.5rem); overflow-y: auto }
 .lookup { flex-wrap: nowrap; align-items: start }
 .pickers { display: grid; grid-template-columns: repeat(4, minmax(0, 1fr)); gap: 1.25rem 0.75rem }
+.jump { display: none }
 
 @media (max-width: 68rem) { .pickers { grid-template-columns: repeat(2, minmax(0, 1fr)) } }
 @media (max-width: 48rem) {
   .finder { grid-template-columns: minmax(0, 1fr) }
   .finder > aside { position: static; max-height: none }
+  .jump { position: sticky; bottom: 4.25rem; display: flex; grid-column: 1 / -1 }
 }

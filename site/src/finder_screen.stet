@@ -50,8 +50,19 @@ view FinderScreen(
         for part in Part.all {
           <Picker part={part} listing={edition.catalog} picked={@picked} on.pick={show(value)}/>
         }
+
+        // On a phone the answer is below the choices, and out of sight.
+        if @picked.combination() is some(wanted) {
+          <a class="button primary jump" href="#your-zipper">
+            if edition.catalog.offers(wanted) {
+              "Available: get the order code"
+            } else {
+              "Not offered: see the closest"
+            }
+          </a>
+        }
       </div>
-      <aside class="card stack" aria-label="Your zipper">
+      <aside id="your-zipper" class="card stack" aria-label="Your zipper">
         <Zipper chosen={chosen}/>
         <Verdict edition={edition} picked={@picked} on.pick={show(value)}/>
         if @picked != Picks {} {
@@ -69,7 +80,11 @@ view FinderScreen(
       </aside>
     </div>
   } else {
-    <NothingPublished/>
+    <NothingPublished>
+      if @viewer?.may_draft == true {
+        <a class="button primary" href="/draft">"Work on the draft"</a>
+      }
+    </NothingPublished>
   }
 }
 

@@ -91,7 +91,7 @@ view AccountMenu(viewer: Viewer) {
   <menus.Menu class="ghost" aria-label="Account menu">
     view label() {
       <Avatar name={viewer.name}/>
-      <span class="who wide-only">{viewer.name}<small>{viewer.role}</small></span>
+      <span class="who">{viewer.name}<small>{viewer.role}</small></span>
     }
     <menus.MenuLink href="/account">"Your account"</menus.MenuLink>
     if viewer.may_draft { <menus.MenuLink href="/people">"People"</menus.MenuLink> }

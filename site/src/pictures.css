@@ -18,7 +18,7 @@
 .concealed .teeth { stroke: none }
 .concealed .seam { stroke: #0009 }
 
-.zipper { display: block; width: 100%; border-radius: var(--radius); background: #e9e5dc; --teeth: color-mix(in srgb, var(--tape) 72%, #c8c8c8) }
+.zipper { display: block; flex: none; width: 100%; border-radius: var(--radius); background: #e9e5dc; --teeth: color-mix(in srgb, var(--tape) 72%, #c8c8c8) }
 .zipper.metal { --teeth: var(--metal) }
 .zipper .tape { fill: none; stroke: var(--tape); stroke-width: 42; transition: stroke 0.2s }
 .zipper .stitches { stroke-width: 1.2 }

@@ -50,7 +50,13 @@ pub view RowsTable(listing: Catalog, label: Str, is_edition: Bool = false) {
     ),
   ]
     + Part.all.map(
-      part => data_table.column(part.name, part.label, sortable: false, cell_class: "wrap")
+      part => data_table.column(
+        part.name,
+        part.label,
+        sortable: false,
+        width: if @is_long { 240 } else { none },
+        cell_class: "wrap",
+      )
     )
     + [data_table.column("count", "Zippers", sortable: false, searchable: false)]
   live table = data_table.table(@lines, line => "{line.number}", @columns, is_paged: not @is_long)
@@ -65,6 +71,7 @@ pub view RowsTable(listing: Catalog, label: Str, is_edition: Bool = false) {
           for choice in listing.choices_in(row, part) { <li><Named choice={choice}/></li> }
         </ul>
       } else {
+        if field == "number" { <span class="narrow-only">"Row "</span> }
         "{@table.cell_text(line, field)}"
       }
     }

@@ -16,9 +16,7 @@ view SavedScreen() at "/saved" in Shell {
   <header>
     <hgroup>
       <h1>"Saved zippers"</h1>
-      <p>
-        "We check these against each new edition. Our staff see how many people have saved a zipper, but not who."
-      </p>
+      <p>"Checked against each new edition. We see how many saved a zipper, but not who."</p>
     </hgroup>
   </header>
   if @withdrawn > 0 {

@@ -14,11 +14,12 @@ view TableScreen() at "/table" in Shell {
   if @latest is some(edition) { <Sheet edition={edition}/> } else { <NothingPublished/> }
 }
 
-pub view NothingPublished() {
+pub view NothingPublished(children: view()) {
   <div class="empty">
     <Icon name={icons.book_open}/>
     <h1>"The first edition is on its way"</h1>
     <p>"The plant hasn't published its ordering table yet."</p>
+    children()
   </div>
 }
 

@@ -7,4 +7,4 @@ output { font-family: ui-monospace, monospace; font-size: 1.3rem; font-weight: 6
 .kept label { display: flex; align-items: center; gap: 0.35rem }
 .kept legend { margin-bottom: 0; padding-bottom: 0.3rem; color: var(--muted-foreground); font-size: 0.9rem; font-weight: 400 }
 h3 { margin-bottom: 0.4rem; font-size: 0.9rem; font-weight: 600 }
-.way .option { flex-wrap: wrap; justify-content: start; height: auto; padding-block: 0.35rem; font-weight: 400; white-space: normal }
+.way .option { flex-wrap: wrap; justify-content: start; max-width: 100%; height: auto; padding-block: 0.35rem; font-weight: 400; white-space: normal }

@@ -85,3 +85,17 @@ test "the sample fills an empty draft, and never replaces a colleague's work" {
       and e.message.contains("already has choices")
   })
 }
+
+test "a choice that's moved is saved in its new place" {
+  set_time_limit(2m)
+  play(() => {
+    sam = staff_member()
+    enter_small_range(sam)
+    tab = sam.open_tab("/draft")
+    tab.press_in("Move Polyester", "space")
+    tab.press("arrowdown")
+    tab.press("space")
+    expect tab.texts(css("[aria-label=Tape] strong")) == ["Waterproof", "Polyester"]
+    expect codes_in_draft(sam) == "C M W A R N B P"
+  })
+}

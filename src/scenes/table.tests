@@ -1,8 +1,9 @@
 import test_tabs { BrowserTab, css }
-import server/scenarios { anonymous, becomes_true }
-import ../draft { add_clash }
+import server/scenarios { TestClient, anonymous, becomes_true }
+import ../../share/choices { Code, Look, Part }
+import ../draft { add_clash, add_ready }
 import ../main { play }
-import ../publishing { publish_draft, with_small_edition }
+import ../publishing { manager, publish_draft, with_small_edition }
 
 with scenarios, test_tabs
 
@@ -39,5 +40,38 @@ test "the table shows each row and its count, and follows a new edition" {
     publish_draft(mia)
     expect becomes_true(15s, () => tab.has_text(css("hgroup"), "Edition 2"))
     expect rows_shown(tab, "Ordering table") == ["C / P W / A R / N B", "M / P / A R / N"]
+  })
+}
+
+// Each of six teeth clashes with one of six tapes, and each tape with one of six sliders, and each
+// slider with one of six finishes, which leaves 750 zippers that don't condense well.
+fn with_long_table() -> TestClient {
+  mia = manager()
+  for look in [Look.metal, Look.navy, Look.bar_pull, Look.gold] {
+    for n in 0..6 {
+      add_ready(mia, numbered(look.part, n), numbered(look.part, n), look)
+    }
+  }
+
+  for at in 1..Part.all.size {
+    for n in 0..6 {
+      add_clash(mia, numbered(Part.all[at - 1], n), numbered(Part.all[at], n))
+    }
+  }
+
+  publish_draft(mia)
+  mia
+}
+
+fn numbered(part: Part, n: Int) -> Code { Code.of("P{Int(part)}N{n}") else never }
+
+test "a printout has every row of a table that's too long for one page" {
+  set_time_limit(2m)
+  play(() => {
+    tab = with_long_table().open_tab("/table")
+    expect tab.has_text(css("hgroup"), "750 zippers in 30 rows")
+    tab.set_printing(true)
+    counts = tab.texts(css("tbody td:last-child")).filter_map(text => text.to_int())
+    expect counts.size == 30 and counts.sum() == 750
   })
 }

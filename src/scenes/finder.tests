@@ -2,7 +2,7 @@ import test_tabs { BrowserTab, css }
 import server/scenarios { anonymous, becomes_true, wait }
 import ../draft { add_clash, add_ready }
 import ../main { play }
-import ../publishing { publish_draft, with_small_edition }
+import ../publishing { manager, publish_draft, with_small_edition }
 
 with scenarios, test_tabs
 
@@ -95,6 +95,7 @@ test "the drawing has the teeth, the tape's color and the finish that were picke
     expect tab.count(css(".zipper.coil")) == 1
     style = tab.attribute(drawing, "style") else ""
     expect style.contains("--tape: #1f6f78") and style.contains("--metal: #dcb04a")
+    expect tab.count(css(".zipper .slider")) == 1
   })
 }
 
@@ -112,5 +113,19 @@ test "a choice is only marked for a problem that it has a share in" {
     expect tab.texts(css("[aria-label=Slider] .hint")) == ["Not with your other picks"]
     tab.visit("/?teeth=M&tape=W")
     expect tab.texts(css("[aria-label=Slider] .hint")).is_empty()
+  })
+}
+
+test "a long list of suggestions starts with six, and opens to the rest" {
+  play(() => {
+    mia = manager()
+    mia.send(Server.draft.load_sample())
+    publish_draft(mia)
+
+    // Coil with an auto-lock comes in four tapes with four finishes, and in waterproof with three.
+    tab = anonymous().open_tab("/?teeth=C5&tape=OLD&slider=AL&finish=GONE")
+    expect tab.count(css(".way .option")) == 6
+    tab.click("13 more")
+    expect tab.count(css(".way .option")) == 19
   })
 }

@@ -37,6 +37,7 @@ test "staff see how many have saved each zipper, and what publishing would do to
     tab = mia.open_tab("/draft/review")
     tab.click("2 zippers that buyers have saved")
     expect tab.texts(css("tbody strong")) == ["C-W-R-B", "C-P-A-B", "M-W-A-N", "M-W-A-B", "C-P-A-N"]
+    expect tab.texts(css("tbody .muted"))[0] == "Coil, Waterproof, Ring pull, Brass"
     expect tab.texts(css("tbody td:nth-child(2)")) == ["2", "1", "1", "1", "1"]
     expect tab.texts(css("tbody .badge"))
       == ["Would be lost", "Would be lost", "Would be gained", "Still unavailable", "Still offered"]
@@ -49,11 +50,13 @@ test "the totals above the draft follow each cross" {
   play(() => {
     tab = with_small_edition().open_tab("/draft/clashes")
     expect tab.texts(css(".totals > *")) == ["12 zippers in 2 rows"]
+    expect tab.texts(css(".steps .badge")) == ["8", "1"]
     tab.click("Metal and Brass clash")
+    tab.click("Coil and Brass clash")
     tab.click("Metal and Waterproof clash")
     tab.click("Allow")
     expect becomes_true(5s, () => {
-      tab.texts(css(".totals > *")) == ["12 zippers in 2 rows", "2 gained", "2 lost"]
+      tab.texts(css(".totals > *")) == ["8 zippers in 1 row", "2 gained", "6 lost"]
     })
   })
 }

@@ -31,6 +31,8 @@ test "the table shows each row and its count, and follows a new edition" {
     expect rows_shown(tab, "Ordering table") == ["C / P W / A R / N B", "M / P / A R / N B"]
     expect tab.texts(css("tbody td:last-child")) == ["8", "4"]
     expect tab.has_text(css("hgroup"), "12 zippers in 2 rows")
+    expect tab.texts(css(".key h3, .key code")).join(" ").lower_ascii()
+      == "teeth c m tape p w slider a r finish n b"
 
     tab.type("Find a choice", "metal")
     expect tab.texts(css("tbody .row-number")) == ["2"]

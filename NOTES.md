@@ -21,9 +21,9 @@ A combination is one choice each of teeth, tape, slider and finish. It's *approv
 |-|-|
 | A visitor | Read and print any published edition, and check a combination |
 | A buyer | Keep a list of saved zippers, which nobody else can read or change |
-| Product staff | Read and change the draft, preview it, see how many buyers have saved a zipper, and invite or disable buyers |
+| Product staff | Read and change the draft, preview it, see how many people have saved a zipper (but not who), see who published an edition, list the accounts, and invite or disable buyers |
 | A manager | Publish the draft, and disable product staff |
-| An admin | Give out roles |
+| An admin | Give out roles, and disable anyone else |
 
 ## Other rules that a user would notice
 - Anyone who creates an account is a buyer.
@@ -33,5 +33,10 @@ A combination is one choice each of teeth, tape, slider and finish. It's *approv
 - A new choice starts as "drafting". Putting a published choice back to drafting leaves it out of the next edition, and keeps its clashes.
 - Deleting a choice deletes its clashes.
 - A ready choice that's in no approved combination is left out of the edition.
-- "Closest" means that the fewest parts change.
+- "Closest" means that the fewest parts change, leaving alone any that the buyer says they must keep.
+- Buyers are told which of their picks don't go together, as far as the published rows show, but never why.
+- Clearing a clash deletes its reason, so it asks first if there is one.
 - A table that offers nothing, or that's the same as the latest edition, can't be published.
+- Rewording or reordering choices also takes a new edition before buyers see it.
+- A buyer can save up to 100 zippers, including ones that aren't offered, as long as all four choices are in the latest edition.
+- A saved zipper is "withdrawn" if the latest edition doesn't offer it, and one since it was saved did. The buyer sees that in the app, and isn't mailed.

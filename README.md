@@ -17,7 +17,7 @@ Sign in at http://127.0.0.1:8081. Under Draft, load the sample range or enter yo
     stet release           # writes the server, with the page in it, to out/
 
 ## What's proved
-- **When an edition is published, its rows offer every approved combination exactly once, and no other.** Each code in them is described, and no choice that's still being drafted is listed or described (src/typesetting.stet, src/state.stet).
+- **When an edition is published, its rows offer every approved combination exactly once, and no other.** Each code in them is described, and the table has no choice that's still being drafted (src/typesetting.stet, src/state.stet).
 - **The rows of gains and losses hold exactly the combinations that differ** between the two tables that are compared (src/changes.stet). That the preview compares the right two is only tested.
 - **The search for alternatives finds just the closest combinations in the table that it's given,** among those that keep the parts that the buyer asked to keep (share/alternatives.stet). That the page gives it the latest edition, and shows what it finds, is only tested.
 - **Changing the draft makes no difference to the four queries that give buyers editions and saved zippers** (src/secrecy.stet). That no other call or refusal gives the draft away is only tested.

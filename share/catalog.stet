@@ -15,11 +15,7 @@ pub fn Catalog.combinations(self) -> List<Combination> {
   claim every c: Combination { result.has(c) == (times_offered(@rows, c) > 0) }
 
   var listed = List<Combination>()
-  for done, row in @rows {
-    invariant every c: Combination { listed.has(c) == (times_offered(@rows[..done], c) > 0) }
-
-    listed.append(row.combinations())
-  }
+  for row in @rows { listed.append(row.combinations()) }
 
   listed
 }

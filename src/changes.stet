@@ -60,11 +60,7 @@ fn without_all(row: Row, others: [Row]) -> List<Row> {
   }
 
   var pieces: List<Row> = [row]
-  for done, other in others {
-    invariant every c: Combination {
-      times_offered(pieces, c) == once_if(row.offers(c) and times_offered(others[..done], c) == 0)
-    }
-
+  for other in others {
     if overlap(row, other) { pieces = each_without(pieces, other) }
   }
 
@@ -77,12 +73,7 @@ fn each_without(pieces: [Row], other: Row) -> List<Row> {
   }
 
   var rest = List<Row>(), offcuts = List<Row>()
-  for done, piece in pieces {
-    invariant every c: Combination {
-      times_offered(rest, c) + times_offered(offcuts, c)
-        == if other.offers(c) { 0 } else { times_offered(pieces[..done], c) }
-    }
-
+  for piece in pieces {
     if overlap(piece, other) { offcuts.append(without(piece, other)) } else { rest.push(piece) }
   }
 

@@ -23,17 +23,7 @@ pub fn add_all(edit rows: List<Row>, more: [Row]) {
     if all_within(old rows, whole) and all_within(more, whole) { all_within(rows, whole) }
   }
 
-  for done, row in more {
-    invariant every c: Combination {
-      times_offered(rows, c) == times_offered(old rows, c) + times_offered(more[..done], c)
-    }
-
-    invariant every whole: Row {
-      if all_within(old rows, whole) and all_within(more, whole) { all_within(rows, whole) }
-    }
-
-    add(edit rows, row)
-  }
+  for row in more { add(edit rows, row) }
 }
 
 // A row that has grown may fit with another, so this goes on until none does.

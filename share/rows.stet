@@ -80,3 +80,24 @@ pub spec fn once_if(condition: Bool) -> Int {
 pub spec fn all_within(rows: [Row], whole: Row) -> Bool {
   every row in rows { row.is_within(whole) }
 }
+
+// A code that was twice in a cell would be printed twice, and its zippers counted twice.
+pub spec fn Row.has_no_repeats(self) -> Bool {
+  every code: Code {
+    @teeth.count_of(code) <= 1
+      and @tape.count_of(code) <= 1
+      and @slider.count_of(code) <= 1
+      and @finish.count_of(code) <= 1
+  }
+}
+
+// No cell is empty, and none has a code twice.
+pub spec fn Row.is_tidy(self) -> Bool { not @is_empty() and @has_no_repeats() }
+
+pub spec fn all_tidy(rows: [Row]) -> Bool {
+  every row in rows { row.is_tidy() }
+}
+
+pub spec fn none_repeats(rows: [Row]) -> Bool {
+  every row in rows { row.has_no_repeats() }
+}

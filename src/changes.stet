@@ -1,7 +1,7 @@
 // What's gained and lost from one table to the next.
 import ../share/catalog { Catalog }
 import ../share/choices { Choice, Code, Part }
-import ../share/rows { Combination, once_if, Row, times_offered }
+import ../share/rows { all_tidy, Combination, once_if, Row, times_offered }
 import ./merging { add_all, merged }
 import ./typesetting { in_reading_order }
 
@@ -20,6 +20,8 @@ pub data Changes {
 pub fn between(before: Catalog, after: Catalog) -> Changes {
   claim is_difference(result.gained.rows, after.rows, before.rows)
   claim is_difference(result.lost.rows, before.rows, after.rows)
+  claim if all_tidy(after.rows) { all_tidy(result.gained.rows) }
+  claim if all_tidy(before.rows) { all_tidy(result.lost.rows) }
 
   Changes {
     gained: only_in(after, before),
@@ -43,6 +45,7 @@ spec fn is_difference(rest: [Row], whole: [Row], removed: [Row]) -> Bool {
 
 fn only_in(whole: Catalog, other: Catalog) -> Catalog {
   claim is_difference(result.rows, whole.rows, other.rows)
+  claim if all_tidy(whole.rows) { all_tidy(result.rows) }
 
   var rest = List<Row>()
   for done, row in whole.rows {
@@ -59,6 +62,8 @@ fn without_all(row: Row, others: [Row]) -> List<Row> {
     times_offered(result, c) == once_if(row.offers(c) and times_offered(others, c) == 0)
   }
 
+  claim if row.is_tidy() { all_tidy(result) }
+
   var pieces: List<Row> = [row]
   for other in others {
     if overlap(row, other) { pieces = each_without(pieces, other) }
@@ -71,6 +76,8 @@ fn each_without(pieces: [Row], other: Row) -> List<Row> {
   claim every c: Combination {
     times_offered(result, c) == if other.offers(c) { 0 } else { times_offered(pieces, c) }
   }
+
+  claim if all_tidy(pieces) { all_tidy(result) }
 
   var rest = List<Row>(), offcuts = List<Row>()
   for piece in pieces {
@@ -87,6 +94,8 @@ fn without(row: Row, other: Row) -> List<Row> {
     times_offered(result, c) == once_if(row.offers(c) and not other.offers(c))
   }
 
+  claim if row.is_tidy() and overlap(row, other) { all_tidy(result) }
+
   var pieces = List<Row>(), core = copy row
   cut_off(edit pieces, edit core, :teeth, other.teeth)
   cut_off(edit pieces, edit core, :tape, other.tape)
@@ -101,6 +110,14 @@ fn cut_off(edit pieces: List<Row>, edit core: Row, part: Part, kept: [Code]) {
       and times_offered(pieces, c)
         == times_offered(old pieces, c) + once_if((old core).offers(c) and not core.offers(c))
   }
+
+  claim if (old core).is_tidy()
+      and all_tidy(old pieces)
+      and (old core).cell(part).any(code => kept.has(code)) {
+    core.is_tidy() and all_tidy(pieces)
+  }
+
+  claim every other: Part { other == part or core.cell(other) == (old core).cell(other) }
 
   outside = core.cell(part).filter(code => not kept.has(code))
   if not outside.is_empty() { pieces.push(core.with_cell(part, outside)) }

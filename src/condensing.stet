@@ -4,12 +4,15 @@
 // fits its choice. That part is then free of clashes, so three splits are the most that any piece
 // needs. Which part is best to split by varies from piece to piece, so each of them is tried.
 import ../share/choices { Code, Part }
-import ../share/rows { all_within, Combination, once_if, Row, times_offered }
+import ../share/rows {
+  all_tidy, all_within, Combination, none_repeats, once_if, Row, times_offered,
+}
 import ../share/clashes { all_fit, Clashes, fit }
 import ./merging { merged }
 
 pub fn condense(row: Row, clashes: Clashes) -> List<Row> {
   claim is_exact(result, row, clashes) and all_within(result, row)
+  claim if row.has_no_repeats() { all_tidy(result) }
 
   if row.is_empty() { return [] }
 
@@ -29,6 +32,7 @@ spec fn is_exact(rows: [Row], whole: Row, clashes: Clashes) -> Bool {
 
 fn condense_by(row: Row, part: Part, clashes: Clashes) -> List<Row> {
   claim is_exact(result, row, clashes) and all_within(result, row)
+  claim if row.has_no_repeats() { all_tidy(result) }
 
   pieces = merged(split(row, part, clashes))
   var rows = List<Row>()
@@ -62,6 +66,7 @@ fn has_clash(row: Row, part: Part, clashes: Clashes) -> Bool {
 // Gives each choice of this part a row of its own.
 fn split(row: Row, part: Part, clashes: Clashes) -> List<Row> {
   claim all_within(result, row)
+  claim if row.has_no_repeats() { none_repeats(result) }
   claim every c: Combination {
     if all_fit(clashes, c) { times_offered(result, c) == once_if(row.offers(c)) }
   }
@@ -84,6 +89,7 @@ fn split(row: Row, part: Part, clashes: Clashes) -> List<Row> {
 // Narrows the row to one choice of this part, and to whatever fits that.
 fn around(row: Row, part: Part, code: Code, clashes: Clashes) -> Row {
   require row.cell(part).has(code)
+  claim if row.has_no_repeats() { result.has_no_repeats() }
   claim every c: Combination {
     if all_fit(clashes, c) { result.offers(c) == (row.offers(c) and c.code(part) == code) }
   }

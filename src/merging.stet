@@ -1,12 +1,17 @@
 // Shortens a table by joining rows that differ in just one cell.
 import ../share/choices { Part }
-import ../share/rows { all_within, Combination, once_if, Row, times_offered }
+import ../share/rows {
+  all_tidy, all_within, Combination, none_repeats, once_if, Row, times_offered,
+}
 
 pub fn merged(rows: [Row]) -> List<Row> {
   claim every c: Combination { times_offered(result, c) == times_offered(rows, c) }
   claim every whole: Row {
     if all_within(rows, whole) { all_within(result, whole) }
   }
+
+  claim if all_tidy(rows) { all_tidy(result) }
+  claim if none_repeats(rows) { none_repeats(result) }
 
   var kept = List<Row>()
   add_all(edit kept, rows)
@@ -23,6 +28,9 @@ pub fn add_all(edit rows: List<Row>, more: [Row]) {
     if all_within(old rows, whole) and all_within(more, whole) { all_within(rows, whole) }
   }
 
+  claim if all_tidy(old rows) and all_tidy(more) { all_tidy(rows) }
+  claim if none_repeats(old rows) and none_repeats(more) { none_repeats(rows) }
+
   for row in more { add(edit rows, row) }
 }
 
@@ -35,6 +43,9 @@ fn add(edit rows: List<Row>, take row: Row) {
   claim every whole: Row {
     if all_within(old rows, whole) and row.is_within(whole) { all_within(rows, whole) }
   }
+
+  claim if all_tidy(old rows) and row.is_tidy() { all_tidy(rows) }
+  claim if none_repeats(old rows) and row.has_no_repeats() { none_repeats(rows) }
 
   for at in 0..rows.size {
     if joined(rows[at], row) is some(larger) {
@@ -55,6 +66,12 @@ fn joined(a: Row, b: Row) -> Row? {
       once_if(both.offers(c)) == once_if(a.offers(c)) + once_if(b.offers(c))
     }
   }
+
+  claim if result is some(both) and a.has_no_repeats() and b.has_no_repeats() {
+    both.has_no_repeats()
+  }
+
+  claim if result is some(both) and not a.is_empty() { not both.is_empty() }
 
   part = try only_difference(a, b)
   if a.cell(part).any(code => b.cell(part).has(code)) { return none }

@@ -2,7 +2,7 @@
 import ../share/catalog { Catalog }
 import ../share/choices { Choice, Code, Part }
 import ../share/clashes { is_clash_free }
-import ../share/rows { Combination, once_if, Row, times_offered }
+import ../share/rows { all_tidy, Combination, once_if, Row, times_offered }
 import ./condensing { condense }
 import ./rulebook { Rulebook }
 
@@ -22,6 +22,8 @@ pub fn catalog_of(book: Rulebook) -> Catalog {
   claim every c: Combination {
     times_offered(result.rows, c) == once_if(is_approved(book, c))
   }
+
+  claim all_tidy(result.rows)
 
   // Nothing that's still being drafted is described, or has its code in a row.
   claim every choice in result.choices {
@@ -56,6 +58,7 @@ fn is_in_rows(choice: Choice, table_rows: [Row]) -> Bool {
 
 fn approved_rows(book: Rulebook) -> List<Row> {
   claim every c: Combination { times_offered(result, c) == once_if(is_approved(book, c)) }
+  claim all_tidy(result)
   claim every row in result {
     every part: Part {
       every code in row.cell(part) { is_ready(book, part, code) }
@@ -74,8 +77,12 @@ fn approved_rows(book: Rulebook) -> List<Row> {
 
 fn ready_codes(book: Rulebook, part: Part) -> List<Code> {
   claim every code: Code { result.has(code) == is_ready(book, part, code) }
+  claim every code: Code { result.count_of(code) <= 1 }
 
   ready = book.entries.filter(entry => entry.is_ready and entry.choice.part == part)
+  prove every code: Code { book.entries.count(entry => entry.choice.code == code) <= 1 }
+  prove every code: Code { ready.count(entry => entry.choice.code == code) <= 1 }
+  prove every code: Code { ready.map(entry => entry.choice.code).count_of(code) <= 1 }
   ready.map(entry => entry.choice.code).sorted()
 }
 

@@ -1,4 +1,6 @@
 // Combinations, and the rows of a table that offer them.
+part proofs/rows
+
 import ./choices { Code, Part }
 
 pub data Combination { teeth: Code, tape: Code, slider: Code, finish: Code }
@@ -59,10 +61,33 @@ pub fn Row.is_empty(self) -> Bool {
   @teeth.is_empty() or @tape.is_empty() or @slider.is_empty() or @finish.is_empty()
 }
 
-pub fn Row.combination_count(self) -> Int { @teeth.size * @tape.size * @slider.size * @finish.size }
+// What the claims count. It takes each code of a cell in turn, even one that's repeated.
+pub spec fn Row.every_way(self) -> List<Combination> {
+  @teeth.flat_map(teeth => with_one(self, teeth))
+}
+
+spec fn with_one(row: Row, teeth: Code) -> List<Combination> {
+  row.tape.flat_map(tape => with_two(row, teeth, tape))
+}
+
+spec fn with_two(row: Row, teeth: Code, tape: Code) -> List<Combination> {
+  row.slider.flat_map(slider => with_three(row, teeth, tape, slider))
+}
+
+spec fn with_three(row: Row, teeth: Code, tape: Code, slider: Code) -> List<Combination> {
+  row.finish.map(finish => Combination { teeth, tape, slider, finish })
+}
+
+pub fn Row.combination_count(self) -> Int {
+  claim result == @every_way().size
+
+  proof counts_multiply(self, (_, _) => true, _ => true)
+  @teeth.size * @tape.size * @slider.size * @finish.size
+}
 
 pub fn Row.combinations(self) -> List<Combination> {
   claim every combination: Combination { result.has(combination) == @offers(combination) }
+  claim result == @every_way()
 
   @teeth.flat_map(teeth => @tape.flat_map(tape => {
     @slider.flat_map(slider => @finish.map(finish => Combination { teeth, tape, slider, finish }))

@@ -1,6 +1,6 @@
 // An ordering table, which is all that buyers are ever sent about the range.
 import ./choices { Choice, Code, Part }
-import ./rows { Combination, every_way_has_once, none_repeats, Row, times_offered }
+import ./rows { Combination, every_way_has_the_offered, none_repeats, Row, times_offered }
 
 // `choices` describes each code that's in the rows, in the order that they're shown in.
 pub data Catalog { choices: List<Choice> = [], rows: List<Row> = [] }
@@ -36,12 +36,14 @@ pub spec fn zippers_of(table_rows: [Row]) -> List<Combination> {
 
 // So a table that offers each of its zippers once counts each of them once, and counts no other.
 pub proof fn each_is_listed_as_offered(table_rows: [Row], c: Combination) {
-  require none_repeats(table_rows)
-  claim zippers_of(table_rows).count_of(c) == times_offered(table_rows, c)
+  claim zippers_of(table_rows).has(c) == (times_offered(table_rows, c) > 0)
+  claim if none_repeats(table_rows) {
+    zippers_of(table_rows).count_of(c) == times_offered(table_rows, c)
+  }
 
   last = table_rows.last() else return
   each_is_listed_as_offered(table_rows[..table_rows.size - 1], c)
-  every_way_has_once(last, c)
+  every_way_has_the_offered(last, c)
 }
 
 pub fn combination_count(table_rows: [Row]) -> Int {

@@ -89,6 +89,10 @@ pub fn Row.combinations(self) -> List<Combination> {
   claim every combination: Combination { result.has(combination) == @offers(combination) }
   claim result == @every_way()
 
+  prove every c: Combination { @every_way().has(c) == @offers(c) } by {
+    every_way_has_the_offered(self, c)
+  }
+
   @teeth.flat_map(teeth => @tape.flat_map(tape => {
     @slider.flat_map(slider => @finish.map(finish => Combination { teeth, tape, slider, finish }))
   }))

@@ -79,9 +79,18 @@ pub proof fn counts_multiply(
   )
 }
 
-pub proof fn every_way_has_once(row: Row, c: Combination) {
-  require row.has_no_repeats()
-  claim row.every_way().count_of(c) == once_if(row.offers(c))
+pub proof fn every_way_has_the_offered(row: Row, c: Combination) {
+  claim row.every_way().has(c) == row.offers(c)
+  claim if row.has_no_repeats() { row.every_way().count_of(c) == once_if(row.offers(c)) }
 
   counts_multiply(row, (part, code) => code == c.code(part), other => other == c)
+  prove row.every_way().count_of(c)
+    == row.teeth.count_of(c.teeth) * (
+      row.tape.count_of(c.tape) * (row.slider.count_of(c.slider) * row.finish.count_of(c.finish))
+    )
+  count_of_positive(row.every_way(), c)
+  count_of_positive(row.teeth, c.teeth)
+  count_of_positive(row.tape, c.tape)
+  count_of_positive(row.slider, c.slider)
+  count_of_positive(row.finish, c.finish)
 }

@@ -1,6 +1,7 @@
 // The choices of one part, for a buyer to pick from.
 import ../../share/catalog { Catalog }
 import ../../share/choices { Choice, Part }
+import ./hints { hint_for }
 import ./picks { Picks }
 import ./pictures { Swatch }
 
@@ -12,30 +13,11 @@ pub view Picker(part: Part, listing: Catalog, picked: Picks, on.pick: Picks) {
       <Option
         choice={choice}
         is_picked={is_picked}
-        hint={hint_for(choice, picked, listing)}
+        hint={hint_for(choice, picked, listing)?.words()}
         on.press={on.pick(picked.with_code(part, if is_picked { none } else { choice.code }))}
       />
     }
   </fieldset>
-}
-
-// Says what the choice doesn't go with, as far as the published rows show. If the other picks have
-// a problem among themselves, a choice that has no share in it isn't blamed.
-fn hint_for(choice: Choice, picked: Picks, listing: Catalog) -> Text? {
-  alone = Picks {}.with_code(choice.part, choice.code)
-  for other in listing.choices {
-    if other.part == choice.part or picked.code(other.part) != other.code { continue }
-    if alone.with_code(other.part, other.code).matches_in(listing) == 0 {
-      return "Not with {other.details.name}"
-    }
-  }
-
-  rest_go_together = picked.with_code(choice.part, none).matches_in(listing) > 0
-  if rest_go_together and picked.with_code(choice.part, choice.code).matches_in(listing) == 0 {
-    return "Not with your other picks"
-  }
-
-  none
 }
 
 // One that has a hint can still be picked, to ask what's closest.

@@ -1,7 +1,7 @@
 // What a buyer has picked so far, which may not be a whole combination.
-import ../../share/catalog { Catalog }
+import ../../share/catalog { Catalog, each_is_listed_as_offered, zippers_of }
 import ../../share/choices { Code, Part }
-import ../../share/rows { Combination, Row }
+import ../../share/rows { Combination, counts_multiply, Row, times_offered }
 
 pub data Picks {
   teeth: Code? = none,
@@ -24,6 +24,10 @@ pub fn Picks.code(self, part: Part) -> Code? {
 }
 
 pub fn Picks.with_code(take self, part: Part, take code: Code?) -> Picks {
+  claim every other: Part {
+    result.code(other) == if other == part { code } else { @code(other) }
+  }
+
   match part {
     :teeth => Picks { ..self, teeth: code }
     :tape => Picks { ..self, tape: code }
@@ -33,15 +37,46 @@ pub fn Picks.with_code(take self, part: Part, take code: Code?) -> Picks {
 }
 
 pub fn Picks.combination(self) -> Combination? {
+  claim if result is some(whole) { @are_in(whole) }
+  claim (result is none) == any part: Part { @code(part) is none }
+
   Combination { teeth: try @teeth, tape: try @tape, slider: try @slider, finish: try @finish }
+}
+
+pub spec fn Picks.are_in(self, c: Combination) -> Bool {
+  (@teeth is none or @teeth == c.teeth)
+    and (@tape is none or @tape == c.tape)
+    and (@slider is none or @slider == c.slider)
+    and (@finish is none or @finish == c.finish)
+}
+
+// Whether a zipper that has all of these picks can be ordered.
+pub spec fn Picks.go_together(self, listing: Catalog) -> Bool {
+  any c: Combination { times_offered(listing.rows, c) > 0 and @are_in(c) }
 }
 
 // How many of the table's zippers have all of these picks.
 pub fn Picks.matches_in(self, listing: Catalog) -> Int {
+  claim result == zippers_of(listing.rows).count(c => @are_in(c))
+  claim (result > 0) == @go_together(listing)
+
+  prove every c: Combination {
+    zippers_of(listing.rows).has(c) == (times_offered(listing.rows, c) > 0)
+  } by {
+    each_is_listed_as_offered(listing.rows, c)
+  }
+
   listing.rows.sum(row => @matches_in_row(row))
 }
 
 fn Picks.matches_in_row(self, row: Row) -> Int {
+  claim result == row.every_way().count(c => @are_in(c))
+
+  proof counts_multiply(
+    row,
+    (part, code) => @code(part) is none or @code(part) == code,
+    c => @are_in(c),
+  )
   var count = 1
   for part in Part.all {
     count *= row.cell(part).count(code => @code(part) is none or @code(part) == code)

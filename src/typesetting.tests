@@ -1,4 +1,8 @@
-import ./condensing { row_of }
+import random
+import ../share/choices { Details, Look }
+import ../share/clashes { Clashes }
+import ./condensing { random_rules, row_of }
+import ./rulebook { Entry }
 import ./sample
 
 test "the sample's table is short, and in the order of its choices" {
@@ -26,4 +30,27 @@ test "a draft with nothing ready for one part offers nothing" {
   book.entries.retain(entry => entry.choice.part != :finish)
   expect catalog_of(book) == Catalog {}
   expect catalog_of(Rulebook {}) == Catalog {}
+}
+
+// A draft in which each of the row's codes is a ready choice.
+pub fn book_of(whole: Row, take clashes: Clashes) -> Rulebook {
+  entries = Part.all.flat_map(part => whole.cell(part).map(code => {
+    look = Look.all.first_where(it => it.part == part) else never
+    Entry { choice: Choice { code, part, details: Details { name: code, look } }, is_ready: true }
+  }))
+
+  Rulebook { entries, clashes }
+}
+
+test "a table is the same once the secrets have been scrubbed from its draft" (seed: u64) {
+  (whole, clashes) = random_rules(4, 20, seed)
+  var book = book_of(whole, clashes), scrubbed = copy book, rng = random.new(seed)
+  for pair, _ in clashes { book.explain(pair, "It jams.") }
+  for entry in book_of(whole, clashes).entries {
+    if rng.below(4) > 0 { continue }
+    book.set_ready(entry.choice.code, false)
+    scrubbed.delete(entry.choice.code)
+  }
+
+  expect catalog_of(book) == catalog_of(scrubbed)
 }

@@ -25,6 +25,17 @@ fn shown(number: Int, saved: Edition) -> PublicEdition {
 }
 
 export query latest(_user: User?, db: State) -> PublicEdition? by anyone {
+  claim succeeds
+  claim if succeeds and db.is_valid() {
+    match result {
+      some(edition) => db.is_newest(edition.number)
+        and db.editions.row(edition.number) is some(saved)
+        and edition.catalog == saved.catalog
+        and edition.published_at == saved.published_at
+      none => every number: Int { db.editions.row(number) is none }
+    }
+  }
+
   number = db.editions.size()
   shown(number, try db.editions.get(number))
 }
@@ -45,6 +56,15 @@ export query history(user: User?, db: State) -> List<Summary> by anyone {
 }
 
 export query numbered(_user: User?, db: State, number: Int) -> Record by anyone {
+  claim succeeds == (db.editions.row(number) is not none)
+  claim if succeeds and db.editions.row(number) is some(saved) {
+    result.edition.number == number
+      and result.edition.catalog == saved.catalog
+      and result.changes == saved.changes
+  }
+
+  claim if succeeds and db.is_valid() { db.is_newest(result.latest_number) }
+
   saved = db.editions.get(number) else fail calls.not_found("There's no edition {number}.")
   Record {
     edition: shown(number, saved),

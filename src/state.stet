@@ -52,8 +52,43 @@ pub type State {
 
 pub State is store.Tables
 
+// The editions are numbered from 1, with no gaps. `State.invariants` keeps that true.
+pub spec fn State.is_valid(self) -> Bool {
+  every number: Int {
+    (@editions.row(number) is not none) == (1 <= number <= @editions.size())
+  }
+}
+
+pub proof fn new_state_is_valid() { claim State {}.is_valid() }
+
+pub spec fn State.is_newest(self, number: Int) -> Bool {
+  @editions.row(number) is not none
+    and every other: Int { other <= number or @editions.row(other) is none }
+}
+
 // The latest edition's table, which is empty until there is one.
-pub fn State.published(self) -> Catalog { @editions.get(@editions.size())?.catalog else Catalog {} }
+pub fn State.published(self) -> Catalog {
+  claim every number: Int {
+    if @is_valid() and @is_newest(number) { @editions.row(number)?.catalog == result }
+  }
+
+  claim if @editions.size() == 0 { result == Catalog {} }
+
+  @editions.get(@editions.size())?.catalog else Catalog {}
+}
+
+fn State.is_numbered_in_order(self) -> Bool {
+  claim if result { @is_valid() }
+
+  numbers = @editions.all().keys()
+  for at, number in numbers {
+    if number != at + 1 { return false }
+  }
+
+  prove numbers.size == @editions.size()
+  prove every number in 1..=numbers.size { numbers[number - 1] == number }
+  true
+}
 
 // This asks nobody's permission. main.stet lists the functions that may call it.
 pub fn State.unguarded_draft(self) -> Rulebook {
@@ -78,6 +113,15 @@ pub State is saved_state.Stored {
   keeps_members = true
   keeps_jobs = true
   staff_role = Role.staff.rank()  // The lowest rank for an export that takes `Staff`.
+
+  // This runs after every change, and on the saved rows when a new build starts.
+  fn invariants(before: State, after: State, edit checks: saved_state.Checks) {
+    checks.guard_rule(
+      "the editions are numbered from 1, with no gaps",
+      after.is_numbered_in_order(),
+    )
+    proved require if before.is_valid() and checks.have_passed() { after.is_valid() }
+  }
 
   // This runs after every change, whichever mutation, job or sign-up made it. If a rule is broken,
   // nothing is saved. state.tests breaks each of them on purpose.

@@ -67,3 +67,18 @@ test "only its owner can change a list of saved zippers" {
     current => current.shortlists.put("bo", Private("bo", Shortlist {})),
   )
 }
+
+// A backup, or another release, could hold rows that no change of ours would have saved.
+fn has_sound_numbers(numbers: [Int]) -> Bool {
+  var saved = State {}
+  for number in numbers { saved.editions.put(number, sample_edition()) }
+  saved.is_numbered_in_order()
+}
+
+test has_sound_numbers {
+  []        => true
+  [2, 1, 3] => true
+  [2]       => false
+  [0, 1]    => false
+  [1, 3]    => false
+}

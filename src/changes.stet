@@ -23,6 +23,14 @@ pub fn between(before: Catalog, after: Catalog) -> Changes {
   claim if all_tidy(after.rows) { all_tidy(result.gained.rows) }
   claim if all_tidy(before.rows) { all_tidy(result.lost.rows) }
 
+  // It describes no choice that isn't in one of the two tables.
+  claim result.gained.choices == after.choices and result.lost.choices == before.choices
+  claim every choice in result.added { after.choices.has(choice) }
+  claim every choice in result.dropped { before.choices.has(choice) }
+  claim every it in result.reworded {
+    before.choices.has(it.before) and after.choices.has(it.after)
+  }
+
   Changes {
     gained: only_in(after, before),
     lost: only_in(before, after),

@@ -1,13 +1,15 @@
 // Previewing the draft's table, and publishing it.
 import calls { Seen }
 import server/backend { Tx, User }
-import ../share/catalog { Catalog, combination_count }
+import ../share/catalog { Catalog, combination_count, zippers_of }
 import ../share/choices { Choice }
+import ../share/rows { Combination, once_if, times_offered }
 import ./access
 import ./causes { Tally }
 import ./changes { Changes }
+import ./roles { Role }
 import ./state { Edition, State }
-import ./typesetting { catalog_of }
+import ./typesetting { catalog_of, is_approved }
 
 pub type EditionNote = state.EditionNote
 
@@ -39,7 +41,27 @@ fn obstacle_to(proposed: Catalog, published: Catalog) -> Text? {
   }
 }
 
+// How often the table that buyers have now offers it.
+spec fn times_in_print(db: State, c: Combination) -> Int { times_offered(db.published().rows, c) }
+
 export query preview(user: User, db: State) -> Preview {
+  claim succeeds == (user.role >= Role.staff.rank())
+  claim if succeeds {
+    result.proposal
+        == Proposal { number: db.editions.size() + 1, catalog: catalog_of(db.unguarded_draft()) }
+      and result.changes == changes.between(db.published(), result.proposal.catalog)
+  }
+
+  // So no zipper is withdrawn, or put on offer, without the manager being shown it.
+  claim if succeeds {
+    every c: Combination {
+      times_offered(result.changes.gained.rows, c)
+          == once_if(is_approved(db.unguarded_draft(), c) and times_in_print(db, c) == 0)
+        and times_offered(result.changes.lost.rows, c)
+          == if is_approved(db.unguarded_draft(), c) { 0 } else { times_in_print(db, c) }
+    }
+  }
+
   book = access.rulebook(db, user)
   (published, proposed) = (db.published(), catalog_of(book))
   left_out = book.entries.filter(entry => not proposed.choices.has(entry.choice))
@@ -61,6 +83,15 @@ pub data Totals { zippers: Int, rows: Int, gained: Int, lost: Int }
 
 // The preview's main figures, which staff can watch as they work.
 export query totals(user: User, db: State) -> Totals {
+  claim if succeeds {
+    spec table = catalog_of(db.unguarded_draft())
+    spec expected = changes.between(db.published(), table)
+    result.zippers == zippers_of(table.rows).size
+      and result.rows == table.rows.size
+      and result.gained == zippers_of(expected.gained.rows).size
+      and result.lost == zippers_of(expected.lost.rows).size
+  }
+
   proposed = catalog_of(access.rulebook(db, user))
   difference = changes.between(db.published(), proposed)
   Totals {

@@ -171,5 +171,14 @@ pub State is saved_state.Stored {
 
     kept_exact = tx.keeps_rule("a new edition has just what the draft approves", is_from_draft)
     proved require kept_exact
+
+    // The changes are public too, and this way they can only tell what the two tables do.
+    has_true_changes = editions.all_changes(before.editions, (_, _, edition) => {
+      edition is some(new) and new.changes == changes.between(before.published(), new.catalog)
+    })
+
+    kept_changes =
+      tx.keeps_rule("an edition's changes are from the one before it", has_true_changes)
+    proved require kept_changes
   }
 }

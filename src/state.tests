@@ -29,7 +29,7 @@ test "only staff can change the draft" {
 fn sample_edition() -> Edition {
   Edition {
     catalog: catalog_of(sample.rulebook()),
-    changes: changes.between(Catalog {}, Catalog {}),
+    changes: changes.between(catalog_of(sample.rulebook()), catalog_of(sample.rulebook())),
     note: "",
     published_at: Moment.epoch(),
     publisher_id: "mia",
@@ -53,6 +53,19 @@ test "a new edition has just what the draft approves" {
     "missing" => _ = edition.catalog.rows.pop()
     "repeated" => edition.catalog.rows.push(copy edition.catalog.rows[0])
     else => edition.catalog.rows[0].tape.push("HV")
+  }
+
+  // So that this is the only rule that it breaks.
+  edition.changes = changes.between(catalog_of(sample.rulebook()), edition.catalog)
+  expect not is_allowed("mia", :manager, current => current.editions.put(2, edition))
+}
+
+test "an edition's changes are from the one before it" {
+  var edition = sample_edition()
+  match each("from nothing", "false loss", "drafted") {
+    "from nothing" => edition.changes = changes.between(Catalog {}, edition.catalog)
+    "false loss" => edition.changes.lost.rows.push(copy edition.catalog.rows[0])
+    else => edition.changes.added.push(sample.rulebook().entry("HV").choice)
   }
 
   expect not is_allowed("mia", :manager, current => current.editions.put(2, edition))

@@ -110,6 +110,31 @@ export mutation publish(
   seen: Seen<Proposal>,
   note: EditionNote,
 ) -> Int {
+  spec next = Proposal {
+    number: (old db).editions.size() + 1,
+    catalog: catalog_of((old db).unguarded_draft()),
+  }
+
+  // It's accepted from a manager whose preview is up to date, if there's something new to offer.
+  claim succeeds
+    == (user.role >= Role.manager.rank()
+      and seen.value == next
+      and not next.catalog.rows.is_empty()
+      and next.catalog != (old db).published())
+
+  // Buyers never get a table that the manager didn't see, or one that was compared with another.
+  claim if succeeds {
+    result == seen.value.number
+      and db.editions.row(result) is some(saved)
+      and saved.catalog == seen.value.catalog
+      and saved.changes == changes.between((old db).published(), seen.value.catalog)
+      and saved.note == note
+      and saved.publisher_id == user.id
+  }
+
+  claim if succeeds and (old db).is_valid() { db.is_newest(result) }
+  claim if fails { identical(db, old db) }
+
   (published, proposed) = (db.published(), catalog_of(access.rulebook_to_publish(db, user)))
   number = db.editions.size() + 1
   if seen.value.number != number {

@@ -1,9 +1,11 @@
+import calls { Edit }
 import tasks
 import server/scenarios { TestClient, anonymous, kill, start }
 import ../share/catalog { combination_count }
+import ../share/choices { Details }
 import ./account { joined }
 import ./condensing { row_of }
-import ./draft { add_clash, enter_small_range, staff_member }
+import ./draft { add_clash, enter_small_range, listed_choice, staff_member }
 import ./editions { PublicEdition }
 import ./main { play }
 import ./people { invited }
@@ -68,6 +70,37 @@ test "a manager can't publish a table that has changed since they previewed it" 
     expect mia.send(Server.publishing.publish(seen, "")) fails e
       and e.message.starts_with("The draft has changed")
     expect anonymous().send(Server.editions.latest()) is none
+  })
+}
+
+test "a preview is out of date once a choice is reworded or moved, or another edition comes out" {
+  play(() => {
+    mia = with_small_edition()
+    add_clash(mia, "C", "B")
+    seen = previewed(mia)
+    match each("reworded", "moved", "published") {
+      "reworded" => {
+        details = listed_choice(mia, "N").entry.choice.details
+        _ = mia.send(Server.draft.edit_choice("N", Edit.of(details, Details {
+          ..details,
+          description: "Bright",
+        })))
+      }
+      "moved" => mia.send(Server.draft.move_choice("B", "N"))
+      else => {
+        // The draft ends up as it was previewed, but would now gain what this edition loses.
+        mia.send(Server.draft.set_ready("R", false))
+        publish_draft(mia)
+        mia.send(Server.draft.set_ready("R", true))
+        expect previewed(mia).value.catalog == seen.value.catalog
+      }
+    }
+
+    before = in_print()
+    expect mia.send(Server.publishing.publish(seen, "")) fails e
+      and e.message.ends_with("Look over the preview again.")
+    expect in_print() == before
+    expect mia.send(Server.publishing.publish(previewed(mia), "")) == before.number + 1
   })
 }
 

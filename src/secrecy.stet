@@ -1,11 +1,18 @@
-// Proves that the draft makes no difference to what buyers and visitors can read. Nothing calls
-// these functions. Each asks a query, swaps the draft for any other, and asks again.
-import server/backend { User }
+// Proves that the draft makes no difference to what buyers and visitors are told. Nothing calls
+// these functions. Each makes the same call twice, with a different draft each time.
+import calls { Edit, Seen }
+import server/backend { Tx, User }
 import server/private_rows { Private }
+import ../share/rows { Combination }
+import ./access
 import ./editions
+import ./publishing { Proposal }
+import ./ready { differ_only_in_secrets }
+import ./roles { Role }
 import ./rulebook { Rulebook }
 import ./shortlist
-import ./state { plant, State }
+import ./state { EditionNote, Label, plant, State }
+import ./typesetting { table_ignores_secrets }
 
 fn swap_draft(edit db: State, take other: Rulebook) {
   db.rulebook.put(plant, Private(plant, other))
@@ -53,6 +60,90 @@ pub fn shortlist_ignores_draft(edit db: State, user: User, other: Rulebook) -> P
   swap_draft(edit db, other)
   after = outcome(() => shortlist.mine(user, db))
   proof_only(identical(before, after))
+}
+
+// A buyer gets the same answer or refusal, and is left with the same list.
+pub fn saving_ignores_draft(
+  edit here: State,
+  edit there: State,
+  user: User,
+  zipper: Combination,
+) -> ProofOnly<Bool> fails nothing {
+  proved require differ_only_in_draft(here, there)
+  claim result
+
+  before = outcome(() => shortlist.save(user, edit here, zipper))
+  after = outcome(() => shortlist.save(user, edit there, zipper))
+  proof_only(identical(before, after) and differ_only_in_draft(here, there))
+}
+
+pub fn relabeling_ignores_draft(
+  edit here: State,
+  edit there: State,
+  user: User,
+  zipper: Combination,
+  change: Edit<Label>,
+) -> ProofOnly<Bool> fails nothing {
+  proved require differ_only_in_draft(here, there)
+  claim result
+
+  before = outcome(() => shortlist.relabel(user, edit here, zipper, change))
+  after = outcome(() => shortlist.relabel(user, edit there, zipper, change))
+  proof_only(identical(before, after) and differ_only_in_draft(here, there))
+}
+
+pub fn removing_ignores_draft(
+  edit here: State,
+  edit there: State,
+  user: User,
+  zipper: Combination,
+) -> ProofOnly<Bool> fails nothing {
+  proved require differ_only_in_draft(here, there)
+  claim result
+
+  before = outcome(() => shortlist.remove(user, edit here, zipper))
+  after = outcome(() => shortlist.remove(user, edit there, zipper))
+  proof_only(identical(before, after) and differ_only_in_draft(here, there))
+}
+
+// Every way to the draft goes through these two (main.stet), so a buyer who calls one of the
+// staff's routes is refused in the same words whatever it holds.
+pub fn refusals_ignore_draft(edit db: State, user: User, other: Rulebook) -> ProofOnly<Bool>
+    fails nothing {
+  claim result
+
+  if user.role >= Role.staff.rank() { return proof_only(true) }
+  before = outcome(() => access.rulebook(db, user))
+  swap_draft(edit db, other)
+  after = outcome(() => access.rulebook(db, user))
+  proof_only(before is :refused(_) and identical(before, after))
+}
+
+// Whether a manager's publish is accepted, and all that it makes public, is the same whatever is
+// still being drafted.
+pub fn publishing_ignores_secrets(
+  edit here: State,
+  edit there: State,
+  edit here_tx: Tx,
+  edit there_tx: Tx,
+  user: User,
+  seen: Seen<Proposal>,
+  note: EditionNote,
+) -> ProofOnly<Bool> fails nothing {
+  proved require differ_only_in_draft(here, there) and identical(here_tx, there_tx)
+  proved require differ_only_in_secrets(here.unguarded_draft(), there.unguarded_draft())
+  claim result
+
+  proof table_ignores_secrets(here.unguarded_draft(), there.unguarded_draft())
+  before = outcome(() => publishing.publish(user, edit here, edit here_tx, seen, note))
+  after = outcome(() => publishing.publish(user, edit there, edit there_tx, seen, note))
+  prove identical(before, after)
+  prove identical(here.editions.contents(), there.editions.contents())
+  proof_only(identical(before, after) and differ_only_in_draft(here, there))
+}
+
+spec fn differ_only_in_draft(a: State, b: State) -> Bool {
+  identical(a, State { ..b, rulebook: a.rulebook })
 }
 
 // A refusal could give a secret away too, so it's compared like a reply.

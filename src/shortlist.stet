@@ -3,7 +3,7 @@ import calls { Edit }
 import server/backend { User }
 import ../share/catalog { Catalog }
 import ../share/choices { Choice, Part }
-import ../share/rows { Combination }
+import ../share/rows { Combination, times_offered }
 import ./access
 import ./state { max_saved, SavedZipper, State }
 
@@ -19,7 +19,37 @@ pub data Listed {
   standing: Standing,
 }
 
+spec fn was_offered(db: State, number: Int, c: Combination) -> Bool {
+  db.editions.row(number) is some(edition) and times_offered(edition.catalog.rows, c) > 0
+}
+
+// The rule in NOTES.md, in terms of the saved editions.
+spec fn stands(db: State, saved: SavedZipper, shown: Standing) -> Bool {
+  is_offered = was_offered(db, db.editions.size(), saved.combination)
+  has_been = any number in saved.edition..=db.editions.size() {
+    was_offered(db, number, saved.combination)
+  }
+
+  match shown {
+    :available => is_offered and was_offered(db, saved.edition, saved.combination)
+    :newly_available => is_offered and not was_offered(db, saved.edition, saved.combination)
+    :withdrawn => not is_offered and has_been
+    :not_offered => not has_been
+  }
+}
+
 fn standing(combination: Combination, since: [Catalog]) -> Standing {
+  claim if not since.is_empty() {
+    match result {
+      :available => since[since.size - 1].offers(combination) and since[0].offers(combination)
+      :newly_available =>
+        since[since.size - 1].offers(combination) and not since[0].offers(combination)
+      :withdrawn => not since[since.size - 1].offers(combination)
+        and any edition in since { edition.offers(combination) }
+      :not_offered => every edition in since { not edition.offers(combination) }
+    }
+  }
+
   offered = since.map(edition => edition.offers(combination))
   if offered.last() == true {
     if offered.first() == true { :available } else { :newly_available }
@@ -35,24 +65,67 @@ fn choices_of(combination: Combination, since: [Catalog]) -> List<Choice> {
   )
 }
 
+fn catalogs_from(db: State, oldest: Int) -> List<Catalog> {
+  claim result.size == max(db.editions.size() + 1 - oldest, 0)
+  claim every at, listing in result { db.editions.row(oldest + at)?.catalog == listing }
+
+  var found = List<Catalog>()
+  for number in oldest..db.editions.size() + 1 {
+    found.push(db.editions.get(number)?.catalog else panic("no edition is ever removed"))
+  }
+
+  found
+}
+
+// `catalogs` are the editions' tables, from number `oldest` on.
+fn listed(saved: SavedZipper, catalogs: [Catalog], oldest: Int) -> Listed {
+  since = catalogs[saved.edition - oldest..]
+  Listed {
+    combination: saved.combination,
+    choices: choices_of(saved.combination, since),
+    label: saved.label,
+    standing: standing(saved.combination, since),
+  }
+}
+
 // Gives the newest first.
 export query mine(user: User, db: State) -> List<Listed> {
+  spec newest_first = access.shortlist(db, user).zippers.reversed()
+  claim succeeds and result.size == newest_first.size
+  claim if succeeds {
+    every at, saved in newest_first {
+      result[at].combination == saved.combination
+        and result[at].label == saved.label
+        and (saved.edition > db.editions.size() or stands(db, saved, result[at].standing))
+    }
+  }
+
   zippers = access.shortlist(db, user).zippers
   oldest = zippers.map(saved => saved.edition).min() else return []
-  catalogs = db.editions.all().from(oldest).map(row => row.value().catalog)
-  zippers.reversed().map(saved => {
-    since = catalogs[saved.edition - oldest..]
-    Listed {
-      combination: saved.combination,
-      choices: choices_of(saved.combination, since),
-      label: saved.label,
-      standing: standing(saved.combination, since),
-    }
-  })
+  catalogs = catalogs_from(db, oldest)
+  zippers.reversed().map(saved => listed(saved, catalogs, oldest))
 }
 
 // A zipper that isn't offered can be saved too, which tells the plant that someone wants it.
 export mutation save(user: User, edit db: State, combination: Combination) {
+  spec had = access.shortlist(old db, user).zippers
+  spec is_on_list = any saved in had { saved.combination == combination }
+  spec is_described = every part: Part {
+    any choice in (old db).published().choices {
+      choice.part == part and choice.code == combination.code(part)
+    }
+  }
+
+  claim succeeds == (is_on_list or (had.size < 100 and is_described))
+
+  // Its standing is counted from the edition that's the latest now.
+  claim access.shortlist(db, user).zippers
+    == if succeeds and not is_on_list {
+      had + [SavedZipper { combination, edition: db.editions.size() }]
+    } else {
+      had
+    }
+
   var list = access.shortlist(db, user)
   if list.zippers.any(saved => saved.combination == combination) { return }
   if list.zippers.size >= max_saved {

@@ -21,17 +21,25 @@ pub fn random_rules(size: Int, percent: Int, seed: u64) -> (Row, Clashes) {
     ["E", "T", "S", "F"].map(letter => List.filled_by(size, i => "{letter}{i + 10}").join(" "))
   whole = row_of(cells[0], cells[1], cells[2], cells[3])
   var rng = random.new(seed), pairs = List<(Code, Code)>()
+  for pair in cross_pairs(whole) {
+    if rng.below(100) < percent { pairs.push(pair) }
+  }
+
+  (whole, clashes_of(pairs))
+}
+
+// Every pair of choices from different parts.
+fn cross_pairs(whole: Row) -> List<(Code, Code)> {
+  var pairs = List<(Code, Code)>()
   for part in Part.all {
     for other in Part.all.filter(it => Int(it) > Int(part)) {
       for a in whole.cell(part) {
-        for b in whole.cell(other) {
-          if rng.below(100) < percent { pairs.push((a, b)) }
-        }
+        for b in whole.cell(other) { pairs.push((a, b)) }
       }
     }
   }
 
-  (whole, clashes_of(pairs))
+  pairs
 }
 
 const small = row_of("A B", "C D", "E F", "G H")
@@ -69,4 +77,44 @@ test "the rows list what trying every combination finds" (percent: Share, seed: 
   expect listed.sorted() == expected.map(c => c.order_code()).sorted()
   expect rows.sum(row => row.combination_count()) == expected.size
   expect not rows.any(row => row.is_empty())
+}
+
+// ## How long a table is
+
+// 1,440 combinations.
+const middling =
+  row_of("E1 E2 E3 E4 E5 E6", "T1 T2 T3 T4 T5 T6 T7 T8", "S1 S2 S3 S4 S5 S6", "F1 F2 F3 F4 F5")
+
+fn twenty_clashes(seed: u64) -> Clashes {
+  var rng = random.new(seed), pairs = cross_pairs(middling)
+  rng.shuffle(edit pairs)
+  clashes_of(pairs[..20])
+}
+
+// No two of E1-T1-S1-F1, E3-T1-S5-F1, E3-T6-S5-F3 and E5-T6-S1-F3 could share a row, so four is
+// the fewest possible.
+test "twenty clashes between families of choices take four rows" {
+  families = [("E1 E2", "T6 T7 T8"), ("E3 E4", "S1 S2 S3 S4"), ("T6 T7 T8", "F1 F2")]
+  pairs = families.flat_map(((these, those)) => {
+    codes_in(these).flat_map(one => codes_in(those).map(other => (one, other)))
+  })
+
+  expect pairs.size == 20
+  expect condense(middling, clashes_of(pairs)).size == 4
+}
+
+// These are the lengths that the search reaches today. Lower them if it gets better.
+test "twenty unrelated clashes take 28 rows on average, and at most 50" {
+  lengths = List.filled_by(50, seed => Int(condense(middling, twenty_clashes(u64(seed))).size))
+  expect lengths.all(length => length <= 50)
+  expect lengths.sum() <= 1384
+}
+
+test "no two rows of a table could be printed as one" (seed: u64) {
+  rows = condense(middling, twenty_clashes(seed))
+  for at, row in rows {
+    for other in rows[..at] {
+      expect Part.all.count(part => row.cell(part).sorted() != other.cell(part).sorted()) >= 2
+    }
+  }
 }

@@ -27,6 +27,7 @@ A combination is one choice each of teeth, tape, slider and finish. It's *approv
 
 ## Other rules that a user would notice
 - Anyone who creates an account is a buyer.
+- Whoever may disable someone may also enable them again, or withdraw their invitation. Only an admin can change the role of someone who has been invited, even by inviting them again.
 - A part has at most 12 choices, counting those that are still being drafted.
 - A choice's code is 1 to 6 capital letters or digits. No two choices share one, even in different parts, and it can't be edited, since buyers order by it.
 - Two choices of one part can't have the same name.

@@ -59,3 +59,41 @@ test "an admin can disable another, even the first, but not themselves" with sce
     expect ann.send(Server.people.set_disabled(ann_id, true)) fails e and e.kind is :forbidden
   })
 }
+
+type Act = disable | enable | set_role | withdraw | invite_again
+
+// Rule 8 of NOTES.md, for what one person does to another's account.
+table may(caller: Role, act: Act, target: Role) -> Bool {
+  :admin   | _                                | _      => true
+  :buyer   | _                                | _      => false
+  _        | :set_role                        | _      => false
+  _        | _                                | :buyer => true
+  :manager | :disable or :enable or :withdraw | :staff => true
+  _        | _                                | _      => false
+}
+
+test "each role can do just what's in its line to the account of each other role" with scenarios {
+  (caller_role, target_role) = (each(Role.all), each(Role.all))
+  play(() => {
+    (admin, (ann, _), (_, bo_id)) =
+      (signed_in("admin"), invited("ann", caller_role), invited("bo", target_role))
+    admin.send(Server.people.invite("cy", "cy@example.com", target_role))
+    cy_id = id_of(admin, "cy")
+    for act in [Act.disable, :enable, :set_role, :invite_again, :withdraw] {
+      if act is :enable { admin.send(Server.people.set_disabled(bo_id, true)) }
+      before = admin.send(Server.people.list())
+      reply = match act {
+        :disable | :enable => ann.post_call(Server.people.set_disabled(bo_id, act is :disable))
+        :set_role => ann.post_call(
+          Server.people.set_role(bo_id, if target_role is :buyer { :staff } else { :buyer })
+        )
+        :invite_again => ann.post_call(Server.people.invite("Cyrus", "cy@example.com", :buyer))
+        :withdraw => ann.post_call(Server.people.withdraw(cy_id))
+      }
+
+      is_allowed = may(caller_role, act, target_role)
+      expect (act, reply.status()) == (act, if is_allowed { 200 } else { 403 })
+      expect (admin.send(Server.people.list()) != before) == is_allowed
+    }
+  })
+}

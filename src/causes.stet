@@ -1,5 +1,5 @@
 // Explains to staff why the draft doesn't approve a combination.
-import ../share/choices { Part }
+import ../share/choices { Choice, Part }
 import ../share/clashes { Pair }
 import ../share/rows { Combination }
 import ./rulebook { Entry, Rulebook }
@@ -19,11 +19,10 @@ pub fn against(book: Rulebook, combination: Combination) -> List<Cause> {
       continue
     }
 
-    name = entry.choice.details.name
-    if not entry.is_ready { found.push(Cause { what: "{name} is set to Drafting" }) }
+    if not entry.is_ready { found.push(Cause { what: "{name_in(book, entry.choice)} is set to Drafting" }) }
     for Entry { choice: other, .. } in earlier {
       if book.clashes.get(Pair(other.code, code)) is some(reason) {
-        found.push(Cause { what: "{other.details.name} and {name} clash", reason })
+        found.push(Cause { what: "{name_in(book, other)} and {name_in(book, entry.choice)} clash", reason })
       }
     }
 
@@ -31,6 +30,13 @@ pub fn against(book: Rulebook, combination: Combination) -> List<Cause> {
   }
 
   found
+}
+
+// Causes are told apart by their words, and a tape and a finish may both be called Black.
+fn name_in(book: Rulebook, choice: Choice) -> Text {
+  name = choice.details.name
+  is_shared = book.entries.any(it => it.choice.part != choice.part and it.choice.details.name == name)
+  if is_shared { "{name} ({choice.part.name})" } else { Text(name) }
 }
 
 // Gives the costliest cause first. A combination that has two causes is counted under both.

@@ -3,9 +3,9 @@ import server/scenarios { becomes_true }
 import ../../share/clashes { Pair }
 import ../account { joined }
 import ../demand
-import ../draft { add_clash }
+import ../draft { add_clash, add_ready }
 import ../main { play }
-import ../publishing { with_small_edition }
+import ../publishing { publish_draft, with_small_edition }
 import ../shortlist { save_zippers }
 
 with scenarios, test_tabs
@@ -23,6 +23,31 @@ test "the preview says what causes each loss" {
       == ["Brass is set to Drafting", "Metal and Ring pull clash"]
     expect tab.texts(css(".causes small")) == ["It snags."]
     expect tab.texts(css(".causes .number")) == ["6 zippers", "2 zippers"]
+  })
+}
+
+test "a tape and a finish that have the same name are separate causes" {
+  play(() => {
+    mia = with_small_edition()
+    add_ready(mia, "BT", "Black", :black)
+    add_ready(mia, "BF", "Black", :jet)
+    publish_draft(mia)
+    add_clash(mia, "BT", "R", "It frays.")
+    add_clash(mia, "BF", "R", "It chips.")
+    mia.send(Server.draft.set_ready("BT", false))
+    mia.send(Server.draft.set_ready("BF", false))
+    tab = mia.open_tab("/draft/review")
+
+    // Of the 30 zippers, 12 have the tape, 10 have the finish, and 4 have both.
+    expect tab.texts(css(".change h2")) == ["18 zippers lost"]
+    expect tab.texts(css(".causes .number"))
+      == ["12 zippers", "10 zippers", "6 zippers", "5 zippers"]
+    expect tab.texts(css(".causes strong")) == [
+      "Black (tape) is set to Drafting",
+      "Black (finish) is set to Drafting",
+      "Black (tape) and Ring pull clash",
+      "Ring pull and Black (finish) clash",
+    ]
   })
 }
 

@@ -1,11 +1,11 @@
-import calls { Edit }
+import calls { Edit, Seen }
 import server/access_test { Customer }
 import server/scenarios { TestClient, anonymous }
 import server/two_worlds
-import ../share/choices { Details }
+import ../share/choices { Code, Details, Look }
 import ../share/clashes { Pair }
 import ./account { joined, signed_in }
-import ./draft { add_clash, add_ready }
+import ./draft { add_clash, add_ready, listed_choice }
 import ./main { play }
 import ./people { invited }
 import ./publishing { previewed, publish_draft, with_small_edition }
@@ -86,10 +86,11 @@ test "not even an admin can tell who saved a zipper, or how they labeled it" wit
   set_time_limit(10m)
   two_worlds.run(play, worlds => {
     (mia, bo, cy) = (with_small_edition(), joined("bo"), joined("cy"))
+    admin = signed_in("admin")
     wanted = zipper("C-P-A-B")
     _ = worlds.secretly_either(
       owner: bo,
-      outsiders: [signed_in("admin"), mia],
+      outsiders: [admin, mia],
       () => {
         bo.send(Server.shortlist.save(wanted))
         bo.post_call(Server.shortlist.relabel(wanted, Edit.of("", "Parka")))
@@ -99,19 +100,34 @@ test "not even an admin can tell who saved a zipper, or how they labeled it" wit
         cy.post_call(Server.shortlist.relabel(wanted, Edit.of("", "Tent")))
       },
     )
+
+    for outsider in [copy admin, copy mia] {
+      _ = outsider.post_call(Server.shortlist.relabel(wanted, Edit.of("Parka", "Mine")))
+    }
+
+    // The sample only loads into an empty draft.
+    while mia.send(Server.draft.overview()).choices.first() is some(choice) {
+      mia.send(Server.draft.delete_choice(Seen.of(choice)))
+    }
   })
 }
 
 test "only staff can tell what a member's email address is" with scenarios {
   set_time_limit(10m)
-  two_worlds.run(play, worlds => {
+  two_worlds.run(play_with_an_edition, worlds => {
     (admin, (bo, _)) = (signed_in("admin"), invited("bo"))
+    guess = previewed(admin)
     _ = worlds.secretly_either(
       owner: admin,
       outsiders: [bo, anonymous()],
       () => admin.post_call(Server.people.invite("Ann", "ann@example.com", :buyer)),
       () => admin.post_call(Server.people.invite("Ann", "amy@example.com", :buyer)),
     )
+
+    for outsider in [copy bo, anonymous()] {
+      probe(outsider)
+      _ = outsider.post_call(Server.publishing.publish(guess, ""))
+    }
   })
 }
 
@@ -119,6 +135,11 @@ test "only staff can tell what a member's email address is" with scenarios {
 const only_for_admins = """
   /_calls/people/* except /_calls/people/list /_calls/people/invite /_calls/people/withdraw
   /_calls/people/set_disabled
+  """
+
+const all_but_public = """
+  /_calls/* except /_calls/editions/* /_calls/reset/* /_calls/account/viewer /_calls/account/join
+  /_calls/account/sign_in
   """
 
 // This is called for each of two users, on one server. If the test can't make an export work, it
@@ -129,17 +150,31 @@ fn set_up_users(name: Str) -> Customer {
   ((clerk, _), (leaver, leaver_id)) =
     (invited("clerk-{name}", :staff), invited("left-{name}", :staff))
   admin.send(Server.draft.move_choice("M", "C"))
+  (gone, gone_id) = invited("gone-{name}", :admin)
+  admin.send(Server.people.set_disabled(gone_id, true))
   save_zippers(user, ["C-P-A-N"])
   _ = user.send(Server.shortlist.relabel(zipper("C-P-A-N"), Edit.of("", "{name}'s parka")))
+  try_each_picture(admin)
   Customer {
     people: [user],
     staff: [copy admin, copy clerk],  // They may see every user's data.
     staff_only: ["/_calls/people/*", "/_calls/demand/*", "/_calls/draft/*", "/_calls/publishing/*"],
     refused: [
       (signed_out, "/_calls/account/my_name"),
+      (gone, all_but_public),
       (copy clerk, only_for_admins),
       (clerk, "/_calls/publishing/publish"),
     ],
     leavers: [(leaver, admin.new_call(Server.people.set_disabled(leaver_id, true)))],
+  }
+}
+
+// A picture only suits the choices of one part, which the test can't work out.
+fn try_each_picture(staff: TestClient) {
+  codes: List<Code> = ["C", "P", "A", "N"]
+  for look in Look.all {
+    code = codes[Int(look.part)]
+    details = listed_choice(staff, code).entry.choice.details
+    _ = staff.send(Server.draft.edit_choice(code, Edit.of(details, Details { ..details, look })))
   }
 }

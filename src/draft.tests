@@ -69,8 +69,8 @@ test "a choice starts as drafting, and needs its own code and name" {
 
 test "of fifteen choices that are added to one part at once, twelve get in" {
   play(() => {
+    sam = staff_member()
     simulate(only: [], () => {
-      sam = staff_member()
       replies = tasks.map_index(15, i => {
         code = Code.of("T{i}") else never
         sam.post_call(Server.draft.add_choice(:tape, :red, code, code, ""))

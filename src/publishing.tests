@@ -3,6 +3,7 @@ import tasks
 import server/scenarios { TestClient, anonymous, kill, start }
 import ../share/catalog { combination_count }
 import ../share/choices { Details }
+import ../share/clashes { Pair }
 import ./account { joined }
 import ./condensing { row_of }
 import ./draft { add_clash, enter_small_range, listed_choice, staff_member }
@@ -128,13 +129,36 @@ test "an empty table, or the same one again, isn't published" {
 
 test "of three managers who publish at once, one does, and the others are told" {
   play(() => {
+    managers = ["mia", "max", "meg"].map(name => manager(name))
+    enter_small_range(managers[0])
+    call = Server.publishing.publish(previewed(managers[0]), "")
     simulate(only: [], () => {
-      managers = ["mia", "max", "meg"].map(name => manager(name))
-      enter_small_range(managers[0])
-      call = Server.publishing.publish(previewed(managers[0]), "")
       replies = tasks.map_index(3, i => managers[i].post_call(call))
       expect replies.count(reply => reply.contains("Someone has published")) == 2
       expect in_print().number == 1
+    })
+  })
+}
+
+test "a clash that's added during a publish either stops it, or waits for the next edition" {
+  play(() => {
+    (mia, sam) = (manager(), staff_member())
+    enter_small_range(mia)
+    seen = previewed(mia)
+    simulate(only: [], () => {
+      replies = tasks.map_index(2, i => {
+        if i == 0 { return mia.post_call(Server.publishing.publish(seen, "")) }
+        sam.post_call(Server.draft.set_clash(Pair("C", "B"), true, ""))
+      })
+
+      expect replies[1].status() == 200
+      if replies[0].status() == 200 {
+        expect in_print().catalog == seen.value.catalog
+        expect mia.send(Server.publishing.totals()).lost == 4
+      } else {
+        expect replies[0].contains("The draft has changed")
+        expect anonymous().send(Server.editions.latest()) is none
+      }
     })
   })
 }

@@ -19,10 +19,16 @@ pub fn against(book: Rulebook, combination: Combination) -> List<Cause> {
       continue
     }
 
-    if not entry.is_ready { found.push(Cause { what: "{name_in(book, entry.choice)} is set to Drafting" }) }
+    if not entry.is_ready {
+      found.push(Cause { what: "{name_in(book, entry.choice)} is set to Drafting" })
+    }
+
     for Entry { choice: other, .. } in earlier {
       if book.clashes.get(Pair(other.code, code)) is some(reason) {
-        found.push(Cause { what: "{name_in(book, other)} and {name_in(book, entry.choice)} clash", reason })
+        found.push(Cause {
+          what: "{name_in(book, other)} and {name_in(book, entry.choice)} clash",
+          reason,
+        })
       }
     }
 
@@ -35,7 +41,8 @@ pub fn against(book: Rulebook, combination: Combination) -> List<Cause> {
 // Causes are told apart by their words, and a tape and a finish may both be called Black.
 fn name_in(book: Rulebook, choice: Choice) -> Text {
   name = choice.details.name
-  is_shared = book.entries.any(it => it.choice.part != choice.part and it.choice.details.name == name)
+  is_shared =
+    book.entries.any(it => it.choice.part != choice.part and it.choice.details.name == name)
   if is_shared { "{name} ({choice.part.name})" } else { Text(name) }
 }
 

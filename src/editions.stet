@@ -4,6 +4,7 @@ import server/backend { User }
 import ../share/catalog { Catalog, combination_count }
 import ./access
 import ./changes { Changes }
+import ./roles { Role }
 import ./state { Edition, State }
 
 pub data PublicEdition { number: Int, published_at: Moment, catalog: Catalog }
@@ -41,6 +42,11 @@ export query latest(_user: User?, db: State) -> PublicEdition? by anyone {
 }
 
 export query history(user: User?, db: State) -> List<Summary> by anyone {
+  // Only staff are told who published an edition.
+  claim if succeeds and any summary in result { summary.publisher is not none } {
+    user is some(known) and known.role >= Role.staff.rank()
+  }
+
   db.editions.all().reversed().map(row => {
     saved = row.value()
     Summary {

@@ -17,6 +17,11 @@ pub table Role.rank(self) -> Int {
   :admin   => 5
 }
 
+// Every claim about who may do what compares ranks. A new account's rank is 0.
+pub proof fn ranks_are_in_order() {
+  claim 0 == Role.buyer.rank() < Role.staff.rank() < Role.manager.rank() < Role.admin.rank()
+}
+
 pub fn with_rank(rank: Int) -> Role {
   Role.all.filter(role => role.rank() <= rank).max_by(role => role.rank()) else :buyer
 }

@@ -1,4 +1,4 @@
-// Shows that multiplying the cells' sizes counts a row's combinations.
+// Lemmas about rows, mostly that multiplying the cells' sizes counts a row's combinations.
 part of rows
 
 proof fn count_in_pieces(
@@ -93,4 +93,16 @@ pub proof fn every_way_has_the_offered(row: Row, c: Combination) {
   count_of_positive(row.tape, c.tape)
   count_of_positive(row.slider, c.slider)
   count_of_positive(row.finish, c.finish)
+}
+
+// The code and its claims share these helpers, so a slip in one would change both.
+pub proof fn helpers_mean_what_they_say(row: Row, c: Combination) {
+  claim (c.code(:teeth), c.code(:tape), c.code(:slider), c.code(:finish))
+    == (c.teeth, c.tape, c.slider, c.finish)
+  claim row.cell(:teeth) == row.teeth
+    and row.cell(:tape) == row.tape
+    and row.cell(:slider) == row.slider
+    and row.cell(:finish) == row.finish
+  claim row.offers(c) == every part: Part { row.cell(part).has(c.code(part)) }
+  claim row.is_empty() == any part: Part { row.cell(part).size == 0 }
 }

@@ -86,8 +86,8 @@ pub fn Row.combination_count(self) -> Int {
 }
 
 pub fn Row.combinations(self) -> List<Combination> {
-  claim every combination: Combination { result.has(combination) == @offers(combination) }
   claim result == @every_way()
+  claim every combination: Combination { result.has(combination) == @offers(combination) }
 
   prove every c: Combination { @every_way().has(c) == @offers(c) } by {
     every_way_has_the_offered(self, c)

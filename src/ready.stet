@@ -85,10 +85,5 @@ pub proof fn secrets_are_left_out(a: Rulebook, b: Rulebook) {
   require differ_only_in_secrets(a, b)
   claim Ready.of(a) == Ready.of(b)
 
-  prove identical(ready_choices(a), ready_choices(b))
-  prove every one in ready_choices(a) {
-    any entry in a.entries { entry.is_ready and entry.choice == one }
-  }
-
   filter_same(all_pairs(ready_choices(a)), pair => a.clashes.has(pair), pair => b.clashes.has(pair))
 }

@@ -85,7 +85,6 @@ fn State.is_numbered_in_order(self) -> Bool {
     if number != at + 1 { return false }
   }
 
-  prove numbers.size == @editions.size()
   prove every number in 1..=numbers.size { numbers[number - 1] == number }
   true
 }

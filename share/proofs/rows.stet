@@ -88,6 +88,8 @@ pub proof fn every_way_has_the_offered(row: Row, c: Combination) {
     == row.teeth.count_of(c.teeth) * (
       row.tape.count_of(c.tape) * (row.slider.count_of(c.slider) * row.finish.count_of(c.finish))
     )
+
+  // The product is positive just when each of its factors is.
   count_of_positive(row.every_way(), c)
   count_of_positive(row.teeth, c.teeth)
   count_of_positive(row.tape, c.tape)

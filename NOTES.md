@@ -1,7 +1,7 @@
 # Notes
 
 ## Open questions about the spec
-- **Must the table have the fewest rows possible?** The brief says "a few". We search for a short table, and don't promise the shortest.
+- **Must the table have the fewest rows possible?** The brief says "a few". We search for a short table, and don't promise the shortest. It's a few rows when clashes go by families of choices, but unrelated clashes make it dozens, and hundreds at the largest size.
 - **Must buyers sign in to read it?** The brief calls the rows public, so we let anyone read the table and check a combination. An account is only needed to save zippers.
 - **When is a choice no longer "still being drafted"?** We say it's when staff mark it ready. Otherwise a manager who published one change would also publish every half-entered choice.
 

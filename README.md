@@ -17,25 +17,40 @@ Sign in at http://127.0.0.1:8081. Under Draft, load the sample range or enter yo
     stet release           # writes the server, with the page in it, to out/
 
 ## What's proved
-- **When an edition is published, its rows offer every approved combination exactly once, and no other.** Each code in them is described, and the table has no choice that's still being drafted (src/typesetting.stet, src/state.stet).
-- **The rows of gains and losses hold exactly the combinations that differ** between the two tables that are compared (src/changes.stet). That the preview compares the right two is only tested.
-- **The search for alternatives finds just the closest combinations in the table that it's given,** among those that keep the parts that the buyer asked to keep (share/alternatives.stet). That the page gives it the latest edition, and shows what it finds, is only tested.
-- **Changing the draft makes no difference to the four queries that give buyers editions and saved zippers** (src/secrecy.stet). That no other call or refusal gives the draft away is only tested.
-- **Whichever route is called,** only staff change the draft, only a manager or an admin publishes, a published edition never changes, and only its owner changes a list of saved zippers (src/state.stet).
+The numbers are those of the rules in NOTES.md.
 
-The proofs are about calls that return, and trust Stet's store.
+- **When an edition is published, its rows offer every approved combination exactly once, and no other** (1, 2). No cell is empty or has a code twice, each code is described, and no choice is one that's still being drafted (src/typesetting.stet, src/state.stet).
+- **The table is the same, row for row, whatever is still being drafted,** whatever clashes those choices have, and whatever the reasons for any clash are (3). So are the answer to `publish` and the edition that it saves (src/ready.stet, src/secrecy.stet).
+- **The draft makes no difference to any call about editions or saved zippers,** whether it reads, saves, labels or removes, or is refused (3). No route can open the draft except through `access.rulebook`, which gives anyone but staff the same refusal whatever the draft holds (src/secrecy.stet, src/main.stet). That the other routes give nothing away, such as whether a draft exists, is only tested.
+- **Asking for the latest edition gives the newest one that's saved** (3, src/editions.stet). That the page checks a buyer's picks against that one is only tested.
+- **The search for alternatives finds just the closest combinations in the table that it's given,** among those that keep the parts that the buyer asked to keep (4, share/alternatives.stet).
+- **A "Not with …" hint names a pick only if no zipper in the table has both,** and names one whenever there is one. A choice that can be ordered with the other picks has no hint, and one that would turn them into a dead end always has (site/src/hints.stet).
+- **The preview compares the latest edition with the draft's table, and its rows of gains and losses hold exactly the combinations that differ** (5). The totals above the draft count those same rows. An edition's saved changes compare it with the edition before, and describe no choice from outside those two (src/publishing.stet, src/changes.stet, src/state.stet).
+- **`publish` is accepted just when a manager or an admin sends an up-to-date preview** of a table that isn't empty or already published (6). It then saves that very table as the newest edition, and otherwise changes nothing (src/publishing.stet). That the page sends the preview that was on the screen is only tested.
+- **Counting a table's zippers counts each one once,** for any table that's made as above, including the gains and losses. So does counting those that are left after a buyer's picks (share/catalog.stet, site/src/picks.stet). That each screen, and the list of editions, counts the right table is only tested.
+- **A saved zipper's standing follows the editions from the one that it was saved in to the latest.** Saving is accepted just when it's already on the list, or there's room and its choices are in the latest edition (src/shortlist.stet).
+- **Whichever route is called,** only staff change the draft, only a manager or an admin publishes, a published edition never changes, and only its owner changes a list of saved zippers (7, 8, src/state.stet). The list of editions tells only staff who published one (src/editions.stet).
+
+The proofs are about calls that return, so they don't rule out a panic or say how long a call takes. They trust Stet's store, and its word for who is calling. They stop at the values that the page is given to draw. An edition that an earlier release saved isn't checked again, apart from its number.
+
+## What's checked as it runs
+- That the editions are numbered from 1 with no gaps, which the proofs about the newest one rest on. It's proved that our own changes keep that true, and a new build won't start on saved rows that break it.
+- That only staff set someone else's name.
+- That no two choices share a code, that a part has at most 12, and that a list has at most 100 zippers. These are conditions on the saved types.
 
 ## What's only tested
-- That the table is short. It isn't always the shortest possible.
-- That publishing works at all, and is refused if the preview is out of date.
-- The counts, the causes of each loss, the standing of a saved zipper, and all that the screens show and print.
+- That the table is short. It isn't always the shortest possible. With 6, 8, 6 and 5 choices, 20 clashes between families of choices take 4 rows. Fifty sets of 20 unrelated clashes take 28 rows on average, and at most 50.
+- The causes of each loss, the counts of who has saved what, and that every added, dropped or reworded choice is listed.
+- All that the screens show and print.
 - That nobody else, not even an admin, is told who saved a zipper.
-- Races, lost replies, crashes and restarts.
+- What each role may do to other people's accounts, and that a disabled account is refused. The access test notes that it has no ids to try for someone who has left. That's expected, since no route takes the id of a buyer's record.
+- Whole histories of drafting, publishing, saving and crashing, which src/scenes/model.tests compares with plain lists.
+- Races, lost replies, crashes and restarts. Each race is tried in only about ten orders, unless you add `--for`.
 - The largest range, of 20,736 combinations, which test/largest.py runs through the built server and compares with trying each one.
 
 ## Reading the code
 - share/ has what the page and the server both use. Start with rows.stet.
-- src/ is the server. rulebook.stet is the draft, condensing.stet makes rows of it, and access.stet says who may see what. src/scenes/ tests the screens.
+- src/ is the server. rulebook.stet is the draft, ready.stet takes the part of it that may be published, condensing.stet makes rows of that, and access.stet says who may see what. src/scenes/ tests the screens.
 - site/ is the page, which starts in site/src/app.stet. It checks a buyer's picks itself, against the published table.
 
 The tables use extra/data_table, except for the grids of pairs. Those are squares of toggles with headings on two sides, and have no records to sort or cells to type in. The draft's sections are links and not widgets/tabs, since each has its own address. The gains and losses are rows of choices and not text, so they don't use extra/diff_view. A part's few choices are all in view, so they need no combobox.

@@ -21,10 +21,10 @@ The numbers are those of the rules in NOTES.md.
 
 - **When an edition is published, its rows offer every approved combination exactly once, and no other** (1, 2). No cell is empty or has a code twice, each code is described, and no choice is one that's still being drafted (src/typesetting.stet, src/state.stet).
 - **The table is the same, row for row, whatever is still being drafted,** whatever clashes those choices have, and whatever the reasons for any clash are (3). So are the answer to `publish` and the edition that it saves (src/ready.stet, src/secrecy.stet).
-- **The draft makes no difference to any call about editions or saved zippers,** whether it reads, saves, labels or removes, or is refused (3). No route can open the draft except through `access.rulebook`, which gives anyone but staff the same refusal whatever the draft holds (src/secrecy.stet, src/main.stet). That the other routes give nothing away, such as whether a draft exists, is only tested.
+- **The draft makes no difference to any call about editions or saved zippers,** whether it reads, saves, labels or removes, or is refused (3). Staff's routes open it with `access.rulebook`, which gives anyone else the same refusal whatever it holds (src/secrecy.stet), and only the few functions that src/main.stet lists can open it at all. That the other routes, taken whole, give nothing away is only tested.
 - **Asking for the latest edition gives the newest one that's saved** (3, src/editions.stet). That the page checks a buyer's picks against that one is only tested.
 - **The search for alternatives finds just the closest combinations in the table that it's given,** among those that keep the parts that the buyer asked to keep (4, share/alternatives.stet).
-- **A "Not with …" hint names a pick only if no zipper in the table has both,** and names one whenever there is one. A choice that can be ordered with the other picks has no hint, and one that would turn them into a dead end always has (site/src/hints.stet).
+- **A "Not with …" hint names a pick only if no zipper in the table has both,** and names one whenever there is one among the table's choices. A choice that can be ordered with the other picks has no hint, and one that would turn them into a dead end always has (site/src/hints.stet).
 - **The preview compares the latest edition with the draft's table, and its rows of gains and losses hold exactly the combinations that differ** (5). The totals above the draft count those same rows. An edition's saved changes compare it with the edition before, and describe no choice from outside those two (src/publishing.stet, src/changes.stet, src/state.stet).
 - **`publish` is accepted just when a manager or an admin sends an up-to-date preview** of a table that isn't empty or already published (6). It then saves that very table as the newest edition, and otherwise changes nothing (src/publishing.stet). That the page sends the preview that was on the screen is only tested.
 - **Counting a table's zippers counts each one once,** for any table that's made as above, including the gains and losses. So does counting those that are left after a buyer's picks (share/catalog.stet, site/src/picks.stet). That each screen, and the list of editions, counts the right table is only tested.
@@ -40,10 +40,10 @@ The proofs are about calls that return, so they don't rule out a panic or say ho
 
 ## What's only tested
 - That the table is short. It isn't always the shortest possible. With 6, 8, 6 and 5 choices, 20 clashes between families of choices take 4 rows. Fifty sets of 20 unrelated clashes take 28 rows on average, and at most 50.
-- The causes of each loss, the counts of who has saved what, and that every added, dropped or reworded choice is listed.
+- The causes of each loss, how many people have saved each zipper, and that every added, dropped or reworded choice is listed.
 - All that the screens show and print.
 - That nobody else, not even an admin, is told who saved a zipper.
-- What each role may do to other people's accounts, and that a disabled account is refused. The access test notes that it has no ids to try for someone who has left. That's expected, since no route takes the id of a buyer's record.
+- What each role may do to other people's accounts, and that a disabled account is refused. The access test notes that it has no ids to try for someone who has left. That's expected, since saved zippers have no ids.
 - Whole histories of drafting, publishing, saving and crashing, which src/scenes/model.tests compares with plain lists.
 - Races, lost replies, crashes and restarts. Each race is tried in only about ten orders, unless you add `--for`.
 - The largest range, of 20,736 combinations, which test/largest.py runs through the built server and compares with trying each one.

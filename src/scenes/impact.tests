@@ -51,6 +51,21 @@ test "a tape and a finish that have the same name are separate causes" {
   })
 }
 
+test "two clashes whose names read alike are separate causes" {
+  play(() => {
+    mia = with_small_edition()
+    add_ready(mia, "BK", "Black", :black)
+    add_ready(mia, "BW", "Black and White", :gray)
+    add_ready(mia, "GO", "Gold", :gold)
+    add_ready(mia, "WG", "White and Gold", :gold)
+    publish_draft(mia)
+    add_clash(mia, "BK", "WG")
+    add_clash(mia, "BW", "GO")
+    tab = mia.open_tab("/draft/review")
+    expect tab.texts(css(".causes .number")) == ["4 zippers", "4 zippers"]
+  })
+}
+
 test "staff see how many have saved each zipper, and what publishing would do to it" {
   play(() => {
     (mia, bo, cy) = (with_small_edition(), joined("bo"), joined("cy"))

@@ -1,11 +1,12 @@
 // Explains to staff why the draft doesn't approve a combination.
-import ../share/choices { Choice, Part }
+import ../share/choices { Choice, Code, Part }
 import ../share/clashes { Pair }
 import ../share/rows { Combination }
 import ./rulebook { Entry, Rulebook }
 
-// `reason` is what staff wrote about a clash, if anything.
-pub data Cause { what: Text, reason: Text = "" }
+// The codes tell one cause from another, since their words may be the same. `reason` is what staff
+// wrote about a clash, if anything.
+pub data Cause { codes: List<Code>, what: Text, reason: Text = "" }
 
 pub data Tally { cause: Cause, count: Int }
 
@@ -15,17 +16,18 @@ pub fn against(book: Rulebook, combination: Combination) -> List<Cause> {
   for part in Part.all {
     code = combination.code(part)
     entry = book.entries.first_where(it => it.choice.code == code and it.choice.part == part) else {
-      found.push(Cause { what: "The {part.name} {code} has been deleted" })
+      found.push(Cause { codes: [code], what: "The {part.name} {code} has been deleted" })
       continue
     }
 
     if not entry.is_ready {
-      found.push(Cause { what: "{name_in(book, entry.choice)} is set to Drafting" })
+      found.push(Cause { codes: [code], what: "{name_in(book, entry.choice)} is set to Drafting" })
     }
 
     for Entry { choice: other, .. } in earlier {
       if book.clashes.get(Pair(other.code, code)) is some(reason) {
         found.push(Cause {
+          codes: [other.code, code],
           what: "{name_in(book, other)} and {name_in(book, entry.choice)} clash",
           reason,
         })
@@ -38,7 +40,7 @@ pub fn against(book: Rulebook, combination: Combination) -> List<Cause> {
   found
 }
 
-// Causes are told apart by their words, and a tape and a finish may both be called Black.
+// A tape and a finish may both be called Black.
 fn name_in(book: Rulebook, choice: Choice) -> Text {
   name = choice.details.name
   is_shared =

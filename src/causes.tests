@@ -8,9 +8,13 @@ test "each thing that's against a combination is named" {
   var book = sample.rulebook()
   book.delete("GM")
   expect against(book, Combination.parse("M5-HV-AL-GM") else never) == [
-    Cause { what: "High-visibility is set to Drafting" },
-    Cause { what: "Metal #5 and High-visibility clash", reason: "The stripe peels at the crimp." },
-    Cause { what: "The finish GM has been deleted" },
+    Cause { codes: ["HV"], what: "High-visibility is set to Drafting" },
+    Cause {
+      codes: ["M5", "HV"],
+      what: "Metal #5 and High-visibility clash",
+      reason: "The stripe peels at the crimp.",
+    },
+    Cause { codes: ["GM"], what: "The finish GM has been deleted" },
   ]
 }
 

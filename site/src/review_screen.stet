@@ -61,7 +61,7 @@ view LossCauses(tallies: List<Tally>) {
   <section>
     <h2>"What causes the losses"</h2>
     <ul class="list causes">
-      for Tally { cause, count } in tallies key cause.what {
+      for Tally { cause, count } in tallies key cause.codes {
         <li>
           <div>
             <strong>{cause.what}</strong>

@@ -1,6 +1,7 @@
 // Choices of different parts may have the same name, and a sentence has to say which it means.
 import test_tabs { css }
 import server/scenarios { TestClient, anonymous }
+import ../../share/choices { ChoiceName, Code, Look, Part }
 import ../draft { add_clash, add_ready }
 import ../main { play }
 import ../publishing { publish_draft, with_small_edition }
@@ -31,5 +32,43 @@ test "a reason says whether it's for the black tape or the black finish" {
     tab = with_two_blacks().open_tab("/draft/clashes")
     expect tab.texts(css("[aria-label=Reasons] td:not(:last-child)"))[..4]
       == ["Metal and Black (finish)", "It chips.", "Metal and Black (tape)", "It tears."]
+  })
+}
+
+// One text mentions a Black for each of the parts, and names just that part.
+fn expect_told_apart(texts: [Text], parts: [Part]) {
+  named = texts
+    .filter(text => text.lower_ascii().contains("black"))
+    .map(text => Part.all.filter(part => text.contains("({part.name})")))
+  expect named.size == parts.size and parts.all(part => named.has([part]))
+}
+
+test "every sentence tells apart the choices of any two parts, however their name is spelled" {
+  (one, other) = (each(Part.all), each(Part.all))
+  if Int(one) >= Int(other) { return }
+  clashing = Part.all.first_where(part => part != one and part != other) else never
+  spelling: ChoiceName = each("Black", "black ")
+  play(() => {
+    mia = with_small_edition()
+    add_ready(mia, "B1", "Black", Look.all.first_where(it => it.part == one) else never)
+    add_ready(mia, "B2", spelling, Look.all.first_where(it => it.part == other) else never)
+    publish_draft(mia)
+    codes: List<Code> = ["C", "P", "A", "N"]
+    add_clash(mia, codes[Int(clashing)], "B1")
+    add_clash(mia, codes[Int(clashing)], "B2")
+
+    tab = mia.open_tab("/draft/review")
+    expect_told_apart(tab.texts(css(".causes strong")), [one, other])
+    tab.visit("/draft/clashes")
+    expect_told_apart(tab.texts(css("[aria-label=Reasons] td:first-child")), [one, other])
+    for part in [one, other] {
+      expect tab.count(css(".square[aria-pressed=true][aria-label*='({part.name})']")) == 1
+    }
+
+    publish_draft(mia)
+    for (part, code) in [(one, "B1"), (other, "B2")] {
+      tab.visit("/?{part.name}={code}")
+      expect_told_apart(tab.texts(css(".hint")), [part])
+    }
   })
 }

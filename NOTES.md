@@ -30,7 +30,7 @@ A combination is one choice each of teeth, tape, slider and finish. It's *approv
 - Whoever may disable someone may also enable them again, or withdraw their invitation. Only an admin can change the role of someone who has been invited, even by inviting them again.
 - A part has at most 12 choices, counting those that are still being drafted.
 - A choice's code is 1 to 6 capital letters or digits. No two choices share one, even in different parts, and it can't be edited, since buyers order by it.
-- Two choices of one part can't have the same name. Choices of different parts can, and the cause of a loss then names the part too.
+- Two choices of one part can't have the same name. Choices of different parts can, and a hint, a clash or the cause of a loss then names the part too.
 - A new choice starts as "drafting". Putting a published choice back to drafting leaves it out of the next edition, and keeps its clashes.
 - Deleting a choice deletes its clashes.
 - A ready choice that's in no approved combination is left out of the edition.

@@ -1,6 +1,7 @@
 // Explains to staff why the draft doesn't approve a combination.
-import ../share/choices { Choice, Code, Part }
+import ../share/choices { Code, Part }
 import ../share/clashes { Pair }
+import ../share/naming { Names }
 import ../share/rows { Combination }
 import ./rulebook { Entry, Rulebook }
 
@@ -11,7 +12,7 @@ pub data Cause { codes: List<Code>, what: Text, reason: Text = "" }
 pub data Tally { cause: Cause, count: Int }
 
 // This is empty if the combination is approved.
-pub fn against(book: Rulebook, combination: Combination) -> List<Cause> {
+pub fn against(book: Rulebook, names: Names, combination: Combination) -> List<Cause> {
   var found = List<Cause>(), earlier = List<Entry>()
   for part in Part.all {
     code = combination.code(part)
@@ -21,14 +22,14 @@ pub fn against(book: Rulebook, combination: Combination) -> List<Cause> {
     }
 
     if not entry.is_ready {
-      found.push(Cause { codes: [code], what: "{name_in(book, entry.choice)} is set to Drafting" })
+      found.push(Cause { codes: [code], what: "{names.of(code)} is set to Drafting" })
     }
 
     for Entry { choice: other, .. } in earlier {
       if book.clashes.get(Pair(other.code, code)) is some(reason) {
         found.push(Cause {
           codes: [other.code, code],
-          what: "{name_in(book, other)} and {name_in(book, entry.choice)} clash",
+          what: "{names.of(other.code)} and {names.of(code)} clash",
           reason,
         })
       }
@@ -40,19 +41,12 @@ pub fn against(book: Rulebook, combination: Combination) -> List<Cause> {
   found
 }
 
-// A tape and a finish may both be called Black.
-fn name_in(book: Rulebook, choice: Choice) -> Text {
-  name = choice.details.name
-  is_shared =
-    book.entries.any(it => it.choice.part != choice.part and it.choice.details.name == name)
-  if is_shared { "{name} ({choice.part.name})" } else { Text(name) }
-}
-
 // Gives the costliest cause first. A combination that has two causes is counted under both.
 pub fn tally(book: Rulebook, combinations: [Combination]) -> List<Tally> {
+  names = book.names()
   var counts = Map<Cause, Int>()
   for combination in combinations {
-    for cause in against(book, combination) { counts.get_or_insert(cause, 0) += 1 }
+    for cause in against(book, names, combination) { counts.get_or_insert(cause, 0) += 1 }
   }
 
   counts.map((cause, count) => Tally { cause, count }).sorted_by(it => -it.count)

@@ -7,7 +7,7 @@ import ./condensing
 test "each thing that's against a combination is named" {
   var book = sample.rulebook()
   book.delete("GM")
-  expect against(book, Combination.parse("M5-HV-AL-GM") else never) == [
+  expect against(book, book.names(), Combination.parse("M5-HV-AL-GM") else never) == [
     Cause { codes: ["HV"], what: "High-visibility is set to Drafting" },
     Cause {
       codes: ["M5", "HV"],
@@ -23,7 +23,7 @@ test "a combination has a cause against it just when the table leaves it out" {
   everything = condensing.row_of("C5 V5 M5 H3", "BK CT WP HV", "AL TD TW", "NI AB EN BK")
   listing = catalog_of(book)
   for combination in everything.combinations() {
-    expect against(book, combination).is_empty() == listing.offers(combination)
+    expect against(book, book.names(), combination).is_empty() == listing.offers(combination)
   }
 }
 

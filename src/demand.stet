@@ -36,8 +36,9 @@ fn names_in(published: Catalog, combination: Combination) -> Text {
 
 export query wanted(user: User, db: State) -> List<Wanted> {
   (book, published) = (access.rulebook(db, user), db.published())
+  names = book.names()
   access.saver_counts(db, user).map(((combination, savers)) => {
-    against = causes.against(book, combination)
+    against = causes.against(book, names, combination)
     Wanted {
       order_code: combination.order_code(),
       names: names_in(published, combination),

@@ -3,6 +3,7 @@ import calls
 import unicode
 import ../share/choices { Choice, Code, Details, max_choices_per_part, Part }
 import ../share/clashes { Clashes, Pair, Reason }
+import ../share/naming { Names }
 
 // A choice stays out of every edition until it's marked ready.
 pub data Entry { choice: Choice, is_ready: Bool = false }
@@ -27,6 +28,8 @@ fn Rulebook.position(self, code: Code) -> Int {
 }
 
 pub fn Rulebook.entry(self, code: Code) -> Entry { @entries[@position(code)] }
+
+pub fn Rulebook.names(self) -> Names { Names.among(@entries.map(entry => entry.choice)) }
 
 // ## Choices
 

@@ -6,6 +6,7 @@ import extra/data_table
 import widgets/dialog
 import ../../share/choices { Choice }
 import ../../share/clashes { Pair }
+import ../../share/naming { Names }
 import ../../src/draft { Clash }
 
 data Line { id: Text, names: Text, reason: Text }
@@ -15,16 +16,16 @@ Line is fields.Fields
 fn id_of(pair: Pair) -> Text { "{pair.first}-{pair.second}" }
 
 // The names go in the order of their parts, as they do in the grids.
-fn names_of(pair: Pair, choices: [Choice]) -> Text {
+fn names_of(pair: Pair, choices: [Choice], names: Names) -> Text {
   both = choices.filter(choice => pair.has(choice.code)).sorted_by(choice => Int(choice.part))
-  both.map(choice => choice.details.name).join(" and ")
+  both.map(choice => names.of(choice.code)).join(" and ")
 }
 
-pub view ClashReasons(clashes: List<Clash>, choices: List<Choice>) {
+pub view ClashReasons(clashes: List<Clash>, choices: List<Choice>, names: Names) {
   var editing_id: Text? = none
   live lines = clashes.map(clash => Line {
     id: id_of(clash.pair),
-    names: names_of(clash.pair, choices),
+    names: names_of(clash.pair, choices, names),
     reason: clash.reason,
   })
 
@@ -64,7 +65,7 @@ pub view ClashReasons(clashes: List<Clash>, choices: List<Choice>) {
   if clashes.first_where(it => id_of(it.pair) == @editing_id) is some(clash) {
     <ReasonEditor
       clash={clash}
-      names={names_of(clash.pair, choices)}
+      names={names_of(clash.pair, choices, names)}
       on.close={@editing_id = none}
     />
   }

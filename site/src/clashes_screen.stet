@@ -3,6 +3,7 @@ import icons { Icon }
 import widgets/dialog
 import ../../share/choices { Part }
 import ../../share/clashes { Pair }
+import ../../share/naming { Names }
 import ../../src/draft { Clash }
 import ../../src/rulebook { Entry }
 import ./clash_reasons { ClashReasons }
@@ -12,6 +13,8 @@ import ./pictures { Swatch }
 view ClashesScreen() at "/draft/clashes" in DraftLayout {
   live overview = await Server.draft.overview()
   live entries = @overview.choices.map(listed => listed.entry)
+  live choices = @entries.map(entry => entry.choice)
+  live names = Names.among(@choices)
   live grids = grids_for(@entries)
 
   <title>"Clashes"</title>
@@ -23,10 +26,10 @@ view ClashesScreen() at "/draft/clashes" in DraftLayout {
     </p>
     <div class="grids">
       for (down, across) in @grids key (down, across) {
-        <Grid down={down} across={across} entries={@entries} clashes={@overview.clashes}/>
+        <Grid down={down} across={across} entries={@entries} names={@names} clashes={@overview.clashes}/>
       }
     </div>
-    <ClashReasons clashes={@overview.clashes} choices={@entries.map(entry => entry.choice)}/>
+    <ClashReasons clashes={@overview.clashes} choices={@choices} names={@names}/>
   }
 }
 
@@ -36,7 +39,7 @@ fn grids_for(entries: [Entry]) -> List<(Part, Part)> {
   parts.flat_map(down => parts.filter(it => Int(it) > Int(down)).map(across => (down, across)))
 }
 
-view Grid(down: Part, across: Part, entries: List<Entry>, clashes: List<Clash>) {
+view Grid(down: Part, across: Part, entries: List<Entry>, names: Names, clashes: List<Clash>) {
   live columns = entries.filter(entry => entry.choice.part == across)
 
   <section class="card">
@@ -59,7 +62,7 @@ view Grid(down: Part, across: Part, entries: List<Entry>, clashes: List<Clash>) 
               <td>
                 <Square
                   pair={pair}
-                  names="{row.choice.details.name} and {column.choice.details.name}"
+                  names="{names.of(row.choice.code)} and {names.of(column.choice.code)}"
                   saved={clashes.first_where(clash => clash.pair == pair)}
                 />
               </td>

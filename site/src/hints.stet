@@ -1,13 +1,14 @@
 // Tells a buyer what a choice doesn't go with, as far as the published rows show.
 import ../../share/catalog { Catalog }
 import ../../share/choices { Choice }
+import ../../share/naming { Names }
 import ./picks { Picks }
 
 pub type Hint = not_with(Choice) | not_with_the_rest
 
-pub fn Hint.words(self) -> Text {
+pub fn Hint.words(self, names: Names) -> Text {
   match self {
-    :not_with(other) => "Not with {other.details.name}"
+    :not_with(other) => "Not with {names.of(other.code)}"
     :not_with_the_rest => "Not with your other picks"
   }
 }

@@ -45,7 +45,7 @@ test "the counts and hints are what looking through a list of zippers finds" (of
     for choice in listing.choices {
       rest = codes.filter(code => not whole.cell(choice.part).has(code))
       culprit = rest.first_where(code => count_with(zippers, [code, choice.code]) == 0)
-      words = hint_for(choice, picked, listing)?.words()
+      words = hint_for(choice, picked, listing)?.words(Names.among(listing.choices))
       if culprit is some(code) {
         expect words == "Not with {code}"
       } else if count_with(zippers, rest) > 0 and count_with(zippers, rest + [choice.code]) == 0 {

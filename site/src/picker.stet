@@ -1,11 +1,14 @@
 // The choices of one part, for a buyer to pick from.
 import ../../share/catalog { Catalog }
 import ../../share/choices { Choice, Part }
+import ../../share/naming { Names }
 import ./hints { hint_for }
 import ./picks { Picks }
 import ./pictures { Swatch }
 
 pub view Picker(part: Part, listing: Catalog, picked: Picks, on.pick: Picks) {
+  live names = Names.among(listing.choices)
+
   <fieldset aria-label={part.label}>
     <legend>{part.label}</legend>
     for choice in listing.choices if choice.part == part {
@@ -13,7 +16,7 @@ pub view Picker(part: Part, listing: Catalog, picked: Picks, on.pick: Picks) {
       <Option
         choice={choice}
         is_picked={is_picked}
-        hint={hint_for(choice, picked, listing)?.words()}
+        hint={hint_for(choice, picked, listing)?.words(@names)}
         on.press={on.pick(picked.with_code(part, if is_picked { none } else { choice.code }))}
       />
     }

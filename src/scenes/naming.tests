@@ -68,7 +68,7 @@ test "every sentence tells apart the choices of any two parts, however their nam
     publish_draft(mia)
     for (part, code) in [(one, "B1"), (other, "B2")] {
       tab.visit("/?{part.name}={code}")
-      expect_told_apart(tab.texts(css(".hint")), [part])
+      expect_told_apart(tab.texts(css("[aria-label={clashing.label}] .hint")), [part])
     }
   })
 }

@@ -1,10 +1,12 @@
 // What becomes of an editor when someone else removes what it's editing.
+import calls { Seen }
 import test_tabs { css }
 import server/scenarios { wait }
 import ../../share/clashes { Pair }
-import ../draft { add_clash }
+import ../draft { add_clash, add_ready, listed_choice }
 import ../main { play }
 import ../publishing { with_small_edition }
+import ../shortlist { save_zippers, zipper }
 
 with scenarios, test_tabs
 
@@ -18,5 +20,35 @@ test "a reason's editor doesn't open by itself when its pair is crossed out agai
     add_clash(mia, "M", "W")
     wait(10s)
     expect tab.count(css("dialog")) == 0
+  })
+}
+
+table Editor | address: Str     | presses: [Str] {
+  choice     | "/draft"         | ["More for Metal", "Edit"]
+  reason     | "/draft/clashes" | ["Edit the reason for Metal and Waterproof"]
+  label      | "/saved"         | ["Label M-P-A-N"]
+}
+
+test "every editor goes with its record, and only opens again when it's asked to" {
+  editor = each(Editor.all)
+  play(() => {
+    mia = with_small_edition()
+    save_zippers(mia, ["M-P-A-N"])
+    tab = mia.open_tab(editor.address)
+    for control in editor.presses { tab.click(control) }
+
+    mia.send(Server.draft.delete_choice(Seen.of(listed_choice(mia, "M"))))
+    mia.send(Server.shortlist.remove(zipper("M-P-A-N")))
+    wait(10s)
+    expect tab.count(css("dialog")) == 0
+
+    add_ready(mia, "M", "Metal", :metal)
+    add_clash(mia, "M", "W")
+    save_zippers(mia, ["M-P-A-N"])
+    wait(10s)
+    expect tab.count(css("dialog")) == 0
+
+    for control in editor.presses { tab.click(control) }
+    expect tab.count(css("dialog")) == 1
   })
 }

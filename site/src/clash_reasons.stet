@@ -23,6 +23,7 @@ fn names_of(pair: Pair, choices: [Choice], names: Names) -> Text {
 
 pub view ClashReasons(clashes: List<Clash>, choices: List<Choice>, names: Names) {
   var editing_id: Text? = none
+  live edited = clashes.first_where(clash => id_of(clash.pair) == @editing_id)
   live lines = clashes.map(clash => Line {
     id: id_of(clash.pair),
     names: names_of(clash.pair, choices, names),
@@ -36,6 +37,13 @@ pub view ClashReasons(clashes: List<Clash>, choices: List<Choice>, names: Names)
   ]
 
   live table = data_table.table(@lines, line => line.id, @columns, default_sort: "names")
+
+  // Otherwise the editor would open by itself if a clash that was cleared came back.
+  task forget_cleared {
+    run while @editing_id is not none and @edited is none
+
+    @editing_id = none
+  }
 
   <section class="stack">
     <header class="row">
@@ -62,7 +70,7 @@ pub view ClashReasons(clashes: List<Clash>, choices: List<Choice>, names: Names)
     </data_table.Table>
     if @table.page_count > 1 { <data_table.Footer table={@table}/> }
   </section>
-  if clashes.first_where(it => id_of(it.pair) == @editing_id) is some(clash) {
+  if @edited is some(clash) {
     <ReasonEditor
       clash={clash}
       names={names_of(clash.pair, choices, names)}

@@ -15,8 +15,10 @@ test "a reason's editor doesn't open by itself when its pair is crossed out agai
     mia = with_small_edition()
     tab = mia.open_tab("/draft/clashes")
     tab.click("Edit the reason for Metal and Waterproof")
+    tab.type("Reason", "It leaks.")
     mia.send(Server.draft.set_clash(Pair("M", "W"), false, "The teeth pierce the film."))
     wait(10s)
+    expect tab.has_text(css("body"), "You had typed: “It leaks.”")
     add_clash(mia, "M", "W")
     wait(10s)
     expect tab.count(css("dialog")) == 0

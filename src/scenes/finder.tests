@@ -3,6 +3,7 @@ import server/scenarios { anonymous, becomes_true, wait }
 import ../draft { add_clash, add_ready }
 import ../main { play }
 import ../publishing { manager, publish_draft, with_small_edition }
+import ./table { with_numbered_choices }
 
 with scenarios, test_tabs
 
@@ -127,5 +128,14 @@ test "a long list of suggestions starts with six, and opens to the rest" {
     expect tab.count(css(".way .option")) == 6
     tab.click("13 more")
     expect tab.count(css(".way .option")) == 19
+  })
+}
+
+test "asking for more of a very long list of suggestions adds only sixty" {
+  play(() => {
+    publish_draft(with_numbered_choices(4))
+    tab = anonymous().open_tab("/?teeth=X&tape=X&slider=X&finish=X")
+    tab.click(css(".way .link"))
+    expect tab.count(css(".way .option")) == 66
   })
 }

@@ -45,16 +45,22 @@ test "the table shows each row and its count, and follows a new edition" {
   })
 }
 
-// Each of six teeth clashes with one of six tapes, and each tape with one of six sliders, and each
-// slider with one of six finishes, which leaves 750 zippers that don't condense well.
-fn with_long_table() -> TestClient {
+// Returns a manager whose draft has this many ready choices for each part, and no clashes.
+pub fn with_numbered_choices(size: Int) -> TestClient {
   mia = manager()
   for look in [Look.metal, Look.navy, Look.bar_pull, Look.gold] {
-    for n in 0..6 {
+    for n in 0..size {
       add_ready(mia, numbered(look.part, n), numbered(look.part, n), look)
     }
   }
 
+  mia
+}
+
+// Each of six teeth clashes with one of six tapes, and each tape with one of six sliders, and each
+// slider with one of six finishes, which leaves 750 zippers that don't condense well.
+fn with_long_table() -> TestClient {
+  mia = with_numbered_choices(6)
   for at in 1..Part.all.size {
     for n in 0..6 {
       add_clash(mia, numbered(Part.all[at - 1], n), numbered(Part.all[at], n))

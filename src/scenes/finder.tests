@@ -139,3 +139,26 @@ test "asking for more of a very long list of suggestions adds only sixty" {
     expect tab.count(css(".way .option")) == 66
   })
 }
+
+test "no press draws over sixty suggestions, and enough presses draw each one once" {
+  set_time_limit(2m)
+  (unknown_codes, size) = (each(1..=4), each(3, 4))
+  play(() => {
+    publish_draft(with_numbered_choices(size))
+    tab = anonymous().open_tab("/")
+    codes = List.filled_by(4, at => if at < unknown_codes { "X" } else { "P{at}N0" })
+    tab.type("Order code", codes.join("-"))
+    tab.click("Check")
+    var drawn = tab.count(css(".way .option"))
+    expect drawn <= 6
+    while tab.texts(css(".way .link")) is [label] {
+      tab.click(css(".way .link"))
+      added = tab.count(css(".way .option")) - drawn
+      expect 0 < added <= 60 and label == "{added} more"
+      drawn += added
+    }
+
+    expect drawn == size.pow(unknown_codes)
+    expect Set.of(tab.texts(css(".way .option"))).size == drawn
+  })
+}

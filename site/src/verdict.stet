@@ -115,10 +115,14 @@ fn ways_to_change(wanted: Combination, found: [Combination]) -> List<List<Part>>
 
 const first_few = 6
 
+// Every zipper on offer can be as close as the next, and drawing thousands would freeze the tab.
+const most_per_press = 60
+
 // The suggestions that change the same parts.
 view Way(parts: List<Part>, listing: Catalog, found: List<Combination>, on.pick: Combination) {
-  var shows_all = false
-  live shown = if @shows_all { found } else { found[..min(found.size, first_few)] }
+  var limit = first_few
+  live shown = found[..min(found.size, @limit)]
+  live more = min(found.size - @shown.size, most_per_press)
 
   <div class="way">
     <h3>"Change {the_parts(parts)}"</h3>
@@ -130,8 +134,8 @@ view Way(parts: List<Part>, listing: Catalog, found: List<Combination>, on.pick:
           }
         </button>
       }
-      if @shown.size < found.size {
-        <button class="link" on.click={@shows_all = true}>"{found.size - @shown.size} more"</button>
+      if @more > 0 {
+        <button class="link" on.click={@limit += @more}>"{@more} more"</button>
       }
     </div>
   </div>

@@ -3,6 +3,7 @@
 
 Each part has twelve choices with the longest codes, and many pairs clash at random, which is what
 makes a table long. The published rows and the preview are compared with trying every combination.
+Then many more editions are published, which mustn't slow down a buyer's list.
 """
 import itertools
 import json
@@ -27,7 +28,7 @@ ADMIN = {"email": "admin@example.com", "password": "a-long-password"}
 cookie = ""
 
 
-def call(export, **arguments):
+def call(export, quiet=False, **arguments):
     global cookie
     headers = {
         "content-type": "application/json",
@@ -40,7 +41,7 @@ def call(export, **arguments):
     with urllib.request.urlopen(request, timeout=60) as reply:
         cookie = reply.headers.get("set-cookie", cookie).split(";")[0]
         body = reply.read()
-    if export.startswith("publishing"):
+    if export.startswith("publishing") and not quiet:
         print(f"{export}: {time.monotonic() - began:.2f} s, {len(body):,} bytes")
     return json.loads(body or "null")
 
@@ -73,6 +74,27 @@ def publish_and_compare(before, after):
     print(f"{len(after):,} zippers in {len(catalog['rows']):,} rows")
 
 
+def fastest(export, **arguments):
+    """Takes the best of many tries, so that a busy machine doesn't count."""
+    times = []
+    for _ in range(20):
+        began = time.monotonic()
+        call(export, quiet=True, **arguments)
+        times.append(time.monotonic() - began)
+    return min(times)
+
+
+def check_a_long_history():
+    early = fastest("shortlist/mine")
+    for n in range(60):
+        call("draft/move_choice", code=CODES["teeth"][n % 12], before=None)
+        proposal = call("publishing/preview", quiet=True)["proposal"]
+        call("publishing/publish", quiet=True, seen=proposal, note="")
+    late = fastest("shortlist/mine")
+    print(f"shortlist/mine: {early * 1000:.1f} ms, and {late * 1000:.1f} ms after 60 more editions")
+    assert late < 5 * early
+
+
 def check():
     call("account/sign_in", **ADMIN)
     for part, look in LOOKS.items():
@@ -88,6 +110,10 @@ def check():
         set_clashes(chosen - clashes, True)
         publish_and_compare(published, approved(chosen))
         clashes, published = chosen, approved(chosen)
+
+    for combination in rng.sample(sorted(published), 100):
+        call("shortlist/save", combination=dict(zip(LOOKS, combination)))
+    check_a_long_history()
 
 
 def wait_for_server():

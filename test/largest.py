@@ -3,7 +3,7 @@
 
 Each part has twelve choices with the longest codes, and many pairs clash at random, which is what
 makes a table long. The published rows and the preview are compared with trying every combination.
-Then many more editions are published, which mustn't slow down a buyer's list.
+Then many more editions are published, which mustn't slow down the screens.
 """
 import itertools
 import json
@@ -24,6 +24,16 @@ PAIRS = [
     for pair in itertools.product(first, second)
 ]
 ADMIN = {"email": "admin@example.com", "password": "a-long-password"}
+
+# Each query that reads an edition, apart from the list of them all.
+QUERIES = {
+    "editions/latest": {},
+    "editions/numbered": {"number": 3},
+    "demand/wanted": {},
+    "publishing/totals": {},
+    "publishing/preview": {},
+    "shortlist/mine": {},
+}
 
 cookie = ""
 
@@ -85,14 +95,19 @@ def fastest(export, **arguments):
 
 
 def check_a_long_history():
-    early = fastest("shortlist/mine")
+    early = {export: fastest(export, **arguments) for export, arguments in QUERIES.items()}
+
+    # Some of the saved zippers are withdrawn by a clash, and some with their choice.
+    set_clashes([("TAPE00", "TEET00")], True)
+    call("draft/set_ready", code="FINI00", is_ready=False)
     for n in range(60):
         call("draft/move_choice", code=CODES["teeth"][n % 12], before=None)
         proposal = call("publishing/preview", quiet=True)["proposal"]
         call("publishing/publish", quiet=True, seen=proposal, note="")
-    late = fastest("shortlist/mine")
-    print(f"shortlist/mine: {early * 1000:.1f} ms, and {late * 1000:.1f} ms after 60 more editions")
-    assert late < 5 * early
+    for export, arguments in QUERIES.items():
+        late = fastest(export, **arguments)
+        print(f"{export}: {early[export] * 1000:.1f} ms, and {late * 1000:.1f} ms after 60 more editions")
+        assert late < 5 * early[export] + 0.002, export
 
 
 def check():

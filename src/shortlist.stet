@@ -1,8 +1,7 @@
 // A buyer's saved zippers. Nothing here reads the draft, so no answer or refusal can give it away.
 import calls { Edit }
 import server/backend { User }
-import ../share/catalog { Catalog }
-import ../share/choices { Choice, Part }
+import ../share/choices { Choice, Code, Part }
 import ../share/rows { Combination, times_offered }
 import ./access
 import ./state { max_saved, SavedZipper, State }
@@ -38,53 +37,51 @@ spec fn stands(db: State, saved: SavedZipper, shown: Standing) -> Bool {
   }
 }
 
-fn standing(combination: Combination, since: [Catalog]) -> Standing {
-  claim if not since.is_empty() {
-    match result {
-      :available => since[since.size - 1].offers(combination) and since[0].offers(combination)
-      :newly_available =>
-        since[since.size - 1].offers(combination) and not since[0].offers(combination)
-      :withdrawn => not since[since.size - 1].offers(combination)
-        and any edition in since { edition.offers(combination) }
-      :not_offered => every edition in since { not edition.offers(combination) }
+// Every screen asks for the list, so this looks inside an edition without copying it.
+fn offered_in(db: State, number: Int, combination: Combination) -> Bool {
+  claim result == was_offered(db, number, combination)
+
+  db.editions.read(number, edition => edition.catalog.offers(combination))
+    else panic("no edition is ever removed")
+}
+
+// Only a zipper that was a wish when it was saved, and still is, needs the editions in between.
+fn standing(db: State, saved: SavedZipper) -> Standing {
+  claim stands(db, saved, result)
+
+  if offered_in(db, db.editions.size(), saved.combination) {
+    return if offered_in(db, saved.edition, saved.combination) {
+      :available
+    } else {
+      :newly_available
     }
   }
 
-  offered = since.map(edition => edition.offers(combination))
-  if offered.last() == true {
-    if offered.first() == true { :available } else { :newly_available }
-  } else {
-    if offered.has(true) { :withdrawn } else { :not_offered }
+  for number in saved.edition..db.editions.size() {
+    if offered_in(db, number, saved.combination) { return :withdrawn }
   }
+
+  :not_offered
 }
 
 // A choice that has been dropped is described as it was in the last edition that had it.
-fn choices_of(combination: Combination, since: [Catalog]) -> List<Choice> {
-  Part.all.filter_map(
-    part => since.filter_map(it => it.choice(part, combination.code(part))).last()
-  )
-}
-
-fn catalogs_from(db: State, oldest: Int) -> List<Catalog> {
-  claim result.size == max(db.editions.size() + 1 - oldest, 0)
-  claim every at, listing in result { db.editions.row(oldest + at)?.catalog == listing }
-
-  var found = List<Catalog>()
-  for number in oldest..db.editions.size() + 1 {
-    found.push(db.editions.get(number)?.catalog else panic("no edition is ever removed"))
+fn last_described(db: State, part: Part, code: Code) -> Choice {
+  for number in reverse 1..=db.editions.size() {
+    if db.editions.read(number, edition => edition.catalog.choice(part, code))
+        is some(some(choice)) {
+      return choice
+    }
   }
 
-  found
+  panic("a zipper is only saved if an edition has its choices")
 }
 
-// `catalogs` are the editions' tables, from number `oldest` on.
-fn listed(saved: SavedZipper, catalogs: [Catalog], oldest: Int) -> Listed {
-  since = catalogs[saved.edition - oldest..]
+fn listed(db: State, saved: SavedZipper) -> Listed {
   Listed {
     combination: saved.combination,
-    choices: choices_of(saved.combination, since),
+    choices: Part.all.map(part => last_described(db, part, saved.combination.code(part))),
     label: saved.label,
-    standing: standing(saved.combination, since),
+    standing: standing(db, saved),
   }
 }
 
@@ -96,14 +93,11 @@ export query mine(user: User, db: State) -> List<Listed> {
     every at, saved in newest_first {
       result[at].combination == saved.combination
         and result[at].label == saved.label
-        and (saved.edition > db.editions.size() or stands(db, saved, result[at].standing))
+        and stands(db, saved, result[at].standing)
     }
   }
 
-  zippers = access.shortlist(db, user).zippers
-  oldest = zippers.map(saved => saved.edition).min() else return []
-  catalogs = catalogs_from(db, oldest)
-  zippers.reversed().map(saved => listed(saved, catalogs, oldest))
+  access.shortlist(db, user).zippers.reversed().map(saved => listed(db, saved))
 }
 
 // A zipper that isn't offered can be saved too, which tells the plant that someone wants it.

@@ -7,6 +7,7 @@ import ../share/clashes { Pair, Reason }
 import ./rulebook { Entry, new_choice, Rulebook }
 import ./sample
 import ./state { State }
+import ./typesetting
 
 // Deleting a choice deletes its clashes, so their number is part of that decision.
 pub data ListedChoice { entry: Entry, clash_count: Int }
@@ -17,6 +18,34 @@ pub data Overview { choices: List<ListedChoice>, clashes: List<Clash> }
 
 fn listed(book: Rulebook, entry: Entry) -> ListedChoice {
   ListedChoice { entry, clash_count: book.clashes.count((pair, _) => pair.has(entry.choice.code)) }
+}
+
+// What's ready and what clashes decide what's published, so each mutation claims what it does to
+// both. A slip in any of them could publish a secret, or offer a zipper that can't be made.
+spec fn may_be_published(db: State, part: Part, code: Code) -> Bool {
+  typesetting.is_ready(db.unguarded_draft(), part, code)
+}
+
+spec fn is_crossed_out(db: State, pair: Pair) -> Bool { db.unguarded_draft().clashes.has(pair) }
+
+spec fn same_are_ready(before: State, after: State) -> Bool {
+  every part: Part {
+    every code: Code {
+      may_be_published(after, part, code) == may_be_published(before, part, code)
+    }
+  }
+}
+
+spec fn same_others_are_ready(before: State, after: State, changed: Code) -> Bool {
+  every part: Part {
+    every code: Code {
+      code == changed or may_be_published(after, part, code) == may_be_published(before, part, code)
+    }
+  }
+}
+
+spec fn same_clash(before: State, after: State) -> Bool {
+  every pair: Pair { is_crossed_out(after, pair) == is_crossed_out(before, pair) }
 }
 
 export query overview(user: User, db: State) -> Overview {
@@ -36,6 +65,8 @@ export mutation add_choice(
   name: ChoiceName,
   description: Description,
 ) {
+  claim same_are_ready(old db, db) and same_clash(old db, db)
+
   access.edit_rulebook(edit db, user, book => {
     book.add(new_choice(code, part, Details { name, description, look }))
   })
@@ -47,6 +78,8 @@ export mutation edit_choice(
   code: Code,
   change: Edit<Details>,
 ) -> Details {
+  claim same_are_ready(old db, db) and same_clash(old db, db)
+
   access.edit_rulebook(edit db, user, book => {
     details = change.over(book.entry(code).choice.details)
     book.describe(code, details)
@@ -55,14 +88,36 @@ export mutation edit_choice(
 }
 
 export mutation set_ready(user: User, edit db: State, code: Code, is_ready: Bool) {
+  claim same_others_are_ready(old db, db, code) and same_clash(old db, db)
+  claim if succeeds {
+    is_ready == any part: Part { may_be_published(db, part, code) }
+  }
+
+  claim if fails { same_are_ready(old db, db) }
+
   access.edit_rulebook(edit db, user, book => book.set_ready(code, is_ready))
 }
 
 export mutation move_choice(user: User, edit db: State, code: Code, before: Code?) {
+  claim same_are_ready(old db, db) and same_clash(old db, db)
+
   access.edit_rulebook(edit db, user, book => book.move(code, before))
 }
 
 export mutation delete_choice(user: User, edit db: State, seen: Seen<ListedChoice>) {
+  spec deleted = seen.value.entry.choice.code
+  claim same_others_are_ready(old db, db, deleted)
+  claim if succeeds {
+    every part: Part { not may_be_published(db, part, deleted) }
+  } else {
+    same_are_ready(old db, db)
+  }
+
+  claim every pair: Pair {
+    is_crossed_out(db, pair)
+      == (is_crossed_out(old db, pair) and not (succeeds and pair.has(deleted)))
+  }
+
   access.edit_rulebook(edit db, user, book => {
     code = seen.value.entry.choice.code
     seen.check_unchanged(listed(book, book.entry(code)))
@@ -79,6 +134,12 @@ export mutation set_clash(
   is_clash: Bool,
   seen_reason: Text,
 ) {
+  claim same_are_ready(old db, db)
+  claim every other: Pair {
+    is_crossed_out(db, other)
+      == if succeeds and other == pair { is_clash } else { is_crossed_out(old db, other) }
+  }
+
   access.edit_rulebook(edit db, user, book => {
     if is_clash { return book.forbid(pair) }
     if book.clashes.get(pair) is some(reason) and reason != seen_reason {
@@ -95,6 +156,8 @@ export mutation explain_clash(
   pair: Pair,
   change: Edit<Reason>,
 ) -> Reason {
+  claim same_are_ready(old db, db) and same_clash(old db, db)
+
   access.edit_rulebook(edit db, user, book => {
     reason = change.over(book.reason(pair))
     book.explain(pair, reason)
@@ -103,6 +166,8 @@ export mutation explain_clash(
 }
 
 export mutation load_sample(user: User, edit db: State) {
+  claim (old db).unguarded_draft().entries.is_empty() or identical(db, old db)
+
   access.edit_rulebook(edit db, user, book => {
     if not book.entries.is_empty() {
       fail calls.invalid("The draft already has choices, so the sample wasn't loaded.")

@@ -70,12 +70,19 @@ fn Rulebook.check_name_is_free(self, choice: Choice) {
 }
 
 pub fn Rulebook.set_ready(edit self, code: Code, is_ready: Bool) {
+  claim if succeeds {
+    every entry in @entries { entry.choice.code != code or entry.is_ready == is_ready }
+  }
+
   at = @position(code)
   @entries[at].is_ready = is_ready
 }
 
 // Puts the choice just before another, or else last.
 pub fn Rulebook.move(edit self, code: Code, before: Code?) {
+  claim identical(@clashes, old @clashes)
+  claim if succeeds { is_permutation(@entries, old @entries) }
+
   moved = @entries.remove(@position(code))
   place = if before is some(next) { @find(next) } else { none }
   @entries.insert(place else @entries.size, moved)
@@ -83,6 +90,12 @@ pub fn Rulebook.move(edit self, code: Code, before: Code?) {
 
 // Its clashes go too, or they would come back with the next choice to be given its code.
 pub fn Rulebook.delete(edit self, code: Code) {
+  claim if succeeds {
+    every pair: Pair {
+      @clashes.has(pair) == ((old @clashes).has(pair) and not pair.has(code))
+    }
+  }
+
   _ = @entries.remove(@position(code))
   @clashes.retain((pair, _) => not pair.has(code))
 }
@@ -98,7 +111,13 @@ pub fn Rulebook.forbid(edit self, pair: Pair) {
   if not @clashes.has(pair) { @clashes[pair] = "" }
 }
 
-pub fn Rulebook.allow(edit self, pair: Pair) { @clashes.retain((other, _) => other != pair) }
+pub fn Rulebook.allow(edit self, pair: Pair) {
+  claim every other: Pair {
+    @clashes.has(other) == ((old @clashes).has(other) and other != pair)
+  }
+
+  @clashes.retain((other, _) => other != pair)
+}
 
 pub fn Rulebook.reason(self, pair: Pair) -> Reason {
   @clashes.get(pair) else fail calls.not_found("Those two no longer clash.")

@@ -12,7 +12,7 @@ pub spec fn is_approved(book: Rulebook, c: Combination) -> Bool {
   is_clash_free(book.clashes, c) and every part: Part { is_ready(book, part, c.code(part)) }
 }
 
-spec fn is_ready(book: Rulebook, part: Part, code: Code) -> Bool {
+pub spec fn is_ready(book: Rulebook, part: Part, code: Code) -> Bool {
   any entry in book.entries {
     entry.is_ready and entry.choice.part == part and entry.choice.code == code
   }

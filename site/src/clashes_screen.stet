@@ -26,7 +26,13 @@ view ClashesScreen() at "/draft/clashes" in DraftLayout {
     </p>
     <div class="grids">
       for (down, across) in @grids key (down, across) {
-        <Grid down={down} across={across} entries={@entries} names={@names} clashes={@overview.clashes}/>
+        <Grid
+          down={down}
+          across={across}
+          entries={@entries}
+          names={@names}
+          clashes={@overview.clashes}
+        />
       }
     </div>
     <ClashReasons clashes={@overview.clashes} choices={@choices} names={@names}/>

@@ -141,6 +141,15 @@ export mutation relabel(
   combination: Combination,
   change: Edit<Label>,
 ) -> Label {
+  // Labeling a zipper mustn't lose the edition that its standing is counted from.
+  spec had = access.shortlist(old db, user).zippers
+  claim access.shortlist(db, user).zippers.size == had.size
+  claim every at, saved in access.shortlist(db, user).zippers {
+    saved == had[at]
+      or (saved.combination == combination
+        and saved == SavedZipper { ..had[at], label: saved.label })
+  }
+
   var list = access.shortlist(db, user)
   at = list.zippers.find_where(saved => saved.combination == combination)
     else fail calls.not_found("That zipper is no longer on your list.")
@@ -151,6 +160,9 @@ export mutation relabel(
 }
 
 export mutation remove(user: User, edit db: State, combination: Combination) {
+  claim access.shortlist(db, user).zippers
+    == access.shortlist(old db, user).zippers.filter(saved => saved.combination != combination)
+
   var list = access.shortlist(db, user)
   list.zippers.retain(saved => saved.combination != combination)
   access.put_shortlist(edit db, user, list)

@@ -20,6 +20,7 @@ Sign in at http://127.0.0.1:8081. Under Draft, load the sample range or enter yo
 The numbers are those of the rules in NOTES.md.
 
 - **When an edition is published, its rows offer every approved combination exactly once, and no other** (1, 2). No cell is empty or has a code twice, each code is described, and no choice is one that's still being drafted (src/typesetting.stet, src/state.stet).
+- **Only its own switch makes a choice ready, and only its own square makes or clears a clash** (1, 2, 3). Adding, editing or moving a choice, or giving a reason, changes neither. Deleting a choice takes no other ready one, and just its own clashes. The one exception is the sample, which only loads into a draft that has no choices (src/draft.stet). That covers today's routes, so a new one needs its own claim. When an edit is accepted, and what it does to names, order and reasons, is only tested.
 - **The table is the same, row for row, whatever is still being drafted,** whatever clashes those choices have, and whatever the reasons for any clash are (3). So are the answer to `publish` and the edition that it saves (src/ready.stet, src/secrecy.stet).
 - **The draft makes no difference to any call about editions or saved zippers,** whether it reads, saves, labels or removes, or is refused (3). Staff's routes open it with `access.rulebook`, which gives anyone else the same refusal whatever it holds (src/secrecy.stet), and only the few functions that src/main.stet lists can open it at all. That the other routes, taken whole, give nothing away is only tested.
 - **Asking for the latest edition gives the newest one that's saved** (3, src/editions.stet). That the page checks a buyer's picks against that one is only tested.
@@ -28,7 +29,7 @@ The numbers are those of the rules in NOTES.md.
 - **The preview compares the latest edition with the draft's table, and its rows of gains and losses hold exactly the combinations that differ** (5). The totals above the draft count those same rows. An edition's saved changes compare it with the edition before, and describe no choice from outside those two (src/publishing.stet, src/changes.stet, src/state.stet).
 - **`publish` is accepted just when a manager or an admin sends an up-to-date preview** of a table that isn't empty or already published (6). It then saves that very table as the newest edition, and otherwise changes nothing (src/publishing.stet). That the page sends the preview that was on the screen is only tested.
 - **Counting a table's zippers counts each one once,** for any table that's made as above, including the gains and losses. So does counting those that are left after a buyer's picks (share/catalog.stet, site/src/picks.stet). That each screen, and the list of editions, counts the right table is only tested.
-- **A saved zipper's standing follows the editions from the one that it was saved in to the latest.** Saving is accepted just when it's already on the list, or there's room and its choices are in the latest edition (src/shortlist.stet).
+- **A saved zipper's standing follows the editions from the one that it was saved in to the latest.** Saving is accepted just when it's already on the list, or there's room and its choices are in the latest edition. Labeling changes nothing but that zipper's label, and removing takes just that zipper (src/shortlist.stet). How its choices are described is only tested.
 - **Whichever route is called,** only staff change the draft, only a manager or an admin publishes, a published edition never changes, and only its owner changes a list of saved zippers (7, 8, src/state.stet). The list of editions tells only staff who published one (src/editions.stet).
 
 The proofs are about calls that return, so they don't rule out a panic or say how long a call takes. They trust Stet's store, and its word for who is calling. They stop at the values that the page is given to draw. An edition that an earlier release saved isn't checked again, apart from its number.
@@ -41,12 +42,12 @@ The proofs are about calls that return, so they don't rule out a panic or say ho
 ## What's only tested
 - That the table is short. It isn't always the shortest possible. With 6, 8, 6 and 5 choices, 20 clashes between families of choices take 4 rows. Fifty sets of 20 unrelated clashes take 28 rows on average, and at most 50.
 - The causes of each loss, how many people have saved each zipper, and that every added, dropped or reworded choice is listed.
-- All that the screens show and print.
+- All that the screens show and print, including that they tell apart two choices with the same name.
 - That nobody else, not even an admin, is told who saved a zipper.
 - What each role may do to other people's accounts, and that a disabled account is refused. The access test notes that it has no ids to try for someone who has left. That's expected, since saved zippers have no ids.
 - Whole histories of drafting, publishing, saving and crashing, which src/scenes/model.tests compares with plain lists.
 - Races, lost replies, crashes and restarts. Each race is tried in only about ten orders, unless you add `--for`.
-- The largest range, of 20,736 combinations, which test/largest.py runs through the built server and compares with trying each one.
+- The largest range, of 20,736 combinations, which test/largest.py runs through the built server and compares with trying each one. It also checks that 60 more editions don't slow the screens' queries. Two things do grow with each edition: the list of editions, and a saved wish that has never been granted, by up to about 0.02 ms an edition for each wish.
 
 ## Reading the code
 - share/ has what the page and the server both use. Start with rows.stet.

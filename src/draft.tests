@@ -40,6 +40,14 @@ pub fn listed_choice(staff: TestClient, code: Code) -> ListedChoice {
   copy listed_choices.first_where(it => it.entry.choice.code == code) else never
 }
 
+pub fn delete_choices(staff: TestClient, codes: [Code]) {
+  for code in codes { staff.send(Server.draft.delete_choice(Seen.of(listed_choice(staff, code)))) }
+}
+
+pub fn delete_every_choice(staff: TestClient) {
+  delete_choices(staff, staff.send(Server.draft.overview()).choices.map(it => it.entry.choice.code))
+}
+
 test "the draft starts empty, and only staff can read or change it" {
   play(() => {
     (sam, bo) = (staff_member(), joined("bo"))

@@ -31,6 +31,14 @@ pub fn with_small_edition() -> TestClient {
   mia
 }
 
+// Returns a manager who has published the sample as edition 1, of 181 zippers.
+pub fn with_sample_edition() -> TestClient {
+  mia = manager()
+  mia.send(Server.draft.load_sample())
+  publish_draft(mia)
+  mia
+}
+
 pub fn in_print() -> PublicEdition {
   anonymous().send(Server.editions.latest()) else panic("nothing is published")
 }

@@ -13,6 +13,14 @@ pub fn save_zippers(buyer: TestClient, order_codes: [Str]) {
   for order_code in order_codes { buyer.send(Server.shortlist.save(zipper(order_code))) }
 }
 
+// Returns a buyer who has saved and labeled one of the sample's waterproof zippers.
+pub fn buyer_of_a_parka() -> TestClient {
+  bo = joined("bo")
+  save_zippers(bo, ["C5-WP-AL-NI"])
+  _ = bo.send(Server.shortlist.relabel(zipper("C5-WP-AL-NI"), Edit.of("", "Parka")))
+  bo
+}
+
 fn standings(buyer: TestClient) -> List<Standing> {
   buyer.send(Server.shortlist.mine()).reversed().map(it => it.standing)
 }

@@ -48,6 +48,13 @@ spec fn same_clash(before: State, after: State) -> Bool {
   every pair: Pair { is_crossed_out(after, pair) == is_crossed_out(before, pair) }
 }
 
+// State.rules keeps a published code with its choice, and its proof needs to know what's been added.
+spec fn none_is_added(before: State, after: State) -> Bool {
+  every entry in after.unguarded_draft().entries {
+    before.unguarded_draft().has(entry.choice.part, entry.choice.code)
+  }
+}
+
 export query overview(user: User, db: State) -> Overview {
   book = access.rulebook(db, user)
   Overview {
@@ -79,6 +86,7 @@ export mutation edit_choice(
   change: Edit<Details>,
 ) -> Details {
   claim same_are_ready(old db, db) and same_clash(old db, db)
+  claim none_is_added(old db, db)
 
   access.edit_rulebook(edit db, user, book => {
     details = change.over(book.entry(code).choice.details)
@@ -89,6 +97,7 @@ export mutation edit_choice(
 
 export mutation set_ready(user: User, edit db: State, code: Code, is_ready: Bool) {
   claim same_others_are_ready(old db, db, code) and same_clash(old db, db)
+  claim none_is_added(old db, db)
   claim if succeeds {
     is_ready == any part: Part { may_be_published(db, part, code) }
   }
@@ -100,6 +109,7 @@ export mutation set_ready(user: User, edit db: State, code: Code, is_ready: Bool
 
 export mutation move_choice(user: User, edit db: State, code: Code, before: Code?) {
   claim same_are_ready(old db, db) and same_clash(old db, db)
+  claim none_is_added(old db, db)
 
   access.edit_rulebook(edit db, user, book => book.move(code, before))
 }
@@ -107,6 +117,7 @@ export mutation move_choice(user: User, edit db: State, code: Code, before: Code
 export mutation delete_choice(user: User, edit db: State, seen: Seen<ListedChoice>) {
   spec deleted = seen.value.entry.choice.code
   claim same_others_are_ready(old db, db, deleted)
+  claim none_is_added(old db, db)
   claim if succeeds {
     every part: Part { not may_be_published(db, part, deleted) }
   } else {
@@ -135,6 +146,7 @@ export mutation set_clash(
   seen_reason: Text,
 ) {
   claim same_are_ready(old db, db)
+  claim none_is_added(old db, db)
   claim every other: Pair {
     is_crossed_out(db, other)
       == if succeeds and other == pair { is_clash } else { is_crossed_out(old db, other) }
@@ -157,6 +169,7 @@ export mutation explain_clash(
   change: Edit<Reason>,
 ) -> Reason {
   claim same_are_ready(old db, db) and same_clash(old db, db)
+  claim none_is_added(old db, db)
 
   access.edit_rulebook(edit db, user, book => {
     reason = change.over(book.reason(pair))

@@ -23,6 +23,10 @@ pub fn Rulebook.find(self, code: Code) -> Int? {
   @entries.find_where(entry => entry.choice.code == code)
 }
 
+pub fn Rulebook.has(self, part: Part, code: Code) -> Bool {
+  @entries.any(entry => entry.choice.part == part and entry.choice.code == code)
+}
+
 fn Rulebook.position(self, code: Code) -> Int {
   @find(code) else fail calls.not_found("Someone has deleted the choice {code}.")
 }

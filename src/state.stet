@@ -5,10 +5,11 @@ import server/private_rows { Private }
 import server/saved_state
 import server/store
 import ../share/catalog { Catalog }
+import ../share/choices { Choice, Code }
 import ../share/rows { Combination }
 import ./changes { Changes }
 import ./roles { Role }
-import ./rulebook { Rulebook }
+import ./rulebook { Entry, Rulebook }
 import ./typesetting { catalog_of }
 
 // A form shows the message that follows each `where`.
@@ -24,6 +25,23 @@ pub data Edition {
   note: EditionNote,
   published_at: Moment,
   publisher_id: Text,
+}
+
+fn Edition.choice(self, code: Code) -> Choice? {
+  @catalog.choices.first_where(choice => choice.code == code)
+}
+
+pub data EditionIndexes { code: store.Index<Text> }
+
+pub EditionIndexes is store.Indexes<Int, Edition> {
+  fn add_keys(edit self, _number: Int, edition: Edition) {
+    claim every code: Text {
+      @code.has(code)
+        == ((old @code).has(code) or any choice in edition.catalog.choices { choice.code == code })
+    }
+
+    for choice in edition.catalog.choices { @code.add(choice.code) }
+  }
 }
 
 pub type Label = Text where it.char_count() <= 60, "Keep the label to 60 characters."
@@ -46,7 +64,7 @@ pub type State {
   pub rulebook: store.Table<Text, Private<Rulebook>> = store.Table(),
 
   // By number, from 1, so the latest one's number is the table's size.
-  pub editions: store.Table<Int, Edition> = store.Table(),
+  pub editions: store.Table<Int, Edition, store.InMemory, EditionIndexes> = store.Table(),
   pub shortlists: store.Table<Text, Private<Shortlist>> = store.Table(),  // by user id
 }
 
@@ -75,6 +93,34 @@ pub fn State.published(self) -> Catalog {
   claim if @editions.size() == 0 { result == Catalog {} }
 
   @editions.get(@editions.size())?.catalog else Catalog {}
+}
+
+spec fn State.edition_has(self, number: Int, code: Code) -> Bool {
+  @editions.row(number) is some(edition)
+    and any choice in edition.catalog.choices { choice.code == code }
+}
+
+// The choice that has this code in the last edition to have it, if any has.
+pub fn State.last_published(self, code: Code) -> Choice? {
+  claim match result {
+    none => every number: Int { not @edition_has(number, code) }
+    some(choice) => choice.code == code and any number: Int {
+      @editions.row(number) is some(edition)
+        and edition.catalog.choices.has(choice)
+        and every later: Int { later <= number or not @edition_has(later, code) }
+    }
+  }
+
+  number = try @editions.all_with_key(it => it.code, code).reversed().limit(1).keys().first()
+  @editions.read(number, edition => edition.choice(code)) else never
+}
+
+// A choice that's new since the `earlier` draft can only have a published code if it's the very
+// choice that was published, and is back as drafting.
+fn State.may_have_its_code(self, entry: Entry, earlier: Rulebook) -> Bool {
+  if earlier.has(entry.choice.part, entry.choice.code) { return true }
+  choice = @last_published(entry.choice.code) else return true
+  entry == Entry { choice, is_ready: false }
 }
 
 fn State.is_numbered_in_order(self) -> Bool {
@@ -148,6 +194,14 @@ pub State is saved_state.Stored {
       draft_is_untouched or tx.role >= Role.staff.rank(),
     )
     proved require kept_draft
+
+    codes_keep_meaning = rulebook.all_changes(before.rulebook, (_, _, _) => {
+      earlier = before.unguarded_draft()
+      after.unguarded_draft().entries.all(entry => before.may_have_its_code(entry, earlier))
+    })
+
+    kept_codes = tx.keeps_rule("a published code stays with its choice", codes_keep_meaning)
+    proved require kept_codes
 
     nothing_is_published = editions.all_changes(before.editions, (_, _, _) => false)
     kept_publisher = tx.keeps_rule(

@@ -1,3 +1,4 @@
+import ../share/choices { Details, Look }
 import ./sample
 
 // These tests break each rule in `State.rules` on purpose. The mutations never do, so nothing else
@@ -24,6 +25,40 @@ test "only staff can change the draft" {
   blank = Private(plant, Rulebook {})
   expect is_allowed("sam", :staff, current => current.rulebook.put(plant, blank))
   expect not is_allowed("bo", current => current.rulebook.put(plant, blank))
+}
+
+// Returns whether staff may put `entry` in the draft, once the sample has been published and the
+// choice with that code has been deleted.
+fn may_come_back(entry: Entry) -> Bool {
+  var book = sample.rulebook(), before = State {}
+  book.delete(entry.choice.code)
+  before.rulebook.put(plant, Private(plant, book))
+  before.editions.put(1, sample_edition())
+  book.entries.push(entry)
+  var after = copy before, tx = saved_state.fake_tx("sam", Moment.epoch(), Role.staff.rank())
+  after.rulebook.put(plant, Private(plant, book))
+  saved_state.run_rules(before, after, edit tx)
+  tx.broken_rule is none
+}
+
+fn white(code: Code, look: Look) -> Entry {
+  Entry { choice: rulebook.new_choice(code, look.part, Details { name: "White", look }) }
+}
+
+test "a published code stays with its choice" {
+  waterproof = sample.rulebook().entry("WP").choice
+  expect may_come_back(Entry { choice: waterproof })
+  expect not may_come_back(Entry { choice: waterproof, is_ready: true })
+  look: Look = each(:white, :silver)
+  expect not may_come_back(white("WP", look))
+  expect may_come_back(white("HV", look))
+
+  // Within its part, a choice that's replaced in one change has only been renamed.
+  var book = sample.rulebook()
+  book.delete("WP")
+  book.entries.push(white("WP", look))
+  expect is_allowed("sam", :staff, current => current.rulebook.put(plant, Private(plant, book)))
+    == (look.part is :tape)
 }
 
 fn sample_edition() -> Edition {

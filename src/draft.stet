@@ -48,7 +48,8 @@ spec fn same_clash(before: State, after: State) -> Bool {
   every pair: Pair { is_crossed_out(after, pair) == is_crossed_out(before, pair) }
 }
 
-// State.rules keeps a published code with its choice, and its proof needs to know what's been added.
+// State.rules keeps a published code with its choice, and its proof needs to know what's been
+// added.
 spec fn none_is_added(before: State, after: State) -> Bool {
   every entry in after.unguarded_draft().entries {
     before.unguarded_draft().has(entry.choice.part, entry.choice.code)
@@ -73,8 +74,17 @@ export mutation add_choice(
   description: Description,
 ) {
   claim same_are_ready(old db, db) and same_clash(old db, db)
+  claim if (old db).last_published(code) is not none { fails }
 
+  published = db.last_published(code)
   access.edit_rulebook(edit db, user, book => {
+    if published is some(owner) and book.find(code) is none {
+      fail calls.invalid(
+        "{code} is still the code for {owner.details.name}, a deleted choice of {owner.part.name}. That can be restored, but no other choice can have its code.",
+        field: "code",
+      )
+    }
+
     book.add(new_choice(code, part, Details { name, description, look }))
   })
 }
@@ -136,6 +146,26 @@ export mutation delete_choice(user: User, edit db: State, seen: Seen<ListedChoic
   })
 }
 
+// Brings back a deleted choice, as it was last published.
+export mutation restore_choice(user: User, edit db: State, code: Code) {
+  claim same_are_ready(old db, db) and same_clash(old db, db)
+  claim if succeeds {
+    (old db).last_published(code) is some(choice)
+      and db.unguarded_draft().entries
+        == (old db).unguarded_draft().entries + [Entry { choice, is_ready: false }]
+  } else {
+    identical(db, old db)
+  }
+
+  published = db.last_published(code)
+  access.edit_rulebook(edit db, user, book => {
+    choice = published else fail calls.not_found("No edition has a choice with the code {code}.")
+    _ = book.add(choice) catch why {
+      fail calls.invalid("{choice.details.name} ({code}) can't be restored. {why.message}")
+    }
+  })
+}
+
 // `seen_reason` is the one that was on the screen, so that nobody clears a clash without having
 // read a reason that a colleague has just given for it.
 export mutation set_clash(
@@ -181,11 +211,19 @@ export mutation explain_clash(
 export mutation load_sample(user: User, edit db: State) {
   claim (old db).unguarded_draft().entries.is_empty() or identical(db, old db)
 
+  range = sample.rulebook()
+  taken = range.entries.first_where(entry => db.last_published(entry.choice.code) is not none)
   access.edit_rulebook(edit db, user, book => {
     if not book.entries.is_empty() {
       fail calls.invalid("The draft already has choices, so the sample wasn't loaded.")
     }
 
-    book = sample.rulebook()
+    if taken is some(Entry { choice, .. }) {
+      fail calls.invalid(
+        "The sample's code {choice.code} has been published, so the sample wasn't loaded."
+      )
+    }
+
+    book = range
   })
 }

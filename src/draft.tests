@@ -41,7 +41,9 @@ pub fn listed_choice(staff: TestClient, code: Code) -> ListedChoice {
 }
 
 pub fn delete_choices(staff: TestClient, codes: [Code]) {
-  for code in codes { staff.send(Server.draft.delete_choice(Seen.of(listed_choice(staff, code)))) }
+  for code in codes {
+    staff.send(Server.draft.delete_choice(Seen.of(listed_choice(staff, code))))
+  }
 }
 
 pub fn delete_every_choice(staff: TestClient) {

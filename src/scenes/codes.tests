@@ -1,9 +1,13 @@
 // A code that has been published belongs to its choice for good.
+import calls { Edit }
+import tasks
 import test_tabs { css }
 import server/scenarios { TestClient, kill, start }
 import ../../share/catalog { combination_count }
-import ../../share/choices { Look }
-import ../draft { codes_in_draft, delete_choices, delete_every_choice }
+import ../../share/choices { ChoiceName, Code, Details, Look }
+import ../draft {
+  add_clash, codes_in_draft, delete_choices, delete_every_choice, listed_choice, staff_member,
+}
 import ../main { play }
 import ../publishing { in_print, publish_draft, with_sample_edition }
 import ../shortlist { buyer_of_a_parka }
@@ -45,5 +49,98 @@ test "a code that was never published is freed, but the sample can't take back t
     expect mia.send(Server.draft.load_sample()) fails e
       and e.message == "The sample's code C5 has been published, so the sample wasn't loaded."
     expect codes_in_draft(mia) == ""
+  })
+}
+
+fn rename(staff: TestClient, code: Code, name: ChoiceName) {
+  details = listed_choice(staff, code).entry.choice.details
+  _ = staff.send(Server.draft.edit_choice(code, Edit.of(details, Details { ..details, name })))
+}
+
+fn zippers_gained_and_lost(staff: TestClient) -> (Int, Int, Int) {
+  totals = staff.send(Server.publishing.totals())
+  (totals.zippers, totals.gained, totals.lost)
+}
+
+test "a restored choice offers nothing until it's marked ready and published" {
+  play(() => {
+    (mia, sam) = (with_sample_edition(), staff_member())
+    bo = buyer_of_a_parka()
+    delete_choices(mia, ["WP"])
+    publish_draft(mia)
+    expect bo.send(Server.draft.restore_choice("WP")) fails e and e.kind is :forbidden
+    sam.send(Server.draft.restore_choice("WP"))
+
+    tapes = sam.send(Server.draft.overview()).choices.filter(it => it.entry.choice.part is :tape)
+    expect tapes.map(it => it.entry.choice.code).join(" ") == "BK NV RD CT HV WP"
+    expect not tapes[5].entry.is_ready and tapes[5].clash_count == 0
+    expect tapes[5].entry.choice.details
+      == Details { name: "Waterproof", description: "Laminated with a matte film", look: :teal }
+    expect zippers_gained_and_lost(sam) == (160, 0, 0)
+
+    sam.send(Server.draft.set_ready("WP", true))
+    expect zippers_gained_and_lost(sam) == (204, 44, 0)
+    clashing: List<Code> = ["M5", "H3", "AB"]
+    for code in clashing { add_clash(sam, "WP", code) }
+    expect zippers_gained_and_lost(sam) == (181, 21, 0)
+    expect bo.send(Server.shortlist.mine())[0].standing is :withdrawn
+    publish_draft(mia)
+    expect bo.open_tab("/saved").texts(css("article .badge")) == ["Available"]
+  })
+}
+
+test "a choice isn't restored while its name is taken, or its part is full" {
+  play(() => {
+    mia = with_sample_edition()
+    restoring = Server.draft.restore_choice("WP")
+    delete_choices(mia, ["WP"])
+    mia.send(Server.draft.add_choice(:tape, :teal, "W2", "Waterproof", ""))
+    expect mia.send(restoring) fails e
+      and e.message == "Waterproof (WP) can't be restored. W2 already has that name."
+
+    rename(mia, "W2", "Showerproof")
+    more: List<Code> = ["T1", "T2", "T3", "T4", "T5", "T6"]
+    for code in more {
+      mia.send(Server.draft.add_choice(:tape, :red, code, code, ""))
+    }
+
+    expect mia.send(restoring) fails e
+      and e.message
+        == "Waterproof (WP) can't be restored. A part can have up to 12 choices. Delete one first."
+
+    delete_choices(mia, ["W2"])
+    mia.send(restoring)
+    expect codes_in_draft(mia).ends_with("T6 WP")
+  })
+}
+
+test "a choice comes back as it was in the last edition that had it" {
+  play(() => {
+    mia = with_sample_edition()
+    rename(mia, "WP", "Stormproof")
+    publish_draft(mia)
+    rename(mia, "WP", "Never published")
+    delete_choices(mia, ["WP", "HV"])
+    publish_draft(mia)
+    mia.send(Server.draft.restore_choice("WP"))
+    expect listed_choice(mia, "WP").entry.choice.details.name == "Stormproof"
+    expect mia.send(Server.draft.restore_choice("HV")) fails e and e.kind is :not_found
+  })
+}
+
+test "of several who restore a choice or ask for its code at once, one restores it" {
+  play(() => {
+    mia = with_sample_edition()
+    delete_choices(mia, ["WP"])
+    simulate(only: [], () => {
+      replies = tasks.map_index(3, i => {
+        if i > 0 { return mia.post_call(Server.draft.restore_choice("WP")) }
+        mia.post_call(Server.draft.add_choice(:tape, :white, "WP", "White polyester", ""))
+      })
+
+      expect replies[0].contains("the code for Waterproof")
+      expect replies.count(reply => reply.status() == 200) == 1
+      expect replies.count(reply => reply.contains("can't be restored")) == 1
+    })
   })
 }

@@ -3,7 +3,7 @@ import calls { Seen }
 import test_tabs { css }
 import server/scenarios { wait }
 import ../../share/clashes { Pair }
-import ../draft { add_clash, add_ready, listed_choice }
+import ../draft { add_clash, listed_choice }
 import ../main { play }
 import ../publishing { with_small_edition }
 import ../shortlist { save_zippers, zipper }
@@ -44,7 +44,7 @@ test "every editor goes with its record, and only opens again when it's asked to
     wait(10s)
     expect tab.count(css("dialog")) == 0
 
-    add_ready(mia, "M", "Metal", :metal)
+    mia.send(Server.draft.restore_choice("M"))
     add_clash(mia, "M", "W")
     save_zippers(mia, ["M-P-A-N"])
     wait(10s)

@@ -1,9 +1,10 @@
 // What product staff do to the draft.
 import calls { Edit, Seen }
 import server/backend { User }
-import ../share/choices { ChoiceName, Code, Description, Details, Look, Part }
+import ../share/choices { Choice, ChoiceName, Code, Description, Details, Look, Part }
 import ./access
 import ../share/clashes { Pair, Reason }
+import ./roles { Role }
 import ./rulebook { Entry, new_choice, Rulebook }
 import ./sample
 import ./state { State }
@@ -62,6 +63,17 @@ export query overview(user: User, db: State) -> Overview {
     choices: book.entries.map(entry => listed(book, entry)),
     clashes: book.clashes.map((pair, reason) => Clash { pair, reason }),
   }
+}
+
+// The choices that were once published and can be restored, by part and then by code.
+export query deleted_choices(user: User, db: State) -> List<Choice> {
+  claim succeeds == (user.role >= Role.staff.rank())
+
+  book = access.rulebook(db, user)
+  db.published_codes()
+    .filter(code => book.find(code) is none)
+    .map(code => db.last_published(code) else never)
+    .sorted_by(choice => Int(choice.part))
 }
 
 export mutation add_choice(

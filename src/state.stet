@@ -31,11 +31,11 @@ fn Edition.choice(self, code: Code) -> Choice? {
   @catalog.choices.first_where(choice => choice.code == code)
 }
 
-pub data EditionIndexes { code: store.Index<Text> }
+pub data EditionIndexes { code: store.Index<Code> }
 
 pub EditionIndexes is store.Indexes<Int, Edition> {
   fn add_keys(edit self, _number: Int, edition: Edition) {
-    claim every code: Text {
+    claim every code: Code {
       @code.has(code)
         == ((old @code).has(code) or any choice in edition.catalog.choices { choice.code == code })
     }
@@ -113,6 +113,16 @@ pub fn State.last_published(self, code: Code) -> Choice? {
 
   number = try @editions.all_with_key(it => it.code, code).reversed().limit(1).keys().first()
   @editions.read(number, edition => edition.choice(code)) else never
+}
+
+// This steps from one code to the next in the index, so more editions don't make it slower.
+pub fn State.published_codes(self) -> List<Code> {
+  var codes = List<Code>()
+  loop {
+    next = @editions.all_by(it => it.code).after(codes.last()).limit(1).map(row => row.walk_key())
+    if next.is_empty() { return codes }
+    codes.append(next)
+  }
 }
 
 // A choice that's new since the `earlier` draft can only have a published code if it's the very

@@ -71,6 +71,17 @@ fn sample_edition() -> Edition {
   }
 }
 
+test "a code that an earlier release let be reused goes with the last choice published" {
+  var saved = State {}
+  owners = [sample.rulebook().entry("WP").choice, white("WP", each(:white, :silver)).choice]
+  for at, choices in [[owners[0]], [owners[1]], [white("X", :white).choice]] {
+    saved.editions.put(at + 1, Edition { ..sample_edition(), catalog: Catalog { choices } })
+  }
+
+  expect saved.published_codes() == ["WP", "X"]
+  expect saved.last_published("WP") == owners[1]
+}
+
 test "only a manager can publish" {
   expect is_allowed("mia", :manager, current => current.editions.put(2, sample_edition()))
   expect not is_allowed("sam", :staff, current => current.editions.put(2, sample_edition()))

@@ -4,7 +4,8 @@ import icons { Icon }
 import extra/sortable { Sortable }
 import widgets/dialog
 import widgets/menus
-import ../../share/choices { max_choices_per_part, Part }
+import widgets/toasts
+import ../../share/choices { Choice, max_choices_per_part, Part }
 import ../../src/draft { ListedChoice }
 import ./choice_forms { ChoiceEditor, NewChoiceForm }
 import ./draft_layout { DraftLayout }
@@ -12,6 +13,7 @@ import ./pictures { Swatch }
 
 view ChoicesScreen() at "/draft" in DraftLayout {
   live overview = await Server.draft.overview()
+  live deleted = await Server.draft.deleted_choices()
 
   <title>"Choices"</title>
   <p class="muted">
@@ -28,6 +30,17 @@ view ChoicesScreen() at "/draft" in DraftLayout {
       <PartCard part={part} saved={@overview.choices.filter(it => it.entry.choice.part == part)}/>
     }
   </div>
+  if not @deleted.is_empty() {
+    <section aria-label="Deleted choices">
+      <h2>"Deleted choices"</h2>
+      <p class="muted">
+        "These were once published, so they keep their codes. A restored choice comes back as Drafting, and its clashes must be entered again."
+      </p>
+      <ul class="list">
+        for choice in @deleted { <DeletedRow choice={choice}/> }
+      </ul>
+    </section>
+  }
 }
 
 view PartCard(part: Part, saved: List<ListedChoice>) {
@@ -128,4 +141,31 @@ view ChoiceRow(listed: ListedChoice) {
   if @is_editing {
     <ChoiceEditor choice={@choice} on.close={@is_editing = false}/>
   }
+}
+
+view DeletedRow(choice: Choice) {
+  live name = "{choice.details.name} ({choice.code})"
+
+  <li tabindex="-1">
+    <div class="entry">
+      <Swatch look={choice.details.look}/>
+      <div>
+        <strong>{choice.details.name}</strong>" "<code>{choice.code}</code>
+        <small>
+          {choice.part.label}
+          if not choice.details.description.is_blank() { " · {choice.details.description}" }
+        </small>
+      </div>
+    </div>
+    <button
+      class="small"
+      aria-label="Restore {@name}"
+      on.click={
+        await Server.draft.restore_choice(choice.code)
+        toasts.show("{@name} is back as Drafting. Its clashes must be entered again.")
+      }
+    >
+      "Restore"
+    </button>
+  </li>
 }

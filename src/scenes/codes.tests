@@ -6,10 +6,11 @@ import server/scenarios { TestClient, kill, start }
 import ../../share/catalog { combination_count }
 import ../../share/choices { ChoiceName, Code, Details, Look }
 import ../draft {
-  add_clash, codes_in_draft, delete_choices, delete_every_choice, listed_choice, staff_member,
+  add_clash, add_ready, codes_in_draft, delete_choices, delete_every_choice, listed_choice,
+  staff_member,
 }
 import ../main { play }
-import ../publishing { in_print, publish_draft, with_sample_edition }
+import ../publishing { in_print, publish_draft, with_sample_edition, with_small_edition }
 import ../shortlist { buyer_of_a_parka }
 
 with scenarios, test_tabs
@@ -18,6 +19,10 @@ fn expect_kept_for_waterproof(staff: TestClient, look: Look) {
   expect staff.send(Server.draft.add_choice(look.part, look, "WP", "White", "")) fails e
     and e.message
       == "WP is still the code for Waterproof, a deleted choice of tape. That can be restored, but no other choice can have its code."
+}
+
+fn deleted_codes(staff: TestClient) -> Text {
+  staff.send(Server.draft.deleted_choices()).map(choice => choice.code).join(" ")
 }
 
 test "a deleted choice's code can't go to another, so a withdrawn zipper stays withdrawn" {
@@ -43,12 +48,14 @@ test "a code that was never published is freed, but the sample can't take back t
   play(() => {
     mia = with_sample_edition()
     delete_choices(mia, ["HV"])
+    expect deleted_codes(mia) == ""
     mia.send(Server.draft.add_choice(:finish, :gold, "HV", "Heavy gold", ""))
 
     delete_every_choice(mia)
     expect mia.send(Server.draft.load_sample()) fails e
       and e.message == "The sample's code C5 has been published, so the sample wasn't loaded."
     expect codes_in_draft(mia) == ""
+    expect deleted_codes(mia) == "C5 H3 M5 V5 BK CT NV RD WP AL RG TD TW AB EN GM NI"
   })
 }
 
@@ -68,6 +75,7 @@ test "a restored choice offers nothing until it's marked ready and published" {
     bo = buyer_of_a_parka()
     delete_choices(mia, ["WP"])
     publish_draft(mia)
+    expect bo.send(Server.draft.deleted_choices()) fails e and e.kind is :forbidden
     expect bo.send(Server.draft.restore_choice("WP")) fails e and e.kind is :forbidden
     sam.send(Server.draft.restore_choice("WP"))
 
@@ -142,5 +150,46 @@ test "of several who restore a choice or ask for its code at once, one restores 
       expect replies.count(reply => reply.status() == 200) == 1
       expect replies.count(reply => reply.contains("can't be restored")) == 1
     })
+  })
+}
+
+test "the sample still loads if only other codes have been published, and those are all listed" {
+  play(() => {
+    mia = with_small_edition()
+    add_ready(mia, "CC", "Chunky coil", :coil)
+    publish_draft(mia)
+    delete_every_choice(mia)
+    mia.send(Server.draft.load_sample())
+    expect deleted_codes(mia) == "C CC M P W A R B N"
+  })
+}
+
+test "staff are sent from a refused code to the deleted choices, and restore one there" {
+  play(() => {
+    _ = with_sample_edition()
+    sam = staff_member()
+    expect not sam.open_tab("/draft").is_visible("Deleted choices")
+    delete_choices(sam, ["WP", "HV", "M5"])
+    tab = sam.open_tab("/draft")
+    tab.click("Add tape")
+    tab.type("Name", "Waterproof")
+    tab.type("Code", "WP")
+    tab.click("Add choice")
+    expect tab.has_text(css("dialog"), "WP is still the code for Waterproof")
+    tab.type("Code", "W2")
+    tab.click("Add choice")
+
+    expect tab.texts(css("[aria-label='Deleted choices'] strong")) == ["Metal #5", "Waterproof"]
+    expect tab.is_visible("Tape · Laminated with a matte film")
+    expect tab.has_text(css("[aria-label='Deleted choices']"), "its clashes must be entered again")
+    tab.click("Restore Waterproof (WP)")
+    expect tab.is_visible("Waterproof (WP) can't be restored. W2 already has that name.")
+
+    delete_choices(sam, ["W2"])
+    tab.click("Restore Waterproof (WP)")
+    expect tab.is_visible("Waterproof (WP) is back as Drafting. Its clashes must be entered again.")
+    expect tab.texts(css("[aria-label=Tape] code")) == ["BK", "NV", "RD", "CT", "WP"]
+    expect not tab.is_checked("Waterproof is ready")
+    expect tab.texts(css("[aria-label='Deleted choices'] code")) == ["M5"]
   })
 }

@@ -1,11 +1,11 @@
 // Runs generated histories on the real server, and on plain lists of order codes.
 import server/scenarios { TestClient, anonymous, kill, start }
 import ../../share/catalog { Catalog }
-import ../../share/choices { Code }
+import ../../share/choices { Code, Look }
 import ../../share/clashes { Pair }
 import ../account { joined }
 import ../demand
-import ../draft
+import ../draft { delete_choices }
 import ../editions
 import ../main { play }
 import ../publishing { in_print, previewed, with_small_edition }
@@ -19,6 +19,8 @@ const codes: List<Code> = ["C", "M", "P", "W", "A", "R", "N", "B"]
 type Action =
   | toggle_ready(u8)
   | toggle_clash(u8, u8)
+  | delete_or_restore(u8)
+  | reuse_code(u8, Look)
   | preview
   | publish_as_previewed
   | preview_and_publish
@@ -29,8 +31,10 @@ type Action =
 type Actions = List<Action> where it.size <= 24
 
 // Each edition is the order codes that it offers, and each saved zipper has the edition it was
-// saved in.
+// saved in. Restoring a choice changes the draft's `order`, and so can make the table a new one.
 data Model {
+  order: List<Code> = codes,
+  published_order: List<Code> = codes,
   drafting: List<Code> = [],
   clashes: List<Pair> = [Pair("M", "W")],
   editions: List<List<Text>> = [],
@@ -43,10 +47,19 @@ fn order_code(number: Int) -> Text {
 
 fn Model.approved(self) -> List<Text> {
   List.filled_by(16, number => order_code(number)).sorted().filter(it => {
-    not @drafting.any(code => it.contains(code))
+    not (@drafting + @deleted()).any(code => it.contains(code))
       and not @clashes.any(pair => it.contains(pair.first) and it.contains(pair.second))
   })
 }
+
+fn Model.deleted(self) -> List<Code> { codes.filter(code => not @order.has(code)) }
+
+fn Model.printed_order(self) -> List<Code> {
+  approved = @approved()
+  @order.filter(code => approved.any(it => it.contains(code))).sorted_by(code => part_of(code))
+}
+
+fn part_of(code: Code) -> Int { (codes.find(code) else never) / 2 }
 
 fn Model.latest(self) -> List<Text> { @editions[@editions.size - 1] }
 
@@ -76,9 +89,12 @@ fn expect_staff_see(model: Model, mia: TestClient) {
   expect (listed(shown.changes.gained), listed(shown.changes.lost)) == (gained, lost)
   expect shown.saved_losses == model.saved.count(it => lost.has(it.0))
   expect shown.drafting.map(it => it.code).sorted() == model.drafting.sorted()
-  expect shown.stranded.map(it => it.code) == codes.filter(
+  expect shown.stranded.map(it => it.code) == model.order.filter(
     code => not model.drafting.has(code) and not approved.any(it => it.contains(code))
   )
+
+  expect mia.send(Server.draft.deleted_choices()).map(it => it.code)
+    == model.deleted().sorted_by(code => (part_of(code), code[..]))
 
   totals = mia.send(Server.publishing.totals())
   expect (totals.zippers, totals.gained, totals.lost) == (approved.size, gained.size, lost.size)
@@ -118,35 +134,59 @@ fn follow(actions: [Action]) {
   (mia, bo) = (with_small_edition(), joined("bo"))
   var model = Model {}
   model.editions.push(model.approved())
-  var seen = previewed(mia), seen_in_model = (1, model.approved())
+  var seen = previewed(mia), seen_in_model = (1, model.approved(), model.printed_order())
   for action in actions {
     if action is :preview | :preview_and_publish {
       seen = previewed(mia)
-      seen_in_model = (model.editions.size, model.approved())
+      seen_in_model = (model.editions.size, model.approved(), model.printed_order())
     }
 
     match action {
       :preview => {}
       :toggle_ready(at) => {
         code = codes[Int(at) % 8]
+        if model.deleted().has(code) { continue }
         mia.send(Server.draft.set_ready(code, model.drafting.has(code)))
         toggle(edit model.drafting, code)
       }
       :toggle_clash(first, gap) => {
         at = Int(first) % 8
         pair = Pair(codes[at], codes[(at / 2 * 2 + 2 + Int(gap) % 6) % 8])
+        if model.deleted().any(code => pair.has(code)) { continue }
         reason =
           mia.send(Server.draft.overview()).clashes.first_where(it => it.pair == pair)?.reason
         mia.send(Server.draft.set_clash(pair, not model.clashes.has(pair), reason else ""))
         toggle(edit model.clashes, pair)
       }
+      :delete_or_restore(at) => {
+        code = codes[Int(at) % 8]
+        if model.deleted().has(code) {
+          mia.send(Server.draft.restore_choice(code))
+          model.drafting.push(code)
+        } else {
+          delete_choices(mia, [code])
+          model.drafting.retain(it => it != code)
+          model.clashes.retain(pair => not pair.has(code))
+        }
+
+        toggle(edit model.order, code)
+      }
+      // The first edition had every one of the codes.
+      :reuse_code(at, look) => {
+        adding = Server.draft.add_choice(look.part, look, codes[Int(at) % 8], "Impostor", "")
+        expect mia.send(adding) fails e and e.kind is :invalid
+      }
       :publish_as_previewed | :preview_and_publish => {
-        approved = model.approved()
-        is_current = seen_in_model == (model.editions.size, approved)
-        is_accepted = is_current and not approved.is_empty() and approved != model.latest()
+        (approved, order) = (model.approved(), model.printed_order())
+        is_current = seen_in_model == (model.editions.size, approved, order)
+        is_new = approved != model.latest() or order != model.published_order
+        is_accepted = is_current and not approved.is_empty() and is_new
         reply = mia.post_call(Server.publishing.publish(seen, ""))
         expect (reply.status() == 200) == is_accepted and reply.status() < 500
-        if is_accepted { model.editions.push(approved) }
+        if is_accepted {
+          model.editions.push(approved)
+          model.published_order = order
+        }
       }
       :save(number) => {
         code = order_code(Int(number) % 16)
@@ -191,6 +231,20 @@ test "they agree as saved zippers come and go over several editions" {
       :toggle_clash(u8(at), u8(at)),
       :preview_and_publish,
     ]
+  }
+
+  play(() => follow(actions))
+}
+
+test "they agree as each choice is deleted, refused to another and restored" {
+  var actions = List.filled_by(16, number => Action.save(u8(number)))
+  for at in 0..8 {
+    actions += [:delete_or_restore(u8(at)), :reuse_code(u8(at), :white)]
+    if at % 3 > 0 {
+      actions += [:preview_and_publish, :crash, :reuse_code(u8(at), :gold)]
+    }
+
+    actions += [:delete_or_restore(u8(at)), :toggle_ready(u8(at)), :preview_and_publish]
   }
 
   play(() => follow(actions))

@@ -12,7 +12,7 @@ import ./account { UserName }
 import ./account_mail
 import ./roles
 import ./roles { Role }
-import ./state { database, State }
+import ./state { database, may_sponsor, needs_sponsor, State }
 
 // If the role went to whoever joined first, a stranger could take over a new server. If no admin
 // can sign in, a new ADMIN_EMAIL adds another, who can then disable the old ones.
@@ -66,33 +66,58 @@ Invitation is backend.Change {
 
     // Someone who is invited again already has a role, and only an admin may change it.
     if member.role != @role.rank() { roles.check_at_least(staff.role, :admin) }
-    members.set_role(edit tx, member.id, @role.rank(), members.as_staff(staff), database)
+    give_role(staff, edit db, edit tx, member.id, @role)
     db.names.put(member.id, @name)
   }
 }
 
-// Removes someone who hasn't accepted, which ends their link and frees their address.
 export mutation withdraw(staff: Staff, edit db: State, edit tx: Tx, id: Text) {
-  members.withdraw_invitation(edit tx, id, members.as_staff(staff), database)
-  db.names.remove(id)
+  end_invitation(staff, edit db, edit tx, id)
 }
 
-export mutation set_role(staff: Staff, edit _db: State, edit tx: Tx, id: Text, role: Role) {
+export mutation set_role(staff: Staff, edit db: State, edit tx: Tx, id: Text, role: Role) {
   roles.check_at_least(staff.role, :admin)
-  members.set_role(edit tx, id, role.rank(), members.as_staff(staff), database)
+  give_role(staff, edit db, edit tx, id, role)
+  end_invitations_if_gone(staff, edit db, edit tx, id)
 }
 
 // For someone who has left. They're signed out and can't sign in, and their rows stay.
 export mutation set_disabled(
   staff: Staff,
-  edit _db: State,
+  edit db: State,
   edit tx: Tx,
   id: Text,
   is_disabled: Bool,
 ) {
   if is_disabled {
     members.disable(edit tx, id, members.as_staff(staff), database)
+    end_invitations_if_gone(staff, edit db, edit tx, id)
   } else {
     members.enable(edit tx, id, members.as_staff(staff), database)
+  }
+}
+
+fn give_role(staff: Staff, edit db: State, edit tx: Tx, id: Str, role: Role) {
+  members.set_role(edit tx, id, role.rank(), members.as_staff(staff), database)
+  if needs_sponsor(tx.members, id) { db.sponsors.put(id, staff.id) } else { db.sponsors.remove(id) }
+}
+
+// Removes someone who hasn't accepted, which ends their link and frees their address.
+fn end_invitation(staff: Staff, edit db: State, edit tx: Tx, id: Str) {
+  members.withdraw_invitation(edit tx, id, members.as_staff(staff), database)
+  db.names.remove(id)
+  db.sponsors.remove(id)
+}
+
+// An admin who has been disabled or demoted could otherwise come back under another address.
+fn end_invitations_if_gone(staff: Staff, edit db: State, edit tx: Tx, admin_id: Str) {
+  if may_sponsor(tx.members, admin_id) { return }
+  for (id, sponsor_id) in db.sponsors.all().to_list() {
+    if sponsor_id != admin_id { continue }
+    if needs_sponsor(tx.members, id) {
+      end_invitation(staff, edit db, edit tx, id)
+    } else {
+      db.sponsors.remove(id)
+    }
   }
 }

@@ -60,6 +60,10 @@ pub type State {
   // By user id. Show these to others, and not email addresses.
   pub names: store.Table<Text, UserName> = store.Table(),
 
+  // For each invitation to a role above buyer, the id of the admin whom it rests on, by the invited
+  // member's id. Older invitations have none, and a row means nothing once its member has accepted.
+  pub sponsors: store.Table<Text, Text> = store.Table(),
+
   // The whole draft is one row, since a table's keys aren't private and would give its codes away.
   pub rulebook: store.Table<Text, Private<Rulebook>> = store.Table(),
 
@@ -151,6 +155,19 @@ pub fn State.unguarded_draft(self) -> Rulebook {
   copy stored.read(private_rows.read_as(stored.owner)) else never
 }
 
+// Whether they've been invited to a role above buyer, and haven't accepted.
+pub fn needs_sponsor(everyone: members.Members, id: Str) -> Bool {
+  everyone.get(id) is some(member) and member.invited and member.role > Role.buyer.rank()
+}
+
+pub fn may_sponsor(everyone: members.Members, id: Str) -> Bool {
+  everyone.get(id) is some(member) and not member.disabled and member.role >= Role.admin.rank()
+}
+
+fn State.is_sponsored_by_caller(self, tx: saved_state.Tx, id: Str) -> Bool {
+  not needs_sponsor(tx.members, id) or @sponsors.get(id) == tx.user_id
+}
+
 pub const database = saved_state.Database<State>.new()
 
 // Users sign in with an email address that they've shown is theirs. Their session is in a cookie.
@@ -182,12 +199,25 @@ pub State is saved_state.Stored {
   // nothing is saved. state.tests breaks each of them on purpose.
   fn rules(before: State, after: State, edit tx: saved_state.Tx) {
     // A new table won't compile until it's listed here. Give it a rule, or write `name: _`.
-    State { names, rulebook, editions, shortlists } = after
+    State { names, sponsors, rulebook, editions, shortlists } = after
 
     only_own_name = names.all_changes(before.names, (member_id, _, _) => member_id == tx.user_id)
     tx.guard_rule(
       "only staff can set someone else's name",
       only_own_name or tx.role >= Role.staff.rank(),
+    )
+
+    tx.guard_rule(
+      "an invitation above buyer rests on whoever last gave its role",
+      tx.members.new_roles().all(given => after.is_sponsored_by_caller(tx, given.id))
+        and sponsors.all_changes(
+          before.sponsors,
+          (id, _, _) => after.is_sponsored_by_caller(tx, id),
+        ),
+    )
+    tx.guard_rule(
+      "an invitation only rests on an admin who hasn't been disabled",
+      sponsors.all().values().all(admin_id => may_sponsor(tx.members, admin_id)),
     )
 
     only_own_list = shortlists.all_changes(before.shortlists, (user_id, _, list) => {

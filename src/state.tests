@@ -21,6 +21,40 @@ test "only staff can set someone else's name" {
   expect is_allowed("bo", :staff, current => current.names.put("ann", "Ann"))
 }
 
+type Slip = nothing | no_sponsor | other_sponsor | sponsor_disabled | sponsor_demoted
+
+// Returns whether Ann, an admin, may give roles to Ben and Max, who haven't chosen passwords.
+fn may_invite(slip: Slip) -> Bool {
+  var earlier = saved_state.fake_tx("", Moment.epoch()), after = State {}
+  ids = ["ann", "ben", "max"].map(name => {
+    members.add_account(edit earlier, "{name}@example.com", members.no_password(), database).id
+  })
+
+  (ann, ben, max, by_app) = (ids[0], ids[1], ids[2], members.allowed_by_app())
+  var tx = saved_state.fake_tx(ann, Moment.epoch(), Role.admin.rank())
+  swap(edit tx.members, edit earlier.members)
+  for id in ids {
+    members.set_role(edit tx, id, Role.admin.rank(), by_app, database)
+    after.sponsors.put(id, ann)
+  }
+
+  match slip {
+    :nothing => {}
+    :no_sponsor => after.sponsors.remove(max)
+    :other_sponsor => after.sponsors.put(max, ben)
+    :sponsor_disabled => members.disable(edit tx, ann, by_app, database)
+    :sponsor_demoted => members.set_role(edit tx, ann, Role.manager.rank(), by_app, database)
+  }
+
+  saved_state.run_rules(State {}, after, edit tx)
+  tx.broken_rule is none
+}
+
+test "an invitation above buyer rests on the admin who gave its role, while they're still one" {
+  slip = each(Slip.all)
+  expect may_invite(slip) == (slip is :nothing)
+}
+
 test "only staff can change the draft" {
   blank = Private(plant, Rulebook {})
   expect is_allowed("sam", :staff, current => current.rulebook.put(plant, blank))

@@ -19,7 +19,7 @@ fn invite(sender: TestClient, name: Str, role: Role) -> Text {
 
 fn accepts(code: Str) -> Bool {
   reply = anonymous().post_call(Server.reset.set_password(code, "a-password"))
-  expect reply.status() is 200 | 403
+  expect reply.status() == 200 or reply.contains("This link has been used or has expired.")
   reply.status() == 200
 }
 

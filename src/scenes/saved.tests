@@ -3,8 +3,8 @@ import server/scenarios { becomes_true }
 import ../account { joined, sign_in_by_form }
 import ../draft { add_clash }
 import ../main { play }
-import ../publishing { publish_draft, with_small_edition }
-import ../shortlist { save_zippers }
+import ../publishing { publish_draft, with_sample_edition, with_small_edition }
+import ../shortlist { buyer_of_a_parka, save_zippers }
 
 with scenarios, test_tabs
 
@@ -25,6 +25,23 @@ test "a visitor signs in without losing their picks, then saves, labels and remo
     expect tab.texts(css("article .label")) == ["Rain shell"]
     tab.click("Remove C-W-A-N")
     expect tab.count(css("article")) == 0 and tab.is_visible("Find a zipper")
+  })
+}
+
+test "removing a zipper asks first, by its order code and label" {
+  play(() => {
+    _ = with_sample_edition()
+    bo = buyer_of_a_parka()
+    tab = bo.open_tab("/saved")
+    tab.click("Remove C5-WP-AL-NI")
+    expect tab.is_visible("Remove C5-WP-AL-NI, “Parka”?")
+    tab.click("Cancel")
+    expect bo.send(Server.shortlist.mine()).map(it => it.label) == ["Parka"]
+    expect tab.texts(css("article h2, article .label")) == ["C5-WP-AL-NI", "Parka"]
+
+    tab.click("Remove C5-WP-AL-NI")
+    tab.click(css("dialog button", text: "Remove"))
+    expect tab.count(css("article")) == 0 and bo.send(Server.shortlist.mine()).is_empty()
   })
 }
 

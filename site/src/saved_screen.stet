@@ -52,6 +52,20 @@ view SavedCard(listed: Listed) {
   live is_offered = listed.standing is :available | :newly_available
   var is_labeling = false
 
+  action remove() {
+    skip if running
+
+    named = if listed.label.is_blank() { "{@code}" } else { "{@code}, “{listed.label}”" }
+    if await dialog.confirm(
+      "Remove {named}?",
+      detail: "You can only save it again while all of its choices are in the latest edition.",
+      accept: "Remove",
+      is_destructive: true,
+    ) {
+      await Server.shortlist.remove(listed.combination)
+    }
+  }
+
   <article class="card stack" aria-label={@code}>
     <Zipper chosen={listed.choices}/>
     <div>
@@ -77,13 +91,7 @@ view SavedCard(listed: Listed) {
       <button class="ghost small end" aria-label="Label {@code}" on.click={@is_labeling = true}>
         "Label"
       </button>
-      <button
-        class="ghost small"
-        aria-label="Remove {@code}"
-        on.click={await Server.shortlist.remove(listed.combination)}
-      >
-        "Remove"
-      </button>
+      <button class="ghost small" aria-label="Remove {@code}" on.click={remove()}>"Remove"</button>
     </div>
     if @is_labeling {
       <LabelEditor listed={listed} on.close={@is_labeling = false}/>

@@ -24,6 +24,7 @@ test "a visitor signs in without losing their picks, then saves, labels and remo
     tab.click("Save")
     expect tab.texts(css("article .label")) == ["Rain shell"]
     tab.click("Remove C-W-A-N")
+    tab.click(css("dialog button", text: "Remove"))
     expect tab.count(css("article")) == 0 and tab.is_visible("Find a zipper")
   })
 }
@@ -42,6 +43,11 @@ test "removing a zipper asks first, by its order code and label" {
     tab.click("Remove C5-WP-AL-NI")
     tab.click(css("dialog button", text: "Remove"))
     expect tab.count(css("article")) == 0 and bo.send(Server.shortlist.mine()).is_empty()
+
+    save_zippers(bo, ["C5-BK-AL-NI"])
+    tab.reload()
+    tab.click("Remove C5-BK-AL-NI")
+    expect tab.is_visible("Remove C5-BK-AL-NI?")
   })
 }
 

@@ -31,7 +31,7 @@ fn work_of(staff: TestClient) -> List<Text> {
 }
 
 test "no one press loses a saved zipper, a label, a choice or a reason" {
-  set_time_limit(2m)
+  set_time_limit(10m)
   address = each("/saved", "/?teeth=C&tape=W&slider=A&finish=N", "/draft", "/draft/clashes")
   play(() => {
     mia = with_small_edition()

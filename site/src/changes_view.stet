@@ -1,6 +1,6 @@
 // What's gained and lost from one edition to the next.
 import ../../share/catalog { Catalog, combination_count }
-import ../../share/choices { Choice }
+import ../../share/choices { Choice, Details }
 import ../../src/changes { Changes, Rewording }
 import ./rows_table { Named, RowsTable }
 
@@ -50,12 +50,31 @@ pub view ChoiceList(label: Str, listed: List<Choice>) {
   }
 }
 
+// A page doesn't show extra spaces.
+fn read_alike(a: Details, b: Details) -> Bool {
+  a.name.words().list() == b.name.words().list()
+    and a.description.words().list() == b.description.words().list()
+}
+
 view Reworded(change: Rewording) {
+  live before = change.before.details
+  live after = change.after.details
+
   <dt>"Edited"</dt>
   <dd aria-label="Edited">
-    <Described choice={change.before}/>
-    <span class="muted">" becomes "</span>
-    <Described choice={change.after}/>
+    if not read_alike(@before, @after) {
+      <Described choice={change.before}/>
+      <span class="muted">" becomes "</span>
+      <Described choice={change.after}/>
+    } else {
+      <Named choice={change.after}/>
+      if @before.name != @after.name or @before.description != @after.description {
+        <span>" The spacing of its words has changed."</span>
+      }
+    }
+    if @before.look != @after.look {
+      <span>" Its picture has changed from {@before.look.label} to {@after.look.label}."</span>
+    }
   </dd>
 }
 

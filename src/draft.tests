@@ -40,6 +40,13 @@ pub fn listed_choice(staff: TestClient, code: Code) -> ListedChoice {
   copy listed_choices.first_where(it => it.entry.choice.code == code) else never
 }
 
+pub fn change_details(staff: TestClient, code: Code, change: fn(edit Details)) {
+  before = listed_choice(staff, code).entry.choice.details
+  var after = copy before
+  change(edit after)
+  _ = staff.send(Server.draft.edit_choice(code, Edit.of(before, after)))
+}
+
 pub fn delete_choices(staff: TestClient, codes: [Code]) {
   for code in codes {
     staff.send(Server.draft.delete_choice(Seen.of(listed_choice(staff, code))))

@@ -1,13 +1,12 @@
 // A code that has been published belongs to its choice for good.
-import calls { Edit }
 import tasks
 import test_tabs { css }
 import server/scenarios { TestClient, kill, start }
 import ../../share/catalog { combination_count }
-import ../../share/choices { ChoiceName, Code, Details, Look }
+import ../../share/choices { Code, Details, Look }
 import ../draft {
-  add_clash, add_ready, codes_in_draft, delete_choices, delete_every_choice, listed_choice,
-  staff_member,
+  add_clash, add_ready, change_details, codes_in_draft, delete_choices, delete_every_choice,
+  listed_choice, staff_member,
 }
 import ../main { play }
 import ../publishing { in_print, publish_draft, with_sample_edition, with_small_edition }
@@ -59,11 +58,6 @@ test "a code that was never published is freed, but the sample can't take back t
   })
 }
 
-fn rename(staff: TestClient, code: Code, name: ChoiceName) {
-  details = listed_choice(staff, code).entry.choice.details
-  _ = staff.send(Server.draft.edit_choice(code, Edit.of(details, Details { ..details, name })))
-}
-
 fn zippers_gained_and_lost(staff: TestClient) -> (Int, Int, Int) {
   totals = staff.send(Server.publishing.totals())
   (totals.zippers, totals.gained, totals.lost)
@@ -106,7 +100,7 @@ test "a choice isn't restored while its name is taken, or its part is full" {
     expect mia.send(restoring) fails e
       and e.message == "Waterproof (WP) can't be restored. W2 already has that name."
 
-    rename(mia, "W2", "Showerproof")
+    change_details(mia, "W2", details => { details.name = "Showerproof" })
     more: List<Code> = ["T1", "T2", "T3", "T4", "T5", "T6"]
     for code in more {
       mia.send(Server.draft.add_choice(:tape, :red, code, code, ""))
@@ -125,9 +119,9 @@ test "a choice isn't restored while its name is taken, or its part is full" {
 test "a choice comes back as it was in the last edition that had it" {
   play(() => {
     mia = with_sample_edition()
-    rename(mia, "WP", "Stormproof")
+    change_details(mia, "WP", details => { details.name = "Stormproof" })
     publish_draft(mia)
-    rename(mia, "WP", "Never published")
+    change_details(mia, "WP", details => { details.name = "Never published" })
     delete_choices(mia, ["WP", "HV"])
     publish_draft(mia)
     mia.send(Server.draft.restore_choice("WP"))

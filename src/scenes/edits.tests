@@ -1,25 +1,17 @@
 // The preview and an edition's changes say in words how each choice was edited.
-import calls { Edit }
 import test_tabs { css }
-import server/scenarios { TestClient, anonymous }
-import ../../share/choices { ChoiceName, Code, Description, Details, Look }
-import ../draft { listed_choice }
+import server/scenarios { anonymous }
+import ../../share/choices { ChoiceName, Description, Details, Look }
+import ../draft { change_details }
 import ../main { play }
 import ../publishing { publish_draft, with_sample_edition }
 
 with scenarios, test_tabs
 
-fn edit_choice(staff: TestClient, code: Code, change: fn(edit Details)) {
-  before = listed_choice(staff, code).entry.choice.details
-  var after = copy before
-  change(edit after)
-  _ = staff.send(Server.draft.edit_choice(code, Edit.of(before, after)))
-}
-
 test "an edit of a picture alone is put in words" {
   play(() => {
     mia = with_sample_edition()
-    edit_choice(mia, "NV", details => { details.look = :black })
+    change_details(mia, "NV", details => { details.look = :black })
     words: List<Text> = ["Navy polyester NV Its picture has changed from Navy to Black."]
     tab = mia.open_tab("/draft/review")
     expect tab.texts(css(".stats dd"))[2..] == ["0", "0"]
@@ -39,7 +31,7 @@ test "every kind of edit reads as the change that it is, and nothing becomes its
   if not is_respaced and not is_reworded and look is :silver { return }
   play(() => {
     mia = with_sample_edition()
-    edit_choice(mia, "NI", details => { details = Details { name, description, look } })
+    change_details(mia, "NI", details => { details = Details { name, description, look } })
     shown = mia.open_tab("/draft/review").texts(css("[aria-label=Edited]"))
     expect shown.size == 1 and shown[0].contains("{name.trim()} NI")
     expect shown[0].contains("picture has changed from Silver to Jet black") == (look is :jet)

@@ -95,6 +95,10 @@ pub fn Rulebook.move(edit self, code: Code, before: Code?) {
 // Its clashes go too, or they would come back with the next choice to be given its code.
 pub fn Rulebook.delete(edit self, code: Code) {
   claim if succeeds {
+    every entry in @entries { entry.choice.code != code }
+  }
+
+  claim if succeeds {
     every pair: Pair {
       @clashes.has(pair) == ((old @clashes).has(pair) and not pair.has(code))
     }

@@ -207,18 +207,17 @@ pub State is saved_state.Stored {
       only_own_name or tx.role >= Role.staff.rank(),
     )
 
+    roles_have_sponsor =
+      tx.members.new_roles().all(given => after.is_sponsored_by_caller(tx, given.id))
+    only_caller_sponsors =
+      sponsors.all_changes(before.sponsors, (id, _, _) => after.is_sponsored_by_caller(tx, id))
     tx.guard_rule(
       "an invitation above buyer rests on whoever last gave its role",
-      tx.members.new_roles().all(given => after.is_sponsored_by_caller(tx, given.id))
-        and sponsors.all_changes(
-          before.sponsors,
-          (id, _, _) => after.is_sponsored_by_caller(tx, id),
-        ),
+      roles_have_sponsor and only_caller_sponsors,
     )
-    tx.guard_rule(
-      "an invitation only rests on an admin who hasn't been disabled",
-      sponsors.all().values().all(admin_id => may_sponsor(tx.members, admin_id)),
-    )
+
+    sponsors_are_admins = sponsors.all().values().all(id => may_sponsor(tx.members, id))
+    tx.guard_rule("an invitation only rests on an admin who isn't disabled", sponsors_are_admins)
 
     only_own_list = shortlists.all_changes(before.shortlists, (user_id, _, list) => {
       user_id == tx.user_id and (list?.owner else user_id) == user_id

@@ -5,7 +5,7 @@ import server/two_worlds
 import ../share/choices { Code, Details, Look }
 import ../share/clashes { Pair }
 import ./account { joined, signed_in }
-import ./draft { add_clash, add_ready, listed_choice }
+import ./draft { add_clash, add_ready, delete_choices, listed_choice }
 import ./main { play }
 import ./people { invited }
 import ./publishing { previewed, publish_draft, with_small_edition }
@@ -41,6 +41,7 @@ test "nothing that a buyer or a visitor asks for depends on the draft" with scen
       add_ready(mia, "X", "Reflective", :orange)
       add_clash(mia, "C", "B", "It tarnishes.")
       mia.send(Server.draft.set_ready("R", false))
+      delete_choices(mia, ["W"])
       mia.post_call(Server.draft.add_choice(:finish, :copper, "Y", "Rose gold", ""))
     })
 
@@ -77,6 +78,8 @@ fn probe(outsider: TestClient) {
   details = Details { name: "Reflective", look: :orange }
   _ = outsider.post_call(Server.draft.edit_choice("X", Edit.of(details, details)))
   _ = outsider.post_call(Server.draft.load_sample())
+  _ = outsider.post_call(Server.draft.add_choice(:tape, :white, "W", "White", ""))
+  _ = outsider.post_call(Server.draft.restore_choice("W"))
   for order_code in ["C-X-A-N", "C-P-A-Y", "C-W-R-B"] {
     _ = outsider.post_call(Server.shortlist.save(zipper(order_code)))
   }

@@ -3,7 +3,8 @@
 
 Each part has twelve choices with the longest codes, and many pairs clash at random, which is what
 makes a table long. The published rows and the preview are compared with trying every combination.
-Then many more editions are published, which mustn't slow down the screens.
+Then many more editions are published, which mustn't slow down the screens. Last, every choice is
+deleted and restored.
 """
 import itertools
 import json
@@ -30,6 +31,7 @@ QUERIES = {
     "editions/latest": {},
     "editions/numbered": {"number": 3},
     "demand/wanted": {},
+    "draft/deleted_choices": {},
     "publishing/totals": {},
     "publishing/preview": {},
     "shortlist/mine": {},
@@ -94,7 +96,27 @@ def fastest(export, **arguments):
     return min(times)
 
 
+def delete_choices(codes):
+    for code in codes:
+        choices = call("draft/overview")["choices"]
+        call("draft/delete_choice", seen=next(it for it in choices if it["entry"]["choice"]["code"] == code))
+
+
+def deleted_codes():
+    return [choice["code"] for choice in call("draft/deleted_choices")]
+
+
+def check_restoring_everything():
+    everything = [code for codes in CODES.values() for code in codes]
+    delete_choices(everything)
+    assert deleted_codes() == everything
+    for code in everything:
+        call("draft/restore_choice", code=code)
+    assert deleted_codes() == [] and call("publishing/totals")["zippers"] == 0
+
+
 def check_a_long_history():
+    delete_choices(["SLID00"])
     early = {export: fastest(export, **arguments) for export, arguments in QUERIES.items()}
 
     # Some of the saved zippers are withdrawn by a clash, and some with their choice.
@@ -129,6 +151,7 @@ def check():
     for combination in rng.sample(sorted(published), 100):
         call("shortlist/save", combination=dict(zip(LOOKS, combination)))
     check_a_long_history()
+    check_restoring_everything()
 
 
 def wait_for_server():

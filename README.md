@@ -2,7 +2,9 @@
 
 A zipper plant's ordering table. Product staff enter the choices of teeth, tape, slider and finish, and cross out the pairs that don't work together. The app condenses the rest into a few rows whose choices all combine. A manager previews what's gained and lost, and publishes it as a numbered edition. Buyers print the table, check a combination, get the closest ones if it's unavailable, and save zippers to see when one is withdrawn.
 
-[NOTES.md](NOTES.md) has who may do what, the rules, and the open questions.
+[NOTES.md](NOTES.md) has who may do what, and the rules. Two of them have limits:
+- A published code stays with its choice, but that choice can be renamed, since only a person can tell a new name from a new product. So give a new product a new code. The preview shows each renaming.
+- An admin's invitations end when they're disabled or demoted, but not those that were saved before the app recorded senders. Those stay until someone deletes them in People, sends them again or sets their role.
 
 ## Starting it
 It needs Stet, and Node 22.15 or later.
@@ -20,7 +22,8 @@ Sign in at http://127.0.0.1:8081. Under Draft, load the sample range or enter yo
 The numbers are those of the rules in NOTES.md.
 
 - **When an edition is published, its rows offer every approved combination exactly once, and no other** (1, 2). No cell is empty or has a code twice, each code is described, and no choice is one that's still being drafted (src/typesetting.stet, src/state.stet).
-- **Only its own switch makes a choice ready, and only its own square makes or clears a clash** (1, 2, 3). Adding, editing or moving a choice, or giving a reason, changes neither. Deleting a choice takes no other ready one, and just its own clashes. The one exception is the sample, which only loads into a draft that has no choices (src/draft.stet). That covers today's routes, so a new one needs its own claim. When an edit is accepted, and what it does to names, order and reasons, is only tested.
+- **Only its own switch makes a choice ready, and only its own square makes or clears a clash** (1, 2, 3). Adding, restoring, editing or moving a choice, or giving a reason, changes neither. Deleting a choice takes no other ready one, and just its own clashes. The one exception is the sample, which only loads into a draft that has no choices (src/draft.stet). That covers today's routes, so a new one needs its own claim. When an edit is accepted, and what it does to names, order and reasons, is only tested.
+- **Whichever route is called, a choice that's new to the draft has no code that an edition has,** unless it's the very choice from the last edition that had that code, back as drafting (9, 10, src/state.stet). A choice with the same part and code as before the call counts as renamed, and not as new. Restoring adds just that choice, at the end, or else changes nothing, and only staff get the list of deleted choices (src/draft.stet). What's in that list, when restoring is accepted, and that an unpublished code is freed are only tested.
 - **The table is the same, row for row, whatever is still being drafted,** whatever clashes those choices have, and whatever the reasons for any clash are (3). So are the answer to `publish` and the edition that it saves (src/ready.stet, src/secrecy.stet).
 - **The draft makes no difference to any call about editions or saved zippers,** whether it reads, saves, labels or removes, or is refused (3). Staff's routes open it with `access.rulebook`, which gives anyone else the same refusal whatever it holds (src/secrecy.stet), and only the few functions that src/main.stet lists can open it at all. That the other routes, taken whole, give nothing away is only tested.
 - **Asking for the latest edition gives the newest one that's saved** (3, src/editions.stet). That the page checks a buyer's picks against that one is only tested.
@@ -37,15 +40,17 @@ The proofs are about calls that return, so they don't rule out a panic or say ho
 ## What's checked as it runs
 - That the editions are numbered from 1 with no gaps, which the proofs about the newest one rest on. It's proved that our own changes keep that true, and a new build won't start on saved rows that break it.
 - That only staff set someone else's name.
+- That an invitation above buyer rests on whoever last gave its role, and that no change leaves one resting on someone who is disabled or isn't an admin (11).
 - That no two choices share a code, that a part has at most 12, and that a list has at most 100 zippers. These are conditions on the saved types.
 
 ## What's only tested
 - That the table is short. It isn't always the shortest possible. With 6, 8, 6 and 5 choices, 20 clashes between families of choices take 4 rows. Fifty sets of 20 unrelated clashes take 28 rows on average, and at most 50.
 - The causes of each loss, how many people have saved each zipper, and that every added, dropped or reworded choice is listed.
-- All that the screens show and print, including that they tell apart two choices with the same name.
+- All that the screens show and print, including that they tell apart two choices with the same name, and that no one press loses a saved zipper, a choice or a reason.
 - That nobody else, not even an admin, is told who saved a zipper.
 - What each role may do to other people's accounts, and that a disabled account is refused. The access test notes that it has no ids to try for someone who has left. That's expected, since saved zippers have no ids.
-- Whole histories of drafting, publishing, saving and crashing, which src/scenes/model.tests compares with plain lists.
+- Whole histories of drafting, deleting, restoring, publishing, saving and crashing, which src/scenes/model.tests compares with plain lists.
+- That a leaver's invitations are withdrawn, that their links are refused, and that the others stay. src/scenes/invitations.tests compares whole histories with a plain map of accounts.
 - Races, lost replies, crashes and restarts. Each race is tried in only about ten orders, unless you add `--for`.
 - The largest range, of 20,736 combinations, which test/largest.py runs through the built server and compares with trying each one. It also checks that 60 more editions don't slow the screens' queries. Two things do grow with each edition: the list of editions, and a saved wish that has never been granted, by up to about 0.02 ms an edition for each wish.
 
@@ -54,7 +59,7 @@ The proofs are about calls that return, so they don't rule out a panic or say ho
 - src/ is the server. rulebook.stet is the draft, ready.stet takes the part of it that may be published, condensing.stet makes rows of that, and access.stet says who may see what. src/scenes/ tests the screens.
 - site/ is the page, which starts in site/src/app.stet. It checks a buyer's picks itself, against the published table.
 
-The tables use extra/data_table, except for the grids of pairs. Those are squares of toggles with headings on two sides, and have no records to sort or cells to type in. The draft's sections are links and not widgets/tabs, since each has its own address. The gains and losses are rows of choices and not text, so they don't use extra/diff_view. A part's few choices are all in view, so they need no combobox.
+The tables use extra/data_table, except for the grids of pairs. Those are squares of toggles with headings on two sides, and have no records to sort or cells to type in. The deleted choices are a plain list, like People, with one button each. The draft's sections are links and not widgets/tabs, since each has its own address. The gains and losses are rows of choices and not text, so they don't use extra/diff_view. A part's few choices are all in view, so they need no combobox.
 
 ## Putting it online
 Stet's pages are experimental, and `stet doc KNOWN.pages` lists their known bugs.

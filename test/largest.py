@@ -108,7 +108,7 @@ def deleted_codes():
 
 def check_restoring_everything():
     everything = [code for codes in CODES.values() for code in codes]
-    delete_choices(everything)
+    delete_choices(set(everything) - set(deleted_codes()))
     assert deleted_codes() == everything
     for code in everything:
         call("draft/restore_choice", code=code)

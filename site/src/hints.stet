@@ -1,14 +1,14 @@
 // Tells a buyer what a choice doesn't go with, as far as the published rows show.
 import ../../share/catalog { Catalog }
 import ../../share/choices { Choice }
-import ../../share/naming { Names }
+import ../../share/naming { joined_by, Names }
 import ./picks { Picks }
 
-pub type Hint = not_with(Choice) | not_with_the_rest
+pub type Hint = not_with(List<Choice>) | not_with_the_rest
 
 pub fn Hint.words(self, names: Names) -> Text {
   match self {
-    :not_with(other) => "Not with {names.of(other.code)}"
+    :not_with(others) => "Not with {joined_by("or", others.map(other => names.of(other.code)))}"
     :not_with_the_rest => "Not with your other picks"
   }
 }
@@ -29,10 +29,11 @@ pub fn hint_for(choice: Choice, picked: Picks, listing: Catalog) -> Hint? {
   spec rest_can_be_ordered = picked.with_code(choice.part, none).go_together(listing)
   spec can_be_ordered = picked.with_code(choice.part, choice.code).go_together(listing)
 
-  // A pick is named whenever one rules the choice out, and no other is ever named.
+  // Every pick that rules the choice out is named, and no other is ever named.
   claim match result {
-    some(:not_with(other)) =>
-      listing.choices.has(other) and rules_out(other, choice, picked, listing)
+    some(:not_with(named)) => not named.is_empty() and every other: Choice {
+      named.has(other) == (listing.choices.has(other) and rules_out(other, choice, picked, listing))
+    }
     else => every other in listing.choices { not rules_out(other, choice, picked, listing) }
   }
 
@@ -43,10 +44,13 @@ pub fn hint_for(choice: Choice, picked: Picks, listing: Catalog) -> Hint? {
   claim if rest_can_be_ordered and not can_be_ordered { result is not none }
 
   alone = Picks {}.with_code(choice.part, choice.code)
+  var culprits = List<Choice>()
   for other in listing.choices {
     if other.part == choice.part or picked.code(other.part) != other.code { continue }
-    if alone.with_code(other.part, other.code).matches_in(listing) == 0 { return :not_with(other) }
+    if alone.with_code(other.part, other.code).matches_in(listing) == 0 { culprits.push(other) }
   }
+
+  if not culprits.is_empty() { return :not_with(culprits) }
 
   rest_go_together = picked.with_code(choice.part, none).matches_in(listing) > 0
   if rest_go_together and picked.with_code(choice.part, choice.code).matches_in(listing) == 0 {

@@ -44,10 +44,14 @@ test "the counts and hints are what looking through a list of zippers finds" (of
     expect picked.matches_in(listing) == count_with(zippers, codes)
     for choice in listing.choices {
       rest = codes.filter(code => not whole.cell(choice.part).has(code))
-      culprit = rest.first_where(code => count_with(zippers, [code, choice.code]) == 0)
+      culprits = rest.filter(code => count_with(zippers, [code, choice.code]) == 0)
       words = hint_for(choice, picked, listing)?.words(Names.among(listing.choices))
-      if culprit is some(code) {
-        expect words == "Not with {code}"
+      if culprits is [only] {
+        expect words == "Not with {only}"
+      } else if culprits is [first, second] {
+        expect words == "Not with {first} or {second}"
+      } else if culprits is [first, second, third] {
+        expect words == "Not with {first}, {second} or {third}"
       } else if count_with(zippers, rest) > 0 and count_with(zippers, rest + [choice.code]) == 0 {
         expect words == "Not with your other picks"
       } else {

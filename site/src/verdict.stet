@@ -4,17 +4,14 @@ import widgets/toasts
 import ../../share/alternatives { changed_parts, closest }
 import ../../share/catalog { Catalog }
 import ../../share/choices { Part }
+import ../../share/naming { joined_by }
 import ../../share/rows { Combination }
 import ../../src/editions { PublicEdition }
 import ./picks { Picks }
 import ./rows_table { Named }
 
 // Gives "the teeth", or "the teeth, tape and slider".
-fn the_parts(parts: [Part]) -> Text {
-  names = parts.map(part => part.name)
-  if names.size < 2 { return "the {names.join("")}" }
-  "the {names[..names.size - 1].join(", ")} and {names[names.size - 1]}"
-}
+fn the_parts(parts: [Part]) -> Text { "the {joined_by("and", parts.map(part => Text(part.name)))}" }
 
 pub view Verdict(edition: PublicEdition, picked: Picks, on.pick: Picks) {
   live listing = edition.catalog

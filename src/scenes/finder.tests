@@ -2,7 +2,7 @@ import test_tabs { BrowserTab, css }
 import server/scenarios { anonymous, becomes_true, wait }
 import ../draft { add_clash, add_ready }
 import ../main { play }
-import ../publishing { manager, publish_draft, with_small_edition }
+import ../publishing { manager, publish_draft, with_sample_edition, with_small_edition }
 import ./table { with_numbered_choices }
 
 with scenarios, test_tabs
@@ -114,6 +114,17 @@ test "a choice is only marked for a problem that it has a share in" {
     expect tab.texts(css("[aria-label=Slider] .hint")) == ["Not with your other picks"]
     tab.visit("/?teeth=M&tape=W")
     expect tab.texts(css("[aria-label=Slider] .hint")).is_empty()
+  })
+}
+
+test "a choice's card names every pick that rules it out" {
+  play(() => {
+    _ = with_sample_edition()
+    tab = anonymous().open_tab("/?teeth=H3&tape=WP&slider=AL&finish=AB")
+    expect tab.texts(css("[aria-label='Concealed #3'] .hint"))
+      == ["Not with Waterproof or Auto-lock"]
+    expect tab.texts(css("[aria-label=Waterproof] .hint"))
+      == ["Not with Concealed #3 or Antique brass"]
   })
 }
 

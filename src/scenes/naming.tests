@@ -23,7 +23,8 @@ test "a hint says whether it's the black tape or the black finish that's in the 
   play(() => {
     _ = with_two_blacks()
     tab = anonymous().open_tab("/?tape=BT&finish=BF")
-    expect tab.texts(css(".hint")) == ["Not with Black (tape)", "Not with Black (finish)"]
+    expect tab.texts(css(".hint"))
+      == ["Not with Black (tape) or Black (finish)", "Not with Black (finish)"]
   })
 }
 

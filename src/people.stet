@@ -34,18 +34,27 @@ pub data Person {
   is_invited: Bool,
   is_disabled: Bool,
   may_change: Bool,
+  // How many invitations would be withdrawn if they were disabled or demoted.
+  invitation_count: Int,
 }
 
 export query list(staff: Staff) -> List<Person> {
-  database.members().list().items.map(member => Person {
+  (everyone, db) = (database.members(), database.state())
+  var resting_on = Map<Text, Int>()
+  for (id, sponsor_id) in db.sponsors.all().to_list() {
+    if needs_sponsor(everyone, id) { resting_on.get_or_insert(sponsor_id, 0) += 1 }
+  }
+
+  everyone.list().items.map(member => Person {
     id: member.id,
-    name: account.name_of(database.state(), member.id),
+    name: account.name_of(db, member.id),
     email: member.name,
     role: roles.with_rank(member.role),
     is_invited: member.invited,
     is_disabled: member.disabled,
     may_change: member.role < staff.role
       or (member.role == staff.role and staff.role >= Role.admin.rank() and member.id != staff.id),
+    invitation_count: resting_on.get(member.id) else 0,
   })
 }
 

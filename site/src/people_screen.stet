@@ -1,4 +1,5 @@
 // The staff's list of accounts. For anyone else the query is refused, and they get the error page.
+import widgets/dialog
 import ../../src/account
 import ../../src/people { Person }
 import ../../src/roles { Role }
@@ -42,6 +43,18 @@ view PeopleScreen() at "/people" in Shell {
 }
 
 view PersonRow(person: Person, is_admin: Bool) {
+  // An admin's invitations go with them, and can't be brought back.
+  fn is_confirmed(question: Str, verb: Str) -> Bool {
+    if person.role is not :admin { return true }
+    invitations = person.invitation_count.with_noun("invitation", "invitations")
+    await dialog.confirm(
+      question,
+      detail: "{invitations} resting on them would be withdrawn.",
+      accept: verb,
+      is_destructive: true,
+    )
+  }
+
   <li tabindex="-1">
     <div>
       "{person.name} ({person.email})"
@@ -55,7 +68,11 @@ view PersonRow(person: Person, is_admin: Bool) {
       for role in Role.all.filter(it => is_admin and it != person.role) key role {
         <button
           aria-label="Make {person.email} {role.name}"
-          on.click={await Server.people.set_role(person.id, role)}
+          on.click={
+            if await is_confirmed("Make {person.email} {role.name}?", "Demote") {
+              await Server.people.set_role(person.id, role)
+            }
+          }
         >
           "Make {role.name}"
         </button>
@@ -63,7 +80,13 @@ view PersonRow(person: Person, is_admin: Bool) {
       verb = if person.is_disabled { "Enable" } else { "Disable" }
       <button
         aria-label="{verb} {person.email}"
-        on.click={await Server.people.set_disabled(person.id, not person.is_disabled)}
+        on.click={
+          if person.is_disabled {
+            await Server.people.set_disabled(person.id, false)
+          } else if await is_confirmed("Disable {person.email}?", "Disable") {
+            await Server.people.set_disabled(person.id, true)
+          }
+        }
       >
         {verb}
       </button>

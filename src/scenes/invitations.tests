@@ -38,6 +38,7 @@ test "disabling an admin ends the invitations that rest on them, and enabling th
 
     office = first.open_tab("/people")
     office.click("Disable ann@example.com")
+    office.click(css("dialog button", text: "Disable"))
     office.click("Enable ann@example.com")
     expect not accepts(as_admin) and not accepts(as_manager)
     expect office.texts(css("main li > div")).map(line => Text(line.cut(' ').0))
@@ -56,6 +57,30 @@ test "demoting an admin ends their invitations, but not one that another admin h
     expect not accepts(other) and names_listed(first) == "Admin ann max"
     expect not accepts(older) and accepts(newest)
     expect signed_in("max").send(Server.account.viewer())?.role == "Manager"
+  })
+}
+
+test "disabling or demoting an admin asks first, and counts the invitations that would go" {
+  (control, verb) =
+    each(("Disable ann@example.com", "Disable"), ("Make ann@example.com staff", "Demote"))
+  play(() => {
+    (first, (ann, _)) = (signed_in("admin"), invited("ann", :admin))
+    _ = (invite(ann, "max", :manager), invite(ann, "alias", :admin))
+
+    // None of these rests on her.
+    _ = (invite(ann, "bo", :buyer), invite(first, "meg", :manager))
+    expect accepts(invite(ann, "tia", :staff))
+
+    (before, office) = (first.send(Server.people.list()), first.open_tab("/people"))
+    office.click(control)
+    expect office.is_visible("{control}?")
+    expect office.is_visible("2 invitations resting on them would be withdrawn.")
+    office.click("Cancel")
+    expect first.send(Server.people.list()) == before
+
+    office.click(control)
+    office.click(css("dialog button", text: verb))
+    expect names_listed(first) == "Admin ann bo meg tia"
   })
 }
 
@@ -171,6 +196,9 @@ fn follow(steps: [Step]) {
           .first_where(it => it.email == who.address)
           .map(it => (it.role, it.is_invited, it.is_disabled))
         == accounts.get(who).map(it => (it.role, it.is_invited, it.is_disabled))
+      resting =
+        accounts.count((_, it) => it.is_invited and it.role is not :buyer and it.backer == who)
+      expect everyone.all(it => it.email != who.address or it.invitation_count == resting)
     }
   }
 }

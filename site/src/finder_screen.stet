@@ -64,19 +64,20 @@ view FinderScreen(
       </div>
       <aside id="your-zipper" class="card stack" aria-label="Your zipper">
         <Zipper chosen={chosen}/>
-        <Verdict edition={edition} picked={@picked} on.pick={show(value)}/>
-        if @picked != Picks {} {
-          <div class="row">
-            if @picked.combination() is some(wanted) and chosen.size == Part.all.size {
-              if @viewer is none {
-                <SignInToSave/>
-              } else {
-                <SaveButton wanted={wanted} is_offered={edition.catalog.offers(wanted)}/>
+        <Verdict edition={edition} picked={@picked} on.pick={show(value)}>
+          if @picked != Picks {} {
+            <div class="row">
+              if @picked.combination() is some(wanted) and chosen.size == Part.all.size {
+                if @viewer is none {
+                  <SignInToSave/>
+                } else {
+                  <SaveButton wanted={wanted} is_offered={edition.catalog.offers(wanted)}/>
+                }
               }
-            }
-            <button class="ghost end" on.click={show(Picks {})}>"Start over"</button>
-          </div>
-        }
+              <button class="ghost end" on.click={show(Picks {})}>"Start over"</button>
+            </div>
+          }
+        </Verdict>
       </aside>
     </div>
   } else {

@@ -8,3 +8,13 @@ output { font-family: ui-monospace, monospace; font-size: 1.3rem; font-weight: 6
 .kept legend { margin-bottom: 0; padding-bottom: 0.3rem; color: var(--muted-foreground); font-size: 0.9rem; font-weight: 400 }
 h3 { margin-bottom: 0.4rem; font-size: 0.9rem; font-weight: 600 }
 .way .option { flex-wrap: wrap; justify-content: start; max-width: 100%; height: auto; padding-block: 0.35rem; font-weight: 400; white-space: normal }
+
+/* The cue sticks to the bottom of the window while suggestions run on below it. In its own place, at
+   the end of the list, ::after covers it. */
+.ways { --cue: 2rem; margin-bottom: -1rem }
+.way + .way { margin-top: 1rem }
+.way:last-of-type { margin-bottom: 2px }
+.more-below { position: sticky; bottom: 0; display: flex; align-items: center; justify-content: center; gap: 0.35rem; height: var(--cue); margin: 0; border-top: 1px solid var(--border); background: var(--card); color: var(--primary); font-weight: 600 }
+.ways::after { content: ""; position: relative; display: block; height: calc(var(--cue) + 1px); margin-top: calc(-1px - var(--cue)); background: var(--card) }
+
+@media print, (max-width: 48rem) { .more-below { visibility: hidden } }

@@ -13,7 +13,8 @@ import ./rows_table { Named }
 // Gives "the teeth", or "the teeth, tape and slider".
 fn the_parts(parts: [Part]) -> Text { "the {joined_by("and", parts.map(part => Text(part.name)))}" }
 
-pub view Verdict(edition: PublicEdition, picked: Picks, on.pick: Picks) {
+// `children` goes above the suggestions, which may run on past the bottom of the window.
+pub view Verdict(edition: PublicEdition, picked: Picks, children: view(), on.pick: Picks) {
   live listing = edition.catalog
 
   <div class="verdict" role="status">
@@ -40,12 +41,12 @@ pub view Verdict(edition: PublicEdition, picked: Picks, on.pick: Picks) {
       }
     }
   </div>
-  if picked.combination() is some(wanted) {
-    if @listing.offers(wanted) {
-      <OrderCode code={wanted.order_code()}/>
-    } else {
-      <Suggestions listing={@listing} wanted={wanted} on.pick={on.pick(Picks.of(value))}/>
-    }
+  if picked.combination() is some(wanted) and @listing.offers(wanted) {
+    <OrderCode code={wanted.order_code()}/>
+  }
+  children()
+  if picked.combination() is some(wanted) and not @listing.offers(wanted) {
+    <Suggestions listing={@listing} wanted={wanted} on.pick={on.pick(Picks.of(value))}/>
   }
 }
 
@@ -72,17 +73,6 @@ view Suggestions(listing: Catalog, wanted: Combination, on.pick: Combination) {
     Part.all.map(part => listing.choices.find_where(choice => choice.code == it.code(part)) else 0)
   })
 
-  if @found.is_empty() {
-    <p class="empty">"Nothing that we offer keeps {the_parts(@kept)} that you picked."</p>
-  }
-  for parts in ways_to_change(wanted, @found) key parts {
-    <Way
-      parts={parts}
-      listing={listing}
-      found={@found.filter(it => changed_parts(wanted, it) == parts)}
-      on.pick={on.pick(value)}
-    />
-  }
   <fieldset class="kept">
     <legend>"Is there a part that you must keep?"</legend>
     for part in Part.all {
@@ -97,6 +87,23 @@ view Suggestions(listing: Catalog, wanted: Combination, on.pick: Combination) {
       </label>
     }
   </fieldset>
+  if @found.is_empty() {
+    <p class="empty">"Nothing that we offer keeps {the_parts(@kept)} that you picked."</p>
+  } else {
+    <div class="ways">
+      for parts in ways_to_change(wanted, @found) key parts {
+        <Way
+          parts={parts}
+          listing={listing}
+          found={@found.filter(it => changed_parts(wanted, it) == parts)}
+          on.pick={on.pick(value)}
+        />
+      }
+      <p class="more-below" aria-hidden="true">
+        <Icon name={icons.arrow_down}/>"Scroll down for more suggestions"
+      </p>
+    </div>
+  }
 }
 
 // A new finish matters less to a design than new teeth do, so the later parts' changes come first.

@@ -1,5 +1,6 @@
 import test_tabs { BrowserTab, css }
 import server/scenarios { anonymous, becomes_true, wait }
+import ../account { joined }
 import ../draft { add_clash, add_ready }
 import ../main { play }
 import ../publishing { manager, publish_draft, with_sample_edition, with_small_edition }
@@ -125,6 +126,28 @@ test "a choice's card names every pick that rules it out" {
       == ["Not with Waterproof or Auto-lock"]
     expect tab.texts(css("[aria-label=Waterproof] .hint"))
       == ["Not with Concealed #3 or Antique brass"]
+  })
+}
+
+fn bottom_of(tab: BrowserTab, target: Str) -> F64 {
+  box = tab.bounding_box(target)
+  box.y + box.height
+}
+
+test "at 1280 by 800, Save and must keep are in view, with a cue to the other suggestions" {
+  set_time_limit(2m)
+  play(() => {
+    _ = with_sample_edition()
+    tab = joined("bo").open_tab("/?teeth=H3&tape=WP&slider=AL&finish=AB")
+    tab.resize(1280, 800)
+    for target in [Text("Save it as a wish"), css(".kept"), css(".way:first-child")] {
+      expect bottom_of(tab, target) <= tab.bounding_box(css(".more-below")).y
+    }
+
+    expect bottom_of(tab, css(".more-below")).round() == 800.0
+
+    // The card holds them all, so it's the page that scrolls.
+    expect 800.0 < bottom_of(tab, css(".way:last-of-type")) < bottom_of(tab, css("aside"))
   })
 }
 

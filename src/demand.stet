@@ -1,5 +1,5 @@
 // What buyers have saved, counted for the plant's staff.
-import server/backend { User }
+import server/backend { Now, User }
 import ../share/catalog { Catalog }
 import ../share/choices { Part }
 import ../share/rows { Combination }
@@ -34,8 +34,8 @@ fn names_in(published: Catalog, combination: Combination) -> Text {
   names.join(", ")
 }
 
-export query wanted(user: User, db: State) -> List<Wanted> {
-  (book, published) = (access.rulebook(db, user), db.published())
+export query wanted(user: User, db: State, now: Now) -> List<Wanted> {
+  (book, published) = (access.rulebook(db, user), db.table_in_force(now))
   names = book.names()
   access.saver_counts(db, user).map(((combination, savers)) => {
     against = causes.against(book, names, combination)

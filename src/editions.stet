@@ -1,6 +1,6 @@
 // What has been published, which anyone may read.
 import calls
-import server/backend { User }
+import server/backend { Now, User }
 import ../share/catalog { Catalog, combination_count }
 import ./access
 import ./changes { Changes }
@@ -25,11 +25,12 @@ fn shown(number: Int, saved: Edition) -> PublicEdition {
   PublicEdition { number, published_at: saved.published_at, catalog: saved.catalog }
 }
 
-export query latest(_user: User?, db: State) -> PublicEdition? by anyone {
+// The latest edition to have started, which is the one in force.
+export query latest(_user: User?, db: State, now: Now) -> PublicEdition? by anyone {
   claim succeeds
   claim if succeeds and db.is_valid() {
     match result {
-      some(edition) => db.is_newest(edition.number)
+      some(edition) => db.is_in_force(edition.number, now)
         and db.editions.row(edition.number) is some(saved)
         and edition.catalog == saved.catalog
         and edition.published_at == saved.published_at
@@ -37,7 +38,7 @@ export query latest(_user: User?, db: State) -> PublicEdition? by anyone {
     }
   }
 
-  number = db.editions.size()
+  number = db.number_in_force(now)
   shown(number, try db.editions.get(number))
 }
 
@@ -61,7 +62,7 @@ export query history(user: User?, db: State) -> List<Summary> by anyone {
   })
 }
 
-export query numbered(_user: User?, db: State, number: Int) -> Record by anyone {
+export query numbered(_user: User?, db: State, now: Now, number: Int) -> Record by anyone {
   claim succeeds == (db.editions.row(number) is not none)
   claim if succeeds and db.editions.row(number) is some(saved) {
     result.edition.number == number
@@ -69,13 +70,13 @@ export query numbered(_user: User?, db: State, number: Int) -> Record by anyone 
       and result.changes == saved.changes
   }
 
-  claim if succeeds and db.is_valid() { db.is_newest(result.latest_number) }
+  claim if succeeds and db.is_valid() { db.is_in_force(result.latest_number, now) }
 
   saved = db.editions.get(number) else fail calls.not_found("There's no edition {number}.")
   Record {
     edition: shown(number, saved),
     note: saved.note,
     changes: saved.changes,
-    latest_number: db.editions.size(),
+    latest_number: db.number_in_force(now),
   }
 }

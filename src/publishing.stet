@@ -1,6 +1,6 @@
 // Previewing the draft's table, and publishing it.
 import calls { Seen }
-import server/backend { Tx, User }
+import server/backend { Now, Tx, User }
 import ../share/catalog { Catalog, combination_count, zippers_of }
 import ../share/choices { Choice }
 import ../share/rows { Combination, once_if, times_offered }
@@ -42,28 +42,30 @@ fn obstacle_to(proposed: Catalog, published: Catalog) -> Text? {
 }
 
 // How often the table that buyers have now offers it.
-spec fn times_in_print(db: State, c: Combination) -> Int { times_offered(db.published().rows, c) }
+spec fn times_in_print(db: State, now: Moment, c: Combination) -> Int {
+  times_offered(db.table_in_force(now).rows, c)
+}
 
-export query preview(user: User, db: State) -> Preview {
+export query preview(user: User, db: State, now: Now) -> Preview {
   claim succeeds == (user.role >= Role.staff.rank())
   claim if succeeds {
     result.proposal
         == Proposal { number: db.editions.size() + 1, catalog: catalog_of(db.unguarded_draft()) }
-      and result.changes == changes.between(db.published(), result.proposal.catalog)
+      and result.changes == changes.between(db.table_in_force(now), result.proposal.catalog)
   }
 
   // So no zipper is withdrawn, or put on offer, without the manager being shown it.
   claim if succeeds {
     every c: Combination {
       times_offered(result.changes.gained.rows, c)
-          == once_if(is_approved(db.unguarded_draft(), c) and times_in_print(db, c) == 0)
+          == once_if(is_approved(db.unguarded_draft(), c) and times_in_print(db, now, c) == 0)
         and times_offered(result.changes.lost.rows, c)
-          == if is_approved(db.unguarded_draft(), c) { 0 } else { times_in_print(db, c) }
+          == if is_approved(db.unguarded_draft(), c) { 0 } else { times_in_print(db, now, c) }
     }
   }
 
   book = access.rulebook(db, user)
-  (published, proposed) = (db.published(), catalog_of(book))
+  (published, proposed) = (db.table_in_force(now), catalog_of(book))
   left_out = book.entries.filter(entry => not proposed.choices.has(entry.choice))
   difference = changes.between(published, proposed)
   Preview {
@@ -82,10 +84,10 @@ export query preview(user: User, db: State) -> Preview {
 pub data Totals { zippers: Int, rows: Int, gained: Int, lost: Int }
 
 // The preview's main figures, which staff can watch as they work.
-export query totals(user: User, db: State) -> Totals {
+export query totals(user: User, db: State, now: Now) -> Totals {
   claim if succeeds {
     spec table = catalog_of(db.unguarded_draft())
-    spec expected = changes.between(db.published(), table)
+    spec expected = changes.between(db.table_in_force(now), table)
     result.zippers == zippers_of(table.rows).size
       and result.rows == table.rows.size
       and result.gained == zippers_of(expected.gained.rows).size
@@ -93,7 +95,7 @@ export query totals(user: User, db: State) -> Totals {
   }
 
   proposed = catalog_of(access.rulebook(db, user))
-  difference = changes.between(db.published(), proposed)
+  difference = changes.between(db.table_in_force(now), proposed)
   Totals {
     zippers: combination_count(proposed.rows),
     rows: proposed.rows.size,
@@ -120,14 +122,14 @@ export mutation publish(
     == (user.role >= Role.manager.rank()
       and seen.value == next
       and not next.catalog.rows.is_empty()
-      and next.catalog != (old db).published())
+      and next.catalog != (old db).table_in_force(old tx.now))
 
   // Buyers never get a table that the manager didn't see, or one that was compared with another.
   claim if succeeds {
     result == seen.value.number
       and db.editions.row(result) is some(saved)
       and saved.catalog == seen.value.catalog
-      and saved.changes == changes.between((old db).published(), seen.value.catalog)
+      and saved.changes == changes.between((old db).table_in_force(old tx.now), seen.value.catalog)
       and saved.note == note
       and saved.publisher_id == user.id
   }
@@ -135,7 +137,8 @@ export mutation publish(
   claim if succeeds and (old db).is_valid() { db.is_newest(result) }
   claim if fails { identical(db, old db) }
 
-  (published, proposed) = (db.published(), catalog_of(access.rulebook_to_publish(db, user)))
+  (published, proposed) =
+    (db.table_in_force(tx.now), catalog_of(access.rulebook_to_publish(db, user)))
   number = db.editions.size() + 1
   if seen.value.number != number {
     fail calls.invalid(

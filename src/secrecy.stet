@@ -1,7 +1,7 @@
 // Proves that the draft makes no difference to what buyers and visitors are told. Nothing calls
 // these functions. Each makes the same call twice, with a different draft each time.
 import calls { Edit, Seen }
-import server/backend { Tx, User }
+import server/backend { Now, Tx, User }
 import server/private_rows { Private }
 import ../share/rows { Combination }
 import ./access
@@ -18,13 +18,13 @@ fn swap_draft(edit db: State, take other: Rulebook) {
   db.rulebook.put(plant, Private(plant, other))
 }
 
-pub fn latest_ignores_draft(edit db: State, user: User?, other: Rulebook) -> ProofOnly<Bool>
+pub fn latest_ignores_draft(edit db: State, user: User?, now: Now, other: Rulebook) -> ProofOnly<Bool>
     fails nothing {
   claim result
 
-  before = outcome(() => editions.latest(user, db))
+  before = outcome(() => editions.latest(user, db, now))
   swap_draft(edit db, other)
-  after = outcome(() => editions.latest(user, db))
+  after = outcome(() => editions.latest(user, db, now))
   proof_only(identical(before, after))
 }
 
@@ -41,24 +41,25 @@ pub fn history_ignores_draft(edit db: State, user: User?, other: Rulebook) -> Pr
 pub fn numbered_ignores_draft(
   edit db: State,
   user: User?,
+  now: Now,
   number: Int,
   other: Rulebook,
 ) -> ProofOnly<Bool> fails nothing {
   claim result
 
-  before = outcome(() => editions.numbered(user, db, number))
+  before = outcome(() => editions.numbered(user, db, now, number))
   swap_draft(edit db, other)
-  after = outcome(() => editions.numbered(user, db, number))
+  after = outcome(() => editions.numbered(user, db, now, number))
   proof_only(identical(before, after))
 }
 
-pub fn shortlist_ignores_draft(edit db: State, user: User, other: Rulebook) -> ProofOnly<Bool>
+pub fn shortlist_ignores_draft(edit db: State, user: User, now: Now, other: Rulebook) -> ProofOnly<Bool>
     fails nothing {
   claim result
 
-  before = outcome(() => shortlist.mine(user, db))
+  before = outcome(() => shortlist.mine(user, db, now))
   swap_draft(edit db, other)
-  after = outcome(() => shortlist.mine(user, db))
+  after = outcome(() => shortlist.mine(user, db, now))
   proof_only(identical(before, after))
 }
 
@@ -67,13 +68,14 @@ pub fn saving_ignores_draft(
   edit here: State,
   edit there: State,
   user: User,
+  now: Now,
   zipper: Combination,
 ) -> ProofOnly<Bool> fails nothing {
   proved require differ_only_in_draft(here, there)
   claim result
 
-  before = outcome(() => shortlist.save(user, edit here, zipper))
-  after = outcome(() => shortlist.save(user, edit there, zipper))
+  before = outcome(() => shortlist.save(user, edit here, now, zipper))
+  after = outcome(() => shortlist.save(user, edit there, now, zipper))
   proof_only(identical(before, after) and differ_only_in_draft(here, there))
 }
 

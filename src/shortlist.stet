@@ -1,6 +1,6 @@
 // A buyer's saved zippers. Nothing here reads the draft, so no answer or refusal can give it away.
 import calls { Edit }
-import server/backend { User }
+import server/backend { Now, User }
 import ../share/choices { Choice, Code, Part }
 import ../share/rows { Combination, times_offered }
 import ./access
@@ -8,7 +8,7 @@ import ./state { max_saved, SavedZipper, State }
 
 pub type Label = state.Label
 
-// How a zipper stands in the latest edition, compared with the others since it was saved.
+// How a zipper stands in the edition in force, compared with those in force since it was saved.
 pub type Standing = available | newly_available | withdrawn | not_offered
 
 pub data Listed {
@@ -18,104 +18,111 @@ pub data Listed {
   standing: Standing,
 }
 
-spec fn was_offered(db: State, number: Int, c: Combination) -> Bool {
-  db.editions.row(number) is some(edition) and times_offered(edition.catalog.rows, c) > 0
+// An upcoming or cancelled edition has offered nothing.
+spec fn was_offered(db: State, now: Moment, number: Int, c: Combination) -> Bool {
+  db.has_started(number, now)
+    and db.editions.row(number) is some(edition)
+    and times_offered(edition.catalog.rows, c) > 0
 }
 
 // The rule in NOTES.md, in terms of the saved editions.
-spec fn stands(db: State, saved: SavedZipper, shown: Standing) -> Bool {
-  is_offered = was_offered(db, db.editions.size(), saved.combination)
-  has_been = any number in saved.edition..=db.editions.size() {
-    was_offered(db, number, saved.combination)
+spec fn stands(db: State, now: Moment, saved: SavedZipper, shown: Standing) -> Bool {
+  is_offered = was_offered(db, now, db.number_in_force(now), saved.combination)
+  was_at_first = was_offered(db, now, saved.edition, saved.combination)
+  has_been = any number in saved.edition..=db.number_in_force(now) {
+    was_offered(db, now, number, saved.combination)
   }
 
   match shown {
-    :available => is_offered and was_offered(db, saved.edition, saved.combination)
-    :newly_available => is_offered and not was_offered(db, saved.edition, saved.combination)
+    :available => is_offered and was_at_first
+    :newly_available => is_offered and not was_at_first
     :withdrawn => not is_offered and has_been
-    :not_offered => not has_been
+    :not_offered => not is_offered and not has_been
   }
 }
 
 // Every screen asks for the list, so this looks inside an edition without copying it.
-fn offered_in(db: State, number: Int, combination: Combination) -> Bool {
-  claim result == was_offered(db, number, combination)
+fn offered_in(db: State, now: Moment, number: Int, combination: Combination) -> Bool {
+  claim result == was_offered(db, now, number, combination)
 
-  db.editions.read(number, edition => edition.catalog.offers(combination))
+  is_in_table = db.editions.read(number, edition => edition.catalog.offers(combination))
     else panic("no edition is ever removed")
+  is_in_table and db.stage(number, now) is :started
 }
 
 // Only a zipper that was a wish when it was saved, and still is, needs the editions in between.
-fn standing(db: State, saved: SavedZipper) -> Standing {
-  claim stands(db, saved, result)
+fn standing(db: State, now: Moment, saved: SavedZipper) -> Standing {
+  claim stands(db, now, saved, result)
 
-  if offered_in(db, db.editions.size(), saved.combination) {
-    return if offered_in(db, saved.edition, saved.combination) {
+  in_force = db.number_in_force(now)
+  if offered_in(db, now, in_force, saved.combination) {
+    return if offered_in(db, now, saved.edition, saved.combination) {
       :available
     } else {
       :newly_available
     }
   }
 
-  for number in saved.edition..db.editions.size() {
-    if offered_in(db, number, saved.combination) { return :withdrawn }
+  for number in saved.edition..in_force {
+    if offered_in(db, now, number, saved.combination) { return :withdrawn }
   }
 
   :not_offered
 }
 
-// A choice that has been dropped is described as it was in the last edition that had it.
-fn last_described(db: State, part: Part, code: Code) -> Choice {
-  for number in reverse 1..=db.editions.size() {
-    if db.editions.read(number, edition => edition.catalog.choice(part, code))
-        is some(some(choice)) {
-      return choice
-    }
+// A choice is described as it was in the last edition in force that had it. One that has never been
+// in force is described as it was last published.
+fn last_described(db: State, now: Moment, part: Part, code: Code) -> Choice {
+  var never_in_force: Choice? = none
+  for row in db.editions.all_with_key(it => it.code, code).reversed() {
+    choice = row.read(edition => edition.catalog.choice(part, code)) else continue
+    if db.stage(row.key(), now) is :started { return choice }
+    if never_in_force is none { never_in_force = choice }
   }
 
-  panic("a zipper is only saved if an edition has its choices")
+  never_in_force else panic("a zipper is only saved if an edition has its choices")
 }
 
-fn listed(db: State, saved: SavedZipper) -> Listed {
+fn listed(db: State, now: Moment, saved: SavedZipper) -> Listed {
   Listed {
     combination: saved.combination,
-    choices: Part.all.map(part => last_described(db, part, saved.combination.code(part))),
+    choices: Part.all.map(part => last_described(db, now, part, saved.combination.code(part))),
     label: saved.label,
-    standing: standing(db, saved),
+    standing: standing(db, now, saved),
   }
 }
 
 // Gives the newest first.
-export query mine(user: User, db: State) -> List<Listed> {
+export query mine(user: User, db: State, now: Now) -> List<Listed> {
   spec newest_first = access.shortlist(db, user).zippers.reversed()
   claim succeeds and result.size == newest_first.size
   claim if succeeds {
     every at, saved in newest_first {
       result[at].combination == saved.combination
         and result[at].label == saved.label
-        and stands(db, saved, result[at].standing)
+        and stands(db, now, saved, result[at].standing)
     }
   }
 
-  access.shortlist(db, user).zippers.reversed().map(saved => listed(db, saved))
+  access.shortlist(db, user).zippers.reversed().map(saved => listed(db, now, saved))
 }
 
 // A zipper that isn't offered can be saved too, which tells the plant that someone wants it.
-export mutation save(user: User, edit db: State, combination: Combination) {
+export mutation save(user: User, edit db: State, now: Now, combination: Combination) {
   spec had = access.shortlist(old db, user).zippers
   spec is_on_list = any saved in had { saved.combination == combination }
   spec is_described = every part: Part {
-    any choice in (old db).published().choices {
+    any choice in (old db).table_in_force(now).choices {
       choice.part == part and choice.code == combination.code(part)
     }
   }
 
   claim succeeds == (is_on_list or (had.size < 100 and is_described))
 
-  // Its standing is counted from the edition that's the latest now.
+  // Its standing is counted from the edition that's in force now.
   claim access.shortlist(db, user).zippers
     == if succeeds and not is_on_list {
-      had + [SavedZipper { combination, edition: db.editions.size() }]
+      had + [SavedZipper { combination, edition: db.number_in_force(now) }]
     } else {
       had
     }
@@ -126,12 +133,12 @@ export mutation save(user: User, edit db: State, combination: Combination) {
     fail calls.invalid("You can save up to {max_saved} zippers. Remove one first.")
   }
 
-  published = db.published()
+  published = db.table_in_force(now)
   if Part.all.any(part => published.choice(part, combination.code(part)) is none) {
     fail calls.invalid("One of those choices isn't in the latest edition.")
   }
 
-  list.zippers.push(SavedZipper { combination, edition: db.editions.size() })
+  list.zippers.push(SavedZipper { combination, edition: db.number_in_force(now) })
   access.put_shortlist(edit db, user, list)
 }
 

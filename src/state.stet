@@ -1,5 +1,6 @@
 // What the server saves, and the rules that it follows. Rows are held in memory, and each change is
 // synced to a log on disk before the reply is sent.
+import time
 import server/members
 import server/private_rows { Private }
 import server/saved_state
@@ -44,9 +45,19 @@ pub EditionIndexes is store.Indexes<Int, Edition> {
   }
 }
 
+pub type Stage = upcoming | started | cancelled
+
+// The start date of an edition that was published ahead of it, and what has become of that.
+pub data Announcement { starts_on: time.Date, stage: Stage = :upcoming }
+
+// An edition starts on time, whether or not that has been saved yet.
+pub fn Announcement.stage_at(self, now: Moment) -> Stage {
+  if @stage is :upcoming and @starts_on.start_of_day() <= now { :started } else { @stage }
+}
+
 pub type Label = Text where it.char_count() <= 60, "Keep the label to 60 characters."
 
-// `edition` is the one that was the latest when this was saved.
+// `edition` is the one that was in force when this was saved.
 pub data SavedZipper { combination: Combination, edition: Int, label: Label = "" }
 
 pub const max_saved = 100
@@ -67,17 +78,32 @@ pub type State {
   // The whole draft is one row, since a table's keys aren't private and would give its codes away.
   pub rulebook: store.Table<Text, Private<Rulebook>> = store.Table(),
 
-  // By number, from 1, so the latest one's number is the table's size.
+  // By number, from 1, so the newest one's number is the table's size.
   pub editions: store.Table<Int, Edition, store.InMemory, EditionIndexes> = store.Table(),
+
+  // By edition's number. An edition that has none started when it was published.
+  pub announcements: store.Table<Int, Announcement> = store.Table(),
   pub shortlists: store.Table<Text, Private<Shortlist>> = store.Table(),  // by user id
 }
 
 pub State is store.Tables
 
-// The editions are numbered from 1, with no gaps. `State.invariants` keeps that true.
-pub spec fn State.is_valid(self) -> Bool {
+// `State.invariants` keeps this true.
+pub spec fn State.is_valid(self) -> Bool { @has_no_gaps() and @announcements_fit() }
+
+spec fn State.has_no_gaps(self) -> Bool {
   every number: Int {
     (@editions.row(number) is not none) == (1 <= number <= @editions.size())
+  }
+}
+
+// The first edition starts at once, and only the newest can be upcoming.
+spec fn State.announcements_fit(self) -> Bool {
+  every number: Int {
+    if @announcements.row(number) is some(announced) {
+      2 <= number <= @editions.size()
+        and (announced.stage is not :upcoming or number == @editions.size())
+    }
   }
 }
 
@@ -88,15 +114,44 @@ pub spec fn State.is_newest(self, number: Int) -> Bool {
     and every other: Int { other <= number or @editions.row(other) is none }
 }
 
-// The latest edition's table, which is empty until there is one.
-pub fn State.published(self) -> Catalog {
+pub fn State.stage(self, number: Int, now: Moment) -> Stage {
+  @announcements.get(number)?.stage_at(now) else :started
+}
+
+// Whether this edition is in force, or ever was. This says it apart from the code that finds out.
+pub spec fn State.has_started(self, number: Int, now: Moment) -> Bool {
+  @editions.row(number) is not none and match @announcements.row(number) {
+    none => true
+    some(announced) => announced.stage is :started
+      or (announced.stage is not :cancelled and now >= announced.starts_on.start_of_day())
+  }
+}
+
+pub spec fn State.is_in_force(self, number: Int, now: Moment) -> Bool {
+  @has_started(number, now) and every other: Int { other <= number or not @has_started(other, now) }
+}
+
+// This is 0 until something is published.
+pub fn State.number_in_force(self, now: Moment) -> Int {
+  claim 0 <= result <= @editions.size()
+  claim if @is_valid() and @editions.size() > 0 { @is_in_force(result, now) }
+
+  for number in reverse 1..=@editions.size() {
+    if @stage(number, now) is :started { return number }
+  }
+
+  0
+}
+
+// This is empty until something is published.
+pub fn State.table_in_force(self, now: Moment) -> Catalog {
   claim every number: Int {
-    if @is_valid() and @is_newest(number) { @editions.row(number)?.catalog == result }
+    if @is_valid() and @is_in_force(number, now) { @editions.row(number)?.catalog == result }
   }
 
   claim if @editions.size() == 0 { result == Catalog {} }
 
-  @editions.get(@editions.size())?.catalog else Catalog {}
+  @editions.get(@number_in_force(now))?.catalog else Catalog {}
 }
 
 spec fn State.edition_has(self, number: Int, code: Code) -> Bool {
@@ -138,7 +193,7 @@ fn State.may_have_its_code(self, entry: Entry, earlier: Rulebook) -> Bool {
 }
 
 fn State.is_numbered_in_order(self) -> Bool {
-  claim if result { @is_valid() }
+  claim if result { @has_no_gaps() }
 
   numbers = @editions.all().keys()
   for at, number in numbers {
@@ -147,6 +202,15 @@ fn State.is_numbered_in_order(self) -> Bool {
 
   prove every number in 1..=numbers.size { numbers[number - 1] == number }
   true
+}
+
+fn State.are_announcements_in_place(self) -> Bool {
+  claim if result { @announcements_fit() }
+
+  newest = @editions.size()
+  @announcements.all().to_list().all(((number, announced)) => {
+    2 <= number <= newest and (announced.stage is not :upcoming or number == newest)
+  })
 }
 
 // This asks nobody's permission. main.stet lists the functions that may call it.
@@ -192,6 +256,10 @@ pub State is saved_state.Stored {
       "the editions are numbered from 1, with no gaps",
       after.is_numbered_in_order(),
     )
+    checks.guard_rule(
+      "the first edition starts at once, and only the newest can be upcoming",
+      after.are_announcements_in_place(),
+    )
     proved require if before.is_valid() and checks.have_passed() { after.is_valid() }
   }
 
@@ -199,7 +267,7 @@ pub State is saved_state.Stored {
   // nothing is saved. state.tests breaks each of them on purpose.
   fn rules(before: State, after: State, edit tx: saved_state.Tx) {
     // A new table won't compile until it's listed here. Give it a rule, or write `name: _`.
-    State { names, sponsors, rulebook, editions, shortlists } = after
+    State { names, sponsors, rulebook, editions, announcements, shortlists } = after
 
     only_own_name = names.all_changes(before.names, (member_id, _, _) => member_id == tx.user_id)
     tx.guard_rule(
@@ -256,6 +324,31 @@ pub State is saved_state.Stored {
     kept_history = tx.keeps_rule("an edition follows the last, and never changes", only_adds_next)
     proved require kept_history
 
+    dates_are_fixed = announcements.all_changes(before.announcements, (number, earlier, later) => {
+      later is some(announced) and match earlier {
+        none => number > before.editions.size() and announced.stage_at(tx.now) is :upcoming
+        some(was) => announced.starts_on == was.starts_on
+      }
+    })
+
+    kept_dates = tx.keeps_rule(
+      "a start date is set ahead, with its edition, and never changes",
+      dates_are_fixed,
+    )
+    proved require kept_dates
+
+    stages_follow = announcements.all_changes(before.announcements, (_, earlier, later) => {
+      stage = earlier?.stage_at(tx.now) else return true
+      later?.stage == stage
+        or (stage is :upcoming and later?.stage == :cancelled and tx.role >= Role.manager.rank())
+    })
+
+    kept_stages = tx.keeps_rule(
+      "an edition starts on its date, unless a manager has cancelled it before then",
+      stages_follow,
+    )
+    proved require kept_stages
+
     // catalog_of is proved to offer each approved combination once, and nothing else.
     is_from_draft = editions.all_changes(before.editions, (_, _, edition) => {
       edition?.catalog == catalog_of(before.unguarded_draft())
@@ -266,11 +359,11 @@ pub State is saved_state.Stored {
 
     // The changes are public too, and this way they can only tell what the two tables do.
     has_true_changes = editions.all_changes(before.editions, (_, _, edition) => {
-      edition is some(new) and new.changes == changes.between(before.published(), new.catalog)
+      edition is some(new)
+        and new.changes == changes.between(before.table_in_force(tx.now), new.catalog)
     })
 
-    kept_changes =
-      tx.keeps_rule("an edition's changes are from the one before it", has_true_changes)
+    kept_changes = tx.keeps_rule("an edition's changes are from the one in force", has_true_changes)
     proved require kept_changes
   }
 }

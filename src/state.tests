@@ -140,7 +140,7 @@ test "a new edition has just what the draft approves" {
   expect not is_allowed("mia", :manager, current => current.editions.put(2, edition))
 }
 
-test "an edition's changes are from the one before it" {
+test "an edition's changes are from the one in force" {
   var edition = sample_edition()
   match each("from nothing", "false loss", "drafted") {
     "from nothing" => edition.changes = changes.between(Catalog {}, edition.catalog)
@@ -149,6 +149,78 @@ test "an edition's changes are from the one before it" {
   }
 
   expect not is_allowed("mia", :manager, current => current.editions.put(2, edition))
+}
+
+fn april(day: time.Day) -> time.Date { time.Date.of(2027, 4, day) else never }
+
+// The sample is edition 1, and was announced again as edition 2, for 2 April.
+fn with_second_at(stage: Stage) -> State {
+  var saved = State {}
+  saved.rulebook.put(plant, Private(plant, sample.rulebook()))
+  for number in 1..=2 { saved.editions.put(number, sample_edition()) }
+  saved.announcements.put(2, Announcement { starts_on: april(2), stage })
+  saved
+}
+
+test "an edition is in force from midnight on its start date, unless it's cancelled" {
+  midnight = april(2).start_of_day()
+  expect [midnight - 1ms, midnight].map(now => with_second_at(:upcoming).number_in_force(now))
+    == [1, 2]
+  expect with_second_at(:cancelled).number_in_force(midnight) == 1
+
+  // Once its start is saved, a clock that's put back doesn't undo it.
+  expect with_second_at(:started).number_in_force(midnight - 1ms) == 2
+}
+
+fn passes(before: State, role: Role, day: time.Day, make_edit: fn(edit State)) -> Bool {
+  var after = copy before, tx = saved_state.fake_tx("mia", april(day).start_of_day(), role.rank())
+  make_edit(edit after)
+  saved_state.run_rules(before, after, edit tx)
+  tx.broken_rule is none
+}
+
+test "a start date is set ahead, with its edition, and never changes" {
+  day: time.Day = each(3, 4)
+  announced = Announcement { starts_on: april(day) }
+  is_added = passes(with_second_at(:started), :manager, 3, current => {
+    current.editions.put(3, sample_edition())
+    current.announcements.put(3, announced)
+  })
+
+  expect is_added == (day == 4)
+  var saved = with_second_at(:upcoming)
+  expect not passes(saved, :admin, 1, current => current.announcements.put(2, announced))
+  expect not passes(saved, :admin, 1, current => current.announcements.remove(2))
+  saved.announcements.remove(2)
+  expect not passes(saved, :admin, 1, current => current.announcements.put(2, announced))
+}
+
+test "an edition starts on its date, unless a manager has cancelled it before then" {
+  (from, to, role) = (each(Stage.all), each(Stage.all), each(Role.staff, :manager))
+  day: time.Day = each(1, 2)
+  if from == to { return }
+  is_accepted = passes(with_second_at(from), role, day, current => {
+    current.announcements.put(2, Announcement { starts_on: april(2), stage: to })
+  })
+
+  expect is_accepted
+    == ((from, to, day, role) is (:upcoming, :started, 2, _) | (:upcoming, :cancelled, 1, :manager))
+}
+
+// Returns whether a build would start on three editions, of which this one was announced.
+fn may_be_announced(number: Int, stage: Stage) -> Bool {
+  var saved = State {}
+  for each_number in 1..=3 { saved.editions.put(each_number, sample_edition()) }
+  saved.announcements.put(number, Announcement { starts_on: april(2), stage })
+  saved.are_announcements_in_place()
+}
+
+test may_be_announced {
+  1, :started   => false
+  2, :upcoming  => false
+  2, :cancelled => true
+  3, :upcoming  => true
+  4, :cancelled => false
 }
 
 test "only its owner can change a list of saved zippers" {

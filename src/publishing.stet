@@ -1,20 +1,36 @@
-// Previewing the draft's table, and publishing it.
+// Previewing the draft's table, and publishing it at once or for a start date.
 import calls { Seen }
+import time
 import server/backend { Now, Tx, User }
+import server/jobs
 import ../share/catalog { Catalog, combination_count, zippers_of }
 import ../share/choices { Choice }
+import ../share/dates { day_text, starts_sooner, Upcoming }
 import ../share/rows { Combination, once_if, times_offered }
 import ./access
 import ./causes { Tally }
 import ./changes { Changes }
 import ./roles { Role }
-import ./state { Edition, State }
+import ./state { Announcement, database, Edition, State }
 import ./typesetting { catalog_of, is_approved }
 
 pub type EditionNote = state.EditionNote
 
-// All that a manager's decision rests on. The number stands for the edition that it would replace.
-pub data Proposal { number: Int, catalog: Catalog }
+pub data Dated { number: Int, starts_on: time.Date }
+
+// All that a manager's decision rests on. `number` changes when an edition is published, `in_force`
+// when one starts, and `upcoming` when one is cancelled.
+pub data Proposal { number: Int, in_force: Int, upcoming: Dated?, catalog: Catalog }
+
+fn proposal_of(db: State, now: Moment, take catalog: Catalog) -> Proposal {
+  Proposal {
+    number: db.editions.size() + 1,
+    in_force: db.number_in_force(now),
+    upcoming: db.upcoming(now)
+      .map(next => Dated { number: next.number, starts_on: next.starts_on }),
+    catalog,
+  }
+}
 
 pub data Preview {
   proposal: Proposal,
@@ -22,6 +38,8 @@ pub data Preview {
   loss_causes: List<Tally>,
   // How many of the lost zippers are on someone's list.
   saved_losses: Int,
+  // How many of them have a last order date, which an earlier start would cut short.
+  dated_losses: Int,
   drafting: List<Choice>,
   // These are ready, but no approved combination has them.
   stranded: List<Choice>,
@@ -41,6 +59,12 @@ fn obstacle_to(proposed: Catalog, published: Catalog) -> Text? {
   }
 }
 
+// How many of the `lost` zippers have a last order date.
+fn count_dated(lost: Catalog, upcoming: Upcoming?) -> Int {
+  next = upcoming else return 0
+  lost.combinations().count(zipper => not next.catalog.offers(zipper))
+}
+
 // How often the table that buyers have now offers it.
 spec fn times_in_print(db: State, now: Moment, c: Combination) -> Int {
   times_offered(db.table_in_force(now).rows, c)
@@ -49,8 +73,7 @@ spec fn times_in_print(db: State, now: Moment, c: Combination) -> Int {
 export query preview(user: User, db: State, now: Now) -> Preview {
   claim succeeds == (user.role >= Role.staff.rank())
   claim if succeeds {
-    result.proposal
-        == Proposal { number: db.editions.size() + 1, catalog: catalog_of(db.unguarded_draft()) }
+    result.proposal == proposal_of(db, now, catalog_of(db.unguarded_draft()))
       and result.changes == changes.between(db.table_in_force(now), result.proposal.catalog)
   }
 
@@ -71,13 +94,14 @@ export query preview(user: User, db: State, now: Now) -> Preview {
   Preview {
     loss_causes: causes.tally(book, difference.lost.combinations()),
     saved_losses: access.saver_counts(db, user).count(it => difference.lost.offers(it.0)),
+    dated_losses: count_dated(difference.lost, db.upcoming(now)),
     changes: difference,
     drafting: left_out.filter(entry => not entry.is_ready).map(entry => entry.choice),
     stranded: left_out.filter(entry => entry.is_ready).map(entry => entry.choice),
     obstacle: obstacle_to(proposed, published),
     is_up_to_date: proposed == published,
     may_publish: access.may_publish(user),
-    proposal: Proposal { number: db.editions.size() + 1, catalog: proposed },
+    proposal: proposal_of(db, now, proposed),
   }
 }
 
@@ -104,62 +128,145 @@ export query totals(user: User, db: State, now: Now) -> Totals {
   }
 }
 
-// `seen` comes from the browser, so it's only compared. What's saved is made from the draft.
+const max_days_ahead = 365
+
+fn check_start(starts_on: time.Date, now: Moment, proposal: Proposal, upcoming: Upcoming?) {
+  if proposal.number == 1 {
+    fail calls.invalid("The first edition must start at once.", field: "starts_on")
+  }
+
+  latest = now + 24h * max_days_ahead
+  if not (now < starts_on.start_of_day() <= latest) {
+    (first, last) = (day_text(time.date(now + 24h)), day_text(time.date(latest)))
+    fail calls.invalid("Choose a start date from {first} to {last} (UTC).", field: "starts_on")
+  }
+
+  if upcoming is some(next) and next.starts_on == starts_on and next.catalog == proposal.catalog {
+    fail calls.invalid(
+      "Edition {next.number} already has this table, for that date.",
+      field: "starts_on",
+    )
+  }
+}
+
+// Whether it has a last order date, and the draft drops it too.
+spec fn is_dated_loss(db: State, now: Moment, c: Combination) -> Bool {
+  times_in_print(db, now, c) > 0
+    and db.upcoming(now) is some(next)
+    and times_offered(next.catalog.rows, c) == 0
+    and not is_approved(db.unguarded_draft(), c)
+}
+
+// `seen` comes from the browser, so it's only compared. What's saved is made from the draft. With
+// no `starts_on`, the edition starts at once.
 export mutation publish(
   user: User,
   edit db: State,
   edit tx: Tx,
   seen: Seen<Proposal>,
   note: EditionNote,
+  starts_on: time.Date? = none,
+  may_cut_short: Bool = false,
 ) -> Int {
-  spec next = Proposal {
-    number: (old db).editions.size() + 1,
-    catalog: catalog_of((old db).unguarded_draft()),
-  }
+  spec at = old tx.now
+  spec table = catalog_of((old db).unguarded_draft())
+  spec announced = (old db).upcoming(at)
+  spec is_date_allowed = starts_on is none
+    or (starts_on is some(day)
+      and (old db).editions.size() > 0
+      and at < day.start_of_day() <= at + 8_760h
+      and (announced?.starts_on != day or announced?.catalog != table))
+  spec cuts_short = announced is some(next)
+    and starts_sooner(starts_on, next.starts_on)
+    and any c: Combination { is_dated_loss(old db, at, c) }
 
   // It's accepted from a manager whose preview is up to date, if there's something new to offer.
   claim succeeds
     == (user.role >= Role.manager.rank()
-      and seen.value == next
-      and not next.catalog.rows.is_empty()
-      and next.catalog != (old db).table_in_force(old tx.now))
+      and seen.value == proposal_of(old db, at, table)
+      and not table.rows.is_empty()
+      and table != (old db).table_in_force(at)
+      and is_date_allowed
+      and (may_cut_short or not cuts_short))
 
   // Buyers never get a table that the manager didn't see, or one that was compared with another.
   claim if succeeds {
     result == seen.value.number
       and db.editions.row(result) is some(saved)
       and saved.catalog == seen.value.catalog
-      and saved.changes == changes.between((old db).table_in_force(old tx.now), seen.value.catalog)
+      and saved.changes == changes.between((old db).table_in_force(at), seen.value.catalog)
       and saved.note == note
       and saved.publisher_id == user.id
   }
 
-  claim if succeeds and (old db).is_valid() { db.is_newest(result) }
+  claim if succeeds and (old db).is_valid() {
+    db.is_newest(result) and db.announcements.row(result)?.starts_on == starts_on
+  }
+
   claim if fails { identical(db, old db) }
 
-  (published, proposed) =
-    (db.table_in_force(tx.now), catalog_of(access.rulebook_to_publish(db, user)))
-  number = db.editions.size() + 1
+  proposed = catalog_of(access.rulebook_to_publish(db, user))
+  (published, upcoming) = (db.table_in_force(tx.now), db.upcoming(tx.now))
+  proposal = proposal_of(db, tx.now, proposed)
+  number = proposal.number
   if seen.value.number != number {
     fail calls.invalid(
       "Someone has published since you previewed this. Look over the preview again."
     )
   }
 
+  if seen.value.in_force != proposal.in_force or seen.value.upcoming != proposal.upcoming {
+    fail calls.invalid(
+      "An edition has started or been cancelled since you previewed this. Look over the preview again."
+    )
+  }
+
   seen.check_unchanged(
-    Proposal { number, catalog: proposed },
+    proposal,
     message: "The draft has changed since you previewed it. Look over the preview again.",
   )
   if obstacle_to(proposed, published) is some(why) { fail calls.invalid(why) }
+  if starts_on is some(day) { check_start(day, tx.now, proposal, upcoming) }
+
+  difference = changes.between(published, proposed)
+  if upcoming is some(next) and starts_sooner(starts_on, next.starts_on) and not may_cut_short {
+    count = count_dated(difference.lost, upcoming)
+    if count > 0 {
+      fail calls.invalid(
+        "That would cut short {count.with_noun("last order date", "last order dates")}, which you have to confirm."
+      )
+    }
+  }
 
   edition = Edition {
-    changes: changes.between(published, proposed),
+    changes: difference,
     catalog: proposed,
     note,
     published_at: tx.now,
     publisher_id: user.id,
   }
 
+  cancel_unless_started(edit db, number - 1, tx.now)
   db.editions.insert(number, edition)
+  if starts_on is some(day) {
+    db.announcements.insert(number, Announcement { starts_on: day })
+  }
+
   number
+}
+
+fn cancel_unless_started(edit db: State, number: Int, now: Moment) {
+  _ = db.announcements.update(number, announced => {
+    announced.stage = if announced.stage_at(now) is :started { :started } else { :cancelled }
+  })
+}
+
+// Nothing waits for this, since every call looks at the clock. Saving a start brings open pages up
+// to date, and keeps the edition in force if the clock is then put back.
+pub fn save_each_start() {
+  jobs.when_due(database, db => db.announcements.times(it => it.start), save_start)
+}
+
+fn save_start(edit db: State, edit tx: Tx, number: Int) {
+  _ = db.announcements.update(number, announced => { announced.stage = announced.stage_at(tx.now) })
 }

@@ -7,6 +7,7 @@ import server/saved_state
 import server/store
 import ../share/catalog { Catalog }
 import ../share/choices { Choice, Code }
+import ../share/dates { Upcoming }
 import ../share/rows { Combination }
 import ./changes { Changes }
 import ./roles { Role }
@@ -55,6 +56,14 @@ pub fn Announcement.stage_at(self, now: Moment) -> Stage {
   if @stage is :upcoming and @starts_on.start_of_day() <= now { :started } else { @stage }
 }
 
+pub data AnnouncementIndexes { start: store.Due }
+
+pub AnnouncementIndexes is store.Indexes<Int, Announcement> {
+  fn add_keys(edit self, _number: Int, announced: Announcement) {
+    if announced.stage is :upcoming { @start.add(announced.starts_on.start_of_day()) }
+  }
+}
+
 pub type Label = Text where it.char_count() <= 60, "Keep the label to 60 characters."
 
 // `edition` is the one that was in force when this was saved.
@@ -82,7 +91,7 @@ pub type State {
   pub editions: store.Table<Int, Edition, store.InMemory, EditionIndexes> = store.Table(),
 
   // By edition's number. An edition that has none started when it was published.
-  pub announcements: store.Table<Int, Announcement> = store.Table(),
+  pub announcements: store.Table<Int, Announcement, store.InMemory, AnnouncementIndexes> = store.Table(),
   pub shortlists: store.Table<Text, Private<Shortlist>> = store.Table(),  // by user id
 }
 
@@ -152,6 +161,30 @@ pub fn State.table_in_force(self, now: Moment) -> Catalog {
   claim if @editions.size() == 0 { result == Catalog {} }
 
   @editions.get(@number_in_force(now))?.catalog else Catalog {}
+}
+
+pub spec fn State.is_upcoming(self, number: Int, now: Moment) -> Bool {
+  @announcements.row(number) is some(announced)
+    and announced.stage is :upcoming
+    and now < announced.starts_on.start_of_day()
+}
+
+pub fn State.upcoming(self, now: Moment) -> Upcoming? {
+  claim if @is_valid() {
+    every number: Int { @is_upcoming(number, now) == (result?.number == number) }
+  }
+
+  claim if result is some(next) {
+    @editions.row(next.number)?.catalog == next.catalog
+      and @announcements.row(next.number)?.starts_on == next.starts_on
+  }
+
+  number = @editions.size()
+  announced = try @announcements.get(number)
+  if announced.stage_at(now) is not :upcoming { return none }
+  catalog = @editions.read(number, edition => copy edition.catalog)
+    else panic("only an edition is announced")
+  Upcoming { number, starts_on: announced.starts_on, catalog }
 }
 
 spec fn State.edition_has(self, number: Int, code: Code) -> Bool {

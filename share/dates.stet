@@ -1,0 +1,16 @@
+// The upcoming edition, and the dates that it gives to zippers. Every date is in UTC.
+import time
+import ./catalog { Catalog }
+
+pub data Upcoming { number: Int, starts_on: time.Date, catalog: Catalog }
+
+// `start` is none for an edition that starts at once.
+pub fn starts_sooner(start: time.Date?, announced: time.Date) -> Bool {
+  day = start else return true
+  day.start_of_day() < announced.start_of_day()
+}
+
+// Gives "1 April 2027", whoever reads it.
+pub fn day_text(day: time.Date) -> Text {
+  "{day.day} {time.month_names[day.month - 1]} {day.year}"
+}

@@ -1,0 +1,157 @@
+// Publishing an edition ahead of its start date.
+import time
+import server/scenarios { TestClient, anonymous, checkpoint, kill, move_clock, start, wait }
+import ../../share/catalog { combination_count }
+import ../../share/clashes { Pair }
+import ../account { joined, signed_in }
+import ../draft { add_clash, enter_small_range, staff_member }
+import ../editions
+import ../main { play }
+import ../publishing { in_print, manager, previewed, publish_draft, with_sample_edition }
+import ../shortlist { buyer_of_a_parka, save_zippers, Standing, zipper }
+
+with scenarios
+
+pub fn date(text: Str) -> time.Date { time.Date.parse(text) else never }
+
+// A session lasts 30 days, so people may have to sign in again afterward.
+pub fn wait_until(moment: Str) {
+  wait(Duration.from_ms((time.parse(moment) else never).ms() - checkpoint().at))
+}
+
+pub data Cast { mia: TestClient, bo: TestClient, cy: TestClient }
+
+// The sample is in force. Bo has saved a waterproof zipper for a parka, and both buyers have saved
+// a black one. The draft drops Waterproof and adds High-visibility.
+pub fn with_waterproof_going() -> Cast {
+  (mia, bo, cy) = (with_sample_edition(), buyer_of_a_parka(), joined("cy"))
+  save_zippers(bo, ["C5-BK-AL-NI"])
+  save_zippers(cy, ["C5-BK-AL-NI"])
+  mia.send(Server.draft.set_ready("WP", false))
+  mia.send(Server.draft.set_ready("HV", true))
+  Cast { mia, bo, cy }
+}
+
+pub fn announce(publisher: TestClient, day: Str = "2027-04-01") {
+  _ = publisher.send(Server.publishing.publish(previewed(publisher), "", date(day)))
+}
+
+pub fn standing_of(buyer: TestClient, order_code: Str) -> Standing? {
+  buyer.send(Server.shortlist.mine())
+    .first_where(it => it.combination == zipper(order_code))?.standing
+}
+
+fn in_force() -> (Int, Int) {
+  (in_print().number, combination_count(in_print().catalog.rows))
+}
+
+test "a start date is from tomorrow to 365 days ahead, and only a manager gives one" {
+  play(() => {
+    (mia, sam) = (with_waterproof_going().mia, staff_member())
+    totals = mia.send(Server.publishing.totals())
+    expect (totals.zippers, totals.gained, totals.lost) == (192, 32, 21)
+    for day in ["0000-01-01", "2027-03-01", "2028-03-01", "9999-12-31"] {
+      expect announce(mia, day) fails e
+        and e.message == "Choose a start date from 2 March 2027 to 29 February 2028 (UTC)."
+    }
+
+    expect announce(sam) fails e and e.kind is :forbidden
+    announce(mia, each("2027-03-02", "2028-02-29"))
+    expect in_force() == (1, 181)
+    expect combination_count(anonymous().send(Server.editions.numbered(2)).edition.catalog.rows)
+      == 192
+  })
+}
+
+test "the first edition must start at once" {
+  play(() => {
+    mia = manager()
+    enter_small_range(mia)
+    expect announce(mia) fails e and e.message == "The first edition must start at once."
+  })
+}
+
+test "an edition starts at midnight, even if the server is down, and that outdates a preview" {
+  play(() => {
+    announce(with_waterproof_going().mia)
+    add_clash(signed_in("mia"), "RD", "GM")
+    wait_until("2027-03-31T23:59:00Z")
+    (mia, bo) = (signed_in("mia"), signed_in("bo"))
+    expect in_force() == (1, 181) and standing_of(bo, "C5-WP-AL-NI") == :available
+    seen = previewed(mia)
+
+    kill()
+    wait(2m)
+    start([])
+    expect in_force() == (2, 192) and in_print().catalog.offers(zipper("C5-RD-AL-GM"))
+    expect standing_of(bo, "C5-WP-AL-NI") == :withdrawn
+    expect mia.send(Server.publishing.publish(seen, "", none, true)) fails e
+      and e.message.starts_with("An edition has started")
+    totals = mia.send(Server.publishing.totals())
+    expect (totals.gained, totals.lost) == (0, 12)
+  })
+}
+
+test "an edition that has started stays in force if the clock is put back" {
+  play(() => {
+    announce(with_waterproof_going().mia, "2027-03-02")
+    wait_until("2027-03-02T00:01:00Z")
+    move_clock(-1h)
+    expect in_force() == (2, 192)
+  })
+}
+
+test "a last order date is only cut short once the manager has confirmed that" {
+  play(() => {
+    Cast { mia, bo, .. } = with_waterproof_going()
+    announce(mia)
+    wait_until(each("2027-03-10T09:00:00Z", "2027-03-30T23:00:00Z"))
+    add_clash(mia, "RD", "GM")
+    totals = mia.send(Server.publishing.totals())
+    expect (totals.zippers, totals.gained, totals.lost) == (180, 32, 33)
+    expect mia.send(Server.publishing.preview()).dated_losses == 21
+    refusal = "That would cut short 21 last order dates, which you have to confirm."
+    expect publish_draft(mia) fails e and e.message == refusal
+    expect announce(mia, "2027-03-31") fails e and e.message == refusal
+
+    expect mia.send(Server.publishing.publish(previewed(mia), "", none, true)) == 3
+    expect in_force() == (3, 180) and standing_of(bo, "C5-WP-AL-NI") == :withdrawn
+    wait_until("2027-04-02T09:00:00Z")
+    expect in_force() == (3, 180)
+  })
+}
+
+test "publishing at once on a last order date cuts it short" {
+  play(() => {
+    mia = with_waterproof_going().mia
+    announce(mia, "2027-03-02")
+    expect publish_draft(mia) fails e and e.message.contains("cut short 21")
+  })
+}
+
+test "nothing needs confirming if the dated zippers stay, or go on the same date" {
+  play(() => {
+    mia = with_waterproof_going().mia
+    announce(mia)
+    add_clash(mia, "RD", "GM")
+    announce(mia)
+    mia.send(Server.draft.set_ready("WP", true))
+    expect mia.send(Server.publishing.preview()).dated_losses == 12
+    mia.send(Server.draft.set_clash(Pair("RD", "GM"), false, ""))
+    publish_draft(mia)
+    expect in_force() == (4, 213)
+  })
+}
+
+test "the upcoming table can be put off, but not repeated for the same date" {
+  play(() => {
+    mia = with_waterproof_going().mia
+    announce(mia)
+    expect announce(mia) fails e and e.message == "Edition 2 already has this table, for that date."
+    announce(mia, "2027-05-01")
+    wait_until("2027-04-15T09:00:00Z")
+    expect in_force() == (1, 181) and standing_of(signed_in("bo"), "C5-WP-AL-NI") == :available
+    wait_until("2027-05-01T00:00:00Z")
+    expect in_force() == (3, 192)
+  })
+}

@@ -28,6 +28,14 @@ pub fn rulebook_to_publish(db: State, user: User) -> Rulebook {
   rulebook(db, user)
 }
 
+pub fn check_may_cancel(user: User) {
+  claim succeeds == (user.role >= Role.manager.rank())
+
+  if not may_publish(user) {
+    fail calls.forbidden("Only a manager can cancel an edition.")
+  }
+}
+
 pub fn edit_rulebook<T>(
   edit db: State,
   user: User,

@@ -166,7 +166,7 @@ fn set_up_users(name: Str) -> Customer {
       (signed_out, "/_calls/account/my_name"),
       (gone, all_but_public),
       (copy clerk, only_for_admins),
-      (clerk, "/_calls/publishing/publish"),
+      (clerk, "/_calls/publishing/publish /_calls/publishing/cancel"),
     ],
     leavers: [(leaver, admin.new_call(Server.people.set_disabled(leaver_id, true)))],
   }

@@ -1,4 +1,4 @@
-// Previewing the draft's table, and publishing it at once or for a start date.
+// Previewing the draft's table, publishing it at once or for a start date, and cancelling that.
 import calls { Seen }
 import time
 import server/backend { Now, Tx, User }
@@ -253,6 +253,29 @@ export mutation publish(
   }
 
   number
+}
+
+// An edition never changes, so its number says all that the manager saw.
+export mutation cancel(user: User, edit db: State, edit tx: Tx, number: Int) {
+  claim if (old db).is_valid() {
+    succeeds == (user.role >= Role.manager.rank() and (old db).is_upcoming(number, old tx.now))
+  }
+
+  // It never comes into force, and nothing else changes.
+  claim if succeeds {
+    every at: Moment { not db.has_started(number, at) }
+  }
+
+  claim identical(db, State { ..old db, announcements: db.announcements })
+  claim db.announcements.differs_only_at(old db.announcements, number)
+  claim if fails { identical(db, old db) }
+
+  access.check_may_cancel(user)
+  if db.upcoming(tx.now)?.number != number {
+    fail calls.invalid("Edition {number} isn't upcoming, so it can't be cancelled.")
+  }
+
+  cancel_unless_started(edit db, number, tx.now)
 }
 
 fn cancel_unless_started(edit db: State, number: Int, now: Moment) {

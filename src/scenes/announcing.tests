@@ -1,10 +1,11 @@
 // Publishing an edition ahead of its start date.
+import tasks
 import time
 import server/scenarios { TestClient, anonymous, checkpoint, kill, move_clock, start, wait }
 import ../../share/catalog { combination_count }
 import ../../share/clashes { Pair }
 import ../account { joined, signed_in }
-import ../draft { add_clash, enter_small_range, staff_member }
+import ../draft { add_clash, delete_choices, enter_small_range, staff_member }
 import ../editions
 import ../main { play }
 import ../publishing { in_print, manager, previewed, publish_draft, with_sample_edition }
@@ -87,6 +88,8 @@ test "an edition starts at midnight, even if the server is down, and that outdat
     expect standing_of(bo, "C5-WP-AL-NI") == :withdrawn
     expect mia.send(Server.publishing.publish(seen, "", none, true)) fails e
       and e.message.starts_with("An edition has started")
+    expect mia.send(Server.publishing.cancel(2)) fails e
+      and e.message == "Edition 2 isn't upcoming, so it can't be cancelled."
     totals = mia.send(Server.publishing.totals())
     expect (totals.gained, totals.lost) == (0, 12)
   })
@@ -153,5 +156,67 @@ test "the upcoming table can be put off, but not repeated for the same date" {
     expect in_force() == (1, 181) and standing_of(signed_in("bo"), "C5-WP-AL-NI") == :available
     wait_until("2027-05-01T00:00:00Z")
     expect in_force() == (3, 192)
+  })
+}
+
+test "a cancelled edition keeps its number and its codes, and never comes into force" {
+  play(() => {
+    mia = with_waterproof_going().mia
+    announce(mia)
+    (seen, draft_before) = (previewed(mia), mia.send(Server.draft.overview()))
+    expect staff_member().send(Server.publishing.cancel(2)) fails e and e.kind is :forbidden
+    mia.send(Server.publishing.cancel(2))
+    expect mia.send(Server.draft.overview()) == draft_before
+    for number in 0..=3 {
+      expect mia.send(Server.publishing.cancel(number)) fails e and e.kind is :invalid
+    }
+
+    expect mia.send(Server.publishing.publish(seen, "")) fails e
+      and e.message.starts_with("An edition has started or been cancelled")
+
+    wait_until("2027-04-02T09:00:00Z")
+    expect in_force() == (1, 181) and standing_of(signed_in("bo"), "C5-WP-AL-NI") == :available
+    later = signed_in("mia")
+    delete_choices(later, ["HV"])
+    expect later.send(Server.draft.add_choice(:finish, :gold, "HV", "Heavy gilt", "")) fails e
+      and e.message.starts_with("HV is still the code for High-visibility")
+
+    publish_draft(later)
+    expect in_force() == (3, 160)
+    difference = anonymous().send(Server.editions.numbered(3)).changes
+    expect (combination_count(difference.gained.rows), combination_count(difference.lost.rows))
+      == (0, 21)
+    expect difference.dropped.map(choice => choice.code) == ["WP"]
+  })
+}
+
+test "of a cancelling and a publishing at the same time, just one is accepted" {
+  play(() => {
+    (mia, max) = (with_waterproof_going().mia, manager("max"))
+    announce(mia)
+    postponing = Server.publishing.publish(previewed(mia), "", date("2027-05-01"))
+    simulate(only: [], () => {
+      replies = tasks.map_index(2, i => {
+        if i == 0 { mia.post_call(postponing) } else { max.post_call(Server.publishing.cancel(2)) }
+      })
+
+      expect replies.count(reply => reply.status() == 200) == 1
+      expect anonymous().send(Server.editions.history()).size
+        == if replies[0].status() == 200 { 3 } else { 2 }
+    })
+  })
+}
+
+test "a cancelling at midnight either keeps the edition from starting, or is refused" {
+  moment = each("2027-03-01T23:59:59.990Z", "2027-03-02T00:00:00Z")
+  play(() => {
+    mia = with_waterproof_going().mia
+    announce(mia, "2027-03-02")
+    wait_until(moment)
+    simulate(only: [], () => {
+      is_cancelled = mia.post_call(Server.publishing.cancel(2)).status() == 200
+      wait(1m)
+      expect in_print().number == if is_cancelled { 1 } else { 2 }
+    })
   })
 }

@@ -1,17 +1,32 @@
 // What has been published, which anyone may read.
 import calls
+import time
 import server/backend { Now, User }
 import ../share/catalog { Catalog, combination_count }
+import ../share/dates { Upcoming }
 import ./access
 import ./changes { Changes }
 import ./roles { Role }
 import ./state { Edition, State }
 
-pub data PublicEdition { number: Int, published_at: Moment, catalog: Catalog }
+pub type Status = upcoming | in_force | replaced | cancelled
+
+pub data PublicEdition {
+  number: Int,
+  published_at: Moment,
+  starts_on: time.Date,
+  status: Status,
+  number_in_force: Int,
+  catalog: Catalog,
+  // Only the edition in force has this, so that a page never pairs two that don't belong together.
+  upcoming: Upcoming?,
+}
 
 pub data Summary {
   key number: Int,
   published_at: Moment,
+  starts_on: time.Date,
+  status: Status,
   publisher: Text?,
   note: Text,
   zipper_count: Int,
@@ -19,10 +34,46 @@ pub data Summary {
   lost: Int,
 }
 
-pub data Record { edition: PublicEdition, note: Text, changes: Changes, latest_number: Int }
+// The changes are from the edition `compared_with`, which the first doesn't have.
+pub data Record { edition: PublicEdition, note: Text, changes: Changes, compared_with: Int? }
 
-fn shown(number: Int, saved: Edition) -> PublicEdition {
-  PublicEdition { number, published_at: saved.published_at, catalog: saved.catalog }
+// The rule in NOTES.md, in terms of the saved editions.
+spec fn has_status(db: State, now: Moment, number: Int, shown: Status) -> Bool {
+  match shown {
+    :upcoming => db.is_upcoming(number, now)
+    :in_force => db.is_in_force(number, now)
+    :replaced => db.has_started(number, now) and not db.is_in_force(number, now)
+    :cancelled => db.announcements.row(number)?.stage == :cancelled
+  }
+}
+
+fn status(db: State, now: Moment, number: Int) -> Status {
+  claim if db.is_valid() and db.editions.row(number) is not none {
+    has_status(db, now, number, result)
+  }
+
+  match db.stage(number, now) {
+    :upcoming => :upcoming
+    :cancelled => :cancelled
+    :started => if number == db.number_in_force(now) { :in_force } else { :replaced }
+  }
+}
+
+fn start_date(db: State, number: Int, saved: Edition) -> time.Date {
+  db.announcements.get(number)?.starts_on else time.date(saved.published_at)
+}
+
+fn shown(db: State, now: Moment, number: Int, saved: Edition) -> PublicEdition {
+  number_in_force = db.number_in_force(now)
+  PublicEdition {
+    number,
+    published_at: saved.published_at,
+    starts_on: start_date(db, number, saved),
+    status: status(db, now, number),
+    number_in_force,
+    catalog: saved.catalog,
+    upcoming: if number == number_in_force { db.upcoming(now) } else { none },
+  }
 }
 
 // The latest edition to have started, which is the one in force.
@@ -34,15 +85,17 @@ export query latest(_user: User?, db: State, now: Now) -> PublicEdition? by anyo
         and db.editions.row(edition.number) is some(saved)
         and edition.catalog == saved.catalog
         and edition.published_at == saved.published_at
+        and edition.status is :in_force
+        and edition.upcoming == db.upcoming(now)
       none => every number: Int { db.editions.row(number) is none }
     }
   }
 
   number = db.number_in_force(now)
-  shown(number, try db.editions.get(number))
+  shown(db, now, number, try db.editions.get(number))
 }
 
-export query history(user: User?, db: State) -> List<Summary> by anyone {
+export query history(user: User?, db: State, now: Now) -> List<Summary> by anyone {
   // Only staff are told who published an edition.
   claim if succeeds and any summary in result { summary.publisher is not none } {
     user is some(known) and known.role >= Role.staff.rank()
@@ -53,6 +106,8 @@ export query history(user: User?, db: State) -> List<Summary> by anyone {
     Summary {
       number: row.key(),
       published_at: saved.published_at,
+      starts_on: start_date(db, row.key(), saved),
+      status: status(db, now, row.key()),
       publisher: access.publisher_name(db, user, saved),
       note: saved.note,
       zipper_count: combination_count(saved.catalog.rows),
@@ -70,13 +125,16 @@ export query numbered(_user: User?, db: State, now: Now, number: Int) -> Record 
       and result.changes == saved.changes
   }
 
-  claim if succeeds and db.is_valid() { db.is_in_force(result.latest_number, now) }
+  claim if succeeds and db.is_valid() {
+    db.is_in_force(result.edition.number_in_force, now)
+      and has_status(db, now, number, result.edition.status)
+  }
 
   saved = db.editions.get(number) else fail calls.not_found("There's no edition {number}.")
   Record {
-    edition: shown(number, saved),
+    edition: shown(db, now, number, saved),
     note: saved.note,
     changes: saved.changes,
-    latest_number: db.number_in_force(now),
+    compared_with: db.last_started(number - 1, now),
   }
 }

@@ -28,13 +28,13 @@ pub fn latest_ignores_draft(edit db: State, user: User?, now: Now, other: Rulebo
   proof_only(identical(before, after))
 }
 
-pub fn history_ignores_draft(edit db: State, user: User?, other: Rulebook) -> ProofOnly<Bool>
+pub fn history_ignores_draft(edit db: State, user: User?, now: Now, other: Rulebook) -> ProofOnly<Bool>
     fails nothing {
   claim result
 
-  before = outcome(() => editions.history(user, db))
+  before = outcome(() => editions.history(user, db, now))
   swap_draft(edit db, other)
-  after = outcome(() => editions.history(user, db))
+  after = outcome(() => editions.history(user, db, now))
   proof_only(identical(before, after))
 }
 

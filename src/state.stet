@@ -140,16 +140,21 @@ pub spec fn State.is_in_force(self, number: Int, now: Moment) -> Bool {
   @has_started(number, now) and every other: Int { other <= number or not @has_started(other, now) }
 }
 
+// The newest edition that has started, among those up to number `last`.
+pub fn State.last_started(self, last: Int, now: Moment) -> Int? {
+  for number in reverse 1..=last {
+    if @stage(number, now) is :started { return number }
+  }
+
+  none
+}
+
 // This is 0 until something is published.
 pub fn State.number_in_force(self, now: Moment) -> Int {
   claim 0 <= result <= @editions.size()
   claim if @is_valid() and @editions.size() > 0 { @is_in_force(result, now) }
 
-  for number in reverse 1..=@editions.size() {
-    if @stage(number, now) is :started { return number }
-  }
-
-  0
+  @last_started(@editions.size(), now) else 0
 }
 
 // This is empty until something is published.

@@ -1,7 +1,8 @@
 // The list of editions, and what changed in each.
-import locale
+import ../../share/dates { moment_text }
 import ../../src/editions
 import ./changes_view { ChangesView }
+import ./edition_status { Signpost, StatusLine }
 import ./layout { Shell }
 import ./table_screen { NothingPublished, Sheet }
 
@@ -15,25 +16,23 @@ view EditionsScreen() at "/editions" in Shell {
     <header>
       <hgroup>
         <h1>"Editions"</h1>
-        <p>"Every table that we've published, and what changed. Please order from the latest."</p>
+        <p>"Every table that we've published, and what changed. Please order from the one in force."</p>
       </hgroup>
     </header>
     <ol class="list">
-      for at, summary in @history { <EditionRow summary={summary} is_latest={at == 0}/> }
+      for summary in @history { <EditionRow summary={summary}/> }
     </ol>
   }
 }
 
-view EditionRow(summary: editions.Summary, is_latest: Bool) {
+view EditionRow(summary: editions.Summary) {
   <li>
     <div>
-      <h2 class="row">
-        <a href="/editions/{summary.number}">"Edition {summary.number}"</a>
-        if is_latest { <span class="badge primary">"Latest"</span> }
-      </h2>
+      <h2><a href="/editions/{summary.number}">"Edition {summary.number}"</a></h2>
+      <p><StatusLine status={summary.status} starts_on={summary.starts_on}/></p>
       if not summary.note.is_blank() { <p class="note">{summary.note}</p> }
       <small>
-        "{summary.zipper_count.with_noun("zipper", "zippers")} · {locale.date_time(summary.published_at)}"
+        "{summary.zipper_count.with_noun("zipper", "zippers")} · published {moment_text(summary.published_at)}"
         if summary.publisher is some(name) { " · by {name}" }
       </small>
     </div>
@@ -52,11 +51,16 @@ view ChangesScreen(number: Int) at "/editions/{number}" in Shell {
   <title>"Edition {number}"</title>
   <header>
     <hgroup>
-      <h1>"What changed in edition {number}"</h1>
-      <p>"Published {locale.date_time(@record.edition.published_at)}"</p>
+      <h1>"Changes in edition {number}"</h1>
+      <p>
+        "Published {moment_text(@record.edition.published_at)}"
+        if @record.compared_with is some(earlier) { " · compared with edition {earlier}" }
+      </p>
+      <p><StatusLine status={@record.edition.status} starts_on={@record.edition.starts_on}/></p>
     </hgroup>
     <a class="button" href="/editions/{number}/table">"See its whole table"</a>
   </header>
+  <Signpost edition={@record.edition}/>
   if not @record.note.is_blank() { <blockquote class="note">{@record.note}</blockquote> }
   <ChangesView difference={@record.changes}/>
 }
@@ -65,13 +69,5 @@ view EditionTable(number: Int) at "/editions/{number}/table" in Shell {
   live record = await Server.editions.numbered(number)
 
   <title>"Ordering table, edition {number}"</title>
-  if number < @record.latest_number {
-    <p class="alert warning">
-      <span>
-        "This edition has been replaced. Please order from "
-        <a href="/table">"edition {@record.latest_number}"</a>"."
-      </span>
-    </p>
-  }
   <Sheet edition={@record.edition}/>
 }

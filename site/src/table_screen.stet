@@ -1,9 +1,10 @@
 // The ordering table, laid out to be read on a screen or printed.
 import icons { Icon }
-import locale
 import ../../share/catalog { combination_count }
 import ../../share/choices { Part }
+import ../../share/dates { moment_text }
 import ../../src/editions { PublicEdition }
+import ./edition_status { Signpost, StatusLine }
 import ./layout { Shell }
 import ./rows_table { Named, RowsTable }
 
@@ -31,17 +32,23 @@ pub view Sheet(edition: PublicEdition) {
     <hgroup>
       <h1>"Zipper ordering table"</h1>
       <p>
-        "Edition {edition.number} · {locale.date_time(edition.published_at)} · "
+        "Edition {edition.number} · published {moment_text(edition.published_at)} · "
         "{@zippers} in {@listing.rows.size.with_noun("row", "rows")}"
       </p>
+      <p><StatusLine status={edition.status} starts_on={edition.starts_on}/></p>
     </hgroup>
     <button class="screen-only" on.click={Window.print()}>
       <Icon name={icons.printer}/>"Print"
     </button>
   </header>
+  <Signpost edition={edition}/>
   <p class="how-to">
     <strong>"Stay within one row, and take one choice from each column. "</strong>
-    "We can make every zipper that you get that way, and no others. To order, join the four codes"
+    if edition.status is :in_force {
+      "We can make every zipper that you get that way, and no others. To order, join the four codes"
+    } else {
+      "This edition lists every zipper that you get that way, and no others. An order code joins the four codes"
+    }
     if @listing.rows.first()?.combinations().first() is some(example) {
       ", as in "<code>{example.order_code()}</code>
     }

@@ -1,10 +1,11 @@
-import test_tabs { css }
-import server/scenarios { TestClient, anonymous }
+import test_tabs { css, open_blank_tab }
+import server/scenarios { TestClient, anonymous, becomes_true }
 import ../account { joined }
 import ../draft { add_clash, add_ready }
 import ../editions
 import ../main { play }
 import ../publishing { publish_draft, with_small_edition }
+import ./announcing { announce, wait_until, with_waterproof_going }
 import ./table { rows_shown }
 
 with scenarios, test_tabs
@@ -24,7 +25,7 @@ test "a visitor reads what each edition gained and lost" {
     _ = with_two_editions()
     tab = anonymous().open_tab("/editions")
     expect tab.texts(css("li a, li .badge"))
-      == ["Edition 2", "Latest", "4 gained", "2 lost", "Edition 1", "12 gained"]
+      == ["Edition 2", "In force", "4 gained", "2 lost", "Edition 1", "Replaced", "12 gained"]
     expect tab.texts(css("li small")).map(line => Text(line.cut(' ').0)) == ["14", "12"]
 
     tab.click("Edition 2")
@@ -54,5 +55,73 @@ test "only staff see who published an edition" {
     expect mia.open_tab("/editions").has_text(css("li small"), "by mia")
     expect anonymous().send(Server.editions.history())[0].publisher is none
     expect joined("bo").send(Server.editions.history())[0].publisher is none
+  })
+}
+
+test "the table in force points to the upcoming one, whose printout says when it starts" {
+  set_time_limit(2m)
+  play(() => {
+    announce(with_waterproof_going().mia)
+    tab = anonymous().open_tab("/table")
+    expect tab.has_text(css("hgroup"), "Edition 1") and tab.has_text(css("hgroup"), "181 zippers")
+    expect tab.is_visible("Edition 2 is upcoming, and replaces this one on 1 April 2027 (UTC).")
+    tab.click("Edition 2")
+    expect tab.texts(css(".change h2")) == ["21 zippers lost", "32 zippers gained"]
+    tab.click("See its whole table")
+    tab.set_printing(true)
+    expect tab.has_text(css("hgroup"), "192 zippers")
+    expect tab.is_visible("Upcoming from 1 April 2027 (UTC)")
+    expect tab.is_visible("This edition isn't in force yet. Please order from edition 1.")
+  })
+}
+
+test "every page of an edition gives its status and start date, in UTC, on screen and in print" {
+  set_time_limit(2m)
+  (zone, is_printing) = each(("America/Los_Angeles", false), ("Pacific/Kiritimati", true))
+  play(() => {
+    mia = with_waterproof_going().mia
+    announce(mia)
+    announce(mia, "2027-05-01")
+    mia.send(Server.publishing.cancel(3))
+    wait_until("2027-03-02T23:30:00Z")
+    publish_draft(mia)
+    add_clash(mia, "RD", "GM")
+    announce(mia, "2027-06-01")
+
+    statuses: List<Text> = [
+      "Replaced started on 1 March 2027 (UTC)",
+      "Cancelled was to start on 1 April 2027 (UTC)",
+      "Cancelled was to start on 1 May 2027 (UTC)",
+      "In force from 2 March 2027 (UTC)",
+      "Upcoming from 1 June 2027 (UTC)",
+    ]
+
+    tab = open_blank_tab()
+    tab.set_time_zone(zone)
+    tab.visit("/editions")
+    tab.set_printing(is_printing)
+    expect tab.texts(css(".edition-status")).reversed() == statuses
+    for at, status in statuses {
+      for page in ["", "/table"] {
+        tab.visit("/editions/{at + 1}{page}")
+        expect tab.is_visible(status)
+      }
+
+      expect tab.screen().contains("We can make") == status.starts_with("In force")
+    }
+
+    tab.visit("/editions/4")
+    expect tab.is_visible("Published 2 March 2027, 23:30 UTC · compared with edition 1")
+  })
+}
+
+test "a table that's open at midnight turns to the edition that starts then" {
+  play(() => {
+    announce(with_waterproof_going().mia, "2027-03-02")
+    wait_until("2027-03-01T23:59:00Z")
+    tab = anonymous().open_tab("/table")
+    expect tab.is_visible("In force from 1 March 2027 (UTC)")
+    expect becomes_true(75s, () => tab.is_visible("In force from 2 March 2027 (UTC)"))
+    expect tab.has_text(css("hgroup"), "192 zippers") and tab.count(css(".signpost")) == 0
   })
 }

@@ -27,6 +27,7 @@ pub data Summary {
   published_at: Moment,
   starts_on: time.Date,
   status: Status,
+  may_cancel: Bool,
   publisher: Text?,
   note: Text,
   zipper_count: Int,
@@ -108,6 +109,9 @@ export query history(user: User?, db: State, now: Now) -> List<Summary> by anyon
       published_at: saved.published_at,
       starts_on: start_date(db, row.key(), saved),
       status: status(db, now, row.key()),
+      may_cancel: user is some(known)
+        and access.may_publish(known)
+        and db.stage(row.key(), now) is :upcoming,
       publisher: access.publisher_name(db, user, saved),
       note: saved.note,
       zipper_count: combination_count(saved.catalog.rows),

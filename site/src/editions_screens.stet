@@ -1,6 +1,7 @@
 // The list of editions, and what changed in each.
 import ../../share/dates { moment_text }
 import ../../src/editions
+import ./cancel_button { CancelButton }
 import ./changes_view { ChangesView }
 import ./edition_status { Signpost, StatusLine }
 import ./layout { Shell }
@@ -36,6 +37,7 @@ view EditionRow(summary: editions.Summary) {
         if summary.publisher is some(name) { " · by {name}" }
       </small>
     </div>
+    if summary.may_cancel { <CancelButton number={summary.number}/> }
     if summary.gained > 0 {
       <span class="badge success">"{summary.gained.with_commas()} gained"</span>
     }

@@ -1,11 +1,14 @@
 // Where staff preview the next edition, and a manager publishes it.
 import calls
 import router
+import time
 import widgets/dialog
 import widgets/toasts
 import ../../share/catalog { combination_count }
+import ../../share/dates { day_text, starts_sooner }
 import ../../src/causes { Tally }
-import ../../src/publishing { EditionNote, Preview }
+import ../../src/publishing { Dated, EditionNote, Preview }
+import ./cancel_button { CancelButton }
 import ./changes_view { ChangesView, ChoiceList, zippers_in }
 import ./draft_layout { DraftLayout }
 import ./rows_table { RowsTable }
@@ -33,6 +36,7 @@ view ReviewScreen() at "/draft/review" in DraftLayout {
       </span>
     </p>
   }
+  if @preview.proposal.upcoming is some(next) { <UpcomingNotice next={next} preview={@preview}/> }
   <Publisher preview={@preview}/>
   if not @preview.loss_causes.is_empty() { <LossCauses tallies={@preview.loss_causes}/> }
 
@@ -77,27 +81,67 @@ view LossCauses(tallies: List<Tally>) {
   </section>
 }
 
+fn last_order_dates(count: Int) -> Text { count.with_noun("last order date", "last order dates") }
+
+view UpcomingNotice(next: Dated, preview: Preview) {
+  <div class="alert warning upcoming">
+    <p>
+      <a href="/editions/{next.number}">"Edition {next.number}"</a>
+      " is upcoming, from {day_text(next.starts_on)} (UTC). Publishing another would cancel it."
+      if preview.dated_losses > 0 {
+        " Starting before that day would cut short {last_order_dates(preview.dated_losses)}."
+      }
+    </p>
+    if preview.may_publish { <CancelButton number={next.number}/> }
+  </div>
+}
+
+// How many last order dates this start would cut short.
+fn count_cut_short(preview: Preview, starts_on: time.Date?) -> Int {
+  next = preview.proposal.upcoming else return 0
+  if starts_sooner(starts_on, next.starts_on) { preview.dated_losses } else { 0 }
+}
+
+fn consequences(preview: Preview, starts_on: time.Date?) -> Text {
+  (gained, lost) = (zippers_in(preview.changes.gained), zippers_in(preview.changes.lost))
+  when = starts_on.map(day => "on {day_text(day)} (UTC)") else "at once"
+  var words = "Buyers will gain {gained} and lose {lost}, {when}. "
+  if preview.proposal.upcoming is some(next) {
+    words.add("Edition {next.number} will be cancelled. ")
+  }
+
+  cut_short = count_cut_short(preview, starts_on)
+  if cut_short > 0 {
+    words.add("That cuts short {last_order_dates(cut_short)} that buyers have been given. ")
+  }
+
+  words + "An edition can't be changed once it's published."
+}
+
 view Publisher(preview: Preview) {
   live decision = calls.deciding_on(preview.proposal)
 
-  action publish(note: EditionNote) {
-    skip if running
+  fn publish(note: EditionNote, starts_on: time.Date?) {
+    cuts_short = count_cut_short(preview, starts_on) > 0
+    if not await dialog.confirm(
+      "Publish edition {preview.proposal.number}?",
+      detail: consequences(preview, starts_on),
+      accept: if cuts_short { "Cut them short and publish" } else { "Publish" },
+      is_destructive: cuts_short,
+    ) {
+      return
+    }
 
-    question = "Publish edition {preview.proposal.number}?"
-    (gained, lost) = (zippers_in(preview.changes.gained), zippers_in(preview.changes.lost))
-    detail =
-      "Buyers will gain {gained} and lose {lost}. An edition can't be changed once it's published."
-    if not await dialog.confirm(question, detail: detail, accept: "Publish") { return }
-    number = await Server.publishing.publish(@decision.seen, note)
+    number = await Server.publishing.publish(@decision.seen, note, starts_on, cuts_short)
     toasts.show("Edition {number} is published.", kind: :success)
-    router.push("/table")
+    router.push(if starts_on is none { "/table" } else { "/editions/{number}/table" })
   }
 
   if preview.obstacle is some(why) {
     <p class="alert">{why}</p>
   } else if preview.may_publish {
     // allow(unchecked-edit): The note is new, and the proposal is checked as a Seen.
-    <form class="card publisher" on.submit={publish(form)}>
+    <form class="card publisher" on.submit={await publish(form)}>
       <div>
         <label>
           "Note for buyers"
@@ -108,6 +152,14 @@ view Publisher(preview: Preview) {
           ></textarea>
         </label>
       </div>
+      if preview.proposal.number > 1 {
+        <div>
+          <label>
+            "Start date (UTC), or blank for at once"
+            <input name="starts_on" type="date"/>
+          </label>
+        </div>
+      }
       <button class="primary">"Publish edition {preview.proposal.number}"</button>
     </form>
   } else {

@@ -1,15 +1,18 @@
 import calls { Edit }
 import test_tabs { css }
-import server/scenarios { wait }
+import server/scenarios { anonymous, wait }
 import ../../share/choices { Details }
 import ../../share/clashes { Pair }
 import ../draft { add_clash, add_ready, enter_small_range, staff_member }
-import ../editions
+import ../editions { Status }
 import ../main { play }
 import ../publishing { in_print, manager, with_small_edition }
+import ./announcing { announce, wait_until, with_waterproof_going }
 import ./table { rows_shown }
 
 with scenarios, test_tabs
+
+const start_date = "Start date (UTC), or blank for at once"
 
 test "a manager previews the first edition and publishes it" {
   play(() => {
@@ -18,6 +21,7 @@ test "a manager previews the first edition and publishes it" {
     tab = mia.open_tab("/draft/review")
     expect tab.texts(css(".stats dd")) == ["12", "2", "12", "0"]
     expect rows_shown(tab, "Proposed table") == ["C / P W / A R / N B", "M / P / A R / N B"]
+    expect not tab.is_visible(start_date)
     tab.type("Note for buyers", "Our first table.")
     tab.click("Publish edition 1")
     tab.click("Publish")
@@ -70,5 +74,100 @@ test "a change that comes while the manager is confirming stops the publication"
     tab.click("Publish edition 2")
     tab.click("Publish")
     expect in_print().number == 2
+  })
+}
+
+fn statuses() -> List<Status> {
+  anonymous().send(Server.editions.history()).reversed().map(summary => summary.status)
+}
+
+test "a manager gives a start date, and is told if it's out of range" {
+  play(() => {
+    tab = with_waterproof_going().mia.open_tab("/draft/review")
+    expect tab.texts(css(".stats dd")) is ["192", _, "32", "21"]
+    tab.type(start_date, "2027-03-01")
+    tab.click("Publish edition 2")
+    tab.click("Publish")
+    expect tab.is_visible("Choose a start date from 2 March 2027 to 29 February 2028 (UTC).")
+
+    tab.type(start_date, "2027-04-01")
+    tab.click("Publish edition 2")
+    expect tab.has_text(
+      css("dialog"),
+      "gain 32 zippers and lose 21 zippers, on 1 April 2027 (UTC).",
+    )
+    tab.click("Publish")
+    expect tab.is_visible("Upcoming from 1 April 2027 (UTC)")
+    expect statuses() == [:in_force, :upcoming]
+  })
+}
+
+test "the preview says what would be cancelled and cut short, and asks about just that" {
+  (day, is_sooner) =
+    each(("", true), ("2027-03-31", true), ("2027-04-01", false), ("2027-05-01", false))
+  play(() => {
+    mia = with_waterproof_going().mia
+    announce(mia)
+    wait_until("2027-03-10T09:00:00Z")
+    add_clash(mia, "RD", "GM")
+    tab = mia.open_tab("/draft/review")
+    expect tab.texts(css(".stats dd")) is ["180", _, "32", "33"]
+    expect tab.texts(css(".upcoming p")) == [
+      "Edition 2 is upcoming, from 1 April 2027 (UTC). Publishing another would cancel it. Starting before that day would cut short 21 last order dates.",
+    ]
+
+    tab.type(start_date, day)
+    tab.click("Publish edition 3")
+    expect tab.has_text(css("dialog"), "Edition 2 will be cancelled.")
+    expect tab.has_text(css("dialog"), "cuts short 21 last order dates") == is_sooner
+    tab.click(if is_sooner { "Cut them short and publish" } else { "Publish" })
+    expect statuses()
+      == if day == "" {
+        [:replaced, :cancelled, :in_force]
+      } else {
+        [:in_force, :cancelled, :upcoming]
+      }
+  })
+}
+
+test "an announcement that comes while the manager is confirming isn't cut short" {
+  play(() => {
+    mia = with_waterproof_going().mia
+    tab = mia.open_tab("/draft/review")
+    tab.click("Publish edition 2")
+    announce(mia)
+    wait(each(0s, 10s))
+    tab.click("Publish")
+    expect statuses() == [:in_force, :upcoming]
+  })
+}
+
+test "only a manager is offered cancelling, which asks first" {
+  address = each("/draft/review", "/editions")
+  play(() => {
+    mia = with_waterproof_going().mia
+    announce(mia)
+    expect not staff_member().open_tab(address).is_visible("Cancel edition 2")
+    tab = mia.open_tab(address)
+    tab.click("Cancel edition 2")
+    tab.click("Keep it")
+    expect statuses() == [:in_force, :upcoming]
+    tab.click("Cancel edition 2")
+    tab.click("Yes, cancel it")
+    expect statuses() == [:in_force, :cancelled] and not tab.is_visible("Cancel edition 2")
+    expect tab.is_visible("Edition 2 is cancelled.")
+  })
+}
+
+test "a manager who was asked about one edition doesn't cancel the next" {
+  play(() => {
+    mia = with_waterproof_going().mia
+    announce(mia)
+    tab = mia.open_tab("/draft/review")
+    tab.click("Cancel edition 2")
+    announce(mia, "2027-05-01")
+    wait(10s)
+    tab.click("Yes, cancel it")
+    expect statuses() == [:in_force, :cancelled, :upcoming]
   })
 }

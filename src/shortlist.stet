@@ -2,6 +2,7 @@
 import calls { Edit }
 import server/backend { Now, User }
 import ../share/choices { Choice, Code, Part }
+import ../share/dates { Notice, notice_for, Upcoming }
 import ../share/rows { Combination, times_offered }
 import ./access
 import ./state { max_saved, SavedZipper, State }
@@ -11,11 +12,14 @@ pub type Label = state.Label
 // How a zipper stands in the edition in force, compared with those in force since it was saved.
 pub type Standing = available | newly_available | withdrawn | not_offered
 
+pub fn Standing.is_offered(self) -> Bool { self is :available | :newly_available }
+
 pub data Listed {
   combination: Combination,
   choices: List<Choice>,
   label: Label,
   standing: Standing,
+  notice: Notice?,
 }
 
 // An upcoming or cancelled edition has offered nothing.
@@ -83,12 +87,14 @@ fn last_described(db: State, now: Moment, part: Part, code: Code) -> Choice {
   never_in_force else panic("a zipper is only saved if an edition has its choices")
 }
 
-fn listed(db: State, now: Moment, saved: SavedZipper) -> Listed {
+fn listed(db: State, now: Moment, upcoming: Upcoming?, saved: SavedZipper) -> Listed {
+  stands_as = standing(db, now, saved)
   Listed {
     combination: saved.combination,
     choices: Part.all.map(part => last_described(db, now, part, saved.combination.code(part))),
     label: saved.label,
-    standing: standing(db, now, saved),
+    standing: stands_as,
+    notice: notice_for(saved.combination, stands_as.is_offered(), upcoming),
   }
 }
 
@@ -101,10 +107,13 @@ export query mine(user: User, db: State, now: Now) -> List<Listed> {
       result[at].combination == saved.combination
         and result[at].label == saved.label
         and stands(db, now, saved, result[at].standing)
+        and result[at].notice
+          == notice_for(saved.combination, result[at].standing.is_offered(), db.upcoming(now))
     }
   }
 
-  access.shortlist(db, user).zippers.reversed().map(saved => listed(db, now, saved))
+  upcoming = db.upcoming(now)
+  access.shortlist(db, user).zippers.reversed().map(saved => listed(db, now, upcoming, saved))
 }
 
 // A zipper that isn't offered can be saved too, which tells the plant that someone wants it.
@@ -117,7 +126,8 @@ export mutation save(user: User, edit db: State, now: Now, combination: Combinat
     }
   }
 
-  claim succeeds == (is_on_list or (had.size < 100 and is_described))
+  spec is_coming = (old db).upcoming(now) is some(next) and next.catalog.offers(combination)
+  claim succeeds == (is_on_list or (had.size < 100 and (is_described or is_coming)))
 
   // Its standing is counted from the edition that's in force now.
   claim access.shortlist(db, user).zippers
@@ -134,8 +144,9 @@ export mutation save(user: User, edit db: State, now: Now, combination: Combinat
   }
 
   published = db.table_in_force(now)
-  if Part.all.any(part => published.choice(part, combination.code(part)) is none) {
-    fail calls.invalid("One of those choices isn't in the latest edition.")
+  has_other_choice = Part.all.any(part => published.choice(part, combination.code(part)) is none)
+  if has_other_choice and db.upcoming(now)?.catalog.offers(combination) != true {
+    fail calls.invalid("One of those choices isn't in the edition in force.")
   }
 
   list.zippers.push(SavedZipper { combination, edition: db.number_in_force(now) })

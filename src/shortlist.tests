@@ -56,7 +56,7 @@ test "an unpublished choice is refused just as one that doesn't exist is" {
     (mia, bo) = (with_small_edition(), joined("bo"))
     add_ready(mia, "X", "Reflective", :orange)
     expect save_zippers(bo, [each("C-X-A-N", "C-Y-A-N", "P-C-A-N")]) fails e
-      and e.message == "One of those choices isn't in the latest edition."
+      and e.message == "One of those choices isn't in the edition in force."
   })
 }
 

@@ -2,3 +2,4 @@
 article h2 { font-family: ui-monospace, monospace; font-size: 1.1rem }
 .label { color: var(--muted-foreground); overflow-wrap: anywhere }
 .choices { display: grid; grid-template-columns: 1fr 1fr; gap: 0.35rem 0.75rem; margin-top: auto; font-size: 0.9em }
+article :global(.notice) { margin-top: 0.35rem }

@@ -1,9 +1,10 @@
-// A buyer's saved zippers, and how each stands in the latest edition.
+// A buyer's saved zippers, and how each stands in the edition in force and the upcoming one.
 import editing { Draft }
 import icons { Icon }
 import widgets/dialog
 import ../../src/shortlist { Listed, Standing }
 import ./layout { Field, Shell }
+import ./notice_line { NoticeLine }
 import ./picks { address_of }
 import ./pictures { Zipper }
 import ./rows_table { Named }
@@ -58,7 +59,7 @@ view SavedCard(listed: Listed) {
     named = if listed.label.is_blank() { "{@code}" } else { "{@code}, “{listed.label}”" }
     if await dialog.confirm(
       "Remove {named}?",
-      detail: "You can only save it again while all of its choices are in the latest edition.",
+      detail: "You can only save it again while the edition in force has all of its choices, or the upcoming one offers it.",
       accept: "Remove",
       is_destructive: true,
     ) {
@@ -80,6 +81,7 @@ view SavedCard(listed: Listed) {
         </span>
       </div>
       if not listed.label.is_blank() { <p class="label">{listed.label}</p> }
+      if listed.notice is some(notice) { <NoticeLine notice={notice}/> }
     </div>
     <div class="choices">
       for choice in listed.choices { <Named choice={choice}/> }

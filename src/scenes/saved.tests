@@ -1,10 +1,11 @@
-import test_tabs { css, open_tab }
-import server/scenarios { becomes_true }
-import ../account { joined, sign_in_by_form }
-import ../draft { add_clash }
+import test_tabs { BrowserTab, css, open_tab }
+import server/scenarios { becomes_true, kill, start, wait }
+import ../account { joined, sign_in_by_form, signed_in }
+import ../draft { add_clash, change_details }
 import ../main { play }
 import ../publishing { publish_draft, with_sample_edition, with_small_edition }
 import ../shortlist { buyer_of_a_parka, save_zippers }
+import ./announcing { announce, Cast, wait_until, with_waterproof_going }
 
 with scenarios, test_tabs
 
@@ -67,5 +68,67 @@ test "a buyer is told when a saved zipper is withdrawn, and is shown the closest
       == ["M-P-A-B", "Withdrawn", "M-W-A-N", "Not offered", "C-P-A-B", "Available"]
     tab.click(css("[aria-label='M-P-A-B'] a"))
     expect tab.texts(css(".way .named")) == ["Nickel N", "Coil C"]
+  })
+}
+
+fn card(tab: BrowserTab, order_code: Str) -> Text {
+  tab.texts(css("[aria-label='{order_code}'] :is(.badge, .notice)")).join(" | ")
+}
+
+// Signs them in afresh, since a month may have passed.
+fn list_of(name: Str) -> BrowserTab { signed_in(name).open_tab("/saved") }
+
+test "saved zippers show both kinds of date, until the edition starts" {
+  play(() => {
+    Cast { mia, cy, .. } = with_waterproof_going()
+    announce(mia)
+    save_zippers(cy, ["C5-HV-AL-NI"])
+    expect save_zippers(cy, ["M5-HV-AL-NI"]) fails e and e.kind is :invalid
+
+    wait_until("2027-03-31T23:59:00Z")
+    (bo_tab, cy_tab) = (list_of("bo"), list_of("cy"))
+    expect card(bo_tab, "C5-WP-AL-NI") == "Available | Last order date: 31 March 2027 (UTC)"
+    expect card(bo_tab, "C5-BK-AL-NI") == "Available"
+    expect card(cy_tab, "C5-HV-AL-NI") == "Not offered | Available from 1 April 2027 (UTC)"
+
+    kill()
+    wait(2m)
+    start([])
+    expect card(list_of("bo"), "C5-WP-AL-NI") == "Withdrawn"
+    expect card(list_of("cy"), "C5-HV-AL-NI") == "Now available"
+  })
+}
+
+test "a cancelled edition leaves no dates, and never offered anything" {
+  play(() => {
+    Cast { mia, cy, .. } = with_waterproof_going()
+    announce(mia)
+    save_zippers(cy, ["C5-HV-AL-NI"])
+    mia.send(Server.publishing.cancel(2))
+    expect save_zippers(cy, ["V5-HV-AL-NI"]) fails e and e.kind is :invalid
+
+    wait_until("2027-04-02T09:00:00Z")
+    expect card(list_of("bo"), "C5-WP-AL-NI") == "Available"
+    tab = list_of("cy")
+    expect card(tab, "C5-HV-AL-NI") == "Not offered" and tab.is_visible("High-visibility HV")
+
+    later = signed_in("mia")
+    later.send(Server.draft.set_ready("HV", false))
+    publish_draft(later)
+    expect card(list_of("cy"), "C5-HV-AL-NI") == "Not offered"
+  })
+}
+
+test "a choice is named as it was last in force, or else as it was last published" {
+  play(() => {
+    Cast { mia, cy, .. } = with_waterproof_going()
+    announce(mia)
+    save_zippers(cy, ["C5-HV-AL-NI"])
+    change_details(mia, "C5", details => { details.name = "Nylon" })
+    change_details(mia, "HV", details => { details.name = "Reflective" })
+    announce(mia)
+    if each(false, true) { mia.send(Server.publishing.cancel(3)) }
+    expect cy.open_tab("/saved").texts(css("[aria-label='C5-HV-AL-NI'] .named"))
+      == ["Coil #5 C5", "Reflective HV", "Auto-lock AL", "Nickel NI"]
   })
 }

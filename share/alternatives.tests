@@ -23,3 +23,11 @@ expect suggested("M-W-R-N", [:teeth, :tape]).is_empty()
 // A code that the table doesn't have is just a part to change.
 expect suggested("C-GONE-R-N") == ["C-P-R-N", "C-W-R-N"]
 expect closest(Catalog {}, Combination.parse("C-P-A-N") else never, []).is_empty()
+
+// What a later table drops is passed over, even for something further away, and what it adds is
+// too.
+test "a lasting suggestion is in both tables" {
+  later = Catalog { rows: [Row { teeth: ["M"], tape: ["P", "W"], slider: ["A"], finish: ["N"] }] }
+  found = closest(listing, Combination.parse("C-W-A-N") else never, [], later: later)
+  expect found.map(it => it.order_code()) == ["M-P-A-N"]
+}

@@ -1,16 +1,25 @@
 // The front page, where a buyer picks four choices and learns whether they can be ordered.
 import calls
-import ../../share/choices { Code, Part }
+import ../../share/choices { Choice, Code, Part }
 import ../../share/rows { Combination }
 import ../../src/account
-import ../../src/editions
+import ../../src/editions { PublicEdition }
 import ./layout { Shell }
 import ./picker { Picker }
 import ./picks { Picks }
 import ./pictures { Zipper }
 import ./save_button { SaveButton, SignInToSave }
 import ./table_screen { NothingPublished }
-import ./verdict { Verdict }
+import ./verdict { notice_in, Verdict }
+
+// Only a zipper that the upcoming edition offers may take a new choice from it.
+fn chosen_in(edition: PublicEdition, picked: Picks, is_coming: Bool) -> List<Choice> {
+  Part.all.filter_map(part => {
+    code = try picked.code(part)
+    if edition.catalog.choice(part, code) is some(choice) { return choice }
+    if is_coming { (try edition.upcoming).catalog.choice(part, code) } else { none }
+  })
+}
 
 // The picks are in the address, so that a buyer can send a colleague the link.
 view FinderScreen(
@@ -37,7 +46,9 @@ view FinderScreen(
 
   <title>"Find a zipper"</title>
   if @latest is some(edition) {
-    chosen = edition.catalog.choices.filter(choice => @picked.code(choice.part) == choice.code)
+    notice = notice_in(edition, @picked)
+    is_coming = notice is some(:available_from(_))
+    chosen = chosen_in(edition, @picked, is_coming)
     <header>
       <hgroup>
         <h1>"Find your zipper"</h1>
@@ -54,7 +65,11 @@ view FinderScreen(
         // On a phone the answer is below the choices, and out of sight.
         if @picked.combination() is some(wanted) {
           <a class="button primary jump" href="#your-zipper">
-            if edition.catalog.offers(wanted) {
+            if is_coming {
+              "Not yet: see when"
+            } else if notice is not none {
+              "Available: see until when"
+            } else if edition.catalog.offers(wanted) {
               "Available: get the order code"
             } else {
               "Not offered: see the closest"
@@ -71,7 +86,7 @@ view FinderScreen(
                 if @viewer is none {
                   <SignInToSave/>
                 } else {
-                  <SaveButton wanted={wanted} is_offered={edition.catalog.offers(wanted)}/>
+                  <SaveButton wanted={wanted} is_wish={not is_coming and not edition.catalog.offers(wanted)}/>
                 }
               }
               <button class="ghost end" on.click={show(Picks {})}>"Start over"</button>

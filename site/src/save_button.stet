@@ -5,15 +5,15 @@ import ../../share/rows { Combination }
 import ../../src/shortlist
 import ./sign_in { SignInForm }
 
-pub view SaveButton(wanted: Combination, is_offered: Bool) {
+pub view SaveButton(wanted: Combination, is_wish: Bool) {
   live saved = Server.shortlist.mine()
 
   if @saved?.any(it => it.combination == wanted) == true {
     <a class="button ghost" href="/saved"><Icon name={icons.bookmark_check}/>"On your list"</a>
   } else {
-    <button class.primary={is_offered} on.click={await Server.shortlist.save(wanted)}>
+    <button class.primary={not is_wish} on.click={await Server.shortlist.save(wanted)}>
       <Icon name={icons.bookmark}/>
-      if is_offered { "Save to my list" } else { "Save it as a wish" }
+      if is_wish { "Save it as a wish" } else { "Save to my list" }
     </button>
   }
 }

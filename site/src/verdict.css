@@ -8,6 +8,8 @@ output { font-family: ui-monospace, monospace; font-size: 1.3rem; font-weight: 6
 .kept legend { margin-bottom: 0; padding-bottom: 0.3rem; color: var(--muted-foreground); font-size: 0.9rem; font-weight: 400 }
 h3 { margin-bottom: 0.4rem; font-size: 0.9rem; font-weight: 600 }
 .way .option { flex-wrap: wrap; justify-content: start; max-width: 100%; height: auto; padding-block: 0.35rem; font-weight: 400; white-space: normal }
+.verdict :global(.notice) { margin-top: 0.5rem }
+.option :global(.notice) { flex-basis: 100%; font-size: 0.8rem; font-weight: 400 }
 
 /* The cue sticks to the bottom of the window while suggestions run on below it. In its own place, at
    the end of the list, ::after covers it. */

@@ -1,27 +1,42 @@
-// Tells a buyer whether their picks can be ordered, and if not, what's closest.
+// Tells a buyer whether their picks can be ordered, and if not, or not for long, what's closest.
 import icons { Icon }
 import widgets/toasts
 import ../../share/alternatives { changed_parts, closest }
-import ../../share/catalog { Catalog }
 import ../../share/choices { Part }
+import ../../share/dates { Notice, notice_for }
 import ../../share/naming { joined_by }
 import ../../share/rows { Combination }
 import ../../src/editions { PublicEdition }
+import ./notice_line { NoticeLine }
 import ./picks { Picks }
 import ./rows_table { Named }
 
 // Gives "the teeth", or "the teeth, tape and slider".
 fn the_parts(parts: [Part]) -> Text { "the {joined_by("and", parts.map(part => Text(part.name)))}" }
 
+pub fn notice_in(edition: PublicEdition, picked: Picks) -> Notice? {
+  wanted = try picked.combination()
+  notice_for(wanted, edition.catalog.offers(wanted), edition.upcoming)
+}
+
 // `children` goes above the suggestions, which may run on past the bottom of the window.
 pub view Verdict(edition: PublicEdition, picked: Picks, children: view(), on.pick: Picks) {
   live listing = edition.catalog
+  live notice = notice_in(edition, picked)
 
   <div class="verdict" role="status">
     if picked.combination() is some(wanted) {
       if @listing.rows.find_where(row => row.offers(wanted)) is some(at) {
         <h2 class="success"><Icon name={icons.circle_check}/>"We can make this"</h2>
         <p>"It's in "<a href="/table">"row {at + 1} of edition {edition.number}"</a>"."</p>
+        if @notice is some(notice) {
+          <NoticeLine notice={notice}/>
+          <p>"The upcoming edition drops it. Here's what comes closest in both editions."</p>
+        }
+      } else if @notice is some(notice) {
+        <h2 class="warning"><Icon name={icons.circle_slash}/>"You can't order this one yet"</h2>
+        <NoticeLine notice={notice}/>
+        <p>"Only the upcoming edition offers it. Here's what comes closest today."</p>
       } else {
         <h2 class="warning"><Icon name={icons.circle_slash}/>"We don't offer this one"</h2>
         <p>"It isn't in edition {edition.number}. Here's what comes closest."</p>
@@ -37,7 +52,11 @@ pub view Verdict(edition: PublicEdition, picked: Picks, children: view(), on.pic
     }
     for part in Part.all {
       if picked.code(part) is some(code) and @listing.choice(part, code) is none {
-        <p>"This edition has no {part.name} with the code {code}."</p>
+        if @notice is not none and edition.upcoming?.catalog.choice(part, code) is some(choice) {
+          <p>"The {part.name} {code}, {choice.details.name}, comes with that edition."</p>
+        } else {
+          <p>"This edition has no {part.name} with the code {code}."</p>
+        }
       }
     }
   </div>
@@ -45,8 +64,8 @@ pub view Verdict(edition: PublicEdition, picked: Picks, children: view(), on.pic
     <OrderCode code={wanted.order_code()}/>
   }
   children()
-  if picked.combination() is some(wanted) and not @listing.offers(wanted) {
-    <Suggestions listing={@listing} wanted={wanted} on.pick={on.pick(Picks.of(value))}/>
+  if picked.combination() is some(wanted) and (@notice is not none or not @listing.offers(wanted)) {
+    <Suggestions edition={edition} wanted={wanted} on.pick={on.pick(Picks.of(value))}/>
   }
 }
 
@@ -67,10 +86,15 @@ view OrderCode(code: Str) {
   </div>
 }
 
-view Suggestions(listing: Catalog, wanted: Combination, on.pick: Combination) {
+view Suggestions(edition: PublicEdition, wanted: Combination, on.pick: Combination) {
   var kept = List<Part>()
-  live found = closest(listing, wanted, @kept).sorted_by(it => {
-    Part.all.map(part => listing.choices.find_where(choice => choice.code == it.code(part)) else 0)
+  live listing = edition.catalog
+
+  // A zipper that's on offer only needs suggestions that will outlast it.
+  live must_last = @listing.offers(wanted)
+  live later = if @must_last { edition.upcoming?.catalog } else { none }
+  live found = closest(@listing, wanted, @kept, later: @later).sorted_by(it => {
+    Part.all.map(part => @listing.choices.find_where(choice => choice.code == it.code(part)) else 0)
   })
 
   <fieldset class="kept">
@@ -88,13 +112,21 @@ view Suggestions(listing: Catalog, wanted: Combination, on.pick: Combination) {
     }
   </fieldset>
   if @found.is_empty() {
-    <p class="empty">"Nothing that we offer keeps {the_parts(@kept)} that you picked."</p>
+    <p class="empty">
+      if @kept.is_empty() {
+        "No zipper is in both editions."
+      } else if @must_last {
+        "Nothing that both editions offer keeps {the_parts(@kept)} that you picked."
+      } else {
+        "Nothing that we offer keeps {the_parts(@kept)} that you picked."
+      }
+    </p>
   } else {
     <div class="ways">
       for parts in ways_to_change(wanted, @found) key parts {
         <Way
           parts={parts}
-          listing={listing}
+          edition={edition}
           found={@found.filter(it => changed_parts(wanted, it) == parts)}
           on.pick={on.pick(value)}
         />
@@ -123,7 +155,7 @@ const first_few = 6
 const most_per_press = 60
 
 // The suggestions that change the same parts.
-view Way(parts: List<Part>, listing: Catalog, found: List<Combination>, on.pick: Combination) {
+view Way(parts: List<Part>, edition: PublicEdition, found: List<Combination>, on.pick: Combination) {
   var limit = first_few
   live shown = found[..min(found.size, @limit)]
   live more = min(found.size - @shown.size, most_per_press)
@@ -133,9 +165,10 @@ view Way(parts: List<Part>, listing: Catalog, found: List<Combination>, on.pick:
     <div class="row">
       for other in @shown key other.order_code() {
         <button class="option" data-tip={other.order_code()} on.click={on.pick(other)}>
-          for choice in parts.filter_map(part => listing.choice(part, other.code(part))) {
+          for choice in parts.filter_map(part => edition.catalog.choice(part, other.code(part))) {
             <Named choice={choice}/>
           }
+          if notice_for(other, true, edition.upcoming) is some(notice) { <NoticeLine notice={notice}/> }
         </button>
       }
       if @more > 0 {

@@ -4,6 +4,7 @@ import ../account { joined }
 import ../draft { add_clash, add_ready }
 import ../main { play }
 import ../publishing { manager, publish_draft, with_sample_edition, with_small_edition }
+import ./announcing { announce, Cast, standing_of, with_waterproof_going }
 import ./table { with_numbered_choices }
 
 with scenarios, test_tabs
@@ -194,5 +195,79 @@ test "no press draws over sixty suggestions, and enough presses draw each one on
 
     expect drawn == size.pow(unknown_codes)
     expect Set.of(tab.texts(css(".way .option"))).size == drawn
+  })
+}
+
+fn check_code(tab: BrowserTab, order_code: Str) {
+  tab.type("Order code", order_code)
+  tab.click("Check")
+}
+
+test "a zipper that's about to be dropped shows its last order date, and what will outlast it" {
+  play(() => {
+    announce(with_waterproof_going().mia)
+    tab = anonymous().open_tab("/")
+    check_code(tab, "C5-WP-AL-NI")
+    expect verdict(tab).starts_with("We can make this")
+      and tab.texts(css("output")) == ["C5-WP-AL-NI"]
+    expect tab.texts(css(".notice")) == ["Last order date: 31 March 2027 (UTC)"]
+    expect suggestions(tab)
+      == "Change the tape | Black polyester BK | Navy polyester NV | Red polyester RD | Natural cotton CT"
+    tab.click("Keep the tape")
+    expect suggestions(tab) == ""
+    expect tab.is_visible("Nothing that both editions offer keeps the tape that you picked.")
+
+    check_code(tab, "C5-BK-AL-NI")
+    expect tab.count(css(".notice, .kept, .way")) == 0
+  })
+}
+
+test "other suggestions come from the edition in force, with any last order date" {
+  play(() => {
+    announce(with_waterproof_going().mia)
+    tab = anonymous().open_tab("/?teeth=C5&tape=WP&slider=AL&finish=AB")
+    expect verdict(tab).starts_with("We don't offer this one")
+    expect tab.texts(css(".way code")) == ["NI", "GM", "EN", "BK", "NV", "RD", "CT"]
+    expect tab.texts(css(".option:has(.notice) code")) == ["NI", "GM", "EN"]
+    expect tab.texts(css(".notice")).all(it => it == "Last order date: 31 March 2027 (UTC)")
+    expect not tab.screen().contains("High-visibility")
+  })
+}
+
+test "a zipper that only the upcoming edition offers shows its date, and can be saved" {
+  play(() => {
+    Cast { mia, cy, .. } = with_waterproof_going()
+    announce(mia)
+    tab = cy.open_tab("/")
+    check_code(tab, "C5-HV-AL-NI")
+    expect tab.texts(css(".verdict h2, .verdict .notice"))
+      == ["You can't order this one yet", "Available from 1 April 2027 (UTC)"]
+    expect tab.is_visible("The tape HV, High-visibility, comes with that edition.")
+    expect tab.count(css("output")) == 0 and tab.count(css("[aria-label=Tape] button")) == 5
+    tab.click("Save to my list")
+    expect standing_of(cy, "C5-HV-AL-NI") == :not_offered
+
+    check_code(tab, "M5-HV-AL-NI")
+    expect verdict(tab).starts_with("We don't offer this one")
+    expect tab.count(css(".verdict .notice")) == 0
+    expect tab.texts(css("aside > .row button")) == ["Start over"]
+
+    mia.send(Server.publishing.cancel(2))
+    check_code(tab, "V5-HV-AL-NI")
+    expect becomes_true(15s, () => verdict(tab).starts_with("We don't offer this one"))
+    expect tab.count(css(".notice")) == 0
+  })
+}
+
+test "a buyer is told if no zipper is in both editions" {
+  play(() => {
+    mia = with_small_edition()
+    add_ready(mia, "G", "Gunmetal", :gunmetal)
+    mia.send(Server.draft.set_ready("N", false))
+    mia.send(Server.draft.set_ready("B", false))
+    announce(mia)
+    expect anonymous()
+      .open_tab("/?teeth=C&tape=P&slider=A&finish=N")
+      .is_visible("No zipper is in both editions.")
   })
 }

@@ -36,8 +36,8 @@ view EditionRow(summary: editions.Summary) {
         "{summary.zipper_count.with_noun("zipper", "zippers")} · published {moment_text(summary.published_at)}"
         if summary.publisher is some(name) { " · by {name}" }
       </small>
+      if summary.may_cancel { <p><CancelButton number={summary.number}/></p> }
     </div>
-    if summary.may_cancel { <CancelButton number={summary.number}/> }
     if summary.gained > 0 {
       <span class="badge success">"{summary.gained.with_commas()} gained"</span>
     }

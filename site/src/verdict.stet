@@ -31,7 +31,7 @@ pub view Verdict(edition: PublicEdition, picked: Picks, children: view(), on.pic
         <p>"It's in "<a href="/table">"row {at + 1} of edition {edition.number}"</a>"."</p>
         if @notice is some(notice) {
           <NoticeLine notice={notice}/>
-          <p>"The upcoming edition drops it. Here's what comes closest in both editions."</p>
+          <p>"The upcoming edition drops it. The closest zippers that both editions offer are below."</p>
         }
       } else if @notice is some(notice) {
         <h2 class="warning"><Icon name={icons.circle_slash}/>"You can't order this one yet"</h2>

@@ -58,6 +58,12 @@ pub fn shortlist(db: State, user: User) -> Shortlist {
   copy stored.read(private_rows.read_as(user.id)) else panic("a list is saved under its owner's id")
 }
 
+// This asks nobody's permission. main.stet lists the functions that may call it.
+pub fn shortlist_to_mail(db: State, owner_id: Str) -> Shortlist {
+  stored = db.shortlists.get(owner_id) else return Shortlist {}
+  copy stored.read(private_rows.read_as(owner_id)) else panic("a list is saved under its owner's id")
+}
+
 pub fn put_shortlist(edit db: State, user: User, take list: Shortlist) {
   db.shortlists.put(user.id, Private(user.id, list))
 }

@@ -13,6 +13,7 @@ import server/http
 import server/private_rows
 import server/saved_state
 import ./access
+import ./buyer_mail
 import ./people
 import ./routes
 import ./secrecy
@@ -22,8 +23,12 @@ import ./state { database }
 claim never uses private_rows.read_as except [
   state.State.unguarded_draft,
   access.shortlist,
+  access.shortlist_to_mail,
   access.saver_counts,
 ]
+
+// Neither of these returns anything, so what they read of a list only goes into mail.
+claim never uses access.shortlist_to_mail except [buyer_mail.queue, buyer_mail.send_all]
 
 // The draft can only be read by staff, and by the rule that compares a new edition with it.
 claim never uses state.State.unguarded_draft except [access.rulebook, state.State.rules]

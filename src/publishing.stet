@@ -8,6 +8,7 @@ import ../share/choices { Choice }
 import ../share/dates { day_text, starts_sooner, Upcoming }
 import ../share/rows { Combination, once_if, times_offered }
 import ./access
+import ./buyer_mail { Offer, offer_at }
 import ./causes { Tally }
 import ./changes { Changes }
 import ./roles { Role }
@@ -252,6 +253,7 @@ export mutation publish(
     db.announcements.insert(number, Announcement { starts_on: day })
   }
 
+  buyer_mail.queue(db, edit tx, Offer { in_force: published, upcoming })
   number
 }
 
@@ -271,11 +273,13 @@ export mutation cancel(user: User, edit db: State, edit tx: Tx, number: Int) {
   claim if fails { identical(db, old db) }
 
   access.check_may_cancel(user)
-  if db.upcoming(tx.now)?.number != number {
+  before = offer_at(db, tx.now)
+  if before.upcoming?.number != number {
     fail calls.invalid("Edition {number} isn't upcoming, so it can't be cancelled.")
   }
 
   cancel_unless_started(edit db, number, tx.now)
+  buyer_mail.queue(db, edit tx, before)
 }
 
 fn cancel_unless_started(edit db: State, number: Int, now: Moment) {

@@ -3,6 +3,7 @@ import server/backend
 import server/http
 import ./account
 import ./account_mail
+import ./buyer_mail
 import ./demand
 import ./draft
 import ./editions
@@ -27,6 +28,7 @@ pub fn add(edit router: backend.Router) {
   shortlist.add_routes(edit router)
   backend.add_sign_out(edit router, database)
   router.background(() => publishing.save_each_start())
+  router.background(() => buyer_mail.send_all())
   router.background(() => account_mail.send_codes(database))
   router.background(() => account_mail.send_links(database))
 }

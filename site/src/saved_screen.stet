@@ -17,7 +17,7 @@ view SavedScreen() at "/saved" in Shell {
   <header>
     <hgroup>
       <h1>"Saved zippers"</h1>
-      <p>"Checked against each new edition. We see how many saved a zipper, but not who."</p>
+      <p>"We mail you if one is being withdrawn. We see how many saved a zipper, but not who."</p>
     </hgroup>
   </header>
   if @withdrawn > 0 {

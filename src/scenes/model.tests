@@ -1,15 +1,19 @@
 // Runs generated histories on the real server, and on plain lists of order codes.
-import server/scenarios { TestClient, anonymous, kill, start }
+import time
+import server/scenarios { TestClient, anonymous, checkpoint, kill, start, wait }
 import ../../share/catalog { Catalog }
 import ../../share/choices { Code, Look }
 import ../../share/clashes { Pair }
+import ../../share/dates { day_text, Notice }
 import ../account { joined }
 import ../demand
 import ../draft { delete_choices }
-import ../editions
+import ../editions { Status }
 import ../main { play }
 import ../publishing { in_print, previewed, with_small_edition }
 import ../shortlist { Standing, zipper }
+import ./announcing { date }
+import ./mail { mail_to }
 
 with scenarios
 
@@ -22,24 +26,37 @@ type Action =
   | delete_or_restore(u8)
   | reuse_code(u8, Look)
   | preview
-  | publish_as_previewed
-  | preview_and_publish
+  | publish_as_previewed(Start)
+  | preview_and_publish(Start)
+  | cancel
+  | next_day(is_down: Bool)
   | save(u8)
   | remove(u8)
   | crash
 
 type Actions = List<Action> where it.size <= 24
 
-// Each edition is the order codes that it offers, and each saved zipper has the edition it was
-// saved in. Restoring a choice changes the draft's `order`, and so can make the table a new one.
+type DaysAhead = Int where 0 <= it <= 3
+data Start { days_ahead: DaysAhead? = none, is_confirmed: Bool = false }
+
+const at_once = Start {}
+
+// An edition is the order codes that it offers, and the order of its choices. Days are counted from
+// the first of the scene.
+data Issue { offered: List<Text>, order: List<Code>, start_day: Int, is_cancelled: Bool = false }
+
+// Each saved zipper has the edition that was in force when it was saved. Restoring a choice changes
+// the draft's `order`, and so can make the table a new one.
 data Model {
   order: List<Code> = codes,
-  published_order: List<Code> = codes,
   drafting: List<Code> = [],
   clashes: List<Pair> = [Pair("M", "W")],
-  editions: List<List<Text>> = [],
+  editions: List<Issue> = [],
   saved: List<(Text, Int)> = [],
+  today: Int = 0,
 }
+
+fn date_of(day: Int) -> time.Date { date("2027-03-01").plus_days(day) else never }
 
 fn order_code(number: Int) -> Text {
   List.filled_by(4, part => codes[2 * part + (number >> part) % 2]).join("-")
@@ -61,14 +78,87 @@ fn Model.printed_order(self) -> List<Code> {
 
 fn part_of(code: Code) -> Int { (codes.find(code) else never) / 2 }
 
-fn Model.latest(self) -> List<Text> { @editions[@editions.size - 1] }
+fn Model.has_started(self, issue: Issue) -> Bool {
+  not issue.is_cancelled and issue.start_day <= @today
+}
+
+fn Model.number_in_force(self) -> Int {
+  1 + (@editions.find_last_where(issue => @has_started(issue)) else never)
+}
+
+fn Model.in_force(self) -> Issue { @editions[@number_in_force() - 1] }
+fn Model.latest(self) -> List<Text> { @in_force().offered }
+
+fn Model.upcoming(self) -> Issue? {
+  @editions.first_where(issue => not issue.is_cancelled and issue.start_day > @today)
+}
+
+fn Model.status(self, number: Int) -> Status {
+  if @editions[number - 1].is_cancelled { return :cancelled }
+  if not @has_started(@editions[number - 1]) { return :upcoming }
+  if number == @number_in_force() { :in_force } else { :replaced }
+}
+
+// This changes whenever an edition is published, cancelled or started.
+fn Model.statuses(self) -> List<Status> { List.filled_by(@editions.size, at => @status(at + 1)) }
+
+fn Model.cancel_upcoming(edit self) {
+  today = @today
+  for edit issue in @editions {
+    if issue.start_day > today { issue.is_cancelled = true }
+  }
+}
+
+fn Model.last_order_day(self, code: Text) -> Int? {
+  next = try @upcoming()
+  if @latest().has(code) and not next.offered.has(code) { next.start_day - 1 } else { none }
+}
+
+fn Model.notice(self, code: Text) -> Notice? {
+  if @last_order_day(code) is some(day) { return :last_order(date_of(day)) }
+  next = try @upcoming()
+  if @latest().has(code) or not next.offered.has(code) { return none }
+  :available_from(date_of(next.start_day))
+}
 
 fn Model.standing(self, code: Text, saved_in: Int) -> Standing {
   if @latest().has(code) {
-    return if @editions[saved_in - 1].has(code) { :available } else { :newly_available }
+    return if @editions[saved_in - 1].offered.has(code) { :available } else { :newly_available }
   }
 
-  if @editions[saved_in - 1..].any(it => it.has(code)) { :withdrawn } else { :not_offered }
+  has_been = @editions[saved_in - 1..].any(it => @has_started(it) and it.offered.has(code))
+  if has_been { :withdrawn } else { :not_offered }
+}
+
+// Returns whether the draft is published.
+fn Model.publish(edit self, plan: Start) -> Bool {
+  start_day = @today + (plan.days_ahead else 0)
+  issue = Issue { offered: @approved(), order: @printed_order(), start_day }
+  is_new = (issue.offered, issue.order) != (@latest(), @in_force().order)
+  cuts_short = only_in(@latest(), issue.offered)
+    .any(code => { @last_order_day(code) is some(day) and start_day <= day })
+
+  if issue.offered.is_empty() or not is_new or plan.days_ahead == 0 { return false }
+  if @upcoming() == issue or (cuts_short and not plan.is_confirmed) { return false }
+  @cancel_upcoming()
+  @editions.push(issue)
+  true
+}
+
+// The mail that publishing or cancelling should send.
+fn mail_for(before: Model, after: Model) -> List<Text> {
+  lines = after.saved.filter_map(((code, _)) => {
+    if before.latest().has(code) and not after.latest().has(code) {
+      return "{code} | It has been withdrawn, and can no longer be ordered."
+    }
+
+    if before.last_order_day(code) == after.last_order_day(code) { return none }
+    day = after.last_order_day(code)
+      else return "{code} | It can be ordered, and any last order date that it had is lifted."
+    "{code} | Its last order date is {day_text(date_of(day))} (UTC)."
+  })
+
+  if lines.is_empty() { [] } else { [lines.join(" | ")] }
 }
 
 fn toggle<T: Equal + Copy + Owned>(edit items: List<T>, take item: T) {
@@ -88,6 +178,7 @@ fn expect_staff_see(model: Model, mia: TestClient) {
   expect listed(shown.proposal.catalog) == approved
   expect (listed(shown.changes.gained), listed(shown.changes.lost)) == (gained, lost)
   expect shown.saved_losses == model.saved.count(it => lost.has(it.0))
+  expect shown.dated_losses == lost.count(it => model.last_order_day(it) is not none)
   expect shown.drafting.map(it => it.code).sorted() == model.drafting.sorted()
   expect shown.stranded.map(it => it.code) == model.order.filter(
     code => not model.drafting.has(code) and not approved.any(it => it.contains(code))
@@ -108,37 +199,47 @@ fn expect_staff_see(model: Model, mia: TestClient) {
 }
 
 fn expect_buyers_see(model: Model, bo: TestClient) {
-  expect in_print().number == model.editions.size and listed(in_print().catalog) == model.latest()
+  expect in_print().number == model.number_in_force()
+    and listed(in_print().catalog) == model.latest()
+  expect in_print().upcoming.map(next => (next.starts_on, listed(next.catalog)))
+    == model.upcoming().map(next => (date_of(next.start_day), next.offered))
+  expect anonymous().send(Server.editions.history()).reversed().map(it => it.status)
+    == model.statuses()
   expect bo.send(Server.shortlist.mine())
       .reversed()
-      .map(it => (it.combination.order_code(), it.standing))
-    == model.saved.map(((code, saved_in)) => (code, model.standing(code, saved_in)))
+      .map(it => (it.combination.order_code(), it.standing, it.notice))
+    == model.saved.map(
+      ((code, saved_in)) => (code, model.standing(code, saved_in), model.notice(code))
+    )
 }
 
 fn expect_history(model: Model) {
   summaries = anonymous().send(Server.editions.history()).reversed()
   expect summaries.size == model.editions.size
   var earlier = List<Text>()
-  for at, offered in model.editions {
+  for at, Issue { offered, start_day, is_cancelled, .. } in model.editions {
     (gained, lost) = (only_in(offered, earlier), only_in(earlier, offered))
     (record, summary) = (anonymous().send(Server.editions.numbered(at + 1)), summaries[at])
     expect listed(record.edition.catalog) == offered
     expect (listed(record.changes.gained), listed(record.changes.lost)) == (gained, lost)
     expect (summary.number, summary.zipper_count) == (at + 1, offered.size)
     expect (summary.gained, summary.lost) == (gained.size, lost.size)
-    earlier = offered
+    expect summary.starts_on == date_of(start_day) and record.edition.starts_on == summary.starts_on
+    if not is_cancelled { earlier = offered }
   }
 }
 
 fn follow(actions: [Action]) {
   (mia, bo) = (with_small_edition(), joined("bo"))
   var model = Model {}
-  model.editions.push(model.approved())
-  var seen = previewed(mia), seen_in_model = (1, model.approved(), model.printed_order())
+  model.editions.push(Issue { offered: model.approved(), order: codes, start_day: 0 })
+  var seen = previewed(mia)
+  var seen_in_model = (model.statuses(), model.approved(), model.printed_order())
   for action in actions {
-    if action is :preview | :preview_and_publish {
+    (before, since) = (copy model, checkpoint())
+    if action is :preview | :preview_and_publish(_) {
       seen = previewed(mia)
-      seen_in_model = (model.editions.size, model.approved(), model.printed_order())
+      seen_in_model = (model.statuses(), model.approved(), model.printed_order())
     }
 
     match action {
@@ -176,25 +277,32 @@ fn follow(actions: [Action]) {
         adding = Server.draft.add_choice(look.part, look, codes[Int(at) % 8], "Impostor", "")
         expect mia.send(adding) fails e and e.kind is :invalid
       }
-      :publish_as_previewed | :preview_and_publish => {
-        (approved, order) = (model.approved(), model.printed_order())
-        is_current = seen_in_model == (model.editions.size, approved, order)
-        is_new = approved != model.latest() or order != model.published_order
-        is_accepted = is_current and not approved.is_empty() and is_new
-        reply = mia.post_call(Server.publishing.publish(seen, ""))
+      :publish_as_previewed(plan) | :preview_and_publish(plan) => {
+        is_current = seen_in_model == (model.statuses(), model.approved(), model.printed_order())
+        starts_on = plan.days_ahead.map(days => date_of(model.today + days))
+        reply = mia.post_call(Server.publishing.publish(seen, "", starts_on, plan.is_confirmed))
+        is_accepted = is_current and model.publish(plan)
         expect (reply.status() == 200) == is_accepted and reply.status() < 500
-        if is_accepted {
-          model.editions.push(approved)
-          model.published_order = order
-        }
+      }
+      :cancel => {
+        reply = mia.post_call(Server.publishing.cancel(model.editions.size))
+        expect (reply.status() == 200) == (model.upcoming() is not none) and reply.status() < 500
+        model.cancel_upcoming()
+      }
+      :next_day(is_down) => {
+        if is_down { kill() }
+        wait(24h, jumps: 2)
+        if is_down { start([]) }
+        model.today += 1
       }
       :save(number) => {
         code = order_code(Int(number) % 16)
         is_saved = model.saved.any(it => it.0 == code)
         is_known = code.split('-').list().all(word => model.latest().any(it => it.contains(word)))
+          or model.upcoming()?.offered.has(code) == true
         reply = bo.post_call(Server.shortlist.save(zipper(code)))
         expect (reply.status() == 200) == (is_saved or is_known) and reply.status() < 500
-        if is_known and not is_saved { model.saved.push((code, model.editions.size)) }
+        if is_known and not is_saved { model.saved.push((code, model.number_in_force())) }
       }
       :remove(number) => {
         code = order_code(Int(number) % 16)
@@ -207,6 +315,8 @@ fn follow(actions: [Action]) {
       }
     }
 
+    wait(1s)
+    expect mail_to("bo", since) == if action is :next_day(_) { [] } else { mail_for(before, model) }
     expect_staff_see(model, mia)
     expect_buyers_see(model, bo)
   }
@@ -223,13 +333,18 @@ test "the server agrees with plain lists of order codes" (actions: Actions) {
 test "they agree as saved zippers come and go over several editions" {
   var actions = List.filled_by(16, number => Action.save(u8(number)))
   for at in 0..8 {
-    actions += [:toggle_clash(u8(at), u8(at)), :preview_and_publish, :toggle_ready(u8(at))]
-    actions += [:publish_as_previewed, :preview_and_publish, :remove(u8(at)), :save(u8(at))]
+    actions += [:toggle_clash(u8(at), u8(at)), :preview_and_publish(at_once), :toggle_ready(u8(at))]
+    actions += [
+      :publish_as_previewed(at_once),
+      :preview_and_publish(at_once),
+      :remove(u8(at)),
+      :save(u8(at)),
+    ]
     actions += [
       :toggle_ready(u8(at)),
       :toggle_clash(1, 1),
       :toggle_clash(u8(at), u8(at)),
-      :preview_and_publish,
+      :preview_and_publish(at_once),
     ]
   }
 
@@ -241,11 +356,33 @@ test "they agree as each choice is deleted, refused to another and restored" {
   for at in 0..8 {
     actions += [:delete_or_restore(u8(at)), :reuse_code(u8(at), :white)]
     if at % 3 > 0 {
-      actions += [:preview_and_publish, :crash, :reuse_code(u8(at), :gold)]
+      actions += [:preview_and_publish(at_once), :crash, :reuse_code(u8(at), :gold)]
     }
 
-    actions += [:delete_or_restore(u8(at)), :toggle_ready(u8(at)), :preview_and_publish]
+    actions += [:delete_or_restore(u8(at)), :toggle_ready(u8(at)), :preview_and_publish(at_once)]
   }
 
+  play(() => follow(actions))
+}
+
+test "they agree whatever follows an announcement, and whenever" {
+  set_time_limit(5m)
+  (days_later, days_ahead) = (each(0..=2), each(none, some(DaysAhead(1)), some(DaysAhead(2))))
+  var actions = List.filled_by(16, number => Action.save(u8(number)))
+
+  // The announcement drops the ring pull, and lets metal go with waterproof.
+  actions += [:toggle_ready(5), :toggle_clash(1, 1), :preview_and_publish(Start { days_ahead: 2 })]
+  actions += [Action.preview] + List.filled(days_later, Action.next_day(days_ahead is none))
+  match each("same table", "more dropped", "brought back", "cancelled") {
+    "more dropped" => actions += [:toggle_ready(7), :preview]
+    "brought back" => actions += [:toggle_ready(5), :preview]
+    "cancelled" => actions += [:cancel]
+    else => {}
+  }
+
+  actions += [:publish_as_previewed(Start { days_ahead })]
+  actions += [:preview_and_publish(Start { days_ahead, is_confirmed: true })]
+  actions += [:next_day(false), :cancel, :next_day(false), :toggle_clash(1, 1)]
+  actions += [:preview_and_publish(at_once)]
   play(() => follow(actions))
 }

@@ -41,9 +41,7 @@ pub fn starts_sooner(start: time.Date?, announced: time.Date) -> Bool {
 }
 
 // Gives "1 April 2027", whoever reads it.
-pub fn day_text(day: time.Date) -> Text {
-  "{day.day} {time.month_names[day.month - 1]} {day.year}"
-}
+pub fn day_text(day: time.Date) -> Text { "{day.day} {time.month_names[day.month - 1]} {day.year}" }
 
 // Gives "1 April 2027, 09:05 UTC".
 pub fn moment_text(moment: Moment) -> Text {

@@ -61,7 +61,8 @@ pub fn shortlist(db: State, user: User) -> Shortlist {
 // This asks nobody's permission. main.stet lists the functions that may call it.
 pub fn shortlist_to_mail(db: State, owner_id: Str) -> Shortlist {
   stored = db.shortlists.get(owner_id) else return Shortlist {}
-  copy stored.read(private_rows.read_as(owner_id)) else panic("a list is saved under its owner's id")
+  copy stored.read(private_rows.read_as(owner_id))
+    else panic("a list is saved under its owner's id")
 }
 
 pub fn put_shortlist(edit db: State, user: User, take list: Shortlist) {

@@ -9,6 +9,7 @@ import ./draft { add_clash, add_ready, delete_choices, listed_choice }
 import ./main { play }
 import ./people { invited }
 import ./publishing { previewed, publish_draft, with_small_edition }
+import ./scenes/announcing { announce }
 import ./shortlist { save_zippers, zipper }
 
 // This fails if a user can see or change what's another's, or use what's only for staff. It finds
@@ -36,6 +37,8 @@ test "nothing that a buyer or a visitor asks for depends on the draft" with scen
   two_worlds.run(play, worlds => {
     (mia, bo) = (with_small_edition(), joined("bo"))
     save_zippers(bo, ["C-P-A-B"])
+    add_clash(mia, "P", "B")
+    announce(mia)
     guess = previewed(mia)
     _ = worlds.secretly(owner: mia, outsiders: [bo, anonymous()], () => {
       add_ready(mia, "X", "Reflective", :orange)
@@ -78,6 +81,7 @@ fn probe(outsider: TestClient) {
   details = Details { name: "Reflective", look: :orange }
   _ = outsider.post_call(Server.draft.edit_choice("X", Edit.of(details, details)))
   _ = outsider.post_call(Server.draft.load_sample())
+  _ = outsider.post_call(Server.publishing.cancel(2))
   _ = outsider.post_call(Server.draft.add_choice(:tape, :white, "W", "White", ""))
   _ = outsider.post_call(Server.draft.restore_choice("W"))
   for order_code in ["C-X-A-N", "C-P-A-Y", "C-W-R-B"] {
@@ -85,7 +89,8 @@ fn probe(outsider: TestClient) {
   }
 }
 
-test "not even an admin can tell who saved a zipper, or how they labeled it" with scenarios {
+test "not even an admin can tell who saved a zipper, how they labeled it, or who was mailed"
+    with scenarios {
   set_time_limit(10m)
   two_worlds.run(play, worlds => {
     (mia, bo, cy) = (with_small_edition(), joined("bo"), joined("cy"))
@@ -107,6 +112,9 @@ test "not even an admin can tell who saved a zipper, or how they labeled it" wit
     for outsider in [copy admin, copy mia] {
       _ = outsider.post_call(Server.shortlist.relabel(wanted, Edit.of("Parka", "Mine")))
     }
+
+    add_clash(mia, "P", "B")
+    announce(mia)
 
     // The sample only loads into an empty draft.
     while mia.send(Server.draft.overview()).choices.first() is some(choice) {

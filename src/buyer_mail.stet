@@ -25,10 +25,23 @@ type Terms = unavailable | until(time.Date) | open_ended
 
 fn Offer.terms(self, zipper: Combination) -> Terms {
   if not @in_force.offers(zipper) { return :unavailable }
-  if notice_for(zipper, true, @upcoming) is some(:last_order(day)) { :until(day) } else { :open_ended }
+  if notice_for(zipper, true, @upcoming) is some(:last_order(day)) {
+    :until(day)
+  } else {
+    :open_ended
+  }
 }
 
 fn is_affected(zipper: Combination, before: Offer, after: Offer) -> Bool {
+  spec was_offered = before.in_force.offers(zipper)
+  spec is_offered = after.in_force.offers(zipper)
+
+  // It's withdrawn, or its last order date is set, moved or lifted.
+  claim result
+    == (was_offered
+      and (not is_offered
+        or notice_for(zipper, true, before.upcoming) != notice_for(zipper, true, after.upcoming)))
+
   earlier = before.terms(zipper)
   earlier is not :unavailable and earlier != after.terms(zipper)
 }
@@ -59,7 +72,9 @@ pub fn queue(db: State, edit tx: Tx, before: Offer) {
       if known.get(combination) == true { order_codes.push(combination.order_code()) }
     }
 
-    if not order_codes.is_empty() { Outbox {}.add(edit tx, buyer_id, News { buyer_id, order_codes }) }
+    if not order_codes.is_empty() {
+      Outbox {}.add(edit tx, buyer_id, News { buyer_id, order_codes })
+    }
   }
 }
 

@@ -8,11 +8,11 @@ import ../share/choices { Choice }
 import ../share/dates { day_text, starts_sooner, Upcoming }
 import ../share/rows { Combination, once_if, times_offered }
 import ./access
-import ./buyer_mail { Offer, offer_at }
+import ./buyer_mail { offer_at }
 import ./causes { Tally }
 import ./changes { Changes }
 import ./roles { Role }
-import ./state { Announcement, database, Edition, State }
+import ./state { Announcement, Announcements, database, Edition, State }
 import ./typesetting { catalog_of, is_approved }
 
 pub type EditionNote = state.EditionNote
@@ -39,7 +39,7 @@ pub data Preview {
   loss_causes: List<Tally>,
   // How many of the lost zippers are on someone's list.
   saved_losses: Int,
-  // How many of them have a last order date, which an earlier start would cut short.
+  // How many of the lost zippers have a last order date, which an earlier start would cut short.
   dated_losses: Int,
   drafting: List<Choice>,
   // These are ready, but no approved combination has them.
@@ -62,6 +62,11 @@ fn obstacle_to(proposed: Catalog, published: Catalog) -> Text? {
 
 // How many of the `lost` zippers have a last order date.
 fn count_dated(lost: Catalog, upcoming: Upcoming?) -> Int {
+  claim (result > 0)
+    == (upcoming is some(next) and any c: Combination {
+      times_offered(lost.rows, c) > 0 and times_offered(next.catalog.rows, c) == 0
+    })
+
   next = upcoming else return 0
   lost.combinations().count(zipper => not next.catalog.offers(zipper))
 }
@@ -69,6 +74,14 @@ fn count_dated(lost: Catalog, upcoming: Upcoming?) -> Int {
 // How often the table that buyers have now offers it.
 spec fn times_in_print(db: State, now: Moment, c: Combination) -> Int {
   times_offered(db.table_in_force(now).rows, c)
+}
+
+// Whether it has a last order date, and the draft drops it too.
+spec fn is_dated_loss(db: State, now: Moment, c: Combination) -> Bool {
+  times_in_print(db, now, c) > 0
+    and db.upcoming(now) is some(next)
+    and times_offered(next.catalog.rows, c) == 0
+    and not is_approved(db.unguarded_draft(), c)
 }
 
 export query preview(user: User, db: State, now: Now) -> Preview {
@@ -86,6 +99,10 @@ export query preview(user: User, db: State, now: Now) -> Preview {
         and times_offered(result.changes.lost.rows, c)
           == if is_approved(db.unguarded_draft(), c) { 0 } else { times_in_print(db, now, c) }
     }
+  }
+
+  claim if succeeds {
+    (result.dated_losses > 0) == any c: Combination { is_dated_loss(db, now, c) }
   }
 
   book = access.rulebook(db, user)
@@ -129,6 +146,25 @@ export query totals(user: User, db: State, now: Now) -> Totals {
   }
 }
 
+fn check_preview(seen: Seen<Proposal>, proposal: Proposal) {
+  if seen.value.number != proposal.number {
+    fail calls.invalid(
+      "Someone has published since you previewed this. Look over the preview again."
+    )
+  }
+
+  if seen.value.in_force != proposal.in_force or seen.value.upcoming != proposal.upcoming {
+    fail calls.invalid(
+      "An edition has started or been cancelled since you previewed this. Look over the preview again."
+    )
+  }
+
+  seen.check_unchanged(
+    proposal,
+    message: "The draft has changed since you previewed it. Look over the preview again.",
+  )
+}
+
 const max_days_ahead = 365
 
 fn check_start(starts_on: time.Date, now: Moment, proposal: Proposal, upcoming: Upcoming?) {
@@ -150,12 +186,18 @@ fn check_start(starts_on: time.Date, now: Moment, proposal: Proposal, upcoming: 
   }
 }
 
-// Whether it has a last order date, and the draft drops it too.
-spec fn is_dated_loss(db: State, now: Moment, c: Combination) -> Bool {
-  times_in_print(db, now, c) > 0
-    and db.upcoming(now) is some(next)
-    and times_offered(next.catalog.rows, c) == 0
-    and not is_approved(db.unguarded_draft(), c)
+fn check_cuts_nothing_short(starts_on: time.Date?, lost: Catalog, upcoming: Upcoming?) {
+  next = upcoming else return
+  if not starts_sooner(starts_on, next.starts_on) { return }
+  count = count_dated(lost, upcoming)
+  if count > 0 {
+    dates = count.with_noun("last order date", "last order dates")
+    fail calls.invalid("That would cut short {dates}, which you have to confirm.")
+  }
+}
+
+spec fn has_come(starts_on: time.Date?, at: Moment) -> Bool {
+  starts_on is none or (starts_on is some(day) and day.start_of_day() <= at)
 }
 
 // `seen` comes from the browser, so it's only compared. What's saved is made from the draft. With
@@ -204,39 +246,43 @@ export mutation publish(
     db.is_newest(result) and db.announcements.row(result)?.starts_on == starts_on
   }
 
+  // From its start on, and not before, it's the table in force, whatever else had been announced.
+  claim if succeeds and (old db).is_valid() {
+    every later: Moment {
+      later < at
+        or db.table_in_force(later)
+          == if has_come(starts_on, later) {
+            seen.value.catalog
+          } else {
+            (old db).table_in_force(at)
+          }
+    }
+  }
+
+  // Unless they've confirmed it, a zipper with a last order date can be ordered for as long as
+  // before.
+  claim if (old db).is_valid() and not may_cut_short and announced is some(next) {
+    every c: Combination {
+      every later: Moment {
+        if at <= later < next.starts_on.start_of_day()
+            and times_in_print(old db, at, c) > 0
+            and times_offered(next.catalog.rows, c) == 0 {
+          times_in_print(db, later, c) > 0
+        }
+      }
+    }
+  }
+
   claim if fails { identical(db, old db) }
 
   proposed = catalog_of(access.rulebook_to_publish(db, user))
-  (published, upcoming) = (db.table_in_force(tx.now), db.upcoming(tx.now))
-  proposal = proposal_of(db, tx.now, proposed)
-  number = proposal.number
-  if seen.value.number != number {
-    fail calls.invalid(
-      "Someone has published since you previewed this. Look over the preview again."
-    )
-  }
-
-  if seen.value.in_force != proposal.in_force or seen.value.upcoming != proposal.upcoming {
-    fail calls.invalid(
-      "An edition has started or been cancelled since you previewed this. Look over the preview again."
-    )
-  }
-
-  seen.check_unchanged(
-    proposal,
-    message: "The draft has changed since you previewed it. Look over the preview again.",
-  )
-  if obstacle_to(proposed, published) is some(why) { fail calls.invalid(why) }
-  if starts_on is some(day) { check_start(day, tx.now, proposal, upcoming) }
-
-  difference = changes.between(published, proposed)
-  if upcoming is some(next) and starts_sooner(starts_on, next.starts_on) and not may_cut_short {
-    count = count_dated(difference.lost, upcoming)
-    if count > 0 {
-      fail calls.invalid(
-        "That would cut short {count.with_noun("last order date", "last order dates")}, which you have to confirm."
-      )
-    }
+  (before, proposal) = (offer_at(db, tx.now), proposal_of(db, tx.now, proposed))
+  difference = changes.between(before.in_force, proposed)
+  check_preview(seen, proposal)
+  if obstacle_to(proposed, before.in_force) is some(why) { fail calls.invalid(why) }
+  if starts_on is some(day) { check_start(day, tx.now, proposal, before.upcoming) }
+  if not may_cut_short {
+    check_cuts_nothing_short(starts_on, difference.lost, before.upcoming)
   }
 
   edition = Edition {
@@ -247,14 +293,18 @@ export mutation publish(
     publisher_id: user.id,
   }
 
-  cancel_unless_started(edit db, number - 1, tx.now)
-  db.editions.insert(number, edition)
-  if starts_on is some(day) {
-    db.announcements.insert(number, Announcement { starts_on: day })
-  }
+  db.editions.insert(proposal.number, edition)
+  schedule(edit db.announcements, proposal.number, starts_on, tx.now)
+  buyer_mail.queue(db, edit tx, before)
+  proposal.number
+}
 
-  buyer_mail.queue(db, edit tx, Offer { in_force: published, upcoming })
-  number
+// The new edition takes the place of any that was upcoming.
+fn schedule(edit announcements: Announcements, number: Int, starts_on: time.Date?, now: Moment) {
+  cancel_unless_started(edit announcements, number - 1, now)
+  if starts_on is some(day) {
+    announcements.insert(number, Announcement { starts_on: day })
+  }
 }
 
 // An edition never changes, so its number says all that the manager saw.
@@ -278,12 +328,12 @@ export mutation cancel(user: User, edit db: State, edit tx: Tx, number: Int) {
     fail calls.invalid("Edition {number} isn't upcoming, so it can't be cancelled.")
   }
 
-  cancel_unless_started(edit db, number, tx.now)
+  cancel_unless_started(edit db.announcements, number, tx.now)
   buyer_mail.queue(db, edit tx, before)
 }
 
-fn cancel_unless_started(edit db: State, number: Int, now: Moment) {
-  _ = db.announcements.update(number, announced => {
+fn cancel_unless_started(edit announcements: Announcements, number: Int, now: Moment) {
+  _ = announcements.update(number, announced => {
     announced.stage = if announced.stage_at(now) is :started { :started } else { :cancelled }
   })
 }

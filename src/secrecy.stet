@@ -1,25 +1,31 @@
 // Proves that the draft makes no difference to what buyers and visitors are told. Nothing calls
 // these functions. Each makes the same call twice, with a different draft each time.
 import calls { Edit, Seen }
+import time
 import server/backend { Now, Tx, User }
 import server/private_rows { Private }
 import ../share/rows { Combination }
 import ./access
+import ./buyer_mail { News, offer_at }
 import ./editions
 import ./publishing { Proposal }
 import ./ready { differ_only_in_secrets }
 import ./roles { Role }
 import ./rulebook { Rulebook }
 import ./shortlist
-import ./state { EditionNote, Label, plant, State }
+import ./state { EditionNote, Label, plant, Shortlist, State }
 import ./typesetting { table_ignores_secrets }
 
 fn swap_draft(edit db: State, take other: Rulebook) {
   db.rulebook.put(plant, Private(plant, other))
 }
 
-pub fn latest_ignores_draft(edit db: State, user: User?, now: Now, other: Rulebook) -> ProofOnly<Bool>
-    fails nothing {
+pub fn latest_ignores_draft(
+  edit db: State,
+  user: User?,
+  now: Now,
+  other: Rulebook,
+) -> ProofOnly<Bool> fails nothing {
   claim result
 
   before = outcome(() => editions.latest(user, db, now))
@@ -28,8 +34,12 @@ pub fn latest_ignores_draft(edit db: State, user: User?, now: Now, other: Rulebo
   proof_only(identical(before, after))
 }
 
-pub fn history_ignores_draft(edit db: State, user: User?, now: Now, other: Rulebook) -> ProofOnly<Bool>
-    fails nothing {
+pub fn history_ignores_draft(
+  edit db: State,
+  user: User?,
+  now: Now,
+  other: Rulebook,
+) -> ProofOnly<Bool> fails nothing {
   claim result
 
   before = outcome(() => editions.history(user, db, now))
@@ -53,8 +63,12 @@ pub fn numbered_ignores_draft(
   proof_only(identical(before, after))
 }
 
-pub fn shortlist_ignores_draft(edit db: State, user: User, now: Now, other: Rulebook) -> ProofOnly<Bool>
-    fails nothing {
+pub fn shortlist_ignores_draft(
+  edit db: State,
+  user: User,
+  now: Now,
+  other: Rulebook,
+) -> ProofOnly<Bool> fails nothing {
   claim result
 
   before = outcome(() => shortlist.mine(user, db, now))
@@ -131,17 +145,70 @@ pub fn publishing_ignores_secrets(
   user: User,
   seen: Seen<Proposal>,
   note: EditionNote,
+  starts_on: time.Date?,
+  may_cut_short: Bool,
 ) -> ProofOnly<Bool> fails nothing {
   proved require differ_only_in_draft(here, there) and identical(here_tx, there_tx)
   proved require differ_only_in_secrets(here.unguarded_draft(), there.unguarded_draft())
   claim result
 
   proof table_ignores_secrets(here.unguarded_draft(), there.unguarded_draft())
-  before = outcome(() => publishing.publish(user, edit here, edit here_tx, seen, note))
-  after = outcome(() => publishing.publish(user, edit there, edit there_tx, seen, note))
+  spec now = here_tx.now
+  prove identical(offer_at(here, now), offer_at(there, now))
+  prove here.number_in_force(now) == there.number_in_force(now)
+
+  // `publish` is too long for the prover to look inside unasked.
+  proof {
+    unfold outcome
+    unfold publishing.publish
+  }
+
+  before = outcome(
+    () => publishing.publish(user, edit here, edit here_tx, seen, note, starts_on, may_cut_short)
+  )
+  after = outcome(
+    () => publishing.publish(user, edit there, edit there_tx, seen, note, starts_on, may_cut_short)
+  )
+  prove (before is :replied(_)) == (after is :replied(_))
   prove identical(before, after)
   prove identical(here.editions.contents(), there.editions.contents())
+  prove identical(here.announcements.contents(), there.announcements.contents())
   proof_only(identical(before, after) and differ_only_in_draft(here, there))
+}
+
+pub fn cancelling_ignores_draft(
+  edit here: State,
+  edit there: State,
+  edit here_tx: Tx,
+  edit there_tx: Tx,
+  user: User,
+  number: Int,
+) -> ProofOnly<Bool> fails nothing {
+  proved require differ_only_in_draft(here, there) and identical(here_tx, there_tx)
+  claim result
+
+  before = outcome(() => publishing.cancel(user, edit here, edit here_tx, number))
+  after = outcome(() => publishing.cancel(user, edit there, edit there_tx, number))
+  proof_only(identical(before, after) and differ_only_in_draft(here, there))
+}
+
+// Someone else's list makes no difference to a mail's words either.
+pub fn mail_ignores_secrets(
+  edit db: State,
+  now: Moment,
+  news: News,
+  other: Rulebook,
+  stranger_id: Text,
+  their_list: Shortlist,
+) -> ProofOnly<Bool> {
+  proved require stranger_id != news.buyer_id
+  claim result
+
+  before = buyer_mail.paragraphs(db, now, news)
+  swap_draft(edit db, other)
+  db.shortlists.put(stranger_id, Private(stranger_id, their_list))
+  after = buyer_mail.paragraphs(db, now, news)
+  proof_only(before == after)
 }
 
 spec fn differ_only_in_draft(a: State, b: State) -> Bool {

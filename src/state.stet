@@ -64,6 +64,8 @@ pub AnnouncementIndexes is store.Indexes<Int, Announcement> {
   }
 }
 
+pub type Announcements = store.Table<Int, Announcement, store.InMemory, AnnouncementIndexes>
+
 pub type Label = Text where it.char_count() <= 60, "Keep the label to 60 characters."
 
 // `edition` is the one that was in force when this was saved.
@@ -91,7 +93,7 @@ pub type State {
   pub editions: store.Table<Int, Edition, store.InMemory, EditionIndexes> = store.Table(),
 
   // By edition's number. An edition that has none started when it was published.
-  pub announcements: store.Table<Int, Announcement, store.InMemory, AnnouncementIndexes> = store.Table(),
+  pub announcements: Announcements = store.Table(),
   pub shortlists: store.Table<Text, Private<Shortlist>> = store.Table(),  // by user id
 }
 
@@ -138,6 +140,13 @@ pub spec fn State.has_started(self, number: Int, now: Moment) -> Bool {
 
 pub spec fn State.is_in_force(self, number: Int, now: Moment) -> Bool {
   @has_started(number, now) and every other: Int { other <= number or not @has_started(other, now) }
+}
+
+pub proof fn just_one_is_in_force(db: State, now: Moment) {
+  require db.is_valid() and db.editions.size() > 0
+  claim every number: Int {
+    db.is_in_force(number, now) == (number == db.number_in_force(now))
+  }
 }
 
 // The newest edition that has started, among those up to number `last`.
@@ -246,9 +255,12 @@ fn State.are_announcements_in_place(self) -> Bool {
   claim if result { @announcements_fit() }
 
   newest = @editions.size()
-  @announcements.all().to_list().all(((number, announced)) => {
-    2 <= number <= newest and (announced.stage is not :upcoming or number == newest)
-  })
+  for (number, announced) in @announcements.all().to_list() {
+    if not (2 <= number <= newest) { return false }
+    if announced.stage is :upcoming and number != newest { return false }
+  }
+
+  true
 }
 
 // This asks nobody's permission. main.stet lists the functions that may call it.

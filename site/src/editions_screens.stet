@@ -17,7 +17,9 @@ view EditionsScreen() at "/editions" in Shell {
     <header>
       <hgroup>
         <h1>"Editions"</h1>
-        <p>"Every table that we've published, and what changed. Please order from the one in force."</p>
+        <p>
+          "Every table that we've published, and what changed. Please order from the one in force."
+        </p>
       </hgroup>
     </header>
     <ol class="list">

@@ -86,7 +86,10 @@ view FinderScreen(
                 if @viewer is none {
                   <SignInToSave/>
                 } else {
-                  <SaveButton wanted={wanted} is_wish={not is_coming and not edition.catalog.offers(wanted)}/>
+                  <SaveButton
+                    wanted={wanted}
+                    is_wish={not is_coming and not edition.catalog.offers(wanted)}
+                  />
                 }
               }
               <button class="ghost end" on.click={show(Picks {})}>"Start over"</button>

@@ -44,11 +44,11 @@ pub fn hint_for(choice: Choice, picked: Picks, listing: Catalog) -> Hint? {
   claim if rest_can_be_ordered and not can_be_ordered { result is not none }
 
   alone = Picks {}.with_code(choice.part, choice.code)
-  var culprits = List<Choice>()
-  for other in listing.choices {
-    if other.part == choice.part or picked.code(other.part) != other.code { continue }
-    if alone.with_code(other.part, other.code).matches_in(listing) == 0 { culprits.push(other) }
-  }
+  culprits = listing.choices.filter(other => {
+    other.part != choice.part
+      and picked.code(other.part) == other.code
+      and alone.with_code(other.part, other.code).matches_in(listing) == 0
+  })
 
   if not culprits.is_empty() { return :not_with(culprits) }
 

@@ -31,7 +31,9 @@ pub view Verdict(edition: PublicEdition, picked: Picks, children: view(), on.pic
         <p>"It's in "<a href="/table">"row {at + 1} of edition {edition.number}"</a>"."</p>
         if @notice is some(notice) {
           <NoticeLine notice={notice}/>
-          <p>"The upcoming edition drops it. The closest zippers that both editions offer are below."</p>
+          <p>
+            "The upcoming edition drops it. The closest zippers that both editions offer are below."
+          </p>
         }
       } else if @notice is some(notice) {
         <h2 class="warning"><Icon name={icons.circle_slash}/>"You can't order this one yet"</h2>
@@ -155,7 +157,12 @@ const first_few = 6
 const most_per_press = 60
 
 // The suggestions that change the same parts.
-view Way(parts: List<Part>, edition: PublicEdition, found: List<Combination>, on.pick: Combination) {
+view Way(
+  parts: List<Part>,
+  edition: PublicEdition,
+  found: List<Combination>,
+  on.pick: Combination,
+) {
   var limit = first_few
   live shown = found[..min(found.size, @limit)]
   live more = min(found.size - @shown.size, most_per_press)
@@ -168,7 +175,9 @@ view Way(parts: List<Part>, edition: PublicEdition, found: List<Combination>, on
           for choice in parts.filter_map(part => edition.catalog.choice(part, other.code(part))) {
             <Named choice={choice}/>
           }
-          if notice_for(other, true, edition.upcoming) is some(notice) { <NoticeLine notice={notice}/> }
+          if notice_for(other, true, edition.upcoming) is some(notice) {
+            <NoticeLine notice={notice}/>
+          }
         </button>
       }
       if @more > 0 {

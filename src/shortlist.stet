@@ -55,10 +55,10 @@ fn offered_in(db: State, now: Moment, number: Int, combination: Combination) -> 
 }
 
 // Only a zipper that was a wish when it was saved, and still is, needs the editions in between.
-fn standing(db: State, now: Moment, saved: SavedZipper) -> Standing {
+fn standing(db: State, now: Moment, in_force: Int, saved: SavedZipper) -> Standing {
+  proved require in_force == db.number_in_force(now)
   claim stands(db, now, saved, result)
 
-  in_force = db.number_in_force(now)
   if offered_in(db, now, in_force, saved.combination) {
     return if offered_in(db, now, saved.edition, saved.combination) {
       :available
@@ -76,22 +76,34 @@ fn standing(db: State, now: Moment, saved: SavedZipper) -> Standing {
 
 // A choice is described as it was in the last edition in force that had it. One that has never been
 // in force is described as it was last published.
-fn last_described(db: State, now: Moment, part: Part, code: Code) -> Choice {
-  var never_in_force: Choice? = none
-  for row in db.editions.all_with_key(it => it.code, code).reversed() {
-    choice = row.read(edition => edition.catalog.choice(part, code)) else continue
-    if db.stage(row.key(), now) is :started { return choice }
-    if never_in_force is none { never_in_force = choice }
+fn last_described(db: State, now: Moment, in_force: Int, part: Part, code: Code) -> Choice {
+  for row in db.editions.all_with_key(it => it.code, code).through(in_force).reversed() {
+    if db.stage(row.key(), now) is not :started { continue }
+    if row.read(edition => edition.catalog.choice(part, code)) is some(choice) { return choice }
   }
 
-  never_in_force else panic("a zipper is only saved if an edition has its choices")
+  for row in db.editions.all_with_key(it => it.code, code).reversed() {
+    if row.read(edition => edition.catalog.choice(part, code)) is some(choice) { return choice }
+  }
+
+  panic("a zipper is only saved if an edition has its choices")
 }
 
-fn listed(db: State, now: Moment, upcoming: Upcoming?, saved: SavedZipper) -> Listed {
-  stands_as = standing(db, now, saved)
+fn listed(
+  db: State,
+  now: Moment,
+  in_force: Int,
+  upcoming: Upcoming?,
+  saved: SavedZipper,
+) -> Listed {
+  proved require in_force == db.number_in_force(now)
+
+  stands_as = standing(db, now, in_force, saved)
   Listed {
     combination: saved.combination,
-    choices: Part.all.map(part => last_described(db, now, part, saved.combination.code(part))),
+    choices: Part.all.map(
+      part => last_described(db, now, in_force, part, saved.combination.code(part))
+    ),
     label: saved.label,
     standing: stands_as,
     notice: notice_for(saved.combination, stands_as.is_offered(), upcoming),
@@ -112,8 +124,10 @@ export query mine(user: User, db: State, now: Now) -> List<Listed> {
     }
   }
 
-  upcoming = db.upcoming(now)
-  access.shortlist(db, user).zippers.reversed().map(saved => listed(db, now, upcoming, saved))
+  (in_force, upcoming) = (db.number_in_force(now), db.upcoming(now))
+  access.shortlist(db, user).zippers
+    .reversed()
+    .map(saved => listed(db, now, in_force, upcoming, saved))
 }
 
 // A zipper that isn't offered can be saved too, which tells the plant that someone wants it.

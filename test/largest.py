@@ -3,9 +3,10 @@
 
 Each part has twelve choices with the longest codes, and many pairs clash at random, which is what
 makes a table long. The published rows and the preview are compared with trying every combination.
-Then many more editions are published, which mustn't slow down the screens. Last, every choice is
-deleted and restored.
+Then an edition is announced, put off and cancelled, and many more are published, which mustn't slow
+down the screens. Last, every choice is deleted and restored.
 """
+import datetime
 import itertools
 import json
 import os
@@ -115,6 +116,33 @@ def check_restoring_everything():
     assert deleted_codes() == [] and call("publishing/totals")["zippers"] == 0
 
 
+def announce(days_ahead, quiet=False):
+    starts_on = datetime.datetime.now(datetime.timezone.utc).date() + datetime.timedelta(days_ahead)
+    proposal = call("publishing/preview", quiet=quiet)["proposal"]
+    return call("publishing/publish", quiet=quiet, seen=proposal, note="", starts_on=str(starts_on))
+
+
+def dated_on_list():
+    return {tuple(it["combination"][part] for part in LOOKS) for it in call("shortlist/mine") if it.get("notice")}
+
+
+def check_announcing(clashes, published, saved, rng):
+    chosen = set(rng.sample(PAIRS, 130))
+    set_clashes(clashes - chosen, False)
+    set_clashes(chosen - clashes, True)
+    coming = approved(chosen)
+    announce(30)
+    in_force = call("editions/latest")
+    assert offered(in_force["catalog"]) == sorted(published)
+    assert offered(in_force["upcoming"]["catalog"]) == sorted(coming)
+    assert call("publishing/preview")["dated_losses"] == len(published - coming)
+    assert dated_on_list() == saved - coming
+    call("publishing/cancel", number=announce(60))
+    assert dated_on_list() == set()
+    set_clashes(chosen - clashes, False)
+    set_clashes(clashes - chosen, True)
+
+
 def check_a_long_history():
     delete_choices(["SLID00"])
     early = {export: fastest(export, **arguments) for export, arguments in QUERIES.items()}
@@ -126,9 +154,15 @@ def check_a_long_history():
         call("draft/move_choice", code=CODES["teeth"][n % 12], before=None)
         proposal = call("publishing/preview", quiet=True)["proposal"]
         call("publishing/publish", quiet=True, seen=proposal, note="")
+
+    # These are all cancelled, so the edition in force is a long way back.
+    call("draft/move_choice", code=CODES["teeth"][0], before=None)
+    for n in range(20):
+        number = announce(2 * n + 2, quiet=True)
+    call("publishing/cancel", quiet=True, number=number)
     for export, arguments in QUERIES.items():
         late = fastest(export, **arguments)
-        print(f"{export}: {early[export] * 1000:.1f} ms, and {late * 1000:.1f} ms after 60 more editions")
+        print(f"{export}: {early[export] * 1000:.1f} ms, and {late * 1000:.1f} ms after 80 more editions")
         assert late < 5 * early[export] + 0.002, export
 
 
@@ -148,8 +182,10 @@ def check():
         publish_and_compare(published, approved(chosen))
         clashes, published = chosen, approved(chosen)
 
-    for combination in rng.sample(sorted(published), 100):
+    saved = rng.sample(sorted(published), 100)
+    for combination in saved:
         call("shortlist/save", combination=dict(zip(LOOKS, combination)))
+    check_announcing(clashes, published, set(saved), rng)
     check_a_long_history()
     check_restoring_everything()
 

@@ -37,7 +37,7 @@ The numbers are those of the rules in NOTES.md.
 - **`cancel` is accepted just when a manager or an admin names the upcoming edition.** That edition then never comes into force, and no other edition, list or draft changes (13, src/publishing.stet).
 - **Counting a table's zippers counts each one once,** for any table that's made as above, including the gains and losses. So does counting those that are left after a buyer's picks (share/catalog.stet, site/src/picks.stet). That each screen, and the list of editions, counts the right table is only tested.
 - **A saved zipper's standing follows the editions that have been in force since it was saved,** and never an upcoming or cancelled one (13). Its dates are as above. Saving is accepted just when it's already on the list, or there's room and either its choices are in the edition in force or the upcoming one offers it. Labeling changes nothing but that zipper's label, and removing takes just that zipper (src/shortlist.stet). How its choices are described is only tested.
-- **The test for whether a zipper's buyers are mailed** passes just when it's withdrawn, or its last order date is set, moved or lifted. What a mail says of a buyer's zippers is the same whatever the draft and anyone else's list hold (15, src/buyer_mail.stet, src/secrecy.stet). That each such buyer is then sent one, and what it says, are only tested.
+- **The test for whether a zipper's buyers are mailed** passes just when it's withdrawn, or its last order date is set, moved or lifted. What a mail says of a buyer's zippers is the same whatever the draft and anyone else's list hold (15, src/buyer_mail.stet, src/secrecy.stet). That each such buyer is then sent one, which zippers it lists, and its words are only tested.
 - **Whichever route is called,** only staff change the draft, only a manager or an admin publishes or cancels, an edition's table, note and start date never change, a cancelled edition stays so, one that has started can't be cancelled, and only its owner changes a list of saved zippers (7, 8, src/state.stet). The list of editions tells only staff who published one (src/editions.stet).
 
 The proofs are about calls that return, so they don't rule out a panic or say how long a call takes. They trust Stet's store, its word for who is calling, and the server's clock. They stop at the values that the page is given to draw. An edition that an earlier release saved isn't checked again, apart from its number.

@@ -24,6 +24,13 @@ pub data Dated { number: Int, starts_on: time.Date }
 pub data Proposal { number: Int, in_force: Int, upcoming: Dated?, catalog: Catalog }
 
 fn proposal_of(db: State, now: Moment, take catalog: Catalog) -> Proposal {
+  claim result.number == db.editions.size() + 1 and result.catalog == catalog
+  claim if db.is_valid() and db.editions.size() > 0 {
+    db.is_in_force(result.in_force, now) and every number: Int {
+      db.is_upcoming(number, now) == (result.upcoming?.number == number)
+    }
+  }
+
   Proposal {
     number: db.editions.size() + 1,
     in_force: db.number_in_force(now),
@@ -220,7 +227,8 @@ export mutation publish(
       and at < day.start_of_day() <= at + 8_760h
       and (announced?.starts_on != day or announced?.catalog != table))
   spec cuts_short = announced is some(next)
-    and starts_sooner(starts_on, next.starts_on)
+    and (starts_on is none
+      or (starts_on is some(day) and day.start_of_day() < next.starts_on.start_of_day()))
     and any c: Combination { is_dated_loss(old db, at, c) }
 
   // It's accepted from a manager whose preview is up to date, if there's something new to offer.

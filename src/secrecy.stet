@@ -156,6 +156,8 @@ pub fn publishing_ignores_secrets(
   spec now = here_tx.now
   prove identical(offer_at(here, now), offer_at(there, now))
   prove here.number_in_force(now) == there.number_in_force(now)
+  prove identical(here.upcoming(now), there.upcoming(now))
+  prove identical(here.table_in_force(now), there.table_in_force(now))
 
   // `publish` is too long for the prover to look inside unasked.
   proof {

@@ -12,8 +12,6 @@ pub type Label = state.Label
 // How a zipper stands in the edition in force, compared with those in force since it was saved.
 pub type Standing = available | newly_available | withdrawn | not_offered
 
-pub fn Standing.is_offered(self) -> Bool { self is :available | :newly_available }
-
 pub data Listed {
   combination: Combination,
   choices: List<Choice>,
@@ -106,7 +104,7 @@ fn listed(
     ),
     label: saved.label,
     standing: stands_as,
-    notice: notice_for(saved.combination, stands_as.is_offered(), upcoming),
+    notice: notice_for(saved.combination, stands_as is :available | :newly_available, upcoming),
   }
 }
 
@@ -119,8 +117,11 @@ export query mine(user: User, db: State, now: Now) -> List<Listed> {
       result[at].combination == saved.combination
         and result[at].label == saved.label
         and stands(db, now, saved, result[at].standing)
-        and result[at].notice
-          == notice_for(saved.combination, result[at].standing.is_offered(), db.upcoming(now))
+        and result[at].notice == notice_for(
+          saved.combination,
+          was_offered(db, now, db.number_in_force(now), saved.combination),
+          db.upcoming(now),
+        )
     }
   }
 

@@ -1,8 +1,7 @@
 # Notes
 
 ## Open questions about the spec
-- Should a last order date still bind once it has been lifted? Today it doesn't. A manager who cancels the upcoming edition can then withdraw the same zippers at once, and is asked only what any publishing asks. Their buyers are mailed both times.
-- Should a buyer be mailed when the date that a saved zipper is *available from* moves or goes? Today they aren't, even if it moves by months. They see it on their list.
+None.
 
 ## Rules that must always hold
 A combination is one choice each of teeth, tape, slider and finish. It's *approved* if all four are marked ready and no two of them clash.
@@ -25,6 +24,8 @@ An edition that's published for a start date is *upcoming* until 00:00 UTC on th
 14. An announced last order date is never brought forward unless a manager has confirmed that.
 15. No notice or mail reveals the draft or another buyer's list, and staff never learn who was mailed.
 16. Mail that can't be sent never stops publishing or cancelling.
+17. In the summary of an edition's losses, every lost zipper is counted under at least one line, and each count is exact.
+18. A buyer gets at most one mail for each change, about just their own zippers.
 
 | Who | May |
 |-|-|
@@ -43,7 +44,7 @@ An edition that's published for a start date is *upcoming* until 00:00 UTC on th
 - The table needn't be the shortest possible. It's a few rows when clashes go by families of choices, and dozens are accepted for unrelated clashes.
 - A part has at most 12 choices, counting those that are still being drafted, but not deleted ones.
 - A choice's code is 1 to 6 capital letters or digits. No two choices share one, even in different parts, and it can't be edited, since buyers order by it.
-- Two choices of one part can't have the same name. Choices of different parts can, and a hint, a clash or the cause of a loss then names the part too.
+- Two choices of one part can't have the same name. Choices of different parts can, and a hint, a clash, the cause of a loss or a line of a summary then names the part too.
 - A new choice starts as "drafting", though all but one of the sample's are ready. It stops being drafted when staff mark it ready. Putting a published choice back to drafting leaves it out of the next edition, and keeps its clashes.
 - Deleting a choice deletes its clashes, and frees its code only if no edition has it. Asking for a deleted choice's published code is refused in words that name that choice, and say that it can be restored.
 - The sample isn't loaded if one of its codes has been published.
@@ -59,15 +60,18 @@ An edition that's published for a start date is *upcoming* until 00:00 UTC on th
 - A table that offers nothing, or that's the same as the edition in force, can't be published. Nor can the upcoming table for the same date.
 - A start date is from tomorrow to 365 days ahead, and the first edition must start at once. Every date and time is shown in UTC, and says so.
 - Publishing cancels any upcoming edition, and the preview says so. It counts the zippers whose last order dates an earlier start would cut short. A last order date lasts to the end of its day, so publishing at once on that day cuts it short too.
-- Cancelling asks first, and leaves the draft alone. The edition keeps its number and pages.
+- Cancelling asks first, and leaves the draft alone. The edition keeps its number and pages. A last order date that has been lifted no longer binds, so the same zippers can then be withdrawn at once.
 - The list of editions and each one's pages say, on paper too, whether it's upcoming, in force, replaced or cancelled, with its start date. The table in force points to the upcoming one.
 - The finder has cards only for the choices in force. A zipper that's about to be dropped shows its last order date, even as a suggestion. One that only the upcoming edition offers shows the date that it's available from. Saved zippers show both dates too.
 - Rewording or reordering choices also takes a new edition before buyers see it.
 - The preview and an edition's changes say in words when a choice's picture, or just the spacing of its words, differs from the edition in force when it's published. A choice that wasn't in that edition is listed as new.
+- The changes of any edition that loses zippers have a summary above the lost rows, on paper too. It has a line for each choice of a lost zipper that the edition no longer offers, and for each pair in one whose choices are both still offered, but never together. Each line counts the lost zippers that have it, and the largest comes first. If a zipper is counted more than once, the page says so.
+- A summary tells only what the two tables do (rule 3), so its lines may differ from the preview's causes. It doesn't say whether a choice was deleted or put back to drafting, and it lists a choice or pair that went only because another did. Choices have the names that they have in the lost rows, which are the earlier edition's.
 - A buyer can save up to 100 zippers, including ones that aren't offered, as long as all four choices are in the edition in force, or the upcoming edition offers that very zipper.
+- A saved list has the withdrawn zippers first, then those with a last order date, and then the rest. Within each, the newest comes first.
 - Removing a saved zipper asks first, naming its order code and any label.
 - What staff see of buyers' lists compares the draft with the edition in force. A disabled buyer's saved zippers still count in it.
 - A saved zipper is "withdrawn" if the edition in force doesn't offer it, and one that has been in force since it was saved did.
-- A saved zipper's choices are named as in the last edition to be in force that had them, or else as they were last published.
-- When publishing or cancelling withdraws a saved zipper, or sets, moves or lifts its last order date, its owner gets one mail that lists all of theirs that were affected. An edition's starting sends none.
+- A saved zipper's choices are named as in the last edition to be in force that had them, or else as they were last published. That goes for the buyer's own list, and for what staff see of buyers' lists.
+- When publishing or cancelling withdraws a saved zipper, sets, moves or lifts its last order date, or moves or removes its "available from" date, its owner gets one mail that lists all of theirs that were affected. For one that was coming, it gives the new date, or says that it can be ordered now or is no longer coming. Setting an "available from" date sends none, and nor does an edition's starting.
 - A mail is retried until it's sent. It gives the labels and dates that hold at that moment, so a late one is never out of date, and it leaves out a zipper that has been removed since. An account gets none if it's disabled when the change is made, or when the mail would go.

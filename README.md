@@ -35,7 +35,7 @@ The numbers are those of the rules in NOTES.md.
 - **`publish` is accepted just when a manager or an admin sends an up-to-date preview** of a table that isn't empty or already in force, with a start date that's allowed, and has confirmed any last order dates that it cuts short (6). It then saves that very table as the newest edition, and otherwise changes nothing. The table in force stays so until the new one's start, and the new one is in force from then on, unless a later call changes that (src/publishing.stet). That the page sends the preview that was on the screen, and only confirms what it asked about, is only tested.
 - **After a `publish` without that confirmation, a zipper that had a last order date can still be ordered until then** (14). The preview's count of the dates at stake is above zero just when there are some, and its exact figure is only tested.
 - **`cancel` is accepted just when a manager or an admin names the upcoming edition.** That edition then never comes into force, and no other edition, list or draft changes (13, src/publishing.stet).
-- **Counting a table's zippers counts each one once,** for any table that's made as above, including the gains and losses. So does counting those that are left after a buyer's picks (share/catalog.stet, site/src/picks.stet). That each screen, and the list of editions, counts the right table is only tested.
+- **Counting a table's zippers counts each one once,** for any table that's made as above, including the gains and losses. So does counting those that are left after a buyer's picks (share/catalog.stet, share/picks.stet). That each screen, and the list of editions, counts the right table is only tested.
 - **A saved zipper's standing follows the editions that have been in force since it was saved,** and never an upcoming or cancelled one (13). Its dates are as above. Saving is accepted just when it's already on the list, or there's room and either its choices are in the edition in force or the upcoming one offers it. Labeling changes nothing but that zipper's label, and removing takes just that zipper (src/shortlist.stet). How its choices are described is only tested.
 - **The test for whether a zipper's buyers are mailed** passes just when it's withdrawn, or its last order date is set, moved or lifted. What a mail says of a buyer's zippers is the same whatever the draft and anyone else's list hold (15, src/buyer_mail.stet, src/secrecy.stet). That each such buyer is then sent one, which zippers it lists, and its words are only tested.
 - **Whichever route is called,** only staff change the draft, only a manager or an admin publishes or cancels, an edition's table, note and start date never change, a cancelled edition stays so, one that has started can't be cancelled, and only its owner changes a list of saved zippers (7, 8, src/state.stet). The list of editions tells only staff who published one (src/editions.stet).

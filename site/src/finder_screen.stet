@@ -1,12 +1,12 @@
 // The front page, where a buyer picks four choices and learns whether they can be ordered.
 import calls
 import ../../share/choices { Choice, Code, Part }
+import ../../share/picks { Picks }
 import ../../share/rows { Combination }
 import ../../src/account
 import ../../src/editions { PublicEdition }
 import ./layout { Shell }
 import ./picker { Picker }
-import ./picks { Picks }
 import ./pictures { Zipper }
 import ./save_button { SaveButton, SignInToSave }
 import ./table_screen { NothingPublished }

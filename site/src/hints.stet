@@ -2,7 +2,7 @@
 import ../../share/catalog { Catalog }
 import ../../share/choices { Choice }
 import ../../share/naming { joined_by, Names }
-import ./picks { Picks }
+import ../../share/picks { Picks }
 
 pub type Hint = not_with(List<Choice>) | not_with_the_rest
 

@@ -2,8 +2,8 @@
 import ../../share/catalog { Catalog }
 import ../../share/choices { Choice, Part }
 import ../../share/naming { Names }
+import ../../share/picks { Picks }
 import ./hints { hint_for }
-import ./picks { Picks }
 import ./pictures { Swatch }
 
 pub view Picker(part: Part, listing: Catalog, picked: Picks, on.pick: Picks) {

@@ -2,10 +2,10 @@
 import editing { Draft }
 import icons { Icon }
 import widgets/dialog
+import ../../share/picks { address_of }
 import ../../src/shortlist { Listed, Standing }
 import ./layout { Field, Shell }
 import ./notice_line { NoticeLine }
-import ./picks { address_of }
 import ./pictures { Zipper }
 import ./rows_table { Named }
 

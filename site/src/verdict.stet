@@ -5,10 +5,10 @@ import ../../share/alternatives { changed_parts, closest }
 import ../../share/choices { Part }
 import ../../share/dates { Notice, notice_for }
 import ../../share/naming { joined_by }
+import ../../share/picks { Picks }
 import ../../share/rows { Combination }
 import ../../src/editions { PublicEdition }
 import ./notice_line { NoticeLine }
-import ./picks { Picks }
 import ./rows_table { Named }
 
 // Gives "the teeth", or "the teeth, tape and slider".

@@ -1,7 +1,7 @@
 // What a buyer has picked so far, which may not be a whole combination.
-import ../../share/catalog { Catalog, each_is_listed_as_offered, zippers_of }
-import ../../share/choices { Code, Part }
-import ../../share/rows { Combination, counts_multiply, Row, times_offered }
+import ./catalog { Catalog, each_is_listed_as_offered, zippers_of }
+import ./choices { Code, Part }
+import ./rows { Combination, counts_multiply, Row, times_offered }
 
 pub data Picks {
   teeth: Code? = none,

@@ -1,0 +1,111 @@
+import calls
+import random
+import ../src/changes
+import ../src/condensing { random_rules }
+import ../src/rulebook { Rulebook }
+import ../src/sample
+import ../src/typesetting { book_of, catalog_of }
+import ./choices { Details, Part }
+import ./clashes { Pair }
+
+pub fn lines_of(lost: Catalog, offered: Catalog) -> List<(Text, Int)> {
+  names = Names.among(lost.choices)
+  summary(lost, offered).map(loss => (loss.gone.words(names), loss.count))
+}
+
+fn lines_after(change: fn(edit Rulebook) fails calls.CallError) -> List<(Text, Int)> {
+  var book = sample.rulebook()
+  change(edit book)
+  offered = catalog_of(book)
+  lines_of(changes.between(catalog_of(sample.rulebook()), offered).lost, offered)
+}
+
+test "a choice that has gone has one line, and its pairs have none" {
+  lines = lines_after(book => {
+    book.delete("WP")
+    book.forbid(Pair("RD", "GM"))
+  })
+
+  expect lines == [("Waterproof", 21), ("Red polyester with Gunmetal", 12)]
+}
+
+test "a choice that's back in drafting reads as a deleted one, whatever is done to it since" {
+  lines = lines_after(book => {
+    book.set_ready("WP", false)
+    book.describe("WP", Details { name: "Secret film", look: :teal })
+    book.forbid(Pair("WP", "GM"))
+  })
+
+  expect lines == [("Waterproof", 21)]
+}
+
+// Concealed teeth take no slider but the teardrop.
+test "what goes only because something else did has its line too" {
+  expect lines_after(book => book.delete("TD")) == [("Teardrop", 43), ("Concealed #3", 12)]
+  expect lines_after(book => book.forbid(Pair("RD", "TD")))
+    == [("Red polyester with Teardrop", 11), ("Concealed #3 with Red polyester", 4)]
+}
+
+test "a clash that loses nothing has no line" {
+  lines = lines_after(book => {
+    book.set_ready("HV", true)
+    book.forbid(Pair("HV", "GM"))
+  })
+
+  expect lines.is_empty()
+}
+
+// An earlier release let a deleted tape's code go to a finish.
+test "a code that has moved to another part has gone from its own" {
+  lines = lines_after(book => {
+    book.delete("WP")
+    book.add(rulebook.new_choice("WP", :finish, Details { name: "White paint", look: :silver }))
+    book.set_ready("WP", true)
+  })
+
+  expect lines == [("Waterproof", 21)]
+}
+
+// Each zipper is a list of its codes. This gives the codes of each line, and its count.
+pub fn plain_summary(before: [List<Text>], after: [List<Text>]) -> List<(List<Text>, Int)> {
+  var counts = Map<List<Text>, Int>()
+  for zipper in before.filter(it => not after.has(it)) {
+    for code in zipper {
+      if not after.any(it => it.has(code)) { counts.get_or_insert([code], 0) += 1 }
+    }
+
+    kept = zipper.filter(code => after.any(it => it.has(code)))
+    for at, one in kept {
+      for other in kept[at + 1..] {
+        if after.any(it => it.has(one) and it.has(other)) { continue }
+        counts.get_or_insert([one, other], 0) += 1
+      }
+    }
+  }
+
+  counts.map((codes, count) => (codes, count))
+}
+
+// Each choice is named by its code.
+fn random_catalog(seed: u64) -> Catalog {
+  (whole, clashes) = random_rules(3, 15, seed)
+  var book = book_of(whole, clashes), rng = random.new(seed)
+  for edit entry in book.entries { entry.is_ready = rng.below(8) > 0 }
+  catalog_of(book)
+}
+
+fn zippers_in(listing: Catalog) -> List<List<Text>> {
+  listing.combinations().map(zipper => Part.all.map(part => Text(zipper.code(part))))
+}
+
+test "a summary is what looking through two lists of zippers finds" (first: u64, second: u64) {
+  (before, after) = (random_catalog(first), random_catalog(second))
+  lost = changes.between(before, after).lost
+  lines = lines_of(lost, after)
+  expected = plain_summary(zippers_in(before), zippers_in(after))
+  expect lines.sorted() == expected.map(((codes, count)) => (codes.join(" with "), count)).sorted()
+  expect lines.map(it => it.1) == expected.map(it => it.1).sorted().reversed()
+  for zipper in zippers_in(lost) {
+    expect expected.any(((codes, _)) => codes.all(code => zipper.has(code)))
+  }
+}

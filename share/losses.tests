@@ -5,19 +5,15 @@ import ../src/condensing { random_rules }
 import ../src/rulebook { Rulebook }
 import ../src/sample
 import ../src/typesetting { book_of, catalog_of }
-import ./choices { Details, Part }
+import ./choices { Details }
 import ./clashes { Pair }
-
-pub fn lines_of(lost: Catalog, offered: Catalog) -> List<(Text, Int)> {
-  names = Names.among(lost.choices)
-  summary(lost, offered).map(loss => (loss.gone.words(names), loss.count))
-}
 
 fn lines_after(change: fn(edit Rulebook) fails calls.CallError) -> List<(Text, Int)> {
   var book = sample.rulebook()
   change(edit book)
   offered = catalog_of(book)
-  lines_of(changes.between(catalog_of(sample.rulebook()), offered).lost, offered)
+  lost = changes.between(catalog_of(sample.rulebook()), offered).lost
+  summary(lost, offered).map(loss => (loss.gone.words(Names.among(lost.choices)), loss.count))
 }
 
 test "a choice that has gone has one line, and its pairs have none" {
@@ -66,18 +62,21 @@ test "a code that has moved to another part has gone from its own" {
   expect lines == [("Waterproof", 21)]
 }
 
-// Each zipper is a list of its codes. This gives the codes of each line, and its count.
-pub fn plain_summary(before: [List<Text>], after: [List<Text>]) -> List<(List<Text>, Int)> {
+fn codes_in(order_code: Str) -> List<Text> { order_code.split('-').list().map(code => Text(code)) }
+
+// Goes through two lists of order codes, and gives the codes of each line, with its count.
+pub fn plain_summary(earlier: [Text], later: [Text]) -> List<(List<Text>, Int)> {
+  offered = later.map(it => codes_in(it))
   var counts = Map<List<Text>, Int>()
-  for zipper in before.filter(it => not after.has(it)) {
+  for zipper in earlier.filter(it => not later.has(it)).map(it => codes_in(it)) {
+    kept = zipper.filter(code => offered.any(it => it.has(code)))
     for code in zipper {
-      if not after.any(it => it.has(code)) { counts.get_or_insert([code], 0) += 1 }
+      if not kept.has(code) { counts.get_or_insert([code], 0) += 1 }
     }
 
-    kept = zipper.filter(code => after.any(it => it.has(code)))
     for at, one in kept {
       for other in kept[at + 1..] {
-        if after.any(it => it.has(one) and it.has(other)) { continue }
+        if offered.any(it => it.has(one) and it.has(other)) { continue }
         counts.get_or_insert([one, other], 0) += 1
       }
     }
@@ -86,7 +85,13 @@ pub fn plain_summary(before: [List<Text>], after: [List<Text>]) -> List<(List<Te
   counts.map((codes, count) => (codes, count))
 }
 
-// Each choice is named by its code.
+pub fn codes_of(gone: Gone) -> List<Text> {
+  match gone {
+    :choice(only) => [only.code]
+    :pair(one, other) => [one.code, other.code]
+  }
+}
+
 fn random_catalog(seed: u64) -> Catalog {
   (whole, clashes) = random_rules(3, 15, seed)
   var book = book_of(whole, clashes), rng = random.new(seed)
@@ -94,18 +99,15 @@ fn random_catalog(seed: u64) -> Catalog {
   catalog_of(book)
 }
 
-fn zippers_in(listing: Catalog) -> List<List<Text>> {
-  listing.combinations().map(zipper => Part.all.map(part => Text(zipper.code(part))))
-}
+fn order_codes(listing: Catalog) -> List<Text> { listing.combinations().map(c => c.order_code()) }
 
 test "a summary is what looking through two lists of zippers finds" (first: u64, second: u64) {
   (before, after) = (random_catalog(first), random_catalog(second))
   lost = changes.between(before, after).lost
-  lines = lines_of(lost, after)
-  expected = plain_summary(zippers_in(before), zippers_in(after))
-  expect lines.sorted() == expected.map(((codes, count)) => (codes.join(" with "), count)).sorted()
-  expect lines.map(it => it.1) == expected.map(it => it.1).sorted().reversed()
-  for zipper in zippers_in(lost) {
-    expect expected.any(((codes, _)) => codes.all(code => zipper.has(code)))
+  lines = summary(lost, after).map(loss => (codes_of(loss.gone), loss.count))
+  expect lines.sorted() == plain_summary(order_codes(before), order_codes(after)).sorted()
+  expect lines.map(it => it.1) == lines.map(it => it.1).sorted().reversed()
+  for zipper in order_codes(lost).map(it => codes_in(it)) {
+    expect lines.any(((codes, _)) => codes.all(code => zipper.has(code)))
   }
 }

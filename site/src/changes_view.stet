@@ -2,13 +2,15 @@
 import ../../share/catalog { Catalog, combination_count }
 import ../../share/choices { Choice, Details }
 import ../../src/changes { Changes, Rewording }
+import ./loss_summary { LossSummary }
 import ./rows_table { Named, RowsTable }
 
 pub fn zippers_in(listing: Catalog) -> Text {
   combination_count(listing.rows).with_noun("zipper", "zippers")
 }
 
-pub view ChangesView(difference: Changes) {
+// If it's given the table that the changes lead to, it sums up the losses above their rows.
+pub view ChangesView(difference: Changes, offered: Catalog? = none) {
   live choice_changes = difference.added.size + difference.dropped.size + difference.reworded.size
 
   if @choice_changes + difference.lost.rows.size + difference.gained.rows.size == 0 {
@@ -19,6 +21,7 @@ pub view ChangesView(difference: Changes) {
   if not difference.lost.rows.is_empty() {
     <section class="change lost">
       <h2>"{zippers_in(difference.lost)} lost"</h2>
+      if offered is some(table) { <LossSummary lost={difference.lost} offered={table}/> }
       <RowsTable listing={difference.lost} label="Lost"/>
     </section>
   }

@@ -66,7 +66,7 @@ view ChangesScreen(number: Int) at "/editions/{number}" in Shell {
   </header>
   <Signpost edition={@record.edition}/>
   if not @record.note.is_blank() { <blockquote class="note">{@record.note}</blockquote> }
-  <ChangesView difference={@record.changes}/>
+  <ChangesView difference={@record.changes} offered={@record.edition.catalog}/>
 }
 
 view EditionTable(number: Int) at "/editions/{number}/table" in Shell {

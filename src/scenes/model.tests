@@ -5,6 +5,7 @@ import ../../share/catalog { Catalog }
 import ../../share/choices { Code, Look }
 import ../../share/clashes { Pair }
 import ../../share/dates { day_text, Notice }
+import ../../share/losses { codes_of, plain_summary }
 import ../account { joined }
 import ../demand
 import ../draft { delete_choices }
@@ -222,6 +223,10 @@ fn expect_history(model: Model) {
     (record, summary) = (anonymous().send(Server.editions.numbered(at + 1)), summaries[at])
     expect listed(record.edition.catalog) == offered
     expect (listed(record.changes.gained), listed(record.changes.lost)) == (gained, lost)
+    expect losses.summary(record.changes.lost, record.edition.catalog)
+        .map(loss => (codes_of(loss.gone), loss.count))
+        .sorted()
+      == plain_summary(earlier, offered).sorted()
     expect (summary.number, summary.zipper_count) == (at + 1, offered.size)
     expect (summary.gained, summary.lost) == (gained.size, lost.size)
     expect summary.starts_on == date_of(start_day) and record.edition.starts_on == summary.starts_on

@@ -1,0 +1,127 @@
+// The summary above the lost rows, on an edition's page of changes.
+import test_tabs { BrowserTab, css }
+import server/scenarios { anonymous, kill, start }
+import ../../share/clashes { Pair }
+import ../draft { add_clash, add_ready, change_details, delete_choices }
+import ../main { play }
+import ../publishing { publish_draft, with_sample_edition, with_small_edition }
+import ./announcing { announce }
+
+with scenarios, test_tabs
+
+fn changes_in(number: Int) -> BrowserTab { anonymous().open_tab("/editions/{number}") }
+
+// Gives each line's name and count, and then any note below them.
+fn summary_on(tab: BrowserTab) -> List<Text> { tab.texts(css(".loss-summary :is(li > *, p)")) }
+
+test "a visitor reads what has gone above the lost rows, on screen and in print" {
+  play(() => {
+    mia = with_sample_edition()
+    delete_choices(mia, ["WP"])
+    add_clash(mia, "RD", "GM", "The dye runs.")
+    preview = mia.open_tab("/draft/review")
+    expect preview.texts(css(".causes strong"))
+      == ["The tape WP has been deleted", "Red polyester and Gunmetal clash"]
+    expect preview.count(css(".loss-summary")) == 0
+    publish_draft(mia)
+
+    tab = changes_in(2)
+    for is_printing in [false, true] {
+      tab.set_printing(is_printing)
+      expect tab.texts(css(".change h2")) == ["33 zippers lost"]
+      expect summary_on(tab)
+        == ["Waterproof", "21 zippers", "Red polyester with Gunmetal", "12 zippers"]
+      expect tab.is_visible("Red polyester with Gunmetal") and not tab.screen().contains("dye")
+    }
+
+    expect tab.count(css(".loss-summary + .rows-table")) == 1
+    tab.visit("/editions/2/table")
+    expect tab.has_text(css("hgroup"), "148 zippers")
+    expect changes_in(1).count(css(".loss-summary")) == 0
+  })
+}
+
+test "the page says when a zipper is counted more than once" {
+  play(() => {
+    mia = with_sample_edition()
+    delete_choices(mia, ["WP", "EN"])
+    announce(mia)
+    add_clash(mia, "NV", "TW")
+    announce(mia)
+    mia.send(Server.publishing.cancel(3))
+    expect changes_in(3).is_visible("A zipper may be counted under more than one line.")
+
+    mia.send(Server.draft.set_clash(Pair("NV", "TW"), false, ""))
+    publish_draft(mia)
+    tab = changes_in(4)
+    expect tab.texts(css(".change h2")) == ["49 zippers lost"]
+    expect summary_on(tab) == [
+      "Matched enamel",
+      "35 zippers",
+      "Waterproof",
+      "21 zippers",
+      "A zipper may be counted under both lines.",
+    ]
+  })
+}
+
+test "an upcoming edition has a summary, and keeps it once it's cancelled and the draft moves on" {
+  play(() => {
+    mia = with_sample_edition()
+    add_clash(mia, "NV", "TW")
+    announce(mia)
+    expect summary_on(changes_in(2)) == ["Navy polyester with Two-way", "11 zippers"]
+    mia.send(Server.publishing.cancel(2))
+    delete_choices(mia, ["NV"])
+    publish_draft(mia)
+    kill()
+    start([])
+    expect summary_on(changes_in(2)) == ["Navy polyester with Two-way", "11 zippers"]
+  })
+}
+
+test "an edition that loses nothing has no summary" {
+  play(() => {
+    mia = with_sample_edition()
+    mia.send(Server.draft.set_ready("HV", true))
+    announce(mia)
+    tab = changes_in(2)
+    expect tab.texts(css(".change h2")) == ["32 zippers gained"]
+    expect tab.count(css(".loss-summary")) == 0
+  })
+}
+
+test "a summary uses the names that buyers knew, and tells nothing of the draft" {
+  play(() => {
+    mia = with_sample_edition()
+    change_details(mia, "WP", details => { details.name = "Secret film" })
+    change_details(mia, "RD", details => { details.name = "Crimson" })
+    add_clash(mia, "WP", "GM", "A secret reason.")
+    add_clash(mia, "RD", "GM")
+    if each(false, true) {
+      delete_choices(mia, ["WP"])
+    } else {
+      mia.send(Server.draft.set_ready("WP", false))
+    }
+
+    publish_draft(mia)
+    tab = changes_in(2)
+    expect summary_on(tab)
+      == ["Waterproof", "21 zippers", "Red polyester with Gunmetal", "12 zippers"]
+    expect not tab.screen().lower_ascii().contains("secret")
+  })
+}
+
+test "a summary says whether it's the black tape or the black finish that has gone" {
+  play(() => {
+    mia = with_small_edition()
+    add_ready(mia, "BT", "Black", :black)
+    add_ready(mia, "BF", "Black", :jet)
+    publish_draft(mia)
+    delete_choices(mia, ["BT"])
+    add_clash(mia, "BF", "R")
+    publish_draft(mia)
+    expect summary_on(changes_in(3))[..4]
+      == ["Black (tape)", "12 zippers", "Ring pull with Black (finish)", "5 zippers"]
+  })
+}

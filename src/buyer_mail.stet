@@ -1,4 +1,4 @@
-// Mails buyers when a zipper that they've saved is withdrawn, or its last order date changes.
+// Mails buyers when a zipper that they've saved is withdrawn, or one of its dates changes.
 import error
 import json { Json }
 import smtp
@@ -21,33 +21,43 @@ pub fn offer_at(db: State, now: Moment) -> Offer {
   Offer { in_force: db.table_in_force(now), upcoming: db.upcoming(now) }
 }
 
-type Terms = unavailable | until(time.Date) | open_ended
+type Terms = unavailable | coming(time.Date) | until(time.Date) | open_ended
 
 fn Offer.terms(self, zipper: Combination) -> Terms {
-  if not @in_force.offers(zipper) { return :unavailable }
-  if notice_for(zipper, true, @upcoming) is some(:last_order(day)) {
-    :until(day)
-  } else {
-    :open_ended
+  is_offered = @in_force.offers(zipper)
+  match notice_for(zipper, is_offered, @upcoming) {
+    some(:last_order(day)) => :until(day)
+    some(:available_from(day)) => :coming(day)
+    none => if is_offered { :open_ended } else { :unavailable }
   }
 }
 
-fn is_affected(zipper: Combination, before: Offer, after: Offer) -> Bool {
+// What a change has disturbed: that a zipper was on offer, or that it was coming.
+type Effect = nothing | on_offered | on_awaited
+
+fn effect_on(zipper: Combination, before: Offer, after: Offer) -> Effect {
   spec was_offered = before.in_force.offers(zipper)
   spec is_offered = after.in_force.offers(zipper)
 
   // It's withdrawn, or its last order date is set, moved or lifted.
-  claim result
+  claim (result is :on_offered)
     == (was_offered
       and (not is_offered
         or notice_for(zipper, true, before.upcoming) != notice_for(zipper, true, after.upcoming)))
 
+  // It had an "available from" date, and now has another or none.
+  claim (result is :on_awaited)
+    == (notice_for(zipper, was_offered, before.upcoming) is some(:available_from(day))
+      and notice_for(zipper, is_offered, after.upcoming) != some(:available_from(day)))
+
   earlier = before.terms(zipper)
-  earlier is not :unavailable and earlier != after.terms(zipper)
+  if earlier is :unavailable or earlier == after.terms(zipper) { return :nothing }
+  if earlier is :coming(_) { :on_awaited } else { :on_offered }
 }
 
 // The words are only written when it's sent, so a mail that was held up is never out of date.
-pub data News { buyer_id: Text, order_codes: List<Text> }
+// `order_codes` were on offer before the change, and `awaited_codes` were coming.
+pub data News { buyer_id: Text, order_codes: List<Text>, awaited_codes: List<Text> = [] }
 
 News is Json { is_saved = true }
 
@@ -63,17 +73,21 @@ pub fn queue(db: State, edit tx: Tx, before: Offer) {
   after = offer_at(db, tx.now)
 
   // Many buyers save the same zippers, and a table may have a thousand rows to look through.
-  var known = Map<Combination, Bool>()
+  var known = Map<Combination, Effect>()
   for buyer_id in db.shortlists.all().keys() {
     if address_of(tx.members, buyer_id) is none { continue }
-    var order_codes = List<Text>()
+    var news = News { buyer_id, order_codes: [] }
     for SavedZipper { combination, .. } in access.shortlist_to_mail(db, buyer_id).zippers {
-      if not known.has(combination) { known[combination] = is_affected(combination, before, after) }
-      if known.get(combination) == true { order_codes.push(combination.order_code()) }
+      if not known.has(combination) { known[combination] = effect_on(combination, before, after) }
+      match known.get(combination) else never {
+        :nothing => {}
+        :on_offered => news.order_codes.push(combination.order_code())
+        :on_awaited => news.awaited_codes.push(combination.order_code())
+      }
     }
 
-    if not order_codes.is_empty() {
-      Outbox {}.add(edit tx, buyer_id, News { buyer_id, order_codes })
+    if news.order_codes.size + news.awaited_codes.size > 0 {
+      Outbox {}.add(edit tx, buyer_id, news)
     }
   }
 }
@@ -84,27 +98,42 @@ fn address_of(everyone: members.Members, id: Str) -> Text? {
   if member.disabled { none } else { member.name }
 }
 
-fn paragraph(saved: SavedZipper, offer: Offer) -> Text {
-  label = if saved.label.is_blank() { "" } else { ", “{saved.label}”" }
-  holds = match offer.terms(saved.combination) {
+fn words_for_offered(terms: Terms) -> Text {
+  match terms {
     :until(day) => "Its last order date is {day_text(day)} (UTC)."
     :open_ended => "It can be ordered, and any last order date that it had is lifted."
-    :unavailable => match notice_for(saved.combination, false, offer.upcoming) {
-      some(:available_from(day)) =>
-        "It has been withdrawn, and is available again from {day_text(day)} (UTC)."
-      else => "It has been withdrawn, and can no longer be ordered."
-    }
+    :coming(day) => "It has been withdrawn, and is available again from {day_text(day)} (UTC)."
+    :unavailable => "It has been withdrawn, and can no longer be ordered."
+  }
+}
+
+fn words_for_awaited(terms: Terms) -> Text {
+  match terms {
+    :until(day) => "It can be ordered now, and its last order date is {day_text(day)} (UTC)."
+    :open_ended => "It can be ordered now."
+    :coming(day) => "It will be available from {day_text(day)} (UTC)."
+    :unavailable => "It's no longer coming."
+  }
+}
+
+fn paragraph(saved: SavedZipper, offer: Offer, news: News) -> Text? {
+  order_code = saved.combination.order_code()
+  holds = if news.order_codes.has(order_code) {
+    words_for_offered(offer.terms(saved.combination))
+  } else if news.awaited_codes.has(order_code) {
+    words_for_awaited(offer.terms(saved.combination))
+  } else {
+    return none
   }
 
-  "{saved.combination.order_code()}{label}\n{holds}"
+  label = if saved.label.is_blank() { "" } else { ", “{saved.label}”" }
+  "{order_code}{label}\n{holds}"
 }
 
 // A zipper that has been taken off the list since is left out.
 pub fn paragraphs(db: State, now: Moment, news: News) -> List<Text> {
   offer = offer_at(db, now)
-  access.shortlist_to_mail(db, news.buyer_id).zippers
-    .filter(saved => news.order_codes.has(saved.combination.order_code()))
-    .map(saved => paragraph(saved, offer))
+  access.shortlist_to_mail(db, news.buyer_id).zippers.filter_map(saved => paragraph(saved, offer, news))
 }
 
 fn send(mailer: Mailer, site_url: Href, job: jobs.Job<News>) {

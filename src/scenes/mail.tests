@@ -1,13 +1,15 @@
 // What buyers are mailed about their saved zippers.
 import calls { Edit }
+import tasks
 import server/scenarios { Checkpoint, checkpoint, kill, set_peer, start, wait }
 import ../account { joined, signed_in }
-import ../draft { add_clash }
+import ../draft { add_clash, delete_choices }
+import ../editions
 import ../main { play }
 import ../people { id_of }
-import ../publishing { previewed, publish_draft }
+import ../publishing { previewed, publish_draft, with_sample_edition }
 import ../shortlist { save_zippers, zipper }
-import ./announcing { announce, Cast, wait_until, with_waterproof_going }
+import ./announcing { announce, Cast, standing_of, wait_until, with_waterproof_going }
 
 with scenarios
 
@@ -24,6 +26,9 @@ const parka = "C5-WP-AL-NI, “Parka”"
 const until_march = "Its last order date is 31 March 2027 (UTC)."
 const lifted = "It can be ordered, and any last order date that it had is lifted."
 const withdrawn = "It has been withdrawn, and can no longer be ordered."
+const orderable = "It can be ordered now."
+const not_coming = "It's no longer coming."
+const from_may = "It will be available from 1 May 2027 (UTC)."
 
 test "announcing mails just the buyers of what it drops, and its start mails nobody" {
   play(() => {
@@ -45,7 +50,7 @@ test "announcing mails just the buyers of what it drops, and its start mails nob
 
 type Next = cancel | cut_short | put_off | same_date | keep_waterproof
 
-test "whatever follows an announcement mails the buyer again if it changes their date" {
+test "whatever follows an announcement mails a buyer if it changes their date" {
   next = each(Next.all)
   play(() => {
     Cast { mia, cy, .. } = with_waterproof_going()
@@ -73,7 +78,85 @@ test "whatever follows an announcement mails the buyer again if it changes their
       :same_date => []
     }
 
-    expect mail_to("bo", since) == expected and mail_to("cy", since).is_empty()
+    expect mail_to("bo", since) == expected
+    awaited: List<Text> = match next {
+      :cancel => ["C5-HV-AL-NI | {not_coming}"]
+      :cut_short | :keep_waterproof => ["C5-HV-AL-NI | {orderable}"]
+      :put_off => ["C5-HV-AL-NI | {from_may}"]
+      :same_date => []
+    }
+
+    expect mail_to("cy", since) == awaited
+  })
+}
+
+test "a buyer is mailed when an available-from date moves or goes, but not when it's set or reached" {
+  play(() => {
+    (mia, bo, since) = (with_sample_edition(), joined("bo"), checkpoint())
+    mia.send(Server.draft.set_ready("HV", true))
+    announce(mia)
+    expect mia.send(Server.editions.history())[0].zipper_count == 213
+    save_zippers(bo, ["C5-HV-AL-NI"])
+    announce(mia, "2027-05-01")
+    wait(1m)
+    expect mail_to("bo", since) == ["C5-HV-AL-NI | {from_may}"]
+
+    mia.send(Server.publishing.cancel(3))
+    wait(1m)
+    announce(mia, "2027-06-01")
+    wait_until("2027-06-01T01:00:00Z")
+    expect standing_of(signed_in("bo"), "C5-HV-AL-NI") == :newly_available
+    expect mail_to("bo", since) == ["C5-HV-AL-NI | {from_may}", "C5-HV-AL-NI | {not_coming}"]
+  })
+}
+
+test "one mail tells of a zipper that's withdrawn and one that has come early, and of no other" {
+  play(() => {
+    (mia, bo, cy) = (with_sample_edition(), joined("bo"), joined("cy"))
+    save_zippers(bo, ["C5-WP-AL-NI", "C5-BK-AL-NI"])
+    delete_choices(mia, ["WP"])
+    mia.send(Server.draft.set_ready("HV", true))
+    announce(mia)
+    save_zippers(bo, ["C5-HV-AL-NI"])
+    save_zippers(cy, ["V5-HV-AL-NI"])
+    wait(1m)
+    since = checkpoint()
+    _ = mia.send(Server.publishing.publish(previewed(mia), "", none, true))
+    wait(1h)
+    expect mail_to("bo", since) == ["C5-WP-AL-NI | {withdrawn} | C5-HV-AL-NI | {orderable}"]
+    expect mail_to("cy", since) == ["V5-HV-AL-NI | {orderable}"]
+  })
+}
+
+test "a zipper that the next announcement leaves out is no longer coming, even on the same date" {
+  play(() => {
+    Cast { mia, cy, .. } = with_waterproof_going()
+    announce(mia)
+    save_zippers(cy, ["C5-HV-AL-NI", "C5-HV-AL-GM"])
+    add_clash(mia, "HV", "GM")
+    since = checkpoint()
+    announce(mia)
+    wait(1m)
+    expect mail_to("cy", since) == ["C5-HV-AL-GM | {not_coming}"]
+  })
+}
+
+test "a cancelling and a putting off at the same time send one mail, for the one that's accepted" {
+  play(() => {
+    (Cast { mia, cy, .. }, max) = (with_waterproof_going(), publishing.manager("max"))
+    announce(mia)
+    save_zippers(cy, ["C5-HV-AL-NI"])
+    postponing = Server.publishing.publish(previewed(mia), "", announcing.date("2027-05-01"))
+    since = checkpoint()
+    simulate(only: [], () => {
+      replies = tasks.map_index(2, i => {
+        if i == 0 { mia.post_call(postponing) } else { max.post_call(Server.publishing.cancel(2)) }
+      })
+
+      wait(1m)
+      holds = if replies[0].status() == 200 { from_may } else { not_coming }
+      expect mail_to("cy", since) == ["C5-HV-AL-NI | {holds}"]
+    })
   })
 }
 
@@ -149,6 +232,28 @@ test "a late mail about a withdrawal says if the zipper is coming back" {
     wait(1h)
     expect mail_to("bo", since)
       == ["{parka} | It has been withdrawn, and is available again from 1 April 2027 (UTC)."]
+  })
+}
+
+test "a late mail about a zipper that came early gives any last order date that it has by then" {
+  play(() => {
+    Cast { mia, cy, .. } = with_waterproof_going()
+    announce(mia)
+    save_zippers(cy, ["C5-HV-AL-NI"])
+    wait(1m)
+    set_peer("smtp", :down)
+    since = checkpoint()
+    _ = mia.send(Server.publishing.publish(previewed(mia), "", none, true))
+    mia.send(Server.draft.set_ready("HV", false))
+    announce(mia)
+    kill()
+    set_peer("smtp", :ok)
+    start([])
+    wait(1h)
+    expect mail_to("cy", since).sorted() == [
+      "C5-HV-AL-NI | It can be ordered now, and its last order date is 31 March 2027 (UTC).",
+      "C5-HV-AL-NI | {until_march}",
+    ]
   })
 }
 

@@ -153,6 +153,14 @@ fn mail_for(before: Model, after: Model) -> List<Text> {
       return "{code} | It has been withdrawn, and can no longer be ordered."
     }
 
+    if before.notice(code) is some(:available_from(_))
+        and before.notice(code) != after.notice(code) {
+      if after.latest().has(code) { return "{code} | It can be ordered now." }
+      some(:available_from(moved)) =
+        after.notice(code) else return "{code} | It's no longer coming."
+      return "{code} | It will be available from {day_text(moved)} (UTC)."
+    }
+
     if before.last_order_day(code) == after.last_order_day(code) { return none }
     day = after.last_order_day(code)
       else return "{code} | It can be ordered, and any last order date that it had is lifted."

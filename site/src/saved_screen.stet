@@ -33,12 +33,16 @@ view SavedScreen() at "/saved" in Shell {
     </div>
   }
   <div class="saved">
-    // What has been withdrawn needs attention, so it comes first.
-    for listed in @saved.sorted_by(it => it.standing is not :withdrawn)
-        key listed.combination.order_code() {
+    for listed in @saved.sorted_by(it => place_of(it)) key listed.combination.order_code() {
       <SavedCard listed={listed}/>
     }
   </div>
+}
+
+// What needs attention comes first: the withdrawn, and then those that are about to be.
+fn place_of(listed: Listed) -> Int {
+  if listed.standing is :withdrawn { return 0 }
+  if listed.notice is some(:last_order(_)) { 1 } else { 2 }
 }
 
 table words_for(standing: Standing) -> Str {

@@ -1,9 +1,9 @@
 import test_tabs { BrowserTab, css, open_tab }
 import server/scenarios { becomes_true, kill, start, wait }
 import ../account { joined, sign_in_by_form, signed_in }
-import ../draft { add_clash, change_details }
+import ../draft { add_clash, change_details, delete_choices }
 import ../main { play }
-import ../publishing { publish_draft, with_sample_edition, with_small_edition }
+import ../publishing { previewed, publish_draft, with_sample_edition, with_small_edition }
 import ../shortlist { buyer_of_a_parka, save_zippers }
 import ./announcing { announce, Cast, wait_until, with_waterproof_going }
 
@@ -96,6 +96,26 @@ test "saved zippers show both kinds of date, until the edition starts" {
     start([])
     expect card(list_of("bo"), "C5-WP-AL-NI") == "Withdrawn"
     expect card(list_of("cy"), "C5-HV-AL-NI") == "Now available"
+  })
+}
+
+test "zippers with a last order date come straight after the withdrawn ones" {
+  play(() => {
+    (mia, bo) = (with_sample_edition(), joined("bo"))
+    save_zippers(bo, ["C5-WP-AL-NI", "C5-BK-AL-NI"])
+    delete_choices(mia, ["WP"])
+    mia.send(Server.draft.set_ready("HV", true))
+    announce(mia)
+    save_zippers(bo, ["C5-HV-AL-NI"])
+    expect list_of("bo").texts(css("article h2")) == ["C5-WP-AL-NI", "C5-HV-AL-NI", "C5-BK-AL-NI"]
+
+    // Waterproof goes at once, and then black gets a date.
+    save_zippers(bo, ["V5-BK-AL-NI", "C5-NV-AL-NI"])
+    _ = mia.send(Server.publishing.publish(previewed(mia), "", none, true))
+    delete_choices(mia, ["BK"])
+    announce(mia)
+    expect list_of("bo").texts(css("article h2"))
+      == ["C5-WP-AL-NI", "V5-BK-AL-NI", "C5-BK-AL-NI", "C5-NV-AL-NI", "C5-HV-AL-NI"]
   })
 }
 

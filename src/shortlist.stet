@@ -87,6 +87,11 @@ fn last_described(db: State, now: Moment, in_force: Int, part: Part, code: Code)
   panic("a zipper is only saved if an edition has its choices")
 }
 
+// Staff's view of buyers' lists uses this too, so that both have the same names.
+pub fn choices_of(db: State, now: Moment, in_force: Int, zipper: Combination) -> List<Choice> {
+  Part.all.map(part => last_described(db, now, in_force, part, zipper.code(part)))
+}
+
 fn listed(
   db: State,
   now: Moment,
@@ -99,9 +104,7 @@ fn listed(
   stands_as = standing(db, now, in_force, saved)
   Listed {
     combination: saved.combination,
-    choices: Part.all.map(
-      part => last_described(db, now, in_force, part, saved.combination.code(part))
-    ),
+    choices: choices_of(db, now, in_force, saved.combination),
     label: saved.label,
     standing: stands_as,
     notice: notice_for(saved.combination, stands_as is :available | :newly_available, upcoming),

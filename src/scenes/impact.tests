@@ -3,10 +3,11 @@ import server/scenarios { becomes_true }
 import ../../share/clashes { Pair }
 import ../account { joined }
 import ../demand
-import ../draft { add_clash, add_ready }
+import ../draft { add_clash, add_ready, change_details, delete_choices }
 import ../main { play }
-import ../publishing { publish_draft, with_small_edition }
+import ../publishing { publish_draft, with_sample_edition, with_small_edition }
 import ../shortlist { save_zippers }
+import ./announcing { announce }
 
 with scenarios, test_tabs
 
@@ -83,6 +84,29 @@ test "staff see how many have saved each zipper, and what publishing would do to
       == ["Would be lost", "Would be lost", "Would be gained", "Still unavailable", "Still offered"]
     expect tab.texts(css("tbody td:last-child"))[0] == "Brass is set to Drafting."
     expect bo.send(Server.demand.wanted()) fails e and e.kind is :forbidden
+  })
+}
+
+test "staff see an upcoming, cancelled or dropped choice by the name that its buyer does" {
+  play(() => {
+    (mia, bo) = (with_sample_edition(), joined("bo"))
+    mia.send(Server.draft.set_ready("HV", true))
+    announce(mia)
+    save_zippers(bo, ["C5-HV-AL-NI", "C5-WP-AL-NI"])
+    names: List<Text> = [
+      "Coil #5, High-visibility, Auto-lock, Nickel",
+      "Coil #5, Waterproof, Auto-lock, Nickel",
+    ]
+    tab = mia.open_tab("/draft/demand")
+    expect tab.texts(css("tbody .muted")) == names
+
+    mia.send(Server.publishing.cancel(2))
+    delete_choices(mia, ["HV", "WP"])
+    publish_draft(mia)
+    change_details(mia, "C5", details => { details.name = "Nylon" })
+    announce(mia)
+    tab.reload()
+    expect tab.texts(css("tbody .muted")) == names
   })
 }
 

@@ -18,6 +18,7 @@ import ./people
 import ./routes
 import ./secrecy
 import ./state { database }
+import ./summing_up
 
 // Only these can look inside a private row.
 claim never uses private_rows.read_as except [

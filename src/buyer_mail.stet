@@ -68,8 +68,15 @@ Outbox is jobs.Queue {
   Value = News
 }
 
+fn post(edit tx: Tx, news: News) { Outbox {}.add(edit tx, news.buyer_id, news) }
+
 // Call this in the change that has just altered the offer. It tells its caller nothing.
 pub fn queue(db: State, edit tx: Tx, before: Offer) {
+  // No buyer's mail is queued twice.
+  claim before post(_, news) {
+    every post(_, earlier) returned _ { earlier.buyer_id != news.buyer_id }
+  }
+
   after = offer_at(db, tx.now)
 
   // Many buyers save the same zippers, and a table may have a thousand rows to look through.
@@ -86,9 +93,7 @@ pub fn queue(db: State, edit tx: Tx, before: Offer) {
       }
     }
 
-    if news.order_codes.size + news.awaited_codes.size > 0 {
-      Outbox {}.add(edit tx, buyer_id, news)
-    }
+    if news.order_codes.size + news.awaited_codes.size > 0 { post(edit tx, news) }
   }
 }
 
@@ -132,8 +137,15 @@ fn paragraph(saved: SavedZipper, offer: Offer, news: News) -> Text? {
 
 // A zipper that has been taken off the list since is left out.
 pub fn paragraphs(db: State, now: Moment, news: News) -> List<Text> {
+  claim every words in result {
+    any saved in access.shortlist_to_mail(db, news.buyer_id).zippers {
+      words.starts_with(saved.combination.order_code())
+    }
+  }
+
   offer = offer_at(db, now)
-  access.shortlist_to_mail(db, news.buyer_id).zippers.filter_map(saved => paragraph(saved, offer, news))
+  access.shortlist_to_mail(db, news.buyer_id).zippers
+    .filter_map(saved => paragraph(saved, offer, news))
 }
 
 fn send(mailer: Mailer, site_url: Href, job: jobs.Job<News>) {

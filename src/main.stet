@@ -31,6 +31,9 @@ claim never uses private_rows.read_as except [
 // Neither of these returns anything, so what they read of a list only goes into mail.
 claim never uses access.shortlist_to_mail except [buyer_mail.queue, buyer_mail.send_all]
 
+// So the claim that `queue` posts once for each buyer covers all their mail.
+claim never uses buyer_mail.post except [buyer_mail.queue]
+
 // The draft can only be read by staff, and by the rule that compares a new edition with it.
 claim never uses state.State.unguarded_draft except [access.rulebook, state.State.rules]
 

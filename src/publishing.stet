@@ -282,6 +282,7 @@ export mutation publish(
   }
 
   claim if fails { identical(db, old db) }
+  claim buyer_mail.queue.calls.size <= 1
 
   proposed = catalog_of(access.rulebook_to_publish(db, user))
   (before, proposal) = (offer_at(db, tx.now), proposal_of(db, tx.now, proposed))
@@ -329,6 +330,7 @@ export mutation cancel(user: User, edit db: State, edit tx: Tx, number: Int) {
   claim identical(db, State { ..old db, announcements: db.announcements })
   claim db.announcements.differs_only_at(old db.announcements, number)
   claim if fails { identical(db, old db) }
+  claim buyer_mail.queue.calls.size <= 1
 
   access.check_may_cancel(user)
   before = offer_at(db, tx.now)

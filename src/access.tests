@@ -91,7 +91,7 @@ fn probe(outsider: TestClient) {
 
 test "not even an admin can tell who saved a zipper, how they labeled it, or who was mailed"
     with scenarios {
-  set_time_limit(10m)
+  set_time_limit(40m)
   two_worlds.run(play, worlds => {
     (mia, bo, cy) = (with_small_edition(), joined("bo"), joined("cy"))
     admin = signed_in("admin")

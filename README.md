@@ -1,6 +1,6 @@
 # Zipper Combinations in Print
 
-A zipper plant's ordering table. Product staff enter the choices of teeth, tape, slider and finish, and cross out the pairs that don't work together. The app condenses the rest into a few rows whose choices all combine. A manager previews what's gained and lost, and publishes it as a numbered edition, at once or for a start date up to a year ahead. Buyers print the table, check a combination, get the closest ones if it's unavailable or about to be dropped, and save zippers to be mailed when one is withdrawn or gets a last order date.
+A zipper plant's ordering table. Product staff enter the choices of teeth, tape, slider and finish, and cross out the pairs that don't work together. The app condenses the rest into a few rows whose choices all combine. A manager previews what's gained and lost, and publishes it as a numbered edition, at once or for a start date up to a year ahead. Buyers print the table, read a summary of what each edition has lost, check a combination, get the closest ones if it's unavailable or about to be dropped, and save zippers to be mailed when one is withdrawn, gets a last order date, or has a date changed.
 
 [NOTES.md](NOTES.md) has who may do what, and the rules. Three of them have limits:
 - A published code stays with its choice, but that choice can be renamed, since only a person can tell a new name from a new product. So give a new product a new code. The preview shows each renaming.
@@ -32,12 +32,13 @@ The numbers are those of the rules in NOTES.md.
 - **A zipper that's on offer has a last order date just when the upcoming edition drops it,** and that's the day before it starts. One that isn't has an "available from" date just when the upcoming edition offers it (share/dates.stet). That the finder asks this about the right zipper is only tested.
 - **A "Not with …" hint names a pick only if no zipper in the table has both,** and names every such pick among the table's choices. A choice that can be ordered with the other picks has no hint, and one that would turn them into a dead end always has (site/src/hints.stet).
 - **The preview compares the edition in force with the draft's table, and its rows of gains and losses hold exactly the combinations that differ** (5). The totals above the draft count those same rows. An edition's saved changes compare it with the edition that was in force when it was published, and describe no choice from outside those two (src/publishing.stet, src/changes.stet, src/state.stet).
+- **The summary of an edition's losses counts every lost zipper under at least one line, and each count is exact** (17, src/summing_up.stet). Its lines are just the choices and pairs that NOTES.md describes, with the largest count first, and no zipper that the edition offers has what a line says is gone (share/losses.stet). The page works it out from the edition's public table and changes, so it can't tell of the draft (3). That the page passes it those two, that no line is repeated, the names, and the note about counting a zipper twice are only tested.
 - **`publish` is accepted just when a manager or an admin sends an up-to-date preview** of a table that isn't empty or already in force, with a start date that's allowed, and has confirmed any last order dates that it cuts short (6). It then saves that very table as the newest edition, and otherwise changes nothing. The table in force stays so until the new one's start, and the new one is in force from then on, unless a later call changes that (src/publishing.stet). That the page sends the preview that was on the screen, and only confirms what it asked about, is only tested.
 - **After a `publish` without that confirmation, a zipper that had a last order date can still be ordered until then** (14). The preview's count of the dates at stake is above zero just when there are some, and its exact figure is only tested.
 - **`cancel` is accepted just when a manager or an admin names the upcoming edition.** That edition then never comes into force, and no other edition, list or draft changes (13, src/publishing.stet).
 - **Counting a table's zippers counts each one once,** for any table that's made as above, including the gains and losses. So does counting those that are left after a buyer's picks (share/catalog.stet, share/picks.stet). That each screen, and the list of editions, counts the right table is only tested.
 - **A saved zipper's standing follows the editions that have been in force since it was saved,** and never an upcoming or cancelled one (13). Its dates are as above. Saving is accepted just when it's already on the list, or there's room and either its choices are in the edition in force or the upcoming one offers it. Labeling changes nothing but that zipper's label, and removing takes just that zipper (src/shortlist.stet). How its choices are described is only tested.
-- **The test for whether a zipper's buyers are mailed** passes just when it's withdrawn, or its last order date is set, moved or lifted. What a mail says of a buyer's zippers is the same whatever the draft and anyone else's list hold (15, src/buyer_mail.stet, src/secrecy.stet). That each such buyer is then sent one, which zippers it lists, and its words are only tested.
+- **The test for whether a zipper's buyers are mailed** passes just when it's withdrawn, its last order date is set, moved or lifted, or its "available from" date is moved or removed. Publishing or cancelling queues at most one mail for each buyer, and each zipper that a mail lists is on their own list (18). What a mail says of those is the same whatever the draft and anyone else's list hold (15, src/buyer_mail.stet, src/secrecy.stet). That each such buyer is then sent one, at their own address, which of their zippers it lists, and its words are only tested.
 - **Whichever route is called,** only staff change the draft, only a manager or an admin publishes or cancels, an edition's table, note and start date never change, a cancelled edition stays so, one that has started can't be cancelled, and only its owner changes a list of saved zippers (7, 8, src/state.stet). The list of editions tells only staff who published one (src/editions.stet).
 
 The proofs are about calls that return, so they don't rule out a panic or say how long a call takes. They trust Stet's store, its word for who is calling, and the server's clock. They stop at the values that the page is given to draw. An edition that an earlier release saved isn't checked again, apart from its number.
@@ -50,7 +51,7 @@ The proofs are about calls that return, so they don't rule out a panic or say ho
 
 ## What's only tested
 - That the table is short. It isn't always the shortest possible. With 6, 8, 6 and 5 choices, 20 clashes between families of choices take 4 rows. Fifty sets of 20 unrelated clashes take 28 rows on average, and at most 50.
-- The causes of each loss, how many people have saved each zipper, and that every added, dropped or reworded choice is listed.
+- The causes of each loss in the preview, how many people have saved each zipper, and that every added, dropped or reworded choice is listed.
 - All that the screens show and print, including that they tell apart two choices with the same name, and that no one press loses a saved zipper, a choice or a reason.
 - That nobody else, not even an admin, is told who saved a zipper or who was mailed.
 - That mail is retried through an outage and a restart, never holds up publishing, and skips disabled accounts (16).
@@ -58,14 +59,14 @@ The proofs are about calls that return, so they don't rule out a panic or say ho
 - Whole histories of drafting, deleting, restoring, publishing, announcing, cancelling, saving, mailing, days passing and crashing, which src/scenes/model.tests compares with plain lists.
 - That a leaver's invitations are withdrawn, that their links are refused, that the others stay, and that the count that People shows first is right. src/scenes/invitations.tests compares whole histories with a plain map of accounts.
 - Races, lost replies, crashes and restarts. Each race is tried in only about ten orders, unless you add `--for`.
-- The largest range, of 20,736 combinations, which test/largest.py runs through the built server and compares with trying each one. It also checks that 80 more editions, 20 of them cancelled, don't slow the screens' queries. Two things do grow with each edition: the list of editions, and a saved wish that has never been granted, by up to about 0.02 ms an edition for each wish. Publishing and cancelling read every buyer's list, which took 0.2 s for 300 full lists. They queue all the mail in one change, which the store limits to 64 MiB, or about 20,000 buyers who each have 100 zippers affected.
+- The largest range, of 20,736 combinations, which test/largest.py runs through the built server and compares with trying each one. It also checks that 80 more editions, 20 of them cancelled, don't slow the screens' queries. Two things do grow with each edition: the list of editions, and a saved wish that has never been granted, by up to about 0.02 ms an edition for each wish. Publishing and cancelling read every buyer's list, which took 0.2 s for 300 full lists. They queue all the mail in one change, which the store limits to 64 MiB, or about 20,000 buyers who each have 100 zippers affected. The summary was timed by hand at this size, where its 138 lines added about 0.15 s to opening the page of changes.
 
 ## Reading the code
-- share/ has what the page and the server both use. Start with rows.stet.
+- share/ has what the page and the server both use. Start with rows.stet. losses.stet sums up an edition's losses.
 - src/ is the server. rulebook.stet is the draft, ready.stet takes the part of it that may be published, condensing.stet makes rows of that, state.stet says which edition is in force, buyer_mail.stet tells buyers of changes, and access.stet says who may see what. src/scenes/ tests the screens.
-- site/ is the page, which starts in site/src/app.stet. It checks a buyer's picks itself, against the published table.
+- site/ is the page, which starts in site/src/app.stet. It checks a buyer's picks and sums up losses itself, from the published table.
 
-The tables use extra/data_table, except for the grids of pairs. Those are squares of toggles with headings on two sides, and have no records to sort or cells to type in. The deleted choices are a plain list, like People, with one button each. The draft's sections are links and not widgets/tabs, since each has its own address. The gains and losses are rows of choices and not text, so they don't use extra/diff_view. A part's few choices are all in view, so they need no combobox.
+The tables use extra/data_table, except for the grids of pairs. Those are squares of toggles with headings on two sides, and have no records to sort or cells to type in. The deleted choices are a plain list, like People, with one button each. So are the causes and the summary of losses, which have one fixed order and must print whole. The draft's sections are links and not widgets/tabs, since each has its own address. The gains and losses are rows of choices and not text, so they don't use extra/diff_view. A part's few choices are all in view, so they need no combobox.
 
 ## Putting it online
 Stet's pages are experimental, and `stet doc KNOWN.pages` lists their known bugs.

@@ -20,28 +20,40 @@ Sign in at http://127.0.0.1:8081. Under Draft, load the sample range or enter yo
     stet release           # writes the server, with the page in it, to out/
 
 ## What's proved
-The numbers are those of the rules in NOTES.md.
+The numbers are those of the rules in NOTES.md. The proofs cover the server's answers and the page's calculations. That each screen asks about the right table and zipper, and shows the answer in the right words, is only tested.
 
-- **When an edition is published, its rows offer every approved combination exactly once, and no other** (1, 2). No cell is empty or has a code twice, each code is described, and no choice is one that's still being drafted (src/typesetting.stet, src/state.stet).
-- **Only its own switch makes a choice ready, and only its own square makes or clears a clash** (1, 2, 3). Adding, restoring, editing or moving a choice, or giving a reason, changes neither. Deleting a choice takes no other ready one, and just its own clashes. The one exception is the sample, which only loads into a draft that has no choices (src/draft.stet). That covers today's routes, so a new one needs its own claim. When an edit is accepted, and what it does to names, order and reasons, is only tested.
-- **Whichever route is called, a choice that's new to the draft has no code that an edition has,** unless it's the very choice from the last edition that had that code, back as drafting (9, 10, src/state.stet). A choice with the same part and code as before the call counts as renamed, and not as new. Restoring adds just that choice, at the end, or else changes nothing, and only staff get the list of deleted choices (src/draft.stet). What's in that list, when restoring is accepted, and that an unpublished code is freed are only tested.
-- **The table is the same, row for row, whatever is still being drafted,** whatever clashes those choices have, and whatever the reasons for any clash are (3). So are the answer to `publish`, and the edition and start date that it saves (src/ready.stet, src/secrecy.stet).
-- **The draft makes no difference to any call about editions or saved zippers,** whether it reads, cancels, saves, labels or removes, or is refused (3). Staff's routes open it with `access.rulebook`, which gives anyone else the same refusal whatever it holds (src/secrecy.stet), and only the few functions that src/main.stet lists can open it at all. That the other routes, taken whole, give nothing away is only tested.
-- **Once anything is published, exactly one edition is in force,** which is the newest that has started and was never cancelled, and at most one is upcoming (12, src/state.stet). Asking for the latest edition gives that one, with the upcoming one. Asking for an edition by its number gives its true status (3, src/editions.stet). The statuses in the list of editions, the start dates that are shown, and that the page checks a buyer's picks against the edition in force are only tested.
-- **The search for alternatives finds just the closest combinations in the table that it's given,** or in both tables if it's given two, among those that keep the parts that the buyer asked to keep (4, share/alternatives.stet). When the page gives it two is only tested.
-- **A zipper that's on offer has a last order date just when the upcoming edition drops it,** and that's the day before it starts. One that isn't has an "available from" date just when the upcoming edition offers it (share/dates.stet). That the finder asks this about the right zipper is only tested.
-- **A "Not with …" hint names a pick only if no zipper in the table has both,** and names every such pick among the table's choices. A choice that can be ordered with the other picks has no hint, and one that would turn them into a dead end always has (site/src/hints.stet).
-- **The preview compares the edition in force with the draft's table, and its rows of gains and losses hold exactly the combinations that differ** (5). The totals above the draft count those same rows. An edition's saved changes compare it with the edition that was in force when it was published, and describe no choice from outside those two (src/publishing.stet, src/changes.stet, src/state.stet).
-- **The summary of an edition's losses counts every lost zipper under at least one line, and each count is exact** (17, src/summing_up.stet). Its lines are just the choices and pairs that NOTES.md describes, with the largest count first, and no zipper that the edition offers has what a line says is gone (share/losses.stet). The page works it out from the edition's public table and changes, so it can't tell of the draft (3). That the page passes it those two, that no line is repeated, the names, and the note about counting a zipper twice are only tested.
-- **`publish` is accepted just when a manager or an admin sends an up-to-date preview** of a table that isn't empty or already in force, with a start date that's allowed, and has confirmed any last order dates that it cuts short (6). It then saves that very table as the newest edition, and otherwise changes nothing. The table in force stays so until the new one's start, and the new one is in force from then on, unless a later call changes that (src/publishing.stet). That the page sends the preview that was on the screen, and only confirms what it asked about, is only tested.
-- **After a `publish` without that confirmation, a zipper that had a last order date can still be ordered until then** (14). The preview's count of the dates at stake is above zero just when there are some, and its exact figure is only tested.
-- **`cancel` is accepted just when a manager or an admin names the upcoming edition.** That edition then never comes into force, and no other edition, list or draft changes (13, src/publishing.stet).
-- **Counting a table's zippers counts each one once,** for any table that's made as above, including the gains and losses. So does counting those that are left after a buyer's picks (share/catalog.stet, share/picks.stet). That each screen, and the list of editions, counts the right table is only tested.
-- **A saved zipper's standing follows the editions that have been in force since it was saved,** and never an upcoming or cancelled one (13). Its dates are as above. Saving is accepted just when it's already on the list, or there's room and either its choices are in the edition in force or the upcoming one offers it. Labeling changes nothing but that zipper's label, and removing takes just that zipper (src/shortlist.stet). How its choices are described is only tested.
-- **The test for whether a zipper's buyers are mailed** passes just when it's withdrawn, its last order date is set, moved or lifted, or its "available from" date is moved or removed. Publishing or cancelling queues at most one mail for each buyer, and each zipper that a mail lists is on their own list (18). What a mail says of those is the same whatever the draft and anyone else's list hold (15, src/buyer_mail.stet, src/secrecy.stet). That each such buyer is then sent one, at their own address, which of their zippers it lists, and its words are only tested.
-- **Whichever route is called,** only staff change the draft, only a manager or an admin publishes or cancels, an edition's table, note and start date never change, a cancelled edition stays so, one that has started can't be cancelled, and only its owner changes a list of saved zippers (7, 8, src/state.stet). The list of editions tells only staff who published one (src/editions.stet).
+### The table and the draft
+- **A new edition's rows offer every approved combination exactly once, and no other** (1, 2). No cell is empty or has a code twice, every code is described, and nothing that's still being drafted appears (src/typesetting.stet, src/state.stet).
+- **Counting a table's zippers counts each one once.** That goes for gains and losses too, and for the zippers that are left after a buyer's picks (share/catalog.stet, share/picks.stet). The counts in the list of editions are only tested.
+- **Only its own switch makes a choice ready, and only its own square makes or clears a clash** (1, 2, 3). The exceptions are deleting a choice, which removes it and its own clashes, and loading the sample into an empty draft (src/draft.stet). This covers today's routes, so a new one needs its own claim. When an edit is accepted, and what it does to names, order and reasons, is only tested.
+- **No new choice can take a published code, by any route** (9, src/state.stet). The choice that has it can still be renamed.
+- **Restoring a deleted choice adds just that choice, as it was last published, and as drafting.** Only staff get the list of deleted choices (10, src/draft.stet). What's in that list, when restoring is accepted, and that deleting frees an unpublished code are only tested.
 
-The proofs are about calls that return, so they don't rule out a panic or say how long a call takes. They trust Stet's store, its word for who is calling, and the server's clock. They stop at the values that the page is given to draw. An edition that an earlier release saved isn't checked again, apart from its number.
+### Publishing
+- **The preview's gains and losses are exactly the zippers that differ** between the edition in force and the draft, and the totals above the draft count those (5). An edition's saved changes compare it with the one that was in force when it was published, and describe no choice from outside those two (src/publishing.stet, src/changes.stet, src/state.stet).
+- **A manager publishes just the table that they previewed** (6). Publishing is accepted exactly when a manager or an admin sends an up-to-date preview, its table isn't empty or already in force, its start date is allowed, and any last order dates that it cuts short are confirmed. A refusal changes nothing (src/publishing.stet). That the page sends the preview that was on the screen, and confirms only what it asked about, is only tested.
+- **The new table takes over at its start, and not before,** in place of any that was upcoming. Only a later publishing or cancelling changes that (src/publishing.stet).
+- **Publishing never cuts a last order date short unless that's confirmed** (14). This protects only the dates that stand at that moment: once a cancelling or another edition has lifted one, its zipper can be withdrawn at once. The preview's count of the dates at stake is above zero exactly when there are some, and the figure itself is only tested (src/publishing.stet).
+- **Cancelling is accepted exactly when a manager or an admin names the upcoming edition.** That edition then never comes into force, and no other edition, list or draft changes (13, src/publishing.stet).
+- **Once anything is published, exactly one edition is in force, and at most one is upcoming** (12). The one in force is the newest that has started. Asking for the latest edition gives those two, and asking for one by its number gives its true status (3, src/state.stet, src/editions.stet). The statuses in the list of editions, and the start dates that are shown, are only tested.
+
+### What buyers are told
+- **The suggested alternatives are exactly the closest zippers on offer** that keep the parts that the buyer must keep. For a zipper that's being dropped, they're the closest that both editions offer (4, share/alternatives.stet).
+- **A "Not with …" hint names exactly the picks that no zipper combines with that choice,** among the table's choices. A choice that can be ordered with the other picks has no hint, and one that would turn them into a dead end always has one (site/src/hints.stet).
+- **A zipper has a last order date exactly when it's on offer and the upcoming edition drops it.** The date is the day before that edition starts. It has an "available from" date exactly when only the upcoming edition offers it (share/dates.stet).
+- **The summary of losses counts every lost zipper under at least one line, and each count is exact** (17). Its lines are just the choices and pairs that NOTES.md describes, the largest comes first, and no zipper in the edition has a line's choice or pair (src/summing_up.stet, share/losses.stet). All of that goes by codes, while a line shows only names, so it can read like another choice that's still on offer (see REVIEWS.md). That no line is repeated, and the note about counting a zipper twice, are only tested.
+- **A saved zipper shows as available or withdrawn by the editions that have been in force since it was saved,** and never by an upcoming or cancelled one (13). Its dates follow the rule above (src/shortlist.stet). How its choices are named, and that the urgent ones come first, are only tested.
+- **Saving a zipper is accepted exactly when** it's already on the list, or there's room and either its choices are in the edition in force or the upcoming one offers it. Labeling changes nothing but that zipper's label, and removing takes just that zipper (src/shortlist.stet).
+- **Publishing or cancelling queues at most one mail for a buyer, and it lists only zippers on their own list** (18). A zipper counts as affected exactly when it's withdrawn, its last order date is set, moved or lifted, or its "available from" date is moved or removed (src/buyer_mail.stet). That every affected buyer does get a mail, at their own address, with the right zippers and words, is only tested.
+
+### Secrets and roles
+- **The table is the same, row for row, whatever is still being drafted,** whatever clashes those choices have, and whatever the reasons for any clash are (3). So is whether publishing is accepted, and the edition that it saves (src/ready.stet, src/secrecy.stet).
+- **The draft makes no difference to reading or cancelling an edition, or to anything that a buyer does with their list** (3). Neither the draft nor anyone else's list makes a difference to what a mail says about a zipper (15, src/secrecy.stet).
+- **Anyone but staff is refused the draft, in the same words whatever it holds.** Only the few functions that src/main.stet lists can open it (src/secrecy.stet). That staff's routes and the account routes give nothing else away is only tested.
+- **By any route,** only staff change the draft, only a manager or an admin publishes or cancels, and only its owner changes a list of saved zippers (8). An edition's table, note and start date never change, a cancelled edition stays so, and one that has started can't be cancelled (7, src/state.stet).
+- **The list of editions shows publishers' names to staff alone** (src/editions.stet).
+
+The proofs are about calls that return, so they don't rule out a panic or say how long a call takes. They trust Stet's store, its word for who is calling, and the server's clock. An edition that an earlier release saved isn't checked again, apart from its number.
 
 ## What's checked as it runs
 - That the editions are numbered from 1 with no gaps, that the first starts at once, and that only the newest is upcoming. The proofs about the edition in force rest on that. It's proved that our own changes keep that true, and a new build won't start on saved rows that break it.

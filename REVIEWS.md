@@ -30,3 +30,30 @@ I ran the built server with a local mail relay and Chromium, and used scenes for
 - Demoting an admin who had open invitations, and restarting with their address still in ADMIN_EMAIL.
 
 I didn't try README.md's limit of 64 MiB of mail in one change, which takes about 20,000 buyers.
+
+## 9 January 2027, second review, at 273d12f
+Two bugs: one stops publishing, but only with very many buyers, and the other is small. The code hasn't changed since the review above, so its bug and questions are still open.
+
+### Bug 1: nothing can be published once about 12,000 buyers have full lists
+- **Input.** Publish the sample. Give 12,000 buyers 100 saved zippers each, labeled "Parka, main opening". Add a tape and mark it ready, which loses nothing and would mail nobody. Open Review. (I wrote the lists with a scratch copy that had a route for seeding, and then ran the committed build on that data.)
+- **Right answer.** The preview, with 44 zippers gained, and the Publish button. The only limit on buyers that README.md gives is about 20,000, and only for a change that affects all 100 zippers of each.
+- **What it did.** Review and Buyers' lists both say only "Something went wrong." Their queries get 507, "this needs more than a request's memory limit of 268435456 bytes". Review has the only Publish button, so no edition can be published from the page. It happens on a fresh start too, and staff have no way to shorten buyers' lists. It worked with 11,000 buyers. With no labels it failed by 14,000, and with the longest ones by 11,000.
+
+### Bug 2: an extra space gets past both rules about names
+- **Input.** On the sample, add a tape R2 named `Red  polyester`, with two spaces, and the red picture. Mark it ready and publish. Then add a finish F1 named `Natural  cotton`, mark it ready and publish. Make F1 clash with TW, and publish again.
+- **Right answer.** R2 is refused with "RD already has that name", as `red polyester ` is. The last summary reads "Two-way with Natural cotton (finish)". NOTES.md says that two choices of one part can't have the same name, and that a name that two parts share is given with its part. No screen shows the extra space to buyers.
+- **What it did.** It accepted R2, and the finder has two tape cards that read "Red polyester", with no code on either. The summary says "Not in this edition: Two-way with Natural cotton", while C5-CT-TW-NI is on offer. A no-break space is accepted too. A hint also leaves out the part if a tape and a finish are both called Écru, with the accent typed in two ways.
+
+### For the owner to decide
+1. **Too much mail refuses the edition.** This is README.md's limit of 64 MiB, which the first review left. With 22,000 full lists, I called `publish` directly for an edition that dropped every saved zipper. It was refused with "a change can write at most 67108864 bytes (max_change_bytes)…", and nothing changed. One that dropped about half of them took 1 s, and each buyer got one mail within 40 s. Bug 1 hides this limit today. Once that's mended, is it acceptable beside rule 16, that mail never stops publishing?
+
+### What else I tried, and found right
+I ran the built server with a local mail relay and Chromium.
+- **Accounts.** Joining from the finder with a wrong code and then the right one, resetting and changing a password with another session open, links that were used, withdrawn or disabled, and malformed addresses. Two admins demoting each other at once, 60 times. A buyer's address in ADMIN_EMAIL.
+- **Open pages.** Being demoted, disabled or signed out with the draft open, and then pressing Back or signing in as a buyer. Two people editing one choice, and a clash or a reason that changed during a confirmation. Double clicks on roles, Delete, Restore and the grid. Pressing squares while the server was down or slow.
+- **Paper and phones.** Names of nearly 40 characters at three widths, and printouts of the table, the changes and Review. An open table that grew from a few rows to 107 and shrank again, and printing after a search or in dark mode.
+- **Odd input.** Labels with line breaks, control characters, emoji and a lone dot, followed into the mail. Mistyped order codes and page addresses. A start date from a browser 14 hours ahead of UTC.
+- **Saved data.** A journal that was cut in half, emptied, missing or had a bit flipped, each of which stopped the start with a clear message. A folder reached through a link. Upgrades from 7175146 with mail waiting, and from 8acc23d with a reused code.
+- **Clashes that change nothing.** On variations of the sample, adding one that the others already imply never regrouped the rows.
+
+I didn't try `out/backup`, or a relay that needs TLS or a login.

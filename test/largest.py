@@ -8,16 +8,12 @@ down the screens. Last, every choice is deleted and restored.
 """
 import datetime
 import itertools
-import json
-import os
 import random
-import subprocess
 import tempfile
 import time
-import urllib.request
-import uuid
 
-URL = os.environ["URL"]
+from served import call, delete_choices, offered, serving
+
 LOOKS = {"teeth": "metal", "tape": "navy", "slider": "bar_pull", "finish": "gold"}
 CODES = {part: [f"{part[:4].upper()}{n:02}" for n in range(12)] for part in LOOKS}
 PAIRS = [
@@ -25,7 +21,6 @@ PAIRS = [
     for first, second in itertools.combinations(CODES.values(), 2)
     for pair in itertools.product(first, second)
 ]
-ADMIN = {"email": "admin@example.com", "password": "a-long-password"}
 
 # Each query that reads an edition, apart from the list of them all.
 QUERIES = {
@@ -37,26 +32,6 @@ QUERIES = {
     "publishing/preview": {},
     "shortlist/mine": {},
 }
-
-cookie = ""
-
-
-def call(export, quiet=False, **arguments):
-    global cookie
-    headers = {
-        "content-type": "application/json",
-        "cookie": cookie,
-        "idempotency-key": str(uuid.uuid4()),
-        "origin": URL,
-    }
-    request = urllib.request.Request(f"{URL}/_calls/{export}", json.dumps(arguments).encode(), headers)
-    began = time.monotonic()
-    with urllib.request.urlopen(request, timeout=60) as reply:
-        cookie = reply.headers.get("set-cookie", cookie).split(";")[0]
-        body = reply.read()
-    if export.startswith("publishing") and not quiet:
-        print(f"{export}: {time.monotonic() - began:.2f} s, {len(body):,} bytes")
-    return json.loads(body or "null")
 
 
 def set_clashes(pairs, is_clash):
@@ -70,11 +45,6 @@ def approved(clashes):
         for combination in itertools.product(*CODES.values())
         if clashes.isdisjoint(itertools.combinations(sorted(combination), 2))
     }
-
-
-def offered(catalog):
-    """Lists each combination as often as the rows offer it."""
-    return sorted(c for row in catalog["rows"] for c in itertools.product(*(row[part] for part in LOOKS)))
 
 
 def publish_and_compare(before, after):
@@ -95,12 +65,6 @@ def fastest(export, **arguments):
         call(export, quiet=True, **arguments)
         times.append(time.monotonic() - began)
     return min(times)
-
-
-def delete_choices(codes):
-    for code in codes:
-        choices = call("draft/overview")["choices"]
-        call("draft/delete_choice", seen=next(it for it in choices if it["entry"]["choice"]["code"] == code))
 
 
 def deleted_codes():
@@ -167,7 +131,6 @@ def check_a_long_history():
 
 
 def check():
-    call("account/sign_in", **ADMIN)
     for part, look in LOOKS.items():
         for code in CODES[part]:
             name = code.ljust(40, "n")
@@ -190,21 +153,5 @@ def check():
     check_restoring_everything()
 
 
-def wait_for_server():
-    for _ in range(300):
-        try:
-            return urllib.request.urlopen(f"{URL}/healthz", timeout=5).close()
-        except OSError:
-            time.sleep(0.1)
-    raise SystemExit("the server didn't start")
-
-
-with tempfile.TemporaryDirectory() as folder:
-    settings = {"DATA": f"{folder}/data", "ADMIN_EMAIL": ADMIN["email"], "ADMIN_PASSWORD": ADMIN["password"]}
-    server = subprocess.Popen([os.environ["PROGRAM"]], env={**os.environ, **settings}, cwd=folder)
-    try:
-        wait_for_server()
-        check()
-    finally:
-        server.terminate()
-        server.wait()
+with tempfile.TemporaryDirectory() as folder, serving(f"{folder}/data"):
+    check()

@@ -58,9 +58,9 @@ def wait_for_server():
 
 
 @contextlib.contextmanager
-def serving(data, **settings):
+def serving(data, log=None, **settings):
     settings |= {"DATA": data, "ADMIN_EMAIL": ADMIN["email"], "ADMIN_PASSWORD": ADMIN["password"]}
-    server = subprocess.Popen([os.environ["PROGRAM"]], env=os.environ | settings)
+    server = subprocess.Popen([os.environ["PROGRAM"]], env=os.environ | settings, stdout=log, stderr=log)
     try:
         wait_for_server()
         call("account/sign_in", **ADMIN)

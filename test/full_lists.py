@@ -1,6 +1,11 @@
 #!/usr/bin/env python3
-"""Runs the built server with 20,000 buyers, who have each saved 100 zippers with the longest label."""
+"""Runs the built server with 20,000 buyers, who have each saved 100 zippers with the longest label.
+
+It publishes changes to the sample, and counts the mail. Then it has the lists cover the largest
+range, and calls every query that the server has.
+"""
 import collections
+import itertools
 import os
 import pathlib
 import random
@@ -9,10 +14,11 @@ import subprocess
 import tempfile
 import time
 
-from served import call, delete_choices, offered, serving
+from served import CODES, Refused, call, delete_choices, enter_largest_range, offered, serving
 
 PROJECT = pathlib.Path(__file__).resolve().parent.parent
 BUYERS = 20_000
+ARGUMENTS = {"editions/numbered": {"number": 1}}  # for the queries that take any
 
 
 def order_codes(catalog):
@@ -80,5 +86,41 @@ def check_publishing(folder):
     assert sorted(mailed(log.name)) == sorted(f"buyer{n}@example.com" for n in range(BUYERS))
 
 
-with tempfile.TemporaryDirectory() as folder:
-    check_publishing(folder)
+def every_query():
+    for source in sorted((PROJECT / "src").glob("*.stet")):
+        for name in re.findall(r"^export query (\w+)", source.read_text(), re.MULTILINE):
+            yield f"{source.stem}/{name}"
+
+
+def check_too_much_mail():
+    """An edition that would queue more mail than README.md's limit is refused whole."""
+    delete_choices(CODES["teeth"])
+    call("draft/add_choice", part="teeth", look="coil", code="NEW", name="New", description="")
+    call("draft/set_ready", code="NEW", is_ready=True)
+    proposal = call("publishing/preview")["proposal"]
+    try:
+        call("publishing/publish", seen=proposal, note="")
+    except Refused as refusal:
+        assert "max_change_bytes" in str(refusal), refusal
+    assert call("editions/latest")["number"] == 1
+
+
+def check_every_query(folder):
+    zippers, rng = ["-".join(it) for it in itertools.product(*CODES.values())], random.Random(2)
+    lists = [rng.sample(zippers, 100) for _ in range(BUYERS)]
+    counts = collections.Counter(it for saved in lists for it in saved)
+    with open(f"{folder}/log", "w") as log, serving(seed(folder, lists), log, SMTP="log"):
+        enter_largest_range()
+        publish()
+        delete_choices(["TAPE00"])
+        answers = {query: call(query, **ARGUMENTS.get(query, {})) for query in every_query()}
+        assert {it["order_code"]: it["savers"] for it in answers["demand/wanted"]} == counts
+        assert answers["publishing/preview"]["saved_losses"] == sum("TAPE00" in it for it in counts)
+        check_too_much_mail()
+
+    assert mailed(log.name) == []
+
+
+for check in [check_publishing, check_every_query]:
+    with tempfile.TemporaryDirectory() as folder:
+        check(folder)

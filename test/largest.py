@@ -12,10 +12,8 @@ import random
 import tempfile
 import time
 
-from served import call, delete_choices, offered, serving
+from served import CODES, LOOKS, call, delete_choices, enter_largest_range, offered, serving
 
-LOOKS = {"teeth": "metal", "tape": "navy", "slider": "bar_pull", "finish": "gold"}
-CODES = {part: [f"{part[:4].upper()}{n:02}" for n in range(12)] for part in LOOKS}
 PAIRS = [
     tuple(sorted(pair))
     for first, second in itertools.combinations(CODES.values(), 2)
@@ -131,12 +129,7 @@ def check_a_long_history():
 
 
 def check():
-    for part, look in LOOKS.items():
-        for code in CODES[part]:
-            name = code.ljust(40, "n")
-            call("draft/add_choice", part=part, look=look, code=code, name=name, description="d" * 120)
-            call("draft/set_ready", code=code, is_ready=True)
-
+    enter_largest_range()
     clashes, published, rng = set(), set(), random.Random(1)
     for count in [0, 130, 170]:
         chosen = set(rng.sample(PAIRS, count))

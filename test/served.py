@@ -10,10 +10,15 @@ import urllib.request
 import uuid
 
 URL = os.environ["URL"]
-PARTS = ["teeth", "tape", "slider", "finish"]
+LOOKS = {"teeth": "metal", "tape": "navy", "slider": "bar_pull", "finish": "gold"}
+CODES = {part: [f"{part[:4].upper()}{n:02}" for n in range(12)] for part in LOOKS}
 ADMIN = {"email": "admin@example.com", "password": "a-long-password"}
 
 cookie = ""
+
+
+class Refused(Exception):
+    pass
 
 
 def call(export, quiet=False, **arguments):
@@ -31,7 +36,7 @@ def call(export, quiet=False, **arguments):
             cookie = reply.headers.get("set-cookie", cookie).split(";")[0]
             body = reply.read()
     except urllib.error.HTTPError as refusal:
-        raise SystemExit(f"{export}: {refusal.code} {refusal.read().decode()}")
+        raise Refused(f"{export}: {refusal.code} {refusal.read().decode()}") from None
     if export.startswith("publishing") and not quiet:
         print(f"{export}: {time.monotonic() - began:.2f} s, {len(body):,} bytes")
     return json.loads(body or "null")
@@ -39,7 +44,15 @@ def call(export, quiet=False, **arguments):
 
 def offered(catalog):
     """Lists each combination as often as the rows offer it."""
-    return sorted(c for row in catalog["rows"] for c in itertools.product(*(row[part] for part in PARTS)))
+    return sorted(c for row in catalog["rows"] for c in itertools.product(*(row[part] for part in LOOKS)))
+
+
+def enter_largest_range():
+    for part, look in LOOKS.items():
+        for code in CODES[part]:
+            name = code.ljust(40, "n")
+            call("draft/add_choice", part=part, look=look, code=code, name=name, description="d" * 120)
+            call("draft/set_ready", code=code, is_ready=True)
 
 
 def delete_choices(codes):

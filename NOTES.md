@@ -23,7 +23,7 @@ An edition that's published for a start date is *upcoming* until 00:00 UTC on th
 13. No zipper is called orderable unless the edition in force offers it. A cancelled edition never comes into force, and never counts as having offered anything.
 14. An announced last order date is never brought forward unless a manager has confirmed that.
 15. No notice or mail reveals the draft or another buyer's list, and staff never learn who was mailed.
-16. Mail that can't be sent never stops publishing or cancelling.
+16. Mail that can't be sent never stops publishing or cancelling. The one exception is a change that would queue more mail than README.md's limit, which is refused whole.
 17. In the summary of an edition's losses, every lost zipper is counted under at least one line, and each count is exact.
 18. A buyer gets at most one mail for each change, about just their own zippers.
 

@@ -15,7 +15,7 @@ It needs Stet, and Node 22.15 or later.
 Sign in at http://127.0.0.1:8081. Under Draft, load the sample range or enter your own, and publish it from Review. Invite staff and managers from People, in the account menu. Admins can demote or disable each other. Anyone can join as a buyer with a code that's mailed to them, and `stet run` prints the mail.
 
     stet prove             # proves the claims
-    stet test --scripts    # runs the tests, and the built server. Some need Chromium, and one Python 3
+    stet test --scripts    # runs the tests, and the built server. Some need Chromium, and two Python 3
     stet accept            # records the saved types, after they change
     stet release           # writes the server, with the page in it, to out/
 
@@ -71,11 +71,19 @@ The proofs are about calls that return, so they don't rule out a panic or say ho
 - Whole histories of drafting, deleting, restoring, publishing, announcing, cancelling, saving, mailing, days passing and crashing, which src/scenes/model.tests compares with plain lists.
 - That a leaver's invitations are withdrawn, that their links are refused, that the others stay, and that the count that People shows first is right. src/scenes/invitations.tests compares whole histories with a plain map of accounts.
 - Races, lost replies, crashes and restarts. Each race is tried in only about ten orders, unless you add `--for`.
-- The largest range, of 20,736 combinations, which test/largest.py runs through the built server and compares with trying each one. It also checks that 80 more editions, 20 of them cancelled, don't slow the screens' queries. Two things do grow with each edition: the list of editions, and a saved wish that has never been granted, by up to about 0.02 ms an edition for each wish. Publishing and cancelling read every buyer's list, which took 0.2 s for 300 full lists. They queue all the mail in one change, which the store limits to 64 MiB, or about 20,000 buyers who each have 100 zippers affected. The summary was timed by hand at this size, where its 138 lines added about 0.15 s to opening the page of changes.
+- The largest range, of 20,736 combinations, which test/largest.py runs through the built server and compares with trying each one. It also checks that 80 more editions, 20 of them cancelled, don't slow the screens' queries. Two things do grow with each edition: the list of editions, and a saved wish that has never been granted, by up to about 0.02 ms an edition for each wish. The summary was timed by hand at this size, where its 138 lines added about 0.15 s to opening the page of changes.
+- 20,000 buyers who each have 100 zippers with the longest label, which test/full_lists.py runs through the built server. It calls every query, checks the counts, publishes, and counts the mail.
+
+## Limits on buyers' lists
+Review, Buyers' lists, publishing and cancelling read every list, one at a time, so the number of lists and the length of their labels only cost time. With 20,000 full lists, each took from 0.3 to 1.5 s, and the server stops a request after 10 s of work. These limits are left, and were measured by hand:
+- **Mail.** Publishing or cancelling queues all of its mail in one change, which the store limits to 64 MiB. That's about 20,000 buyers who each have 100 zippers affected, or 18,000 with the longest codes. A change that needs more is refused whole, and nobody is mailed.
+- **Different zippers.** A request may use 256 MiB, and needs some for each different zipper that anyone has saved. Review works with 500,000 of them. Buyers' lists works with 150,000, or fewer if the draft has long reasons against them. The largest range has 20,736, and at that size it failed only when every pair clashed, with names and reasons of the greatest length in a script such as Chinese.
+- **The server's memory** holds all the lists. 20,000 full ones with the longest labels take about 1 GB.
 
 ## Reading the code
 - share/ has what the page and the server both use. Start with rows.stet. losses.stet sums up an edition's losses.
 - src/ is the server. rulebook.stet is the draft, ready.stet takes the part of it that may be published, condensing.stet makes rows of that, state.stet says which edition is in force, buyer_mail.stet tells buyers of changes, and access.stet says who may see what. src/scenes/ tests the screens.
+- tools/seed fills a store with buyers for a test, and isn't released.
 - site/ is the page, which starts in site/src/app.stet. It checks a buyer's picks and sums up losses itself, from the published table.
 
 The tables use extra/data_table, except for the grids of pairs. Those are squares of toggles with headings on two sides, and have no records to sort or cells to type in. The deleted choices are a plain list, like People, with one button each. So are the causes and the summary of losses, which have one fixed order and must print whole. The draft's sections are links and not widgets/tabs, since each has its own address. The gains and losses are rows of choices and not text, so they don't use extra/diff_view. A part's few choices are all in view, so they need no combobox.

@@ -76,7 +76,10 @@ pub fn saver_counts(db: State, user: User) -> List<(Combination, Int)> {
 
   if not may_draft(user) { fail calls.forbidden("Only the plant's staff can see that.") }
   var counts = Map<Combination, Int>()
-  for stored in db.shortlists.all().values() {
+
+  // Copies of all the lists at once wouldn't fit in a request's memory.
+  for row in db.shortlists.all() {
+    stored = row.value()
     list = stored.read(private_rows.read_as(stored.owner)) else never
     for saved in list.zippers { counts.get_or_insert(saved.combination, 0) += 1 }
   }

@@ -125,3 +125,43 @@ test "a summary says whether it's the black tape or the black finish that has go
       == ["Black (tape)", "12 zippers", "Ring pull with Black (finish)", "5 zippers"]
   })
 }
+
+type Gunmetal = clashes | is_deleted | clashes_while_tape_is_drafted
+
+test "a line tells a choice from its namesake in another part, if either edition has that" {
+  fate = each(Gunmetal.all)
+  play(() => {
+    mia = with_sample_edition()
+    add_ready(mia, "GT", "Gunmetal", :gray)
+    if fate is :is_deleted { delete_choices(mia, ["GM"]) } else { add_clash(mia, "GM", "TW") }
+    if fate is :clashes_while_tape_is_drafted { mia.send(Server.draft.set_ready("GT", false)) }
+    publish_draft(mia)
+
+    tab = changes_in(2)
+    expect summary_on(tab) == match fate {
+      :clashes => ["Two-way TW with Gunmetal (finish) GM", "13 zippers"]
+      :is_deleted => ["Gunmetal (finish) GM", "51 zippers"]
+      :clashes_while_tape_is_drafted => ["Two-way TW with Gunmetal GM", "13 zippers"]
+    }
+
+    if fate is :clashes {
+      expect tab.texts(css(".change h2")) == ["13 zippers lost", "41 zippers gained"]
+    }
+  })
+}
+
+test "a line tells a choice from the successor that has its name, on screen and in print" {
+  play(() => {
+    mia = with_sample_edition()
+    delete_choices(mia, ["WP"])
+    add_ready(mia, "W2", "Waterproof", :teal)
+    publish_draft(mia)
+
+    tab = changes_in(2)
+    for is_printing in [false, true] {
+      tab.set_printing(is_printing)
+      expect tab.texts(css(".change h2")) == ["21 zippers lost", "44 zippers gained"]
+      expect summary_on(tab) == ["Waterproof WP", "21 zippers"]
+    }
+  })
+}

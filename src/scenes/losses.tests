@@ -1,10 +1,11 @@
 // The summary above the lost rows, on an edition's page of changes.
 import test_tabs { BrowserTab, css }
-import server/scenarios { anonymous, kill, start }
+import server/scenarios { TestClient, anonymous, kill, start }
+import ../../share/choices { Part }
 import ../../share/clashes { Pair }
-import ../draft { add_clash, add_ready, change_details, delete_choices }
+import ../draft { add_clash, add_ready, change_details, delete_choices, look_for }
 import ../main { play }
-import ../publishing { publish_draft, with_sample_edition, with_small_edition }
+import ../publishing { in_print, publish_draft, with_sample_edition, with_small_edition }
 import ./announcing { announce }
 
 with scenarios, test_tabs
@@ -163,5 +164,65 @@ test "a line tells a choice from the successor that has its name, on screen and 
       expect tab.texts(css(".change h2")) == ["21 zippers lost", "44 zippers gained"]
       expect summary_on(tab) == ["Waterproof WP", "21 zippers"]
     }
+  })
+}
+
+// Where another choice is called Waterproof, as the tape W is in the earlier edition.
+table Namesake  | is_in_either: Bool | is_beside_it: Bool {
+  both          | true               | true
+  earlier       | true               | true
+  later         | true               | false
+  renamed_later | true               | false
+  older_edition | false              | true
+  cancelled     | false              | false
+  only_drafted  | false              | false
+}
+
+// Leaves the earlier edition in force, and the namesake X in the draft if it's to be there.
+fn with_namesake(namesake: Namesake, part: Part) -> TestClient {
+  mia = with_small_edition()
+  if namesake.is_beside_it or namesake is :renamed_later {
+    add_ready(mia, "X", if namesake.is_beside_it { "Waterproof" } else { "Other" }, look_for(part))
+    publish_draft(mia)
+  }
+
+  if namesake is :older_edition | :earlier { delete_choices(mia, ["X"]) }
+  if namesake is :older_edition { publish_draft(mia) }
+
+  // This lets another tape have the name.
+  change_details(mia, "W", details => { details.name = "Film" })
+  if namesake is :renamed_later {
+    change_details(mia, "X", details => { details.name = "Waterproof" })
+  } else if not namesake.is_beside_it {
+    add_ready(mia, "X", "Waterproof", look_for(part))
+  }
+
+  if namesake is :cancelled { announce(mia) }
+  if namesake is :cancelled | :only_drafted { mia.send(Server.draft.set_ready("X", false)) }
+  mia
+}
+
+test "no line reads as something on offer, or tells of the draft, whoever else has the name" {
+  (namesake, part, is_deleted) = (each(Namesake.all), each(Part.all), each(false, true))
+  if part is :tape and namesake.is_beside_it { return }
+  play(() => {
+    mia = with_namesake(namesake, part)
+    if is_deleted { delete_choices(mia, ["W"]) } else { add_clash(mia, "W", "R") }
+    publish_draft(mia)
+    lines = changes_in(in_print().number).texts(css(".loss-summary li > :first-child"))
+
+    // A buyer who looks a line's codes up in the table finds no zipper that has them.
+    for line in lines {
+      codes = line.words().list().filter(word => word.size == 1)
+      expect not in_print().catalog.combinations().any(zipper => {
+        codes.all(code => Part.all.any(it => zipper.code(it) == code))
+      })
+    }
+
+    has_part = namesake.is_in_either and part is not :tape
+    tape = if has_part { "Waterproof (tape) W" } else { "Waterproof W" }
+    expect lines.has(if is_deleted { tape } else { "{tape} with Ring pull R" })
+    expect lines.has("Waterproof ({part.name}) X") == (namesake is :earlier)
+    expect lines.size == if namesake is :earlier { 2 } else { 1 }
   })
 }

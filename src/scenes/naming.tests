@@ -1,8 +1,8 @@
 // Choices of different parts may have the same name, and a sentence has to say which it means.
 import test_tabs { css }
 import server/scenarios { TestClient, anonymous }
-import ../../share/choices { ChoiceName, Code, Look, Part }
-import ../draft { add_clash, add_ready }
+import ../../share/choices { ChoiceName, Code, Part }
+import ../draft { add_clash, add_ready, look_for }
 import ../main { play }
 import ../publishing { publish_draft, with_small_edition }
 
@@ -51,8 +51,8 @@ test "every sentence tells apart the choices of any two parts, however their nam
   spelling: ChoiceName = each("Black", "black ")
   play(() => {
     mia = with_small_edition()
-    add_ready(mia, "B1", "Black", Look.all.first_where(it => it.part == one) else never)
-    add_ready(mia, "B2", spelling, Look.all.first_where(it => it.part == other) else never)
+    add_ready(mia, "B1", "Black", look_for(one))
+    add_ready(mia, "B2", spelling, look_for(other))
     publish_draft(mia)
     codes: List<Code> = ["C", "P", "A", "N"]
     add_clash(mia, codes[Int(clashing)], "B1")

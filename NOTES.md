@@ -26,6 +26,7 @@ An edition that's published for a start date is *upcoming* until 00:00 UTC on th
 16. Mail that can't be sent never stops publishing or cancelling. The one exception is a change that would queue more mail than README.md's limit, which is refused whole.
 17. In the summary of an edition's losses, every lost zipper is counted under at least one line, and each count is exact.
 18. A buyer gets at most one mail for each change, about just their own zippers.
+19. A summary's line never reads as a choice or pair that its edition offers, and tells nothing of the draft.
 
 | Who | May |
 |-|-|
@@ -67,6 +68,7 @@ An edition that's published for a start date is *upcoming* until 00:00 UTC on th
 - The preview and an edition's changes say in words when a choice's picture, or just the spacing of its words, differs from the edition in force when it's published. A choice that wasn't in that edition is listed as new.
 - The changes of any edition that loses zippers have a summary above the lost rows, on paper too. It has a line for each choice of a lost zipper that the edition no longer offers, and for each pair in one whose choices are both still offered, but never together. Each line counts the lost zippers that have it, and the largest comes first. If a zipper is counted more than once, the page says so.
 - A summary tells only what the two tables do (rule 3), so its lines may differ from the preview's causes. It doesn't say whether a choice was deleted or put back to drafting, and it lists a choice or pair that went only because another did. Choices have the names that they have in the lost rows, which are the earlier edition's.
+- In a summary's line, each choice has its code after its name. It has its part too, if a choice of another part has that name in either of the two editions compared.
 - A buyer can save up to 100 zippers, including ones that aren't offered, as long as all four choices are in the edition in force, or the upcoming edition offers that very zipper.
 - A saved list has the withdrawn zippers first, then those with a last order date, and then the rest. Within each, the newest comes first.
 - Removing a saved zipper asks first, naming its order code and any label.

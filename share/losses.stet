@@ -2,17 +2,16 @@
 // why. These come from the published rows alone, so they can't.
 import ./catalog { Catalog, zippers_of }
 import ./choices { Choice, Part }
-import ./naming { Names }
 import ./picks { Picks }
 import ./rows { Combination, times_offered }
 
 // A choice that's no longer offered, or two that are, but never together.
 pub type Gone = choice(Choice) | pair(Choice, Choice)
 
-pub fn Gone.words(self, names: Names) -> Text {
+pub fn Gone.choices(self) -> List<Choice> {
   match self {
-    :choice(only) => names.of(only.code)
-    :pair(one, other) => "{names.of(one.code)} with {names.of(other.code)}"
+    :choice(only) => [only]
+    :pair(one, other) => [one, other]
   }
 }
 

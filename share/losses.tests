@@ -13,7 +13,9 @@ fn lines_after(change: fn(edit Rulebook) fails calls.CallError) -> List<(Text, I
   change(edit book)
   offered = catalog_of(book)
   lost = changes.between(catalog_of(sample.rulebook()), offered).lost
-  summary(lost, offered).map(loss => (loss.gone.words(Names.among(lost.choices)), loss.count))
+  summary(lost, offered).map(loss => {
+    (loss.gone.choices().map(choice => choice.details.name).join(" with "), loss.count)
+  })
 }
 
 test "a choice that has gone has one line, and its pairs have none" {
@@ -85,12 +87,7 @@ pub fn plain_summary(earlier: [Text], later: [Text]) -> List<(List<Text>, Int)> 
   counts.map((codes, count) => (codes, count))
 }
 
-pub fn codes_of(gone: Gone) -> List<Text> {
-  match gone {
-    :choice(only) => [only.code]
-    :pair(one, other) => [one.code, other.code]
-  }
-}
+pub fn codes_of(gone: Gone) -> List<Text> { gone.choices().map(choice => Text(choice.code)) }
 
 fn random_catalog(seed: u64) -> Catalog {
   (whole, clashes) = random_rules(3, 15, seed)

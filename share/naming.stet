@@ -1,6 +1,6 @@
 // What to call a choice in a sentence, where its code and its part's heading aren't beside it.
 import unicode
-import ./choices { Choice, Code }
+import ./choices { Choice, Code, Part }
 
 pub type Names { by_code: Map<Code, Text> }
 
@@ -8,14 +8,13 @@ pub type Names { by_code: Map<Code, Text> }
 // ways.
 fn key_of(choice: Choice) -> Text { unicode.lower(unicode.trim(choice.details.name)) }
 
-// A tape and a finish may both be called Black, and each then has its part after its name.
-pub fn Names.among(listed: [Choice]) -> Names {
-  var counts = Map<Text, Int>()
-  for choice in listed { counts.get_or_insert(key_of(choice), 0) += 1 }
-
+// A tape and a finish may both be called Black, and each then has its part after its name. The
+// choices `beside` aren't named, but a reader could take one of the listed for them.
+pub fn Names.among(listed: [Choice], beside: [Choice] = []) -> Names {
+  taken = Set.of((listed + beside).map(choice => (choice.part, key_of(choice))))
   by_code = Map.of(listed, choice => {
-    name = unicode.trim(choice.details.name)
-    is_shared = counts.get(key_of(choice)) != 1
+    (name, key) = (unicode.trim(choice.details.name), key_of(choice))
+    is_shared = Part.all.any(part => part != choice.part and taken.has((part, key)))
     (choice.code, if is_shared { "{name} ({choice.part.name})" } else { Text(name) })
   })
 

@@ -37,7 +37,7 @@ button.option[aria-pressed=true] { border-color: var(--primary); box-shadow: ins
 
 /* Choices, and the tables that list them. */
 .named { display: inline-flex; align-items: start; gap: 0.45rem; overflow-wrap: anywhere; text-align: start }
-.named code { padding: 0; background: none; color: var(--muted-foreground); font-size: 0.85em; white-space: nowrap }
+.named code, .loss-summary code { padding: 0; background: none; color: var(--muted-foreground); font-size: 0.85em; white-space: nowrap }
 .rows-table td { padding-block: 0.7rem; vertical-align: top }
 .rows-table .cell { display: grid; gap: 0.2rem; margin: 0; padding: 0; list-style: none }
 .rows-table .cell li { display: flex; margin: 0 }

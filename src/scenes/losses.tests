@@ -31,8 +31,9 @@ test "a visitor reads what has gone above the lost rows, on screen and in print"
       tab.set_printing(is_printing)
       expect tab.texts(css(".change h2")) == ["33 zippers lost"]
       expect summary_on(tab)
-        == ["Waterproof", "21 zippers", "Red polyester with Gunmetal", "12 zippers"]
-      expect tab.is_visible("Red polyester with Gunmetal") and not tab.screen().contains("dye")
+        == ["Waterproof WP", "21 zippers", "Red polyester RD with Gunmetal GM", "12 zippers"]
+      expect tab.is_visible("Red polyester RD with Gunmetal GM")
+        and not tab.screen().contains("dye")
     }
 
     expect tab.count(css(".loss-summary + .rows-table")) == 1
@@ -57,9 +58,9 @@ test "the page says when a zipper is counted more than once" {
     tab = changes_in(4)
     expect tab.texts(css(".change h2")) == ["49 zippers lost"]
     expect summary_on(tab) == [
-      "Matched enamel",
+      "Matched enamel EN",
       "35 zippers",
-      "Waterproof",
+      "Waterproof WP",
       "21 zippers",
       "A zipper may be counted under both lines.",
     ]
@@ -71,13 +72,13 @@ test "an upcoming edition has a summary, and keeps it once it's cancelled and th
     mia = with_sample_edition()
     add_clash(mia, "NV", "TW")
     announce(mia)
-    expect summary_on(changes_in(2)) == ["Navy polyester with Two-way", "11 zippers"]
+    expect summary_on(changes_in(2)) == ["Navy polyester NV with Two-way TW", "11 zippers"]
     mia.send(Server.publishing.cancel(2))
     delete_choices(mia, ["NV"])
     publish_draft(mia)
     kill()
     start([])
-    expect summary_on(changes_in(2)) == ["Navy polyester with Two-way", "11 zippers"]
+    expect summary_on(changes_in(2)) == ["Navy polyester NV with Two-way TW", "11 zippers"]
   })
 }
 
@@ -108,7 +109,7 @@ test "a summary uses the names that buyers knew, and tells nothing of the draft"
     publish_draft(mia)
     tab = changes_in(2)
     expect summary_on(tab)
-      == ["Waterproof", "21 zippers", "Red polyester with Gunmetal", "12 zippers"]
+      == ["Waterproof WP", "21 zippers", "Red polyester RD with Gunmetal GM", "12 zippers"]
     expect not tab.screen().lower_ascii().contains("secret")
   })
 }
@@ -123,7 +124,7 @@ test "a summary says whether it's the black tape or the black finish that has go
     add_clash(mia, "BF", "R")
     publish_draft(mia)
     expect summary_on(changes_in(3))[..4]
-      == ["Black (tape)", "12 zippers", "Ring pull with Black (finish)", "5 zippers"]
+      == ["Black (tape) BT", "12 zippers", "Ring pull R with Black (finish) BF", "5 zippers"]
   })
 }
 

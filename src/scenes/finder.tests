@@ -60,16 +60,37 @@ test "an unavailable combination gets the closest ones, which keep what the buye
   })
 }
 
+const refusal = "An order code is four codes with dashes between them."
+
 test "a typed order code is checked, and a mistake in it is explained" {
   play(() => {
     _ = with_small_edition()
     tab = anonymous().open_tab("/")
     tab.type("Order code", "c-w")
     tab.click("Check")
-    expect tab.is_visible("An order code is four codes with dashes between them.")
+    expect tab.is_visible(refusal)
     tab.type("Order code", "c-w-r-n")
     tab.click("Check")
     expect verdict(tab) == "We can make this | It's in row 1 of edition 1."
+  })
+}
+
+test "a pasted order code is checked, and one that's refused takes the last answer away" {
+  play(() => {
+    _ = with_sample_edition()
+    tab = anonymous().open_tab("/")
+    check_code(tab, "C5-BK-AL-NI")
+    expect tab.is_visible("We can make this")
+    check_code(tab, "M5\u{2013}WP\u{2013}AL\u{2013}NI")
+    expect tab.is_visible("We don't offer this one")
+    check_code(tab, "c5-nv-al-ni\u{a0}")
+    expect tab.is_visible("We can make this") and tab.texts(css("output")) == ["C5-NV-AL-NI"]
+
+    check_code(tab, "M5-WP-AL")
+    wait(5s)
+    expect tab.is_visible(refusal) and tab.value("Order code") == "M5-WP-AL"
+    expect tab.count(css(".option[aria-pressed=true]")) == 0 and tab.address() == "/"
+    expect not tab.is_visible("We can make this")
   })
 }
 

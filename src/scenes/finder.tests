@@ -94,6 +94,42 @@ test "a pasted order code is checked, and one that's refused takes the last answ
   })
 }
 
+table Typed | text: Str                            | answer: Str {
+  offered   | "C-W-R-N"                            | "We can make this"
+  pasted    | "m\u{2011}p\u{2014}a\u{2212}b\t"     | "We can make this"
+  clashing  | "M \u{2013} W \u{2013} A \u{2013} N" | "We don't offer this one"
+  unknown   | "C-W-R-X"                            | "We don't offer this one"
+  too_short | "C-W-R"                              | ""
+  too_long  | "C-W-R-N-N"                          | ""
+  misspelt  | "C-W-R-N!"                           | ""
+  blank     | ""                                   | ""
+}
+
+test "the answer to a check is for the code in the box, whatever was on the screen before" {
+  (earlier, typed) = (each(Typed.all), each(Typed.all))
+  play(() => {
+    _ = with_small_edition()
+    for address in ["/?teeth=C&tape=P&slider=A&finish=N", "/?teeth=M"] {
+      tab = anonymous().open_tab(address)
+      for checked in [earlier, typed] {
+        check_code(tab, checked.text)
+        expect tab.value("Order code") == checked.text
+        expect tab.is_visible(refusal) == checked.answer.is_empty()
+        if checked.answer.is_empty() {
+          expect verdict(tab).starts_with("Pick the teeth, tape, slider and finish")
+          expect tab.count(css("output, .way, .option[aria-pressed=true]")) == 0
+        } else {
+          letters =
+            checked.text.upper_ascii().bytes.filter(c => c is 'A'..='Z').map(c => "{Char(c)}")
+          expect verdict(tab).starts_with(checked.answer)
+          expect tab.address()
+            == "/?teeth={letters[0]}&tape={letters[1]}&slider={letters[2]}&finish={letters[3]}"
+        }
+      }
+    }
+  })
+}
+
 test "a check goes by the published table, and not by the draft, until that's published" {
   play(() => {
     mia = with_small_edition()

@@ -27,6 +27,7 @@ An edition that's published for a start date is *upcoming* until 00:00 UTC on th
 17. In the summary of an edition's losses, every lost zipper is counted under at least one line, and each count is exact.
 18. A buyer gets at most one mail for each change, about just their own zippers.
 19. A summary's line never reads as a choice or pair that its edition offers, and tells nothing of the draft.
+20. The finder never shows a zipper's answer as the reply to a different order code.
 
 | Who | May |
 |-|-|
@@ -56,6 +57,7 @@ An edition that's published for a start date is *upcoming* until 00:00 UTC on th
 - "Closest" means that the fewest parts change, leaving alone any that the buyer says they must keep.
 - Alternatives that change the same parts are shown six at first, and then up to sixty more for each press.
 - Buyers are told which of their picks don't go together, as far as the rows in force show, but never why. A choice's card names every pick that rules it out.
+- An order code may be in either case, with any white space around each code. Between the codes it has a hyphen, any of Unicode's hyphens and dashes from U+2010 to U+2015, or the minus sign. Refusing one clears the picks and their answer, and keeps what was typed. Pressing a card or a suggestion afterwards gets an answer for those picks, and leaves the box alone.
 - The finder's answer never scrolls inside itself. Save and "must keep" come before the suggestions.
 - Clearing a clash deletes its reason, so it asks first if there is one.
 - A table that offers nothing, or that's the same as the edition in force, can't be published. Nor can the upcoming table for the same date.

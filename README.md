@@ -65,6 +65,7 @@ The proofs are about calls that return, so they don't rule out a panic or say ho
 - That the table is short. It isn't always the shortest possible. With 6, 8, 6 and 5 choices, 20 clashes between families of choices take 4 rows. Fifty sets of 20 unrelated clashes take 28 rows on average, and at most 50.
 - The causes of each loss in the preview, how many people have saved each zipper, and that every added, dropped or reworded choice is listed.
 - All that the screens show and print, including that they tell apart two choices with the same name, and that no one press loses a saved zipper, a choice or a reason.
+- Which dashes and spaces an order code may have, and that the finder's answer is for the code that was checked (20).
 - That nobody else, not even an admin, is told who saved a zipper or who was mailed.
 - That mail is retried through an outage and a restart, never holds up publishing, and skips disabled accounts (16).
 - What each role may do to other people's accounts, and that a disabled account is refused. The access test notes that it has no ids to try for someone who has left. That's expected, since saved zippers have no ids.

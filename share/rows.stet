@@ -1,6 +1,7 @@
 // Combinations, and the rows of a table that offer them.
 part proofs/rows
 
+import unicode
 import ./choices { Code, Part }
 
 pub data Combination { teeth: Code, tape: Code, slider: Code, finish: Code }
@@ -16,10 +17,11 @@ pub fn Combination.code(self, part: Part) -> Code {
 
 pub fn Combination.order_code(self) -> Text { "{@teeth}-{@tape}-{@slider}-{@finish}" }
 
-// Reads an order code as a person might type it.
+// Reads an order code as a person might type it, or paste it from a word processor.
 pub fn Combination.parse(order_code: Str) -> Combination? {
+  words = unicode.split_where(order_code, c => c is '-' | '\u{2010}'..='\u{2015}' | '\u{2212}')
   [teeth, tape, slider, finish] =
-    order_code.split('-').list().map(word => Code.of(word.trim().upper_ascii())) else return none
+    words.map(word => Code.of(unicode.trim(word).upper_ascii())) else return none
   Combination { teeth: try teeth, tape: try tape, slider: try slider, finish: try finish }
 }
 

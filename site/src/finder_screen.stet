@@ -54,7 +54,7 @@ view FinderScreen(
         <h1>"Find your zipper"</h1>
         <p>"Pick one of each, and we'll tell you whether we can make it."</p>
       </hgroup>
-      <CodeLookup on.find={show(Picks.of(value))}/>
+      <CodeLookup on.pick={show(value)}/>
     </header>
     <div class="finder">
       <div class="pickers">
@@ -107,13 +107,18 @@ view FinderScreen(
   }
 }
 
-view CodeLookup(on.find: Combination) {
+view CodeLookup(on.pick: Picks) {
   fn look_up(order_code: Text) {
-    found = Combination.parse(order_code) else fail calls.invalid(
-      "An order code is four codes with dashes between them.",
-      field: "order_code",
-    )
-    on.find(found)
+    found = Combination.parse(order_code) else {
+      // An earlier answer would read as the reply to this code.
+      on.pick(Picks {})
+      fail calls.invalid(
+        "An order code is four codes with dashes between them.",
+        field: "order_code",
+      )
+    }
+
+    on.pick(Picks.of(found))
   }
 
   <form class="row lookup" on.submit={look_up(form)}>

@@ -1,10 +1,11 @@
-// Choices of different parts may have the same name, and a sentence has to say which it means.
-import test_tabs { css }
+// Choices of different parts may have the same name, and a sentence has to say which it means. Two
+// of one part may not.
+import test_tabs { BrowserTab, css }
 import server/scenarios { TestClient, anonymous }
 import ../../share/choices { ChoiceName, Code, Part }
-import ../draft { add_clash, add_ready, look_for }
+import ../draft { add_clash, add_ready, change_details, delete_choices, look_for }
 import ../main { play }
-import ../publishing { publish_draft, with_small_edition }
+import ../publishing { publish_draft, with_sample_edition, with_small_edition }
 
 with scenarios, test_tabs
 
@@ -71,5 +72,51 @@ test "every sentence tells apart the choices of any two parts, however their nam
       tab.visit("/?{part.name}={code}")
       expect_told_apart(tab.texts(css("[aria-label={clashing.label}] .hint")), [part])
     }
+  })
+}
+
+test "a tape's name is taken however it's spaced, for adding, renaming and restoring" {
+  name: ChoiceName = each("Red  polyester", "Red\u{a0}polyester", "Red\tpolyester")
+  play(() => {
+    mia = with_sample_edition()
+    expect add_ready(mia, "R2", name, :red) fails e and e.message == "RD already has that name."
+    expect change_details(mia, "NV", details => { details.name = name }) fails e
+      and e.message == "RD already has that name."
+    add_ready(mia, "R3", "Redpolyester", :red)
+
+    delete_choices(mia, ["RD"])
+    add_ready(mia, "R2", name, :red)
+    expect mia.send(Server.draft.restore_choice("RD")) fails e
+      and e.message == "Red polyester (RD) can't be restored. R2 already has that name."
+  })
+}
+
+fn hint_on(tab: BrowserTab, card: Str) -> List<Text> {
+  tab.texts(css("[aria-label='{card}'] .hint"))
+}
+
+test "a hint names the part if the other name only has an extra space" {
+  play(() => {
+    mia = with_sample_edition()
+    add_ready(mia, "F1", "Natural  cotton", :bronze)
+    add_clash(mia, "F1", "TW")
+    publish_draft(mia)
+    tab = anonymous().open_tab("/?tape=CT&finish=F1")
+    expect hint_on(tab, "Two-way") == ["Not with Natural cotton (finish)"]
+    expect hint_on(tab, "Molded #5") == ["Not with Natural cotton (tape)"]
+  })
+}
+
+test "a hint names the part if the other name only has its accent typed in another way" {
+  play(() => {
+    mia = with_sample_edition()
+    add_ready(mia, "E1", "\u{c9}cru", :natural)
+    add_ready(mia, "E2", "E\u{301}cru", :bronze)
+    add_clash(mia, "E1", "TW")
+    publish_draft(mia)
+    tab = anonymous().open_tab("/?tape=E1&finish=E2")
+    expect hint_on(tab, "Two-way") == ["Not with \u{c9}cru (tape)"]
+    expect add_ready(mia, "E3", "E\u{301}cru", :natural) fails e
+      and e.message == "E1 already has that name."
   })
 }

@@ -42,3 +42,29 @@ test "every kind of edit reads as the change that it is, and nothing becomes its
     expect anonymous().open_tab("/editions/2").texts(css("[aria-label=Edited]")) == shown
   })
 }
+
+table Retyping | words: ChoiceName        | is_respaced: Bool | is_reaccented: Bool {
+  no_break     | "\u{c9}cru\u{a0}mat"     | true              | false
+  combining    | "E\u{301}cru mat"        | false             | true
+  both         | "E\u{301}cru\u{2003}mat" | true              | true
+}
+
+test "a name or a description that's only retyped doesn't become itself" {
+  (retyping, is_name) = (each(Retyping.all), each(false, true))
+  play(() => {
+    mia = with_sample_edition()
+    change_details(mia, "NI", details => {
+      details = Details { ..details, name: "\u{c9}cru mat", description: "\u{c9}cru mat" }
+    })
+
+    publish_draft(mia)
+    change_details(mia, "NI", details => {
+      if is_name { details.name = retyping.words } else { details.description = retyping.words }
+    })
+
+    [shown] = mia.open_tab("/draft/review").texts(css("[aria-label=Edited]")) else never
+    expect not shown.contains("becomes")
+    expect shown.contains("The spacing of its words has changed.") == retyping.is_respaced
+    expect shown.contains("An accent is typed in another way.") == retyping.is_reaccented
+  })
+}

@@ -1,8 +1,10 @@
 // Choices of different parts may have the same name, and a sentence has to say which it means. Two
 // of one part may not.
+import calls
 import test_tabs { BrowserTab, css }
 import server/scenarios { TestClient, anonymous }
 import ../../share/choices { ChoiceName, Code, Part }
+import ../../share/rows { spaces }
 import ../draft { add_clash, add_ready, change_details, delete_choices, look_for }
 import ../main { play }
 import ../publishing { publish_draft, with_sample_edition, with_small_edition }
@@ -119,4 +121,79 @@ test "a hint names the part if the other name only has its accent typed in anoth
     expect add_ready(mia, "E3", "E\u{301}cru", :natural) fails e
       and e.message == "E1 already has that name."
   })
+}
+
+// Each is a different name. A bar stands for white space.
+table Wording | composed: Str         | decomposed: Str         | shouted: Str {
+  ecru        | "\u{c9}cru|mat"       | "E\u{301}cru|mat"       | "\u{c9}CRU|MAT"
+  no_accent   | "Ecru|mat"            | "ecru|mat"              | "ECRU|MAT"
+  joined      | "\u{c9}crumat"        | "e\u{301}crumat"        | "E\u{301}CRUMAT"
+  white       | "Wei\u{df}|gr\u{fc}n" | "wei\u{df}|gru\u{308}n" | "WEISS|GR\u{dc}N"
+}
+
+type Letters = composed | decomposed | shouted
+type Spaces = List<u8> where it.size <= 3
+data Spelling { letters: Letters, gap: u8, wider: Spaces, before: Spaces, after: Spaces }
+
+fn white_space(drawn: [u8]) -> Text {
+  all = spaces.chars.list()
+  drawn.map(n => "{all[Int(n) % all.size]}").join("")
+}
+
+fn Spelling.write(self, wording: Wording) -> ChoiceName {
+  letters = match @letters {
+    :composed => wording.composed
+    :decomposed => wording.decomposed
+    :shouted => wording.shouted
+  }
+
+  spaced = letters.replace("|", white_space([@gap] + @wider))
+  ChoiceName.of("{white_space(@before)}{spaced}{white_space(@after)}") else never
+}
+
+test "however two names are spelled, every edit and sentence agrees on whether they're the same" (
+  first: Spelling,
+  second: Spelling,
+) {
+  (one, other) = each(
+    (Wording.ecru, Wording.ecru),
+    (Wording.white, Wording.white),
+    (Wording.ecru, Wording.no_accent),
+    (Wording.ecru, Wording.joined),
+  )
+  (name, rival, is_same) = (first.write(one), second.write(other), one == other)
+  play(() => {
+    mia = with_small_edition()
+    add_ready(mia, "T", name, :red)
+    add_ready(mia, "F", rival, :gold)
+    publish_draft(mia)
+    add_clash(mia, "T", "R")
+    tab = mia.open_tab("/draft/review")
+    expect tab.has_text(css(".causes strong"), "(tape)") == is_same
+    tab.visit("/draft/clashes")
+    expect tab.count(css(".square[aria-label*='(tape)']")) == if is_same { 7 } else { 0 }
+    publish_draft(mia)
+    tab.visit("/?tape=T")
+    expect tab.has_text(css("[aria-label=Slider] .hint"), "(tape)") == is_same
+    tab.visit("/editions/3")
+    expect tab.has_text(css(".loss-summary"), "(tape) T") == is_same
+
+    // Each edit would give the tapes both names.
+    expect is_refused(() => add_ready(mia, "U", rival, :red)) == is_same
+    if not is_same { delete_choices(mia, ["U"]) }
+    delete_choices(mia, ["T"])
+    change_details(mia, "P", details => { details.name = rival })
+    expect is_refused(() => mia.send(Server.draft.restore_choice("T"))) == is_same
+    if not is_same { delete_choices(mia, ["T"]) }
+    expect is_refused(() => change_details(mia, "W", details => { details.name = name })) == is_same
+  })
+}
+
+fn is_refused(make_edit: fn() fails calls.CallError) -> Bool {
+  make_edit() catch why {
+    expect why.message.ends_with("already has that name.")
+    return true
+  }
+
+  false
 }

@@ -28,6 +28,7 @@ An edition that's published for a start date is *upcoming* until 00:00 UTC on th
 18. A buyer gets at most one mail for each change, about just their own zippers.
 19. A summary's line never reads as a choice or pair that its edition offers, and tells nothing of the draft.
 20. The finder never shows a zipper's answer as the reply to a different order code.
+21. Names that count as the same do so on every screen, and no edit gives one part two of them.
 
 | Who | May |
 |-|-|
@@ -46,7 +47,9 @@ An edition that's published for a start date is *upcoming* until 00:00 UTC on th
 - The table needn't be the shortest possible. It's a few rows when clashes go by families of choices, and dozens are accepted for unrelated clashes.
 - A part has at most 12 choices, counting those that are still being drafted, but not deleted ones.
 - A choice's code is 1 to 6 capital letters or digits. No two choices share one, even in different parts, and it can't be edited, since buyers order by it.
-- Two choices of one part can't have the same name. Choices of different parts can, and a hint, a clash, the cause of a loss or a line of a summary then names the part too.
+- Two names are the same if they differ only in case, in how an accent is typed, or in spacing. Any run of white space counts as one space, and none counts at either end.
+- Adding, renaming or restoring a choice is refused if another of its part has the same name. Choices of different parts can share one, and a hint, a clash, the cause of a loss or a line of a summary then names the part too.
+- Saved drafts and editions in which one part already has two of the same name open unchanged. Either choice can be renamed or deleted, and until then it can still be edited in other ways, and published.
 - A new choice starts as "drafting", though all but one of the sample's are ready. It stops being drafted when staff mark it ready. Putting a published choice back to drafting leaves it out of the next edition, and keeps its clashes.
 - Deleting a choice deletes its clashes, and frees its code only if no edition has it. Asking for a deleted choice's published code is refused in words that name that choice, and say that it can be restored.
 - The sample isn't loaded if one of its codes has been published.
@@ -67,7 +70,7 @@ An edition that's published for a start date is *upcoming* until 00:00 UTC on th
 - The list of editions and each one's pages say, on paper too, whether it's upcoming, in force, replaced or cancelled, with its start date. The table in force points to the upcoming one.
 - The finder has cards only for the choices in force. A zipper that's about to be dropped shows its last order date, even as a suggestion. One that only the upcoming edition offers shows the date that it's available from. Saved zippers show both dates too.
 - Rewording or reordering choices also takes a new edition before buyers see it.
-- The preview and an edition's changes say in words when a choice's picture, or just the spacing of its words, differs from the edition in force when it's published. A choice that wasn't in that edition is listed as new.
+- The preview and an edition's changes say in words when a choice's picture, or just the spacing of its words or how an accent is typed, differs from the edition in force when it's published. A choice that wasn't in that edition is listed as new.
 - The changes of any edition that loses zippers have a summary above the lost rows, on paper too. It has a line for each choice of a lost zipper that the edition no longer offers, and for each pair in one whose choices are both still offered, but never together. Each line counts the lost zippers that have it, and the largest comes first. If a zipper is counted more than once, the page says so.
 - A summary tells only what the two tables do (rule 3), so its lines may differ from the preview's causes. It doesn't say whether a choice was deleted or put back to drafting, and it lists a choice or pair that went only because another did. Choices have the names that they have in the lost rows, which are the earlier edition's.
 - In a summary's line, each choice has its code after its name. It has its part too, if a choice of another part has that name in either of the two editions compared.

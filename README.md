@@ -2,7 +2,8 @@
 
 A zipper plant's ordering table. Product staff enter the choices of teeth, tape, slider and finish, and cross out the pairs that don't work together. The app condenses the rest into a few rows whose choices all combine. A manager previews what's gained and lost, and publishes it as a numbered edition, at once or for a start date up to a year ahead. Buyers print the table, read a summary of what each edition has lost, check a combination, get the closest ones if it's unavailable or about to be dropped, and save zippers to be mailed when one is withdrawn, gets a last order date, or has a date changed.
 
-[NOTES.md](NOTES.md) has who may do what, and the rules. Three of them have limits:
+[NOTES.md](NOTES.md) has who may do what, and the rules. Four of them have limits:
+- Names that differ only in case, in how an accent is typed or in spacing count as the same, but look-alike letters and invisible characters aren't caught. A Cyrillic "е" or a zero-width space makes a different name.
 - A published code stays with its choice, but that choice can be renamed, since only a person can tell a new name from a new product. So give a new product a new code. The preview shows each renaming.
 - An admin's invitations end when they're disabled or demoted, but not those that were saved before the app recorded senders. Those stay until someone deletes them in People, sends them again or sets their role.
 - A buyer gets one mail for each change, but if the mail relay's answer is lost it's sent again, with the same Message-ID. Most mailboxes hide the second.
@@ -66,6 +67,7 @@ The proofs are about calls that return, so they don't rule out a panic or say ho
 - The causes of each loss in the preview, how many people have saved each zipper, and that every added, dropped or reworded choice is listed.
 - All that the screens show and print, including that they tell apart two choices with the same name, and that no one press loses a saved zipper, a choice or a reason.
 - Which dashes and spaces an order code may have, and that the finder's answer is for the code that was checked (20).
+- Which names count as the same, that every sentence agrees on it, and that saved data which already has two of them in one part still opens (21).
 - That nobody else, not even an admin, is told who saved a zipper or who was mailed.
 - That mail is retried through an outage and a restart, never holds up publishing, and skips disabled accounts (16).
 - What each role may do to other people's accounts, and that a disabled account is refused. The access test notes that it has no ids to try for someone who has left. That's expected, since saved zippers have no ids.

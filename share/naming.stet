@@ -1,21 +1,23 @@
-// What to call a choice in a sentence, where its code and its part's heading aren't beside it.
+// Which names are the same, and what to call a choice in a sentence, where its part's heading isn't
+// beside it.
 import unicode
 import ./choices { Choice, Code, Part }
 
-pub type Names { by_code: Map<Code, Text> }
+pub fn single_spaced(words: Str) -> Text { unicode.words(words).join(" ") }
 
-// unicode.name_key would add 14 KB more to the front page, to match accents that were typed in two
-// ways.
-fn key_of(choice: Choice) -> Text { unicode.lower(unicode.trim(choice.details.name)) }
+// Two names are the same if they differ only in case, in how an accent is typed, or in spacing.
+pub fn name_key(choice: Choice) -> Text { unicode.name_key(single_spaced(choice.details.name)) }
+
+pub type Names { by_code: Map<Code, Text> }
 
 // A tape and a finish may both be called Black, and each then has its part after its name. The
 // choices `beside` aren't named, but a reader could take one of the listed for them.
 pub fn Names.among(listed: [Choice], beside: [Choice] = []) -> Names {
-  taken = Set.of((listed + beside).map(choice => (choice.part, key_of(choice))))
+  taken = Set.of((listed + beside).map(choice => (choice.part, name_key(choice))))
   by_code = Map.of(listed, choice => {
-    (name, key) = (unicode.trim(choice.details.name), key_of(choice))
+    (name, key) = (single_spaced(choice.details.name), name_key(choice))
     is_shared = Part.all.any(part => part != choice.part and taken.has((part, key)))
-    (choice.code, if is_shared { "{name} ({choice.part.name})" } else { Text(name) })
+    (choice.code, if is_shared { "{name} ({choice.part.name})" } else { name })
   })
 
   Names { by_code }

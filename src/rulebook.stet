@@ -1,9 +1,8 @@
 // The plant's private draft, from which each edition is made.
 import calls
-import unicode
 import ../share/choices { Choice, Code, Details, max_choices_per_part, Part }
 import ../share/clashes { Clashes, Pair, Reason }
-import ../share/naming { Names }
+import ../share/naming { name_key, Names }
 
 // A choice stays out of every edition until it's marked ready.
 pub data Entry { choice: Choice, is_ready: Bool = false }
@@ -54,7 +53,9 @@ pub fn Rulebook.add(edit self, take choice: Choice) {
 pub fn Rulebook.describe(edit self, code: Code, take details: Details) {
   at = @position(code)
   choice = new_choice(code, @entries[at].choice.part, details)
-  @check_name_is_free(choice)
+
+  // An earlier release may have let in its twin, and that mustn't stop other edits.
+  if choice.details.name != @entries[at].choice.details.name { @check_name_is_free(choice) }
   @entries[at].choice = choice
 }
 
@@ -64,10 +65,10 @@ pub fn new_choice(code: Code, part: Part, take details: Details) -> Choice {
 }
 
 fn Rulebook.check_name_is_free(self, choice: Choice) {
-  name = unicode.name_key(choice.details.name)
+  name = name_key(choice)
   for Entry { choice: other, .. } in @entries {
     is_rival = other.part == choice.part and other.code != choice.code
-    if is_rival and unicode.name_key(other.details.name) == name {
+    if is_rival and name_key(other) == name {
       fail calls.invalid("{other.code} already has that name.", field: "name")
     }
   }

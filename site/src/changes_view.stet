@@ -1,6 +1,8 @@
 // What's gained and lost from one edition to the next.
+import unicode
 import ../../share/catalog { Catalog, combination_count }
 import ../../share/choices { Choice, Details }
+import ../../share/naming { single_spaced }
 import ../../src/changes { Changes, Rewording }
 import ./loss_summary { LossSummary }
 import ./rows_table { Named, RowsTable }
@@ -53,10 +55,9 @@ pub view ChoiceList(label: Str, listed: List<Choice>) {
   }
 }
 
-// A page doesn't show extra spaces.
-fn read_alike(a: Details, b: Details) -> Bool {
-  a.name.words().list() == b.name.words().list()
-    and a.description.words().list() == b.description.words().list()
+// Whether the names or the descriptions still differ once they're both tidied in this way.
+fn differ(a: Details, b: Details, tidy: fn(Str) -> Text) -> Bool {
+  tidy(a.name) != tidy(b.name) or tidy(a.description) != tidy(b.description)
 }
 
 view Reworded(change: Rewording) {
@@ -65,14 +66,18 @@ view Reworded(change: Rewording) {
 
   <dt>"Edited"</dt>
   <dd aria-label="Edited">
-    if not read_alike(@before, @after) {
+    // A reader can't see how words are spaced, or how an accent is typed.
+    if differ(@before, @after, words => unicode.nfc(single_spaced(words))) {
       <Described choice={change.before}/>
       <span class="muted">" becomes "</span>
       <Described choice={change.after}/>
     } else {
       <Named choice={change.after}/>
-      if @before.name != @after.name or @before.description != @after.description {
+      if differ(@before, @after, unicode.nfc) {
         <span>" The spacing of its words has changed."</span>
+      }
+      if differ(@before, @after, single_spaced) {
+        <span>" An accent is typed in another way."</span>
       }
     }
     if @before.look != @after.look {

@@ -28,6 +28,7 @@ The numbers are those of the rules in NOTES.md. The proofs cover the server's an
 - **Counting a table's zippers counts each one once.** That goes for gains and losses too, and for the zippers that are left after a buyer's picks (share/catalog.stet, share/picks.stet). The counts in the list of editions are only tested.
 - **Only its own switch makes a choice ready, and only its own square makes or clears a clash** (1, 2, 3). The exceptions are deleting a choice, which removes it and its own clashes, and loading the sample into an empty draft (src/draft.stet). This covers today's routes, so a new one needs its own claim. When an edit is accepted, and what it does to names, order and reasons, is only tested.
 - **No new choice can take a published code, by any route** (9, src/state.stet). The choice that has it can still be renamed.
+- **No edit gives one part two choices of the same name, by any route** (21, src/state.stet). Two that were already saved so may stay. The sample's own names are checked each time that it's loaded. Which spellings count as the same name is only tested.
 - **Restoring a deleted choice adds just that choice, as it was last published, and as drafting.** Only staff get the list of deleted choices (10, src/draft.stet). What's in that list, when restoring is accepted, and that deleting frees an unpublished code are only tested.
 
 ### Publishing
@@ -67,7 +68,7 @@ The proofs are about calls that return, so they don't rule out a panic or say ho
 - The causes of each loss in the preview, how many people have saved each zipper, and that every added, dropped or reworded choice is listed.
 - All that the screens show and print, including that they tell apart two choices with the same name, and that no one press loses a saved zipper, a choice or a reason.
 - Which dashes and spaces an order code may have, and that the finder's answer is for the code that was checked (20).
-- Which names count as the same, that every sentence agrees on it, and that saved data which already has two of them in one part still opens (21).
+- That every sentence agrees on which names are the same, and that saved data which already has two of them in one part still opens (21).
 - That nobody else, not even an admin, is told who saved a zipper or who was mailed.
 - That mail is retried through an outage and a restart, never holds up publishing, and skips disabled accounts (16).
 - What each role may do to other people's accounts, and that a disabled account is refused. The access test notes that it has no ids to try for someone who has left. That's expected, since saved zippers have no ids.

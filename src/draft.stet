@@ -57,6 +57,11 @@ spec fn none_is_added(before: State, after: State) -> Bool {
   }
 }
 
+// State.rules has this too, and its proof needs to be told of an edit that touches a choice.
+spec fn makes_no_twins(before: State, after: State) -> Bool {
+  after.unguarded_draft().has_no_new_twins(before.unguarded_draft())
+}
+
 export query overview(user: User, db: State) -> Overview {
   book = access.rulebook(db, user)
   Overview {
@@ -87,6 +92,7 @@ export mutation add_choice(
 ) {
   claim same_are_ready(old db, db) and same_clash(old db, db)
   claim if (old db).last_published(code) is not none { fails }
+  claim makes_no_twins(old db, db)
 
   published = db.last_published(code)
   access.edit_rulebook(edit db, user, book => {
@@ -108,7 +114,7 @@ export mutation edit_choice(
   change: Edit<Details>,
 ) -> Details {
   claim same_are_ready(old db, db) and same_clash(old db, db)
-  claim none_is_added(old db, db)
+  claim none_is_added(old db, db) and makes_no_twins(old db, db)
 
   access.edit_rulebook(edit db, user, book => {
     details = change.over(book.entry(code).choice.details)
@@ -119,7 +125,7 @@ export mutation edit_choice(
 
 export mutation set_ready(user: User, edit db: State, code: Code, is_ready: Bool) {
   claim same_others_are_ready(old db, db, code) and same_clash(old db, db)
-  claim none_is_added(old db, db)
+  claim none_is_added(old db, db) and makes_no_twins(old db, db)
   claim if succeeds {
     is_ready == any part: Part { may_be_published(db, part, code) }
   }
@@ -131,7 +137,7 @@ export mutation set_ready(user: User, edit db: State, code: Code, is_ready: Bool
 
 export mutation move_choice(user: User, edit db: State, code: Code, before: Code?) {
   claim same_are_ready(old db, db) and same_clash(old db, db)
-  claim none_is_added(old db, db)
+  claim none_is_added(old db, db) and makes_no_twins(old db, db)
 
   access.edit_rulebook(edit db, user, book => book.move(code, before))
 }
@@ -222,6 +228,7 @@ export mutation explain_clash(
 
 export mutation load_sample(user: User, edit db: State) {
   claim (old db).unguarded_draft().entries.is_empty() or identical(db, old db)
+  claim if succeeds { makes_no_twins(old db, db) } else { identical(db, old db) }
 
   range = sample.rulebook()
   taken = range.entries.first_where(entry => db.last_published(entry.choice.code) is not none)

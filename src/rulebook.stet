@@ -37,6 +37,8 @@ pub fn Rulebook.names(self) -> Names { Names.among(@entries.map(entry => entry.c
 // ## Choices
 
 pub fn Rulebook.add(edit self, take choice: Choice) {
+  claim @has_no_new_twins(old self)
+
   if @entries.count(entry => entry.choice.part == choice.part) >= max_choices_per_part {
     fail calls.invalid("A part can have up to {max_choices_per_part} choices. Delete one first.")
   }
@@ -51,6 +53,8 @@ pub fn Rulebook.add(edit self, take choice: Choice) {
 }
 
 pub fn Rulebook.describe(edit self, code: Code, take details: Details) {
+  claim @has_no_new_twins(old self)
+
   at = @position(code)
   choice = new_choice(code, @entries[at].choice.part, details)
 
@@ -64,17 +68,38 @@ pub fn new_choice(code: Code, part: Part, take details: Details) -> Choice {
   Choice { code, part, details }
 }
 
+fn are_twins(one: Choice, other: Choice) -> Bool {
+  one.part == other.part and one.code != other.code and name_key(one) == name_key(other)
+}
+
 fn Rulebook.check_name_is_free(self, choice: Choice) {
-  name = name_key(choice)
+  claim fails == any entry in @entries { are_twins(choice, entry.choice) }
+
   for Entry { choice: other, .. } in @entries {
-    is_rival = other.part == choice.part and other.code != choice.code
-    if is_rival and name_key(other) == name {
+    if are_twins(choice, other) {
       fail calls.invalid("{other.code} already has that name.", field: "name")
     }
   }
 }
 
+// Whether two choices of one part only have the same name if both had theirs in `earlier`.
+pub fn Rulebook.has_no_new_twins(self, earlier: Rulebook) -> Bool {
+  @entries.all(entry => {
+    earlier.has_as_named(entry.choice)
+      or not @entries.any(other => are_twins(entry.choice, other.choice))
+  })
+}
+
+fn Rulebook.has_as_named(self, choice: Choice) -> Bool {
+  @entries.any(entry => {
+    entry.choice.code == choice.code
+      and entry.choice.part == choice.part
+      and entry.choice.details.name == choice.details.name
+  })
+}
+
 pub fn Rulebook.set_ready(edit self, code: Code, is_ready: Bool) {
+  claim @has_no_new_twins(old self)
   claim if succeeds {
     every entry in @entries { entry.choice.code != code or entry.is_ready == is_ready }
   }
@@ -85,7 +110,7 @@ pub fn Rulebook.set_ready(edit self, code: Code, is_ready: Bool) {
 
 // Puts the choice just before another, or else last.
 pub fn Rulebook.move(edit self, code: Code, before: Code?) {
-  claim identical(@clashes, old @clashes)
+  claim identical(@clashes, old @clashes) and @has_no_new_twins(old self)
   claim if succeeds { is_permutation(@entries, old @entries) }
 
   moved = @entries.remove(@position(code))

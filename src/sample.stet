@@ -44,5 +44,11 @@ fn ready(code: Code, name: ChoiceName, look: Look, description: Description) -> 
 }
 
 pub fn rulebook() -> Rulebook {
-  Rulebook { entries, clashes: Map.of(pairs, ((a, b, reason)) => (Pair(a, b), reason)) }
+  claim result.has_no_new_twins(Rulebook {})
+
+  book = Rulebook { entries, clashes: Map.of(pairs, ((a, b, reason)) => (Pair(a, b), reason)) }
+
+  // Neither the build nor a proof can work out a name's key.
+  if not book.has_no_new_twins(Rulebook {}) { panic("one of the sample's parts has a name twice") }
+  book
 }

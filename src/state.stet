@@ -360,6 +360,13 @@ pub State is saved_state.Stored {
     kept_codes = tx.keeps_rule("a published code stays with its choice", codes_keep_meaning)
     proved require kept_codes
 
+    names_stay_apart = rulebook.all_changes(before.rulebook, (_, _, _) => {
+      after.unguarded_draft().has_no_new_twins(before.unguarded_draft())
+    })
+
+    kept_names = tx.keeps_rule("no edit gives one part two of the same name", names_stay_apart)
+    proved require kept_names
+
     nothing_is_published = editions.all_changes(before.editions, (_, _, _) => false)
     kept_publisher = tx.keeps_rule(
       "only a manager can publish",

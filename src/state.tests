@@ -95,6 +95,20 @@ test "a published code stays with its choice" {
     == (look.part is :tape)
 }
 
+test "no edit gives one part two of the same name" {
+  (look, is_new) = (each(Look.red, Look.gold), each(false, true))
+  var book = sample.rulebook()
+  if not is_new {
+    book.delete(if look is :red { "NV" } else { "NI" })
+  }
+
+  code: Code = if is_new { "X" } else if look is :red { "NV" } else { "NI" }
+  details = Details { name: "red  POLYESTER", look }
+  book.entries.push(Entry { choice: rulebook.new_choice(code, look.part, details) })
+  expect is_allowed("sam", :staff, current => current.rulebook.put(plant, Private(plant, book)))
+    == (look.part is not :tape)
+}
+
 fn sample_edition() -> Edition {
   Edition {
     catalog: catalog_of(sample.rulebook()),

@@ -164,6 +164,7 @@ test "a line tells a choice from the successor that has its name, on screen and 
       tab.set_printing(is_printing)
       expect tab.texts(css(".change h2")) == ["21 zippers lost", "44 zippers gained"]
       expect summary_on(tab) == ["Waterproof WP", "21 zippers"]
+      expect tab.is_visible("See its whole table") == not is_printing
     }
   })
 }

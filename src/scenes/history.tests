@@ -125,3 +125,20 @@ test "a table that's open at midnight turns to the edition that starts then" {
     expect tab.has_text(css("hgroup"), "192 zippers") and tab.count(css(".signpost")) == 0
   })
 }
+
+test "no page of the table or its editions prints a button, even for a manager" {
+  set_time_limit(2m)
+  play(() => {
+    mia = with_waterproof_going().mia
+    announce(mia)
+    tab = mia.open_tab("/")
+    for page in ["/table", "/editions", "/editions/1", "/editions/2", "/editions/2/table"] {
+      tab.set_printing(false)
+      tab.visit(page)
+      buttons = css("main :is(button, .button)")
+      expect tab.is_visible(buttons)
+      tab.set_printing(true)
+      expect not tab.is_visible(buttons)
+    }
+  })
+}

@@ -67,7 +67,7 @@ An edition that's published for a start date is *upcoming* until 00:00 UTC on th
 - A start date is from tomorrow to 365 days ahead, and the first edition must start at once. Every date and time is shown in UTC, and says so.
 - Publishing cancels any upcoming edition, and the preview says so. It counts the zippers whose last order dates an earlier start would cut short. A last order date lasts to the end of its day, so publishing at once on that day cuts it short too.
 - Cancelling asks first, and leaves the draft alone. The edition keeps its number and pages. A last order date that has been lifted no longer binds, so the same zippers can then be withdrawn at once.
-- The list of editions and each one's pages say, on paper too, whether it's upcoming, in force, replaced or cancelled, with its start date. The table in force points to the upcoming one.
+- The list of editions and each one's pages say, on paper too, whether it's upcoming, in force, replaced or cancelled, with its start date. The table in force points to the upcoming one. None of those pages prints its buttons.
 - The finder has cards only for the choices in force. A zipper that's about to be dropped shows its last order date, even as a suggestion. One that only the upcoming edition offers shows the date that it's available from. Saved zippers show both dates too.
 - Rewording or reordering choices also takes a new edition before buyers see it.
 - The preview and an edition's changes say in words when a choice's picture, or just the spacing of its words or how an accent is typed, differs from the edition in force when it's published. A choice that wasn't in that edition is listed as new.

@@ -23,5 +23,5 @@ pub view CancelButton(number: Int) {
     toasts.show("Edition {asked_about} is cancelled.", kind: :success)
   }
 
-  <button class="small" on.click={cancel()}>"Cancel edition {number}"</button>
+  <button class="small screen-only" on.click={cancel()}>"Cancel edition {number}"</button>
 }

@@ -62,7 +62,7 @@ view ChangesScreen(number: Int) at "/editions/{number}" in Shell {
       </p>
       <p><StatusLine status={@record.edition.status} starts_on={@record.edition.starts_on}/></p>
     </hgroup>
-    <a class="button" href="/editions/{number}/table">"See its whole table"</a>
+    <a class="button screen-only" href="/editions/{number}/table">"See its whole table"</a>
   </header>
   <Signpost edition={@record.edition}/>
   if not @record.note.is_blank() { <blockquote class="note">{@record.note}</blockquote> }

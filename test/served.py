@@ -72,6 +72,8 @@ def wait_for_server():
 
 @contextlib.contextmanager
 def serving(data, log=None, **settings):
+    global cookie
+    cookie = ""
     settings |= {"DATA": data, "ADMIN_EMAIL": ADMIN["email"], "ADMIN_PASSWORD": ADMIN["password"]}
     server = subprocess.Popen([os.environ["PROGRAM"]], env=os.environ | settings, stdout=log, stderr=log)
     try:

@@ -1,4 +1,5 @@
 # Reviews
+The three bugs below are fixed, and so is the first question, about a successor with the same name. The owner has left the other questions as they are.
 
 ## 9 January 2027, at f4fcb55
 One small bug, in the wording of the summary of losses.

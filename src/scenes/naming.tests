@@ -131,6 +131,13 @@ table Wording | composed: Str         | decomposed: Str         | shouted: Str {
   white       | "Wei\u{df}|gr\u{fc}n" | "wei\u{df}|gru\u{308}n" | "WEISS|GR\u{dc}N"
 }
 
+table Pairing | one: Wording | other: Wording {
+  both_ecru   | :ecru        | :ecru
+  both_white  | :white       | :white
+  one_accent  | :ecru        | :no_accent
+  one_space   | :ecru        | :joined
+}
+
 type Letters = composed | decomposed | shouted
 type Spaces = List<u8> where it.size <= 3
 data Spelling { letters: Letters, gap: u8, wider: Spaces, before: Spaces, after: Spaces }
@@ -154,14 +161,10 @@ fn Spelling.write(self, wording: Wording) -> ChoiceName {
 test "however two names are spelled, every edit and sentence agrees on whether they're the same" (
   first: Spelling,
   second: Spelling,
+  pairing: Pairing,
 ) {
-  (one, other) = each(
-    (Wording.ecru, Wording.ecru),
-    (Wording.white, Wording.white),
-    (Wording.ecru, Wording.no_accent),
-    (Wording.ecru, Wording.joined),
-  )
-  (name, rival, is_same) = (first.write(one), second.write(other), one == other)
+  (name, rival) = (first.write(pairing.one), second.write(pairing.other))
+  is_same = pairing.one == pairing.other
   play(() => {
     mia = with_small_edition()
     add_ready(mia, "T", name, :red)

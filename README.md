@@ -24,35 +24,35 @@ Sign in at http://127.0.0.1:8081. Under Draft, load the sample range or enter yo
 The numbers are those of the rules in NOTES.md. The proofs cover the server's answers and the page's calculations. That each screen asks about the right table and zipper, and shows the answer in the right words, is only tested.
 
 ### The table and the draft
-- **A new edition's rows offer every approved combination exactly once, and no other** (1, 2). No cell is empty or has a code twice, every code is described, and nothing that's still being drafted appears (src/typesetting.stet, src/state.stet).
+- **A new edition's rows offer every approved combination exactly once, and no other** (1). No cell is empty or has a code twice, every code is described, and nothing that's still being drafted appears (src/typesetting.stet, src/state.stet).
 - **Counting a table's zippers counts each one once.** That goes for gains and losses too, and for the zippers that are left after a buyer's picks (share/catalog.stet, share/picks.stet). The counts in the list of editions are only tested.
-- **Only its own switch makes a choice ready, and only its own square makes or clears a clash** (1, 2, 3). The exceptions are deleting a choice, which removes it and its own clashes, and loading the sample into an empty draft (src/draft.stet). This covers today's routes, so a new one needs its own claim. When an edit is accepted, and what it does to names, order and reasons, is only tested.
+- **Only its own switch makes a choice ready, and only its own square makes or clears a clash** (1, 2). The exceptions are deleting a choice, which removes it and its own clashes, and loading the sample into an empty draft (src/draft.stet). This covers today's routes, so a new one needs its own claim. When an edit is accepted, and what it does to names, order and reasons, is only tested.
 - **No new choice can take a published code, by any route** (9, src/state.stet). The choice that has it can still be renamed.
-- **No edit gives one part two choices of the same name, by any route** (21, src/state.stet). Two that were already saved so may stay. The sample's own names are checked each time that it's loaded. Which spellings count as the same name is only tested.
-- **Restoring a deleted choice adds just that choice, as it was last published, and as drafting.** Only staff get the list of deleted choices (10, src/draft.stet). What's in that list, when restoring is accepted, and that deleting frees an unpublished code are only tested.
+- **No edit gives one part two choices of the same name, by any route** (10, src/state.stet). Two that were already saved so may stay. The sample's own names are checked each time that it's loaded. Which spellings count as the same name is only tested.
+- **Restoring a deleted choice adds just that choice, as it was last published, and as drafting.** Only staff get the list of deleted choices (9, src/draft.stet). What's in that list, when restoring is accepted, and that deleting frees an unpublished code are only tested.
 
 ### Publishing
-- **The preview's gains and losses are exactly the zippers that differ** between the edition in force and the draft, and the totals above the draft count those (5). An edition's saved changes compare it with the one that was in force when it was published, and describe no choice from outside those two (src/publishing.stet, src/changes.stet, src/state.stet).
-- **A manager publishes just the table that they previewed** (6). Publishing is accepted exactly when a manager or an admin sends an up-to-date preview, its table isn't empty or already in force, its start date is allowed, and any last order dates that it cuts short are confirmed. A refusal changes nothing (src/publishing.stet). That the page sends the preview that was on the screen, and confirms only what it asked about, is only tested.
+- **The preview's gains and losses are exactly the zippers that differ** between the edition in force and the draft, and the totals above the draft count those (4). An edition's saved changes compare it with the one that was in force when it was published, and describe no choice from outside those two (src/publishing.stet, src/changes.stet, src/state.stet).
+- **A manager publishes just the table that they previewed** (5). Publishing is accepted exactly when a manager or an admin sends an up-to-date preview, its table isn't empty or already in force, its start date is allowed, and any last order dates that it cuts short are confirmed. A refusal changes nothing (src/publishing.stet). That the page sends the preview that was on the screen, and confirms only what it asked about, is only tested.
 - **The new table takes over at its start, and not before,** in place of any that was upcoming. Only a later publishing or cancelling changes that (src/publishing.stet).
-- **Publishing never cuts a last order date short unless that's confirmed** (14). This protects only the dates that stand at that moment: once a cancelling or another edition has lifted one, its zipper can be withdrawn at once. The preview's count of the dates at stake is above zero exactly when there are some, and the figure itself is only tested (src/publishing.stet).
-- **Cancelling is accepted exactly when a manager or an admin names the upcoming edition.** That edition then never comes into force, and no other edition, list or draft changes (13, src/publishing.stet).
-- **Once anything is published, exactly one edition is in force, and at most one is upcoming** (12). The one in force is the newest that has started. Asking for the latest edition gives those two, and asking for one by its number gives its true status (3, src/state.stet, src/editions.stet). The statuses in the list of editions, and the start dates that are shown, are only tested.
+- **Publishing never cuts a last order date short unless that's confirmed** (12). This protects only the dates that stand at that moment: once a cancelling or another edition has lifted one, its zipper can be withdrawn at once. The preview's count of the dates at stake is above zero exactly when there are some, and the figure itself is only tested (src/publishing.stet).
+- **Cancelling is accepted exactly when a manager or an admin names the upcoming edition.** That edition then never comes into force, and no other edition, list or draft changes (7, src/publishing.stet).
+- **Once anything is published, exactly one edition is in force, and at most one is upcoming** (7). The one in force is the newest that has started. Asking for the latest edition gives those two, and asking for one by its number gives its true status (2, src/state.stet, src/editions.stet). The statuses in the list of editions, and the start dates that are shown, are only tested.
 
 ### What buyers are told
-- **The suggested alternatives are exactly the closest zippers on offer** that keep the parts that the buyer must keep. For a zipper that's being dropped, they're the closest that both editions offer (4, share/alternatives.stet).
+- **The suggested alternatives are exactly the closest zippers on offer** that keep the parts that the buyer must keep. For a zipper that's being dropped, they're the closest that both editions offer (3, share/alternatives.stet).
 - **A "Not with …" hint names exactly the picks that no zipper combines with that choice,** among the table's choices. A choice that can be ordered with the other picks has no hint, and one that would turn them into a dead end always has one (site/src/hints.stet).
 - **A zipper has a last order date exactly when it's on offer and the upcoming edition drops it.** The date is the day before that edition starts. It has an "available from" date exactly when only the upcoming edition offers it (share/dates.stet).
-- **The summary of losses counts every lost zipper under at least one line, and each count is exact** (17). Its lines are just the choices and pairs that NOTES.md describes, the largest comes first, and no zipper in the edition has a line's choice or pair (src/summing_up.stet, share/losses.stet). All of that goes by codes (19). That each line shows its codes, and its part where a name is shared, is only tested. So are that no line is repeated, and the note about counting a zipper twice.
-- **A saved zipper shows as available or withdrawn by the editions that have been in force since it was saved,** and never by an upcoming or cancelled one (13). Its dates follow the rule above (src/shortlist.stet). How its choices are named, and that the urgent ones come first, are only tested.
+- **The summary of losses counts every lost zipper under at least one line, and each count is exact** (13). Its lines are just the choices and pairs that NOTES.md describes, the largest comes first, and no zipper in the edition has a line's choice or pair (src/summing_up.stet, share/losses.stet). All of that goes by codes (13). That each line shows its codes, and its part where a name is shared, is only tested. So are that no line is repeated, and the note about counting a zipper twice.
+- **A saved zipper shows as available or withdrawn by the editions that have been in force since it was saved,** and never by an upcoming or cancelled one (7). Its dates follow the rule above (src/shortlist.stet). How its choices are named, and that the urgent ones come first, are only tested.
 - **Saving a zipper is accepted exactly when** it's already on the list, or there's room and either its choices are in the edition in force or the upcoming one offers it. Labeling changes nothing but that zipper's label, and removing takes just that zipper (src/shortlist.stet).
-- **Publishing or cancelling queues at most one mail for a buyer, and it lists only zippers on their own list** (18). A zipper counts as affected exactly when it's withdrawn, its last order date is set, moved or lifted, or its "available from" date is moved or removed (src/buyer_mail.stet). That every affected buyer does get a mail, at their own address, with the right zippers and words, is only tested.
+- **Publishing or cancelling queues at most one mail for a buyer, and it lists only zippers on their own list** (14). A zipper counts as affected exactly when it's withdrawn, its last order date is set, moved or lifted, or its "available from" date is moved or removed (src/buyer_mail.stet). That every affected buyer does get a mail, at their own address, with the right zippers and words, is only tested.
 
 ### Secrets and roles
-- **The table is the same, row for row, whatever is still being drafted,** whatever clashes those choices have, and whatever the reasons for any clash are (3). So is whether publishing is accepted, and the edition that it saves (src/ready.stet, src/secrecy.stet).
-- **The draft makes no difference to reading or cancelling an edition, or to anything that a buyer does with their list** (3). Neither the draft nor anyone else's list makes a difference to what a mail says about a zipper (15, src/secrecy.stet).
+- **The table is the same, row for row, whatever is still being drafted,** whatever clashes those choices have, and whatever the reasons for any clash are (2). So is whether publishing is accepted, and the edition that it saves (src/ready.stet, src/secrecy.stet).
+- **The draft makes no difference to reading or cancelling an edition, or to anything that a buyer does with their list** (2). Neither the draft nor anyone else's list makes a difference to what a mail says about a zipper (2, src/secrecy.stet).
 - **Anyone but staff is refused the draft, in the same words whatever it holds.** Only the few functions that src/main.stet lists can open it (src/secrecy.stet). That staff's routes and the account routes give nothing else away is only tested.
-- **By any route,** only staff change the draft, only a manager or an admin publishes or cancels, and only its owner changes a list of saved zippers (8). An edition's table, note and start date never change, a cancelled edition stays so, and one that has started can't be cancelled (7, src/state.stet).
+- **By any route,** only staff change the draft, only a manager or an admin publishes or cancels, and only its owner changes a list of saved zippers (8). An edition's table, note and start date never change, a cancelled edition stays so, and one that has started can't be cancelled (6, src/state.stet).
 - **The list of editions shows publishers' names to staff alone** (src/editions.stet).
 
 The proofs are about calls that return, so they don't rule out a panic or say how long a call takes. They trust Stet's store, its word for who is calling, and the server's clock. An edition that an earlier release saved isn't checked again, apart from its number.
@@ -67,10 +67,10 @@ The proofs are about calls that return, so they don't rule out a panic or say ho
 - That the table is short. It isn't always the shortest possible. With 6, 8, 6 and 5 choices, 20 clashes between families of choices take 4 rows. Fifty sets of 20 unrelated clashes take 28 rows on average, and at most 50.
 - The causes of each loss in the preview, how many people have saved each zipper, and that every added, dropped or reworded choice is listed.
 - All that the screens show and print, including that they tell apart two choices with the same name, and that no one press loses a saved zipper, a choice or a reason.
-- Which dashes and spaces an order code may have, and that the finder's answer is for the code that was checked (20).
-- That every sentence agrees on which names are the same, and that saved data which already has two of them in one part still opens (21).
+- Which dashes and spaces an order code may have, and that the finder's answer is for the code that was checked (15).
+- That every sentence agrees on which names are the same, and that saved data which already has two of them in one part still opens (10).
 - That nobody else, not even an admin, is told who saved a zipper or who was mailed.
-- That mail is retried through an outage and a restart, never holds up publishing, and skips disabled accounts (16).
+- That mail is retried through an outage and a restart, never holds up publishing, and skips disabled accounts (14).
 - What each role may do to other people's accounts, and that a disabled account is refused. The access test notes that it has no ids to try for someone who has left. That's expected, since saved zippers have no ids.
 - Whole histories of drafting, deleting, restoring, publishing, announcing, cancelling, saving, mailing, days passing and crashing, which src/scenes/model.tests compares with plain lists.
 - That a leaver's invitations are withdrawn, that their links are refused, that the others stay, and that the count that People shows first is right. src/scenes/invitations.tests compares whole histories with a plain map of accounts.

@@ -68,3 +68,20 @@ test "a name or a description that's only retyped doesn't become itself" {
     expect shown.contains("An accent is typed in another way.") == retyping.is_reaccented
   })
 }
+
+test "an edition that only moves a choice says so, and the finder follows the new order" {
+  play(() => {
+    mia = with_sample_edition()
+    mia.send(Server.draft.move_choice("NV", "BK"))
+    words = "The same zippers are on offer. Only the order of the choices is different."
+    tab = mia.open_tab("/draft/review")
+    expect tab.texts(css(".stats dd")) == ["181", "6", "0", "0"] and tab.is_visible(words)
+    tab.click("Publish edition 2")
+    tab.click("Publish")
+
+    tab.visit("/editions/2")
+    expect tab.is_visible(words)
+    tab.visit("/")
+    expect tab.texts(css("[aria-label=Tape] strong"))[..2] == ["Navy polyester", "Black polyester"]
+  })
+}

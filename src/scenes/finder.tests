@@ -328,3 +328,49 @@ test "a buyer is told if no zipper is in both editions" {
       .is_visible("No zipper is in both editions.")
   })
 }
+
+test "picks that no zipper has together are explained, and Start over clears them" {
+  play(() => {
+    _ = with_sample_edition()
+    tab = anonymous().open_tab("/")
+    pick(tab, ["Metal #5", "Waterproof"])
+    expect verdict(tab)
+      == "Pick the slider and finish | No zipper has these picks together. Pick the rest, and we'll show you the closest."
+
+    tab.click("Start over")
+    expect tab.is_visible("You have 181 zippers to choose from.")
+    expect tab.address() == "/" and not tab.is_visible("Start over")
+  })
+}
+
+test "on a phone, a link below the cards says how the zipper stands" {
+  set_time_limit(2m)
+  links = [
+    ("C5-BK-AL-NI", "Available: get the order code"),
+    ("C5-WP-AL-NI", "Available: see until when"),
+    ("C5-HV-AL-NI", "Not yet: see when"),
+    ("M5-WP-AL-NI", "Not offered: see the closest"),
+  ]
+
+  play(() => {
+    announce(with_waterproof_going().mia)
+    tab = anonymous().open_tab("/")
+    for (order_code, words) in links {
+      tab.resize(390, 800)
+      check_code(tab, order_code)
+      expect tab.texts(css(".jump")) == [words] and tab.is_visible(words)
+      tab.resize(1280, 800)
+      expect not tab.is_visible(words)
+    }
+  })
+}
+
+test "a choice of the upcoming edition is only named for a zipper that it offers" {
+  play(() => {
+    announce(with_waterproof_going().mia)
+    tab = anonymous().open_tab("/")
+    check_code(tab, "M5-HV-AL-NI")
+    expect verdict(tab)
+      == "We don't offer this one | It isn't in edition 1. Here's what comes closest. | This edition has no tape with the code HV."
+  })
+}

@@ -142,3 +142,22 @@ test "no page of the table or its editions prints a button, even for a manager" 
     }
   })
 }
+
+test "a cancelled edition's printout says so, and doesn't invite an order" {
+  set_time_limit(2m)
+  play(() => {
+    mia = with_waterproof_going().mia
+    announce(mia)
+    mia.send(Server.publishing.cancel(2))
+    tab = anonymous().open_tab("/editions/2/table")
+    tab.set_printing(true)
+    expect tab.has_text(css("hgroup"), "192 zippers in 4 rows")
+    counts = tab.texts(css("tbody td:last-child")).filter_map(text => text.to_int())
+    expect counts.size == 4 and counts.sum() == 192
+    expect tab.is_visible(
+      "This edition was cancelled before it came into force. Please order from edition 1."
+    )
+    expect tab.texts(css(".how-to")) is [instructions]
+      and instructions.ends_with("An order code joins the four codes, as in C5-BK-AL-AB.")
+  })
+}

@@ -124,3 +124,19 @@ test "the totals above the draft follow each cross" {
     })
   })
 }
+
+test "staff are told all that's in the way of a saved zipper, with each clash's reason" {
+  play(() => {
+    mia = with_sample_edition()
+    save_zippers(joined("bo"), ["M5-WP-AL-AB", "C5-NV-AL-NI"])
+    delete_choices(mia, ["NV"])
+    expect mia.open_tab("/draft/demand").texts(css("tbody :is(strong, .badge, td:last-child)")) == [
+      "C5-NV-AL-NI",
+      "Would be lost",
+      "The tape NV has been deleted.",
+      "M5-WP-AL-AB",
+      "Still unavailable",
+      "Metal #5 and Waterproof clash. Crimping the teeth pierces the film. Waterproof and Antique brass clash. It failed the salt spray test.",
+    ]
+  })
+}

@@ -152,3 +152,22 @@ test "a choice is named as it was last in force, or else as it was last publishe
       == ["Coil #5 C5", "Reflective HV", "Auto-lock AL", "Nickel NI"]
   })
 }
+
+test "a label of 61 characters is refused in its dialog, and one of 60 is saved" {
+  play(() => {
+    _ = with_sample_edition()
+    bo = buyer_of_a_parka()
+    tab = bo.open_tab("/saved")
+    tab.click("Label C5-WP-AL-NI")
+    tab.type("What's it for?", "x".repeat(61))
+    tab.click("Save")
+    expect tab.has_text(css("dialog"), "Keep the label to 60 characters.")
+    expect bo.send(Server.shortlist.mine())[0].label == "Parka"
+
+    longest = "x".repeat(60)
+    tab.type("What's it for?", longest)
+    tab.click("Save")
+    expect tab.count(css("dialog")) == 0 and tab.texts(css("article .label")) == [longest]
+    expect bo.send(Server.shortlist.mine())[0].label == longest
+  })
+}

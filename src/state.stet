@@ -1,5 +1,5 @@
-// What the server saves, and the rules that it follows. Rows are held in memory, and each change is
-// synced to a log on disk before the reply is sent.
+// What the server saves. Rows are held in memory, and each change is synced to a log on disk before
+// the reply is sent. The parts in state/ have what's worked out from the rows, and their rules.
 import time
 import server/members
 import server/private_rows { Private }
@@ -14,6 +14,8 @@ import ./roles { Role }
 import ./rulebook { Entry, Rulebook }
 import ./typesetting { catalog_of }
 
+part state/codes, state/in_force, state/numbering, state/sponsors
+
 // A form shows the message that follows each `where`.
 pub type UserName = Text
   where not it.is_blank() and it.char_count() <= 100, "Enter a name of up to 100 characters."
@@ -27,10 +29,6 @@ pub data Edition {
   note: EditionNote,
   published_at: Moment,
   publisher_id: Text,
-}
-
-fn Edition.choice(self, code: Code) -> Choice? {
-  @catalog.choices.first_where(choice => choice.code == code)
 }
 
 pub data EditionIndexes { code: store.Index<Code> }
@@ -99,187 +97,10 @@ pub type State {
 
 pub State is store.Tables
 
-// `State.invariants` keeps this true.
-pub spec fn State.is_valid(self) -> Bool { @has_no_gaps() and @announcements_fit() }
-
-spec fn State.has_no_gaps(self) -> Bool {
-  every number: Int {
-    (@editions.row(number) is not none) == (1 <= number <= @editions.size())
-  }
-}
-
-// The first edition starts at once, and only the newest can be upcoming.
-spec fn State.announcements_fit(self) -> Bool {
-  every number: Int {
-    if @announcements.row(number) is some(announced) {
-      2 <= number <= @editions.size()
-        and (announced.stage is not :upcoming or number == @editions.size())
-    }
-  }
-}
-
-pub proof fn new_state_is_valid() { claim State {}.is_valid() }
-
-pub spec fn State.is_newest(self, number: Int) -> Bool {
-  @editions.row(number) is not none
-    and every other: Int { other <= number or @editions.row(other) is none }
-}
-
-pub fn State.stage(self, number: Int, now: Moment) -> Stage {
-  @announcements.get(number)?.stage_at(now) else :started
-}
-
-// Whether this edition is in force, or ever was. This says it apart from the code that finds out.
-pub spec fn State.has_started(self, number: Int, now: Moment) -> Bool {
-  @editions.row(number) is not none and match @announcements.row(number) {
-    none => true
-    some(announced) => announced.stage is :started
-      or (announced.stage is not :cancelled and now >= announced.starts_on.start_of_day())
-  }
-}
-
-pub spec fn State.is_in_force(self, number: Int, now: Moment) -> Bool {
-  @has_started(number, now) and every other: Int { other <= number or not @has_started(other, now) }
-}
-
-pub proof fn just_one_is_in_force(db: State, now: Moment) {
-  require db.is_valid() and db.editions.size() > 0
-  claim every number: Int {
-    db.is_in_force(number, now) == (number == db.number_in_force(now))
-  }
-}
-
-// The newest edition that has started, among those up to number `last`.
-pub fn State.last_started(self, last: Int, now: Moment) -> Int? {
-  for number in reverse 1..=last {
-    if @stage(number, now) is :started { return number }
-  }
-
-  none
-}
-
-// This is 0 until something is published.
-pub fn State.number_in_force(self, now: Moment) -> Int {
-  claim 0 <= result <= @editions.size()
-  claim if @is_valid() and @editions.size() > 0 { @is_in_force(result, now) }
-
-  @last_started(@editions.size(), now) else 0
-}
-
-// This is empty until something is published.
-pub fn State.table_in_force(self, now: Moment) -> Catalog {
-  claim every number: Int {
-    if @is_valid() and @is_in_force(number, now) { @editions.row(number)?.catalog == result }
-  }
-
-  claim if @editions.size() == 0 { result == Catalog {} }
-
-  @editions.get(@number_in_force(now))?.catalog else Catalog {}
-}
-
-pub spec fn State.is_upcoming(self, number: Int, now: Moment) -> Bool {
-  @announcements.row(number) is some(announced)
-    and announced.stage is :upcoming
-    and now < announced.starts_on.start_of_day()
-}
-
-pub fn State.upcoming(self, now: Moment) -> Upcoming? {
-  claim if @is_valid() {
-    every number: Int { @is_upcoming(number, now) == (result?.number == number) }
-  }
-
-  claim if result is some(next) {
-    @editions.row(next.number)?.catalog == next.catalog
-      and @announcements.row(next.number)?.starts_on == next.starts_on
-  }
-
-  number = @editions.size()
-  announced = try @announcements.get(number)
-  if announced.stage_at(now) is not :upcoming { return none }
-  catalog = @editions.read(number, edition => copy edition.catalog)
-    else panic("only an edition is announced")
-  Upcoming { number, starts_on: announced.starts_on, catalog }
-}
-
-spec fn State.edition_has(self, number: Int, code: Code) -> Bool {
-  @editions.row(number) is some(edition)
-    and any choice in edition.catalog.choices { choice.code == code }
-}
-
-// The choice that has this code in the last edition to have it, if any has.
-pub fn State.last_published(self, code: Code) -> Choice? {
-  claim match result {
-    none => every number: Int { not @edition_has(number, code) }
-    some(choice) => choice.code == code and any number: Int {
-      @editions.row(number) is some(edition)
-        and edition.catalog.choices.has(choice)
-        and every later: Int { later <= number or not @edition_has(later, code) }
-    }
-  }
-
-  number = try @editions.all_with_key(it => it.code, code).reversed().limit(1).keys().first()
-  @editions.read(number, edition => edition.choice(code)) else never
-}
-
-// This steps from one code to the next in the index, so more editions don't make it slower.
-pub fn State.published_codes(self) -> List<Code> {
-  var codes = List<Code>()
-  loop {
-    next = @editions.all_by(it => it.code).after(codes.last()).limit(1).map(row => row.walk_key())
-    if next.is_empty() { return codes }
-    codes.append(next)
-  }
-}
-
-// A choice that's new since the `earlier` draft can only have a published code if it's the very
-// choice that was published, and is back as drafting.
-fn State.may_have_its_code(self, entry: Entry, earlier: Rulebook) -> Bool {
-  if earlier.has(entry.choice.part, entry.choice.code) { return true }
-  choice = @last_published(entry.choice.code) else return true
-  entry == Entry { choice, is_ready: false }
-}
-
-fn State.is_numbered_in_order(self) -> Bool {
-  claim if result { @has_no_gaps() }
-
-  numbers = @editions.all().keys()
-  for at, number in numbers {
-    if number != at + 1 { return false }
-  }
-
-  prove every number in 1..=numbers.size { numbers[number - 1] == number }
-  true
-}
-
-fn State.are_announcements_in_place(self) -> Bool {
-  claim if result { @announcements_fit() }
-
-  newest = @editions.size()
-  for (number, announced) in @announcements.all().to_list() {
-    if not (2 <= number <= newest) { return false }
-    if announced.stage is :upcoming and number != newest { return false }
-  }
-
-  true
-}
-
 // This asks nobody's permission. main.stet lists the functions that may call it.
 pub fn State.unguarded_draft(self) -> Rulebook {
   stored = @rulebook.get(plant) else return Rulebook {}
   copy stored.read(private_rows.read_as(stored.owner)) else never
-}
-
-// Whether they've been invited to a role above buyer, and haven't accepted.
-pub fn needs_sponsor(everyone: members.Members, id: Str) -> Bool {
-  everyone.get(id) is some(member) and member.invited and member.role > Role.buyer.rank()
-}
-
-pub fn may_sponsor(everyone: members.Members, id: Str) -> Bool {
-  everyone.get(id) is some(member) and not member.disabled and member.role >= Role.admin.rank()
-}
-
-fn State.is_sponsored_by_caller(self, tx: saved_state.Tx, id: Str) -> Bool {
-  not needs_sponsor(tx.members, id) or @sponsors.get(id) == tx.user_id
 }
 
 pub const database = saved_state.Database<State>.new()

@@ -34,7 +34,8 @@ claim never uses access.shortlist_to_mail except [buyer_mail.queue, buyer_mail.s
 // So the claim that `queue` posts once for each buyer covers all their mail.
 claim never uses buyer_mail.post except [buyer_mail.queue]
 
-// The draft can only be read by staff, and by the rule that compares a new edition with it.
+// The draft can only be read by staff, and by three rules: those about published codes, about
+// names, and about what a new edition has.
 claim never uses state.State.unguarded_draft except [access.rulebook, state.State.rules]
 
 fn main() {

@@ -14,7 +14,7 @@ import ./roles { Role }
 import ./rulebook { Entry, Rulebook }
 import ./typesetting { catalog_of }
 
-part state/codes, state/in_force, state/numbering, state/sponsors
+part state/codes, state/in_force, state/numbering, state/rules, state/sponsors
 
 // A form shows the message that follows each `where`.
 pub type UserName = Text
@@ -137,111 +137,19 @@ pub State is saved_state.Stored {
   // This runs after every change, whichever mutation, job or sign-up made it. If a rule is broken,
   // nothing is saved. state.tests breaks each of them on purpose.
   fn rules(before: State, after: State, edit tx: saved_state.Tx) {
-    // A new table won't compile until it's listed here. Give it a rule, or write `name: _`.
-    State { names, sponsors, rulebook, editions, announcements, shortlists } = after
+    // A new table won't compile until it's listed here. Give it a function in state/rules.stet.
+    State { names: _, sponsors: _, rulebook: _, editions: _, announcements: _, shortlists: _ } =
+      after
 
-    only_own_name = names.all_changes(before.names, (member_id, _, _) => member_id == tx.user_id)
-    tx.guard_rule(
-      "only staff can set someone else's name",
-      only_own_name or tx.role >= Role.staff.rank(),
-    )
+    check_names(before, after, edit tx)
+    check_sponsors(before, after, edit tx)
+    check_rulebook(before, after, edit tx)
+    check_editions(before, after, edit tx)
+    check_announcements(before, after, edit tx)
+    check_shortlists(before, after, edit tx)
 
-    roles_have_sponsor =
-      tx.members.new_roles().all(given => after.is_sponsored_by_caller(tx, given.id))
-    only_caller_sponsors =
-      sponsors.all_changes(before.sponsors, (id, _, _) => after.is_sponsored_by_caller(tx, id))
-    tx.guard_rule(
-      "an invitation above buyer rests on whoever last gave its role",
-      roles_have_sponsor and only_caller_sponsors,
-    )
-
-    sponsors_are_admins = sponsors.all().values().all(id => may_sponsor(tx.members, id))
-    tx.guard_rule("an invitation only rests on an admin who isn't disabled", sponsors_are_admins)
-
-    only_own_list = shortlists.all_changes(before.shortlists, (user_id, _, list) => {
-      user_id == tx.user_id and (list?.owner else user_id) == user_id
-    })
-
-    kept_only_own_list =
-      tx.keeps_rule("only its owner can change a list of saved zippers", only_own_list)
-    proved require kept_only_own_list
-
-    draft_is_untouched = rulebook.all_changes(before.rulebook, (_, _, _) => false)
-    kept_draft = tx.keeps_rule(
-      "only staff can change the draft",
-      draft_is_untouched or tx.role >= Role.staff.rank(),
-    )
-    proved require kept_draft
-
-    codes_keep_meaning = rulebook.all_changes(before.rulebook, (_, _, _) => {
-      earlier = before.unguarded_draft()
-      after.unguarded_draft().entries.all(entry => before.may_have_its_code(entry, earlier))
-    })
-
-    kept_codes = tx.keeps_rule("a published code stays with its choice", codes_keep_meaning)
-    proved require kept_codes
-
-    names_stay_apart = rulebook.all_changes(before.rulebook, (_, _, _) => {
-      after.unguarded_draft().has_no_new_twins(before.unguarded_draft())
-    })
-
-    kept_names = tx.keeps_rule("no edit gives one part two of the same name", names_stay_apart)
-    proved require kept_names
-
-    nothing_is_published = editions.all_changes(before.editions, (_, _, _) => false)
-    kept_publisher = tx.keeps_rule(
-      "only a manager can publish",
-      nothing_is_published or tx.role >= Role.manager.rank(),
-    )
-    proved require kept_publisher
-
-    only_adds_next = editions.all_changes(before.editions, (number, earlier, _) => {
-      earlier is none and number == before.editions.size() + 1
-    })
-
-    kept_history = tx.keeps_rule("an edition follows the last, and never changes", only_adds_next)
-    proved require kept_history
-
-    dates_are_fixed = announcements.all_changes(before.announcements, (number, earlier, later) => {
-      later is some(announced) and match earlier {
-        none => number > before.editions.size() and announced.stage_at(tx.now) is :upcoming
-        some(was) => announced.starts_on == was.starts_on
-      }
-    })
-
-    kept_dates = tx.keeps_rule(
-      "a start date is set ahead, with its edition, and never changes",
-      dates_are_fixed,
-    )
-    proved require kept_dates
-
-    stages_follow = announcements.all_changes(before.announcements, (_, earlier, later) => {
-      stage = earlier?.stage_at(tx.now) else return true
-      later?.stage == stage
-        or (stage is :upcoming and later?.stage == :cancelled and tx.role >= Role.manager.rank())
-    })
-
-    kept_stages = tx.keeps_rule(
-      "an edition starts on its date, unless a manager has cancelled it before then",
-      stages_follow,
-    )
-    proved require kept_stages
-
-    // catalog_of is proved to offer each approved combination once, and nothing else.
-    is_from_draft = editions.all_changes(before.editions, (_, _, edition) => {
-      edition?.catalog == catalog_of(before.unguarded_draft())
-    })
-
-    kept_exact = tx.keeps_rule("a new edition has just what the draft approves", is_from_draft)
-    proved require kept_exact
-
-    // The changes are public too, and this way they can only tell what the two tables do.
-    has_true_changes = editions.all_changes(before.editions, (_, _, edition) => {
-      edition is some(new)
-        and new.changes == changes.between(before.table_in_force(tx.now), new.catalog)
-    })
-
-    kept_changes = tx.keeps_rule("an edition's changes are from the one in force", has_true_changes)
-    proved require kept_changes
+    // Each route has to prove those functions' `proved require` lines, but they only get past a
+    // function that has one of its own (stet doc SPEC.18.2).
+    proved require true
   }
 }

@@ -49,17 +49,17 @@ spec fn same_clash(before: State, after: State) -> Bool {
   every pair: Pair { is_crossed_out(after, pair) == is_crossed_out(before, pair) }
 }
 
-// State.rules keeps a published code with its choice, and its proof needs to know what's been
-// added.
-spec fn none_is_added(before: State, after: State) -> Bool {
+// Every mutation claims this, from which State.rules proves its rule about names.
+spec fn keeps_names_apart(before: State, after: State) -> Bool {
+  after.unguarded_draft().has_no_new_twins(before.unguarded_draft())
+}
+
+// Every mutation claims this too, for the rule about published codes, unless its job is to add
+// choices. Then it has to check their codes, as add_choice, restore_choice and load_sample do.
+spec fn adds_no_choice(before: State, after: State) -> Bool {
   every entry in after.unguarded_draft().entries {
     before.unguarded_draft().has(entry.choice.part, entry.choice.code)
   }
-}
-
-// State.rules has this too, and its proof needs to be told of an edit that touches a choice.
-spec fn makes_no_twins(before: State, after: State) -> Bool {
-  after.unguarded_draft().has_no_new_twins(before.unguarded_draft())
 }
 
 export query overview(user: User, db: State) -> Overview {
@@ -91,8 +91,8 @@ export mutation add_choice(
   description: Description,
 ) {
   claim same_are_ready(old db, db) and same_clash(old db, db)
+  claim keeps_names_apart(old db, db)
   claim if (old db).last_published(code) is not none { fails }
-  claim makes_no_twins(old db, db)
 
   published = db.last_published(code)
   access.edit_rulebook(edit db, user, book => {
@@ -114,7 +114,7 @@ export mutation edit_choice(
   change: Edit<Details>,
 ) -> Details {
   claim same_are_ready(old db, db) and same_clash(old db, db)
-  claim none_is_added(old db, db) and makes_no_twins(old db, db)
+  claim adds_no_choice(old db, db) and keeps_names_apart(old db, db)
 
   access.edit_rulebook(edit db, user, book => {
     details = change.over(book.entry(code).choice.details)
@@ -125,7 +125,7 @@ export mutation edit_choice(
 
 export mutation set_ready(user: User, edit db: State, code: Code, is_ready: Bool) {
   claim same_others_are_ready(old db, db, code) and same_clash(old db, db)
-  claim none_is_added(old db, db) and makes_no_twins(old db, db)
+  claim adds_no_choice(old db, db) and keeps_names_apart(old db, db)
   claim if succeeds {
     is_ready == any part: Part { may_be_published(db, part, code) }
   }
@@ -137,7 +137,7 @@ export mutation set_ready(user: User, edit db: State, code: Code, is_ready: Bool
 
 export mutation move_choice(user: User, edit db: State, code: Code, before: Code?) {
   claim same_are_ready(old db, db) and same_clash(old db, db)
-  claim none_is_added(old db, db) and makes_no_twins(old db, db)
+  claim adds_no_choice(old db, db) and keeps_names_apart(old db, db)
 
   access.edit_rulebook(edit db, user, book => book.move(code, before))
 }
@@ -145,7 +145,7 @@ export mutation move_choice(user: User, edit db: State, code: Code, before: Code
 export mutation delete_choice(user: User, edit db: State, seen: Seen<ListedChoice>) {
   spec deleted = seen.value.entry.choice.code
   claim same_others_are_ready(old db, db, deleted)
-  claim none_is_added(old db, db)
+  claim adds_no_choice(old db, db) and keeps_names_apart(old db, db)
   claim if succeeds {
     every part: Part { not may_be_published(db, part, deleted) }
   } else {
@@ -167,6 +167,7 @@ export mutation delete_choice(user: User, edit db: State, seen: Seen<ListedChoic
 // Brings back a deleted choice, as it was last published.
 export mutation restore_choice(user: User, edit db: State, code: Code) {
   claim same_are_ready(old db, db) and same_clash(old db, db)
+  claim keeps_names_apart(old db, db)
   claim if succeeds {
     (old db).last_published(code) is some(choice)
       and db.unguarded_draft().entries
@@ -194,7 +195,7 @@ export mutation set_clash(
   seen_reason: Text,
 ) {
   claim same_are_ready(old db, db)
-  claim none_is_added(old db, db)
+  claim adds_no_choice(old db, db) and keeps_names_apart(old db, db)
   claim every other: Pair {
     is_crossed_out(db, other)
       == if succeeds and other == pair { is_clash } else { is_crossed_out(old db, other) }
@@ -217,7 +218,7 @@ export mutation explain_clash(
   change: Edit<Reason>,
 ) -> Reason {
   claim same_are_ready(old db, db) and same_clash(old db, db)
-  claim none_is_added(old db, db)
+  claim adds_no_choice(old db, db) and keeps_names_apart(old db, db)
 
   access.edit_rulebook(edit db, user, book => {
     reason = change.over(book.reason(pair))
@@ -228,7 +229,7 @@ export mutation explain_clash(
 
 export mutation load_sample(user: User, edit db: State) {
   claim (old db).unguarded_draft().entries.is_empty() or identical(db, old db)
-  claim if succeeds { makes_no_twins(old db, db) } else { identical(db, old db) }
+  claim if succeeds { keeps_names_apart(old db, db) } else { identical(db, old db) }
 
   range = sample.rulebook()
   taken = range.entries.first_where(entry => db.last_published(entry.choice.code) is not none)

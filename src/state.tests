@@ -4,21 +4,40 @@ import ./sample
 // These tests break each rule in `State.rules` on purpose. The mutations never do, so nothing else
 // would notice if a rule were weakened or removed.
 
-// Returns whether the rules let `user_id` make this edit, once the sample has been published.
-fn is_allowed(user_id: Str, role: Role = :buyer, make_edit: fn(edit State)) -> Bool {
-  var before = State {}
-  before.rulebook.put(plant, Private(plant, sample.rulebook()))
-  before.editions.put(1, sample_edition())
-  var after = copy before, tx = saved_state.fake_tx(user_id, Moment.epoch(), role.rank())
+fn sample_edition() -> Edition {
+  Edition {
+    catalog: catalog_of(sample.rulebook()),
+    changes: changes.between(catalog_of(sample.rulebook()), catalog_of(sample.rulebook())),
+    note: "",
+    published_at: Moment.epoch(),
+    publisher_id: "mia",
+  }
+}
+
+fn april(day: time.Day) -> time.Date { time.Date.of(2027, 4, day) else never }
+
+// The sample is the draft, and has been published as edition 1.
+fn with_sample() -> State {
+  var saved = State {}
+  saved.put_draft(sample.rulebook())
+  saved.editions.put(1, sample_edition())
+  saved
+}
+
+fn State.put_draft(edit self, take book: Rulebook) { @rulebook.put(plant, Private(plant, book)) }
+
+// Returns whether the rules let Bo, in this role, make this edit as that day of April begins.
+fn State.allows(self, role: Role, day: time.Day = 1, make_edit: fn(edit State)) -> Bool {
+  var after = copy self, tx = saved_state.fake_tx("bo", april(day).start_of_day(), role.rank())
   make_edit(edit after)
-  saved_state.run_rules(before, after, edit tx)
+  saved_state.run_rules(self, after, edit tx)
   tx.broken_rule is none
 }
 
 test "only staff can set someone else's name" {
-  expect is_allowed("ann", current => current.names.put("ann", "Ann"))
-  expect not is_allowed("bo", current => current.names.put("ann", "Ann"))
-  expect is_allowed("bo", :staff, current => current.names.put("ann", "Ann"))
+  expect with_sample().allows(:buyer, current => current.names.put("bo", "Bo"))
+  expect not with_sample().allows(:buyer, current => current.names.put("ann", "Ann"))
+  expect with_sample().allows(:staff, current => current.names.put("ann", "Ann"))
 }
 
 type Slip = nothing | no_sponsor | other_sponsor | sponsor_disabled | sponsor_demoted
@@ -56,23 +75,18 @@ test "an invitation above buyer rests on the admin who gave its role, while they
 }
 
 test "only staff can change the draft" {
-  blank = Private(plant, Rulebook {})
-  expect is_allowed("sam", :staff, current => current.rulebook.put(plant, blank))
-  expect not is_allowed("bo", current => current.rulebook.put(plant, blank))
+  expect with_sample().allows(:staff, current => current.put_draft(Rulebook {}))
+  expect not with_sample().allows(:buyer, current => current.put_draft(Rulebook {}))
 }
 
 // Returns whether staff may put `entry` in the draft, once the sample has been published and the
 // choice with that code has been deleted.
 fn may_come_back(entry: Entry) -> Bool {
-  var book = sample.rulebook(), before = State {}
+  var book = sample.rulebook(), saved = with_sample()
   book.delete(entry.choice.code)
-  before.rulebook.put(plant, Private(plant, book))
-  before.editions.put(1, sample_edition())
+  saved.put_draft(book)
   book.entries.push(entry)
-  var after = copy before, tx = saved_state.fake_tx("sam", Moment.epoch(), Role.staff.rank())
-  after.rulebook.put(plant, Private(plant, book))
-  saved_state.run_rules(before, after, edit tx)
-  tx.broken_rule is none
+  saved.allows(:staff, current => current.put_draft(book))
 }
 
 fn white(code: Code, look: Look) -> Entry {
@@ -91,8 +105,7 @@ test "a published code stays with its choice" {
   var book = sample.rulebook()
   book.delete("WP")
   book.entries.push(white("WP", look))
-  expect is_allowed("sam", :staff, current => current.rulebook.put(plant, Private(plant, book)))
-    == (look.part is :tape)
+  expect with_sample().allows(:staff, current => current.put_draft(book)) == (look.part is :tape)
 }
 
 test "no edit gives one part two of the same name" {
@@ -105,18 +118,8 @@ test "no edit gives one part two of the same name" {
   code: Code = if is_new { "X" } else if look is :red { "NV" } else { "NI" }
   details = Details { name: "red  POLYESTER", look }
   book.entries.push(Entry { choice: rulebook.new_choice(code, look.part, details) })
-  expect is_allowed("sam", :staff, current => current.rulebook.put(plant, Private(plant, book)))
+  expect with_sample().allows(:staff, current => current.put_draft(book))
     == (look.part is not :tape)
-}
-
-fn sample_edition() -> Edition {
-  Edition {
-    catalog: catalog_of(sample.rulebook()),
-    changes: changes.between(catalog_of(sample.rulebook()), catalog_of(sample.rulebook())),
-    note: "",
-    published_at: Moment.epoch(),
-    publisher_id: "mia",
-  }
 }
 
 test "a code that an earlier release let be reused goes with the last choice published" {
@@ -131,14 +134,14 @@ test "a code that an earlier release let be reused goes with the last choice pub
 }
 
 test "only a manager can publish" {
-  expect is_allowed("mia", :manager, current => current.editions.put(2, sample_edition()))
-  expect not is_allowed("sam", :staff, current => current.editions.put(2, sample_edition()))
+  expect with_sample().allows(:manager, current => current.editions.put(2, sample_edition()))
+  expect not with_sample().allows(:staff, current => current.editions.put(2, sample_edition()))
 }
 
 test "an edition follows the last, and never changes" {
   reworded = Edition { ..sample_edition(), note: "Second thoughts" }
-  expect not is_allowed("mia", :admin, current => current.editions.put(each(0, 1, 3), reworded))
-  expect not is_allowed("mia", :admin, current => current.editions.remove(1))
+  expect not with_sample().allows(:admin, current => current.editions.put(each(0, 1, 3), reworded))
+  expect not with_sample().allows(:admin, current => current.editions.remove(1))
 }
 
 test "a new edition has just what the draft approves" {
@@ -151,7 +154,7 @@ test "a new edition has just what the draft approves" {
 
   // So that this is the only rule that it breaks.
   edition.changes = changes.between(catalog_of(sample.rulebook()), edition.catalog)
-  expect not is_allowed("mia", :manager, current => current.editions.put(2, edition))
+  expect not with_sample().allows(:manager, current => current.editions.put(2, edition))
 }
 
 test "an edition's changes are from the one in force" {
@@ -162,16 +165,13 @@ test "an edition's changes are from the one in force" {
     else => edition.changes.added.push(sample.rulebook().entry("HV").choice)
   }
 
-  expect not is_allowed("mia", :manager, current => current.editions.put(2, edition))
+  expect not with_sample().allows(:manager, current => current.editions.put(2, edition))
 }
-
-fn april(day: time.Day) -> time.Date { time.Date.of(2027, 4, day) else never }
 
 // The sample is edition 1, and was announced again as edition 2, for 2 April.
 fn with_second_at(stage: Stage) -> State {
-  var saved = State {}
-  saved.rulebook.put(plant, Private(plant, sample.rulebook()))
-  for number in 1..=2 { saved.editions.put(number, sample_edition()) }
+  var saved = with_sample()
+  saved.editions.put(2, sample_edition())
   saved.announcements.put(2, Announcement { starts_on: april(2), stage })
   saved
 }
@@ -186,34 +186,27 @@ test "an edition is in force from midnight on its start date, unless it's cancel
   expect with_second_at(:started).number_in_force(midnight - 1ms) == 2
 }
 
-fn passes(before: State, role: Role, day: time.Day, make_edit: fn(edit State)) -> Bool {
-  var after = copy before, tx = saved_state.fake_tx("mia", april(day).start_of_day(), role.rank())
-  make_edit(edit after)
-  saved_state.run_rules(before, after, edit tx)
-  tx.broken_rule is none
-}
-
 test "a start date is set ahead, with its edition, and never changes" {
   day: time.Day = each(3, 4)
   announced = Announcement { starts_on: april(day) }
-  is_added = passes(with_second_at(:started), :manager, 3, current => {
+  is_added = with_second_at(:started).allows(:manager, day: 3, current => {
     current.editions.put(3, sample_edition())
     current.announcements.put(3, announced)
   })
 
   expect is_added == (day == 4)
   var saved = with_second_at(:upcoming)
-  expect not passes(saved, :admin, 1, current => current.announcements.put(2, announced))
-  expect not passes(saved, :admin, 1, current => current.announcements.remove(2))
+  expect not saved.allows(:admin, day: 1, current => current.announcements.put(2, announced))
+  expect not saved.allows(:admin, day: 1, current => current.announcements.remove(2))
   saved.announcements.remove(2)
-  expect not passes(saved, :admin, 1, current => current.announcements.put(2, announced))
+  expect not saved.allows(:admin, day: 1, current => current.announcements.put(2, announced))
 }
 
 test "an edition starts on its date, unless a manager has cancelled it before then" {
   (from, to, role) = (each(Stage.all), each(Stage.all), each(Role.staff, :manager))
   day: time.Day = each(1, 2)
   if from == to { return }
-  is_accepted = passes(with_second_at(from), role, day, current => {
+  is_accepted = with_second_at(from).allows(role, day: day, current => {
     current.announcements.put(2, Announcement { starts_on: april(2), stage: to })
   })
 
@@ -238,13 +231,12 @@ test may_be_announced {
 }
 
 test "only its owner can change a list of saved zippers" {
-  expect is_allowed("bo", current => current.shortlists.put("bo", Private("bo", Shortlist {})))
-  expect not is_allowed("bo", current => current.shortlists.put("bo", Private("cy", Shortlist {})))
-  expect not is_allowed(
-    "cy",
-    :admin,
-    current => current.shortlists.put("bo", Private("bo", Shortlist {})),
-  )
+  expect with_sample()
+    .allows(:buyer, current => current.shortlists.put("bo", Private("bo", Shortlist {})))
+  expect not with_sample()
+    .allows(:buyer, current => current.shortlists.put("bo", Private("cy", Shortlist {})))
+  expect not with_sample()
+    .allows(:admin, current => current.shortlists.put("cy", Private("cy", Shortlist {})))
 }
 
 // A backup, or another release, could hold rows that no change of ours would have saved.

@@ -42,7 +42,7 @@ The numbers are those of the rules in NOTES.md. The proofs cover the server's an
 ### What buyers are told
 - **The suggested alternatives are exactly the closest zippers on offer** that keep the parts that the buyer must keep. For a zipper that's being dropped, they're the closest that both editions offer (3, share/alternatives.stet).
 - **A "Not with …" hint names exactly the picks that no zipper combines with that choice,** among the table's choices. A choice that can be ordered with the other picks has no hint, and one that would turn them into a dead end always has one (site/src/hints.stet).
-- **A zipper has a last order date exactly when it's on offer and the upcoming edition drops it.** The date is the day before that edition starts. It has an "available from" date exactly when only the upcoming edition offers it (share/dates.stet).
+- **A zipper has a last order date exactly when it's on offer and the upcoming edition drops it.** The date is the day before that edition starts. It has an "available from" date exactly when only the upcoming edition offers it (share/offer.stet).
 - **The summary of losses counts every lost zipper under at least one line, and each count is exact** (13). Its lines are just the choices and pairs that NOTES.md describes, the largest comes first, and no zipper in the edition has a line's choice or pair (src/summing_up.stet, share/losses.stet). All of that goes by codes (13). That each line shows its codes, and its part where a name is shared, is only tested. So are that no line is repeated, and the note about counting a zipper twice.
 - **A saved zipper shows as available or withdrawn by the editions that have been in force since it was saved,** and never by an upcoming or cancelled one (7). Its dates follow the rule above (src/shortlist.stet). How its choices are named, and that the urgent ones come first, are only tested.
 - **Saving a zipper is accepted exactly when** it's already on the list, or there's room and either its choices are in the edition in force or the upcoming one offers it. Labeling changes nothing but that zipper's label, and removing takes just that zipper (src/shortlist.stet).

@@ -2,35 +2,16 @@
 import error
 import json { Json }
 import smtp
-import time
 import server/backend { Tx }
 import server/jobs
 import server/mail
 import server/members
-import ../share/catalog { Catalog }
-import ../share/dates { day_text, notice_for, Upcoming }
+import ../share/dates { day_text }
+import ../share/offer { Offer, Terms, terms_for }
 import ../share/rows { Combination }
 import ./access
 import ./mail_settings { Mailer }
 import ./state { database, SavedZipper, State }
-
-// All that's been promised to buyers at some moment.
-pub data Offer { in_force: Catalog, upcoming: Upcoming? }
-
-pub fn offer_at(db: State, now: Moment) -> Offer {
-  Offer { in_force: db.table_in_force(now), upcoming: db.upcoming(now) }
-}
-
-type Terms = unavailable | coming(time.Date) | until(time.Date) | open_ended
-
-fn Offer.terms(self, zipper: Combination) -> Terms {
-  is_offered = @in_force.offers(zipper)
-  match notice_for(zipper, is_offered, @upcoming) {
-    some(:last_order(day)) => :until(day)
-    some(:available_from(day)) => :coming(day)
-    none => if is_offered { :open_ended } else { :unavailable }
-  }
-}
 
 // What a change has disturbed: that a zipper was on offer, or that it was coming.
 type Effect = nothing | on_offered | on_awaited
@@ -43,12 +24,12 @@ fn effect_on(zipper: Combination, before: Offer, after: Offer) -> Effect {
   claim (result is :on_offered)
     == (was_offered
       and (not is_offered
-        or notice_for(zipper, true, before.upcoming) != notice_for(zipper, true, after.upcoming)))
+        or terms_for(zipper, true, before.upcoming) != terms_for(zipper, true, after.upcoming)))
 
   // It had an "available from" date, and now has another or none.
   claim (result is :on_awaited)
-    == (notice_for(zipper, was_offered, before.upcoming) is some(:available_from(day))
-      and notice_for(zipper, is_offered, after.upcoming) != some(:available_from(day)))
+    == (terms_for(zipper, was_offered, before.upcoming) is :coming(day)
+      and terms_for(zipper, is_offered, after.upcoming) != :coming(day))
 
   earlier = before.terms(zipper)
   if earlier is :unavailable or earlier == after.terms(zipper) { return :nothing }
@@ -77,7 +58,7 @@ pub fn queue(db: State, edit tx: Tx, before: Offer) {
     every post(_, earlier) returned _ { earlier.buyer_id != news.buyer_id }
   }
 
-  after = offer_at(db, tx.now)
+  after = db.offer_at(tx.now)
 
   // Many buyers save the same zippers, and a table may have a thousand rows to look through.
   var known = Map<Combination, Effect>()
@@ -105,8 +86,8 @@ fn address_of(everyone: members.Members, id: Str) -> Text? {
 
 fn words_for_offered(terms: Terms) -> Text {
   match terms {
-    :until(day) => "Its last order date is {day_text(day)} (UTC)."
-    :open_ended => "It can be ordered, and any last order date that it had is lifted."
+    :going(day) => "Its last order date is {day_text(day)} (UTC)."
+    :on_offer => "It can be ordered, and any last order date that it had is lifted."
     :coming(day) => "It has been withdrawn, and is available again from {day_text(day)} (UTC)."
     :unavailable => "It has been withdrawn, and can no longer be ordered."
   }
@@ -114,8 +95,8 @@ fn words_for_offered(terms: Terms) -> Text {
 
 fn words_for_awaited(terms: Terms) -> Text {
   match terms {
-    :until(day) => "It can be ordered now, and its last order date is {day_text(day)} (UTC)."
-    :open_ended => "It can be ordered now."
+    :going(day) => "It can be ordered now, and its last order date is {day_text(day)} (UTC)."
+    :on_offer => "It can be ordered now."
     :coming(day) => "It will be available from {day_text(day)} (UTC)."
     :unavailable => "It's no longer coming."
   }
@@ -143,7 +124,7 @@ pub fn paragraphs(db: State, now: Moment, news: News) -> List<Text> {
     }
   }
 
-  offer = offer_at(db, now)
+  offer = db.offer_at(now)
   access.shortlist_to_mail(db, news.buyer_id).zippers
     .filter_map(saved => paragraph(saved, offer, news))
 }

@@ -3,7 +3,7 @@ import calls
 import time
 import server/backend { Now, User }
 import ../share/catalog { Catalog, combination_count }
-import ../share/dates { Upcoming }
+import ../share/offer { Upcoming }
 import ./access
 import ./changes { Changes }
 import ./roles { Role }

@@ -5,10 +5,11 @@ import server/backend { Now, Tx, User }
 import server/jobs
 import ../share/catalog { Catalog, combination_count, zippers_of }
 import ../share/choices { Choice }
-import ../share/dates { day_text, starts_sooner, Upcoming }
+import ../share/dates { day_text, starts_sooner }
+import ../share/offer { Upcoming }
 import ../share/rows { Combination, once_if, times_offered }
 import ./access
-import ./buyer_mail { offer_at }
+import ./buyer_mail
 import ./causes { Tally }
 import ./changes { Changes }
 import ./roles { Role }
@@ -285,7 +286,7 @@ export mutation publish(
   claim buyer_mail.queue.calls.size <= 1
 
   proposed = catalog_of(access.rulebook_to_publish(db, user))
-  (before, proposal) = (offer_at(db, tx.now), proposal_of(db, tx.now, proposed))
+  (before, proposal) = (db.offer_at(tx.now), proposal_of(db, tx.now, proposed))
   difference = changes.between(before.in_force, proposed)
   check_preview(seen, proposal)
   if obstacle_to(proposed, before.in_force) is some(why) { fail calls.invalid(why) }
@@ -333,7 +334,7 @@ export mutation cancel(user: User, edit db: State, edit tx: Tx, number: Int) {
   claim buyer_mail.queue.calls.size <= 1
 
   access.check_may_cancel(user)
-  before = offer_at(db, tx.now)
+  before = db.offer_at(tx.now)
   if before.upcoming?.number != number {
     fail calls.invalid("Edition {number} isn't upcoming, so it can't be cancelled.")
   }

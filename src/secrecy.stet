@@ -6,7 +6,7 @@ import server/backend { Now, Tx, User }
 import server/private_rows { Private }
 import ../share/rows { Combination }
 import ./access
-import ./buyer_mail { News, offer_at }
+import ./buyer_mail { News }
 import ./editions
 import ./publishing { Proposal }
 import ./ready { differ_only_in_secrets }
@@ -154,7 +154,7 @@ pub fn publishing_ignores_secrets(
 
   proof table_ignores_secrets(here.unguarded_draft(), there.unguarded_draft())
   spec now = here_tx.now
-  prove identical(offer_at(here, now), offer_at(there, now))
+  prove identical(here.offer_at(now), there.offer_at(now))
   prove here.number_in_force(now) == there.number_in_force(now)
   prove identical(here.upcoming(now), there.upcoming(now))
   prove identical(here.table_in_force(now), there.table_in_force(now))

@@ -2,7 +2,7 @@
 import calls { Edit }
 import server/backend { Now, User }
 import ../share/choices { Choice, Code, Part }
-import ../share/dates { Notice, notice_for, Upcoming }
+import ../share/offer { Notice, terms_for, Upcoming }
 import ../share/rows { Combination, times_offered }
 import ./access
 import ./state { max_saved, SavedZipper, State }
@@ -102,12 +102,13 @@ fn listed(
   proved require in_force == db.number_in_force(now)
 
   stands_as = standing(db, now, in_force, saved)
+  terms = terms_for(saved.combination, stands_as is :available | :newly_available, upcoming)
   Listed {
     combination: saved.combination,
     choices: choices_of(db, now, in_force, saved.combination),
     label: saved.label,
     standing: stands_as,
-    notice: notice_for(saved.combination, stands_as is :available | :newly_available, upcoming),
+    notice: terms.notice(),
   }
 }
 
@@ -120,11 +121,12 @@ export query mine(user: User, db: State, now: Now) -> List<Listed> {
       result[at].combination == saved.combination
         and result[at].label == saved.label
         and stands(db, now, saved, result[at].standing)
-        and result[at].notice == notice_for(
-          saved.combination,
-          was_offered(db, now, db.number_in_force(now), saved.combination),
-          db.upcoming(now),
-        )
+        and result[at].notice
+          == terms_for(
+            saved.combination,
+            was_offered(db, now, db.number_in_force(now), saved.combination),
+            db.upcoming(now),
+          ).notice()
     }
   }
 

@@ -7,7 +7,7 @@ import server/saved_state
 import server/store
 import ../share/catalog { Catalog }
 import ../share/choices { Choice, Code }
-import ../share/dates { Upcoming }
+import ../share/offer { Offer, Upcoming }
 import ../share/rows { Combination }
 import ./changes { Changes }
 import ./roles { Role }

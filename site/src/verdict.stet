@@ -3,8 +3,8 @@ import icons { Icon }
 import widgets/toasts
 import ../../share/alternatives { changed_parts, closest }
 import ../../share/choices { Part }
-import ../../share/dates { Notice, notice_for }
 import ../../share/naming { joined_by }
+import ../../share/offer { Notice, terms_for }
 import ../../share/picks { Picks }
 import ../../share/rows { Combination }
 import ../../src/editions { PublicEdition }
@@ -16,7 +16,7 @@ fn the_parts(parts: [Part]) -> Text { "the {joined_by("and", parts.map(part => T
 
 pub fn notice_in(edition: PublicEdition, picked: Picks) -> Notice? {
   wanted = try picked.combination()
-  notice_for(wanted, edition.catalog.offers(wanted), edition.upcoming)
+  terms_for(wanted, edition.catalog.offers(wanted), edition.upcoming).notice()
 }
 
 // `children` goes above the suggestions, which may run on past the bottom of the window.
@@ -175,7 +175,7 @@ view Way(
           for choice in parts.filter_map(part => edition.catalog.choice(part, other.code(part))) {
             <Named choice={choice}/>
           }
-          if notice_for(other, true, edition.upcoming) is some(notice) {
+          if terms_for(other, true, edition.upcoming).notice() is some(notice) {
             <NoticeLine notice={notice}/>
           }
         </button>

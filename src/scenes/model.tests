@@ -4,8 +4,9 @@ import server/scenarios { TestClient, anonymous, checkpoint, kill, start, wait }
 import ../../share/catalog { Catalog }
 import ../../share/choices { Code, Look }
 import ../../share/clashes { Pair }
-import ../../share/dates { day_text, Notice }
+import ../../share/dates { day_text }
 import ../../share/losses { codes_of, plain_summary }
+import ../../share/offer { Notice }
 import ../account { joined }
 import ../demand
 import ../draft { delete_choices }

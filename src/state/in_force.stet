@@ -81,3 +81,7 @@ pub fn State.upcoming(self, now: Moment) -> Upcoming? {
     else panic("only an edition is announced")
   Upcoming { number, starts_on: announced.starts_on, catalog }
 }
+
+pub fn State.offer_at(self, now: Moment) -> Offer {
+  Offer { in_force: @table_in_force(now), upcoming: @upcoming(now) }
+}

@@ -1,6 +1,7 @@
 // The front page, where a buyer picks four choices and learns whether they can be ordered.
 import calls
 import ../../share/choices { Choice, Code, Part }
+import ../../share/offer { Terms }
 import ../../share/picks { Picks }
 import ../../share/rows { Combination }
 import ../../src/account
@@ -10,15 +11,20 @@ import ./picker { Picker }
 import ./pictures { Zipper }
 import ./save_button { SaveButton, SignInToSave }
 import ./table_screen { NothingPublished }
-import ./verdict { notice_in, Verdict }
+import ./verdict { Answer, answer_for, coming_choice, Verdict }
 
-// Only a zipper that the upcoming edition offers may take a new choice from it.
-fn chosen_in(edition: PublicEdition, picked: Picks, is_coming: Bool) -> List<Choice> {
+fn chosen_in(edition: PublicEdition, picked: Picks, answer: Answer?) -> List<Choice> {
   Part.all.filter_map(part => {
-    code = try picked.code(part)
-    if edition.catalog.choice(part, code) is some(choice) { return choice }
-    if is_coming { (try edition.upcoming).catalog.choice(part, code) } else { none }
+    if edition.catalog.choice(part, try picked.code(part)) is some(choice) { return choice }
+    coming_choice(edition, answer, part)
   })
+}
+
+table link_words(terms: Terms) -> Str {
+  :on_offer    => "Available: get the order code"
+  :going(_)    => "Available: see until when"
+  :coming(_)   => "Not yet: see when"
+  :unavailable => "Not offered: see the closest"
 }
 
 // The picks are in the address, so that a buyer can send a colleague the link.
@@ -46,9 +52,8 @@ view FinderScreen(
 
   <title>"Find a zipper"</title>
   if @latest is some(edition) {
-    notice = notice_in(edition, @picked)
-    is_coming = notice is some(:available_from(_))
-    chosen = chosen_in(edition, @picked, is_coming)
+    answer = answer_for(edition, @picked)
+    chosen = chosen_in(edition, @picked, answer)
     <header>
       <hgroup>
         <h1>"Find your zipper"</h1>
@@ -63,33 +68,20 @@ view FinderScreen(
         }
 
         // On a phone the answer is below the choices, and out of sight.
-        if @picked.combination() is some(wanted) {
-          <a class="button primary jump" href="#your-zipper">
-            if is_coming {
-              "Not yet: see when"
-            } else if notice is not none {
-              "Available: see until when"
-            } else if edition.catalog.offers(wanted) {
-              "Available: get the order code"
-            } else {
-              "Not offered: see the closest"
-            }
-          </a>
+        if answer is some(known) {
+          <a class="button primary jump" href="#your-zipper">{link_words(known.terms)}</a>
         }
       </div>
       <aside id="your-zipper" class="card stack" aria-label="Your zipper">
         <Zipper chosen={chosen}/>
-        <Verdict edition={edition} picked={@picked} on.pick={show(value)}>
+        <Verdict edition={edition} picked={@picked} answer={answer} on.pick={show(value)}>
           if @picked != Picks {} {
             <div class="row">
-              if @picked.combination() is some(wanted) and chosen.size == Part.all.size {
+              if answer is some(known) and chosen.size == Part.all.size {
                 if @viewer is none {
                   <SignInToSave/>
                 } else {
-                  <SaveButton
-                    wanted={wanted}
-                    is_wish={not is_coming and not edition.catalog.offers(wanted)}
-                  />
+                  <SaveButton wanted={known.wanted} is_wish={known.terms is :unavailable}/>
                 }
               }
               <button class="ghost end" on.click={show(Picks {})}>"Start over"</button>

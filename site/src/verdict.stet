@@ -2,9 +2,9 @@
 import icons { Icon }
 import widgets/toasts
 import ../../share/alternatives { changed_parts, closest }
-import ../../share/choices { Part }
+import ../../share/choices { Choice, Part }
 import ../../share/naming { joined_by }
-import ../../share/offer { Notice, terms_for }
+import ../../share/offer { Terms, terms_for }
 import ../../share/picks { Picks }
 import ../../share/rows { Combination }
 import ../../src/editions { PublicEdition }
@@ -14,37 +14,27 @@ import ./rows_table { Named }
 // Gives "the teeth", or "the teeth, tape and slider".
 fn the_parts(parts: [Part]) -> Text { "the {joined_by("and", parts.map(part => Text(part.name)))}" }
 
-pub fn notice_in(edition: PublicEdition, picked: Picks) -> Notice? {
+// How the zipper stands, once all four of its parts are picked.
+pub data Answer { wanted: Combination, terms: Terms }
+
+pub fn answer_for(edition: PublicEdition, picked: Picks) -> Answer? {
   wanted = try picked.combination()
-  terms_for(wanted, edition.catalog.offers(wanted), edition.upcoming).notice()
+  Answer { wanted, terms: terms_for(wanted, edition.catalog.offers(wanted), edition.upcoming) }
 }
 
 // `children` goes above the suggestions, which may run on past the bottom of the window.
-pub view Verdict(edition: PublicEdition, picked: Picks, children: view(), on.pick: Picks) {
-  live listing = edition.catalog
-  live notice = notice_in(edition, picked)
-
+pub view Verdict(
+  edition: PublicEdition,
+  picked: Picks,
+  answer: Answer?,
+  children: view(),
+  on.pick: Picks,
+) {
   <div class="verdict" role="status">
-    if picked.combination() is some(wanted) {
-      if @listing.rows.find_where(row => row.offers(wanted)) is some(at) {
-        <h2 class="success"><Icon name={icons.circle_check}/>"We can make this"</h2>
-        <p>"It's in "<a href="/table">"row {at + 1} of edition {edition.number}"</a>"."</p>
-        if @notice is some(notice) {
-          <NoticeLine notice={notice}/>
-          <p>
-            "The upcoming edition drops it. The closest zippers that both editions offer are below."
-          </p>
-        }
-      } else if @notice is some(notice) {
-        <h2 class="warning"><Icon name={icons.circle_slash}/>"You can't order this one yet"</h2>
-        <NoticeLine notice={notice}/>
-        <p>"Only the upcoming edition offers it. Here's what comes closest today."</p>
-      } else {
-        <h2 class="warning"><Icon name={icons.circle_slash}/>"We don't offer this one"</h2>
-        <p>"It isn't in edition {edition.number}. Here's what comes closest."</p>
-      }
+    if answer is some(known) {
+      <Availability edition={edition} answer={known}/>
     } else {
-      count = picked.matches_in(@listing)
+      count = picked.matches_in(edition.catalog)
       <h2>"Pick {the_parts(Part.all.filter(part => picked.code(part) is none))}"</h2>
       if count == 0 {
         <p>"No zipper has these picks together. Pick the rest, and we'll show you the closest."</p>
@@ -53,8 +43,8 @@ pub view Verdict(edition: PublicEdition, picked: Picks, children: view(), on.pic
       }
     }
     for part in Part.all {
-      if picked.code(part) is some(code) and @listing.choice(part, code) is none {
-        if @notice is not none and edition.upcoming?.catalog.choice(part, code) is some(choice) {
+      if picked.code(part) is some(code) and edition.catalog.choice(part, code) is none {
+        if coming_choice(edition, answer, part) is some(choice) {
           <p>"The {part.name} {code}, {choice.details.name}, comes with that edition."</p>
         } else {
           <p>"This edition has no {part.name} with the code {code}."</p>
@@ -62,12 +52,44 @@ pub view Verdict(edition: PublicEdition, picked: Picks, children: view(), on.pic
       }
     }
   </div>
-  if picked.combination() is some(wanted) and @listing.offers(wanted) {
-    <OrderCode code={wanted.order_code()}/>
+  if answer is some(known) and known.terms is :on_offer | :going(_) {
+    <OrderCode code={known.wanted.order_code()}/>
   }
   children()
-  if picked.combination() is some(wanted) and (@notice is not none or not @listing.offers(wanted)) {
-    <Suggestions edition={edition} wanted={wanted} on.pick={on.pick(Picks.of(value))}/>
+  if answer is some(known) and known.terms is not :on_offer {
+    <Suggestions edition={edition} answer={known} on.pick={on.pick(Picks.of(value))}/>
+  }
+}
+
+// Only a zipper that's coming may take a choice from the upcoming edition.
+pub fn coming_choice(edition: PublicEdition, answer: Answer?, part: Part) -> Choice? {
+  Answer { wanted, terms } = try answer
+  if terms is not :coming(_) { return none }
+  (try edition.upcoming).catalog.choice(part, wanted.code(part))
+}
+
+view Availability(edition: PublicEdition, answer: Answer) {
+  match answer.terms {
+    :on_offer | :going(_) => {
+      at = edition.catalog.rows.find_where(row => row.offers(answer.wanted)) else never
+      <h2 class="success"><Icon name={icons.circle_check}/>"We can make this"</h2>
+      <p>"It's in "<a href="/table">"row {at + 1} of edition {edition.number}"</a>"."</p>
+      if answer.terms is :going(day) {
+        <NoticeLine notice={:last_order(day)}/>
+        <p>
+          "The upcoming edition drops it. The closest zippers that both editions offer are below."
+        </p>
+      }
+    }
+    :coming(day) => {
+      <h2 class="warning"><Icon name={icons.circle_slash}/>"You can't order this one yet"</h2>
+      <NoticeLine notice={:available_from(day)}/>
+      <p>"Only the upcoming edition offers it. Here's what comes closest today."</p>
+    }
+    :unavailable => {
+      <h2 class="warning"><Icon name={icons.circle_slash}/>"We don't offer this one"</h2>
+      <p>"It isn't in edition {edition.number}. Here's what comes closest."</p>
+    }
   }
 }
 
@@ -88,14 +110,15 @@ view OrderCode(code: Str) {
   </div>
 }
 
-view Suggestions(edition: PublicEdition, wanted: Combination, on.pick: Combination) {
+view Suggestions(edition: PublicEdition, answer: Answer, on.pick: Combination) {
   var kept = List<Part>()
   live listing = edition.catalog
+  live wanted = answer.wanted
 
-  // A zipper that's on offer only needs suggestions that will outlast it.
-  live must_last = @listing.offers(wanted)
+  // A zipper that's going only needs suggestions that will outlast it.
+  live must_last = answer.terms is :going(_)
   live later = if @must_last { edition.upcoming?.catalog } else { none }
-  live found = closest(@listing, wanted, @kept, later: @later).sorted_by(it => {
+  live found = closest(@listing, @wanted, @kept, later: @later).sorted_by(it => {
     Part.all.map(part => @listing.choices.find_where(choice => choice.code == it.code(part)) else 0)
   })
 
@@ -125,11 +148,11 @@ view Suggestions(edition: PublicEdition, wanted: Combination, on.pick: Combinati
     </p>
   } else {
     <div class="ways">
-      for parts in ways_to_change(wanted, @found) key parts {
+      for parts in ways_to_change(@wanted, @found) key parts {
         <Way
           parts={parts}
           edition={edition}
-          found={@found.filter(it => changed_parts(wanted, it) == parts)}
+          found={@found.filter(it => changed_parts(@wanted, it) == parts)}
           on.pick={on.pick(value)}
         />
       }

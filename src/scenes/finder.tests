@@ -3,7 +3,7 @@ import server/scenarios { anonymous, becomes_true, wait }
 import ../account { joined }
 import ../draft { add_clash, add_ready }
 import ../main { play }
-import ../publishing { manager, publish_draft, with_sample_edition, with_small_edition }
+import ../publishing { manager, previewed, publish_draft, with_sample_edition, with_small_edition }
 import ./announcing { announce, Cast, standing_of, with_waterproof_going }
 import ./table { with_numbered_choices }
 
@@ -372,5 +372,31 @@ test "a choice of the upcoming edition is only named for a zipper that it offers
     check_code(tab, "M5-HV-AL-NI")
     expect verdict(tab)
       == "We don't offer this one | It isn't in edition 1. Here's what comes closest. | This edition has no tape with the code HV."
+  })
+}
+
+test "an open finder follows its zipper from edition to edition, and remembers what must be kept" {
+  play(() => {
+    mia = with_waterproof_going().mia
+    tab = anonymous().open_tab("/?teeth=C5&tape=WP&slider=AL&finish=NI")
+    expect tab.texts(css(".verdict h2, .verdict .notice")) == ["We can make this"]
+    announce(mia)
+    expect becomes_true(15s, () => tab.is_visible("Last order date: 31 March 2027 (UTC)"))
+    tab.click("Keep the tape")
+
+    _ = mia.send(Server.publishing.publish(previewed(mia), "", none, true))
+    expect becomes_true(15s, () => tab.is_visible("We don't offer this one"))
+    expect tab.is_visible("Nothing that we offer keeps the tape that you picked.")
+
+    mia.send(Server.draft.set_ready("WP", true))
+    announce(mia)
+    expect becomes_true(15s, () => tab.is_visible("Available from 1 April 2027 (UTC)"))
+    expect tab.is_checked("Keep the tape") and tab.count(css("output")) == 0
+
+    publish_draft(mia)
+    expect becomes_true(15s, () => tab.is_visible("We can make this"))
+    mia.send(Server.draft.set_ready("WP", false))
+    publish_draft(mia)
+    expect becomes_true(15s, () => tab.is_visible("We don't offer this one"))
   })
 }

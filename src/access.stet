@@ -1,5 +1,6 @@
-// Who may do what. Queries and mutations get their rows from these functions, and don't test the
-// user themselves.
+// Who may do what with the draft, the editions and buyers' lists. Their queries and mutations ask
+// these functions, and don't test the user themselves. Accounts are apart: people.stet tests the
+// caller's role, and `account.is_admin` tells the page which of its controls to offer.
 import calls
 import server/backend { User }
 import server/private_rows { Private }

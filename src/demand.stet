@@ -24,15 +24,17 @@ table outlook(is_offered: Bool, is_approved: Bool) -> Outlook {
 }
 
 export query wanted(user: User, db: State, now: Now) -> List<Wanted> {
-  (book, published) = (access.rulebook(db, user), db.table_in_force(now))
-  (names, in_force) = (book.names(), db.number_in_force(now))
+  (book, in_force) = (access.rulebook(db, user), db.table_in_force(now))
+  (names, number_in_force) = (book.names(), db.number_in_force(now))
   access.saver_counts(db, user).map(((combination, savers)) => {
     against = causes.against(book, names, combination)
     Wanted {
       order_code: combination.order_code(),
-      names: choices_of(db, now, in_force, combination).map(it => it.details.name).join(", "),
+      names: choices_of(db, now, number_in_force, combination)
+        .map(it => it.details.name)
+        .join(", "),
       savers,
-      outlook: outlook(published.offers(combination), against.is_empty()),
+      outlook: outlook(in_force.offers(combination), against.is_empty()),
       causes: against,
     }
   })

@@ -22,7 +22,8 @@ pub data PublicEdition {
   upcoming: Upcoming?,
 }
 
-pub data Summary {
+// A line in the list of editions.
+pub data ListedEdition {
   key number: Int,
   published_at: Moment,
   starts_on: time.Date,
@@ -96,15 +97,15 @@ export query latest(_user: User?, db: State, now: Now) -> PublicEdition? by anyo
   shown(db, now, number, try db.editions.get(number))
 }
 
-export query history(user: User?, db: State, now: Now) -> List<Summary> by anyone {
+export query history(user: User?, db: State, now: Now) -> List<ListedEdition> by anyone {
   // Only staff are told who published an edition.
-  claim if succeeds and any summary in result { summary.publisher is not none } {
+  claim if succeeds and any listed in result { listed.publisher is not none } {
     user is some(known) and known.role >= Role.staff.rank()
   }
 
   db.editions.all().reversed().map(row => {
     saved = row.value()
-    Summary {
+    ListedEdition {
       number: row.key(),
       published_at: saved.published_at,
       starts_on: start_date(db, row.key(), saved),

@@ -18,11 +18,12 @@ import ./typesetting { catalog_of, is_approved }
 
 pub type EditionNote = state.EditionNote
 
-pub data Dated { number: Int, starts_on: time.Date }
+// Which edition is upcoming, and when it starts.
+pub data UpcomingStart { number: Int, starts_on: time.Date }
 
 // All that a manager's decision rests on. `number` changes when an edition is published, `in_force`
 // when one starts, and `upcoming` when one is cancelled.
-pub data Proposal { number: Int, in_force: Int, upcoming: Dated?, catalog: Catalog }
+pub data Proposal { number: Int, in_force: Int, upcoming: UpcomingStart?, catalog: Catalog }
 
 fn proposal_of(db: State, now: Moment, take catalog: Catalog) -> Proposal {
   claim result.number == db.editions.size() + 1 and result.catalog == catalog
@@ -36,7 +37,7 @@ fn proposal_of(db: State, now: Moment, take catalog: Catalog) -> Proposal {
     number: db.editions.size() + 1,
     in_force: db.number_in_force(now),
     upcoming: db.upcoming(now)
-      .map(next => Dated { number: next.number, starts_on: next.starts_on }),
+      .map(next => UpcomingStart { number: next.number, starts_on: next.starts_on }),
     catalog,
   }
 }
@@ -58,10 +59,10 @@ pub data Preview {
   may_publish: Bool,
 }
 
-fn obstacle_to(proposed: Catalog, published: Catalog) -> Text? {
+fn obstacle_to(proposed: Catalog, in_force: Catalog) -> Text? {
   if proposed.rows.is_empty() {
     "The draft approves no combinations, so there's nothing to publish."
-  } else if proposed == published {
+  } else if proposed == in_force {
     "The published table is up to date with the draft."
   } else {
     none
@@ -69,7 +70,7 @@ fn obstacle_to(proposed: Catalog, published: Catalog) -> Text? {
 }
 
 // How many of the `lost` zippers have a last order date.
-fn count_dated(lost: Catalog, upcoming: Upcoming?) -> Int {
+fn count_dated_losses(lost: Catalog, upcoming: Upcoming?) -> Int {
   claim (result > 0)
     == (upcoming is some(next) and any c: Combination {
       times_offered(lost.rows, c) > 0 and times_offered(next.catalog.rows, c) == 0
@@ -79,14 +80,14 @@ fn count_dated(lost: Catalog, upcoming: Upcoming?) -> Int {
   lost.combinations().count(zipper => not next.catalog.offers(zipper))
 }
 
-// How often the table that buyers have now offers it.
-spec fn times_in_print(db: State, now: Moment, c: Combination) -> Int {
+// How often the table in force offers it.
+spec fn times_in_force(db: State, now: Moment, c: Combination) -> Int {
   times_offered(db.table_in_force(now).rows, c)
 }
 
 // Whether it has a last order date, and the draft drops it too.
 spec fn is_dated_loss(db: State, now: Moment, c: Combination) -> Bool {
-  times_in_print(db, now, c) > 0
+  times_in_force(db, now, c) > 0
     and db.upcoming(now) is some(next)
     and times_offered(next.catalog.rows, c) == 0
     and not is_approved(db.unguarded_draft(), c)
@@ -103,9 +104,9 @@ export query preview(user: User, db: State, now: Now) -> Preview {
   claim if succeeds {
     every c: Combination {
       times_offered(result.changes.gained.rows, c)
-          == once_if(is_approved(db.unguarded_draft(), c) and times_in_print(db, now, c) == 0)
+          == once_if(is_approved(db.unguarded_draft(), c) and times_in_force(db, now, c) == 0)
         and times_offered(result.changes.lost.rows, c)
-          == if is_approved(db.unguarded_draft(), c) { 0 } else { times_in_print(db, now, c) }
+          == if is_approved(db.unguarded_draft(), c) { 0 } else { times_in_force(db, now, c) }
     }
   }
 
@@ -114,18 +115,18 @@ export query preview(user: User, db: State, now: Now) -> Preview {
   }
 
   book = access.rulebook(db, user)
-  (published, proposed) = (db.table_in_force(now), catalog_of(book))
+  (in_force, proposed) = (db.table_in_force(now), catalog_of(book))
   left_out = book.entries.filter(entry => not proposed.choices.has(entry.choice))
-  difference = changes.between(published, proposed)
+  difference = changes.between(in_force, proposed)
   Preview {
     loss_causes: causes.tally(book, difference.lost.combinations()),
     saved_losses: access.saver_counts(db, user).count(it => difference.lost.offers(it.0)),
-    dated_losses: count_dated(difference.lost, db.upcoming(now)),
+    dated_losses: count_dated_losses(difference.lost, db.upcoming(now)),
     changes: difference,
     drafting: left_out.filter(entry => not entry.is_ready).map(entry => entry.choice),
     stranded: left_out.filter(entry => entry.is_ready).map(entry => entry.choice),
-    obstacle: obstacle_to(proposed, published),
-    is_up_to_date: proposed == published,
+    obstacle: obstacle_to(proposed, in_force),
+    is_up_to_date: proposed == in_force,
     may_publish: access.may_publish(user),
     proposal: proposal_of(db, now, proposed),
   }
@@ -197,7 +198,7 @@ fn check_start(starts_on: time.Date, now: Moment, proposal: Proposal, upcoming: 
 fn check_cuts_nothing_short(starts_on: time.Date?, lost: Catalog, upcoming: Upcoming?) {
   next = upcoming else return
   if not starts_sooner(starts_on, next.starts_on) { return }
-  count = count_dated(lost, upcoming)
+  count = count_dated_losses(lost, upcoming)
   if count > 0 {
     dates = count.with_noun("last order date", "last order dates")
     fail calls.invalid("That would cut short {dates}, which you have to confirm.")
@@ -222,10 +223,13 @@ export mutation publish(
   spec at = old tx.now
   spec table = catalog_of((old db).unguarded_draft())
   spec announced = (old db).upcoming(at)
+
+  // This doesn't use `max_days_ahead`, so that a slip there can't change the claim too.
+  spec in_365_days = at + 24h * 365
   spec is_date_allowed = starts_on is none
     or (starts_on is some(day)
       and (old db).editions.size() > 0
-      and at < day.start_of_day() <= at + 8_760h
+      and at < day.start_of_day() <= in_365_days
       and (announced?.starts_on != day or announced?.catalog != table))
   spec cuts_short = announced is some(next)
     and (starts_on is none
@@ -274,9 +278,9 @@ export mutation publish(
     every c: Combination {
       every later: Moment {
         if at <= later < next.starts_on.start_of_day()
-            and times_in_print(old db, at, c) > 0
+            and times_in_force(old db, at, c) > 0
             and times_offered(next.catalog.rows, c) == 0 {
-          times_in_print(db, later, c) > 0
+          times_in_force(db, later, c) > 0
         }
       }
     }

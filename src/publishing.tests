@@ -39,7 +39,7 @@ pub fn with_sample_edition() -> TestClient {
   mia
 }
 
-pub fn in_print() -> PublicEdition {
+pub fn edition_in_force() -> PublicEdition {
   anonymous().send(Server.editions.latest()) else panic("nothing is published")
 }
 
@@ -50,8 +50,8 @@ test "a visitor gets the published rows, through later drafting and a restart" {
     add_clash(mia, "C", "B")
     kill()
     start([])
-    expect in_print().number == 1
-    expect in_print().catalog.rows
+    expect edition_in_force().number == 1
+    expect edition_in_force().catalog.rows
       == [row_of("C", "P W", "A R", "B N"), row_of("M", "P", "A R", "B N")]
     expect combination_count(mia.send(Server.publishing.preview()).changes.lost.rows) == 4
   })
@@ -105,10 +105,10 @@ test "a preview is out of date once a choice is reworded or moved, or another ed
       }
     }
 
-    before = in_print()
+    before = edition_in_force()
     expect mia.send(Server.publishing.publish(seen, "")) fails e
       and e.message.ends_with("Look over the preview again.")
-    expect in_print() == before
+    expect edition_in_force() == before
     expect mia.send(Server.publishing.publish(previewed(mia), "")) == before.number + 1
   })
 }
@@ -121,7 +121,7 @@ test "work on a choice that's still being drafted doesn't hold up publishing, or
     mia.send(Server.draft.add_choice(:tape, :red, "X", "Secret", ""))
     add_clash(mia, "X", "M")
     _ = mia.send(Server.publishing.publish(seen, ""))
-    expect in_print().catalog.choices.map(choice => choice.code).join("") == "CMPWARNB"
+    expect edition_in_force().catalog.choices.map(choice => choice.code).join("") == "CMPWARNB"
   })
 }
 
@@ -143,7 +143,7 @@ test "of three managers who publish at once, one does, and the others are told" 
     simulate(only: [], () => {
       replies = tasks.map_index(3, i => managers[i].post_call(call))
       expect replies.count(reply => reply.contains("Someone has published")) == 2
-      expect in_print().number == 1
+      expect edition_in_force().number == 1
     })
   })
 }
@@ -161,7 +161,7 @@ test "a clash that's added during a publish either stops it, or waits for the ne
 
       expect replies[1].status() == 200
       if replies[0].status() == 200 {
-        expect in_print().catalog == seen.value.catalog
+        expect edition_in_force().catalog == seen.value.catalog
         expect mia.send(Server.publishing.totals()).lost == 4
       } else {
         expect replies[0].contains("The draft has changed")
@@ -179,6 +179,7 @@ test "an edition is published once, even if the server crashes or its disk fails
     same_call = mia.with_header("idempotency-key", "first-edition")
     _ = simulate(() => same_call.post_call(call))
     expect same_call.send(call) == 1
-    expect in_print().number == 1 and combination_count(in_print().catalog.rows) == 12
+    expect edition_in_force().number == 1
+      and combination_count(edition_in_force().catalog.rows) == 12
   })
 }

@@ -53,11 +53,11 @@ fn offered_in(db: State, now: Moment, number: Int, combination: Combination) -> 
 }
 
 // Only a zipper that was a wish when it was saved, and still is, needs the editions in between.
-fn standing(db: State, now: Moment, in_force: Int, saved: SavedZipper) -> Standing {
-  proved require in_force == db.number_in_force(now)
+fn standing(db: State, now: Moment, number_in_force: Int, saved: SavedZipper) -> Standing {
+  proved require number_in_force == db.number_in_force(now)
   claim stands(db, now, saved, result)
 
-  if offered_in(db, now, in_force, saved.combination) {
+  if offered_in(db, now, number_in_force, saved.combination) {
     return if offered_in(db, now, saved.edition, saved.combination) {
       :available
     } else {
@@ -65,7 +65,7 @@ fn standing(db: State, now: Moment, in_force: Int, saved: SavedZipper) -> Standi
     }
   }
 
-  for number in saved.edition..in_force {
+  for number in saved.edition..number_in_force {
     if offered_in(db, now, number, saved.combination) { return :withdrawn }
   }
 
@@ -74,8 +74,8 @@ fn standing(db: State, now: Moment, in_force: Int, saved: SavedZipper) -> Standi
 
 // A choice is described as it was in the last edition in force that had it. One that has never been
 // in force is described as it was last published.
-fn last_described(db: State, now: Moment, in_force: Int, part: Part, code: Code) -> Choice {
-  for row in db.editions.all_with_key(it => it.code, code).through(in_force).reversed() {
+fn last_described(db: State, now: Moment, number_in_force: Int, part: Part, code: Code) -> Choice {
+  for row in db.editions.all_with_key(it => it.code, code).through(number_in_force).reversed() {
     if db.stage(row.key(), now) is not :started { continue }
     if row.read(edition => edition.catalog.choice(part, code)) is some(choice) { return choice }
   }
@@ -88,24 +88,29 @@ fn last_described(db: State, now: Moment, in_force: Int, part: Part, code: Code)
 }
 
 // Staff's view of buyers' lists uses this too, so that both have the same names.
-pub fn choices_of(db: State, now: Moment, in_force: Int, zipper: Combination) -> List<Choice> {
-  Part.all.map(part => last_described(db, now, in_force, part, zipper.code(part)))
+pub fn choices_of(
+  db: State,
+  now: Moment,
+  number_in_force: Int,
+  zipper: Combination,
+) -> List<Choice> {
+  Part.all.map(part => last_described(db, now, number_in_force, part, zipper.code(part)))
 }
 
 fn listed(
   db: State,
   now: Moment,
-  in_force: Int,
+  number_in_force: Int,
   upcoming: Upcoming?,
   saved: SavedZipper,
 ) -> Listed {
-  proved require in_force == db.number_in_force(now)
+  proved require number_in_force == db.number_in_force(now)
 
-  stands_as = standing(db, now, in_force, saved)
+  stands_as = standing(db, now, number_in_force, saved)
   terms = terms_for(saved.combination, stands_as is :available | :newly_available, upcoming)
   Listed {
     combination: saved.combination,
-    choices: choices_of(db, now, in_force, saved.combination),
+    choices: choices_of(db, now, number_in_force, saved.combination),
     label: saved.label,
     standing: stands_as,
     notice: terms.notice(),
@@ -130,10 +135,10 @@ export query mine(user: User, db: State, now: Now) -> List<Listed> {
     }
   }
 
-  (in_force, upcoming) = (db.number_in_force(now), db.upcoming(now))
+  (number_in_force, upcoming) = (db.number_in_force(now), db.upcoming(now))
   access.shortlist(db, user).zippers
     .reversed()
-    .map(saved => listed(db, now, in_force, upcoming, saved))
+    .map(saved => listed(db, now, number_in_force, upcoming, saved))
 }
 
 // A zipper that isn't offered can be saved too, which tells the plant that someone wants it.
@@ -163,8 +168,8 @@ export mutation save(user: User, edit db: State, now: Now, combination: Combinat
     fail calls.invalid("You can save up to {max_saved} zippers. Remove one first.")
   }
 
-  published = db.table_in_force(now)
-  has_other_choice = Part.all.any(part => published.choice(part, combination.code(part)) is none)
+  in_force = db.table_in_force(now)
+  has_other_choice = Part.all.any(part => in_force.choice(part, combination.code(part)) is none)
   if has_other_choice and db.upcoming(now)?.catalog.offers(combination) != true {
     fail calls.invalid("One of those choices isn't in the edition in force.")
   }

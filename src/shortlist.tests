@@ -81,7 +81,7 @@ test "a list holds a hundred zippers" {
     (mia, bo) = (manager(), joined("bo"))
     mia.send(Server.draft.load_sample())
     publish_draft(mia)
-    offered = publishing.in_print().catalog.combinations()
+    offered = publishing.edition_in_force().catalog.combinations()
     for combination in offered[..100] { bo.send(Server.shortlist.save(combination)) }
     expect bo.send(Server.shortlist.save(offered[100])) fails e and e.message.contains("up to 100")
   })

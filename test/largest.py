@@ -88,16 +88,16 @@ def dated_on_list():
     return {tuple(it["combination"][part] for part in LOOKS) for it in call("shortlist/mine") if it.get("notice")}
 
 
-def check_announcing(clashes, published, saved, rng):
+def check_announcing(clashes, in_force, saved, rng):
     chosen = set(rng.sample(PAIRS, 130))
     set_clashes(clashes - chosen, False)
     set_clashes(chosen - clashes, True)
     coming = approved(chosen)
     announce(30)
-    in_force = call("editions/latest")
-    assert offered(in_force["catalog"]) == sorted(published)
-    assert offered(in_force["upcoming"]["catalog"]) == sorted(coming)
-    assert call("publishing/preview")["dated_losses"] == len(published - coming)
+    edition = call("editions/latest")
+    assert offered(edition["catalog"]) == sorted(in_force)
+    assert offered(edition["upcoming"]["catalog"]) == sorted(coming)
+    assert call("publishing/preview")["dated_losses"] == len(in_force - coming)
     assert dated_on_list() == saved - coming
     call("publishing/cancel", number=announce(60))
     assert dated_on_list() == set()
@@ -130,18 +130,18 @@ def check_a_long_history():
 
 def check():
     enter_largest_range()
-    clashes, published, rng = set(), set(), random.Random(1)
+    clashes, in_force, rng = set(), set(), random.Random(1)
     for count in [0, 130, 170]:
         chosen = set(rng.sample(PAIRS, count))
         set_clashes(clashes - chosen, False)
         set_clashes(chosen - clashes, True)
-        publish_and_compare(published, approved(chosen))
-        clashes, published = chosen, approved(chosen)
+        publish_and_compare(in_force, approved(chosen))
+        clashes, in_force = chosen, approved(chosen)
 
-    saved = rng.sample(sorted(published), 100)
+    saved = rng.sample(sorted(in_force), 100)
     for combination in saved:
         call("shortlist/save", combination=dict(zip(LOOKS, combination)))
-    check_announcing(clashes, published, set(saved), rng)
+    check_announcing(clashes, in_force, set(saved), rng)
     check_a_long_history()
     check_restoring_everything()
 

@@ -23,28 +23,28 @@ view EditionsScreen() at "/editions" in Shell {
       </hgroup>
     </header>
     <ol class="list">
-      for summary in @history { <EditionRow summary={summary}/> }
+      for listed in @history { <EditionRow listed={listed}/> }
     </ol>
   }
 }
 
-view EditionRow(summary: editions.Summary) {
+view EditionRow(listed: editions.ListedEdition) {
   <li>
     <div>
-      <h2><a href="/editions/{summary.number}">"Edition {summary.number}"</a></h2>
-      <p><StatusLine status={summary.status} starts_on={summary.starts_on}/></p>
-      if not summary.note.is_blank() { <p class="note">{summary.note}</p> }
+      <h2><a href="/editions/{listed.number}">"Edition {listed.number}"</a></h2>
+      <p><StatusLine status={listed.status} starts_on={listed.starts_on}/></p>
+      if not listed.note.is_blank() { <p class="note">{listed.note}</p> }
       <small>
-        "{summary.zipper_count.with_noun("zipper", "zippers")} · published {moment_text(summary.published_at)}"
-        if summary.publisher is some(name) { " · by {name}" }
+        "{listed.zipper_count.with_noun("zipper", "zippers")} · published {moment_text(listed.published_at)}"
+        if listed.publisher is some(name) { " · by {name}" }
       </small>
-      if summary.may_cancel { <p><CancelButton number={summary.number}/></p> }
+      if listed.may_cancel { <p><CancelButton number={listed.number}/></p> }
     </div>
-    if summary.gained > 0 {
-      <span class="badge success">"{summary.gained.with_commas()} gained"</span>
+    if listed.gained > 0 {
+      <span class="badge success">"{listed.gained.with_commas()} gained"</span>
     }
-    if summary.lost > 0 {
-      <span class="badge danger">"{summary.lost.with_commas()} lost"</span>
+    if listed.lost > 0 {
+      <span class="badge danger">"{listed.lost.with_commas()} lost"</span>
     }
   </li>
 }

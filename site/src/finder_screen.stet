@@ -34,7 +34,7 @@ view FinderScreen(
   edit slider: Text = "",
   edit finish: Text = "",
 ) at "/" in Shell {
-  live latest = await Server.editions.latest()
+  live in_force = await Server.editions.latest()
   live viewer = await Server.account.viewer()
   live picked = Picks {
     teeth: Code.of(@teeth),
@@ -51,7 +51,7 @@ view FinderScreen(
   }
 
   <title>"Find a zipper"</title>
-  if @latest is some(edition) {
+  if @in_force is some(edition) {
     answer = answer_for(edition, @picked)
     chosen = chosen_in(edition, @picked, answer)
     <header>

@@ -7,7 +7,7 @@ import widgets/toasts
 import ../../share/catalog { combination_count }
 import ../../share/dates { day_text, starts_sooner }
 import ../../src/causes { Tally }
-import ../../src/publishing { Dated, EditionNote, Preview }
+import ../../src/publishing { EditionNote, Preview, UpcomingStart }
 import ./cancel_button { CancelButton }
 import ./changes_view { ChangesView, ChoiceList, zippers_in }
 import ./draft_layout { DraftLayout }
@@ -83,7 +83,7 @@ view LossCauses(tallies: List<Tally>) {
 
 fn last_order_dates(count: Int) -> Text { count.with_noun("last order date", "last order dates") }
 
-view UpcomingNotice(next: Dated, preview: Preview) {
+view UpcomingNotice(next: UpcomingStart, preview: Preview) {
   <div class="alert warning upcoming">
     <p>
       <a href="/editions/{next.number}">"Edition {next.number}"</a>

@@ -9,10 +9,10 @@ import ./layout { Shell }
 import ./rows_table { Named, RowsTable }
 
 view TableScreen() at "/table" in Shell {
-  live latest = await Server.editions.latest()
+  live in_force = await Server.editions.latest()
 
   <title>"Ordering table"</title>
-  if @latest is some(edition) { <Sheet edition={edition}/> } else { <NothingPublished/> }
+  if @in_force is some(edition) { <Sheet edition={edition}/> } else { <NothingPublished/> }
 }
 
 pub view NothingPublished(children: view()) {

@@ -8,7 +8,7 @@ import ../account { joined, signed_in }
 import ../draft { add_clash, delete_choices, enter_small_range, staff_member }
 import ../editions
 import ../main { play }
-import ../publishing { in_print, manager, previewed, publish_draft, with_sample_edition }
+import ../publishing { edition_in_force, manager, previewed, publish_draft, with_sample_edition }
 import ../shortlist { buyer_of_a_parka, save_zippers, Standing, zipper }
 
 with scenarios
@@ -43,7 +43,7 @@ pub fn standing_of(buyer: TestClient, order_code: Str) -> Standing? {
 }
 
 fn in_force() -> (Int, Int) {
-  (in_print().number, combination_count(in_print().catalog.rows))
+  (edition_in_force().number, combination_count(edition_in_force().catalog.rows))
 }
 
 test "a start date is from tomorrow to 365 days ahead, and only a manager gives one" {
@@ -84,7 +84,7 @@ test "an edition starts at midnight, even if the server is down, and that outdat
     kill()
     wait(2m)
     start([])
-    expect in_force() == (2, 192) and in_print().catalog.offers(zipper("C5-RD-AL-GM"))
+    expect in_force() == (2, 192) and edition_in_force().catalog.offers(zipper("C5-RD-AL-GM"))
     expect standing_of(bo, "C5-WP-AL-NI") == :withdrawn
     expect mia.send(Server.publishing.publish(seen, "", none, true)) fails e
       and e.message.starts_with("An edition has started")
@@ -216,7 +216,7 @@ test "a cancelling at midnight either keeps the edition from starting, or is ref
     simulate(only: [], () => {
       is_cancelled = mia.post_call(Server.publishing.cancel(2)).status() == 200
       wait(1m)
-      expect in_print().number == if is_cancelled { 1 } else { 2 }
+      expect edition_in_force().number == if is_cancelled { 1 } else { 2 }
     })
   })
 }

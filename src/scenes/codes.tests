@@ -9,7 +9,7 @@ import ../draft {
   listed_choice, staff_member,
 }
 import ../main { play }
-import ../publishing { in_print, publish_draft, with_sample_edition, with_small_edition }
+import ../publishing { edition_in_force, publish_draft, with_sample_edition, with_small_edition }
 import ../shortlist { buyer_of_a_parka }
 
 with scenarios, test_tabs
@@ -31,7 +31,7 @@ test "a deleted choice's code can't go to another, so a withdrawn zipper stays w
     delete_choices(mia, ["WP"])
     expect_kept_for_waterproof(mia, :white)
     publish_draft(mia)
-    expect combination_count(in_print().catalog.rows) == 160
+    expect combination_count(edition_in_force().catalog.rows) == 160
 
     kill()
     start([])

@@ -5,7 +5,7 @@ import ../../share/choices { Part }
 import ../../share/clashes { Pair }
 import ../draft { add_clash, add_ready, change_details, delete_choices, look_for }
 import ../main { play }
-import ../publishing { in_print, publish_draft, with_sample_edition, with_small_edition }
+import ../publishing { edition_in_force, publish_draft, with_sample_edition, with_small_edition }
 import ./announcing { announce }
 
 with scenarios, test_tabs
@@ -211,12 +211,12 @@ test "no line reads as something on offer, or tells of the draft, whoever else h
     mia = with_namesake(namesake, part)
     if is_deleted { delete_choices(mia, ["W"]) } else { add_clash(mia, "W", "R") }
     publish_draft(mia)
-    lines = changes_in(in_print().number).texts(css(".loss-summary li > :first-child"))
+    lines = changes_in(edition_in_force().number).texts(css(".loss-summary li > :first-child"))
 
     // A buyer who looks a line's codes up in the table finds no zipper that has them.
     for line in lines {
       codes = line.words().list().filter(word => word.size == 1)
-      expect not in_print().catalog.combinations().any(zipper => {
+      expect not edition_in_force().catalog.combinations().any(zipper => {
         codes.all(code => Part.all.any(it => zipper.code(it) == code))
       })
     }

@@ -12,7 +12,7 @@ import ../demand
 import ../draft { delete_choices }
 import ../editions { Status }
 import ../main { play }
-import ../publishing { in_print, previewed, with_small_edition }
+import ../publishing { edition_in_force, previewed, with_small_edition }
 import ../shortlist { Standing, zipper }
 import ./announcing { date }
 import ./mail { mail_to }
@@ -89,7 +89,7 @@ fn Model.number_in_force(self) -> Int {
 }
 
 fn Model.in_force(self) -> Issue { @editions[@number_in_force() - 1] }
-fn Model.latest(self) -> List<Text> { @in_force().offered }
+fn Model.on_offer(self) -> List<Text> { @in_force().offered }
 
 fn Model.upcoming(self) -> Issue? {
   @editions.first_where(issue => not issue.is_cancelled and issue.start_day > @today)
@@ -113,18 +113,18 @@ fn Model.cancel_upcoming(edit self) {
 
 fn Model.last_order_day(self, code: Text) -> Int? {
   next = try @upcoming()
-  if @latest().has(code) and not next.offered.has(code) { next.start_day - 1 } else { none }
+  if @on_offer().has(code) and not next.offered.has(code) { next.start_day - 1 } else { none }
 }
 
 fn Model.notice(self, code: Text) -> Notice? {
   if @last_order_day(code) is some(day) { return :last_order(date_of(day)) }
   next = try @upcoming()
-  if @latest().has(code) or not next.offered.has(code) { return none }
+  if @on_offer().has(code) or not next.offered.has(code) { return none }
   :available_from(date_of(next.start_day))
 }
 
 fn Model.standing(self, code: Text, saved_in: Int) -> Standing {
-  if @latest().has(code) {
+  if @on_offer().has(code) {
     return if @editions[saved_in - 1].offered.has(code) { :available } else { :newly_available }
   }
 
@@ -136,8 +136,8 @@ fn Model.standing(self, code: Text, saved_in: Int) -> Standing {
 fn Model.publish(edit self, plan: Start) -> Bool {
   start_day = @today + (plan.days_ahead else 0)
   issue = Issue { offered: @approved(), order: @printed_order(), start_day }
-  is_new = (issue.offered, issue.order) != (@latest(), @in_force().order)
-  cuts_short = only_in(@latest(), issue.offered)
+  is_new = (issue.offered, issue.order) != (@on_offer(), @in_force().order)
+  cuts_short = only_in(@on_offer(), issue.offered)
     .any(code => { @last_order_day(code) is some(day) and start_day <= day })
 
   if issue.offered.is_empty() or not is_new or plan.days_ahead == 0 { return false }
@@ -150,13 +150,13 @@ fn Model.publish(edit self, plan: Start) -> Bool {
 // The mail that publishing or cancelling should send.
 fn mail_for(before: Model, after: Model) -> List<Text> {
   lines = after.saved.filter_map(((code, _)) => {
-    if before.latest().has(code) and not after.latest().has(code) {
+    if before.on_offer().has(code) and not after.on_offer().has(code) {
       return "{code} | It has been withdrawn, and can no longer be ordered."
     }
 
     if before.notice(code) is some(:available_from(_))
         and before.notice(code) != after.notice(code) {
-      if after.latest().has(code) { return "{code} | It can be ordered now." }
+      if after.on_offer().has(code) { return "{code} | It can be ordered now." }
       some(:available_from(moved)) =
         after.notice(code) else return "{code} | It's no longer coming."
       return "{code} | It will be available from {day_text(moved)} (UTC)."
@@ -182,8 +182,8 @@ fn listed(listing: Catalog) -> List<Text> {
 fn only_in(these: [Text], others: [Text]) -> List<Text> { these.filter(it => not others.has(it)) }
 
 fn expect_staff_see(model: Model, mia: TestClient) {
-  (approved, latest) = (model.approved(), model.latest())
-  (gained, lost) = (only_in(approved, latest), only_in(latest, approved))
+  (approved, on_offer) = (model.approved(), model.on_offer())
+  (gained, lost) = (only_in(approved, on_offer), only_in(on_offer, approved))
   shown = mia.send(Server.publishing.preview())
   expect listed(shown.proposal.catalog) == approved
   expect (listed(shown.changes.gained), listed(shown.changes.lost)) == (gained, lost)
@@ -203,15 +203,15 @@ fn expect_staff_see(model: Model, mia: TestClient) {
   wanted = mia.send(Server.demand.wanted())
   expect wanted.map(it => it.order_code) == model.saved.map(it => it.0).sorted()
   for it in wanted {
-    expect (it.outlook is :lost | :still_offered) == latest.has(it.order_code)
+    expect (it.outlook is :lost | :still_offered) == on_offer.has(it.order_code)
     expect (it.outlook is :gained | :still_offered) == approved.has(it.order_code)
   }
 }
 
 fn expect_buyers_see(model: Model, bo: TestClient) {
-  expect in_print().number == model.number_in_force()
-    and listed(in_print().catalog) == model.latest()
-  expect in_print().upcoming.map(next => (next.starts_on, listed(next.catalog)))
+  expect edition_in_force().number == model.number_in_force()
+    and listed(edition_in_force().catalog) == model.on_offer()
+  expect edition_in_force().upcoming.map(next => (next.starts_on, listed(next.catalog)))
     == model.upcoming().map(next => (date_of(next.start_day), next.offered))
   expect anonymous().send(Server.editions.history()).reversed().map(it => it.status)
     == model.statuses()
@@ -224,21 +224,21 @@ fn expect_buyers_see(model: Model, bo: TestClient) {
 }
 
 fn expect_history(model: Model) {
-  summaries = anonymous().send(Server.editions.history()).reversed()
-  expect summaries.size == model.editions.size
+  lines = anonymous().send(Server.editions.history()).reversed()
+  expect lines.size == model.editions.size
   var earlier = List<Text>()
   for at, Issue { offered, start_day, is_cancelled, .. } in model.editions {
     (gained, lost) = (only_in(offered, earlier), only_in(earlier, offered))
-    (record, summary) = (anonymous().send(Server.editions.numbered(at + 1)), summaries[at])
+    (record, line) = (anonymous().send(Server.editions.numbered(at + 1)), lines[at])
     expect listed(record.edition.catalog) == offered
     expect (listed(record.changes.gained), listed(record.changes.lost)) == (gained, lost)
     expect losses.summary(record.changes.lost, record.edition.catalog)
         .map(loss => (codes_of(loss.gone), loss.count))
         .sorted()
       == plain_summary(earlier, offered).sorted()
-    expect (summary.number, summary.zipper_count) == (at + 1, offered.size)
-    expect (summary.gained, summary.lost) == (gained.size, lost.size)
-    expect summary.starts_on == date_of(start_day) and record.edition.starts_on == summary.starts_on
+    expect (line.number, line.zipper_count) == (at + 1, offered.size)
+    expect (line.gained, line.lost) == (gained.size, lost.size)
+    expect line.starts_on == date_of(start_day) and record.edition.starts_on == line.starts_on
     if not is_cancelled { earlier = offered }
   }
 }
@@ -312,7 +312,7 @@ fn follow(actions: [Action]) {
       :save(number) => {
         code = order_code(Int(number) % 16)
         is_saved = model.saved.any(it => it.0 == code)
-        is_known = code.split('-').list().all(word => model.latest().any(it => it.contains(word)))
+        is_known = code.split('-').list().all(word => model.on_offer().any(it => it.contains(word)))
           or model.upcoming()?.offered.has(code) == true
         reply = bo.post_call(Server.shortlist.save(zipper(code)))
         expect (reply.status() == 200) == (is_saved or is_known) and reply.status() < 500

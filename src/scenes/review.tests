@@ -6,7 +6,7 @@ import ../../share/clashes { Pair }
 import ../draft { add_clash, add_ready, enter_small_range, staff_member }
 import ../editions { Status }
 import ../main { play }
-import ../publishing { in_print, manager, with_small_edition }
+import ../publishing { edition_in_force, manager, with_small_edition }
 import ./announcing { announce, wait_until, with_waterproof_going }
 import ./table { rows_shown }
 
@@ -68,17 +68,17 @@ test "a change that comes while the manager is confirming stops the publication"
     wait(each(0s, 10s))
     tab.click("Publish")
     expect tab.has_text(css("body"), "changed since")
-    expect in_print().number == 1
+    expect edition_in_force().number == 1
 
     expect tab.texts(css(".change h2")) == ["6 zippers lost"]
     tab.click("Publish edition 2")
     tab.click("Publish")
-    expect in_print().number == 2
+    expect edition_in_force().number == 2
   })
 }
 
 fn statuses() -> List<Status> {
-  anonymous().send(Server.editions.history()).reversed().map(summary => summary.status)
+  anonymous().send(Server.editions.history()).reversed().map(listed => listed.status)
 }
 
 test "a manager gives a start date, and is told if it's out of range" {

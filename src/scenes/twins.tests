@@ -10,7 +10,7 @@ import ../../share/choices { Details }
 import ../changes
 import ../draft { add_clash, change_details, codes_in_draft, delete_choices, listed_choice }
 import ../main { play }
-import ../publishing { in_print, manager, publish_draft }
+import ../publishing { edition_in_force, manager, publish_draft }
 import ../rulebook { new_choice, Entry, Rulebook }
 import ../sample
 import ../state { Edition, plant }
@@ -66,8 +66,9 @@ fn with_twins() -> TestClient {
 test "saved twins open unchanged, and one can be renamed or deleted" {
   play(() => {
     mia = with_twins()
-    expect in_print().number == 2 and combination_count(in_print().catalog.rows) == 225
-    expect in_print().catalog.choice(:tape, "R2")?.details.name == "Red  polyester"
+    expect edition_in_force().number == 2
+      and combination_count(edition_in_force().catalog.rows) == 225
+    expect edition_in_force().catalog.choice(:tape, "R2")?.details.name == "Red  polyester"
     expect listed_choice(mia, "R2").entry.choice.details.name == "Red  polyester"
     expect mia.send(Server.publishing.preview()).is_up_to_date
 
@@ -80,7 +81,7 @@ test "saved twins open unchanged, and one can be renamed or deleted" {
     }
 
     publish_draft(mia)
-    expect in_print().number == 3
+    expect edition_in_force().number == 3
   })
 }
 

@@ -26,9 +26,3 @@ pub fn Names.among(listed: [Choice], beside: [Choice] = []) -> Names {
 pub fn Names.of(self, code: Code) -> Text {
   @by_code.get(code) else panic("only the listed choices are named")
 }
-
-// Gives "A", "A or B" or "A, B or C".
-pub fn joined_by(word: Str, names: [Text]) -> Text {
-  if names.size < 2 { return names.join("") }
-  "{names[..names.size - 1].join(", ")} {word} {names[names.size - 1]}"
-}

@@ -55,9 +55,21 @@ pub view ChoiceList(label: Str, listed: List<Choice>) {
   }
 }
 
-// Whether the names or the descriptions still differ once they're both tidied in this way.
-fn differ(a: Details, b: Details, tidy: fn(Str) -> Text) -> Bool {
-  tidy(a.name) != tidy(b.name) or tidy(a.description) != tidy(b.description)
+// A reader can't see how words are spaced, or how an accent is typed, so those are told in words.
+type TextChange = visible | unseen(is_respaced: Bool, is_reaccented: Bool)
+
+fn text_change(before: Details, after: Details) -> TextChange {
+  if differ(before, after, words => unicode.nfc(single_spaced(words))) { return :visible }
+
+  // Only those two can differ now, so whatever is left once one is evened out must be the other.
+  differs_apart_from_accents = differ(before, after, unicode.nfc)
+  differs_apart_from_spacing = differ(before, after, single_spaced)
+  :unseen(is_respaced: differs_apart_from_accents, is_reaccented: differs_apart_from_spacing)
+}
+
+// Whether the names or the descriptions still differ once they're both evened out in this way.
+fn differ(a: Details, b: Details, even_out: fn(Str) -> Text) -> Bool {
+  even_out(a.name) != even_out(b.name) or even_out(a.description) != even_out(b.description)
 }
 
 view Reworded(change: Rewording) {
@@ -66,18 +78,16 @@ view Reworded(change: Rewording) {
 
   <dt>"Edited"</dt>
   <dd aria-label="Edited">
-    // A reader can't see how words are spaced, or how an accent is typed.
-    if differ(@before, @after, words => unicode.nfc(single_spaced(words))) {
-      <Described choice={change.before}/>
-      <span class="muted">" becomes "</span>
-      <Described choice={change.after}/>
-    } else {
-      <Named choice={change.after}/>
-      if differ(@before, @after, unicode.nfc) {
-        <span>" The spacing of its words has changed."</span>
+    match text_change(@before, @after) {
+      :visible => {
+        <Described choice={change.before}/>
+        <span class="muted">" becomes "</span>
+        <Described choice={change.after}/>
       }
-      if differ(@before, @after, single_spaced) {
-        <span>" An accent is typed in another way."</span>
+      :unseen(is_respaced, is_reaccented) => {
+        <Named choice={change.after}/>
+        if is_respaced { <span>" The spacing of its words has changed."</span> }
+        if is_reaccented { <span>" An accent is typed in another way."</span> }
       }
     }
     if @before.look != @after.look {

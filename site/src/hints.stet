@@ -1,8 +1,9 @@
 // Tells a buyer what a choice doesn't go with, as far as the published rows show.
 import ../../share/catalog { Catalog }
 import ../../share/choices { Choice }
-import ../../share/naming { joined_by, Names }
+import ../../share/naming { Names }
 import ../../share/picks { Picks }
+import ./wording { joined_by }
 
 pub type Hint = not_with(List<Choice>) | not_with_the_rest
 

@@ -3,13 +3,13 @@ import icons { Icon }
 import widgets/toasts
 import ../../share/alternatives { changed_parts, closest }
 import ../../share/choices { Choice, Part }
-import ../../share/naming { joined_by }
 import ../../share/offer { Terms, terms_for }
 import ../../share/picks { Picks }
 import ../../share/rows { Combination }
 import ../../src/editions { PublicEdition }
 import ./notice_line { NoticeLine }
 import ./rows_table { Named }
+import ./wording { joined_by }
 
 // Gives "the teeth", or "the teeth, tape and slider".
 fn the_parts(parts: [Part]) -> Text { "the {joined_by("and", parts.map(part => Text(part.name)))}" }

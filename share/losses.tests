@@ -1,10 +1,11 @@
 import calls
 import random
 import ../src/changes
-import ../src/condensing { random_rules }
 import ../src/rulebook { Rulebook }
 import ../src/sample
-import ../src/typesetting { book_of, catalog_of }
+import ../src/testing/plain_losses { codes_in_line, plain_summary, split_order_code }
+import ../src/testing/values { book_of, order_codes, random_rules }
+import ../src/typesetting { catalog_of }
 import ./choices { Details }
 import ./clashes { Pair }
 
@@ -64,31 +65,6 @@ test "a code that has moved to another part has gone from its own" {
   expect lines == [("Waterproof", 21)]
 }
 
-fn codes_in(order_code: Str) -> List<Text> { order_code.split('-').list().map(code => Text(code)) }
-
-// Goes through two lists of order codes, and gives the codes of each line, with its count.
-pub fn plain_summary(earlier: [Text], later: [Text]) -> List<(List<Text>, Int)> {
-  offered = later.map(it => codes_in(it))
-  var counts = Map<List<Text>, Int>()
-  for zipper in earlier.filter(it => not later.has(it)).map(it => codes_in(it)) {
-    kept = zipper.filter(code => offered.any(it => it.has(code)))
-    for code in zipper {
-      if not kept.has(code) { counts.get_or_insert([code], 0) += 1 }
-    }
-
-    for at, one in kept {
-      for other in kept[at + 1..] {
-        if offered.any(it => it.has(one) and it.has(other)) { continue }
-        counts.get_or_insert([one, other], 0) += 1
-      }
-    }
-  }
-
-  counts.map((codes, count) => (codes, count))
-}
-
-pub fn codes_of(gone: Gone) -> List<Text> { gone.choices().map(choice => Text(choice.code)) }
-
 fn random_catalog(seed: u64) -> Catalog {
   (whole, clashes) = random_rules(3, 15, seed)
   var book = book_of(whole, clashes), rng = random.new(seed)
@@ -96,15 +72,13 @@ fn random_catalog(seed: u64) -> Catalog {
   catalog_of(book)
 }
 
-fn order_codes(listing: Catalog) -> List<Text> { listing.combinations().map(c => c.order_code()) }
-
 test "a summary is what looking through two lists of zippers finds" (first: u64, second: u64) {
   (before, after) = (random_catalog(first), random_catalog(second))
   lost = changes.between(before, after).lost
-  lines = summary(lost, after).map(loss => (codes_of(loss.gone), loss.count))
+  lines = summary(lost, after).map(loss => (codes_in_line(loss.gone), loss.count))
   expect lines.sorted() == plain_summary(order_codes(before), order_codes(after)).sorted()
   expect lines.map(it => it.1) == lines.map(it => it.1).sorted().reversed()
-  for zipper in order_codes(lost).map(it => codes_in(it)) {
+  for zipper in order_codes(lost).map(it => split_order_code(it)) {
     expect lines.any(((codes, _)) => codes.all(code => zipper.has(code)))
   }
 }

@@ -10,7 +10,8 @@ import ./main { play }
 import ./people { invited }
 import ./publishing { previewed, publish_draft, with_small_edition }
 import ./scenes/announcing { announce }
-import ./shortlist { save_zippers, zipper }
+import ./shortlist { save_zippers }
+import ./testing/values { zipper }
 
 // This fails if a user can see or change what's another's, or use what's only for staff. It finds
 // each export by itself.

@@ -1,8 +1,8 @@
 import random
 import ../share/choices { ChoiceName }
 import ./sample
-import ./typesetting { book_of, catalog_of }
-import ./condensing
+import ./testing/values { book_of, random_rules, row_of }
+import ./typesetting { catalog_of }
 
 test "each thing that's against a combination is named" {
   var book = sample.rulebook()
@@ -20,7 +20,7 @@ test "each thing that's against a combination is named" {
 
 test "a combination has a cause against it just when the table leaves it out" {
   book = sample.rulebook()
-  everything = condensing.row_of("C5 V5 M5 H3", "BK CT WP HV", "AL TD TW", "NI AB EN BK")
+  everything = row_of("C5 V5 M5 H3", "BK CT WP HV", "AL TD TW", "NI AB EN BK")
   listing = catalog_of(book)
   for combination in everything.combinations() {
     expect against(book, book.names(), combination).is_empty() == listing.offers(combination)
@@ -44,7 +44,7 @@ fn with_confusing_names(take book: Rulebook, seed: u64) -> Rulebook {
 }
 
 test "each clash and unready choice has a count of its own, whatever the names are" (seed: u64) {
-  (whole, clashes) = condensing.random_rules(2, 50, seed)
+  (whole, clashes) = random_rules(2, 50, seed)
   book = with_confusing_names(book_of(whole, clashes), seed)
   zippers = whole.combinations().map(c => Part.all.map(part => c.code(part)))
   by_clash =

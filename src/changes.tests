@@ -1,7 +1,8 @@
 import ../share/choices { Details }
 import ../share/clashes { Pair }
-import ./condensing { condense, random_rules, row_of }
+import ./condensing { condense }
 import ./sample
+import ./testing/values { order_codes, random_rules, row_of }
 import ./typesetting { catalog_of }
 
 test "a new clash loses one row, and clearing one gains one" {
@@ -31,10 +32,6 @@ test "choices are reported as added, dropped or reworded" {
 fn random_catalog(seed: u64) -> Catalog {
   (whole, clashes) = random_rules(3, 20, seed)
   Catalog { rows: condense(whole, clashes) }
-}
-
-fn order_codes(listing: Catalog) -> List<Text> {
-  listing.combinations().map(c => c.order_code()).sorted()
 }
 
 test "the gains and losses are what comparing two full lists finds" (first: u64, second: u64) {

@@ -1,46 +1,6 @@
 import random
 import ../share/clashes { Pair }
-
-// Builds a row from four cells such as "A B".
-pub fn row_of(teeth: Str, tape: Str, slider: Str, finish: Str) -> Row {
-  Row {
-    teeth: codes_in(teeth),
-    tape: codes_in(tape),
-    slider: codes_in(slider),
-    finish: codes_in(finish),
-  }
-}
-
-fn codes_in(cell: Str) -> List<Code> { cell.split(' ').list().filter_map(word => Code.of(word)) }
-
-fn clashes_of(pairs: [(Code, Code)]) -> Clashes { Map.of(pairs, ((a, b)) => (Pair(a, b), "")) }
-
-// A row with `size` choices in each cell, in which about `percent` of the pairs clash.
-pub fn random_rules(size: Int, percent: Int, seed: u64) -> (Row, Clashes) {
-  cells =
-    ["E", "T", "S", "F"].map(letter => List.filled_by(size, i => "{letter}{i + 10}").join(" "))
-  whole = row_of(cells[0], cells[1], cells[2], cells[3])
-  var rng = random.new(seed), pairs = List<(Code, Code)>()
-  for pair in cross_pairs(whole) {
-    if rng.below(100) < percent { pairs.push(pair) }
-  }
-
-  (whole, clashes_of(pairs))
-}
-
-// Every pair of choices from different parts.
-fn cross_pairs(whole: Row) -> List<(Code, Code)> {
-  var pairs = List<(Code, Code)>()
-  for part in Part.all {
-    for other in Part.all.filter(it => Int(it) > Int(part)) {
-      for a in whole.cell(part) {
-        for b in whole.cell(other) { pairs.push((a, b)) }
-      }
-    }
-  }
-
-  pairs
-}
+import ./testing/values { cell_of, clashes_of, cross_pairs, random_rules, row_of }
 
 const small = row_of("A B", "C D", "E F", "G H")
 
@@ -96,7 +56,7 @@ fn twenty_clashes(seed: u64) -> Clashes {
 test "twenty clashes between families of choices take four rows" {
   families = [("E1 E2", "T6 T7 T8"), ("E3 E4", "S1 S2 S3 S4"), ("T6 T7 T8", "F1 F2")]
   pairs = families.flat_map(((these, those)) => {
-    codes_in(these).flat_map(one => codes_in(those).map(other => (one, other)))
+    cell_of(these).flat_map(one => cell_of(those).map(other => (one, other)))
   })
 
   expect pairs.size == 20

@@ -13,8 +13,6 @@ pub fn add_ready(staff: TestClient, code: Code, name: ChoiceName, look: Look) {
   staff.send(Server.draft.set_ready(code, true))
 }
 
-pub fn look_for(part: Part) -> Look { Look.all.first_where(it => it.part == part) else never }
-
 pub fn add_clash(staff: TestClient, a: Code, b: Code, reason: Reason = "") {
   staff.send(Server.draft.set_clash(Pair(a, b), true, ""))
   _ = staff.send(Server.draft.explain_clash(Pair(a, b), Edit.of("", reason)))

@@ -5,11 +5,11 @@ import ../share/catalog { combination_count }
 import ../share/choices { Details }
 import ../share/clashes { Pair }
 import ./account { joined }
-import ./condensing { row_of }
 import ./draft { add_clash, enter_small_range, listed_choice, staff_member }
 import ./editions { PublicEdition }
 import ./main { play }
 import ./people { invited }
+import ./testing/values { row_of }
 
 with scenarios
 

@@ -4,10 +4,9 @@ import ./account { joined }
 import ./draft { add_ready }
 import ./main { play }
 import ./publishing { manager, publish_draft, with_small_edition }
+import ./testing/values { zipper }
 
 with scenarios
-
-pub fn zipper(order_code: Str) -> Combination { Combination.parse(order_code) else never }
 
 pub fn save_zippers(buyer: TestClient, order_codes: [Str]) {
   for order_code in order_codes { buyer.send(Server.shortlist.save(zipper(order_code))) }

@@ -1,9 +1,7 @@
 import random
-import ../share/choices { Details, Look }
-import ../share/clashes { Clashes }
-import ./condensing { random_rules, row_of }
 import ./rulebook { Entry }
 import ./sample
+import ./testing/values { book_of, random_rules, row_of }
 
 test "the sample's table is short, and in the order of its choices" {
   expect catalog_of(sample.rulebook()).rows == [
@@ -30,16 +28,6 @@ test "a draft with nothing ready for one part offers nothing" {
   book.entries.retain(entry => entry.choice.part != :finish)
   expect catalog_of(book) == Catalog {}
   expect catalog_of(Rulebook {}) == Catalog {}
-}
-
-// A draft in which each of the row's codes is a ready choice.
-pub fn book_of(whole: Row, take clashes: Clashes) -> Rulebook {
-  entries = Part.all.flat_map(part => whole.cell(part).map(code => {
-    look = Look.all.first_where(it => it.part == part) else never
-    Entry { choice: Choice { code, part, details: Details { name: code, look } }, is_ready: true }
-  }))
-
-  Rulebook { entries, clashes }
 }
 
 test "a table is the same once the secrets have been scrubbed from its draft" (seed: u64) {

@@ -9,11 +9,10 @@ import ../draft { add_clash, delete_choices, enter_small_range, staff_member }
 import ../editions
 import ../main { play }
 import ../publishing { edition_in_force, manager, previewed, publish_draft, with_sample_edition }
-import ../shortlist { buyer_of_a_parka, save_zippers, Standing, zipper }
+import ../shortlist { buyer_of_a_parka, save_zippers, Standing }
+import ../testing/values { date, zipper }
 
 with scenarios
-
-pub fn date(text: Str) -> time.Date { time.Date.parse(text) else never }
 
 // A session lasts 30 days, so people may have to sign in again afterward.
 pub fn wait_until(moment: Str) {

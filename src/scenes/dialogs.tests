@@ -6,7 +6,8 @@ import ../../share/clashes { Pair }
 import ../draft { add_clash, listed_choice }
 import ../main { play }
 import ../publishing { with_small_edition }
-import ../shortlist { save_zippers, zipper }
+import ../shortlist { save_zippers }
+import ../testing/values { zipper }
 
 with scenarios, test_tabs
 

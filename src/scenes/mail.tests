@@ -8,7 +8,8 @@ import ../editions
 import ../main { play }
 import ../people { id_of }
 import ../publishing { previewed, publish_draft, with_sample_edition }
-import ../shortlist { save_zippers, zipper }
+import ../shortlist { save_zippers }
+import ../testing/values { date, zipper }
 import ./announcing { announce, Cast, standing_of, wait_until, with_waterproof_going }
 
 with scenarios
@@ -146,7 +147,7 @@ test "a cancelling and a putting off at the same time send one mail, for the one
     (Cast { mia, cy, .. }, max) = (with_waterproof_going(), publishing.manager("max"))
     announce(mia)
     save_zippers(cy, ["C5-HV-AL-NI"])
-    postponing = Server.publishing.publish(previewed(mia), "", announcing.date("2027-05-01"))
+    postponing = Server.publishing.publish(previewed(mia), "", date("2027-05-01"))
     since = checkpoint()
     simulate(only: [], () => {
       replies = tasks.map_index(2, i => {
@@ -274,7 +275,7 @@ test "the buyer is mailed about an edition that's announced through crashes and 
   set_time_limit(5m)
   play(() => {
     (mia, since) = (with_waterproof_going().mia, checkpoint())
-    call = Server.publishing.publish(previewed(mia), "", announcing.date("2027-04-01"))
+    call = Server.publishing.publish(previewed(mia), "", date("2027-04-01"))
     same_call = mia.with_header("idempotency-key", "announcing")
     _ = simulate(() => {
       _ = same_call.post_call(call)

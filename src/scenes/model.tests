@@ -5,7 +5,7 @@ import ../../share/catalog { Catalog }
 import ../../share/choices { Code, Look }
 import ../../share/clashes { Pair }
 import ../../share/dates { day_text }
-import ../../share/losses { codes_of, plain_summary }
+import ../../share/losses
 import ../../share/offer { Notice }
 import ../account { joined }
 import ../demand
@@ -13,8 +13,9 @@ import ../draft { delete_choices }
 import ../editions { Status }
 import ../main { play }
 import ../publishing { edition_in_force, previewed, with_small_edition }
-import ../shortlist { Standing, zipper }
-import ./announcing { date }
+import ../shortlist { Standing }
+import ../testing/plain_losses { codes_in_line, plain_summary }
+import ../testing/values { date, order_codes, zipper }
 import ./mail { mail_to }
 
 with scenarios
@@ -175,18 +176,14 @@ fn toggle<T: Equal + Copy + Owned>(edit items: List<T>, take item: T) {
   if items.has(item) { items.retain(it => it != item) } else { items.push(item) }
 }
 
-fn listed(listing: Catalog) -> List<Text> {
-  listing.combinations().map(it => it.order_code()).sorted()
-}
-
 fn only_in(these: [Text], others: [Text]) -> List<Text> { these.filter(it => not others.has(it)) }
 
 fn expect_staff_see(model: Model, mia: TestClient) {
   (approved, on_offer) = (model.approved(), model.on_offer())
   (gained, lost) = (only_in(approved, on_offer), only_in(on_offer, approved))
   shown = mia.send(Server.publishing.preview())
-  expect listed(shown.proposal.catalog) == approved
-  expect (listed(shown.changes.gained), listed(shown.changes.lost)) == (gained, lost)
+  expect order_codes(shown.proposal.catalog) == approved
+  expect (order_codes(shown.changes.gained), order_codes(shown.changes.lost)) == (gained, lost)
   expect shown.saved_losses == model.saved.count(it => lost.has(it.0))
   expect shown.dated_losses == lost.count(it => model.last_order_day(it) is not none)
   expect shown.drafting.map(it => it.code).sorted() == model.drafting.sorted()
@@ -210,8 +207,8 @@ fn expect_staff_see(model: Model, mia: TestClient) {
 
 fn expect_buyers_see(model: Model, bo: TestClient) {
   expect edition_in_force().number == model.number_in_force()
-    and listed(edition_in_force().catalog) == model.on_offer()
-  expect edition_in_force().upcoming.map(next => (next.starts_on, listed(next.catalog)))
+    and order_codes(edition_in_force().catalog) == model.on_offer()
+  expect edition_in_force().upcoming.map(next => (next.starts_on, order_codes(next.catalog)))
     == model.upcoming().map(next => (date_of(next.start_day), next.offered))
   expect anonymous().send(Server.editions.history()).reversed().map(it => it.status)
     == model.statuses()
@@ -230,10 +227,10 @@ fn expect_history(model: Model) {
   for at, Issue { offered, start_day, is_cancelled, .. } in model.editions {
     (gained, lost) = (only_in(offered, earlier), only_in(earlier, offered))
     (record, line) = (anonymous().send(Server.editions.numbered(at + 1)), lines[at])
-    expect listed(record.edition.catalog) == offered
-    expect (listed(record.changes.gained), listed(record.changes.lost)) == (gained, lost)
+    expect order_codes(record.edition.catalog) == offered
+    expect (order_codes(record.changes.gained), order_codes(record.changes.lost)) == (gained, lost)
     expect losses.summary(record.changes.lost, record.edition.catalog)
-        .map(loss => (codes_of(loss.gone), loss.count))
+        .map(loss => (codes_in_line(loss.gone), loss.count))
         .sorted()
       == plain_summary(earlier, offered).sorted()
     expect (line.number, line.zipper_count) == (at + 1, offered.size)

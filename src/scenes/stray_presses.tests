@@ -5,7 +5,8 @@ import server/scenarios { TestClient }
 import ../draft
 import ../main { play }
 import ../publishing { with_small_edition }
-import ../shortlist { save_zippers, zipper }
+import ../shortlist { save_zippers }
+import ../testing/values { zipper }
 
 with scenarios, test_tabs
 

@@ -9,12 +9,12 @@ with scenarios, test_tabs
 
 // Reads a table of rows as lines such as "C / P W / A R / N B".
 pub fn rows_shown(tab: BrowserTab, label: Str) -> List<Text> {
-  cells = tab.texts(css("[aria-label='{label}'] .cell")).map(cell => codes_of(cell))
+  cells = tab.texts(css("[aria-label='{label}'] .cell")).map(cell => small_range_codes(cell))
   cells.chunks(4).map(line => line.join(" / "))
 }
 
-// The small range's codes are its only words of one letter.
-fn codes_of(cell: Str) -> Text {
+// The small range's codes are a cell's only words of one letter.
+fn small_range_codes(cell: Str) -> Text {
   cell.split(' ').list().filter(word => word.size == 1).join(" ")
 }
 

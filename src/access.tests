@@ -5,12 +5,16 @@ import server/two_worlds
 import ../share/choices { Code, Details, Look }
 import ../share/clashes { Pair }
 import ./account { joined, signed_in }
-import ./draft { add_clash, add_ready, delete_choices, listed_choice }
+import ./draft
 import ./main { play }
 import ./people { invited }
-import ./publishing { previewed, publish_draft, with_small_edition }
-import ./scenes/announcing { announce }
-import ./shortlist { save_zippers }
+import ./publishing
+import ./shortlist
+import ./testing/setups { with_small_edition }
+import ./testing/steps {
+  add_clash, add_ready, announce, delete_choices, listed_choice, previewed, publish_draft,
+  save_zippers,
+}
 import ./testing/values { zipper }
 
 // This fails if a user can see or change what's another's, or use what's only for staff. It finds

@@ -1,5 +1,5 @@
 import random
-import ../share/clashes { Pair }
+import ../share/clashes
 import ./testing/values { cell_of, clashes_of, cross_pairs, random_rules, row_of }
 
 const small = row_of("A B", "C D", "E F", "G H")

@@ -1,61 +1,11 @@
 import tasks
-import server/scenarios { TestClient, anonymous }
+import server/scenarios { anonymous }
 import ./account { joined }
 import ./main { play }
-import ./people { invited }
+import ./testing/setups { enter_small_range, staff_member }
+import ./testing/steps { add_clash, add_ready, codes_in_draft, listed_choice }
 
 with scenarios
-
-pub fn staff_member(name: Str = "sam") -> TestClient { invited(name, :staff).0 }
-
-pub fn add_ready(staff: TestClient, code: Code, name: ChoiceName, look: Look) {
-  staff.send(Server.draft.add_choice(look.part, look, code, name, ""))
-  staff.send(Server.draft.set_ready(code, true))
-}
-
-pub fn add_clash(staff: TestClient, a: Code, b: Code, reason: Reason = "") {
-  staff.send(Server.draft.set_clash(Pair(a, b), true, ""))
-  _ = staff.send(Server.draft.explain_clash(Pair(a, b), Edit.of("", reason)))
-}
-
-// Eight ready choices, of which only metal teeth and waterproof tape clash. That approves 12.
-pub fn enter_small_range(staff: TestClient) {
-  add_ready(staff, "C", "Coil", :coil)
-  add_ready(staff, "M", "Metal", :metal)
-  add_ready(staff, "P", "Polyester", :black)
-  add_ready(staff, "W", "Waterproof", :teal)
-  add_ready(staff, "A", "Auto-lock", :bar_pull)
-  add_ready(staff, "R", "Ring pull", :ring_pull)
-  add_ready(staff, "N", "Nickel", :silver)
-  add_ready(staff, "B", "Brass", :gold)
-  add_clash(staff, "M", "W", "The teeth pierce the film.")
-}
-
-pub fn codes_in_draft(staff: TestClient) -> Text {
-  staff.send(Server.draft.overview()).choices.map(it => it.entry.choice.code).join(" ")
-}
-
-pub fn listed_choice(staff: TestClient, code: Code) -> ListedChoice {
-  listed_choices = staff.send(Server.draft.overview()).choices
-  copy listed_choices.first_where(it => it.entry.choice.code == code) else never
-}
-
-pub fn change_details(staff: TestClient, code: Code, change: fn(edit Details)) {
-  before = listed_choice(staff, code).entry.choice.details
-  var after = copy before
-  change(edit after)
-  _ = staff.send(Server.draft.edit_choice(code, Edit.of(before, after)))
-}
-
-pub fn delete_choices(staff: TestClient, codes: [Code]) {
-  for code in codes {
-    staff.send(Server.draft.delete_choice(Seen.of(listed_choice(staff, code))))
-  }
-}
-
-pub fn delete_every_choice(staff: TestClient) {
-  delete_choices(staff, staff.send(Server.draft.overview()).choices.map(it => it.entry.choice.code))
-}
 
 test "the draft starts empty, and only staff can read or change it" {
   play(() => {

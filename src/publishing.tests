@@ -1,47 +1,18 @@
 import calls { Edit }
 import tasks
-import server/scenarios { TestClient, anonymous, kill, start }
+import server/scenarios { anonymous, kill, start }
 import ../share/catalog { combination_count }
 import ../share/choices { Details }
 import ../share/clashes { Pair }
 import ./account { joined }
-import ./draft { add_clash, enter_small_range, listed_choice, staff_member }
-import ./editions { PublicEdition }
+import ./draft
+import ./editions
 import ./main { play }
-import ./people { invited }
+import ./testing/setups { enter_small_range, manager, staff_member, with_small_edition }
+import ./testing/steps { add_clash, edition_in_force, listed_choice, previewed, publish_draft }
 import ./testing/values { row_of }
 
 with scenarios
-
-pub fn manager(name: Str = "mia") -> TestClient { invited(name, :manager).0 }
-
-pub fn previewed(staff: TestClient) -> Seen<Proposal> {
-  Seen.of(staff.send(Server.publishing.preview()).proposal)
-}
-
-pub fn publish_draft(publisher: TestClient, note: EditionNote = "") {
-  _ = publisher.send(Server.publishing.publish(previewed(publisher), note))
-}
-
-// Returns a manager who has published the small range as edition 1.
-pub fn with_small_edition() -> TestClient {
-  mia = manager()
-  enter_small_range(mia)
-  publish_draft(mia)
-  mia
-}
-
-// Returns a manager who has published the sample as edition 1, of 181 zippers.
-pub fn with_sample_edition() -> TestClient {
-  mia = manager()
-  mia.send(Server.draft.load_sample())
-  publish_draft(mia)
-  mia
-}
-
-pub fn edition_in_force() -> PublicEdition {
-  anonymous().send(Server.editions.latest()) else panic("nothing is published")
-}
 
 test "a visitor gets the published rows, through later drafting and a restart" {
   play(() => {

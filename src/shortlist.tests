@@ -1,24 +1,13 @@
 import server/scenarios { TestClient, anonymous }
 import ../share/clashes { Pair }
 import ./account { joined }
-import ./draft { add_ready }
+import ./draft
 import ./main { play }
-import ./publishing { manager, publish_draft, with_small_edition }
+import ./testing/setups { manager, with_small_edition }
+import ./testing/steps { add_ready, edition_in_force, publish_draft, save_zippers }
 import ./testing/values { zipper }
 
 with scenarios
-
-pub fn save_zippers(buyer: TestClient, order_codes: [Str]) {
-  for order_code in order_codes { buyer.send(Server.shortlist.save(zipper(order_code))) }
-}
-
-// Returns a buyer who has saved and labeled one of the sample's waterproof zippers.
-pub fn buyer_of_a_parka() -> TestClient {
-  bo = joined("bo")
-  save_zippers(bo, ["C5-WP-AL-NI"])
-  _ = bo.send(Server.shortlist.relabel(zipper("C5-WP-AL-NI"), Edit.of("", "Parka")))
-  bo
-}
 
 fn standings(buyer: TestClient) -> List<Standing> {
   buyer.send(Server.shortlist.mine()).reversed().map(it => it.standing)
@@ -80,7 +69,7 @@ test "a list holds a hundred zippers" {
     (mia, bo) = (manager(), joined("bo"))
     mia.send(Server.draft.load_sample())
     publish_draft(mia)
-    offered = publishing.edition_in_force().catalog.combinations()
+    offered = edition_in_force().catalog.combinations()
     for combination in offered[..100] { bo.send(Server.shortlist.save(combination)) }
     expect bo.send(Server.shortlist.save(offered[100])) fails e and e.message.contains("up to 100")
   })

@@ -1,5 +1,4 @@
 import random
-import ./rulebook { Entry }
 import ./sample
 import ./testing/values { book_of, random_rules, row_of }
 

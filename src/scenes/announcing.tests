@@ -1,45 +1,21 @@
 // Publishing an edition ahead of its start date.
 import tasks
-import time
-import server/scenarios { TestClient, anonymous, checkpoint, kill, move_clock, start, wait }
+import server/scenarios { anonymous, kill, move_clock, start, wait }
 import ../../share/catalog { combination_count }
 import ../../share/clashes { Pair }
-import ../account { joined, signed_in }
-import ../draft { add_clash, delete_choices, enter_small_range, staff_member }
+import ../account { signed_in }
+import ../draft
 import ../editions
 import ../main { play }
-import ../publishing { edition_in_force, manager, previewed, publish_draft, with_sample_edition }
-import ../shortlist { buyer_of_a_parka, save_zippers, Standing }
+import ../publishing
+import ../testing/setups { Cast, enter_small_range, manager, staff_member, with_waterproof_going }
+import ../testing/steps {
+  add_clash, announce, delete_choices, edition_in_force, previewed, publish_draft, standing_of,
+  wait_until,
+}
 import ../testing/values { date, zipper }
 
 with scenarios
-
-// A session lasts 30 days, so people may have to sign in again afterward.
-pub fn wait_until(moment: Str) {
-  wait(Duration.from_ms((time.parse(moment) else never).ms() - checkpoint().at))
-}
-
-pub data Cast { mia: TestClient, bo: TestClient, cy: TestClient }
-
-// The sample is in force. Bo has saved a waterproof zipper for a parka, and both buyers have saved
-// a black one. The draft drops Waterproof and adds High-visibility.
-pub fn with_waterproof_going() -> Cast {
-  (mia, bo, cy) = (with_sample_edition(), buyer_of_a_parka(), joined("cy"))
-  save_zippers(bo, ["C5-BK-AL-NI"])
-  save_zippers(cy, ["C5-BK-AL-NI"])
-  mia.send(Server.draft.set_ready("WP", false))
-  mia.send(Server.draft.set_ready("HV", true))
-  Cast { mia, bo, cy }
-}
-
-pub fn announce(publisher: TestClient, day: Str = "2027-04-01") {
-  _ = publisher.send(Server.publishing.publish(previewed(publisher), "", date(day)))
-}
-
-pub fn standing_of(buyer: TestClient, order_code: Str) -> Standing? {
-  buyer.send(Server.shortlist.mine())
-    .first_where(it => it.combination == zipper(order_code))?.standing
-}
 
 fn in_force() -> (Int, Int) {
   (edition_in_force().number, combination_count(edition_in_force().catalog.rows))

@@ -1,7 +1,9 @@
 import test_tabs { css }
 import server/scenarios { becomes_true, wait }
-import ../draft { codes_in_draft, enter_small_range, listed_choice, staff_member }
+import ../draft
 import ../main { play }
+import ../testing/setups { enter_small_range, staff_member }
+import ../testing/steps { codes_in_draft, listed_choice }
 
 with scenarios, test_tabs
 

@@ -1,8 +1,9 @@
 import test_tabs { css }
 import server/scenarios { wait }
 import ../../share/clashes { Pair }
-import ../draft { enter_small_range, staff_member }
+import ../draft
 import ../main { play }
+import ../testing/setups { enter_small_range, staff_member }
 
 with scenarios, test_tabs
 

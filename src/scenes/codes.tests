@@ -4,13 +4,15 @@ import test_tabs { css }
 import server/scenarios { TestClient, kill, start }
 import ../../share/catalog { combination_count }
 import ../../share/choices { Code, Details, Look }
-import ../draft {
-  add_clash, add_ready, change_details, codes_in_draft, delete_choices, delete_every_choice,
-  listed_choice, staff_member,
-}
+import ../draft
 import ../main { play }
-import ../publishing { edition_in_force, publish_draft, with_sample_edition, with_small_edition }
-import ../shortlist { buyer_of_a_parka }
+import ../publishing
+import ../shortlist
+import ../testing/setups { buyer_of_a_parka, staff_member, with_sample_edition, with_small_edition }
+import ../testing/steps {
+  add_clash, add_ready, change_details, codes_in_draft, delete_choices, delete_every_choice,
+  edition_in_force, listed_choice, publish_draft,
+}
 
 with scenarios, test_tabs
 

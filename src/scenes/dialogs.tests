@@ -3,10 +3,11 @@ import calls { Seen }
 import test_tabs { css }
 import server/scenarios { wait }
 import ../../share/clashes { Pair }
-import ../draft { add_clash, listed_choice }
+import ../draft
 import ../main { play }
-import ../publishing { with_small_edition }
-import ../shortlist { save_zippers }
+import ../shortlist
+import ../testing/setups { with_small_edition }
+import ../testing/steps { add_clash, listed_choice, save_zippers }
 import ../testing/values { zipper }
 
 with scenarios, test_tabs

@@ -2,9 +2,10 @@
 import test_tabs { css }
 import server/scenarios { anonymous }
 import ../../share/choices { ChoiceName, Description, Details, Look }
-import ../draft { change_details }
+import ../draft
 import ../main { play }
-import ../publishing { publish_draft, with_sample_edition }
+import ../testing/setups { with_sample_edition }
+import ../testing/steps { change_details, publish_draft }
 
 with scenarios, test_tabs
 

@@ -1,11 +1,14 @@
 import test_tabs { BrowserTab, css }
 import server/scenarios { anonymous, becomes_true, wait }
 import ../account { joined }
-import ../draft { add_clash, add_ready }
+import ../draft
 import ../main { play }
-import ../publishing { manager, previewed, publish_draft, with_sample_edition, with_small_edition }
-import ./announcing { announce, Cast, standing_of, with_waterproof_going }
-import ./table { with_numbered_choices }
+import ../publishing
+import ../testing/setups {
+  Cast, manager, with_numbered_choices, with_sample_edition, with_small_edition,
+  with_waterproof_going,
+}
+import ../testing/steps { add_clash, add_ready, announce, previewed, publish_draft, standing_of }
 
 with scenarios, test_tabs
 

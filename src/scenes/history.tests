@@ -1,12 +1,11 @@
 import test_tabs { css, open_blank_tab }
 import server/scenarios { TestClient, anonymous, becomes_true }
 import ../account { joined }
-import ../draft { add_clash, add_ready }
 import ../editions
 import ../main { play }
-import ../publishing { publish_draft, with_small_edition }
-import ./announcing { announce, wait_until, with_waterproof_going }
-import ./table { rows_shown }
+import ../publishing
+import ../testing/setups { with_small_edition, with_waterproof_going }
+import ../testing/steps { add_clash, add_ready, announce, publish_draft, rows_shown, wait_until }
 
 with scenarios, test_tabs
 

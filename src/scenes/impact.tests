@@ -3,11 +3,13 @@ import server/scenarios { becomes_true }
 import ../../share/clashes { Pair }
 import ../account { joined }
 import ../demand
-import ../draft { add_clash, add_ready, change_details, delete_choices }
+import ../draft
 import ../main { play }
-import ../publishing { publish_draft, with_sample_edition, with_small_edition }
-import ../shortlist { save_zippers }
-import ./announcing { announce }
+import ../publishing
+import ../testing/setups { with_sample_edition, with_small_edition }
+import ../testing/steps {
+  add_clash, add_ready, announce, change_details, delete_choices, publish_draft, save_zippers,
+}
 
 with scenarios, test_tabs
 

@@ -3,11 +3,14 @@ import test_tabs { BrowserTab, css }
 import server/scenarios { TestClient, anonymous, kill, start }
 import ../../share/choices { Part }
 import ../../share/clashes { Pair }
-import ../draft { add_clash, add_ready, change_details, delete_choices }
+import ../draft
 import ../main { play }
-import ../publishing { edition_in_force, publish_draft, with_sample_edition, with_small_edition }
+import ../publishing
+import ../testing/setups { with_sample_edition, with_small_edition }
+import ../testing/steps {
+  add_clash, add_ready, announce, change_details, delete_choices, edition_in_force, publish_draft,
+}
 import ../testing/values { look_for }
-import ./announcing { announce }
 
 with scenarios, test_tabs
 

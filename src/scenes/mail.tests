@@ -1,27 +1,22 @@
 // What buyers are mailed about their saved zippers.
 import calls { Edit }
 import tasks
-import server/scenarios { Checkpoint, checkpoint, kill, set_peer, start, wait }
+import server/scenarios { checkpoint, kill, set_peer, start, wait }
 import ../account { joined, signed_in }
-import ../draft { add_clash, delete_choices }
+import ../draft
 import ../editions
 import ../main { play }
 import ../people { id_of }
-import ../publishing { previewed, publish_draft, with_sample_edition }
-import ../shortlist { save_zippers }
+import ../publishing
+import ../shortlist
+import ../testing/setups { Cast, manager, with_sample_edition, with_waterproof_going }
+import ../testing/steps {
+  add_clash, announce, delete_choices, mail_to, previewed, publish_draft, save_zippers, standing_of,
+  wait_until,
+}
 import ../testing/values { date, zipper }
-import ./announcing { announce, Cast, standing_of, wait_until, with_waterproof_going }
 
 with scenarios
-
-// Gives each mail to them as its lines, without the link at the end.
-pub fn mail_to(name: Str, since: Checkpoint) -> List<Text> {
-  since.outgoing_calls("MAIL {name}@example.com").map(call => {
-    lines = call.body.lines().filter(line => not line.is_blank())
-    expect lines[lines.size - 1].ends_with(" at https://app.example/saved")
-    lines[..lines.size - 1].join(" | ")
-  })
-}
 
 const parka = "C5-WP-AL-NI, “Parka”"
 const until_march = "Its last order date is 31 March 2027 (UTC)."
@@ -144,7 +139,7 @@ test "a zipper that the next announcement leaves out is no longer coming, even o
 
 test "a cancelling and a putting off at the same time send one mail, for the one that's accepted" {
   play(() => {
-    (Cast { mia, cy, .. }, max) = (with_waterproof_going(), publishing.manager("max"))
+    (Cast { mia, cy, .. }, max) = (with_waterproof_going(), manager("max"))
     announce(mia)
     save_zippers(cy, ["C5-HV-AL-NI"])
     postponing = Server.publishing.publish(previewed(mia), "", date("2027-05-01"))

@@ -1,7 +1,6 @@
 // Runs generated histories on the real server, and on plain lists of order codes.
 import time
 import server/scenarios { TestClient, anonymous, checkpoint, kill, start, wait }
-import ../../share/catalog { Catalog }
 import ../../share/choices { Code, Look }
 import ../../share/clashes { Pair }
 import ../../share/dates { day_text }
@@ -9,14 +8,15 @@ import ../../share/losses
 import ../../share/offer { Notice }
 import ../account { joined }
 import ../demand
-import ../draft { delete_choices }
+import ../draft
 import ../editions { Status }
 import ../main { play }
-import ../publishing { edition_in_force, previewed, with_small_edition }
+import ../publishing
 import ../shortlist { Standing }
 import ../testing/plain_losses { codes_in_line, plain_summary }
+import ../testing/setups { with_small_edition }
+import ../testing/steps { delete_choices, edition_in_force, mail_to, previewed }
 import ../testing/values { date, order_codes, zipper }
-import ./mail { mail_to }
 
 with scenarios
 

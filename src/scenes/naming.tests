@@ -4,9 +4,10 @@ import calls
 import test_tabs { BrowserTab, css }
 import server/scenarios { TestClient, anonymous }
 import ../../share/choices { ChoiceName, Code, Part }
-import ../draft { add_clash, add_ready, change_details, delete_choices }
+import ../draft
 import ../main { play }
-import ../publishing { publish_draft, with_sample_edition, with_small_edition }
+import ../testing/setups { with_sample_edition, with_small_edition }
+import ../testing/steps { add_clash, add_ready, change_details, delete_choices, publish_draft }
 import ../testing/values { look_for, spaces }
 
 with scenarios, test_tabs

@@ -3,12 +3,13 @@ import test_tabs { css }
 import server/scenarios { anonymous, wait }
 import ../../share/choices { Details }
 import ../../share/clashes { Pair }
-import ../draft { add_clash, add_ready, enter_small_range, staff_member }
+import ../draft
 import ../editions { Status }
 import ../main { play }
-import ../publishing { edition_in_force, manager, with_small_edition }
-import ./announcing { announce, wait_until, with_waterproof_going }
-import ./table { rows_shown }
+import ../testing/setups {
+  enter_small_range, manager, staff_member, with_small_edition, with_waterproof_going,
+}
+import ../testing/steps { add_clash, add_ready, announce, edition_in_force, rows_shown, wait_until }
 
 with scenarios, test_tabs
 

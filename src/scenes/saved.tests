@@ -1,11 +1,17 @@
 import test_tabs { BrowserTab, css, open_tab }
 import server/scenarios { becomes_true, kill, start, wait }
 import ../account { joined, sign_in_by_form, signed_in }
-import ../draft { add_clash, change_details, delete_choices }
+import ../draft
 import ../main { play }
-import ../publishing { previewed, publish_draft, with_sample_edition, with_small_edition }
-import ../shortlist { buyer_of_a_parka, save_zippers }
-import ./announcing { announce, Cast, wait_until, with_waterproof_going }
+import ../publishing
+import ../shortlist
+import ../testing/setups {
+  buyer_of_a_parka, Cast, with_sample_edition, with_small_edition, with_waterproof_going,
+}
+import ../testing/steps {
+  add_clash, announce, change_details, delete_choices, previewed, publish_draft, save_zippers,
+  wait_until,
+}
 
 with scenarios, test_tabs
 

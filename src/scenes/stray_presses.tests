@@ -4,8 +4,9 @@ import test_tabs { BrowserTab, css }
 import server/scenarios { TestClient }
 import ../draft
 import ../main { play }
-import ../publishing { with_small_edition }
-import ../shortlist { save_zippers }
+import ../shortlist
+import ../testing/setups { with_small_edition }
+import ../testing/steps { save_zippers }
 import ../testing/values { zipper }
 
 with scenarios, test_tabs

@@ -1,22 +1,11 @@
-import test_tabs { BrowserTab, css }
+import test_tabs { css }
 import server/scenarios { TestClient, anonymous, becomes_true }
-import ../../share/choices { Code, Look, Part }
-import ../draft { add_clash, add_ready }
+import ../../share/choices { Part }
 import ../main { play }
-import ../publishing { manager, publish_draft, with_small_edition }
+import ../testing/setups { numbered, with_numbered_choices, with_small_edition }
+import ../testing/steps { add_clash, publish_draft, rows_shown }
 
 with scenarios, test_tabs
-
-// Reads a table of rows as lines such as "C / P W / A R / N B".
-pub fn rows_shown(tab: BrowserTab, label: Str) -> List<Text> {
-  cells = tab.texts(css("[aria-label='{label}'] .cell")).map(cell => small_range_codes(cell))
-  cells.chunks(4).map(line => line.join(" / "))
-}
-
-// The small range's codes are a cell's only words of one letter.
-fn small_range_codes(cell: Str) -> Text {
-  cell.split(' ').list().filter(word => word.size == 1).join(" ")
-}
 
 test "a visitor is told when nothing has been published" {
   play(() => {
@@ -45,18 +34,6 @@ test "the table shows each row and its count, and follows a new edition" {
   })
 }
 
-// Returns a manager whose draft has this many ready choices for each part, and no clashes.
-pub fn with_numbered_choices(size: Int) -> TestClient {
-  mia = manager()
-  for look in [Look.metal, Look.navy, Look.bar_pull, Look.gold] {
-    for n in 0..size {
-      add_ready(mia, numbered(look.part, n), numbered(look.part, n), look)
-    }
-  }
-
-  mia
-}
-
 // Each of six teeth clashes with one of six tapes, and each tape with one of six sliders, and each
 // slider with one of six finishes, which leaves 750 zippers that don't condense well.
 fn with_long_table() -> TestClient {
@@ -70,8 +47,6 @@ fn with_long_table() -> TestClient {
   publish_draft(mia)
   mia
 }
-
-fn numbered(part: Part, n: Int) -> Code { Code.of("P{Int(part)}N{n}") else never }
 
 test "a printout has every row of a table that's too long for one page" {
   set_time_limit(2m)

@@ -1,5 +1,5 @@
 // An earlier release let two choices of one part have names that now count as the same.
-import test_tabs { css }
+import test_tabs
 import server/private_rows { Private }
 import server/rules
 import server/saved_state
@@ -8,12 +8,16 @@ import server/store
 import ../../share/catalog { Catalog, combination_count }
 import ../../share/choices { Details }
 import ../changes
-import ../draft { add_clash, change_details, codes_in_draft, delete_choices, listed_choice }
+import ../draft
 import ../main { play }
-import ../publishing { edition_in_force, manager, publish_draft }
+import ../publishing
 import ../rulebook { new_choice, Entry, Rulebook }
 import ../sample
 import ../state { Edition, plant }
+import ../testing/setups { manager }
+import ../testing/steps {
+  add_clash, change_details, delete_choices, edition_in_force, listed_choice, publish_draft,
+}
 import ../typesetting { catalog_of }
 
 with scenarios, test_tabs

@@ -25,7 +25,9 @@ pub fn order_codes(listing: Catalog) -> List<Text> {
 
 // ## Rows and drafts
 
-pub fn cell_of(codes: Str) -> List<Code> { codes.split(' ').list().filter_map(word => Code.of(word)) }
+pub fn cell_of(codes: Str) -> List<Code> {
+  codes.split(' ').list().filter_map(word => Code.of(word))
+}
 
 // Builds a row from four cells such as "A B".
 pub fn row_of(teeth: Str, tape: Str, slider: Str, finish: Str) -> Row {

@@ -3,7 +3,7 @@ import ../share/clashes { Pair }
 import ./account { joined }
 import ./draft
 import ./main { play }
-import ./testing/setups { manager, with_small_edition }
+import ./testing/setups { with_sample_edition, with_small_edition }
 import ./testing/steps { add_ready, edition_in_force, publish_draft, save_zippers }
 import ./testing/values { zipper }
 
@@ -66,9 +66,7 @@ test "each buyer has a list of their own, and a visitor has none" {
 
 test "a list holds a hundred zippers" {
   play(() => {
-    (mia, bo) = (manager(), joined("bo"))
-    mia.send(Server.draft.load_sample())
-    publish_draft(mia)
+    (_, bo) = (with_sample_edition(), joined("bo"))
     offered = edition_in_force().catalog.combinations()
     for combination in offered[..100] { bo.send(Server.shortlist.save(combination)) }
     expect bo.send(Server.shortlist.save(offered[100])) fails e and e.message.contains("up to 100")

@@ -5,15 +5,19 @@ import ../draft
 import ../main { play }
 import ../publishing
 import ../testing/setups {
-  Cast, manager, with_numbered_choices, with_sample_edition, with_small_edition,
-  with_waterproof_going,
+  Cast, with_numbered_choices, with_sample_edition, with_small_edition, with_waterproof_going,
 }
 import ../testing/steps { add_clash, add_ready, announce, previewed, publish_draft, standing_of }
 
 with scenarios, test_tabs
 
-pub fn pick(tab: BrowserTab, names: [Str]) {
+fn pick(tab: BrowserTab, names: [Str]) {
   for name in names { tab.click(name) }
+}
+
+fn check_code(tab: BrowserTab, order_code: Str) {
+  tab.type("Order code", order_code)
+  tab.click("Check")
 }
 
 fn verdict(tab: BrowserTab) -> Text { tab.texts(css(".verdict > *")).join(" | ") }
@@ -69,11 +73,9 @@ test "a typed order code is checked, and a mistake in it is explained" {
   play(() => {
     _ = with_small_edition()
     tab = anonymous().open_tab("/")
-    tab.type("Order code", "c-w")
-    tab.click("Check")
+    check_code(tab, "c-w")
     expect tab.is_visible(refusal)
-    tab.type("Order code", "c-w-r-n")
-    tab.click("Check")
+    check_code(tab, "c-w-r-n")
     expect verdict(tab) == "We can make this | It's in row 1 of edition 1."
   })
 }
@@ -214,9 +216,7 @@ test "at 1280 by 800, Save and must keep are in view, with a cue to the other su
 
 test "a long list of suggestions starts with six, and opens to the rest" {
   play(() => {
-    mia = manager()
-    mia.send(Server.draft.load_sample())
-    publish_draft(mia)
+    _ = with_sample_edition()
 
     // Coil with an auto-lock comes in four tapes with four finishes, and in waterproof with three.
     tab = anonymous().open_tab("/?teeth=C5&tape=OLD&slider=AL&finish=GONE")
@@ -242,8 +242,7 @@ test "no press draws over sixty suggestions, and enough presses draw each one on
     publish_draft(with_numbered_choices(size))
     tab = anonymous().open_tab("/")
     codes = List.filled_by(4, at => if at < unknown_codes { "X" } else { "P{at}N0" })
-    tab.type("Order code", codes.join("-"))
-    tab.click("Check")
+    check_code(tab, codes.join("-"))
     var drawn = tab.count(css(".way .option"))
     expect drawn <= 6
     while tab.texts(css(".way .link")) is [label] {
@@ -256,11 +255,6 @@ test "no press draws over sixty suggestions, and enough presses draw each one on
     expect drawn == size.pow(unknown_codes)
     expect Set.of(tab.texts(css(".way .option"))).size == drawn
   })
-}
-
-fn check_code(tab: BrowserTab, order_code: Str) {
-  tab.type("Order code", order_code)
-  tab.click("Check")
 }
 
 test "a zipper that's about to be dropped shows its last order date, and what will outlast it" {

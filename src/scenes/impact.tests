@@ -6,7 +6,7 @@ import ../demand
 import ../draft
 import ../main { play }
 import ../publishing
-import ../testing/setups { with_sample_edition, with_small_edition }
+import ../testing/setups { with_sample_edition, with_small_edition, with_two_blacks }
 import ../testing/steps {
   add_clash, add_ready, announce, change_details, delete_choices, publish_draft, save_zippers,
 }
@@ -31,10 +31,7 @@ test "the preview says what causes each loss" {
 
 test "a tape and a finish that have the same name are separate causes" {
   play(() => {
-    mia = with_small_edition()
-    add_ready(mia, "BT", "Black", :black)
-    add_ready(mia, "BF", "Black", :jet)
-    publish_draft(mia)
+    mia = with_two_blacks()
     add_clash(mia, "BT", "R", "It frays.")
     add_clash(mia, "BF", "R", "It chips.")
     mia.send(Server.draft.set_ready("BT", false))

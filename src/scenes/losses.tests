@@ -6,7 +6,7 @@ import ../../share/clashes { Pair }
 import ../draft
 import ../main { play }
 import ../publishing
-import ../testing/setups { with_sample_edition, with_small_edition }
+import ../testing/setups { with_sample_edition, with_small_edition, with_two_blacks }
 import ../testing/steps {
   add_clash, add_ready, announce, change_details, delete_choices, edition_in_force, publish_draft,
 }
@@ -120,10 +120,7 @@ test "a summary uses the names that buyers knew, and tells nothing of the draft"
 
 test "a summary says whether it's the black tape or the black finish that has gone" {
   play(() => {
-    mia = with_small_edition()
-    add_ready(mia, "BT", "Black", :black)
-    add_ready(mia, "BF", "Black", :jet)
-    publish_draft(mia)
+    mia = with_two_blacks()
     delete_choices(mia, ["BT"])
     add_clash(mia, "BF", "R")
     publish_draft(mia)

@@ -6,16 +6,14 @@ import server/scenarios { TestClient, anonymous }
 import ../../share/choices { ChoiceName, Code, Part }
 import ../draft
 import ../main { play }
-import ../testing/setups { with_sample_edition, with_small_edition }
+import ../testing/setups { with_sample_edition, with_small_edition, with_two_blacks }
 import ../testing/steps { add_clash, add_ready, change_details, delete_choices, publish_draft }
 import ../testing/values { look_for, spaces }
 
 with scenarios, test_tabs
 
-fn with_two_blacks() -> TestClient {
-  mia = with_small_edition()
-  add_ready(mia, "BT", "Black", :black)
-  add_ready(mia, "BF", "Black", :jet)
+fn with_clashing_blacks() -> TestClient {
+  mia = with_two_blacks()
   add_clash(mia, "BT", "M", "It tears.")
   add_clash(mia, "BF", "M", "It chips.")
   add_clash(mia, "BF", "R")
@@ -25,7 +23,7 @@ fn with_two_blacks() -> TestClient {
 
 test "a hint says whether it's the black tape or the black finish that's in the way" {
   play(() => {
-    _ = with_two_blacks()
+    _ = with_clashing_blacks()
     tab = anonymous().open_tab("/?tape=BT&finish=BF")
     expect tab.texts(css(".hint"))
       == ["Not with Black (tape) or Black (finish)", "Not with Black (finish)"]
@@ -34,7 +32,7 @@ test "a hint says whether it's the black tape or the black finish that's in the 
 
 test "a reason says whether it's for the black tape or the black finish" {
   play(() => {
-    tab = with_two_blacks().open_tab("/draft/clashes")
+    tab = with_clashing_blacks().open_tab("/draft/clashes")
     expect tab.texts(css("[aria-label=Reasons] td:not(:last-child)"))[..4]
       == ["Metal and Black (finish)", "It chips.", "Metal and Black (tape)", "It tears."]
   })

@@ -46,6 +46,15 @@ pub fn with_small_edition() -> TestClient {
   mia
 }
 
+// Edition 2 adds a tape, BT, and a finish, BF, to the small range. Both are called Black.
+pub fn with_two_blacks() -> TestClient {
+  mia = with_small_edition()
+  add_ready(mia, "BT", "Black", :black)
+  add_ready(mia, "BF", "Black", :jet)
+  publish_draft(mia)
+  mia
+}
+
 // Returns a manager who has published the sample as edition 1, of 181 zippers.
 pub fn with_sample_edition() -> TestClient {
   mia = manager()

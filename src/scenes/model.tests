@@ -1,6 +1,7 @@
 // Runs generated histories on the real server, and on plain lists of order codes.
+import calls { Seen }
 import time
-import server/scenarios { TestClient, anonymous, checkpoint, kill, start, wait }
+import server/scenarios { Reply, TestClient, anonymous, checkpoint, kill, start, wait }
 import ../../share/choices { Code, Look }
 import ../../share/clashes { Pair }
 import ../../share/dates { day_text }
@@ -11,7 +12,7 @@ import ../demand
 import ../draft
 import ../editions { Status }
 import ../main { play }
-import ../publishing
+import ../publishing { Proposal }
 import ../shortlist { Standing }
 import ../testing/plain_losses { codes_in_line, plain_summary }
 import ../testing/setups { with_small_edition }
@@ -44,6 +45,8 @@ data Start { days_ahead: DaysAhead? = none, is_confirmed: Bool = false }
 
 const at_once = Start {}
 
+// ## The model
+
 // An edition is the order codes that it offers, and the order of its choices. Days are counted from
 // the first of the scene.
 data Issue { offered: List<Text>, order: List<Code>, start_day: Int, is_cancelled: Bool = false }
@@ -64,6 +67,8 @@ fn date_of(day: Int) -> time.Date { date("2027-03-01").plus_days(day) else never
 fn order_code(number: Int) -> Text {
   List.filled_by(4, part => codes[2 * part + (number >> part) % 2]).join("-")
 }
+
+fn only_in(these: [Text], others: [Text]) -> List<Text> { these.filter(it => not others.has(it)) }
 
 fn Model.approved(self) -> List<Text> {
   List.filled_by(16, number => order_code(number)).sorted().filter(it => {
@@ -105,13 +110,6 @@ fn Model.status(self, number: Int) -> Status {
 // This changes whenever an edition is published, cancelled or started.
 fn Model.statuses(self) -> List<Status> { List.filled_by(@editions.size, at => @status(at + 1)) }
 
-fn Model.cancel_upcoming(edit self) {
-  today = @today
-  for edit issue in @editions {
-    if issue.start_day > today { issue.is_cancelled = true }
-  }
-}
-
 fn Model.last_order_day(self, code: Text) -> Int? {
   next = try @upcoming()
   if @on_offer().has(code) and not next.offered.has(code) { next.start_day - 1 } else { none }
@@ -133,19 +131,11 @@ fn Model.standing(self, code: Text, saved_in: Int) -> Standing {
   if has_been { :withdrawn } else { :not_offered }
 }
 
-// Returns whether the draft is published.
-fn Model.publish(edit self, plan: Start) -> Bool {
-  start_day = @today + (plan.days_ahead else 0)
-  issue = Issue { offered: @approved(), order: @printed_order(), start_day }
-  is_new = (issue.offered, issue.order) != (@on_offer(), @in_force().order)
-  cuts_short = only_in(@on_offer(), issue.offered)
-    .any(code => { @last_order_day(code) is some(day) and start_day <= day })
+// All that a manager's preview rests on.
+data Sight { statuses: List<Status>, approved: List<Text>, order: List<Code> }
 
-  if issue.offered.is_empty() or not is_new or plan.days_ahead == 0 { return false }
-  if @upcoming() == issue or (cuts_short and not plan.is_confirmed) { return false }
-  @cancel_upcoming()
-  @editions.push(issue)
-  true
+fn Model.sight(self) -> Sight {
+  Sight { statuses: @statuses(), approved: @approved(), order: @printed_order() }
 }
 
 // The mail that publishing or cancelling should send.
@@ -172,11 +162,55 @@ fn mail_for(before: Model, after: Model) -> List<Text> {
   if lines.is_empty() { [] } else { [lines.join(" | ")] }
 }
 
+// ## The model's updates
+
 fn toggle<T: Equal + Copy + Owned>(edit items: List<T>, take item: T) {
   if items.has(item) { items.retain(it => it != item) } else { items.push(item) }
 }
 
-fn only_in(these: [Text], others: [Text]) -> List<Text> { these.filter(it => not others.has(it)) }
+fn Model.delete(edit self, code: Code) {
+  @order.retain(it => it != code)
+  @drafting.retain(it => it != code)
+  @clashes.retain(pair => not pair.has(code))
+}
+
+fn Model.restore(edit self, code: Code) {
+  @order.push(code)
+  @drafting.push(code)
+}
+
+fn Model.cancel_upcoming(edit self) {
+  today = @today
+  for edit issue in @editions {
+    if issue.start_day > today { issue.is_cancelled = true }
+  }
+}
+
+// Returns whether the draft is published.
+fn Model.publish(edit self, plan: Start) -> Bool {
+  start_day = @today + (plan.days_ahead else 0)
+  issue = Issue { offered: @approved(), order: @printed_order(), start_day }
+  is_new = (issue.offered, issue.order) != (@on_offer(), @in_force().order)
+  cuts_short = only_in(@on_offer(), issue.offered)
+    .any(code => { @last_order_day(code) is some(day) and start_day <= day })
+
+  if issue.offered.is_empty() or not is_new or plan.days_ahead == 0 { return false }
+  if @upcoming() == issue or (cuts_short and not plan.is_confirmed) { return false }
+  @cancel_upcoming()
+  @editions.push(issue)
+  true
+}
+
+// Returns whether it's accepted.
+fn Model.save(edit self, code: Text) -> Bool {
+  if @saved.any(it => it.0 == code) { return true }
+  is_known = code.split('-').list().all(word => @on_offer().any(it => it.contains(word)))
+    or @upcoming()?.offered.has(code) == true
+  if is_known { @saved.push((code, @number_in_force())) }
+  is_known
+}
+
+// ## What the server has to show
 
 fn expect_staff_see(model: Model, mia: TestClient) {
   (approved, on_offer) = (model.approved(), model.on_offer())
@@ -240,100 +274,130 @@ fn expect_history(model: Model) {
   }
 }
 
+// ## Doing each action to both
+
+// `seen` is Mia's last preview, and `sight` is how the model stood then.
+data Run { mia: TestClient, bo: TestClient, model: Model, seen: Seen<Proposal>, sight: Sight }
+
 fn follow(actions: [Action]) {
   (mia, bo) = (with_small_edition(), joined("bo"))
   var model = Model {}
   model.editions.push(Issue { offered: model.approved(), order: codes, start_day: 0 })
-  var seen = previewed(mia)
-  var seen_in_model = (model.statuses(), model.approved(), model.printed_order())
+  var run = Run { seen: previewed(mia), sight: model.sight(), mia, bo, model }
   for action in actions {
-    (before, since) = (copy model, checkpoint())
-    if action is :preview | :preview_and_publish(_) {
-      seen = previewed(mia)
-      seen_in_model = (model.statuses(), model.approved(), model.printed_order())
-    }
-
-    match action {
-      :preview => {}
-      :toggle_ready(at) => {
-        code = codes[Int(at) % 8]
-        if model.deleted().has(code) { continue }
-        mia.send(Server.draft.set_ready(code, model.drafting.has(code)))
-        toggle(edit model.drafting, code)
-      }
-      :toggle_clash(first, gap) => {
-        at = Int(first) % 8
-        pair = Pair(codes[at], codes[(at / 2 * 2 + 2 + Int(gap) % 6) % 8])
-        if model.deleted().any(code => pair.has(code)) { continue }
-        reason =
-          mia.send(Server.draft.overview()).clashes.first_where(it => it.pair == pair)?.reason
-        mia.send(Server.draft.set_clash(pair, not model.clashes.has(pair), reason else ""))
-        toggle(edit model.clashes, pair)
-      }
-      :delete_or_restore(at) => {
-        code = codes[Int(at) % 8]
-        if model.deleted().has(code) {
-          mia.send(Server.draft.restore_choice(code))
-          model.drafting.push(code)
-        } else {
-          delete_choices(mia, [code])
-          model.drafting.retain(it => it != code)
-          model.clashes.retain(pair => not pair.has(code))
-        }
-
-        toggle(edit model.order, code)
-      }
-      // The first edition had every one of the codes.
-      :reuse_code(at, look) => {
-        adding = Server.draft.add_choice(look.part, look, codes[Int(at) % 8], "Impostor", "")
-        expect mia.send(adding) fails e and e.kind is :invalid
-      }
-      :publish_as_previewed(plan) | :preview_and_publish(plan) => {
-        is_current = seen_in_model == (model.statuses(), model.approved(), model.printed_order())
-        starts_on = plan.days_ahead.map(days => date_of(model.today + days))
-        reply = mia.post_call(Server.publishing.publish(seen, "", starts_on, plan.is_confirmed))
-        is_accepted = is_current and model.publish(plan)
-        expect (reply.status() == 200) == is_accepted and reply.status() < 500
-      }
-      :cancel => {
-        reply = mia.post_call(Server.publishing.cancel(model.editions.size))
-        expect (reply.status() == 200) == (model.upcoming() is not none) and reply.status() < 500
-        model.cancel_upcoming()
-      }
-      :next_day(is_down) => {
-        if is_down { kill() }
-        wait(24h, jumps: 2)
-        if is_down { start([]) }
-        model.today += 1
-      }
-      :save(number) => {
-        code = order_code(Int(number) % 16)
-        is_saved = model.saved.any(it => it.0 == code)
-        is_known = code.split('-').list().all(word => model.on_offer().any(it => it.contains(word)))
-          or model.upcoming()?.offered.has(code) == true
-        reply = bo.post_call(Server.shortlist.save(zipper(code)))
-        expect (reply.status() == 200) == (is_saved or is_known) and reply.status() < 500
-        if is_known and not is_saved { model.saved.push((code, model.number_in_force())) }
-      }
-      :remove(number) => {
-        code = order_code(Int(number) % 16)
-        bo.send(Server.shortlist.remove(zipper(code)))
-        model.saved.retain(it => it.0 != code)
-      }
-      :crash => {
-        kill()
-        start([])
-      }
-    }
-
+    (before, since) = (copy run.model, checkpoint())
+    run.perform(action)
     wait(1s)
-    expect mail_to("bo", since) == if action is :next_day(_) { [] } else { mail_for(before, model) }
-    expect_staff_see(model, mia)
-    expect_buyers_see(model, bo)
+    expect mail_to("bo", since)
+      == if action is :next_day(_) { [] } else { mail_for(before, run.model) }
+    expect_staff_see(run.model, run.mia)
+    expect_buyers_see(run.model, run.bo)
   }
 
-  expect_history(model)
+  expect_history(run.model)
 }
+
+fn Run.perform(edit self, action: Action) {
+  match action {
+    :toggle_ready(at) => @toggle_ready(code_at(at))
+    :toggle_clash(first, gap) => @toggle_clash(pair_at(first, gap))
+    :delete_or_restore(at) => @delete_or_restore(code_at(at))
+    :reuse_code(at, look) => @reuse_code(code_at(at), look)
+    :preview => @preview()
+    :publish_as_previewed(plan) => @publish(plan)
+    :preview_and_publish(plan) => {
+      @preview()
+      @publish(plan)
+    }
+    :cancel => @cancel()
+    :next_day(is_down) => @next_day(is_down)
+    :save(number) => @save(order_code(Int(number) % 16))
+    :remove(number) => @remove(order_code(Int(number) % 16))
+    :crash => {
+      kill()
+      start([])
+    }
+  }
+}
+
+fn code_at(at: u8) -> Code { codes[Int(at) % 8] }
+
+// The second choice is one of the six that are for other parts.
+fn pair_at(first: u8, gap: u8) -> Pair {
+  at = Int(first) % 8
+  Pair(codes[at], codes[(at / 2 * 2 + 2 + Int(gap) % 6) % 8])
+}
+
+// A call that the model refuses has to be refused, and not to fail.
+fn expect_accepted_if(is_accepted: Bool, reply: Reply) {
+  expect (reply.status() == 200) == is_accepted and reply.status() < 500
+}
+
+fn Run.toggle_ready(edit self, code: Code) {
+  if @model.deleted().has(code) { return }
+  @mia.send(Server.draft.set_ready(code, @model.drafting.has(code)))
+  toggle(edit @model.drafting, code)
+}
+
+fn Run.toggle_clash(edit self, pair: Pair) {
+  if @model.deleted().any(code => pair.has(code)) { return }
+  reason = @mia.send(Server.draft.overview()).clashes.first_where(it => it.pair == pair)?.reason
+  @mia.send(Server.draft.set_clash(pair, not @model.clashes.has(pair), reason else ""))
+  toggle(edit @model.clashes, pair)
+}
+
+fn Run.delete_or_restore(edit self, code: Code) {
+  if @model.deleted().has(code) {
+    @mia.send(Server.draft.restore_choice(code))
+    @model.restore(code)
+  } else {
+    delete_choices(@mia, [code])
+    @model.delete(code)
+  }
+}
+
+// The first edition had every one of the codes.
+fn Run.reuse_code(self, code: Code, look: Look) {
+  adding = Server.draft.add_choice(look.part, look, code, "Impostor", "")
+  expect @mia.send(adding) fails e and e.kind is :invalid
+}
+
+fn Run.preview(edit self) {
+  @seen = previewed(@mia)
+  @sight = @model.sight()
+}
+
+fn Run.publish(edit self, plan: Start) {
+  starts_on = plan.days_ahead.map(days => date_of(@model.today + days))
+  reply = @mia.post_call(Server.publishing.publish(@seen, "", starts_on, plan.is_confirmed))
+  is_accepted = @sight == @model.sight() and @model.publish(plan)
+  expect_accepted_if(is_accepted, reply)
+}
+
+fn Run.cancel(edit self) {
+  reply = @mia.post_call(Server.publishing.cancel(@model.editions.size))
+  expect_accepted_if(@model.upcoming() is not none, reply)
+  @model.cancel_upcoming()
+}
+
+fn Run.next_day(edit self, is_down: Bool) {
+  if is_down { kill() }
+  wait(24h, jumps: 2)
+  if is_down { start([]) }
+  @model.today += 1
+}
+
+fn Run.save(edit self, code: Text) {
+  reply = @bo.post_call(Server.shortlist.save(zipper(code)))
+  expect_accepted_if(@model.save(code), reply)
+}
+
+fn Run.remove(edit self, code: Text) {
+  @bo.send(Server.shortlist.remove(zipper(code)))
+  @model.saved.retain(it => it.0 != code)
+}
+
+// ## Histories
 
 test "the server agrees with plain lists of order codes" (actions: Actions) {
   set_time_limit(5m)

@@ -7,17 +7,12 @@ import ../publishing
 import ../testing/setups {
   Cast, with_numbered_choices, with_sample_edition, with_small_edition, with_waterproof_going,
 }
-import ../testing/steps { add_clash, add_ready, announce, previewed, publish_draft, standing_of }
+import ../testing/steps { add_clash, add_ready, announce, check_code, previewed, publish_draft, standing_of }
 
 with scenarios, test_tabs
 
 fn pick(tab: BrowserTab, names: [Str]) {
   for name in names { tab.click(name) }
-}
-
-fn check_code(tab: BrowserTab, order_code: Str) {
-  tab.type("Order code", order_code)
-  tab.click("Check")
 }
 
 fn verdict(tab: BrowserTab) -> Text { tab.texts(css(".verdict > *")).join(" | ") }

@@ -85,6 +85,11 @@ fn small_range_codes(cell: Str) -> Text {
 
 // ## Buyers
 
+pub fn check_code(tab: BrowserTab, order_code: Str) {
+  tab.type("Order code", order_code)
+  tab.click("Check")
+}
+
 pub fn save_zippers(buyer: TestClient, order_codes: [Str]) {
   for order_code in order_codes { buyer.send(Server.shortlist.save(zipper(order_code))) }
 }

@@ -25,9 +25,9 @@ You can invite staff and managers from **People**, in the account menu. Anyone c
 The numbers are those of the rules in NOTES.md.
 
 ### Proved
-- **The table.** A new edition's rows offer every approved combination exactly once, and no other (1). Only its own switch makes a choice ready, and only its own square makes or clears a clash, apart from deleting a choice or loading the sample.
+- **The table.** A new edition's rows offer every approved combination exactly once, and no other (1). In today's routes, only its own switch makes a choice ready, and only its own square makes or clears a clash, apart from deleting a choice or loading the sample.
 - **Codes and names.** No new choice can take a published code, and a restored choice comes back as drafting (9). No edit gives one part two choices of the same name (10), though the sample's own names are checked as it's loaded.
-- **Publishing.** The preview shows exactly the zippers that would be gained and lost (4), and a manager publishes just the table that they previewed (5). A last order date that still stands is never cut short unless that's confirmed (12).
+- **Publishing.** The preview shows exactly the zippers that would be gained and lost (4), and a manager publishes just the table that they previewed (5). Publishing never cuts short a last order date that still stands, unless that's confirmed (12).
 - **Editions.** Once anything is published, exactly one edition is in force. A new one takes over at its start and not before, and a cancelled one never does (7). An edition's table, note and start date never change (6).
 - **Buyers' answers.** The alternatives are exactly the closest zippers on offer (3). The "Not with …" hints, a zipper's dates, and whether a saved one is available or withdrawn all follow from the published tables.
 - **The summary of losses** counts every lost zipper under at least one line, and each count is exact (13).
@@ -47,7 +47,7 @@ The server refuses to save a change that breaks one of these rules.
 - Everything that the screens show and print is only tested. That includes whether they ask about the right table and zipper, send the preview that was shown, and read an order code correctly (15).
 - So are the causes of each loss, the number of people who saved a zipper, the list of editions, the list of deleted choices, and which spellings count as the same name.
 - Tests show that each affected buyer gets their mail, with the right words, even after an outage or a restart.
-- Tests cover what each role may do to other accounts, that a leaver's invitations are withdrawn, that nobody learns who saved a zipper, and that staff's routes and the account routes give nothing else away.
+- Tests cover what each role may do to other accounts, that a leaver's invitations are withdrawn, that nobody else learns who saved a zipper, and that staff's routes and the account routes give nothing else away.
 - Whole histories are compared with a slow model. Crashes, lost replies and races are simulated, though each race runs in only about ten orders.
 - The built server is run with the largest range, of 20,736 combinations, and with 20,000 buyers who have full lists.
 

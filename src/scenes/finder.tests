@@ -7,7 +7,9 @@ import ../publishing
 import ../testing/setups {
   Cast, with_numbered_choices, with_sample_edition, with_small_edition, with_waterproof_going,
 }
-import ../testing/steps { add_clash, add_ready, announce, check_code, previewed, publish_draft, standing_of }
+import ../testing/steps {
+  add_clash, add_ready, announce, check_code, previewed, publish_draft, standing_of,
+}
 
 with scenarios, test_tabs
 
